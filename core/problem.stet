@@ -1,0 +1,23 @@
+// The reasons for which the package refuses its input.
+
+// A number in a case is the index of the sample that's at fault.
+pub type Problem =
+  | too_few_samples
+  | sizes_differ
+  | position_not_finite(Int)
+  | value_not_finite(Int)
+  | position_out_of_order(Int)
+  | overflow
+
+pub Problem is Shown {
+  fn text(self) -> Text {
+    match self {
+      :too_few_samples => "a trace needs at least three samples"
+      :sizes_differ => "a trace needs one position for each value"
+      :position_not_finite(at) => "the position of sample {at} isn't finite"
+      :value_not_finite(at) => "the value of sample {at} isn't finite"
+      :position_out_of_order(at) => "the positions stop rising or falling steadily at sample {at}"
+      :overflow => "the trace's numbers are too large to work with in 64-bit floats"
+    }
+  }
+}
