@@ -1,0 +1,45 @@
+// Estimates a trace's noise before anything is known of its background.
+
+import ./statistics { median }
+
+// Half of a normal distribution lies within this many standard deviations of its mean.
+const median_normal_deviation = 0.674489750196
+
+// With fewer samples than this, the empty stretches give a worse estimate than the whole trace.
+const enough_empty_samples = 50
+
+// The smallest step has to occur this often to be taken for the instrument's resolution.
+const enough_steps = 8
+
+// Returns the standard deviation of the noise. Each sample is compared with the line through its
+// neighbors, which cancels drift, and the median of those deviations ignores the peaks.
+pub fn estimate(positions: [F64], values: [F64], is_empty: [Bool]) -> F64 {
+  require values.size >= 3, positions.size == values.size, is_empty.size == values.size
+
+  var everywhere = List<F64>(), where_empty = List<F64>()
+  for at in 1..values.size - 1 {
+    share = (positions[at] - positions[at - 1]) / (positions[at + 1] - positions[at - 1])
+    on_line = values[at - 1] + share * (values[at + 1] - values[at - 1])
+
+    // The line carries some of the neighbors' noise too.
+    gain = (1.0 + share * share + (1.0 - share) * (1.0 - share)).sqrt()
+    deviation = (values[at] - on_line).abs() / gain
+    everywhere.push(deviation)
+    if is_empty[at - 1] and is_empty[at] and is_empty[at + 1] { where_empty.push(deviation) }
+  }
+
+  deviations = if where_empty.size >= enough_empty_samples { where_empty } else { everywhere }
+  max(median(deviations) / median_normal_deviation, resolution(values) / 12.0.sqrt())
+}
+
+// Returns the size of one count if the values look like a digitizer's, and otherwise 0. A quiet
+// digitizer mostly repeats itself, so its median deviation is 0, and each flicker would be a peak.
+fn resolution(values: [F64]) -> F64 {
+  require not values.is_empty()
+
+  steps = List.filled_by(values.size - 1, at => (values[at + 1] - values[at]).abs())
+  if not steps.has(0.0) { return 0.0 }
+  smallest = steps.filter(step => step > 0.0).min() else return 0.0
+  repeats = steps.count(step => smallest <= step <= smallest * 1.001)
+  if repeats >= enough_steps { smallest } else { 0.0 }
+}
