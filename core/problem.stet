@@ -1,12 +1,15 @@
 // The reasons for which the package refuses its input.
 
-// A number in a case is the index of the sample that's at fault.
+// An Int in a case is the index of the sample or the stretch that's at fault.
 pub type Problem =
   | too_few_samples
   | sizes_differ
   | position_not_finite(Int)
   | value_not_finite(Int)
   | position_out_of_order(Int)
+  | stretch_not_a_number(Int)
+  | invalid_noise
+  | widest_peak_below(F64)
   | overflow
 
 pub Problem is Shown {
@@ -17,6 +20,9 @@ pub Problem is Shown {
       :position_not_finite(at) => "the position of sample {at} isn't finite"
       :value_not_finite(at) => "the value of sample {at} isn't finite"
       :position_out_of_order(at) => "the positions stop rising or falling steadily at sample {at}"
+      :stretch_not_a_number(at) => "an end of empty stretch {at} isn't a number"
+      :invalid_noise => "noise has to be finite, and not negative"
+      :widest_peak_below(least) => "widest_peak has to be at least {least} for this trace"
       :overflow => "the trace's numbers are too large to work with in 64-bit floats"
     }
   }

@@ -1,0 +1,115 @@
+// A trace in the form that the fitting works on: left to right, with its peaks pointing up, and in
+// units that keep the arithmetic well scaled whatever the instrument's are.
+
+import ./noise
+import ./problem { Problem }
+import ./samples { Trace }
+import ./statistics { median }
+
+// Which way the peaks point: up for emission or absorbance, and down for transmittance.
+pub type Direction = up | down
+
+// A range of positions. It includes both ends, which may come in either order and may be infinite.
+pub data Stretch { from: F64, to: F64 }
+
+pub fn Stretch.covers(self, position: F64) -> Bool {
+  @from <= position <= @to or @to <= position <= @from
+}
+
+pub data Frame {
+  // Distances from the first sample, in widths of the widest peak.
+  places: List<F64>,
+
+  // The values, from 0 at the one that's furthest from the peaks' tips to 1 at the highest tip.
+  heights: List<F64>,
+
+  // Whether each sample is in a stretch that was declared empty.
+  is_empty: List<Bool>,
+
+  // The standard deviation of the noise, as a height.
+  noise: F64,
+
+  // The height below which a difference could be an effect of rounding.
+  rounding: F64,
+
+  // How many samples a peak of the widest width has.
+  density: F64,
+
+  // What a place of 1 is as a distance, and what heights of 0 and 1 are as values.
+  widest_peak: F64,
+  origin: F64,
+  unit: F64,
+} where heights.size == places.size and is_empty.size == places.size and places.size >= 3
+
+pub fn Frame.new(
+  trace: Trace,
+  direction: Direction,
+  empty: [Stretch],
+  widest_peak: F64? = none,
+  known_noise: F64? = none,
+) -> Frame fails Problem {
+  claim if succeeds {
+    result.places.size == trace.positions.size and every at, position in trace.positions {
+      result.is_empty[at] == empty.any(stretch => stretch.covers(position))
+    }
+  }
+
+  if empty.find_where(stretch => stretch.from.is_nan() or stretch.to.is_nan()) is some(at) {
+    fail :stretch_not_a_number(at)
+  }
+
+  if known_noise is some(given) and not (given.is_finite() and given >= 0.0) { fail :invalid_noise }
+
+  var low = trace.values[0], high = low
+  for value in trace.values {
+    low = min(low, value)
+    high = max(high, value)
+  }
+
+  if not (high - low).is_finite() or not trace.span().is_finite() { fail :overflow }
+
+  range = if high > low { high - low } else { 1.0 }
+  (origin, unit) = match direction {
+    :up => (low, range)
+    :down => (high, -range)
+  }
+
+  heights = trace.values.map(value => (value - origin) / unit)
+  width = choose_width(trace, widest_peak)
+  places = trace.positions.map(position => (position - trace.positions[0]).abs() / width)
+  is_empty = trace.positions.map(position => empty.any(stretch => stretch.covers(position)))
+
+  // A break in the trace that's wider than any peak says nothing about how densely it's sampled.
+  var length = 0.0
+  for at in 1..places.size { length += min(places[at] - places[at - 1], 1.0) }
+
+  Frame {
+    noise: known_noise.map(given => given / range)
+      else noise.estimate(trace.positions, heights, is_empty),
+    rounding: 1e-9 + 4.0 * F64.epsilon() * (max(low.abs(), high.abs()) / range),
+    density: F64(places.size - 1) / length,
+    places,
+    heights,
+    is_empty,
+    widest_peak: width,
+    origin,
+    unit,
+  }
+}
+
+// The width of the widest peak. No peak is wider than the trace, whatever was asked for.
+fn choose_width(trace: Trace, asked: F64?) -> F64 fails Problem {
+  positions = trace.positions
+  spacing =
+    median(List.filled_by(positions.size - 1, at => (positions[at + 1] - positions[at]).abs()))
+  width = asked else max(trace.span() / 5.0, 16.0 * spacing)
+
+  // Even a peak of one sample is two spacings wide, so a smaller width would silently hide every
+  // peak. The other bound keeps places small enough for a float to tell their fractions apart.
+  least = min(max(2.0 * spacing, trace.span() * 1e-12), trace.span())
+  if not width >= least { fail :widest_peak_below(least) }
+  min(width, trace.span())
+}
+
+// Turns a height back into a value of the trace.
+pub fn Frame.value_of(self, height: F64) -> F64 { @origin + height * @unit }
