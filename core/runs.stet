@@ -1,0 +1,26 @@
+// Groups marked samples into runs.
+
+// The samples from `start` up to but not including `end`.
+pub data Run { start: Size, end: Size } where start < end
+
+// Returns each longest run of true marks, in order.
+pub fn find(marks: [Bool]) -> List<Run> {
+  claim every run in result { run.end <= marks.size }
+
+  var runs = List<Run>()
+  for at, is_marked in marks {
+    if not is_marked { continue }
+    if edit runs.last() is some(run) and run.end == at {
+      run.end = at + 1
+    } else {
+      runs.push(Run { start: at, end: at + 1 })
+    }
+  }
+
+  runs
+}
+
+expect find([true, true, false, false, true])
+  == [Run { start: 0, end: 2 }, Run { start: 4, end: 5 }]
+
+expect find([false]).is_empty()
