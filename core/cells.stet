@@ -1,0 +1,54 @@
+// Averages the samples in short cells. A floor is fitted to the cells, which have less noise than
+// the samples, and are equally many for a peak's width however finely the trace was sampled.
+
+import ./frame { Frame }
+
+pub const cells_per_peak = 32.0
+
+pub data Cell {
+  place: F64,
+  height: F64,
+  weight: F64,
+
+  // The standard deviation of `height`.
+  noise: F64,
+
+  // Whether it has a sample that was declared empty, so that the floor should pass through it.
+  is_anchor: Bool,
+}
+
+// Takes weighted means. Samples with no weight are left out, so a discounted peak leaves a gap.
+pub fn average(frame: Frame, weights: [F64]) -> List<Cell> {
+  require weights.size == frame.places.size
+
+  var cells = List<Cell>(), at = 0
+  while at < weights.size {
+    if not weights[at] > 0.0 {
+      at += 1
+      continue
+    }
+
+    start = frame.places[at]
+    var offsets = 0.0, heights = 0.0, total = 0.0, squares = 0.0, is_anchor = false
+    loop {
+      weight = weights[at]
+      offsets += weight * (frame.places[at] - start)
+      heights += weight * frame.heights[at]
+      total += weight
+      squares += weight * weight
+      if frame.is_empty[at] { is_anchor = true }
+      at += 1
+      if at == weights.size or frame.places[at] - start >= 1.0 / cells_per_peak { break }
+    }
+
+    cells.push(Cell {
+      place: start + offsets / total,
+      height: heights / total,
+      weight: total,
+      noise: frame.noise * squares.sqrt() / total,
+      is_anchor,
+    })
+  }
+
+  cells
+}

@@ -1,0 +1,131 @@
+// The three ways of drawing a floor under a trace's cells.
+
+import ./cells { Cell, cells_per_peak }
+import ./envelope
+import ./spline { Spline }
+import ./statistics { median }
+
+pub type Method = asymmetric_smoothing | rolling_minimum | convex_hull
+
+// The lengths over which curves are smoothed, in widths of the widest peak. A longer one keeps a
+// floor out of broad peaks, and a shorter one lets it follow the background more closely.
+const searching_length = 1.0 / 9.0
+const following_length = 1.0 / 14.0
+const trend_length = 1.0 / 4.0
+
+// The share of its weight that a cell keeps while it's above the curve.
+const asymmetry = 0.01
+const most_reweightings = 20
+
+// How many times an envelope's trend is refined.
+const trend_rounds = 4
+
+// `has_peaks` is true until the peaks have been discounted from the cells. `density` is the number
+// of samples in a peak's width.
+pub fn draw(method: Method, cells: [Cell], density: F64, has_peaks: Bool) -> Spline {
+  require not cells.is_empty()
+
+  match method {
+    :asymmetric_smoothing => if has_peaks {
+      smooth_from_below(cells, density)
+    } else {
+      smooth(cells, cells.map(cell => cell.weight), density, following_length)
+    }
+    :rolling_minimum => follow_envelope(cells, has_peaks, envelope.rolling_minimum)
+    :convex_hull => follow_envelope(cells, has_peaks, envelope.convex_hulls)
+  }
+}
+
+fn smooth(cells: [Cell], weights: [F64], density: F64, length: F64) -> Spline {
+  require not cells.is_empty(), weights.size == cells.size
+  claim result.knots.size == cells.size
+
+  // Over less than a sample's spacing, the curve would pass through every sample.
+  stiffness = density * max(length, 1.0 / density).powi(4)
+  spline.fit(cells.map(cell => cell.place), cells.map(cell => cell.height), weights, stiffness)
+}
+
+// Asymmetric least squares: smooths again and again, giving little weight to the cells that were
+// above the last curve, until they're the same ones twice.
+fn smooth_from_below(cells: [Cell], density: F64) -> Spline {
+  require not cells.is_empty()
+
+  var weights = cells.map(cell => cell.weight)
+  var curve = smooth(cells, weights, density, searching_length)
+  for _ in 0..most_reweightings {
+    next = List.filled_by(cells.size, at => {
+      cell = cells[at]
+      is_above = cell.height - curve.knots[at].height > cell.noise and not cell.is_anchor
+      if is_above { cell.weight * asymmetry } else { cell.weight }
+    })
+
+    if next == weights { break }
+    weights = next
+    curve = smooth(cells, weights, density, searching_length)
+  }
+
+  curve
+}
+
+// An envelope alone would shave the top off every arch in the background. So it's taken of what's
+// left after a stiff trend, which is fitted to the previous round's floor.
+fn follow_envelope(cells: [Cell], has_peaks: Bool, lower: fn([F64], [F64]) -> List<F64>) -> Spline {
+  require not cells.is_empty()
+
+  places = cells.map(cell => cell.place)
+  weights = List.filled(cells.size, 1.0)
+  var floor = spline.fit(places, List.filled(cells.size, 0.0), weights, 0.0)
+  for _ in 0..trend_rounds {
+    floor = spline.fit(places, floor.heights(), weights, cells_per_peak * trend_length.powi(4))
+    detrended = List.filled_by(cells.size, at => cells[at].height - floor.knots[at].height)
+
+    // Raising the knots, and leaving their bends, adds the envelope as straight lines between them.
+    for at, height in between_anchors(cells, places, detrended, lower) {
+      floor.knots[at].height += height
+    }
+  }
+
+  if not has_peaks { center_in_noise(cells, edit floor) }
+  floor
+}
+
+// Takes the envelope of each piece from one anchor to the next. Either kind of envelope touches the
+// ends of its piece, so the whole passes through every anchor.
+fn between_anchors(
+  cells: [Cell],
+  places: [F64],
+  heights: [F64],
+  lower: fn([F64], [F64]) -> List<F64>,
+) -> List<F64> {
+  require places.size == cells.size, heights.size == cells.size
+  claim result.size == cells.size
+
+  var whole = copy heights, start = 0
+  for end, cell in cells {
+    if not cell.is_anchor and end + 1 < cells.size { continue }
+    piece = lower(places[start..end + 1], heights[start..end + 1])
+    for at in start..end {
+      whole[at] = piece.get(at - start) else panic("an envelope is too short")
+    }
+
+    start = end
+  }
+
+  whole
+}
+
+// An envelope runs along the bottom of the noise, which would add to every area.
+fn center_in_noise(cells: [Cell], edit floor: Spline) {
+  require floor.knots.size == cells.size
+
+  var gaps = List<F64>()
+  for at, cell in cells {
+    if not cell.is_anchor { gaps.push(cell.height - floor.knots[at].height) }
+  }
+
+  if gaps.is_empty() { return }
+  lift = median(gaps)
+  for at, cell in cells {
+    if not cell.is_anchor { floor.knots[at].height += lift }
+  }
+}
