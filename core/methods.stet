@@ -9,8 +9,9 @@ pub type Method = asymmetric_smoothing | rolling_minimum | convex_hull
 
 // The lengths over which curves are smoothed, in widths of the widest peak. A longer one keeps a
 // floor out of broad peaks, and a shorter one lets it follow the background more closely.
-const searching_length = 1.0 / 9.0
-const following_length = 1.0 / 14.0
+const searching_length = 1.0 / 7.0
+const following_lengths = [1.0 / 3.0, 1.0 / 5.0, 1.0 / 8.0]
+const closest_length = 1.0 / 14.0
 const trend_length = 1.0 / 4.0
 
 // The share of its weight that a cell keeps while it's above the curve.
@@ -29,7 +30,7 @@ pub fn draw(method: Method, cells: [Cell], density: F64, has_peaks: Bool) -> Spl
     :asymmetric_smoothing => if has_peaks {
       smooth_from_below(cells, density)
     } else {
-      smooth(cells, cells.map(cell => cell.weight), density, following_length)
+      smooth_within_noise(cells, density)
     }
     :rolling_minimum => follow_envelope(cells, has_peaks, envelope.rolling_minimum)
     :convex_hull => follow_envelope(cells, has_peaks, envelope.convex_hulls)
@@ -65,6 +66,35 @@ fn smooth_from_below(cells: [Cell], density: F64) -> Spline {
   }
 
   curve
+}
+
+// Returns the stiffest curve that the cells allow. One that bent more than it had to would climb
+// the hidden tails of a low peak, and swallow a little more of it on each pass.
+fn smooth_within_noise(cells: [Cell], density: F64) -> Spline {
+  require not cells.is_empty()
+
+  weights = cells.map(cell => cell.weight)
+  for length in following_lengths {
+    curve = smooth(cells, weights, density, length)
+    if is_within_noise(cells, curve) { return curve }
+  }
+
+  smooth(cells, weights, density, closest_length)
+}
+
+// A chi-squared test, at two standard deviations. Cells that weigh less than a sample are a peak's
+// flanks, which the curve isn't meant to follow.
+fn is_within_noise(cells: [Cell], curve: Spline) -> Bool {
+  require curve.knots.size == cells.size
+
+  var squares = 0.0, count = 0.0
+  for at, cell in cells {
+    if cell.weight < 1.0 { continue }
+    squares += ((cell.height - curve.knots[at].height) / cell.noise).powi(2)
+    count += 1.0
+  }
+
+  squares <= count + 2.0 * (2.0 * count).sqrt()
 }
 
 // An envelope alone would shave the top off every arch in the background. So it's taken of what's

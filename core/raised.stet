@@ -35,7 +35,7 @@ pub fn find(frame: Frame, floor: [F64], misfit: F64, threshold: F64) -> List<Boo
   }
 
   for run in runs.find(is_raised) {
-    if not outgrows_bow(frame.places, floor, excess, run) {
+    if not outgrows_bow(frame.places, floor, excess, run, threshold * frame.noise) {
       for at in run.start..run.end { is_raised[at] = false }
     }
   }
@@ -74,7 +74,7 @@ fn score(excess: [F64], reach: Int, noise: F64, misfit: F64) -> List<F64> {
 
 // Where a floor bridges an arch of the background, it falls a little short. What's left over can be
 // far above the noise of a clean trace, but it's small beside the arch.
-fn outgrows_bow(places: [F64], floor: [F64], excess: [F64], run: Run) -> Bool {
+fn outgrows_bow(places: [F64], floor: [F64], excess: [F64], run: Run, reach_of_noise: F64) -> Bool {
   require floor.size == places.size, excess.size == places.size, run.end <= places.size
 
   flank = (run.end - run.start) / 4 + 1
@@ -86,5 +86,8 @@ fn outgrows_bow(places: [F64], floor: [F64], excess: [F64], run: Run) -> Bool {
     )
   }
 
-  excess[run.start..run.end].any(height => height >= share_of_bow * bow)
+  // The noise adds to the highest sample, so a low bump's height is taken to be twice its mean.
+  heights = excess[run.start..run.end]
+  heights.any(height => height - reach_of_noise >= share_of_bow * bow)
+    or 2.0 * heights.sum() / F64(heights.size) >= share_of_bow * bow
 }

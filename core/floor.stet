@@ -1,0 +1,95 @@
+// Fits a floor again and again, each time discounting what stood well above the last one.
+
+import ./cells { Cell }
+import ./frame { Frame }
+import ./methods { Method }
+import ./raised
+import ./runs
+import ./spline { Spline }
+
+// Most traces settle in a few passes. The rest have an edge that moves back and forth in the noise.
+const most_passes = 20
+
+// The weight of a sample that was declared empty, where an ordinary one has 1.
+const empty_weight = 100.0
+
+// The weight of a sample just beside a region, where a peak's tail may be hidden in the noise.
+const flank_weight = 0.01
+
+// A region's flanks stop where it would be this wide with them, in widths of the widest peak.
+const widest_gap = 1.25
+
+// A height for each sample, and whether the sample stands above it.
+pub data Floor { heights: List<F64>, is_raised: List<Bool> } where heights.size == is_raised.size
+
+pub fn fit(frame: Frame, method: Method, threshold: F64) -> Floor {
+  claim result.heights.size == frame.places.size
+  claim every at, is_raised in result.is_raised { not (is_raised and frame.is_empty[at]) }
+
+  var floor = fit_once(frame, method, threshold, List.filled(frame.places.size, false), true)
+  for _ in 1..most_passes {
+    // With every sample raised, there would be nothing to fit.
+    if not floor.is_raised.has(false) { break }
+    next = fit_once(frame, method, threshold, floor.is_raised, false)
+    has_settled = next.is_raised == floor.is_raised
+    floor = next
+    if has_settled { break }
+  }
+
+  floor
+}
+
+fn fit_once(
+  frame: Frame,
+  method: Method,
+  threshold: F64,
+  discounted: [Bool],
+  is_first: Bool,
+) -> Floor {
+  require discounted.size == frame.places.size
+  claim result.heights.size == frame.places.size
+  claim every at, is_raised in result.is_raised { not (is_raised and frame.is_empty[at]) }
+
+  kept = cells.average(frame, weigh(frame, discounted))
+  if kept.is_empty() { panic("a sample that isn't discounted has some weight") }
+  curve = methods.draw(method, kept, frame.density, is_first)
+  heights = curve.heights_at(frame.places)
+  Floor { is_raised: raised.find(frame, heights, misfit(kept, curve), threshold), heights }
+}
+
+fn weigh(frame: Frame, discounted: [Bool]) -> List<F64> {
+  require discounted.size == frame.places.size
+  claim result.size == discounted.size
+
+  size = discounted.size
+  var weights = List.filled(size, 1.0)
+  for run in runs.find(discounted) {
+    width = F64(run.end - run.start)
+    flank = 1 + min(width / 3.0, (widest_gap * frame.density - width) / 2.0).to_int_clamped(0, size)
+    for at in max(run.start - flank, 0)..min(run.end + flank, size) { weights[at] = flank_weight }
+  }
+
+  for at in 0..size {
+    if discounted[at] { weights[at] = 0.0 }
+    if frame.is_empty[at] { weights[at] = empty_weight }
+  }
+
+  weights
+}
+
+// How far the curve strays from the background, beyond what the noise explains. Only the cells
+// below it can tell, since those above may hold peaks. This also takes in slow, correlated noise.
+fn misfit(kept: [Cell], curve: Spline) -> F64 {
+  require curve.knots.size == kept.size
+
+  var squares = 0.0, count = 0.0
+  for at, cell in kept {
+    depth = curve.knots[at].height - cell.height
+    if depth > 0.0 and cell.weight >= 1.0 {
+      squares += depth * depth - cell.noise * cell.noise
+      count += 1.0
+    }
+  }
+
+  if squares > 0.0 { (squares / count).sqrt() } else { 0.0 }
+}
