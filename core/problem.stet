@@ -8,6 +8,7 @@ pub type Problem =
   | value_not_finite(Int)
   | position_out_of_order(Int)
   | stretch_not_a_number(Int)
+  | invalid_margin
   | invalid_noise
   | widest_peak_below(F64)
   | overflow
@@ -21,6 +22,7 @@ pub Problem is Shown {
       :value_not_finite(at) => "the value of sample {at} isn't finite"
       :position_out_of_order(at) => "the positions stop rising or falling steadily at sample {at}"
       :stretch_not_a_number(at) => "an end of empty stretch {at} isn't a number"
+      :invalid_margin => "the margin has to be finite, and not negative"
       :invalid_noise => "noise has to be finite, and not negative"
       :widest_peak_below(least) => "widest_peak has to be at least {least} for this trace"
       :overflow => "the trace's numbers are too large to work with in 64-bit floats"
