@@ -1,9 +1,159 @@
 // Separates a slowly varying background from the peaks that ride on it.
+//
+// Make a Trace, and pass it to `separate`. That fits a floor by each of three methods, and returns
+// the background, the corrected trace, and each raised region's area under all three.
 
 pub module
 
+import ./core/areas
+import ./core/floor { Floor }
+import ./core/frame { Frame }
+import ./core/methods
 import ./core/problem
+import ./core/runs { Run }
 import ./core/samples
 
+pub type Areas = areas.Areas
+pub type Direction = frame.Direction
+pub type Margin = areas.Margin
+pub type Method = methods.Method
 pub type Problem = problem.Problem
+pub type Stretch = frame.Stretch
 pub type Trace = samples.Trace
+
+pub data Options {
+  // The method that gives the background and draws the regions. All three give areas.
+  method: Method = :asymmetric_smoothing,
+
+  // The width, from foot to foot, of the broadest feature to keep out of the background. By default
+  // it's a fifth of the trace, or 16 samples if that's more.
+  widest_peak: F64? = none,
+
+  // The standard deviation of the noise. By default it's estimated.
+  noise: F64? = none,
+
+  // How many standard deviations above the floor count as raised.
+  threshold: F64 = 5.0,
+}
+
+// The number is an index into the separation's regions.
+pub type Label = background | region(Size)
+
+// Consecutive samples that stand out from the background. It may hold several overlapping peaks.
+pub data Region {
+  // The indexes of its samples are start..end, which leaves out `end`.
+  start: Size,
+  end: Size,
+
+  // The positions of its first and last samples.
+  from: F64,
+  to: F64,
+
+  // Its area under the chosen method, and under each.
+  area: F64,
+  areas: Areas,
+
+  // Whether two methods' areas differ by more than the margin.
+  is_uncertain: Bool,
+}
+
+pub data Separation {
+  // These have an item for each sample, in the trace's order. Corrected peaks keep their direction.
+  background: List<F64>,
+  corrected: List<F64>,
+  labels: List<Label>,
+
+  // These are in the trace's order too.
+  regions: List<Region>,
+
+  // What was used, whether it was given or worked out.
+  noise: F64,
+  widest_peak: F64,
+}
+
+// `empty` lists the stretches that are known to have no peaks.
+pub fn separate(
+  trace: Trace,
+  direction: Direction,
+  margin: Margin,
+  empty: [Stretch] = [],
+  options: Options = Options {},
+) -> Separation fails Problem {
+  if not margin.is_valid() { fail :invalid_margin }
+  if not (options.threshold.is_finite() and options.threshold >= 1.0) { fail :invalid_threshold }
+
+  frame = Frame.new(trace, direction, empty, options.widest_peak, options.noise)
+  floors = Floors {
+    asymmetric_smoothing: floor.fit(frame, :asymmetric_smoothing, options.threshold),
+    rolling_minimum: floor.fit(frame, :rolling_minimum, options.threshold),
+    convex_hull: floor.fit(frame, :convex_hull, options.threshold),
+  }
+
+  chosen = floors.under(options.method)
+  raised = runs.find(chosen.is_raised)
+  regions = raised.map(run => {
+    measured = Areas {
+      asymmetric_smoothing: area_above(trace, frame, floors.asymmetric_smoothing, run),
+      rolling_minimum: area_above(trace, frame, floors.rolling_minimum, run),
+      convex_hull: area_above(trace, frame, floors.convex_hull, run),
+    }
+
+    Region {
+      start: run.start,
+      end: run.end,
+      from: trace.positions[run.start],
+      to: trace.positions[run.end - 1],
+      area: measured.under(options.method),
+      areas: measured,
+      is_uncertain: measured.is_uncertain(options.method, margin),
+    }
+  })
+
+  background = chosen.heights.map(height => frame.value_of(height))
+  separation = Separation {
+    corrected: List.filled_by(background.size, at => trace.values[at] - background[at]),
+    labels: label_samples(background.size, raised),
+    background,
+    regions,
+    noise: options.noise else (frame.noise * frame.unit.abs()),
+    widest_peak: frame.widest_peak,
+  }
+
+  if not separation.is_finite() { fail :overflow }
+  separation
+}
+
+data Floors { asymmetric_smoothing: Floor, rolling_minimum: Floor, convex_hull: Floor }
+
+fn Floors.under(self, method: Method) -> read Floor {
+  match method {
+    :asymmetric_smoothing => @asymmetric_smoothing
+    :rolling_minimum => @rolling_minimum
+    :convex_hull => @convex_hull
+  }
+}
+
+fn area_above(trace: Trace, frame: Frame, floor: Floor, run: Run) -> F64 {
+  var area = 0.0
+  for at in run.start..run.end {
+    area += (frame.heights[at] - floor.heights[at]) * trace.share_of_axis(at)
+  }
+
+  area * frame.unit.abs()
+}
+
+fn label_samples(size: Size, raised: [Run]) -> List<Label> {
+  var labels = List.filled(size, Label.background)
+  for number, run in raised {
+    for at in run.start..run.end { labels[at] = :region(number) }
+  }
+
+  labels
+}
+
+fn Separation.is_finite(self) -> Bool {
+  @noise.is_finite()
+    and @background.all(value => value.is_finite())
+    and @corrected.all(value => value.is_finite())
+    and @regions.all(region => Method.all.all(method => region.areas.under(method).is_finite()))
+}

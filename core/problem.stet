@@ -10,6 +10,7 @@ pub type Problem =
   | stretch_not_a_number(Int)
   | invalid_margin
   | invalid_noise
+  | invalid_threshold
   | widest_peak_below(F64)
   | overflow
 
@@ -24,6 +25,7 @@ pub Problem is Shown {
       :stretch_not_a_number(at) => "an end of empty stretch {at} isn't a number"
       :invalid_margin => "the margin has to be finite, and not negative"
       :invalid_noise => "noise has to be finite, and not negative"
+      :invalid_threshold => "threshold has to be finite, and at least 1"
       :widest_peak_below(least) => "widest_peak has to be at least {least} for this trace"
       :overflow => "the trace's numbers are too large to work with in 64-bit floats"
     }

@@ -1,0 +1,74 @@
+// What `separate` returns, and what it refuses.
+
+import backdrop { Label, Method, Options, Stretch, Trace, separate }
+import ./synthetic { Peak, sharp_peaks, spectrum }
+
+test "a clean triangle on a slope, worked by hand" {
+  values = List.filled_by(41, at => F64(10 + at + max(0, 9 - 3 * (at - 20).abs())))
+  trace = Trace.new(List.filled_by(41, at => 0.5 * F64(at)), values)
+  found = separate(trace, :up, :fraction(0.05))
+  expect found.regions is [region]
+    and (region.start, region.end, region.from, region.to) == (18, 23, 9.0, 11.0)
+    and region.area.is_near(13.5, 1e-6)
+    and not region.is_uncertain
+
+  for at, background in found.background { expect background.is_near(F64(10 + at), 1e-6) }
+  expect found.corrected[20].is_near(9.0, 1e-6)
+  expect found.labels[17..19] == [Label.background, Label.region(0)]
+}
+
+test "a level trace is all background" {
+  (value, size) = (each(0.0, -7.5, 1e300), each(3, 4, 100))
+  trace = Trace.from_values(List.filled(size, value))
+  found =
+    separate(trace, each(:up, :down), :area(0.0), options: Options { method: each(Method.all) })
+  expect found.regions.is_empty() and found.background == trace.values and found.noise == 0.0
+}
+
+test "downward peaks mirror upward ones, and their areas are still positive" {
+  trace = spectrum(:decay, sharp_peaks, 1.0)
+  up = separate(trace, :up, :fraction(0.05))
+  down = separate(Trace.new(trace.positions, trace.values.map(y => -y)), :down, :fraction(0.05))
+  expect up.regions.size == 3 and down.regions == up.regions and down.noise == up.noise
+  expect down.corrected == up.corrected.map(y => -y)
+}
+
+test "the chosen method gives the background, and the area of the corrected trace" {
+  method = each(Method.all)
+  found = separate(spectrum(:wave, sharp_peaks, 1.0), :up, :area(1.0), options: Options { method })
+  expect found.regions.size == 3
+  for region in found.regions {
+    expect region.area == region.areas.under(method)
+    expect region.area.is_near(found.corrected[region.start..region.end].sum(), 1e-6)
+  }
+}
+
+test "a stretch that's declared empty is background, even if it has a peak" {
+  empty = [Stretch { from: 560.0, to: 440.0 }]
+  options = Options { method: each(Method.all) }
+  found = separate(spectrum(:slope, sharp_peaks, 1.0), :up, :fraction(0.1), empty, options)
+  expect found.labels[440..561].all(label => label == :background)
+  expect found.labels[200] is :region(_) and found.labels[800] is :region(_)
+}
+
+test "a higher threshold, or more noise, leaves out the lower peaks" {
+  trace = spectrum(:level, [sharp_peaks[1], Peak { center: 200.0, width: 2.0, height: 8.0 }], 1.0)
+  expect separate(trace, :up, :fraction(0.1)).regions.size == 2
+
+  options = each(Options { threshold: 30.0 }, Options { noise: 6.0 })
+  found = separate(trace, :up, :fraction(0.1), options: options)
+  expect found.regions is [region] and region.from < 500.0 < region.to
+}
+
+test "settings that make no sense are refused" {
+  trace = spectrum(:level, [], 1.0)
+  expect separate(trace, :up, :fraction(-0.1)) fails :invalid_margin
+  options = Options { threshold: each(0.5, F64.nan(), F64.infinity()) }
+  expect separate(trace, :up, :area(1.0), options: options) fails :invalid_threshold
+}
+
+test "an area that doesn't fit in a float is refused" {
+  values = List.filled_by(50, at => if at == 25 { 1e200 } else { 0.0 })
+  trace = Trace.new(List.filled_by(50, at => 1e200 * F64(at)), values)
+  expect separate(trace, :up, :area(1.0)) fails :overflow
+}
