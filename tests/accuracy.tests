@@ -1,0 +1,105 @@
+// Compares the answers with the truth, on made-up traces of many kinds.
+
+import backdrop { Method, Options, Region, Separation, Stretch, Trace, separate }
+import random
+import ./synthetic { Drift, Peak, sampled, sharp_peaks, spectrum }
+
+fn run(trace: Trace, options: Options = Options {}) -> Separation {
+  separate(trace, :up, :fraction(0.1), options: options)
+}
+
+fn region_of(found: Separation, peak: Peak) -> Region {
+  found.regions.first_where(
+    region => min(region.from, region.to) <= peak.center <= max(region.from, region.to)
+  ) else panic("the peak at {peak.center} wasn't found")
+}
+
+// How far an area is from the truth, as a fraction.
+fn error(area: F64, peak: Peak) -> F64 { (area / peak.area() - 1.0).abs() }
+
+test "noise and drift alone give no regions" {
+  noise = each(0.0, 0.1, 1.0, 10.0)
+  found = run(spectrum(each(Drift.all), [], noise, each(0..4)))
+  expect found.regions.is_empty()
+  expect found.noise.is_near(noise, 0.15 * noise + 0.001)
+}
+
+test "sharp peaks keep their areas on any drift" {
+  found = run(spectrum(each(Drift.all), sharp_peaks, each(0.1, 1.0), each(0..4)))
+  expect found.regions.size == 3
+  for peak in sharp_peaks { expect error(region_of(found, peak).area, peak) < 0.05 }
+}
+
+test "on a straight background the methods agree, so nothing is flagged" {
+  found =
+    run(spectrum(each(Drift.level, Drift.slope), sharp_peaks, each(0.0, 0.1, 1.0), each(0..4)))
+  expect found.regions.size == 3 and not found.regions.any(region => region.is_uncertain)
+}
+
+test "a peak as broad as the widest keeps its area under every method" {
+  peak = Peak { center: 550.0, width: 33.0, height: 50.0 }
+  found = run(spectrum(each(Drift.all), [peak], each(0.0, 0.1, 1.0), each(0..2)))
+  for method in Method.all {
+    expect error(region_of(found, peak).areas.under(method), peak) < 0.1
+  }
+}
+
+test "a broad peak that's no higher than the noise is kept out of the background" {
+  peak = Peak { center: 500.0, width: 25.0, height: 1.0 }
+  positions = List.filled_by(20_001, at => F64(at) / 20.0)
+  found = run(sampled(positions, each(Drift.level, Drift.slope), [peak], 1.0, each(0..3)))
+  expect error(region_of(found, peak).area, peak) < 0.25
+}
+
+test "widest_peak decides whether a hump is a peak or background" {
+  hump = Peak { center: 500.0, width: 80.0, height: 40.0 }
+  trace = spectrum(:slope, [hump], 1.0, each(0..4))
+  expect error(region_of(run(trace, Options { widest_peak: 500.0 }), hump).area, hump) < 0.1
+  expect run(trace, Options { widest_peak: 40.0 }).regions.is_empty()
+}
+
+test "a hump that could be either is flagged, and a sharp peak beside it isn't" {
+  hump = Peak { center: 600.0, width: 55.0, height: 40.0 }
+  found = run(spectrum(:slope, [sharp_peaks[0], hump], 1.0, each(0..4)))
+  expect region_of(found, hump).is_uncertain and not region_of(found, sharp_peaks[0]).is_uncertain
+}
+
+test "thirty crowded peaks are told apart" {
+  peaks = List.filled_by(30, n => Peak {
+    center: 40.0 + 31.0 * F64(n),
+    width: 3.0,
+    height: F64(40 + n * 37 % 60),
+  })
+
+  found = run(spectrum(each(Drift.all), peaks, 1.0))
+  expect found.regions.size == 30
+  for peak in peaks { expect error(region_of(found, peak).area, peak) < 0.1 }
+}
+
+test "areas don't depend on the axis being even, rising or unbroken" {
+  var rng = random.new(each(0..4))
+  uneven = List.filled_by(2000, _ => 1000.0 * rng.float().powi(2)).sorted_by(x => x)
+  broken = List.filled_by(1001, at => F64(at)).filter(x => not 260.0 < x < 440.0)
+  found = run(sampled(each(uneven, uneven.reversed(), broken), :decay, sharp_peaks, 0.5))
+  expect found.regions.size == 3
+  for peak in sharp_peaks { expect error(region_of(found, peak).area, peak) < 0.05 }
+}
+
+test "the units of the axis and of the values don't matter" {
+  trace = spectrum(:wave, sharp_peaks, 1.0)
+  (stretch, gain) = (each(1e-100, 1e100), each(1e-100, 1e100))
+  moved = Trace.new(
+    trace.positions.map(x => (x + 1e6) * stretch),
+    trace.values.map(y => (y - 1e6) * gain),
+  )
+  (plain, scaled) = (run(trace), run(moved))
+  expect scaled.labels == plain.labels
+  for at, region in plain.regions {
+    expect (scaled.regions[at].area / stretch / gain / region.area).is_near(1.0, 0.001)
+  }
+}
+
+test "a digitizer's steps aren't peaks" {
+  trace = spectrum(each(Drift.all), sharp_peaks, each(0.0, 0.2))
+  expect run(Trace.from_values(trace.values.map(y => y.round()))).regions.size == 3
+}
