@@ -2,7 +2,7 @@
 
 import ./cells { Cell, cells_per_peak }
 import ./envelope
-import ./spline { Spline }
+import ./spline { Knot, Spline }
 import ./statistics { median }
 
 pub type Method = asymmetric_smoothing | rolling_minimum | convex_hull
@@ -26,14 +26,34 @@ const trend_rounds = 4
 pub fn draw(method: Method, cells: [Cell], density: F64, has_peaks: Bool) -> Spline {
   require not cells.is_empty()
 
-  match method {
-    :asymmetric_smoothing => if has_peaks {
-      smooth_from_below(cells, density)
-    } else {
-      smooth_within_noise(cells, density)
+  if method == :asymmetric_smoothing and not has_peaks {
+    return smooth_within_noise(cells, density)
+  }
+
+  // Each piece from one anchor to the next is drawn by itself. A stiff curve that had to cross a
+  // bump in an empty stretch would dip on either side, and the dips would look like peaks.
+  var knots = cells.map(cell => Knot { place: cell.place, height: cell.height }), start = 0
+  for end, cell in cells {
+    if not cell.is_anchor and end + 1 < cells.size { continue }
+    for at, knot in draw_from_below(method, cells[start..end + 1], density).knots {
+      knots[start + at] = knot
     }
-    :rolling_minimum => follow_envelope(cells, has_peaks, envelope.rolling_minimum)
-    :convex_hull => follow_envelope(cells, has_peaks, envelope.convex_hulls)
+
+    start = end
+  }
+
+  if not has_peaks { center_in_noise(cells, edit knots) }
+  Spline { knots }
+}
+
+fn draw_from_below(method: Method, cells: [Cell], density: F64) -> Spline {
+  require not cells.is_empty()
+  claim result.knots.size == cells.size
+
+  match method {
+    :asymmetric_smoothing => smooth_from_below(cells, density)
+    :rolling_minimum => follow_envelope(cells, envelope.rolling_minimum)
+    :convex_hull => follow_envelope(cells, envelope.convex_hulls)
   }
 }
 
@@ -98,8 +118,9 @@ fn is_within_noise(cells: [Cell], curve: Spline) -> Bool {
 }
 
 // An envelope alone would shave the top off every arch in the background. So it's taken of what's
-// left after a stiff trend, which is fitted to the previous round's floor.
-fn follow_envelope(cells: [Cell], has_peaks: Bool, lower: fn([F64], [F64]) -> List<F64>) -> Spline {
+// left after a stiff trend, which is fitted to the previous round's floor. Either kind of
+// envelope touches the first and last cells, so the floor passes through the anchors.
+fn follow_envelope(cells: [Cell], lower: fn([F64], [F64]) -> List<F64>) -> Spline {
   require not cells.is_empty()
 
   places = cells.map(cell => cell.place)
@@ -110,52 +131,24 @@ fn follow_envelope(cells: [Cell], has_peaks: Bool, lower: fn([F64], [F64]) -> Li
     detrended = List.filled_by(cells.size, at => cells[at].height - floor.knots[at].height)
 
     // Raising the knots, and leaving their bends, adds the envelope as straight lines between them.
-    for at, height in between_anchors(cells, places, detrended, lower) {
-      floor.knots[at].height += height
-    }
+    for at, height in lower(places, detrended) { floor.knots[at].height += height }
   }
 
-  if not has_peaks { center_in_noise(cells, edit floor) }
   floor
 }
 
-// Takes the envelope of each piece from one anchor to the next. Either kind of envelope touches the
-// ends of its piece, so the whole passes through every anchor.
-fn between_anchors(
-  cells: [Cell],
-  places: [F64],
-  heights: [F64],
-  lower: fn([F64], [F64]) -> List<F64>,
-) -> List<F64> {
-  require places.size == cells.size, heights.size == cells.size
-  claim result.size == cells.size
-
-  var whole = copy heights, start = 0
-  for end, cell in cells {
-    if not cell.is_anchor and end + 1 < cells.size { continue }
-    piece = lower(places[start..end + 1], heights[start..end + 1])
-    for at in start..end {
-      whole[at] = piece.get(at - start) else panic("an envelope is too short")
-    }
-
-    start = end
-  }
-
-  whole
-}
-
 // An envelope runs along the bottom of the noise, which would add to every area.
-fn center_in_noise(cells: [Cell], edit floor: Spline) {
-  require floor.knots.size == cells.size
+fn center_in_noise(cells: [Cell], edit knots: [Knot]) {
+  require knots.size == cells.size
 
   var gaps = List<F64>()
   for at, cell in cells {
-    if not cell.is_anchor { gaps.push(cell.height - floor.knots[at].height) }
+    if not cell.is_anchor { gaps.push(cell.height - knots[at].height) }
   }
 
   if gaps.is_empty() { return }
   lift = median(gaps)
   for at, cell in cells {
-    if not cell.is_anchor { floor.knots[at].height += lift }
+    if not cell.is_anchor { knots[at].height += lift }
   }
 }

@@ -103,3 +103,12 @@ test "a digitizer's steps aren't peaks" {
   trace = spectrum(each(Drift.all), sharp_peaks, each(0.0, 0.2))
   expect run(Trace.from_values(trace.values.map(y => y.round()))).regions.size == 3
 }
+
+test "declaring a bump empty brings every method's background up to it" {
+  bump = Peak { center: 500.0, width: 30.0, height: 20.0 }
+  options = Options { method: each(Method.all) }
+  empty = [Stretch { from: 400.0, to: 600.0 }]
+  found = separate(spectrum(:slope, [sharp_peaks[0], bump], 0.2), :up, :area(1.0), empty, options)
+  expect found.regions.size == 1
+  expect found.corrected[400..601].all(y => y.abs() < 1.0)
+}
