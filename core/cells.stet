@@ -5,6 +5,9 @@ import ./frame { Frame }
 
 pub const cells_per_peak = 32.0
 
+// A sample with this weight makes no difference to a cell that has any other kind.
+pub const discounted_weight = 1e-12
+
 pub data Cell {
   place: F64,
   height: F64,
@@ -17,17 +20,16 @@ pub data Cell {
   is_anchor: Bool,
 }
 
-// Takes weighted means. Samples with no weight are left out, so a discounted peak leaves a gap.
+// Whether it has only discounted samples. It then says just that the floor is somewhere below.
+pub fn Cell.is_discounted(self) -> Bool { @weight < 1e9 * discounted_weight }
+
+// Takes weighted means. The weights have to be positive.
 pub fn average(frame: Frame, weights: [F64]) -> List<Cell> {
   require weights.size == frame.places.size
+  claim not result.is_empty()
 
   var cells = List<Cell>(), at = 0
   while at < weights.size {
-    if not weights[at] > 0.0 {
-      at += 1
-      continue
-    }
-
     start = frame.places[at]
     var offsets = 0.0, heights = 0.0, total = 0.0, squares = 0.0, is_anchor = false
     loop {
@@ -41,8 +43,12 @@ pub fn average(frame: Frame, weights: [F64]) -> List<Cell> {
       if at == weights.size or frame.places[at] - start >= 1.0 / cells_per_peak { break }
     }
 
+    // Two cells at almost the same place would make the spline's equations singular.
+    place = start + offsets / total
+    if cells.last() is some(last) and place - last.place < 1e-4 { continue }
+
     cells.push(Cell {
-      place: start + offsets / total,
+      place,
       height: heights / total,
       weight: total,
       noise: frame.noise * squares.sqrt() / total,

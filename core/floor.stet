@@ -1,11 +1,11 @@
 // Fits a floor again and again, each time discounting what stood well above the last one.
 
-import ./cells { Cell }
+import ./cells
 import ./frame { Frame }
 import ./methods { Method }
+import ./misfit
 import ./raised
 import ./runs
-import ./spline { Spline }
 
 // Most traces settle in a few passes. The rest have an edge that moves back and forth in the noise.
 const most_passes = 20
@@ -50,11 +50,11 @@ fn fit_once(
   claim result.heights.size == frame.places.size
   claim every at, is_raised in result.is_raised { not (is_raised and frame.is_empty[at]) }
 
-  kept = cells.average(frame, weigh(frame, discounted))
-  if kept.is_empty() { panic("a sample that isn't discounted has some weight") }
-  curve = methods.draw(method, kept, frame.density, is_first)
+  averaged = cells.average(frame, weigh(frame, discounted))
+  curve = methods.draw(method, averaged, frame.density, is_first)
   heights = curve.heights_at(frame.places)
-  Floor { is_raised: raised.find(frame, heights, misfit(kept, curve), threshold), heights }
+  doubt = misfit.estimate(method, averaged, curve)
+  Floor { is_raised: raised.find(frame, heights, doubt, threshold), heights }
 }
 
 fn weigh(frame: Frame, discounted: [Bool]) -> List<F64> {
@@ -70,26 +70,9 @@ fn weigh(frame: Frame, discounted: [Bool]) -> List<F64> {
   }
 
   for at in 0..size {
-    if discounted[at] { weights[at] = 0.0 }
+    if discounted[at] { weights[at] = cells.discounted_weight }
     if frame.is_empty[at] { weights[at] = empty_weight }
   }
 
   weights
-}
-
-// How far the curve strays from the background, beyond what the noise explains. Only the cells
-// below it can tell, since those above may hold peaks. This also takes in slow, correlated noise.
-fn misfit(kept: [Cell], curve: Spline) -> F64 {
-  require curve.knots.size == kept.size
-
-  var squares = 0.0, count = 0.0
-  for at, cell in kept {
-    depth = curve.knots[at].height - cell.height
-    if depth > 0.0 and cell.weight >= 1.0 {
-      squares += depth * depth - cell.noise * cell.noise
-      count += 1.0
-    }
-  }
-
-  if squares > 0.0 { (squares / count).sqrt() } else { 0.0 }
 }

@@ -2,6 +2,7 @@
 
 import ./cells { Cell, cells_per_peak }
 import ./envelope
+import ./runs
 import ./spline { Knot, Spline }
 import ./statistics { median }
 
@@ -23,11 +24,17 @@ const trend_rounds = 4
 
 // `has_peaks` is true until the peaks have been discounted from the cells. `density` is the number
 // of samples in a peak's width.
-pub fn draw(method: Method, cells: [Cell], density: F64, has_peaks: Bool) -> Spline {
-  require not cells.is_empty()
+pub fn draw(method: Method, averaged: [Cell], density: F64, has_peaks: Bool) -> Spline {
+  require not averaged.is_empty()
 
-  if method == :asymmetric_smoothing and not has_peaks {
-    return smooth_within_noise(cells, density)
+  // An envelope has to stay below the discounted cells. Smoothing just bridges them.
+  var cells = copy averaged
+  if method == :asymmetric_smoothing and cells.any(cell => not cell.is_discounted()) {
+    cells.retain(cell => not cell.is_discounted())
+  }
+
+  for run in runs.find(cells.map(cell => cell.is_anchor)) {
+    steady_anchors(edit cells[run.start..run.end], density)
   }
 
   // Each piece from one anchor to the next is drawn by itself. A stiff curve that had to cross a
@@ -35,23 +42,33 @@ pub fn draw(method: Method, cells: [Cell], density: F64, has_peaks: Bool) -> Spl
   var knots = cells.map(cell => Knot { place: cell.place, height: cell.height }), start = 0
   for end, cell in cells {
     if not cell.is_anchor and end + 1 < cells.size { continue }
-    for at, knot in draw_from_below(method, cells[start..end + 1], density).knots {
+    for at, knot in draw_piece(method, cells[start..end + 1], density, has_peaks).knots {
       knots[start + at] = knot
     }
 
     start = end
   }
 
-  if not has_peaks { center_in_noise(cells, edit knots) }
+  if method != :asymmetric_smoothing and not has_peaks { center_in_noise(cells, edit knots) }
   Spline { knots }
 }
 
-fn draw_from_below(method: Method, cells: [Cell], density: F64) -> Spline {
+// Smooths the noise out of an empty stretch, unless that would take out more than noise.
+fn steady_anchors(edit anchors: [Cell], density: F64) {
+  require not anchors.is_empty()
+
+  curve = smooth_within_noise(anchors, density)
+  if not is_within_noise(anchors, curve) { return }
+  for at, knot in curve.knots { anchors[at].height = knot.height }
+}
+
+fn draw_piece(method: Method, cells: [Cell], density: F64, has_peaks: Bool) -> Spline {
   require not cells.is_empty()
   claim result.knots.size == cells.size
 
   match method {
-    :asymmetric_smoothing => smooth_from_below(cells, density)
+    :asymmetric_smoothing if has_peaks => smooth_from_below(cells, density)
+    :asymmetric_smoothing => smooth_within_noise(cells, density)
     :rolling_minimum => follow_envelope(cells, envelope.rolling_minimum)
     :convex_hull => follow_envelope(cells, envelope.convex_hulls)
   }
@@ -103,14 +120,15 @@ fn smooth_within_noise(cells: [Cell], density: F64) -> Spline {
 }
 
 // A chi-squared test, at two standard deviations. Cells that weigh less than a sample are a peak's
-// flanks, which the curve isn't meant to follow.
+// flanks, which may be above the curve.
 fn is_within_noise(cells: [Cell], curve: Spline) -> Bool {
   require curve.knots.size == cells.size
 
   var squares = 0.0, count = 0.0
   for at, cell in cells {
-    if cell.weight < 1.0 { continue }
-    squares += ((cell.height - curve.knots[at].height) / cell.noise).powi(2)
+    miss = cell.height - curve.knots[at].height
+    if cell.weight < 1.0 and miss > 0.0 { continue }
+    squares += (miss / cell.noise).powi(2)
     count += 1.0
   }
 
@@ -143,7 +161,7 @@ fn center_in_noise(cells: [Cell], edit knots: [Knot]) {
 
   var gaps = List<F64>()
   for at, cell in cells {
-    if not cell.is_anchor { gaps.push(cell.height - knots[at].height) }
+    if not cell.is_anchor and not cell.is_discounted() { gaps.push(cell.height - knots[at].height) }
   }
 
   if gaps.is_empty() { return }

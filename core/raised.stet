@@ -3,35 +3,33 @@
 import ./envelope
 import ./frame { Frame }
 import ./runs { Run }
+import ./statistics
 
 // A bump has to be this high, as a share of how far the floor beneath it bows.
 const share_of_bow = 0.25
 
-// Marks the samples that belong to a raised region. One begins where the trace is `threshold`
-// standard deviations above the floor, and reaches out to where it's just one above.
-//
-// That's tried on single samples, and then on ever longer averages of those that are left. So a
-// broad feature is found even if it's lower than the noise, and a tall one isn't smeared sideways.
-//
-// `misfit` is how far the floor may be wrong. Unlike the noise, it doesn't average away.
+// It takes this many separate means to measure how they scatter.
+const enough_means = 100
+
+// Marks the samples that belong to a raised region. `misfit` is how far the floor may be wrong.
+// Unlike the noise, it doesn't average away.
 pub fn find(frame: Frame, floor: [F64], misfit: F64, threshold: F64) -> List<Bool> {
   require floor.size == frame.places.size
   claim result.size == floor.size
   claim every at, is_raised in result { not (is_raised and frame.is_empty[at]) }
 
-  excess = excess_over(frame, floor)
-  var is_raised = List.filled(floor.size, false), remaining = List.filled_by(floor.size, at => at)
-  var reach = 0
-  while reach == 0 or F64(2 * reach + 1) <= frame.density / 4.0 {
-    scores = score(remaining.map(at => excess[at]), reach, frame.noise, max(misfit, frame.rounding))
-    for run in runs.find(scores.map(score => score > 1.0)) {
-      if scores[run.start..run.end].any(score => score > threshold) {
-        for at in remaining[run.start..run.end] { is_raised[at] = true }
-      }
+  size = floor.size
+  var excess =
+    List.filled_by(size, at => if frame.is_empty[at] { 0.0 } else { frame.heights[at] - floor[at] })
+  var is_raised = stand_out(frame, excess, misfit, threshold)
+
+  swells = runs.find(is_raised).filter(run => may_be_swell(frame.places, run))
+  if not swells.is_empty() {
+    for run in swells {
+      flatten_swell(frame.places[run.start..run.end], edit excess[run.start..run.end], frame.noise)
     }
 
-    remaining.retain(at => not is_raised[at])
-    reach = 3 * reach + 1
+    is_raised = stand_out(frame, excess, misfit, threshold)
   }
 
   for run in runs.find(is_raised) {
@@ -40,22 +38,59 @@ pub fn find(frame: Frame, floor: [F64], misfit: F64, threshold: F64) -> List<Boo
     }
   }
 
-  List.filled_by(floor.size, at => is_raised[at] and not frame.is_empty[at])
+  List.filled_by(size, at => is_raised[at] and not frame.is_empty[at])
 }
 
-// How far each sample is above the floor, leaving out what's known not to be a peak: the empty
-// stretches, and any swell that's wider than the widest peak. If such a swell were discounted, the
-// floor would sink further from it on each pass.
-fn excess_over(frame: Frame, floor: [F64]) -> List<F64> {
-  require floor.size == frame.places.size
-  claim result.size == floor.size
+// A region begins where the excess is `threshold` standard deviations, and reaches out to where
+// it's just one. That's tried on single samples, and then on ever longer means of those that are
+// left. So a broad feature is found even if it's lower than the noise, and a tall one isn't
+// smeared.
+fn stand_out(frame: Frame, excess: [F64], misfit: F64, threshold: F64) -> List<Bool> {
+  claim result.size == excess.size
 
-  above = List.filled_by(floor.size, at => frame.heights[at] - floor[at])
-  lowest = envelope.rolling_minimum(frame.places, above)
+  var is_raised = List.filled(excess.size, false), remaining = List.filled_by(excess.size, at => at)
+  var reach = 0
+  while reach == 0 or F64(2 * reach + 1) <= frame.density / 4.0 {
+    scores = score(remaining.map(at => excess[at]), reach, frame.noise, max(misfit, frame.rounding))
+    for run in runs.find(scores.map(score => score > 1.0)) {
+      if scores[run.start..run.end].any(score => score > threshold) {
+        mark(edit is_raised, remaining[run.start], remaining[run.end - 1] + 1, reach)
+      }
+    }
+
+    remaining.retain(at => not is_raised[at])
+    reach = 3 * reach + 1
+  }
+
+  is_raised
+}
+
+// Marks start..end, and joins it to a region within `reach` on either side. A mean can't place an
+// edge more closely than that, and a peak's tail shouldn't become a region of its own.
+fn mark(edit is_raised: [Bool], start: Size, end: Size, reach: Size) {
+  (left, right) = (max(start - reach, 0), min(end + reach, is_raised.size))
+  from = left + (is_raised[left..start].find_last_where(is_marked => is_marked) else (start - left))
+  to = end + (is_raised[end..right].find(true) else 0)
+  for at in from..to { is_raised[at] = true }
+}
+
+// A run that's wider than any peak, or that never comes back down before the trace ends, may be
+// background that the floor has missed.
+fn may_be_swell(places: [F64], run: Run) -> Bool {
+  require run.end <= places.size
+
+  run.start == 0 or run.end == places.size or places[run.end - 1] - places[run.start] > 1.0
+}
+
+// Leaves only the peaks that stand on a swell. If the swell were discounted too, the floor would
+// sink further from it on each pass.
+fn flatten_swell(places: [F64], edit excess: [F64], noise: F64) {
+  require excess.size == places.size
 
   // A rolling minimum runs along the bottom of the noise.
-  swell = lowest.map(height => max(height + 3.0 * frame.noise, 0.0))
-  List.filled_by(floor.size, at => if frame.is_empty[at] { 0.0 } else { above[at] - swell[at] })
+  for at, lowest in envelope.rolling_minimum(places, excess) {
+    excess[at] -= max(lowest + 3.0 * noise, 0.0)
+  }
 }
 
 // For each sample, the mean of those within `reach` of it, in standard deviations of such a mean.
@@ -65,11 +100,23 @@ fn score(excess: [F64], reach: Int, noise: F64, misfit: F64) -> List<F64> {
   var totals = List.filled(excess.size + 1, 0.0)
   for at, height in excess { totals[at + 1] = totals[at] + height }
 
-  List.filled_by(excess.size, at => {
+  scores = List.filled_by(excess.size, at => {
     (start, end) = (max(at - reach, 0), min(at + reach + 1, excess.size))
     count = F64(end - start)
     (totals[end] - totals[start]) / (count * (noise * noise + count * misfit * misfit)).sqrt()
   })
+
+  if excess.size < enough_means * (2 * reach + 1) { return scores }
+  scatter = max(scatter_below_zero(scores), 1.0)
+  scores.map(score => score / scatter)
+}
+
+// This is 1 if the noise is independent from sample to sample. It's more if the instrument has
+// filtered it, since neighbors then agree, and their mean is noisier than it seems it should be.
+// Only the negative scores are free of peaks.
+fn scatter_below_zero(scores: [F64]) -> F64 {
+  depths = scores.filter(score => score < 0.0).map(score => -score)
+  if depths.is_empty() { 0.0 } else { statistics.standard_deviation(depths) }
 }
 
 // Where a floor bridges an arch of the background, it falls a little short. What's left over can be

@@ -2,23 +2,25 @@
 
 import sorted
 
-// Returns the value that has about this fraction of the others below it.
-pub fn quantile(take values: List<F64>, fraction: F64) -> F64 {
-  require not values.is_empty()
-
-  last = values.size - 1
-  rank = (fraction * F64(last)).round().to_int_clamped(0, last)
-  sorted.select_nth(edit values, rank, (a, b) => a < b)
-  values[rank]
-}
+// Half of a normal distribution lies within this many standard deviations of its mean.
+const median_normal_deviation = 0.674489750196
 
 // Of an even number of values, this is the higher of the middle two.
 pub fn median(take values: List<F64>) -> F64 {
   require not values.is_empty()
 
-  quantile(values, 0.5)
+  middle = values.size / 2
+  sorted.select_nth(edit values, middle, (a, b) => a < b)
+  values[middle]
+}
+
+// Estimates a normal distribution's standard deviation, from some distances to its mean.
+pub fn standard_deviation(take distances: List<F64>) -> F64 {
+  require not distances.is_empty()
+
+  median(distances) / median_normal_deviation
 }
 
 expect median([9.0, 1.0, 1e300, 3.0, 2.0]) == 3.0
 expect median([2.0, 1.0]) == 2.0
-expect quantile([4.0, 0.0, 3.0, 1.0, 2.0], 0.75) == 3.0
+expect standard_deviation([0.1, 1.349, 1e300]).is_near(2.0, 0.001)

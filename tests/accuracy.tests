@@ -112,3 +112,50 @@ test "declaring a bump empty brings every method's background up to it" {
   expect found.regions.size == 1
   expect found.corrected[400..601].all(y => y.abs() < 1.0)
 }
+
+test "noise that the instrument has filtered isn't peaks" {
+  (values, length) = (spectrum(each(Drift.all), sharp_peaks, 1.0, each(0..3)).values, each(3, 9))
+  filtered = List.filled_by(990, at => values[at..at + length].sum() / F64(length))
+  expect run(Trace.from_values(filtered)).regions.size == 3
+}
+
+// Some of these once ended on a pass that had lost the floor, and so reported nothing.
+test "a clean, finely sampled trace keeps its peaks under every method" {
+  peaks = [sharp_peaks[0], Peak { center: 550.0, width: 30.0, height: 30.0 }]
+  positions = List.filled_by(10_001, at => F64(at) / 10.0)
+  found = run(sampled(positions, each(Drift.all), peaks, 0.0), Options { method: each(Method.all) })
+  for peak in peaks { expect error(region_of(found, peak).area, peak) < 0.15 }
+}
+
+test "a region that's only an artifact of the chosen method is flagged" {
+  options = Options { method: each(Method.all) }
+  found = run(spectrum(each(Drift.all), [], each(0.1, 1.0), each(0..5)), options)
+  expect found.regions.all(region => region.is_uncertain)
+}
+
+test "an artifact in an empty stretch doesn't disturb the peaks outside it" {
+  artifact = Peak { center: 350.0, width: 4.0, height: each(-1000.0, 1000.0) }
+  trace = spectrum(:slope, sharp_peaks + [artifact], 1.0)
+  empty = [Stretch { from: 310.0, to: 390.0 }]
+  found = separate(trace, :up, :area(1.0), empty, Options { method: each(Method.all) })
+  for peak in sharp_peaks { expect error(region_of(found, peak).area, peak) < 0.05 }
+}
+
+test "a dip that wasn't declared doesn't hide the peaks far from it" {
+  dip = Peak { center: 350.0, width: 4.0, height: each(-100.0, -1000.0) }
+  found = run(spectrum(:slope, sharp_peaks + [dip], 1.0), Options { method: each(Method.all) })
+  region = region_of(found, sharp_peaks[2])
+
+  // A deep dip drags a hull's trend down a long way, and the flag has to say so.
+  expect error(region.area, sharp_peaks[2]) < 0.1 or region.is_uncertain
+  expect error(region.areas.asymmetric_smoothing, sharp_peaks[2]) < 0.1
+}
+
+test "in an empty stretch, the background is much smoother than the noise" {
+  empty = [Stretch { from: 250.0, to: 450.0 }]
+  options = Options { method: each(Method.all) }
+  found = separate(spectrum(:slope, sharp_peaks, 1.0, each(0..4)), :up, :area(1.0), empty, options)
+  for at in 260..440 {
+    expect found.background[at].is_near(Drift.slope.at(F64(at)), 0.5)
+  }
+}

@@ -1,0 +1,71 @@
+// Estimates how far a floor may be from the true background, so that its own errors aren't taken
+// for peaks. Anchors are left out, since an empty stretch may hold any artifact.
+
+import ./cells { Cell, cells_per_peak }
+import ./methods { Method }
+import ./spline { Spline }
+import ./statistics { median }
+
+// An envelope's roughness is what smoothing over this length takes out, in widths of a peak.
+const roughness_length = 1.0 / 14.0
+
+// No miss counts for more than this many times the median one. Otherwise a single dip in the trace
+// would hide every peak that's smaller than it.
+const largest_miss = 10.0
+
+// The result is a standard deviation.
+pub fn estimate(method: Method, averaged: [Cell], curve: Spline) -> F64 {
+  require not averaged.is_empty()
+
+  heights = curve.heights_at(averaged.map(cell => cell.place))
+  match method {
+    :asymmetric_smoothing => overshoot(averaged, heights)
+    :rolling_minimum | :convex_hull => overshoot(averaged, heights).hypot(wander(averaged, heights))
+  }
+}
+
+// How far the floor is above the cells, beyond what the noise explains. Only the cells below it can
+// tell, since those above may hold peaks. This also takes in slow, correlated noise.
+fn overshoot(averaged: [Cell], floor: [F64]) -> F64 {
+  require floor.size == averaged.size
+
+  var depths = List<F64>(), variances = 0.0
+  for at, cell in averaged {
+    if cell.height < floor[at] and cell.weight >= 1.0 and not cell.is_anchor {
+      depths.push(floor[at] - cell.height)
+      variances += cell.noise * cell.noise
+    }
+  }
+
+  if depths.is_empty() { return 0.0 }
+  max(mean_square(depths) - variances / F64(depths.size), 0.0).sqrt()
+}
+
+// An envelope is hardly ever above the cells, so its overshoot says little. But it jumps from one
+// low cell to the next, and the background is smooth.
+fn wander(averaged: [Cell], floor: [F64]) -> F64 {
+  require not averaged.is_empty(), floor.size == averaged.size
+
+  // The smoothed floor keeps close to the anchors, so that an artifact there doesn't spread.
+  weights = averaged.map(cell => if cell.is_anchor { 1e4 } else { 1.0 })
+  stiffness = cells_per_peak * roughness_length.powi(4)
+  smoothed = spline.fit(averaged.map(cell => cell.place), floor, weights, stiffness)
+
+  var jumps = List<F64>()
+  for at, cell in averaged {
+    if not cell.is_anchor { jumps.push((floor[at] - smoothed.knots[at].height).abs()) }
+  }
+
+  if jumps.is_empty() { return 0.0 }
+
+  // Both factors were chosen by trying made-up traces. The second is about how much the lowest of a
+  // peak's width of cells varies by chance.
+  (3.0 * mean_square(jumps).sqrt()).hypot(0.4 * median(averaged.map(cell => cell.noise)))
+}
+
+fn mean_square(misses: [F64]) -> F64 {
+  require not misses.is_empty()
+
+  limit = largest_miss * median(misses)
+  misses.sum(miss => min(miss, limit).powi(2)) / F64(misses.size)
+}
