@@ -23,13 +23,17 @@ pub data Cell {
 // Whether it has only discounted samples. It then says just that the floor is somewhere below.
 pub fn Cell.is_discounted(self) -> Bool { @weight < 1e9 * discounted_weight }
 
-// Takes weighted means. The weights have to be positive.
+// Takes weighted means. A sample with no weight at all is left out.
 pub fn average(frame: Frame, weights: [F64]) -> List<Cell> {
   require weights.size == frame.places.size
-  claim not result.is_empty()
 
   var cells = List<Cell>(), at = 0
   while at < weights.size {
+    if weights[at] == 0.0 {
+      at += 1
+      continue
+    }
+
     start = frame.places[at]
     var offsets = 0.0, heights = 0.0, total = 0.0, squares = 0.0, is_anchor = false
     loop {

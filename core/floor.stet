@@ -51,6 +51,10 @@ fn fit_once(
   claim every at, is_raised in result.is_raised { not (is_raised and frame.is_empty[at]) }
 
   averaged = cells.average(frame, weigh(frame, discounted))
+  if averaged.is_empty() {
+    panic("the highest sample isn't a dropout, so it has some weight")
+  }
+
   curve = methods.draw(method, averaged, frame.density, is_first)
   heights = curve.heights_at(frame.places)
   doubt = misfit.estimate(method, averaged, curve)
@@ -74,5 +78,6 @@ fn weigh(frame: Frame, discounted: [Bool]) -> List<F64> {
     if frame.is_empty[at] { weights[at] = empty_weight }
   }
 
+  for at in frame.dropouts { weights[at] = 0.0 }
   weights
 }

@@ -26,6 +26,9 @@ pub data Frame {
   // Whether each sample is in a stretch that was declared empty.
   is_empty: List<Bool>,
 
+  // The indexes of the dead samples, which the fitting leaves out.
+  dropouts: List<Size>,
+
   // The standard deviation of the noise, as a height.
   noise: F64,
 
@@ -39,7 +42,11 @@ pub data Frame {
   widest_peak: F64,
   origin: F64,
   unit: F64,
-} where heights.size == places.size and is_empty.size == places.size and places.size >= 3
+}
+  where heights.size == places.size
+    and is_empty.size == places.size
+    and places.size >= 3
+    and every at in dropouts { at < places.size }
 
 pub fn Frame.new(
   trace: Trace,
@@ -83,10 +90,19 @@ pub fn Frame.new(
   var length = 0.0
   for at in 1..places.size { length += min(places[at] - places[at - 1], 1.0) }
 
+  deviation =
+    known_noise.map(given => given / range) else noise.estimate(trace.positions, heights, is_empty)
+
+  rounding = 1e-9 + 4.0 * F64.epsilon() * (max(low.abs(), high.abs()) / range)
+  var dropouts = List<Size>()
+  for at in 0..heights.size {
+    if noise.is_dropout(heights, at, max(deviation, rounding)) { dropouts.push(at) }
+  }
+
   Frame {
-    noise: known_noise.map(given => given / range)
-      else noise.estimate(trace.positions, heights, is_empty),
-    rounding: 1e-9 + 4.0 * F64.epsilon() * (max(low.abs(), high.abs()) / range),
+    dropouts,
+    noise: deviation,
+    rounding,
     density: F64(places.size - 1) / length,
     places,
     heights,

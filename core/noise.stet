@@ -1,9 +1,6 @@
-// Estimates a trace's noise before anything is known of its background.
+// Estimates a trace's noise, and spots its dead samples, before its background is known.
 
-import ./statistics { median }
-
-// Half of a normal distribution lies within this many standard deviations of its mean.
-const median_normal_deviation = 0.674489750196
+import ./statistics
 
 // With fewer samples than this, the empty stretches give a worse estimate than the whole trace.
 const enough_empty_samples = 50
@@ -29,7 +26,7 @@ pub fn estimate(positions: [F64], values: [F64], is_empty: [Bool]) -> F64 {
   }
 
   deviations = if where_empty.size >= enough_empty_samples { where_empty } else { everywhere }
-  max(median(deviations) / median_normal_deviation, resolution(values) / 12.0.sqrt())
+  max(statistics.standard_deviation(deviations), resolution(values) / 12.0.sqrt())
 }
 
 // Returns the size of one count if the values look like a digitizer's, and otherwise 0. A quiet
@@ -42,4 +39,22 @@ fn resolution(values: [F64]) -> F64 {
   smallest = steps.filter(step => step > 0.0).min() else return 0.0
   repeats = steps.count(step => smallest <= step <= smallest * 1.001)
   if repeats >= enough_steps { smallest } else { 0.0 }
+}
+
+// A dead sample is this many times further below its neighbors than they are from each other.
+const dropout_depth = 5.0
+
+// Whether one sample plunges from level surroundings, as a dead pixel does. A floor that followed
+// it would make a peak on either side. A valley between two peaks has steep sides, so it isn't one.
+pub fn is_dropout(values: [F64], at: Size, noise: F64) -> Bool {
+  require at < values.size
+
+  var lowest = F64.infinity(), highest = -F64.infinity()
+  for other in max(at - 3, 0)..min(at + 4, values.size) {
+    if other == at { continue }
+    lowest = min(lowest, values[other])
+    highest = max(highest, values[other])
+  }
+
+  lowest - values[at] > dropout_depth * (highest - lowest + noise)
 }

@@ -21,6 +21,12 @@ pub fn find(frame: Frame, floor: [F64], misfit: F64, threshold: F64) -> List<Boo
   size = floor.size
   var excess =
     List.filled_by(size, at => if frame.is_empty[at] { 0.0 } else { frame.heights[at] - floor[at] })
+
+  // A dead sample goes with its neighbor, so that it doesn't cut a run short.
+  for at in frame.dropouts {
+    excess[at] = excess[if at == 0 { 1 } else { at - 1 }]
+  }
+
   var is_raised = stand_out(frame, excess, misfit, threshold)
 
   swells = runs.find(is_raised).filter(run => may_be_swell(frame.places, run))
@@ -79,7 +85,9 @@ fn mark(edit is_raised: [Bool], start: Size, end: Size, reach: Size) {
 fn may_be_swell(places: [F64], run: Run) -> Bool {
   require run.end <= places.size
 
-  run.start == 0 or run.end == places.size or places[run.end - 1] - places[run.start] > 1.0
+  // The noise can pull the last few samples down by chance.
+  slack = (run.end - run.start) / 4
+  min(run.start, places.size - run.end) <= slack or places[run.end - 1] - places[run.start] > 1.0
 }
 
 // Leaves only the peaks that stand on a swell. If the swell were discounted too, the floor would

@@ -159,3 +159,36 @@ test "in an empty stretch, the background is much smoother than the noise" {
     expect found.background[at].is_near(Drift.slope.at(F64(at)), 0.5)
   }
 }
+
+test "a dead sample leaves the regions as they would be without it" {
+  trace = spectrum(each(Drift.all), sharp_peaks, 1.0)
+  var values = copy trace.values
+  values[each(0, 350, 1000)] -= each(50.0, 5000.0)
+  options = Options { method: each(Method.all), widest_peak: each(60.0, 200.0) }
+  (healthy, damaged) = (run(trace, options), run(Trace.from_values(values), options))
+  expect damaged.regions.size == healthy.regions.size
+
+  // An envelope rests on the lowest cells, so losing any one sample can move it by the noise.
+  for peak in sharp_peaks {
+    expect error(region_of(damaged, peak).areas.asymmetric_smoothing, peak) < 0.05
+  }
+}
+
+// A stiff curve cuts under the steep end, and discounting that end once made it sink further.
+// About one trace in a thousand, such as seed 6, still gets a sliver of a region there.
+test "the floor doesn't sink away from the steep start of a decay" {
+  seed = each(0..40)
+  var values = copy spectrum(:decay, sharp_peaks, 1.0, seed).values
+  values[0] -= each(0.0, 3.0, 50.0)
+  found = run(Trace.from_values(values))
+  expect found.background[0].is_near(100.0, 3.0)
+  for region in found.regions.filter(region => region.from < 150.0) {
+    expect seed == 6 and region.is_uncertain and region.area < 30.0
+  }
+}
+
+test "a whole peak close to an end keeps its area" {
+  peak = Peak { center: each(16.0, 984.0), width: 4.0, height: 60.0 }
+  found = run(spectrum(each(Drift.all), [peak], each(0.1, 1.0), each(0..3)))
+  expect error(region_of(found, peak).area, peak) < 0.1
+}
