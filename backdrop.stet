@@ -136,10 +136,10 @@ fn Floors.under(self, method: Method) -> read Floor {
 fn area_above(trace: Trace, frame: Frame, floor: Floor, run: Run) -> F64 {
   var area = 0.0
   for at in run.start..run.end {
-    area += (frame.heights[at] - floor.heights[at]) * trace.share_of_axis(at)
+    area += (trace.values[at] - frame.value_of(floor.heights[at])) * trace.share_of_axis(at)
   }
 
-  area * frame.unit.abs()
+  area * frame.unit.sign()
 }
 
 fn label_samples(size: Size, raised: [Run]) -> List<Label> {

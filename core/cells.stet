@@ -23,17 +23,13 @@ pub data Cell {
 // Whether it has only discounted samples. It then says just that the floor is somewhere below.
 pub fn Cell.is_discounted(self) -> Bool { @weight < 1e9 * discounted_weight }
 
-// Takes weighted means. A sample with no weight at all is left out.
+// Takes weighted means. The weights have to be positive.
 pub fn average(frame: Frame, weights: [F64]) -> List<Cell> {
   require weights.size == frame.places.size
+  claim not result.is_empty()
 
   var cells = List<Cell>(), at = 0
   while at < weights.size {
-    if weights[at] == 0.0 {
-      at += 1
-      continue
-    }
-
     start = frame.places[at]
     var offsets = 0.0, heights = 0.0, total = 0.0, squares = 0.0, is_anchor = false
     loop {
@@ -44,15 +40,16 @@ pub fn average(frame: Frame, weights: [F64]) -> List<Cell> {
       squares += weight * weight
       if frame.is_empty[at] { is_anchor = true }
       at += 1
-      if at == weights.size or frame.places[at] - start >= 1.0 / cells_per_peak { break }
+      if at == weights.size { break }
+
+      // A cell goes on until it's well past its own center. Two centers that were very close would
+      // give the curve a wild slope.
+      length = (frame.places[at] - start) * cells_per_peak
+      if length >= 1.0 and length - offsets / total * cells_per_peak >= 0.25 { break }
     }
 
-    // Two cells at almost the same place would make the spline's equations singular.
-    place = start + offsets / total
-    if cells.last() is some(last) and place - last.place < 1e-4 { continue }
-
     cells.push(Cell {
-      place,
+      place: start + offsets / total,
       height: heights / total,
       weight: total,
       noise: frame.noise * squares.sqrt() / total,

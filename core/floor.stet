@@ -31,6 +31,10 @@ pub fn fit(frame: Frame, method: Method, threshold: F64) -> Floor {
     // With every sample raised, there would be nothing to fit.
     if not floor.is_raised.has(false) { break }
     next = fit_once(frame, method, threshold, floor.is_raised, false)
+
+    // A curve can shoot off across a break in the trace, if the samples beyond it were discounted.
+    // The trace's own heights run from 0 to 1.
+    if not next.heights.all(height => -1.0 <= height <= 2.0) { break }
     has_settled = next.is_raised == floor.is_raised
     floor = next
     if has_settled { break }
@@ -51,10 +55,6 @@ fn fit_once(
   claim every at, is_raised in result.is_raised { not (is_raised and frame.is_empty[at]) }
 
   averaged = cells.average(frame, weigh(frame, discounted))
-  if averaged.is_empty() {
-    panic("the highest sample isn't a dropout, so it has some weight")
-  }
-
   curve = methods.draw(method, averaged, frame.density, is_first)
   heights = curve.heights_at(frame.places)
   doubt = misfit.estimate(method, averaged, curve)
@@ -78,6 +78,5 @@ fn weigh(frame: Frame, discounted: [Bool]) -> List<F64> {
     if frame.is_empty[at] { weights[at] = empty_weight }
   }
 
-  for at in frame.dropouts { weights[at] = 0.0 }
   weights
 }

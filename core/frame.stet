@@ -21,13 +21,11 @@ pub data Frame {
   places: List<F64>,
 
   // The values, from 0 at the one that's furthest from the peaks' tips to 1 at the highest tip.
+  // A dead sample has its neighbor's height.
   heights: List<F64>,
 
   // Whether each sample is in a stretch that was declared empty.
   is_empty: List<Bool>,
-
-  // The indexes of the dead samples, which the fitting leaves out.
-  dropouts: List<Size>,
 
   // The standard deviation of the noise, as a height.
   noise: F64,
@@ -42,11 +40,7 @@ pub data Frame {
   widest_peak: F64,
   origin: F64,
   unit: F64,
-}
-  where heights.size == places.size
-    and is_empty.size == places.size
-    and places.size >= 3
-    and every at in dropouts { at < places.size }
+} where heights.size == places.size and is_empty.size == places.size and places.size >= 3
 
 pub fn Frame.new(
   trace: Trace,
@@ -81,7 +75,7 @@ pub fn Frame.new(
     :down => (high, -range)
   }
 
-  heights = trace.values.map(value => (value - origin) / unit)
+  var heights = trace.values.map(value => (value - origin) / unit)
   width = choose_width(trace, widest_peak)
   places = trace.positions.map(position => (position - trace.positions[0]).abs() / width)
   is_empty = trace.positions.map(position => empty.any(stretch => stretch.covers(position)))
@@ -94,13 +88,13 @@ pub fn Frame.new(
     known_noise.map(given => given / range) else noise.estimate(trace.positions, heights, is_empty)
 
   rounding = 1e-9 + 4.0 * F64.epsilon() * (max(low.abs(), high.abs()) / range)
-  var dropouts = List<Size>()
   for at in 0..heights.size {
-    if noise.is_dropout(heights, at, max(deviation, rounding)) { dropouts.push(at) }
+    if noise.is_dropout(places, heights, at, max(deviation, rounding)) {
+      heights[at] = heights[if at == 0 { 1 } else { at - 1 }]
+    }
   }
 
   Frame {
-    dropouts,
     noise: deviation,
     rounding,
     density: F64(places.size - 1) / length,

@@ -119,20 +119,16 @@ fn smooth_within_noise(cells: [Cell], density: F64) -> Spline {
   smooth(cells, weights, density, closest_length)
 }
 
-// A chi-squared test, at two standard deviations. Cells that weigh less than a sample are a peak's
-// flanks, which may be above the curve.
+// A chi-squared test, at two standard deviations.
 fn is_within_noise(cells: [Cell], curve: Spline) -> Bool {
   require curve.knots.size == cells.size
 
-  var squares = 0.0, count = 0.0
+  var squares = 0.0
   for at, cell in cells {
-    miss = cell.height - curve.knots[at].height
-    if cell.weight < 1.0 and miss > 0.0 { continue }
-    squares += (miss / cell.noise).powi(2)
-    count += 1.0
+    squares += ((cell.height - curve.knots[at].height) / cell.noise).powi(2)
   }
 
-  squares <= count + 2.0 * (2.0 * count).sqrt()
+  squares <= F64(cells.size) + 2.0 * (2.0 * F64(cells.size)).sqrt()
 }
 
 // An envelope alone would shave the top off every arch in the background. So it's taken of what's

@@ -46,11 +46,16 @@ const dropout_depth = 5.0
 
 // Whether one sample plunges from level surroundings, as a dead pixel does. A floor that followed
 // it would make a peak on either side. A valley between two peaks has steep sides, so it isn't one.
-pub fn is_dropout(values: [F64], at: Size, noise: F64) -> Bool {
-  require at < values.size
+// Places are in widths of the widest peak.
+pub fn is_dropout(places: [F64], values: [F64], at: Size, noise: F64) -> Bool {
+  require at < values.size, places.size == values.size
+
+  // Across a break in the trace, the background may really have moved that far.
+  (first, last) = (max(at - 3, 0), min(at + 3, values.size - 1))
+  if places[last] - places[first] > 1.0 { return false }
 
   var lowest = F64.infinity(), highest = -F64.infinity()
-  for other in max(at - 3, 0)..min(at + 4, values.size) {
+  for other in first..=last {
     if other == at { continue }
     lowest = min(lowest, values[other])
     highest = max(highest, values[other])

@@ -22,11 +22,6 @@ pub fn find(frame: Frame, floor: [F64], misfit: F64, threshold: F64) -> List<Boo
   var excess =
     List.filled_by(size, at => if frame.is_empty[at] { 0.0 } else { frame.heights[at] - floor[at] })
 
-  // A dead sample goes with its neighbor, so that it doesn't cut a run short.
-  for at in frame.dropouts {
-    excess[at] = excess[if at == 0 { 1 } else { at - 1 }]
-  }
-
   var is_raised = stand_out(frame, excess, misfit, threshold)
 
   swells = runs.find(is_raised).filter(run => may_be_swell(frame.places, run))

@@ -71,7 +71,7 @@ test "thirty crowded peaks are told apart" {
     height: F64(40 + n * 37 % 60),
   })
 
-  found = run(spectrum(each(Drift.all), peaks, 1.0))
+  found = run(spectrum(each(Drift.all), peaks, 1.0, each(0..5)))
   expect found.regions.size == 30
   for peak in peaks { expect error(region_of(found, peak).area, peak) < 0.1 }
 }

@@ -1,0 +1,135 @@
+// The rules that hold for any input at all, checked from the outside on generated traces.
+
+import backdrop { Direction, Label, Margin, Method, Options, Separation, Stretch, Trace, separate }
+import random
+
+fn expect_rules(trace: Trace, margin: Margin, empty: [Stretch], method: Method, found: Separation) {
+  expect found.labels.size == trace.values.size and found.background.size == trace.values.size
+  for at, label in found.labels {
+    var owners = List<Label>()
+    for number, region in found.regions {
+      if region.start <= at < region.end { owners.push(:region(number)) }
+    }
+
+    expect if label == :background { owners.is_empty() } else { owners == [label] }
+    position = trace.positions[at]
+    if empty.any(gap => min(gap.from, gap.to) <= position <= max(gap.from, gap.to)) {
+      expect label == :background
+    }
+
+    expect found.background[at].is_finite()
+    expect found.corrected[at] == trace.values[at] - found.background[at]
+  }
+
+  for region in found.regions {
+    areas = Method.all.map(other => region.areas.under(other)).sorted_by(area => area)
+    allowed = match margin {
+      :area(area) => area
+      :fraction(fraction) => fraction * region.areas.under(method).abs()
+    }
+
+    expect areas.all(area => area.is_finite())
+    expect region.is_uncertain == (areas[2] - areas[0] > allowed)
+  }
+}
+
+type Length = Int where 3 <= it <= 300
+data Spike { at: u8, length: u8, height: i8 }
+
+test "any trace of ordinary numbers is separated, by the rules" (
+  size: Length,
+  seed: u8,
+  spikes: List<Spike>,
+  stretches: List<(u8, u8)>,
+  direction: Direction,
+  method: Method,
+  percent: u8,
+) {
+  // The gaps range from even to wildly uneven, and the noise from none to more than the spikes.
+  var rng = random.new(seed), position = 0.0
+  (unevenness, noise) = ([0.0, 1.0, 5.0][rng.below(3)], [0.0, 0.1, 1.0, 200.0][rng.below(4)])
+  positions = List.filled_by(size, _ => {
+    position += (unevenness * (4.0 * rng.float() - 2.0)).exp()
+    position
+  })
+
+  var values = List.filled_by(size, _ => noise * rng.normal())
+  for spike in spikes {
+    start = Int(spike.at) % size
+    for at in start..min(start + 1 + Int(spike.length) % 20, size) {
+      values[at] += F64(spike.height)
+    }
+  }
+
+  empty = stretches.first_items(3).map(((from, length)) => Stretch {
+    from: positions[Int(from) % size],
+    to: positions[min(Int(from) % size + Int(length) % 30, size - 1)],
+  })
+
+  trace = Trace.new(if rng.chance(0.5) { positions } else { positions.reversed() }, values)
+  margin = Margin.fraction(F64(percent) / 1000.0)
+  widest_peak = if rng.chance(0.5) { none } else { some(trace.span() * (0.02 + rng.float())) }
+  found = separate(trace, direction, margin, empty, Options {
+    method,
+    widest_peak,
+  }) catch :widest_peak_below(least) {
+    expect widest_peak is some(width) and width < least
+    return
+  }
+
+  expect_rules(trace, margin, empty, method, found)
+
+  // A background that shot far out of the trace's range would be a sign of unstable arithmetic.
+  reach = values.map(value => value.abs()).max() else 0.0
+  expect found.background.all(value => value.abs() <= 10.0 * reach)
+}
+
+test "any floats at all are refused or separated, by the rules" (
+  points: List<(F64, F64)>,
+  direction: Direction,
+  margin: Margin,
+  empty: List<Stretch>,
+  options: Options,
+) {
+  var usable =
+    points.filter(((x, y)) => x.is_finite() and y.is_finite()).sorted_by(point => point.0)
+  usable.dedup_by(point => point.0)
+  if usable.size < 3 { return }
+  trace = Trace.new(usable.map(point => point.0), usable.map(point => point.1))
+  for settings in [options, Options { method: options.method }] {
+    found = separate(trace, direction, margin, empty, settings) catch _ { continue }
+    expect_rules(trace, margin, empty, settings.method, found)
+  }
+}
+
+// A generated trace like this one had its first sample left out as dead, and its floor was then
+// extended across the gap, far beyond any of its values.
+test "a lone sample before a gap keeps the background near the trace's range" {
+  positions = [each(-0.98, -4.5), 0.0, 0.001, 0.002, 0.003, 0.06, 0.07, 0.08]
+  trace = Trace.new(positions, [0.0, 1.0, 1.0, 1.0, 1.0, 0.0, 0.0, 0.0])
+  options = Options { method: each(Method.all), widest_peak: 1.0, noise: 0.01 }
+  expect separate(trace, :up, :area(1.0), [], options).background.all(value => value.abs() < 2.0)
+}
+
+test "a steep edge beside a break keeps the background near the trace's range" {
+  positions = [
+    0.0006, 0.2887, 0.3136, 0.3137, 0.31371, 7.1464, 7.1467, 7.147, 7.14701, 7.4684,
+    11.699, 11.69901, 11.7099, 11.70991, 11.7104, 11.71041, 11.7404, 11.74041, 11.74042, 11.74043,
+  ]
+  values = [
+    0.1, 0.0, 0.1, 0.2, 0.1, 0.0, -3.1, 0.1, 0.0, 0.0,
+    0.0, 0.2, 0.1, -0.1, -2.9, -3.0, -3.0, -3.1, 0.1, 0.0,
+  ]
+  empty = [Stretch { from: 11.7404, to: 11.7404 }]
+  found =
+    separate(Trace.new(positions, values), :down, :area(1.0), empty, Options { widest_peak: 1.0 })
+  expect found.background.all(value => value.abs() < 7.0)
+}
+
+test "an empty sample just before a cluster keeps the background near the trace's range" {
+  positions = [0.0001, 0.0309, 0.0335, 0.0336, 0.0337, 0.7644, 0.7645, 0.7988, 1.2513]
+  trace = Trace.new(positions, [0.0, -1.1, 0.0, -0.2, 0.1, -0.3, -0.1, 0.0, 0.1])
+  options = Options { method: each(Method.all), widest_peak: 1.0, noise: 0.3 }
+  found = separate(trace, :down, :area(1.0), [Stretch { from: 0.0309, to: 0.0309 }], options)
+  expect found.background.all(value => value.abs() < 3.0)
+}
