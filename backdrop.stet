@@ -79,6 +79,35 @@ pub fn separate(
   empty: [Stretch] = [],
   options: Options = Options {},
 ) -> Separation fails Problem {
+  claim if succeeds { labels_match_regions(result.labels, result.regions) }
+
+  // A sample in an empty stretch is background.
+  claim if succeeds {
+    result.labels.size == trace.positions.size and every at, position in trace.positions {
+      every stretch in empty {
+        if stretch.from <= position <= stretch.to or stretch.to <= position <= stretch.from {
+          result.labels[at] == :background
+        }
+      }
+    }
+  }
+
+  // A region is flagged exactly when some two methods differ by more than the margin.
+  claim if succeeds {
+    every region in result.regions {
+      region.is_uncertain == differ_by_more(region.areas, allowed_difference(margin, region.area))
+        and identical(region.area, region.areas.under(options.method))
+    }
+  }
+
+  claim if succeeds {
+    result.background.size == trace.values.size
+      and result.corrected.size == trace.values.size
+      and every at, value in trace.values {
+        identical(result.corrected[at], value - result.background[at])
+      }
+  }
+
   if not margin.is_valid() { fail :invalid_margin }
   if not (options.threshold.is_finite() and options.threshold >= 1.0) { fail :invalid_threshold }
 
@@ -91,24 +120,7 @@ pub fn separate(
 
   chosen = floors.under(options.method)
   raised = runs.find(chosen.is_raised)
-  regions = raised.map(run => {
-    measured = Areas {
-      asymmetric_smoothing: area_above(trace, frame, floors.asymmetric_smoothing, run),
-      rolling_minimum: area_above(trace, frame, floors.rolling_minimum, run),
-      convex_hull: area_above(trace, frame, floors.convex_hull, run),
-    }
-
-    Region {
-      start: run.start,
-      end: run.end,
-      from: trace.positions[run.start],
-      to: trace.positions[run.end - 1],
-      area: measured.under(options.method),
-      areas: measured,
-      is_uncertain: measured.is_uncertain(options.method, margin),
-    }
-  })
-
+  regions = raised.map(run => measure(trace, frame, floors, run, options.method, margin))
   background = chosen.heights.map(height => frame.value_of(height))
   separation = Separation {
     corrected: List.filled_by(background.size, at => trace.values[at] - background[at]),
@@ -130,6 +142,37 @@ fn Floors.under(self, method: Method) -> read Floor {
     :asymmetric_smoothing => @asymmetric_smoothing
     :rolling_minimum => @rolling_minimum
     :convex_hull => @convex_hull
+  }
+}
+
+fn measure(
+  trace: Trace,
+  frame: Frame,
+  floors: Floors,
+  run: Run,
+  chosen: Method,
+  margin: Margin,
+) -> Region {
+  claim result.start == run.start and result.end == run.end
+  claim identical(result.area, result.areas.under(chosen))
+  claim if result.areas.is_finite() {
+    result.is_uncertain == differ_by_more(result.areas, allowed_difference(margin, result.area))
+  }
+
+  measured = Areas {
+    asymmetric_smoothing: area_above(trace, frame, floors.asymmetric_smoothing, run),
+    rolling_minimum: area_above(trace, frame, floors.rolling_minimum, run),
+    convex_hull: area_above(trace, frame, floors.convex_hull, run),
+  }
+
+  Region {
+    start: run.start,
+    end: run.end,
+    from: trace.positions[run.start],
+    to: trace.positions[run.end - 1],
+    area: measured.under(chosen),
+    areas: measured,
+    is_uncertain: measured.is_uncertain(chosen, margin),
   }
 }
 
@@ -155,5 +198,31 @@ fn Separation.is_finite(self) -> Bool {
   @noise.is_finite()
     and @background.all(value => value.is_finite())
     and @corrected.all(value => value.is_finite())
-    and @regions.all(region => Method.all.all(method => region.areas.under(method).is_finite()))
+    and @regions.all(region => region.areas.is_finite())
+}
+
+// The claims above are written in these terms, which share nothing with the code.
+
+// No region is empty, and a sample is inside a region exactly when its label names that region. So
+// it's in just one, or else it's background and in none.
+spec fn labels_match_regions(labels: [Label], regions: [Region]) -> Bool {
+  (every region in regions { region.start < region.end <= labels.size })
+    and every at, label in labels {
+      (if label is :region(number) { number < regions.size }) and every number, region in regions {
+        (region.start <= at < region.end) == (label is :region(named) and named == number)
+      }
+    }
+}
+
+spec fn allowed_difference(margin: Margin, area: F64) -> F64 {
+  match margin {
+    :area(allowed) => allowed
+    :fraction(fraction) => fraction * area.abs()
+  }
+}
+
+spec fn differ_by_more(areas: Areas, allowed: F64) -> Bool {
+  (areas.asymmetric_smoothing - areas.rolling_minimum).abs() > allowed
+    or (areas.asymmetric_smoothing - areas.convex_hull).abs() > allowed
+    or (areas.rolling_minimum - areas.convex_hull).abs() > allowed
 }

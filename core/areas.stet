@@ -13,6 +13,10 @@ pub fn Areas.under(self, method: Method) -> F64 {
   }
 }
 
+pub fn Areas.is_finite(self) -> Bool {
+  @asymmetric_smoothing.is_finite() and @rolling_minimum.is_finite() and @convex_hull.is_finite()
+}
+
 // The greatest difference between two methods' areas.
 pub fn Areas.spread(self) -> F64 {
   max(

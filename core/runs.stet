@@ -6,6 +6,19 @@ pub data Run { start: Size, end: Size } where start < end
 // Returns each longest run of true marks, in order.
 pub fn find(marks: [Bool]) -> List<Run> {
   claim every run in result { run.end <= marks.size }
+  claim every run in result {
+    every at in run.start..run.end { marks[at] }
+  }
+
+  claim every later in 0..result.size {
+    every earlier in 0..later { result[earlier].end < result[later].start }
+  }
+
+  claim every at, is_marked in marks {
+    if is_marked {
+      any run in result { run.start <= at < run.end }
+    }
+  }
 
   var runs = List<Run>()
   for at, is_marked in marks {
