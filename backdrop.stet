@@ -4,6 +4,7 @@
 // the background, the corrected trace, and each raised region's area under all three.
 
 pub module
+must only panic explicitly
 
 import ./core/areas
 import ./core/floor { Floor }
@@ -79,6 +80,7 @@ pub fn separate(
   empty: [Stretch] = [],
   options: Options = Options {},
 ) -> Separation fails Problem {
+  claim terminates
   claim if succeeds { labels_match_regions(result.labels, result.regions) }
 
   // A sample in an empty stretch is background.
@@ -136,6 +138,8 @@ pub fn separate(
 }
 
 data Floors { asymmetric_smoothing: Floor, rolling_minimum: Floor, convex_hull: Floor }
+  where asymmetric_smoothing.heights.size == convex_hull.heights.size
+    and rolling_minimum.heights.size == convex_hull.heights.size
 
 fn Floors.under(self, method: Method) -> read Floor {
   match method {
@@ -153,6 +157,7 @@ fn measure(
   chosen: Method,
   margin: Margin,
 ) -> Region {
+  require run.end <= trace.values.size, floors.convex_hull.heights.size == trace.values.size
   claim result.start == run.start and result.end == run.end
   claim identical(result.area, result.areas.under(chosen))
   claim if result.areas.is_finite() {
@@ -177,6 +182,8 @@ fn measure(
 }
 
 fn area_above(trace: Trace, frame: Frame, floor: Floor, run: Run) -> F64 {
+  require run.end <= trace.values.size, floor.heights.size == trace.values.size
+
   var area = 0.0
   for at in run.start..run.end {
     area += (trace.values[at] - frame.value_of(floor.heights[at])) * trace.share_of_axis(at)
@@ -186,6 +193,8 @@ fn area_above(trace: Trace, frame: Frame, floor: Floor, run: Run) -> F64 {
 }
 
 fn label_samples(size: Size, raised: [Run]) -> List<Label> {
+  require raised.all(run => run.end <= size)
+
   var labels = List.filled(size, Label.background)
   for number, run in raised {
     for at in run.start..run.end { labels[at] = :region(number) }

@@ -51,7 +51,10 @@ fn stand_out(frame: Frame, excess: [F64], misfit: F64, threshold: F64) -> List<B
 
   var is_raised = List.filled(excess.size, false), remaining = List.filled_by(excess.size, at => at)
   var reach = 0
-  while reach == 0 or F64(2 * reach + 1) <= frame.density / 4.0 {
+
+  // The longest mean is a quarter of the widest peak.
+  longest = (frame.density / 4.0).to_int_clamped(1, max(excess.size, 1))
+  while 2 * reach + 1 <= longest {
     scores = score(remaining.map(at => excess[at]), reach, frame.noise, max(misfit, frame.rounding))
     for run in runs.find(scores.map(score => score > 1.0)) {
       if scores[run.start..run.end].any(score => score > threshold) {
@@ -69,6 +72,8 @@ fn stand_out(frame: Frame, excess: [F64], misfit: F64, threshold: F64) -> List<B
 // Marks start..end, and joins it to a region within `reach` on either side. A mean can't place an
 // edge more closely than that, and a peak's tail shouldn't become a region of its own.
 fn mark(edit is_raised: [Bool], start: Size, end: Size, reach: Size) {
+  require start <= is_raised.size, end <= is_raised.size
+
   (left, right) = (max(start - reach, 0), min(end + reach, is_raised.size))
   from = left + (is_raised[left..start].find_last_where(is_marked => is_marked) else (start - left))
   to = end + (is_raised[end..right].find(true) else 0)
@@ -97,7 +102,7 @@ fn flatten_swell(places: [F64], edit excess: [F64], noise: F64) {
 }
 
 // For each sample, the mean of those within `reach` of it, in standard deviations of such a mean.
-fn score(excess: [F64], reach: Int, noise: F64, misfit: F64) -> List<F64> {
+fn score(excess: [F64], reach: Size, noise: F64, misfit: F64) -> List<F64> {
   claim result.size == excess.size
 
   var totals = List.filled(excess.size + 1, 0.0)
@@ -109,7 +114,7 @@ fn score(excess: [F64], reach: Int, noise: F64, misfit: F64) -> List<F64> {
     (totals[end] - totals[start]) / (count * (noise * noise + count * misfit * misfit)).sqrt()
   })
 
-  if excess.size < enough_means * (2 * reach + 1) { return scores }
+  if excess.size / enough_means < 2 * reach + 1 { return scores }
   scatter = max(scatter_below_zero(scores), 1.0)
   scores.map(score => score / scatter)
 }
