@@ -95,9 +95,10 @@ fn may_be_swell(places: [F64], run: Run) -> Bool {
 fn flatten_swell(places: [F64], edit excess: [F64], noise: F64) {
   require excess.size == places.size
 
-  // A rolling minimum runs along the bottom of the noise.
+  // A rolling minimum runs along the bottom of the noise, which is lower among more samples.
+  depth = max((2.0 * F64(places.size).ln()).sqrt(), 3.0) * noise
   for at, lowest in envelope.rolling_minimum(places, excess) {
-    excess[at] -= max(lowest + 3.0 * noise, 0.0)
+    excess[at] -= max(lowest + depth, 0.0)
   }
 }
 
