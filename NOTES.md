@@ -12,3 +12,15 @@
 4. The corrected trace is my trace minus the background, sample for sample.
 5. A peak that's no wider than I said keeps its area, even if it's broad and low. Noise and drift alone aren't reported as peaks.
 6. Input that makes no sense is refused, with the reason. I never get a NaN or an infinity in an answer.
+
+## Other rules
+- Overlapping peaks with no background between them are one region. An empty stretch cuts a region in two.
+- An area is the sum of a region's corrected samples, each times the axis from halfway to one neighbor to halfway to the other. Under a method that didn't draw the region, it can be negative.
+- An empty stretch may have its ends in either order, be infinite, overlap another or miss the trace. A NaN end is refused.
+- The noise comes from the empty stretches alone if they have about 50 samples or more. It's measured from sample to sample, so it reads low on a filtered trace, and the search for regions allows for that separately.
+- A trace that mostly repeats itself, and makes its smallest step at least eight times, is taken for a digitizer's. One such step is then noise, unless `noise` is given.
+- A `widest_peak` that's wider than the trace counts as the trace's width. One that's under two typical spacings, or a trillionth of the trace, is refused.
+- A threshold under 1 is refused, since a region's edges are drawn at one standard deviation.
+- A bump that's less than a quarter as high as the background's own bow beneath it is background.
+- A dead sample is ignored by the fit, but stays in the corrected trace and in any area.
+- A floor that hasn't settled after 20 passes is used as it stands.

@@ -1,3 +1,74 @@
 # backdrop
 
-Separates a slowly varying background from the peaks that ride on it. SPEC.md has the brief.
+Separates a slowly varying background from the peaks that ride on it, in a spectrum, a chromatogram or any other trace. It fits the background in three ways, reports each raised region's area under all three, and flags the areas that depend on the method.
+
+Add it to a Stet program with `stet add PATH_TO_THIS_FOLDER lab/backdrop`. It's pure computation, and needs no grants.
+
+```stet
+import lab/backdrop { Stretch, Trace }
+
+fn main() {
+  // A slope with one triangular peak. Trace.new(positions, values) takes an axis of your own.
+  values = List.filled_by(100, at => 10.0 + 0.5 * F64(at) + F64(max(0, 20 - 5 * (at - 60).abs())))
+  trace = Trace.from_values(values)
+
+  // The peaks point up, the methods may differ by 5%, and there's no peak from 0 to 20.
+  found = backdrop.separate(trace, :up, :fraction(0.05), [Stretch { from: 0.0, to: 20.0 }])
+  for region in found.regions {
+    verdict = if region.is_uncertain { "uncertain" } else { "the methods agree" }
+    Console.print("{region.from} to {region.to}: area {region.area.to_fixed(1)}, {verdict}")
+  }
+}
+```
+
+This prints `57 to 63: area 80.0, the methods agree`. demo/main.stet is a fuller example, which draws its result.
+
+## The call
+
+`separate(trace, direction, margin, empty = [], options = Options {})`
+
+| Argument | Meaning |
+|-|-|
+| `trace` | At least three finite samples. Positions may be uneven, and may rise or fall, but can't repeat. |
+| `direction` | `:up` or `:down`. |
+| `margin` | How far two methods' areas may differ: `:area(12.0)`, or `:fraction(0.05)` of the region's area. |
+| `empty` | Ranges of positions that have no peaks, ends included. The background follows the trace there. |
+| `options.widest_peak` | The width, from foot to foot, of the broadest feature to protect. **Set this one first.** The default is a fifth of the trace, or 16 samples if that's more. |
+| `options.method` | Which gives the background and draws the regions: `:asymmetric_smoothing` (the default), `:rolling_minimum` or `:convex_hull`. |
+| `options.noise` | The noise's standard deviation, if you know it. |
+| `options.threshold` | How many standard deviations count as raised. The default is 5. |
+
+The result has a `background`, a `corrected` value and a label (`:background` or `:region(n)`) for each sample, the `regions`, and the `noise` and `widest_peak` that were used. A region has its samples `start..end`, its positions `from` and `to`, its `area`, its `areas` by method, and `is_uncertain`. Areas are in units of value times position, and are positive in the direction of the peaks. Bad input fails with a `Problem`, which prints as a sentence.
+
+## How it works
+
+The noise is estimated from how far each sample is from the line through its neighbors. Then each method fits a floor, discounts what stands well above it, and fits again until that settles. Averages of several lengths are judged as well as single samples, which protects a feature that's broad and low.
+
+- **Asymmetric smoothing** starts with a smoothing spline that gives little weight to points above it, and ends with the stiffest spline that the noise allows.
+- **Rolling minimum** takes the lowest point in a window as wide as the widest peak.
+- **Convex hull** stretches overlapping rubber bands under the trace, each a little longer than the widest peak.
+
+The last two work around a stiff trend so that they can follow a curved background, and are lifted to the middle of the noise. A million samples take 5 to 20 seconds, and under 200 MB.
+
+## What it can't tell
+
+- The flag measures disagreement, and not error. All three methods lose the far tails of a Lorentzian, and the base of a peak that's wider than `widest_peak`.
+- A peak that's cut off by an end of the trace is partly or wholly taken for background.
+- A dip against the direction of the peaks drags the background down around it, unless it's a single dead sample. Declare it empty.
+- The noise is taken to be the same throughout. If peaks cover most samples, or there are only a handful of samples, the estimate is too high and peaks are missed. Give `noise` or an empty stretch.
+- On a clean trace that arches, the rolling minimum and the hull may report part of the arch as a region. The default method seldom does.
+
+## What's proved
+
+Whenever `separate` returns a result:
+
+- Every sample is labeled as background and is in no region, or is in just the one region that its label names.
+- Every sample in a stretch that was declared empty is labeled as background.
+- A region is flagged exactly when two of its three areas differ by more than the margin.
+- Each corrected value is the trace's value minus the background.
+
+It's also proved that `separate` always ends, that no index in it goes out of range, and that `Trace.new` accepts exactly the traces that are described above.
+
+Every call checks that the background, the corrected trace, the noise and the areas are finite, and fails with `:overflow` otherwise.
+
+The rest is only tested: that `separate` accepts good input and refuses bad settings, and that the noise, the backgrounds, the regions and their areas are right. The tests use made-up traces whose truth is known, and no real instrument's. In those, the default method gets the area of a tall, sharp peak to within 5%, a crowded or broad one to within 10%, and a broad one as low as the noise to within 25%.
