@@ -1,6 +1,6 @@
 // Made-up traces, whose true backgrounds and areas are known.
 
-import backdrop { Trace }
+import backdrop { Method, Options, Region, Separation, Stretch, Trace, separate }
 import math { tau }
 import random
 
@@ -39,3 +39,31 @@ pub const sharp_peaks = [
   Peak { center: 500.0, width: 8.0, height: 100.0 },
   Peak { center: 800.0, width: 5.0, height: 40.0 },
 ]
+
+// Whether the region holds the peak, and has its area to within this fraction.
+pub fn Peak.is_measured_by(self, region: Region, tolerance: F64) -> Bool {
+  min(region.from, region.to) <= @center <= max(region.from, region.to)
+    and (region.area / @area() - 1.0).abs() <= tolerance
+}
+
+// Changes each value, given its position and the value.
+pub fn altered(trace: Trace, change: fn(F64, F64) -> F64) -> Trace {
+  Trace.new(
+    trace.positions,
+    List.filled_by(trace.values.size, at => change(trace.positions[at], trace.values[at])),
+  )
+}
+
+// Separates a trace whose peaks point up. For an odd number, it's turned upside down first.
+pub fn separate_either_way(
+  trace: Trace,
+  empty: [Stretch],
+  method: Method,
+  number: Int,
+) -> Separation {
+  if number % 2 == 0 {
+    return separate(trace, :up, :fraction(0.1), empty, Options { method })
+  }
+
+  separate(altered(trace, (_, y) => -y), :down, :fraction(0.1), empty, Options { method })
+}
