@@ -1,0 +1,77 @@
+// Draws traces and empty stretches of many kinds. Declaring the stretches should never spoil the
+// answer that the trace gives when they're bare and nothing is declared.
+
+import backdrop { Stretch, Trace }
+import random
+import ./synthetic { Drift, Peak, altered, sampled, separate_either_way, sharp_peaks }
+
+const draws = 100
+
+data Scene { trace: Trace, peaks: List<Peak>, noise: F64 }
+
+fn pick(edit rng: random.Rng, choices: [F64]) -> F64 { choices[rng.below(choices.size)] }
+
+// The axis may be coarse or fine, even or uneven, and rising or falling.
+fn draw_scene(edit rng: random.Rng) -> Scene {
+  (spacing, jitter) = (pick(edit rng, [0.5, 1.0, 1.0, 2.0]), pick(edit rng, [0.0, 0.0, 0.8]))
+  size = (1000.0 / spacing).to_int_clamped(0, 2000)
+  var positions = List.filled_by(size + 1, at => spacing * (F64(at) + jitter * rng.float()))
+  if rng.chance(0.5) { positions.reverse() }
+
+  center = 250.0 + 500.0 * rng.float()
+  peaks: List<Peak> = match rng.below(4) {
+    0 => []
+    1 => [Peak { center, width: 4.0, height: 20.0 }]
+    2 => [Peak { center, width: 25.0, height: 50.0 }]
+    else => copy sharp_peaks
+  }
+
+  (drift, noise) = (Drift.all[rng.below(Drift.all.size)], pick(edit rng, [0.1, 0.5, 1.0]))
+  Scene { trace: sampled(positions, drift, peaks, noise, rng.below(1_000_000)), peaks, noise }
+}
+
+// A stretch that begins on a sample, and is at least `clearance` away from every peak's feet.
+fn draw_stretch(edit rng: random.Rng, scene: Scene, lengths: [F64], clearance: F64) -> Stretch {
+  loop {
+    from = pick(edit rng, scene.trace.positions)
+    to = from + pick(edit rng, lengths)
+    is_clear = scene.peaks.all(peak => {
+      reach = 4.5 * peak.width + clearance
+      to < peak.center - reach or from > peak.center + reach
+    })
+
+    if is_clear and to <= 1000.0 { return Stretch { from, to } }
+  }
+}
+
+type Content = bump | step | plateau | burst | blank | marker
+
+// Puts an artifact of either sign in the stretch.
+fn disturb(edit rng: random.Rng, trace: Trace, stretch: Stretch, content: Content) -> Trace {
+  height = pick(edit rng, [-1.0, 1.0]) * pick(edit rng, [10.0, 100.0, 3000.0])
+  center = (stretch.from + stretch.to) / 2.0
+  bump = Peak { center, width: (stretch.to - stretch.from) / 12.0, height }
+  altered(trace, (x, y) => match content {
+    :step if x > center => y + height
+    _ if not stretch.covers(x) => y
+    :step => y
+    :bump => y + bump.at(x)
+    :plateau => y + height
+    :burst => y + height * rng.normal()
+    :blank => 0.0
+    :marker => height * 1e300
+  })
+}
+
+test "whatever a stretch holds, the noise is the trace's own" {
+  set_time_limit(120s)
+  content = each(Content.all)
+  for seed in 0..draws / 2 {
+    var rng = random.new(seed)
+    scene = draw_scene(edit rng)
+    stretch = draw_stretch(edit rng, scene, [20.0, 60.0, 120.0, 300.0], 0.0)
+    trace = disturb(edit rng, scene.trace, stretch, content)
+    found = separate_either_way(trace, [stretch], :asymmetric_smoothing, seed)
+    expect 0.7 <= found.noise / scene.noise <= 1.4
+  }
+}
