@@ -26,6 +26,12 @@ pub fn fit(frame: Frame, method: Method, threshold: F64) -> Floor {
   claim result.heights.size == frame.places.size
   claim every at, is_raised in result.is_raised { not (is_raised and frame.is_empty[at]) }
 
+  var low = 0.0, high = 1.0
+  for height in frame.heights {
+    low = min(low, height)
+    high = max(high, height)
+  }
+
   var floor = fit_once(frame, method, threshold, List.filled(frame.places.size, false), true)
   for _ in 1..most_passes {
     // With every sample raised, there would be nothing to fit.
@@ -33,8 +39,7 @@ pub fn fit(frame: Frame, method: Method, threshold: F64) -> Floor {
     next = fit_once(frame, method, threshold, floor.is_raised, false)
 
     // A curve can shoot off across a break in the trace, if the samples beyond it were discounted.
-    // The trace's own heights run from 0 to 1.
-    if not next.heights.all(height => -1.0 <= height <= 2.0) { break }
+    if not next.heights.all(height => 2.0 * low - high <= height <= 2.0 * high - low) { break }
     has_settled = next.is_raised == floor.is_raised
     floor = next
     if has_settled { break }

@@ -16,12 +16,16 @@ pub fn Stretch.covers(self, position: F64) -> Bool {
   @from <= position <= @to or @to <= position <= @from
 }
 
+// An empty stretch may hold any number, such as a marker for missing data. Its heights are cut off
+// here, so that their squares are finite. The background there is drawn from the values themselves.
+const wildest = 1e100
+
 pub data Frame {
   // Distances from the first sample, in widths of the widest peak.
   places: List<F64>,
 
   // The values, from 0 at the one that's furthest from the peaks' tips to 1 at the highest tip.
-  // A dead sample has its neighbor's height.
+  // Those in an empty stretch may be outside that range. A dead sample has its neighbor's height.
   heights: List<F64>,
 
   // Whether each sample is in a stretch that was declared empty.
@@ -61,8 +65,14 @@ pub fn Frame.new(
 
   if known_noise is some(given) and not (given.is_finite() and given >= 0.0) { fail :invalid_noise }
 
-  var low = trace.values[0], high = low
-  for value in trace.values {
+  is_empty = trace.positions.map(position => empty.any(stretch => stretch.covers(position)))
+
+  // The empty stretches have no say in the scale, or a tall artifact would make peaks look like
+  // rounding.
+  first = is_empty.find(false)
+  var low = trace.values[first else 0], high = low
+  for at, value in trace.values {
+    if is_empty[at] and first is not none { continue }
     low = min(low, value)
     high = max(high, value)
   }
@@ -75,10 +85,9 @@ pub fn Frame.new(
     :down => (high, -range)
   }
 
-  var heights = trace.values.map(value => (value - origin) / unit)
+  var heights = trace.values.map(value => ((value - origin) / unit).clamp(-wildest, wildest))
   width = choose_width(trace, widest_peak)
   places = trace.positions.map(position => (position - trace.positions[0]).abs() / width)
-  is_empty = trace.positions.map(position => empty.any(stretch => stretch.covers(position)))
 
   // A break in the trace that's wider than any peak says nothing about how densely it's sampled.
   var length = 0.0

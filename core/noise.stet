@@ -2,8 +2,14 @@
 
 import ./statistics
 
-// With fewer samples than this, the empty stretches give a worse estimate than the whole trace.
-const enough_empty_samples = 50
+// The empty stretches are sorted into quiet and loud in blocks of at least this many samples.
+const block_size = 25
+
+// A block is loud if it has this many times as much noise as the quietest tenth of them.
+const loudness = 3.0
+
+// With fewer quiet samples than this, the empty stretches are too little to go by.
+const enough_empty_samples = 40
 
 // The smallest step has to occur this often to be taken for the instrument's resolution.
 const enough_steps = 8
@@ -13,27 +19,84 @@ const enough_steps = 8
 pub fn estimate(positions: [F64], values: [F64], is_empty: [Bool]) -> F64 {
   require values.size >= 3, positions.size == values.size, is_empty.size == values.size
 
-  var everywhere = List<F64>(), where_empty = List<F64>()
+  var inside = List<F64>(), outside = List<F64>()
   for at in 1..values.size - 1 {
     share = (positions[at] - positions[at - 1]) / (positions[at + 1] - positions[at - 1])
     on_line = values[at - 1] + share * (values[at + 1] - values[at - 1])
 
     // The line carries some of the neighbors' noise too.
     gain = (1.0 + share * share + (1.0 - share) * (1.0 - share)).sqrt()
-    deviation = (values[at] - on_line).abs() / gain
-    everywhere.push(deviation)
-    if is_empty[at - 1] and is_empty[at] and is_empty[at + 1] { where_empty.push(deviation) }
+    deviation = (values[at] - on_line) / gain
+    if is_empty[at - 1] and is_empty[at] and is_empty[at + 1] {
+      inside.push(deviation)
+    } else {
+      outside.push(deviation)
+    }
   }
 
-  deviations = if where_empty.size >= enough_empty_samples { where_empty } else { everywhere }
-  max(statistics.standard_deviation(deviations), resolution(values) / 12.0.sqrt())
+  // An artifact mustn't hide a digitizer's steps, but they may only show in the empty stretches.
+  var undeclared = List<F64>()
+  for at, value in values {
+    if not is_empty[at] { undeclared.push(value) }
+  }
+
+  max(choose(inside, outside), max(resolution(values), resolution(undeclared)) / 12.0.sqrt())
+}
+
+// Peaks add to the deviations outside the empty stretches, and artifacts to those inside. So one
+// side is trusted alone if it's quieter than chance would explain, and otherwise they're pooled.
+fn choose(inside: [F64], outside: [F64]) -> F64 {
+  beyond = spread(outside)
+
+  // A stretch with no noise at all, in a trace that has some, was clipped or blanked.
+  least = if is_jagged(outside) { 1e-6 * beyond } else { 0.0 }
+  quiet = without_loud_blocks(inside.filter(deviation => deviation.abs() >= least))
+  within = spread(quiet)
+  if outside.is_empty() { return within }
+  if quiet.size < enough_empty_samples and outside.size >= quiet.size { return beyond }
+
+  // This is about three standard deviations of the ratio of the two estimates.
+  chance = (4.0 * (1.0 / F64(quiet.size) + 1.0 / F64(outside.size)).sqrt()).exp()
+  if within * chance < beyond { return within }
+  if beyond * chance < within { return beyond }
+  spread(quiet + outside)
+}
+
+fn without_loud_blocks(deviations: [F64]) -> List<F64> {
+  var blocks = List<List<F64>>()
+  for block in deviations.chunks(block_size) {
+    if block.size < block_size and edit blocks.last() is some(last) {
+      last.extend(block)
+    } else {
+      blocks.push(copy block)
+    }
+  }
+
+  noises = blocks.map(block => spread(block)).sorted_by(noise => noise)
+  typical = noises.get(noises.size / 10) else return []
+  blocks.retain(block => spread(block) <= loudness * typical)
+  blocks.flat_map(block => block)
+}
+
+// Noise mostly changes sides from one sample to the next, and the curve of a peak doesn't.
+fn is_jagged(deviations: [F64]) -> Bool {
+  var turns = 0
+  for at in 1..deviations.size {
+    if (deviations[at - 1] < 0.0) != (deviations[at] < 0.0) { turns += 1 }
+  }
+
+  turns > deviations.size / 2
+}
+
+fn spread(deviations: [F64]) -> F64 {
+  if deviations.is_empty() { return 0.0 }
+  statistics.standard_deviation(deviations.map(deviation => deviation.abs()))
 }
 
 // Returns the size of one count if the values look like a digitizer's, and otherwise 0. A quiet
 // digitizer mostly repeats itself, so its median deviation is 0, and each flicker would be a peak.
 fn resolution(values: [F64]) -> F64 {
-  require not values.is_empty()
-
+  if values.is_empty() { return 0.0 }
   steps = List.filled_by(values.size - 1, at => (values[at + 1] - values[at]).abs())
   if not steps.has(0.0) { return 0.0 }
   smallest = steps.filter(step => step > 0.0).min() else return 0.0

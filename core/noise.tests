@@ -43,3 +43,38 @@ expect not is_dropout(close, [9.0, 9.5, 9.0, 7.0, 9.5, 9.0, 9.0], 3, 0.5)
 expect not is_dropout(close, [5.0, 20.0, 9.0, 0.0, 9.0, 20.0, 5.0], 3, 0.5)
 
 expect not is_dropout([0.0, 4.5, 4.6, 4.7], [0.0, 9.5, 9.0, 9.0], 0, 0.5)
+
+fn declared_until(values: [F64], end: Int) -> F64 {
+  estimate(
+    List.filled_by(values.size, at => F64(at)),
+    values,
+    List.filled_by(values.size, at => at < end),
+  )
+}
+
+test "an empty stretch that's loud or blank doesn't give the noise, however long it is" {
+  var rng = random.new(1)
+  (gain, end) = (each(0.0, 100.0), each(60, 1700))
+  values = List.filled_by(2000, at => rng.normal() * if at < end { gain } else { 1.0 })
+  expect declared_until(values, end).is_near(1.0, 0.2)
+}
+
+test "a crowded trace's noise comes from the quiet part of its empty stretch" {
+  var rng = random.new(1)
+  values =
+    List.filled_by(2000, at => rng.normal() + if at < 200 { 0.0 } else { F64(at % 2) * 50.0 })
+  expect declared_until(values, 600).is_near(1.0, 0.2)
+}
+
+test "a clean stretch beside clean, crowded peaks has no noise" {
+  values = List.filled_by(1000, at => if at < 100 { 0.0 } else { 1.0 - (F64(at) / 2.0).cos() })
+  expect declared_until(values, 100) == 0.0
+}
+
+test "an artifact doesn't hide a digitizer's steps" {
+  values = List.filled_by(400, at => {
+    if at < 30 { F64(at).sqrt() } else if at % 20 == 10 { 101.0 } else { 100.0 }
+  })
+
+  expect declared_until(values, 30).is_near(0.2887, 0.0001)
+}
