@@ -1,7 +1,7 @@
 // Worked cases of empty stretches, under every method and in both directions.
 
 import backdrop { Method, Separation, Stretch, Trace }
-import ./synthetic { Peak, separate_either_way, spectrum }
+import ./synthetic { Peak, altered, separate_either_way, spectrum }
 
 // In how many of 100 draws of the noise the answer is right.
 fn successes(draw: fn(Int) -> Trace, empty: [Stretch], is_right: fn(Separation) -> Bool) -> Int {
@@ -32,5 +32,48 @@ test "a quiet stretch gives the noise of a crowded trace" {
   empty = [Stretch { from: 0.0, to: 150.0 }]
   count =
     successes(seed => spectrum(:level, peaks, 0.5, seed), empty, found => 0.3 <= found.noise <= 0.8)
+  expect count >= 95
+}
+
+const four_stretches = [
+  Stretch { from: 100.0, to: 110.0 },
+  Stretch { from: 300.0, to: 310.0 },
+  Stretch { from: 700.0, to: 710.0 },
+  Stretch { from: 900.0, to: 910.0 },
+]
+
+const two_stretches = [Stretch { from: 150.0, to: 160.0 }, Stretch { from: 240.0, to: 250.0 }]
+
+test "bare stretches on a clean wave make no regions" {
+  found =
+    separate_either_way(spectrum(:wave, [], 0.0), four_stretches, each(Method.all), each(0, 1))
+  expect found.regions.is_empty()
+  expect found.corrected.all(value => value.abs() <= 0.3)
+}
+
+test "bare stretches on a wave leave a peak its area" {
+  set_time_limit(120s)
+  peak = Peak { center: 200.0, width: 4.0, height: 20.0 }
+  empty = if each(true, false) { four_stretches[..] } else { two_stretches[..] }
+  count = successes(seed => spectrum(:wave, [peak], 0.1, seed), empty, found => {
+    found.regions is [region] and peak.is_measured_by(region, 0.05) and not region.is_uncertain
+  })
+
+  expect count >= 95
+}
+
+test "a step that's declared empty leaves a peak beyond it its area" {
+  set_time_limit(120s)
+  peak = Peak { center: 800.0, width: 5.0, height: 40.0 }
+  count = successes(
+    seed => altered(spectrum(:slope, [peak], 1.0, seed), (x, y) => if x > 650.0 {
+      y + 30.0
+    } else {
+      y
+    }),
+    [Stretch { from: 640.0, to: 660.0 }],
+    found => found.regions.any(region => peak.is_measured_by(region, 0.1)),
+  )
+
   expect count >= 95
 }
