@@ -1,7 +1,7 @@
 // Worked cases of empty stretches, under every method and in both directions.
 
 import backdrop { Method, Separation, Stretch, Trace }
-import ./synthetic { Peak, altered, separate_either_way, spectrum }
+import ./synthetic { Peak, altered, sampled, separate_either_way, spectrum }
 
 // In how many of 100 draws of the noise the answer is right.
 fn successes(draw: fn(Int) -> Trace, empty: [Stretch], is_right: fn(Separation) -> Bool) -> Int {
@@ -75,5 +75,17 @@ test "a step that's declared empty leaves a peak beyond it its area" {
     found => found.regions.any(region => peak.is_measured_by(region, 0.1)),
   )
 
+  expect count >= 95
+}
+
+test "single positions that are declared empty don't turn noise into regions" {
+  set_time_limit(120s)
+  positions = List.filled_by(5001, at => F64(at))
+  empty = [500.0, 1500.0, 3500.0, 4500.0].map(x => Stretch { from: x, to: x })
+  count = successes(
+    seed => sampled(positions, :level, [], 1.0, seed),
+    empty,
+    found => found.regions.is_empty(),
+  )
   expect count >= 95
 }
