@@ -1,7 +1,7 @@
 // Draws traces and empty stretches of many kinds. Declaring the stretches should never spoil the
 // answer that the trace gives when they're bare and nothing is declared.
 
-import backdrop { Stretch, Trace }
+import backdrop { Method, Separation, Stretch, Trace }
 import random
 import ./synthetic { Drift, Peak, altered, sampled, separate_either_way, sharp_peaks }
 
@@ -74,4 +74,50 @@ test "whatever a stretch holds, the noise is the trace's own" {
     found = separate_either_way(trace, [stretch], :asymmetric_smoothing, seed)
     expect 0.7 <= found.noise / scene.noise <= 1.4
   }
+}
+
+// Whether there's a region for each peak, with its area, and no other.
+fn Scene.is_solved_by(self, found: Separation) -> Bool {
+  found.regions.size == @peaks.size
+    and @peaks.all(peak => found.regions.any(region => peak.is_measured_by(region, 0.1)))
+}
+
+// Some answers are only just right with nothing declared, and any change can tip them. So a few in
+// a hundred are allowed for.
+fn count_spoiled(draw: fn(edit random.Rng, Scene) -> (Trace, List<Stretch>)) -> Int {
+  method = each(Method.all)
+  var spoiled = 0, solved = 0
+  for seed in 0..draws {
+    var rng = random.new(seed)
+    scene = draw_scene(edit rng)
+    if not scene.is_solved_by(separate_either_way(scene.trace, [], method, seed)) { continue }
+    solved += 1
+    (trace, empty) = draw(edit rng, scene)
+    if not scene.is_solved_by(separate_either_way(trace, empty, method, seed)) { spoiled += 1 }
+  }
+
+  expect solved >= 80
+  spoiled
+}
+
+test "declaring bare floor empty doesn't spoil the answer" {
+  set_time_limit(120s)
+  (length, count) = each((0.0, 4), (0.0, 40), (10.0, 4), (55.0, 1), (150.0, 2))
+  spoiled = count_spoiled((edit rng, scene) => {
+    (copy scene.trace, List.filled_by(count, _ => draw_stretch(edit rng, scene, [length], 0.0)))
+  })
+
+  expect spoiled <= 3
+}
+
+test "an artifact that's declared empty doesn't spoil the answer" {
+  set_time_limit(120s)
+  content = each(Content.all)
+  spoiled = count_spoiled((edit rng, scene) => {
+    stretch = draw_stretch(edit rng, scene, [20.0, 60.0, 120.0], 25.0)
+    bare = draw_stretch(edit rng, scene, [0.0, 10.0], 0.0)
+    (disturb(edit rng, scene.trace, stretch, content), [stretch, bare])
+  })
+
+  expect spoiled <= 5
 }
