@@ -8,6 +8,7 @@ must only panic explicitly
 
 import ./core/areas
 import ./core/floor { Floor }
+import ./core/follow
 import ./core/frame { Frame }
 import ./core/methods
 import ./core/problem
@@ -123,7 +124,7 @@ pub fn separate(
   chosen = floors.under(options.method)
   raised = runs.find(chosen.is_raised)
   regions = raised.map(run => measure(trace, frame, floors, run, options.method, margin))
-  background = chosen.heights.map(height => frame.value_of(height))
+  background = draw_background(trace, frame, chosen, floors.asymmetric_smoothing)
   separation = Separation {
     corrected: List.filled_by(background.size, at => trace.values[at] - background[at]),
     labels: label_samples(background.size, raised),
@@ -147,6 +148,25 @@ fn Floors.under(self, method: Method) -> read Floor {
     :rolling_minimum => @rolling_minimum
     :convex_hull => @convex_hull
   }
+}
+
+// An empty stretch has no peaks for the methods to differ over, so there the background starts from
+// the smoothest of their floors.
+fn draw_background(trace: Trace, frame: Frame, chosen: Floor, smoothest: Floor) -> List<F64> {
+  require trace.values.size == frame.places.size
+  require chosen.heights.size == frame.places.size, smoothest.heights.size == frame.places.size
+  claim result.size == trace.values.size
+
+  var background = chosen.heights.map(height => frame.value_of(height))
+  for run in runs.find(frame.is_empty) {
+    values = trace.values[run.start..run.end]
+    beneath = smoothest.heights[run.start..run.end].map(height => frame.value_of(height))
+    for at, value in follow.background(values, beneath, frame.noise * frame.unit.abs()) {
+      background[run.start + at] = value
+    }
+  }
+
+  background
 }
 
 fn measure(

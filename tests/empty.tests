@@ -89,3 +89,16 @@ test "single positions that are declared empty don't turn noise into regions" {
   )
   expect count >= 95
 }
+
+test "the background follows a bump, a dip or a step in a stretch, and leaves the noise" {
+  (height, is_step) = (each(-3000.0, -20.0, 20.0, 3000.0), each(true, false))
+  bump = Peak { center: 350.0, width: 4.0, height }
+  trace = altered(spectrum(:wave, [], 0.5), (x, y) => {
+    y + if not is_step { bump.at(x) } else if x > 350.0 { height } else { 0.0 }
+  })
+
+  empty = [Stretch { from: 290.0, to: 410.0 }]
+  corrected = separate_either_way(trace, empty, each(Method.all), each(0, 1)).corrected[290..411]
+  expect corrected.all(value => value.abs() < 2.5)
+  expect corrected.count(value => value.abs() > 0.25) > 30
+}
