@@ -44,7 +44,7 @@ pub data Frame {
   widest_peak: F64,
   origin: F64,
   unit: F64,
-} where heights.size == places.size and is_empty.size == places.size and places.size >= 3
+} where heights.size == places.size and is_empty.size == places.size and not places.is_empty()
 
 pub fn Frame.new(
   trace: Trace,
@@ -132,3 +132,21 @@ fn choose_width(trace: Trace, asked: F64?) -> F64 fails Problem {
 
 // Turns a height back into a value of the trace.
 pub fn Frame.value_of(self, height: F64) -> F64 { @origin + height * @unit }
+
+// A frame of just these samples, in the same units. Those that are skipped leave a break.
+pub fn Frame.select(self, samples: [Size]) -> Frame {
+  require not samples.is_empty(), samples.all(at => at < @places.size)
+  claim result.places.size == samples.size
+
+  Frame {
+    noise: @noise,
+    rounding: @rounding,
+    density: @density,
+    widest_peak: @widest_peak,
+    origin: @origin,
+    unit: @unit,
+    places: samples.map(at => @places[at]),
+    heights: samples.map(at => @heights[at]),
+    is_empty: samples.map(at => @is_empty[at]),
+  }
+}

@@ -3,6 +3,17 @@
 // The samples from `start` up to but not including `end`.
 pub data Run { start: Size, end: Size } where start < end
 
+pub fn Run.samples_where(self, is_wanted: fn(Size) -> Bool) -> List<Size> {
+  claim result.all(at => @start <= at < @end)
+
+  var samples = List<Size>()
+  for at in @start..@end {
+    if is_wanted(at) { samples.push(at) }
+  }
+
+  samples
+}
+
 // Returns each longest run of true marks, in order.
 pub fn find(marks: [Bool]) -> List<Run> {
   claim every run in result { run.end <= marks.size }
