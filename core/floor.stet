@@ -66,7 +66,7 @@ fn fit_once(
   Floor { is_raised: raised.find(frame, heights, doubt, threshold), heights }
 }
 
-fn weigh(frame: Frame, discounted: [Bool]) -> List<F64> {
+pub fn weigh(frame: Frame, discounted: [Bool]) -> List<F64> {
   require discounted.size == frame.places.size
   claim result.size == discounted.size
 

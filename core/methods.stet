@@ -74,7 +74,7 @@ fn draw_piece(method: Method, cells: [Cell], density: F64, has_peaks: Bool) -> S
   }
 }
 
-fn smooth(cells: [Cell], weights: [F64], density: F64, length: F64) -> Spline {
+pub fn smooth(cells: [Cell], weights: [F64], density: F64, length: F64) -> Spline {
   require not cells.is_empty(), weights.size == cells.size
   claim result.knots.size == cells.size
 

@@ -1,0 +1,183 @@
+// Tests whether some parts of a trace lie on one smooth floor.
+
+import ./cells { Cell, cells_per_peak }
+import ./envelope
+import ./floor
+import ./frame { Frame }
+import ./methods
+import ./runs { Run }
+import ./spline { Spline }
+import ./statistics
+
+// The lengths over which the floor is smoothed, in cells. The supple curve shows up what's sharp on
+// a bent background, and the stiff one what's low and broad on a straight background.
+const supple_lag = 2
+const stiff_lag = 5
+
+// No sample of bare floor is further from it than this many standard deviations.
+const wildest_noise = 6.0
+
+// A step has to lower the sum of the squared misses, in variances, by this much.
+const least_gain = 6.0
+
+// A length of smoothing, and how far a cell of this trace's floor may be from such a curve.
+data Gauge { length: F64, roughness: F64 }
+
+// What a first fit has shown about a trace.
+pub type Survey {
+  // Each sample's weight, with the peaks discounted.
+  pub readonly weights: List<F64>,
+  noise: F64,
+  density: F64,
+  supple: Gauge,
+  stiff: Gauge,
+}
+
+pub fn Survey.new(frame: Frame, is_raised: [Bool]) -> Survey {
+  require is_raised.size == frame.places.size
+  claim result.weights.size == frame.places.size
+
+  weights = floor.weigh(frame, is_raised)
+  level = cells.average(frame, weights).filter(cell => cell.weight >= 1.0)
+  Survey {
+    weights,
+    noise: frame.noise,
+    density: frame.density,
+    supple: Gauge.new(level, supple_lag, frame.rounding),
+    stiff: Gauge.new(level, stiff_lag, frame.rounding),
+  }
+}
+
+// Artifacts add to the roughness of the empty stretches, but those may be nearly all the floor that
+// there is. So it's measured with and without them.
+fn Gauge.new(level: [Cell], lag: u8, rounding: F64) -> Gauge {
+  overall = roughness(level, lag) else 0.0
+  outside = roughness(level.filter(cell => not cell.is_anchor), lag) else overall
+  Gauge { length: F64(lag) / cells_per_peak, roughness: max(min(overall, outside), rounding) }
+}
+
+// How far a cell typically is from the line through those `lag` away. That takes in the
+// background's own bend and any filtered noise, which the trace's noise leaves out.
+fn roughness(level: [Cell], lag: u8) -> F64? {
+  (places, heights) = (level.map(cell => cell.place), level.map(cell => cell.height))
+  var misses = List<F64>()
+  for at in Int(lag)..level.size - Int(lag) {
+    misses.push((heights[at] - envelope.on_chord(places, heights, at - lag, at + lag, at)).abs())
+  }
+
+  if misses.is_empty() { return none }
+
+  // The line carries some of its ends' noise too.
+  statistics.standard_deviation(misses) / 1.5.sqrt()
+}
+
+// The cells of the samples start..end, without the peaks.
+pub fn Survey.cells_in(self, frame: Frame, start: Size, end: Size) -> List<Cell> {
+  require end <= frame.places.size, @weights.size == frame.places.size
+
+  if start >= end { return [] }
+  samples = Run { start, end }.samples_where(at => @weights[at] > cells.discounted_weight)
+  if samples.is_empty() { return [] }
+  cells.average(frame.select(samples), samples.map(at => @weights[at]))
+}
+
+// The same, but with any peaks left in.
+pub fn all_cells_in(frame: Frame, start: Size, end: Size) -> List<Cell> {
+  require end <= frame.places.size
+
+  if start >= end { return [] }
+  samples = Run { start, end }.samples_where(_ => true)
+  if samples.is_empty() { return [] }
+  cells.average(frame.select(samples), List.filled(samples.size, 1.0))
+}
+
+// Whether the floor runs on from `before`, through every sample of the run, to `after`.
+pub fn Survey.runs_through(self, frame: Frame, before: [Cell], run: Run, after: [Cell]) -> Bool {
+  require run.end <= frame.places.size
+
+  between = all_cells_in(frame, run.start, run.end)
+  if between.is_empty() or not @joins(before, between, after) { return false }
+
+  // A cell's mean can hide a spike or a burst of noise.
+  curve = @smooth(before + between + after, @supple)
+  for at, height in curve.heights_at(frame.places[run.start..run.end]) {
+    miss = (frame.heights[run.start + at] - height).abs()
+    if not miss <= wildest_noise * @noise.hypot(@supple.roughness) { return false }
+  }
+
+  true
+}
+
+// Whether one curve fits all the cells about as well as two fit the outer ones. So whatever else is
+// wrong on either side doesn't count.
+pub fn Survey.joins(self, before: [Cell], between: [Cell], after: [Cell]) -> Bool {
+  all = before + between + after
+  [@supple, @stiff].all(gauge => {
+    is_chance(@misses(all, gauge) - @misses(before, gauge) - @misses(after, gauge), between.size)
+  })
+}
+
+pub fn Survey.is_smooth(self, averaged: [Cell]) -> Bool {
+  is_chance(@misses(averaged, @supple), averaged.size)
+}
+
+// The step that lets one curve fit both sides best, or 0 if that's hardly better than no step.
+pub fn Survey.best_step(self, before: [Cell], after: [Cell]) -> F64 {
+  require not after.is_empty()
+
+  // Smoothing is linear, so the trace's pull can be compared with that of a step of 1.
+  unit = before.map(cell => Cell { ..cell, height: 0.0 })
+    + after.map(cell => Cell { ..cell, height: 1.0 })
+  step = @pull(before + after, before.size) / @pull(unit, before.size)
+
+  // The two fits bend alike, so the roughness is no reason to doubt the difference between them.
+  exact = Gauge { ..@supple, roughness: 0.0 }
+  gain = @misses(before + after, exact) - @misses(before + lowered(after, step), exact)
+  if gain < least_gain { 0.0 } else { step }
+}
+
+pub fn lowered(averaged: [Cell], step: F64) -> List<Cell> {
+  averaged.map(cell => Cell { ..cell, height: cell.height - step })
+}
+
+// How hard the cells from `start` on pull the curve upward.
+fn Survey.pull(self, averaged: [Cell], start: Size) -> F64 {
+  require not averaged.is_empty()
+
+  curve = @smooth(averaged, @supple)
+  var total = 0.0
+  for at in start..averaged.size {
+    total += averaged[at].weight * (averaged[at].height - curve.knots[at].height)
+  }
+
+  total
+}
+
+// The sum of the cells' squared misses from a smooth curve, each in units of its variance.
+fn Survey.misses(self, averaged: [Cell], gauge: Gauge) -> F64 {
+  if averaged.is_empty() { return 0.0 }
+
+  curve = @smooth(averaged, gauge)
+  var squares = 0.0
+  for at, cell in averaged {
+    shortage = max(@density / cells_per_peak / cell.weight, 1.0)
+    variance = max(@noise.powi(2) / cell.weight, gauge.roughness.powi(2) * shortage)
+    squares += (cell.height - curve.knots[at].height).powi(2) / variance
+  }
+
+  squares
+}
+
+fn Survey.smooth(self, averaged: [Cell], gauge: Gauge) -> Spline {
+  require not averaged.is_empty()
+  claim result.knots.size == averaged.size
+
+  methods.smooth(averaged, averaged.map(cell => cell.weight), @density, gauge.length)
+}
+
+// A chi-squared test that noise fails about once in a thousand times. Joining two curves costs
+// them about three degrees of freedom.
+fn is_chance(squares: F64, cell_count: Size) -> Bool {
+  freedom = F64(cell_count) + 3.0
+  squares <= freedom + 3.0 * (2.0 * freedom).sqrt() + 6.0
+}

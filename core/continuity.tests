@@ -1,0 +1,42 @@
+import random
+import ./frame { Stretch }
+import ./samples { Trace }
+
+const stretch = Run { start: 480, end: 520 }
+
+// A wave, plus something extra, with the stretch declared empty.
+fn frame_of(extra: fn(Int) -> F64) -> Frame {
+  var rng = random.new(each(0..3))
+  noise = each(0.0, 0.5)
+  values =
+    List.filled_by(1001, at => 20.0 * (0.006 * F64(at)).sin() + extra(at) + noise * rng.normal())
+  Frame.new(Trace.from_values(values), :up, [Stretch { from: 480.0, to: 519.0 }])
+}
+
+fn runs_through(frame: Frame, is_raised: fn(Int) -> Bool) -> Bool {
+  survey = Survey.new(frame, List.filled_by(1001, at => is_raised(at)))
+  (before, after) = (survey.cells_in(frame, 200, 480), survey.cells_in(frame, 520, 800))
+  survey.runs_through(frame, before, stretch, after)
+}
+
+test "the floor runs through a bare stretch, even with a peak right beside it" {
+  height = each(0.0, 100.0)
+  frame = frame_of(at => if 520 <= at < 540 { height } else { 0.0 })
+  expect runs_through(frame, at => 520 <= at < 540)
+}
+
+test "it doesn't run through a spike, a plateau or a step" {
+  (start, end) = each((500, 502), (480, 520), (500, 1001))
+  height = each(-6.0, 6.0)
+  expect not runs_through(frame_of(at => if start <= at < end { height } else { 0.0 }), _ => false)
+}
+
+test "a step is measured across a stretch, on a bent background" {
+  step = each(0.0, -8.0, 500.0)
+  frame = frame_of(at => if at >= 500 { step } else { 0.0 })
+  survey = Survey.new(frame, List.filled(1001, false))
+  (before, after) = (survey.cells_in(frame, 200, 480), survey.cells_in(frame, 520, 800))
+  found = survey.best_step(before, after)
+  expect (found * frame.unit).is_near(step, 1.5)
+  expect survey.joins(before, [], lowered(after, found))
+}
