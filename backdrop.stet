@@ -7,10 +7,12 @@ pub module
 must only panic explicitly
 
 import ./core/areas
+import ./core/artifacts
 import ./core/floor { Floor }
 import ./core/follow
 import ./core/frame { Frame }
 import ./core/methods
+import ./core/pieces
 import ./core/problem
 import ./core/runs { Run }
 import ./core/samples
@@ -115,10 +117,11 @@ pub fn separate(
   if not (options.threshold.is_finite() and options.threshold >= 1.0) { fail :invalid_threshold }
 
   frame = Frame.new(trace, direction, empty, options.widest_peak, options.noise)
+  left_out = artifacts.find(frame)
   floors = Floors {
-    asymmetric_smoothing: floor.fit(frame, :asymmetric_smoothing, options.threshold),
-    rolling_minimum: floor.fit(frame, :rolling_minimum, options.threshold),
-    convex_hull: floor.fit(frame, :convex_hull, options.threshold),
+    asymmetric_smoothing: pieces.fit(frame, left_out, :asymmetric_smoothing, options.threshold),
+    rolling_minimum: pieces.fit(frame, left_out, :rolling_minimum, options.threshold),
+    convex_hull: pieces.fit(frame, left_out, :convex_hull, options.threshold),
   }
 
   chosen = floors.under(options.method)

@@ -16,7 +16,7 @@ pub data Cell {
   // The standard deviation of `height`.
   noise: F64,
 
-  // Whether it has a sample that was declared empty, so that the floor should pass through it.
+  // Whether it has a sample that was declared empty, so that it mustn't be taken for a peak.
   is_anchor: Bool,
 }
 

@@ -10,9 +10,6 @@ import ./runs
 // Most traces settle in a few passes. The rest have an edge that moves back and forth in the noise.
 const most_passes = 20
 
-// The weight of a sample that was declared empty, where an ordinary one has 1.
-const empty_weight = 100.0
-
 // The weight of a sample just beside a region, where a peak's tail may be hidden in the noise.
 const flank_weight = 0.01
 
@@ -66,6 +63,8 @@ fn fit_once(
   Floor { is_raised: raised.find(frame, heights, doubt, threshold), heights }
 }
 
+// A sample that was declared empty is never discounted. But it has as much noise as any other, so
+// it gets no more weight.
 pub fn weigh(frame: Frame, discounted: [Bool]) -> List<F64> {
   require discounted.size == frame.places.size
   claim result.size == discounted.size
@@ -80,7 +79,7 @@ pub fn weigh(frame: Frame, discounted: [Bool]) -> List<F64> {
 
   for at in 0..size {
     if discounted[at] { weights[at] = cells.discounted_weight }
-    if frame.is_empty[at] { weights[at] = empty_weight }
+    if frame.is_empty[at] { weights[at] = 1.0 }
   }
 
   weights

@@ -23,5 +23,5 @@ test "a region has next to no weight and its flanks have little, unless they're 
   trace = Trace.from_values(List.filled(12, 0.0))
   frame = Frame.new(trace, :up, [Stretch { from: 8.0, to: 8.0 }])
   weights = weigh(frame, List.filled_by(12, at => 4 <= at < 8))
-  expect weights == [1.0, 1.0, 0.01, 0.01, 1e-12, 1e-12, 1e-12, 1e-12, 100.0, 0.01, 1.0, 1.0]
+  expect weights == [1.0, 1.0, 0.01, 0.01, 1e-12, 1e-12, 1e-12, 1e-12, 1.0, 0.01, 1.0, 1.0]
 }

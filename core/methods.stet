@@ -2,8 +2,7 @@
 
 import ./cells { Cell, cells_per_peak }
 import ./envelope
-import ./runs
-import ./spline { Knot, Spline }
+import ./spline { Spline }
 import ./statistics { median }
 
 pub type Method = asymmetric_smoothing | rolling_minimum | convex_hull
@@ -33,45 +32,16 @@ pub fn draw(method: Method, averaged: [Cell], density: F64, has_peaks: Bool) -> 
     cells.retain(cell => not cell.is_discounted())
   }
 
-  for run in runs.find(cells.map(cell => cell.is_anchor)) {
-    steady_anchors(edit cells[run.start..run.end], density)
-  }
-
-  // Each piece from one anchor to the next is drawn by itself. A stiff curve that had to cross a
-  // bump in an empty stretch would dip on either side, and the dips would look like peaks.
-  var knots = cells.map(cell => Knot { place: cell.place, height: cell.height }), start = 0
-  for end, cell in cells {
-    if not cell.is_anchor and end + 1 < cells.size { continue }
-    for at, knot in draw_piece(method, cells[start..end + 1], density, has_peaks).knots {
-      knots[start + at] = knot
+  if method == :asymmetric_smoothing {
+    return if has_peaks {
+      smooth_from_below(cells, density)
+    } else {
+      smooth_within_noise(cells, density)
     }
-
-    start = end
   }
 
-  if method != :asymmetric_smoothing and not has_peaks { center_in_noise(cells, edit knots) }
-  Spline { knots }
-}
-
-// Smooths the noise out of an empty stretch, unless that would take out more than noise.
-fn steady_anchors(edit anchors: [Cell], density: F64) {
-  require not anchors.is_empty()
-
-  curve = smooth_within_noise(anchors, density)
-  if not is_within_noise(anchors, curve) { return }
-  for at, knot in curve.knots { anchors[at].height = knot.height }
-}
-
-fn draw_piece(method: Method, cells: [Cell], density: F64, has_peaks: Bool) -> Spline {
-  require not cells.is_empty()
-  claim result.knots.size == cells.size
-
-  match method {
-    :asymmetric_smoothing if has_peaks => smooth_from_below(cells, density)
-    :asymmetric_smoothing => smooth_within_noise(cells, density)
-    :rolling_minimum => follow_envelope(cells, envelope.rolling_minimum)
-    :convex_hull => follow_envelope(cells, envelope.convex_hulls)
-  }
+  level = List.filled(cells.size, 0.0)
+  follow_envelope(cells, level, has_peaks, (places, heights) => lower(method, places, heights))
 }
 
 pub fn smooth(cells: [Cell], weights: [F64], density: F64, length: F64) -> Spline {
@@ -132,37 +102,51 @@ fn is_within_noise(cells: [Cell], curve: Spline) -> Bool {
 }
 
 // An envelope alone would shave the top off every arch in the background. So it's taken of what's
-// left after a stiff trend, which is fitted to the previous round's floor. Either kind of
-// envelope touches the first and last cells, so the floor passes through the anchors.
-fn follow_envelope(cells: [Cell], lower: fn([F64], [F64]) -> List<F64>) -> Spline {
-  require not cells.is_empty()
+// left after a stiff trend, which is fitted to the previous round's floor, or at first to `guess`.
+fn follow_envelope(
+  cells: [Cell],
+  guess: [F64],
+  has_peaks: Bool,
+  under: fn([F64], [F64]) -> List<F64>,
+) -> Spline {
+  require not cells.is_empty(), guess.size == cells.size
 
   places = cells.map(cell => cell.place)
   weights = List.filled(cells.size, 1.0)
-  var floor = spline.fit(places, List.filled(cells.size, 0.0), weights, 0.0)
+  var floor = spline.fit(places, guess, weights, 0.0)
   for _ in 0..trend_rounds {
     floor = spline.fit(places, floor.heights(), weights, cells_per_peak * trend_length.powi(4))
     detrended = List.filled_by(cells.size, at => cells[at].height - floor.knots[at].height)
 
     // Raising the knots, and leaving their bends, adds the envelope as straight lines between them.
-    for at, height in lower(places, detrended) { floor.knots[at].height += height }
+    for at, height in under(places, detrended) { floor.knots[at].height += height }
   }
 
+  if not has_peaks { center_in_noise(cells, edit floor) }
   floor
 }
 
+fn lower(method: Method, places: [F64], heights: [F64]) -> List<F64> {
+  require heights.size == places.size
+  claim result.size == places.size
+
+  if method == :convex_hull {
+    envelope.convex_hulls(places, heights)
+  } else {
+    envelope.rolling_minimum(places, heights)
+  }
+}
+
 // An envelope runs along the bottom of the noise, which would add to every area.
-fn center_in_noise(cells: [Cell], edit knots: [Knot]) {
-  require knots.size == cells.size
+fn center_in_noise(cells: [Cell], edit floor: Spline) {
+  require floor.knots.size == cells.size
 
   var gaps = List<F64>()
   for at, cell in cells {
-    if not cell.is_anchor and not cell.is_discounted() { gaps.push(cell.height - knots[at].height) }
+    if not cell.is_discounted() { gaps.push(cell.height - floor.knots[at].height) }
   }
 
   if gaps.is_empty() { return }
   lift = median(gaps)
-  for at, cell in cells {
-    if not cell.is_anchor { knots[at].height += lift }
-  }
+  for at in 0..cells.size { floor.knots[at].height += lift }
 }

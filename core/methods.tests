@@ -39,10 +39,3 @@ test "once the peaks are out, every method runs through the middle of the noise"
   floor = draw(each(Method.all), cells_of(_ => 0.0, 1.0), 32.0, false)
   expect (floor.heights().sum() / 161.0).abs() < 0.25
 }
-
-test "an envelope passes through an anchor, even on top of a bump" {
-  var cells = cells_of(x => peak(x))
-  cells[80].is_anchor = true
-  floor = draw(each(Method.rolling_minimum, Method.convex_hull), cells, 32.0, each(true, false))
-  expect floor.knots[80].height.is_near(1.0, 1e-12)
-}

@@ -1,5 +1,5 @@
 // Estimates how far a floor may be from the true background, so that its own errors aren't taken
-// for peaks. Anchors are left out, since an empty stretch may hold any artifact.
+// for peaks.
 
 import ./cells { Cell, cells_per_peak }
 import ./methods { Method }
@@ -31,7 +31,7 @@ fn overshoot(averaged: [Cell], floor: [F64]) -> F64 {
 
   var depths = List<F64>(), variances = 0.0
   for at, cell in averaged {
-    if cell.height < floor[at] and cell.weight >= 1.0 and not cell.is_anchor {
+    if cell.height < floor[at] and cell.weight >= 1.0 {
       depths.push(floor[at] - cell.height)
       variances += cell.noise * cell.noise
     }
@@ -46,17 +46,11 @@ fn overshoot(averaged: [Cell], floor: [F64]) -> F64 {
 fn wander(averaged: [Cell], floor: [F64]) -> F64 {
   require not averaged.is_empty(), floor.size == averaged.size
 
-  // The smoothed floor keeps close to the anchors, so that an artifact there doesn't spread.
-  weights = averaged.map(cell => if cell.is_anchor { 1e4 } else { 1.0 })
+  weights = List.filled(averaged.size, 1.0)
   stiffness = cells_per_peak * roughness_length.powi(4)
   smoothed = spline.fit(averaged.map(cell => cell.place), floor, weights, stiffness)
 
-  var jumps = List<F64>()
-  for at, cell in averaged {
-    if not cell.is_anchor { jumps.push((floor[at] - smoothed.knots[at].height).abs()) }
-  }
-
-  if jumps.is_empty() { return 0.0 }
+  jumps = List.filled_by(floor.size, at => (floor[at] - smoothed.knots[at].height).abs())
 
   // Both factors were chosen by trying made-up traces. The second is about how much the lowest of a
   // peak's width of cells varies by chance.

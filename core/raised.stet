@@ -19,9 +19,7 @@ pub fn find(frame: Frame, floor: [F64], misfit: F64, threshold: F64) -> List<Boo
   claim every at, is_raised in result { not (is_raised and frame.is_empty[at]) }
 
   size = floor.size
-  var excess =
-    List.filled_by(size, at => if frame.is_empty[at] { 0.0 } else { frame.heights[at] - floor[at] })
-
+  var excess = List.filled_by(size, at => frame.heights[at] - floor[at])
   var is_raised = stand_out(frame, excess, misfit, threshold)
 
   swells = runs.find(is_raised).filter(run => may_be_swell(frame.places, run))
