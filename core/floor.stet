@@ -60,7 +60,16 @@ fn fit_once(
   curve = methods.draw(method, averaged, frame.density, is_first)
   heights = curve.heights_at(frame.places)
   doubt = misfit.estimate(method, averaged, curve)
-  Floor { is_raised: raised.find(frame, heights, doubt, threshold), heights }
+
+  // Until the peaks are discounted, an anchor's cell may have some of a peak in it.
+  pinned = (if is_first { none } else { methods.pin(method, averaged, curve) })
+    else return Floor { is_raised: raised.find(frame, heights, doubt, threshold), heights }
+
+  // Where an envelope had to be pulled up, it may still be short between its pins. So a peak there
+  // has to clear it by as much again.
+  lifted = pinned.heights_at(frame.places)
+  wary = List.filled_by(lifted.size, at => lifted[at] + max(lifted[at] - heights[at], 0.0))
+  Floor { is_raised: raised.find(frame, wary, doubt, threshold), heights: lifted }
 }
 
 // A sample that was declared empty is never discounted. But it has as much noise as any other, so

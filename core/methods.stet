@@ -21,6 +21,10 @@ const most_reweightings = 20
 // How many times an envelope's trend is refined.
 const trend_rounds = 4
 
+// An envelope runs about this many standard deviations below the middle of the noise. It has missed
+// an anchor if it's twice as far below.
+const envelope_depth = 3.0
+
 // `has_peaks` is true until the peaks have been discounted from the cells. `density` is the number
 // of samples in a peak's width.
 pub fn draw(method: Method, averaged: [Cell], density: F64, has_peaks: Bool) -> Spline {
@@ -42,6 +46,26 @@ pub fn draw(method: Method, averaged: [Cell], density: F64, has_peaks: Bool) -> 
 
   level = List.filled(cells.size, 0.0)
   follow_envelope(cells, level, has_peaks, (places, heights) => lower(method, places, heights))
+}
+
+// An envelope can cut under an arch, and so pass well below an empty stretch. This redraws such a
+// floor to pass through the anchors, and returns none for any other.
+pub fn pin(method: Method, cells: [Cell], curve: Spline) -> Spline? {
+  require not cells.is_empty()
+
+  if method == :asymmetric_smoothing { return none }
+  floor = curve.heights_at(cells.map(cell => cell.place))
+  is_missed = List.filled_by(cells.size, at => {
+    cells[at].is_anchor and cells[at].height - floor[at] > 2.0 * envelope_depth * cells[at].noise
+  })
+
+  if not is_missed.has(true) { return none }
+  follow_envelope(
+    cells,
+    floor,
+    false,
+    (places, heights) => lower_with_pins(method, cells, places, heights),
+  )
 }
 
 pub fn smooth(cells: [Cell], weights: [F64], density: F64, length: F64) -> Spline {
@@ -135,6 +159,31 @@ fn lower(method: Method, places: [F64], heights: [F64]) -> List<F64> {
   } else {
     envelope.rolling_minimum(places, heights)
   }
+}
+
+// Either kind of envelope touches its first and last points. So it's pinned to the anchors that it
+// would miss by drawing it again from each of those to the next.
+fn lower_with_pins(method: Method, cells: [Cell], places: [F64], heights: [F64]) -> List<F64> {
+  require places.size == cells.size, heights.size == cells.size
+  claim result.size == cells.size
+
+  var lowest = lower(method, places, heights), pinned = copy heights, start = 0
+  for end, cell in cells {
+    least = heights[end] - envelope_depth * cell.noise
+    if cell.is_anchor and lowest[end] < least {
+      pinned[end] = least
+    } else if end + 1 < cells.size {
+      continue
+    }
+
+    for at, height in lower(method, places[start..end + 1], pinned[start..end + 1]) {
+      lowest[start + at] = max(lowest[start + at], height)
+    }
+
+    start = end
+  }
+
+  lowest
 }
 
 // An envelope runs along the bottom of the noise, which would add to every area.

@@ -39,3 +39,20 @@ test "once the peaks are out, every method runs through the middle of the noise"
   floor = draw(each(Method.all), cells_of(_ => 0.0, 1.0), 32.0, false)
   expect (floor.heights().sum() / 161.0).abs() < 0.25
 }
+
+test "an envelope passes through an anchor, even on top of a bump" {
+  var cells = cells_of(x => peak(x))
+  cells[80].is_anchor = true
+  method = each(Method.rolling_minimum, Method.convex_hull)
+  pinned = pin(method, cells, draw(method, cells, 32.0, false))
+
+  // The whole floor is then lifted to the middle of the cells.
+  expect pinned is some(floor) and 1.0 - 1e-12 <= floor.knots[80].height < 1.1
+}
+
+test "an envelope isn't pinned to an anchor that only noise has raised" {
+  var cells = cells_of(_ => 0.0, 1.0)
+  for edit cell in cells { cell.is_anchor = true }
+  method = each(Method.all)
+  expect pin(method, cells, draw(method, cells, 32.0, false)) is none
+}
