@@ -37,6 +37,17 @@ pub fn find(frame: Frame, floor: [F64], misfit: F64, threshold: F64) -> List<Boo
     }
   }
 
+  // An empty stretch may cut the tail off a region, and that's no region by itself.
+  for run in runs.find(is_raised) {
+    if not frame.is_empty[run.start..run.end].has(true) { continue }
+    for part in runs.find(frame.is_empty[run.start..run.end].map(is_empty => not is_empty)) {
+      (start, end) = (run.start + part.start, run.start + part.end)
+      if not stand_out(frame, excess[start..end], misfit, threshold).has(true) {
+        for at in start..end { is_raised[at] = false }
+      }
+    }
+  }
+
   List.filled_by(size, at => is_raised[at] and not frame.is_empty[at])
 }
 

@@ -53,3 +53,15 @@ test "on an arch, a bump has to be high enough not to be more of the arch" {
   expect runs_of(x => arch(x) + block(x, 900.0, 1100.0, 5.0), x => arch(x), 0.0).is_empty()
   expect runs_of(x => arch(x) + block(x, 900.0, 1100.0, 90.0), x => arch(x), 0.0) == [(900, 1100)]
 }
+
+test "the tail that an empty stretch cuts off a region isn't a region by itself" {
+  found = runs_of(
+    x => block(x, 500.0, 520.0, 9.0) + block(x, 520.0, 530.0, 0.3),
+    _ => 0.0,
+    0.0,
+    [Stretch { from: 522.0, to: 522.0 }],
+    misfit: 0.1,
+  )
+
+  expect found == [(500, 522)]
+}
