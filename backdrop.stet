@@ -127,7 +127,7 @@ pub fn separate(
   chosen = floors.under(options.method)
   raised = runs.find(chosen.is_raised)
   regions = raised.map(run => measure(trace, frame, floors, run, options.method, margin))
-  background = draw_background(trace, frame, chosen, floors.asymmetric_smoothing)
+  background = draw_background(trace, frame, left_out, chosen, floors.asymmetric_smoothing)
   separation = Separation {
     corrected: List.filled_by(background.size, at => trace.values[at] - background[at]),
     labels: label_samples(background.size, raised),
@@ -155,13 +155,25 @@ fn Floors.under(self, method: Method) -> read Floor {
 
 // An empty stretch has no peaks for the methods to differ over, so there the background starts from
 // the smoothest of their floors.
-fn draw_background(trace: Trace, frame: Frame, chosen: Floor, smoothest: Floor) -> List<F64> {
+fn draw_background(
+  trace: Trace,
+  frame: Frame,
+  left_out: [pieces.Artifact],
+  chosen: Floor,
+  smoothest: Floor,
+) -> List<F64> {
   require trace.values.size == frame.places.size
   require chosen.heights.size == frame.places.size, smoothest.heights.size == frame.places.size
+  require left_out.all(artifact => artifact.run.end <= frame.places.size)
   claim result.size == trace.values.size
 
   var background = chosen.heights.map(height => frame.value_of(height))
-  for run in runs.find(frame.is_empty) {
+  var is_followed = copy frame.is_empty
+  for artifact in left_out {
+    for at in artifact.run.start..artifact.run.end { is_followed[at] = true }
+  }
+
+  for run in runs.find(is_followed) {
     values = trace.values[run.start..run.end]
     beneath = smoothest.heights[run.start..run.end].map(height => frame.value_of(height))
     for at, value in follow.background(values, beneath, frame.noise * frame.unit.abs()) {

@@ -6,6 +6,7 @@ import ./continuity { Survey }
 import ./frame { Frame }
 import ./pieces { Artifact }
 import ./runs { Run }
+import ./tails
 
 // A step makes a false peak beside it, which spoils the measure of the step. So they take turns.
 const most_rounds = 3
@@ -33,13 +34,15 @@ pub fn find(frame: Frame) -> List<Artifact> {
 
   // The first search for peaks trusts none of the stretches.
   var artifacts = stretches.map(run => Artifact { run, step: 0.0 })
+  var floor = pieces.fit(frame, artifacts, :asymmetric_smoothing, survey_threshold)
   for round in 0..most_rounds {
-    floor = pieces.fit(frame, artifacts, :asymmetric_smoothing, survey_threshold)
     artifacts = find_once(frame, Survey.new(frame, floor.is_raised), stretches, round == 0)
+    if artifacts.is_empty() { return [] }
+    floor = pieces.fit(frame, artifacts, :asymmetric_smoothing, survey_threshold)
     if artifacts.all(artifact => artifact.step == some(0.0)) { break }
   }
 
-  artifacts
+  artifacts.map(artifact => Artifact { ..artifact, run: tails.include(frame, floor, artifact.run) })
 }
 
 fn find_once(frame: Frame, survey: Survey, stretches: [Run], is_first: Bool) -> List<Artifact> {

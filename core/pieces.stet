@@ -6,7 +6,7 @@ import ./methods { Method }
 import ./runs { Run }
 import ./spline { Knot, Spline }
 
-// The samples in an empty stretch that aren't bare floor.
+// The samples in an empty stretch that aren't bare floor, with any tails outside it.
 pub data Artifact {
   run: Run,
 

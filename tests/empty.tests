@@ -102,3 +102,22 @@ test "the background follows a bump, a dip or a step in a stretch, and leaves th
   expect corrected.all(value => value.abs() < 2.5)
   expect corrected.count(value => value.abs() > 0.25) > 30
 }
+
+test "a front's tails outside its stretch aren't regions, but a peak on one is" {
+  front = Peak { center: 100.0, width: 6.0, height: 3000.0 }
+  rider = Peak { center: 122.0, width: 2.0, height: 200.0 }
+  (empty, method, seed) = ([Stretch { from: 85.0, to: 115.0 }], each(Method.all), each(0..2))
+  alone = separate_either_way(spectrum(:slope, [front], 0.5, seed), empty, method, seed)
+  expect alone.regions.is_empty() and alone.corrected.all(value => value.abs() < 2.5)
+
+  ridden = separate_either_way(spectrum(:slope, [front, rider], 0.5, seed), empty, method, seed)
+  expect ridden.regions is [region] and region.from < rider.center < region.to
+}
+
+test "declaring a spike on top of a peak leaves both halves of the peak" {
+  peak = Peak { center: 500.0, width: 8.0, height: 100.0 }
+  trace = altered(spectrum(:slope, [peak], 0.5), (x, y) => if x == 500.0 { y + 500.0 } else { y })
+  found = separate_either_way(trace, [Stretch { from: 500.0, to: 500.0 }], each(Method.all), 0)
+  expect found.regions is [left, right]
+    and (left.area + right.area).is_near(peak.area() - peak.height, 50.0)
+}
