@@ -35,6 +35,12 @@ pub fn find(frame: Frame) -> List<Artifact> {
   // The first search for peaks trusts none of the stretches.
   var artifacts = stretches.map(run => Artifact { run, step: 0.0 })
   var floor = pieces.fit(frame, artifacts, :asymmetric_smoothing, survey_threshold)
+  for number in 1..stretches.size {
+    (left, right) = (stretches[number - 1], stretches[number])
+    if not may_be_all_peak(frame, left, right) { continue }
+    for at in left.end..right.start { floor.is_raised[at] = true }
+  }
+
   for round in 0..most_rounds {
     artifacts = find_once(frame, Survey.new(frame, floor.is_raised), stretches, round == 0)
     if artifacts.is_empty() { return [] }
@@ -43,6 +49,13 @@ pub fn find(frame: Frame) -> List<Artifact> {
   }
 
   artifacts.map(artifact => Artifact { ..artifact, run: tails.include(frame, floor, artifact.run) })
+}
+
+// Someone who declares everything but a peak leaves no floor to find it against.
+fn may_be_all_peak(frame: Frame, left: Run, right: Run) -> Bool {
+  gap = F64(right.start - left.end)
+  shorter = F64(min(left.end - left.start, right.end - right.start))
+  gap <= frame.density and shorter >= max(gap, close_context * frame.density)
 }
 
 fn find_once(frame: Frame, survey: Survey, stretches: [Run], is_first: Bool) -> List<Artifact> {

@@ -44,6 +44,10 @@ pub data Frame {
   widest_peak: F64,
   origin: F64,
   unit: F64,
+
+  // How many samples were left out at each end. The trace goes on there, so it cuts no peak off.
+  skipped_before: Size = 0,
+  skipped_after: Size = 0,
 } where heights.size == places.size and is_empty.size == places.size and not places.is_empty()
 
 pub fn Frame.new(

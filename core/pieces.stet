@@ -42,6 +42,8 @@ pub fn fit(frame: Frame, artifacts: [Artifact], method: Method, threshold: F64) 
     samples = piece.samples_where(at => is_fitted[at])
     if samples.is_empty() { continue }
     var part = frame.select(samples)
+    part.skipped_before = samples[0] - piece.start
+    part.skipped_after = piece.end - 1 - samples[samples.size - 1]
     for number, at in samples { part.heights[number] -= shifts[at] }
 
     fitted = floor.fit(part, method, threshold)

@@ -22,7 +22,7 @@ pub fn find(frame: Frame, floor: [F64], misfit: F64, threshold: F64) -> List<Boo
   var excess = List.filled_by(size, at => frame.heights[at] - floor[at])
   var is_raised = stand_out(frame, excess, misfit, threshold)
 
-  swells = runs.find(is_raised).filter(run => may_be_swell(frame.places, run))
+  swells = runs.find(is_raised).filter(run => may_be_swell(frame, run))
   if not swells.is_empty() {
     for run in swells {
       flatten_swell(frame.places[run.start..run.end], edit excess[run.start..run.end], frame.noise)
@@ -91,12 +91,14 @@ fn mark(edit is_raised: [Bool], start: Size, end: Size, reach: Size) {
 
 // A run that's wider than any peak, or that never comes back down before the trace ends, may be
 // background that the floor has missed.
-fn may_be_swell(places: [F64], run: Run) -> Bool {
-  require run.end <= places.size
+fn may_be_swell(frame: Frame, run: Run) -> Bool {
+  require run.end <= frame.places.size
 
   // The noise can pull the last few samples down by chance.
   slack = (run.end - run.start) / 4
-  min(run.start, places.size - run.end) <= slack or places[run.end - 1] - places[run.start] > 1.0
+  to_an_end =
+    min(frame.skipped_before + run.start, frame.places.size - run.end + frame.skipped_after)
+  to_an_end <= slack or frame.places[run.end - 1] - frame.places[run.start] > 1.0
 }
 
 // Leaves only the peaks that stand on a swell. If the swell were discounted too, the floor would

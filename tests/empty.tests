@@ -121,3 +121,13 @@ test "declaring a spike on top of a peak leaves both halves of the peak" {
   expect found.regions is [left, right]
     and (left.area + right.area).is_near(peak.area() - peak.height, 50.0)
 }
+
+test "a peak with no feet keeps its area, with bare floor declared right up to it" {
+  trace = altered(spectrum(:slope, [], 0.5, each(0..3)), (x, y) => {
+    if 500.0 <= x < 620.0 { y + 100.0 * ((500.0 - x) / 20.0).exp() } else { y }
+  })
+
+  both = [Stretch { from: 0.0, to: 499.0 }, Stretch { from: 620.0, to: 1000.0 }]
+  found = separate_either_way(trace, both[..each(1, 2)], each(Method.all), 0)
+  expect found.regions.any(region => region.from == 500.0 and region.area.is_near(2045.0, 60.0))
+}
