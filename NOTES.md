@@ -1,9 +1,7 @@
 # Notes
 
 ## Open questions
-- **Is the margin an area or a share?** The spec doesn't say, so the caller says which. A share is of the region's area under the chosen method.
-- **Which method draws the regions?** The one that the caller chooses, and asymmetric smoothing by default. The other two are measured over the same samples, so a bump that only they see isn't reported.
-- **What tells a broad feature from the background?** Its width. The caller may give the width of the widest peak, and what's much wider than that is background.
+None.
 
 ## Rules that must always hold
 1. Every sample is background, or else is part of exactly one region.
@@ -12,15 +10,22 @@
 4. The corrected trace is my trace minus the background, sample for sample.
 5. A peak that's no wider than I said keeps its area, even if it's broad and low. Noise and drift alone aren't reported as peaks.
 6. Input that makes no sense is refused, with the reason. I never get a NaN or an infinity in an answer.
+7. Declaring empty a stretch that really is bare floor, however short, doesn't turn noise or drift into peaks, and doesn't spoil a peak's area.
+8. What lies inside a declared stretch doesn't hide the peaks away from it.
 
 ## Other rules
-- Overlapping peaks with no background between them are one region. An empty stretch cuts a region in two.
+- A margin that's a share is of the region's area under the chosen method.
+- The chosen method draws the regions. The other two are measured over the same samples, so a bump that only they see isn't reported.
+- Width tells a broad feature from the background. What's much wider than `widest_peak` is background.
+- Overlapping peaks with no background between them are one region. An empty stretch cuts a region in two, and a part that doesn't stand out by itself is background.
 - An area is the sum of a region's corrected samples, each times the axis from halfway to one neighbor to halfway to the other. Under a method that didn't draw the region, it can be negative.
 - An empty stretch may have its ends in either order, be infinite, overlap another or miss the trace. A NaN end is refused.
-- The noise comes from the empty stretches alone if they have about 50 samples or more. It's measured from sample to sample, so it reads low on a filtered trace, and the search for regions allows for that separately.
+- In an empty stretch the background is the same under every method. It's the smoothing method's floor, plus whatever the trace has there that isn't noise.
+- A bump's tail that reaches out of its empty stretch is background, if it only falls away and is at most twice as long as the stretch.
+- The loud and the blank parts of the empty stretches are left out of the noise. Their quiet parts give it alone if they have about 40 samples or more and are clearly quieter than the rest of the trace. The noise is measured from sample to sample, so it reads low on a filtered trace, and the search for regions allows for that separately.
 - A trace that mostly repeats itself, and makes its smallest step at least eight times, is taken for a digitizer's. One such step is then noise, unless `noise` is given.
 - A `widest_peak` that's wider than the trace counts as the trace's width. One that's under two typical spacings, or a trillionth of the trace, is refused.
 - A threshold under 1 is refused, since a region's edges are drawn at one standard deviation.
 - A bump that's less than a quarter as high as the background's own bow beneath it is background.
-- A dead sample is ignored by the fit, but stays in the corrected trace and in any area.
+- A dead sample is ignored by the fit, but outside an empty stretch it stays in the corrected trace and in any area.
 - A floor that hasn't settled after 20 passes is used as it stands.

@@ -32,7 +32,7 @@ This prints `57 to 63: area 80.0, the methods agree`. demo/main.stet is a fuller
 | `trace` | At least three finite samples. Positions may be uneven, and may rise or fall, but can't repeat. |
 | `direction` | `:up` or `:down`. |
 | `margin` | How far two methods' areas may differ: `:area(12.0)`, or `:fraction(0.05)` of the region's area. |
-| `empty` | Ranges of positions that have no peaks, ends included. The background follows the trace there. |
+| `empty` | Ranges of positions that have no peaks, ends included: bare floor, or an artifact to leave out. The background follows the trace there, apart from its noise. |
 | `options.widest_peak` | The width, from foot to foot, of the broadest feature to protect. **Set this one first.** The default is a fifth of the trace, or 16 samples if that's more. |
 | `options.method` | Which gives the background and draws the regions: `:asymmetric_smoothing` (the default), `:rolling_minimum` or `:convex_hull`. |
 | `options.noise` | The noise's standard deviation, if you know it. |
@@ -48,14 +48,21 @@ The noise is estimated from how far each sample is from the line through its nei
 - **Rolling minimum** takes the lowest point in a window as wide as the widest peak.
 - **Convex hull** stretches overlapping rubber bands under the trace, each a little longer than the widest peak.
 
-The last two work around a stiff trend so that they can follow a curved background, and are lifted to the middle of the noise. A million samples take 5 to 20 seconds, and under 200 MB.
+The last two work around a stiff trend so that they can follow a curved background, and are lifted to the middle of the noise.
+
+Each empty stretch is first compared with the floor around it. If that runs through it, the stretch is bare: it's fitted like any other floor, and is never discounted. Otherwise it holds an artifact, such as a solvent front, a dip, a step or blanked values. That's left out of the fit, and the floor is carried across it, with a step if there is one.
+
+A million samples take 5 to 20 seconds, and under 200 MB. With artifacts in empty stretches it takes about twice as long.
 
 ## What it can't tell
 
 - The flag measures disagreement, and not error. All three methods lose the far tails of a Lorentzian, and the base of a peak that's wider than `widest_peak`.
 - A peak that's cut off by an end of the trace is partly or wholly taken for background.
-- A dip against the direction of the peaks drags the background down around it, unless it's a single dead sample. Declare it empty.
-- The noise is taken to be the same throughout. If peaks cover most samples, or there are only a handful of samples, the estimate is too high and peaks are missed. Give `noise` or an empty stretch.
+- A dip against the direction of the peaks drags the background down around it, unless it's a single dead sample. Declare all of it empty, with a little bare floor on each side.
+- If the floor's slope changes across an empty stretch, the two sides are fitted as separate traces. On a clean trace that arches, part of the arch may then be reported as a region. So it may beside an artifact at an end of the trace.
+- A step of a few times the noise, or one that's small beside the background's own bend, may be taken for bare floor even though it's declared. It can leave a low region beside the stretch.
+- The flank of a peak whose top is declared empty is taken for background, unless the stretch is less than half as long as the flank.
+- The noise is taken to be the same throughout. If peaks cover most samples, or there are only a handful of samples, the estimate is too high and peaks are missed. Give `noise` or an empty stretch. If a stretch is much quieter than the rest of the trace, though not blank, the estimate is too low. Give `noise`.
 - On a clean trace that arches, the rolling minimum and the hull may report part of the arch as a region. The default method seldom does.
 
 ## What's proved
@@ -71,4 +78,4 @@ It's also proved that `separate` always ends, that no index in it goes out of ra
 
 Every call checks that the background, the corrected trace, the noise and the areas are finite, and fails with `:overflow` otherwise.
 
-The rest is only tested: that `separate` accepts good input and refuses bad settings, and that the noise, the backgrounds, the regions and their areas are right. The tests use made-up traces whose truth is known, and no real instrument's. In those, the default method gets the area of a tall, sharp peak to within 5%, a crowded or broad one to within 10%, and a broad one as low as the noise to within 25%.
+The rest is only tested: that `separate` accepts good input and refuses bad settings, that it tells bare stretches from artifacts, and that the noise, the backgrounds, the regions and their areas are right. The tests use made-up traces whose truth is known, and no real instrument's. In those, the default method gets the area of a tall, sharp peak to within 5%, a crowded or broad one to within 10%, and a broad one as low as the noise to within 25%. Where an answer is right with nothing declared, declaring bare stretches spoils it in at most 3 of 100 drawn traces, and adding an artifact and declaring that in at most 5.
