@@ -113,6 +113,25 @@ pub fn separate(
       }
   }
 
+  // A region's ends are the positions of its first and last samples.
+  claim if succeeds {
+    every region in result.regions {
+      region.start < region.end <= trace.positions.size
+        and identical(region.from, trace.positions[region.start])
+        and identical(region.to, trace.positions[region.end - 1])
+    }
+  }
+
+  // Its area is that of the corrected trace, and counts as positive in the direction of the peaks.
+  claim if succeeds {
+    every region in result.regions {
+      identical(
+        region.area,
+        integral(trace.positions, result.corrected, region.start, region.end) * sign_of(direction),
+      )
+    }
+  }
+
   if not margin.is_valid() { fail :invalid_margin }
   if not (options.threshold.is_finite() and options.threshold >= 1.0) { fail :invalid_threshold }
 
@@ -135,6 +154,21 @@ pub fn separate(
     regions,
     noise: options.noise else (frame.noise * frame.unit.abs()),
     widest_peak: frame.widest_peak,
+  }
+
+  prove every region in separation.regions {
+    identical(
+      integral(trace.positions, separation.corrected, region.start, region.end),
+      integral(trace.positions, excess(trace, frame, chosen), region.start, region.end),
+    )
+  } by {
+    same_integral(
+      trace.positions,
+      separation.corrected,
+      excess(trace, frame, chosen),
+      region.start,
+      region.end,
+    )
   }
 
   if not separation.is_finite() { fail :overflow }
@@ -166,14 +200,27 @@ fn draw_background(
   require chosen.heights.size == frame.places.size, smoothest.heights.size == frame.places.size
   require left_out.all(artifact => artifact.run.end <= frame.places.size)
   claim result.size == trace.values.size
+  claim every at, height in chosen.heights {
+    if not frame.is_empty[at] and not pieces.is_in_artifact(left_out, at) {
+      identical(result[at], frame.value_of(height))
+    }
+  }
 
   var background = chosen.heights.map(height => frame.value_of(height))
   var is_followed = copy frame.is_empty
-  for artifact in left_out {
+  for done, artifact in left_out {
+    invariant every at, is_empty in frame.is_empty {
+      is_followed[at] == (is_empty or pieces.is_in_artifact(left_out[..done], at))
+    }
+
     for at in artifact.run.start..artifact.run.end { is_followed[at] = true }
   }
 
   for run in runs.find(is_followed) {
+    invariant every at, height in chosen.heights {
+      is_followed[at] or identical(background[at], frame.value_of(height))
+    }
+
     values = trace.values[run.start..run.end]
     beneath = smoothest.heights[run.start..run.end].map(height => frame.value_of(height))
     for at, value in follow.background(values, beneath, frame.noise * frame.unit.abs()) {
@@ -194,7 +241,10 @@ fn measure(
 ) -> Region {
   require run.end <= trace.values.size, floors.convex_hull.heights.size == trace.values.size
   claim result.start == run.start and result.end == run.end
+  claim identical(result.from, trace.positions[run.start])
+  claim identical(result.to, trace.positions[run.end - 1])
   claim identical(result.area, result.areas.under(chosen))
+  claim identical(result.area, area_above(trace, frame, floors.under(chosen), run))
   claim if result.areas.is_finite() {
     result.is_uncertain == differ_by_more(result.areas, allowed_difference(margin, result.area))
   }
@@ -218,9 +268,13 @@ fn measure(
 
 fn area_above(trace: Trace, frame: Frame, floor: Floor, run: Run) -> F64 {
   require run.end <= trace.values.size, floor.heights.size == trace.values.size
+  spec above = excess(trace, frame, floor)
+  claim identical(result, integral(trace.positions, above, run.start, run.end) * frame.unit.sign())
 
   var area = 0.0
   for at in run.start..run.end {
+    invariant identical(area, integral(trace.positions, above, run.start, at))
+
     area += (trace.values[at] - frame.value_of(floor.heights[at])) * trace.share_of_axis(at)
   }
 
@@ -269,4 +323,33 @@ spec fn differ_by_more(areas: Areas, allowed: F64) -> Bool {
   (areas.asymmetric_smoothing - areas.rolling_minimum).abs() > allowed
     or (areas.asymmetric_smoothing - areas.convex_hull).abs() > allowed
     or (areas.rolling_minimum - areas.convex_hull).abs() > allowed
+}
+
+// The sum of the values start..end, each times the axis from halfway to one neighbor to halfway to
+// the other. At an end of the trace there's only one neighbor.
+spec fn integral(positions: [F64], values: [F64], start: Int, end: Int) -> F64 {
+  if not 0 <= start < end <= min(positions.size, values.size) { return 0.0 }
+  last = end - 1
+  before = positions[if last == 0 { last } else { last - 1 }]
+  after = positions[if end == positions.size { last } else { end }]
+  integral(positions, values, start, last) + values[last] * ((after - before).abs() / 2.0)
+}
+
+spec fn sign_of(direction: Direction) -> F64 {
+  if direction == :up { 1.0 } else { -1.0 }
+}
+
+// These only help to prove the claim on areas.
+
+spec fn excess(trace: Trace, frame: Frame, floor: Floor) -> [F64] {
+  range_list(0, min(trace.values.size, floor.heights.size))
+    .map(at => trace.values[at] - frame.value_of(floor.heights[at]))
+}
+
+proof fn same_integral(positions: [F64], a: [F64], b: [F64], start: Int, end: Int) {
+  require 0 <= start <= end <= a.size, b.size == a.size
+  require every at in start..end { identical(a[at], b[at]) }
+  claim identical(integral(positions, a, start, end), integral(positions, b, start, end))
+
+  if start < end { same_integral(positions, a, b, start, end - 1) }
 }

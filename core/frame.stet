@@ -63,6 +63,10 @@ pub fn Frame.new(
     }
   }
 
+  claim if succeeds {
+    if direction == :up { result.unit > 0.0 } else { result.unit < 0.0 }
+  }
+
   if empty.find_where(stretch => stretch.from.is_nan() or stretch.to.is_nan()) is some(at) {
     fail :stretch_not_a_number(at)
   }

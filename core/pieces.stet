@@ -21,13 +21,18 @@ pub fn fit(frame: Frame, artifacts: [Artifact], method: Method, threshold: F64) 
   require artifacts.all(artifact => artifact.run.end <= frame.places.size)
   claim result.heights.size == frame.places.size
   claim every at, is_raised in result.is_raised { not (is_raised and frame.is_empty[at]) }
+  claim every at, is_raised in result.is_raised {
+    not (is_raised and is_in_artifact(artifacts, at))
+  }
 
   if artifacts.is_empty() { return floor.fit(frame, method, threshold) }
 
   size = frame.places.size
   var is_fitted = List.filled(size, true), is_joined = List.filled(size, true)
   var shifts = List.filled(size, 0.0)
-  for artifact in artifacts {
+  for done, artifact in artifacts {
+    invariant every at in 0..size { is_fitted[at] != is_in_artifact(artifacts[..done], at) }
+
     shifts[artifact.run.start] = artifact.step else 0.0
     for at in artifact.run.start..artifact.run.end {
       is_fitted[at] = false
@@ -39,6 +44,8 @@ pub fn fit(frame: Frame, artifacts: [Artifact], method: Method, threshold: F64) 
 
   var knots = List<Knot>(), is_raised = List.filled(size, false)
   for piece in runs.find(is_joined) {
+    invariant every at in 0..size { is_fitted[at] or not is_raised[at] }
+
     samples = piece.samples_where(at => is_fitted[at])
     if samples.is_empty() { continue }
     var part = frame.select(samples)
@@ -48,6 +55,8 @@ pub fn fit(frame: Frame, artifacts: [Artifact], method: Method, threshold: F64) 
 
     fitted = floor.fit(part, method, threshold)
     for number, at in samples {
+      invariant every other in 0..size { is_fitted[other] or not is_raised[other] }
+
       knots.push(Knot { place: frame.places[at], height: fitted.heights[number] + shifts[at] })
       is_raised[at] = fitted.is_raised[number]
     }
@@ -61,4 +70,8 @@ pub fn fit(frame: Frame, artifacts: [Artifact], method: Method, threshold: F64) 
   }
 
   Floor { heights, is_raised: List.filled_by(size, at => is_raised[at] and not frame.is_empty[at]) }
+}
+
+pub spec fn is_in_artifact(artifacts: [Artifact], at: Int) -> Bool {
+  any artifact in artifacts { artifact.run.start <= at < artifact.run.end }
 }

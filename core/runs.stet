@@ -4,7 +4,7 @@
 pub data Run { start: Size, end: Size } where start < end
 
 pub fn Run.samples_where(self, is_wanted: fn(Size) -> Bool) -> List<Size> {
-  claim result.all(at => @start <= at < @end)
+  claim result.all(at => @start <= at < @end and is_wanted(at))
 
   var samples = List<Size>()
   for at in @start..@end {

@@ -1,9 +1,34 @@
 // The rules that hold for any input at all, checked from the outside on generated traces.
 
-import backdrop { Direction, Label, Margin, Method, Options, Separation, Stretch, Trace, separate }
+import backdrop {
+  Direction, Label, Margin, Method, Options, Region, Separation, Stretch, Trace, separate,
+}
 import random
 
-fn expect_rules(trace: Trace, margin: Margin, empty: [Stretch], method: Method, found: Separation) {
+// The area is what the trapezoid rule gives if the values outside the region are taken as 0. The
+// tolerance is only for rounding and underflow, since this adds up the terms in another way.
+fn expect_area(area: F64, positions: [F64], values: [F64], region: Region, direction: Direction) {
+  var total = 0.0, bulk = 0.0
+  for right in 1..positions.size {
+    for at in [right - 1, right] {
+      if not region.start <= at < region.end { continue }
+      part = values[at] * ((positions[right] - positions[right - 1]).abs() / 2.0)
+      total += if direction == :up { part } else { -part }
+      bulk += part.abs() + values[at].abs() * 1e-300
+    }
+  }
+
+  expect area.is_near(total, 1e-12 * bulk + 1e-300)
+}
+
+fn expect_rules(
+  trace: Trace,
+  direction: Direction,
+  margin: Margin,
+  empty: [Stretch],
+  method: Method,
+  found: Separation,
+) {
   expect found.labels.size == trace.values.size and found.background.size == trace.values.size
   for at, label in found.labels {
     var owners = List<Label>()
@@ -30,6 +55,9 @@ fn expect_rules(trace: Trace, margin: Margin, empty: [Stretch], method: Method, 
 
     expect areas.all(area => area.is_finite())
     expect region.is_uncertain == (areas[2] - areas[0] > allowed)
+    expect region.from == trace.positions[region.start]
+    expect region.to == trace.positions[region.end - 1]
+    expect_area(region.area, trace.positions, found.corrected, region, direction)
   }
 }
 
@@ -69,15 +97,21 @@ test "any trace of ordinary numbers is separated, by the rules" (
   trace = Trace.new(if rng.chance(0.5) { positions } else { positions.reversed() }, values)
   margin = Margin.fraction(F64(percent) / 1000.0)
   widest_peak = if rng.chance(0.5) { none } else { some(trace.span() * (0.02 + rng.float())) }
-  found = separate(trace, direction, margin, empty, Options {
-    method,
-    widest_peak,
-  }) catch :widest_peak_below(least) {
+  options = Options { method, widest_peak }
+  found = separate(trace, direction, margin, empty, options) catch :widest_peak_below(least) {
     expect widest_peak is some(width) and width < least
     return
   }
 
-  expect_rules(trace, margin, empty, method, found)
+  expect_rules(trace, direction, margin, empty, method, found)
+
+  // Each of a region's areas is the one that its samples would have if that method were chosen.
+  for other in Method.all {
+    redrawn = separate(trace, direction, margin, empty, Options { ..options, method: other })
+    for region in found.regions {
+      expect_area(region.areas.under(other), trace.positions, redrawn.corrected, region, direction)
+    }
+  }
 
   // A background that shot far out of the trace's range would be a sign of unstable arithmetic.
   reach = values.map(value => value.abs()).max() else 0.0
@@ -98,7 +132,7 @@ test "any floats at all are refused or separated, by the rules" (
   trace = Trace.new(usable.map(point => point.0), usable.map(point => point.1))
   for settings in [options, Options { method: options.method }] {
     found = separate(trace, direction, margin, empty, settings) catch _ { continue }
-    expect_rules(trace, margin, empty, settings.method, found)
+    expect_rules(trace, direction, margin, empty, settings.method, found)
   }
 }
 

@@ -1,6 +1,6 @@
 // What `separate` returns, and what it refuses.
 
-import backdrop { Label, Method, Options, Stretch, Trace, separate }
+import backdrop { Direction, Label, Method, Options, Stretch, Trace, separate }
 import ./synthetic { Peak, sharp_peaks, spectrum }
 
 test "a clean triangle on a slope, worked by hand" {
@@ -15,6 +15,20 @@ test "a clean triangle on a slope, worked by hand" {
   for at, background in found.background { expect background.is_near(F64(10 + at), 1e-6) }
   expect found.corrected[20].is_near(9.0, 1e-6)
   expect found.labels[17..19] == [Label.background, Label.region(0)]
+}
+
+test "a clean peak on an uneven, falling axis, worked by hand" {
+  // The gaps are 1, 2 and 4 in turn, so the peak's samples stand for 1.5, 3 and 2.5 of the axis.
+  positions = List.filled_by(61, at => F64(200 - at / 3 * 7 - [0, 1, 3][at % 3]))
+  (direction, sign) = each((Direction.up, 1.0), (Direction.down, -1.0))
+  var values = List.filled(61, 5.0)
+  for at, height in [2.0, 10.0, 4.0] { values[31 + at] += sign * height }
+
+  options = Options { method: each(Method.all) }
+  found = separate(Trace.new(positions, values), direction, :fraction(0.05), [], options)
+  expect found.regions is [region]
+    and (region.start, region.end, region.from, region.to) == (31, 34, 129.0, 123.0)
+    and region.area.is_near(43.0, 1e-6)
 }
 
 test "a level trace is all background" {
