@@ -62,6 +62,9 @@ pub fn fit(frame: Frame, artifacts: [Artifact], method: Method, threshold: F64) 
     }
   }
 
+  // Samples that are very close, beside their distance from the first, may round to one place.
+  knots.dedup_by(knot => knot.place)
+
   // With no bends, the knots are joined by straight lines across the artifacts.
   heights = if knots.is_empty() {
     copy frame.heights

@@ -167,3 +167,13 @@ test "an empty sample just before a cluster keeps the background near the trace'
   found = separate(trace, :down, :area(1.0), [Stretch { from: 0.0309, to: 0.0309 }], options)
   expect found.background.all(value => value.abs() < 3.0)
 }
+
+// Such a trace was once refused as too large, since the floor across its artifact came out as NaN.
+test "samples whose distances from the first round to the same float are separated" {
+  trace = Trace.new([1e17, 2.0, 1.0, 0.0], [0.0, 0.0, 9.0, 0.0])
+  empty = [Stretch { from: 1.0, to: 1.0 }]
+  options = Options { method: each(Method.all), noise: 0.1 }
+  found = separate(trace, :up, :area(1.0), empty, options)
+  expect_rules(trace, :up, :area(1.0), empty, options.method, found)
+  expect found.regions.is_empty() and found.corrected.all(value => value.abs() < 0.1)
+}
