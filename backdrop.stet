@@ -132,6 +132,13 @@ pub fn separate(
     }
   }
 
+  // No number in an answer is a NaN or an infinity.
+  claim if succeeds { has_only_finite_numbers(result) }
+
+  // Bad settings are refused. Nothing else is, short of an overflow, and the reason is a true one.
+  claim if succeeds { settings_make_sense(trace, margin, empty, options) }
+  claim if fails problem { is_true_of(problem, trace, margin, empty, options) }
+
   if not margin.is_valid() { fail :invalid_margin }
   if not (options.threshold.is_finite() and options.threshold >= 1.0) { fail :invalid_threshold }
 
@@ -283,6 +290,16 @@ fn area_above(trace: Trace, frame: Frame, floor: Floor, run: Run) -> F64 {
 
 fn label_samples(size: Size, raised: [Run]) -> List<Label> {
   require raised.all(run => run.end <= size)
+  proved require every later in 0..raised.size {
+    every earlier in 0..later { raised[earlier].end < raised[later].start }
+  }
+
+  claim result.size == size
+  claim every at, label in result {
+    (if label is :region(number) { number < raised.size }) and every number, run in raised {
+      (run.start <= at < run.end) == (label is :region(named) and named == number)
+    }
+  }
 
   var labels = List.filled(size, Label.background)
   for number, run in raised {
@@ -294,12 +311,14 @@ fn label_samples(size: Size, raised: [Run]) -> List<Label> {
 
 fn Separation.is_finite(self) -> Bool {
   @noise.is_finite()
+    and @widest_peak.is_finite()
     and @background.all(value => value.is_finite())
     and @corrected.all(value => value.is_finite())
     and @regions.all(region => region.areas.is_finite())
 }
 
-// The claims above are written in these terms, which share nothing with the code.
+// The claims above are written in these terms. All that they share with the code is a trace's
+// typical spacing, which is tested against a sorted list.
 
 // No region is empty, and a sample is inside a region exactly when its label names that region. So
 // it's in just one, or else it's background and in none.
@@ -337,6 +356,71 @@ spec fn integral(positions: [F64], values: [F64], start: Int, end: Int) -> F64 {
 
 spec fn sign_of(direction: Direction) -> F64 {
   if direction == :up { 1.0 } else { -1.0 }
+}
+
+spec fn has_only_finite_numbers(found: Separation) -> Bool {
+  found.noise.is_finite()
+    and found.widest_peak.is_finite()
+    and (every value in found.background { value.is_finite() })
+    and (every value in found.corrected { value.is_finite() })
+    and every region in found.regions {
+      region.from.is_finite()
+        and region.to.is_finite()
+        and region.area.is_finite()
+        and region.areas.asymmetric_smoothing.is_finite()
+        and region.areas.rolling_minimum.is_finite()
+        and region.areas.convex_hull.is_finite()
+    }
+}
+
+spec fn settings_make_sense(
+  trace: Trace,
+  margin: Margin,
+  empty: [Stretch],
+  options: Options,
+) -> Bool {
+  is_finite_from(0.0, amount_of(margin))
+    and is_finite_from(1.0, options.threshold)
+    and (if options.noise is some(noise) { is_finite_from(0.0, noise) })
+    and (if options.widest_peak is some(width) { width >= narrowest(trace) })
+    and every stretch in empty { not has_nan(stretch) }
+}
+
+spec fn is_true_of(
+  problem: Problem,
+  trace: Trace,
+  margin: Margin,
+  empty: [Stretch],
+  options: Options,
+) -> Bool {
+  match problem {
+    :invalid_margin => not is_finite_from(0.0, amount_of(margin))
+    :invalid_threshold => not is_finite_from(1.0, options.threshold)
+    :invalid_noise => options.noise is some(noise) and not is_finite_from(0.0, noise)
+    :stretch_not_a_number(at) => 0 <= at < empty.size and has_nan(empty[at])
+    :widest_peak_below(least) => identical(least, narrowest(trace))
+      and options.widest_peak is some(width)
+      and not width >= least
+
+    // When this may happen is only tested.
+    :overflow => true
+    else => false
+  }
+}
+
+// Two typical spacings or a trillionth of the trace, but never more than the whole of it.
+spec fn narrowest(trace: Trace) -> F64 {
+  span = (trace.positions[trace.positions.size - 1] - trace.positions[0]).abs()
+  min(max(2.0 * trace.typical_spacing(), span * 1e-12), span)
+}
+
+spec fn is_finite_from(least: F64, number: F64) -> Bool { least <= number < F64.infinity() }
+spec fn has_nan(stretch: Stretch) -> Bool { stretch.from.is_nan() or stretch.to.is_nan() }
+
+spec fn amount_of(margin: Margin) -> F64 {
+  match margin {
+    :area(amount) | :fraction(amount) => amount
+  }
 }
 
 // These only help to prove the claim on areas.

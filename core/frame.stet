@@ -4,7 +4,6 @@
 import ./noise
 import ./problem { Problem }
 import ./samples { Trace }
-import ./statistics { median }
 
 // Which way the peaks point: up for emission or absorbance, and down for transmittance.
 pub type Direction = up | down
@@ -126,10 +125,8 @@ pub fn Frame.new(
 
 // The width of the widest peak. No peak is wider than the trace, whatever was asked for.
 fn choose_width(trace: Trace, asked: F64?) -> F64 fails Problem {
-  positions = trace.positions
-  spacing =
-    median(List.filled_by(positions.size - 1, at => (positions[at + 1] - positions[at]).abs()))
-  width = asked else max(trace.span() / 5.0, 16.0 * spacing)
+  spacing = trace.typical_spacing()
+  width = asked else return min(max(trace.span() / 5.0, 16.0 * spacing), trace.span())
 
   // Even a peak of one sample is two spacings wide, so a smaller width would silently hide every
   // peak. The other bound keeps places small enough for a float to tell their fractions apart.

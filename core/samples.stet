@@ -1,6 +1,7 @@
 // A trace that has been checked, and the geometry of its samples.
 
 import ./problem { Problem }
+import ./statistics { median }
 
 // A sample's noise is judged against its two neighbors.
 const fewest_samples = 3
@@ -8,6 +9,7 @@ const fewest_samples = 3
 // Finite values at finite positions, which either rise or fall throughout.
 pub type Trace { pub readonly positions: List<F64>, pub readonly values: List<F64> }
   where positions.size == values.size and values.size >= fewest_samples
+  claim every position in @positions { position.is_finite() }
 
 // The positions needn't be evenly spaced, and may fall, as wavenumbers often do.
 pub fn Trace.new(positions: [F64], values: [F64]) -> Trace fails Problem {
@@ -45,6 +47,11 @@ pub fn Trace.from_values(values: [F64]) -> Trace fails Problem {
 
 // The distance from the first sample to the last.
 pub fn Trace.span(self) -> F64 { (@positions[@positions.size - 1] - @positions[0]).abs() }
+
+// The median distance from one sample to the next.
+pub fn Trace.typical_spacing(self) -> F64 {
+  median(List.filled_by(@positions.size - 1, at => (@positions[at + 1] - @positions[at]).abs()))
+}
 
 // The length of axis that a sample stands for, which reaches halfway to each neighbor. Weighting
 // the samples by it is the trapezoid rule.

@@ -1,7 +1,7 @@
 // The rules that hold for any input at all, checked from the outside on generated traces.
 
 import backdrop {
-  Direction, Label, Margin, Method, Options, Region, Separation, Stretch, Trace, separate,
+  Direction, Label, Margin, Method, Options, Problem, Region, Separation, Stretch, Trace, separate,
 }
 import random
 
@@ -29,6 +29,8 @@ fn expect_rules(
   method: Method,
   found: Separation,
 ) {
+  expect found.noise.is_finite() and found.noise >= 0.0
+  expect found.widest_peak.is_finite() and found.widest_peak > 0.0
   expect found.labels.size == trace.values.size and found.background.size == trace.values.size
   for at, label in found.labels {
     var owners = List<Label>()
@@ -42,7 +44,7 @@ fn expect_rules(
       expect label == :background
     }
 
-    expect found.background[at].is_finite()
+    expect found.background[at].is_finite() and found.corrected[at].is_finite()
     expect found.corrected[at] == trace.values[at] - found.background[at]
   }
 
@@ -118,7 +120,56 @@ test "any trace of ordinary numbers is separated, by the rules" (
   expect found.background.all(value => value.abs() <= 10.0 * reach)
 }
 
-test "any floats at all are refused or separated, by the rules" (
+// Each reason that there is to refuse these settings.
+fn faults(trace: Trace, margin: Margin, empty: [Stretch], options: Options) -> List<Problem> {
+  var found = List<Problem>()
+  amount = match margin {
+    :area(given) | :fraction(given) => given
+  }
+
+  if not 0.0 <= amount < F64.infinity() { found.push(:invalid_margin) }
+  if not 1.0 <= options.threshold < F64.infinity() { found.push(:invalid_threshold) }
+  if not 0.0 <= (options.noise else 0.0) < F64.infinity() { found.push(:invalid_noise) }
+  for at, stretch in empty {
+    if stretch.from.is_nan() or stretch.to.is_nan() { found.push(:stretch_not_a_number(at)) }
+  }
+
+  rising = trace.positions.sorted_by(x => x)
+  gaps = List.filled_by(rising.size - 1, at => rising[at + 1] - rising[at]).sorted_by(gap => gap)
+  span = rising[rising.size - 1] - rising[0]
+  least = min(max(2.0 * gaps[gaps.size / 2], span * 1e-12), span)
+  if options.widest_peak is some(width) and not width >= least {
+    found.push(:widest_peak_below(least))
+  }
+
+  found
+}
+
+// Whether a value, a position or an area could come anywhere near the largest float.
+fn is_vast(trace: Trace) -> Bool {
+  (trace.values.map(y => y.abs() + 1.0).max() else 1.0)
+      * (trace.positions.map(x => x.abs() + 1.0).max() else 1.0)
+    > 1e305
+}
+
+fn expect_answer_or_reason(
+  trace: Trace,
+  direction: Direction,
+  margin: Margin,
+  empty: [Stretch],
+  options: Options,
+) {
+  reasons = faults(trace, margin, empty, options)
+  found = separate(trace, direction, margin, empty, options) catch problem {
+    expect reasons.has(problem) or (problem == :overflow and is_vast(trace))
+    return
+  }
+
+  expect reasons.is_empty()
+  expect_rules(trace, direction, margin, empty, options.method, found)
+}
+
+test "any floats at all are separated by the rules, or refused for a true reason" (
   points: List<(F64, F64)>,
   direction: Direction,
   margin: Margin,
@@ -131,8 +182,49 @@ test "any floats at all are refused or separated, by the rules" (
   if usable.size < 3 { return }
   trace = Trace.new(usable.map(point => point.0), usable.map(point => point.1))
   for settings in [options, Options { method: options.method }] {
-    found = separate(trace, direction, margin, empty, settings) catch _ { continue }
-    expect_rules(trace, direction, margin, empty, settings.method, found)
+    expect_answer_or_reason(trace, direction, margin, empty, settings)
+  }
+
+  // Most generated settings have some fault, so the trace is also tried with none.
+  sound = empty.filter(stretch => not stretch.from.is_nan() and not stretch.to.is_nan())
+  expect_answer_or_reason(trace, direction, :area(1.0), sound, Options { method: options.method })
+}
+
+// A number of either sign, whose size is up to this many powers of ten from 1.
+fn scattered(edit rng: random.Rng, powers: F64) -> F64 {
+  (if rng.chance(0.5) { 1.0 } else { -1.0 }) * 10.0.pow(powers * (2.0 * rng.float() - 1.0))
+}
+
+test "numbers of wildly different sizes aren't taken for an overflow" {
+  set_time_limit(120s)
+  (position_powers, value_powers) = each((20.0, 1.0), (300.0, 1.0), (1.0, 300.0), (150.0, 150.0))
+  for seed in 0..500 {
+    var rng = random.new(seed)
+    var positions = List.filled_by(3 + rng.below(30), _ => scattered(edit rng, position_powers))
+    positions.sort_by(x => x)
+    if rng.chance(0.5) { positions.reverse() }
+    values =
+      positions.map(_ => if rng.chance(0.3) { 0.0 } else { scattered(edit rng, value_powers) })
+    empty = List.filled_by(rng.below(3), _ => Stretch {
+      from: positions[rng.below(positions.size)],
+      to: positions[rng.below(positions.size)],
+    })
+
+    trace = Trace.new(positions, values)
+    options = Options {
+      method: Method.all[seed % 3],
+      noise: [none, some(0.0), some(scattered(edit rng, 300.0).abs())][rng.below(3)],
+      widest_peak: if rng.chance(0.5) { none } else { some(trace.span() * rng.float().powi(8)) },
+    }
+
+    expect not is_vast(trace)
+    expect_answer_or_reason(
+      trace,
+      if seed % 2 == 0 { :up } else { :down },
+      :area(1.0),
+      empty,
+      options,
+    )
   }
 }
 

@@ -1,6 +1,6 @@
 // What `separate` returns, and what it refuses.
 
-import backdrop { Direction, Label, Method, Options, Stretch, Trace, separate }
+import backdrop { Direction, Label, Margin, Method, Options, Stretch, Trace, separate }
 import ./synthetic { Peak, sharp_peaks, spectrum }
 
 test "a clean triangle on a slope, worked by hand" {
@@ -79,6 +79,22 @@ test "settings that make no sense are refused" {
   expect separate(trace, :up, :fraction(-0.1)) fails :invalid_margin
   options = Options { threshold: each(0.5, F64.nan(), F64.infinity()) }
   expect separate(trace, :up, :area(1.0), options: options) fails :invalid_threshold
+}
+
+test "each setting is accepted at its limit, and refused just past it" {
+  // The median spacing is 2.
+  trace = Trace.new([0.0, 1.0, 3.0, 5.0, 12.0, 20.0], [0.0, 1.0, 0.0, 9.0, 0.0, 1.0])
+  limits = Options { widest_peak: 4.0, noise: 0.0, threshold: 1.0 }
+  found = separate(trace, :up, each(Margin.area(0.0), Margin.fraction(0.0)), [], limits)
+  expect found.widest_peak == 4.0 and found.noise == 0.0
+
+  expect separate(trace, :up, :area(-1e-300), [], limits) fails :invalid_margin
+  narrow = Options { ..limits, widest_peak: 3.999 }
+  expect separate(trace, :up, :area(0.0), [], narrow) fails :widest_peak_below(_)
+  negative = Options { ..limits, noise: -1e-300 }
+  expect separate(trace, :up, :area(0.0), [], negative) fails :invalid_noise
+  low = Options { ..limits, threshold: 0.999 }
+  expect separate(trace, :up, :area(0.0), [], low) fails :invalid_threshold
 }
 
 test "an area that doesn't fit in a float is refused" {
