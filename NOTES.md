@@ -26,6 +26,6 @@ None.
 - A trace that mostly repeats itself, and makes its smallest step at least eight times, is taken for a digitizer's. One such step is then noise, unless `noise` is given.
 - A `widest_peak` that's wider than the trace counts as the trace's width. One that's under two typical spacings, or a trillionth of the trace, is refused.
 - A threshold under 1 is refused, since a region's edges are drawn at one standard deviation.
-- A bump that's less than a quarter as high as the background's own bow beneath it is background.
+- A bump that's less than a quarter as high as the background's own bow beneath it is background. A peak's tail that's as low as that is cut to the length of the peak's taller part.
 - A dead sample is ignored by the fit, but outside an empty stretch it stays in the corrected trace and in any area.
 - A floor that hasn't settled after 20 passes is used as it stands.

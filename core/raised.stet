@@ -32,8 +32,9 @@ pub fn find(frame: Frame, floor: [F64], misfit: F64, threshold: F64) -> List<Boo
   }
 
   for run in runs.find(is_raised) {
-    if not outgrows_bow(frame.places, floor, excess, run, threshold * frame.noise) {
-      for at in run.start..run.end { is_raised[at] = false }
+    kept = above_bow(frame.places, floor, excess, run, threshold * frame.noise)
+    for at in run.start..run.end {
+      is_raised[at] = kept is some(part) and part.start <= at < part.end
     }
   }
 
@@ -140,21 +141,45 @@ fn scatter_below_zero(scores: [F64]) -> F64 {
 }
 
 // Where a floor bridges an arch of the background, it falls a little short. What's left over can be
-// far above the noise of a clean trace, but it's small beside the arch.
-fn outgrows_bow(places: [F64], floor: [F64], excess: [F64], run: Run, reach_of_noise: F64) -> Bool {
+// far above the noise of a clean trace, but it's small beside the arch. This returns the run
+// without such leftovers, or none if it has nothing else.
+fn above_bow(places: [F64], floor: [F64], excess: [F64], run: Run, reach_of_noise: F64) -> Run? {
   require floor.size == places.size, excess.size == places.size, run.end <= places.size
+
+  least = share_of_bow * bow(places, floor, run)
+  heights = excess[run.start..run.end]
+  is_tall = heights.map(height => height - reach_of_noise >= least)
+  first = is_tall.find(true) else return if is_low(heights, least) { none } else { run }
+
+  // A sharp peak on the arch would keep all the leftovers as its tails. So a tail that's low is cut
+  // to the length of the peak's tall part.
+  end = first + 1 + (is_tall[first..].find_last_where(tall => tall) else 0)
+  longest = end - first
+  is_left_cut = first > longest and is_low(heights[..first], least)
+  is_right_cut = heights.size - end > longest and is_low(heights[end..], least)
+  Run {
+    start: if is_left_cut { run.start + first - longest } else { run.start },
+    end: if is_right_cut { run.start + end + longest } else { run.end },
+  }
+}
+
+// The noise adds to the highest sample, so a low bump's height is taken to be twice its mean.
+fn is_low(heights: [F64], least: F64) -> Bool {
+  not 2.0 * heights.sum() / F64(heights.size) >= least
+}
+
+// How far the floor under a run and its flanks is from a straight line.
+fn bow(places: [F64], floor: [F64], run: Run) -> F64 {
+  require floor.size == places.size, run.end <= places.size
 
   flank = (run.end - run.start) / 4 + 1
   (left, right) = (max(run.start - flank, 0), min(run.end + flank, places.size) - 1)
-  var bow = 0.0
+  var furthest = 0.0
   for at in left + 1..right {
-    bow = bow.max_ignoring_nan(
+    furthest = furthest.max_ignoring_nan(
       (floor[at] - envelope.on_chord(places, floor, left, right, at)).abs()
     )
   }
 
-  // The noise adds to the highest sample, so a low bump's height is taken to be twice its mean.
-  heights = excess[run.start..run.end]
-  heights.any(height => height - reach_of_noise >= share_of_bow * bow)
-    or 2.0 * heights.sum() / F64(heights.size) >= share_of_bow * bow
+  furthest
 }

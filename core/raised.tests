@@ -54,6 +54,19 @@ test "on an arch, a bump has to be high enough not to be more of the arch" {
   expect runs_of(x => arch(x) + block(x, 900.0, 1100.0, 90.0), x => arch(x), 0.0) == [(900, 1100)]
 }
 
+test "on an arch, a peak's tails are cut to its own length if they're low enough to be the arch" {
+  (skirt, floor_bows, kept) =
+    each((5.0, 1.0, (980, 1010)), (60.0, 1.0, (900, 1100)), (5.0, 0.0, (900, 1100)))
+
+  found = runs_of(
+    x => floor_bows * arch(x) + block(x, 900.0, 1100.0, skirt) + block(x, 990.0, 1000.0, 500.0),
+    x => floor_bows * arch(x),
+    0.0,
+  )
+
+  expect found == [kept]
+}
+
 test "the tail that an empty stretch cuts off a region isn't a region by itself" {
   found = runs_of(
     x => block(x, 500.0, 520.0, 9.0) + block(x, 520.0, 530.0, 0.3),

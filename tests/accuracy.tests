@@ -30,6 +30,16 @@ test "sharp peaks keep their areas on any drift" {
   for peak in sharp_peaks { expect error(region_of(found, peak).area, peak) < 0.05 }
 }
 
+// Near the top of an arch, what the floor had missed of the arch once counted as the peak's tails.
+test "a small, sharp peak keeps its area wherever it is on the drift" {
+  set_time_limit(120s)
+  (drift, noise) = (each(Drift.all), each(0.0, 0.1))
+  for number in 2..39 {
+    peak = Peak { center: 25.0 * F64(number), width: 4.0, height: 20.0 }
+    expect error(region_of(run(spectrum(drift, [peak], noise, number)), peak).area, peak) < 0.03
+  }
+}
+
 test "on a straight background the methods agree, so nothing is flagged" {
   found =
     run(spectrum(each(Drift.level, Drift.slope), sharp_peaks, each(0.0, 0.1, 1.0), each(0..4)))
