@@ -50,16 +50,26 @@ fn choose(inside: [F64], outside: [F64]) -> F64 {
 
   // A stretch with no noise at all, in a trace that has some, was clipped or blanked.
   least = if is_jagged(outside) { 1e-6 * beyond } else { 0.0 }
-  quiet = without_loud_blocks(inside.filter(deviation => deviation.abs() >= least))
+  live = inside.filter(deviation => deviation.abs() >= least)
+  quiet = without_loud_blocks(live)
   within = spread(quiet)
   if outside.is_empty() { return within }
-  if quiet.size < enough_empty_samples and outside.size >= quiet.size { return beyond }
+  if quiet.size < enough_empty_samples and outside.size >= quiet.size {
+    // One block may be so quiet, by chance, that it makes all the others seem loud.
+    overall = spread(live)
+    is_quieter = overall * chance_ratio(live.size, outside.size) < beyond
+    return if live.size >= enough_empty_samples and is_quieter { overall } else { beyond }
+  }
 
-  // This is about three standard deviations of the ratio of the two estimates.
-  chance = (4.0 * (1.0 / F64(quiet.size) + 1.0 / F64(outside.size)).sqrt()).exp()
+  chance = chance_ratio(quiet.size, outside.size)
   if within * chance < beyond { return within }
   if beyond * chance < within { return beyond }
   spread(quiet + outside)
+}
+
+// About three standard deviations of the ratio of two estimates, from this many samples each.
+fn chance_ratio(count: Size, other_count: Size) -> F64 {
+  (4.0 * (1.0 / F64(count) + 1.0 / F64(other_count)).sqrt()).exp()
 }
 
 fn without_loud_blocks(deviations: [F64]) -> List<F64> {

@@ -26,13 +26,24 @@ test "a front or a dip that's declared empty doesn't hide a peak" {
   expect count >= 95
 }
 
+fn crowd() -> List<Peak> {
+  List.filled_by(67, n => Peak { center: 200.0 + 12.0 * F64(n), width: 1.5, height: 100.0 })
+}
+
+const quiet_start = Stretch { from: 0.0, to: 150.0 }
+
 test "a quiet stretch gives the noise of a crowded trace" {
   set_time_limit(120s)
-  peaks = List.filled_by(67, n => Peak { center: 200.0 + 12.0 * F64(n), width: 1.5, height: 100.0 })
-  empty = [Stretch { from: 0.0, to: 150.0 }]
+  (peaks, empty) = (crowd(), [quiet_start])
   count =
     successes(seed => spectrum(:level, peaks, 0.5, seed), empty, found => 0.3 <= found.noise <= 0.8)
   expect count >= 95
+}
+
+// In this draw, one block of the stretch is by chance a third as noisy as all the others.
+test "a lull in a quiet stretch doesn't make the rest of it count as loud" {
+  trace = spectrum(:level, crowd(), 0.5, 32)
+  expect separate_either_way(trace, [quiet_start], :asymmetric_smoothing, 0).noise.is_near(0.5, 0.1)
 }
 
 const four_stretches = [
