@@ -3,7 +3,9 @@
 
 import backdrop { Method, Separation, Stretch, Trace }
 import random
-import ./synthetic { Drift, Peak, altered, sampled, separate_either_way, sharp_peaks }
+import ./synthetic {
+  Drift, Peak, altered, expect_nearly_right, sampled, separate_either_way, sharp_peaks,
+}
 
 const draws = 100
 
@@ -82,10 +84,19 @@ fn Scene.is_solved_by(self, found: Separation) -> Bool {
     and @peaks.all(peak => found.regions.any(region => peak.is_measured_by(region, 0.1)))
 }
 
+// How far off a peak's area may be, and how much area may be invented. These are a little above the
+// worst in the draws. For scale, the smallest peak's area is 200.
+table limits(method: Method) -> (F64, F64) {
+  :asymmetric_smoothing => (0.1, 10.0)
+  :rolling_minimum      => (0.12, 45.0)
+  :convex_hull          => (0.16, 140.0)
+}
+
 // Some answers are only just right with nothing declared, and any change can tip them. So a few in
-// a hundred are allowed for.
+// a hundred are allowed for, but none may be far off.
 fn count_spoiled(draw: fn(edit random.Rng, Scene) -> (Trace, List<Stretch>)) -> Int {
   method = each(Method.all)
+  (tolerance, invented) = limits(method)
   var spoiled = 0, solved = 0
   for seed in 0..draws {
     var rng = random.new(seed)
@@ -93,11 +104,34 @@ fn count_spoiled(draw: fn(edit random.Rng, Scene) -> (Trace, List<Stretch>)) -> 
     if not scene.is_solved_by(separate_either_way(scene.trace, [], method, seed)) { continue }
     solved += 1
     (trace, empty) = draw(edit rng, scene)
-    if not scene.is_solved_by(separate_either_way(trace, empty, method, seed)) { spoiled += 1 }
+    found = separate_either_way(trace, empty, method, seed)
+    expect_nearly_right(found, scene.peaks, tolerance, invented)
+    if not scene.is_solved_by(found) { spoiled += 1 }
   }
 
   expect solved >= 80
   spoiled
+}
+
+// The tests below skip the draws that are wrong to begin with, so this one bounds those.
+test "with nothing declared, few answers are wrong, and none is far off" {
+  set_time_limit(120s)
+  (method, tolerance, invented, most_wrong) = each(
+    (Method.asymmetric_smoothing, 0.1, 0.0, 0),
+    (Method.rolling_minimum, 0.12, 170.0, 5),
+    (Method.convex_hull, 0.12, 100.0, 5),
+  )
+
+  var wrong = 0
+  for seed in 0..draws {
+    var rng = random.new(seed)
+    scene = draw_scene(edit rng)
+    found = separate_either_way(scene.trace, [], method, seed)
+    expect_nearly_right(found, scene.peaks, tolerance, invented)
+    if not scene.is_solved_by(found) { wrong += 1 }
+  }
+
+  expect wrong <= most_wrong
 }
 
 test "declaring bare floor empty doesn't spoil the answer" {
@@ -120,4 +154,13 @@ test "an artifact that's declared empty doesn't spoil the answer" {
   })
 
   expect spoiled <= 5
+}
+
+// The top of the arch under this peak once became part of it, and added 59% with no flag.
+test "four bare positions don't add an arch to a peak's area" {
+  var rng = random.new(1035)
+  scene = draw_scene(edit rng)
+  empty = List.filled_by(4, _ => draw_stretch(edit rng, scene, [0.0], 0.0))
+  found = separate_either_way(scene.trace, empty, :asymmetric_smoothing, 1035)
+  expect_nearly_right(found, scene.peaks, 0.03, 0.0)
 }

@@ -1,17 +1,11 @@
 // Worked cases of empty stretches, under every method and in both directions.
 
 import backdrop { Method, Separation, Stretch, Trace }
-import ./synthetic { Peak, altered, sampled, separate_either_way, spectrum }
+import ./synthetic { Peak, altered, expect_nearly_right, sampled, separate_either_way, spectrum }
 
-// In how many of 100 draws of the noise the answer is right.
-fn successes(draw: fn(Int) -> Trace, empty: [Stretch], is_right: fn(Separation) -> Bool) -> Int {
-  method = each(Method.all)
-  var count = 0
-  for seed in 0..100 {
-    if is_right(separate_either_way(draw(seed), empty, method, seed)) { count += 1 }
-  }
-
-  count
+// The answers for 100 draws of the noise. A test may let five be wrong, but none be far off.
+fn answers(method: Method, draw: fn(Int) -> Trace, empty: [Stretch]) -> List<Separation> {
+  List.filled_by(100, seed => separate_either_way(draw(seed), empty, method, seed))
 }
 
 test "a front or a dip that's declared empty doesn't hide a peak" {
@@ -19,11 +13,12 @@ test "a front or a dip that's declared empty doesn't hide a peak" {
   front = Peak { center: 100.0, width: 6.0, height: each(3000.0, -3000.0) }
   peak = Peak { center: 700.0, width: 4.0, height: 10.0 }
   empty = [Stretch { from: 70.0, to: 130.0 }]
-  count = successes(seed => spectrum(:slope, [front, peak], 0.5, seed), empty, found => {
-    0.3 <= found.noise <= 0.8 and found.regions is [region] and peak.is_measured_by(region, 0.1)
-  })
-
-  expect count >= 95
+  all = answers(each(Method.all), seed => spectrum(:slope, [front, peak], 0.5, seed), empty)
+  expect all.count(found => found.regions is [region] and peak.is_measured_by(region, 0.1)) >= 95
+  for found in all {
+    expect 0.3 <= found.noise <= 0.8
+    expect_nearly_right(found, [peak], 0.15, 0.0)
+  }
 }
 
 fn crowd() -> List<Peak> {
@@ -34,10 +29,9 @@ const quiet_start = Stretch { from: 0.0, to: 150.0 }
 
 test "a quiet stretch gives the noise of a crowded trace" {
   set_time_limit(120s)
-  (peaks, empty) = (crowd(), [quiet_start])
-  count =
-    successes(seed => spectrum(:level, peaks, 0.5, seed), empty, found => 0.3 <= found.noise <= 0.8)
-  expect count >= 95
+  peaks = crowd()
+  all = answers(each(Method.all), seed => spectrum(:level, peaks, 0.5, seed), [quiet_start])
+  for found in all { expect 0.3 <= found.noise <= 0.8 }
 }
 
 // In this draw, one block of the stretch is by chance a third as noisy as all the others.
@@ -66,7 +60,9 @@ test "bare stretches on a wave leave a peak its area" {
   set_time_limit(120s)
   peak = Peak { center: 200.0, width: 4.0, height: 20.0 }
   empty = if each(true, false) { four_stretches[..] } else { two_stretches[..] }
-  count = successes(seed => spectrum(:wave, [peak], 0.1, seed), empty, found => {
+  all = answers(each(Method.all), seed => spectrum(:wave, [peak], 0.1, seed), empty)
+  for found in all { expect_nearly_right(found, [peak], 0.1, 0.0) }
+  count = all.count(found => {
     found.regions is [region] and peak.is_measured_by(region, 0.05) and not region.is_uncertain
   })
 
@@ -76,29 +72,30 @@ test "bare stretches on a wave leave a peak its area" {
 test "a step that's declared empty leaves a peak beyond it its area" {
   set_time_limit(120s)
   peak = Peak { center: 800.0, width: 5.0, height: 40.0 }
-  count = successes(
+  all = answers(
+    each(Method.all),
     seed => altered(spectrum(:slope, [peak], 1.0, seed), (x, y) => if x > 650.0 {
       y + 30.0
     } else {
       y
     }),
     [Stretch { from: 640.0, to: 660.0 }],
-    found => found.regions.any(region => peak.is_measured_by(region, 0.1)),
   )
 
-  expect count >= 95
+  for found in all { expect_nearly_right(found, [peak], 0.1, 0.0) }
 }
 
 test "single positions that are declared empty don't turn noise into regions" {
   set_time_limit(120s)
   positions = List.filled_by(5001, at => F64(at))
   empty = [500.0, 1500.0, 3500.0, 4500.0].map(x => Stretch { from: x, to: x })
-  count = successes(
-    seed => sampled(positions, :level, [], 1.0, seed),
-    empty,
-    found => found.regions.is_empty(),
-  )
-  expect count >= 95
+  method = each(Method.all)
+  all = answers(method, seed => sampled(positions, :level, [], 1.0, seed), empty)
+  expect all.count(found => found.regions.is_empty()) >= 95
+
+  // In one draw, the rolling minimum leaves a flagged swell that's under half as high as the noise.
+  invented = if method == :rolling_minimum { 85.0 } else { 0.0 }
+  for found in all { expect_nearly_right(found, [], 0.0, invented) }
 }
 
 test "the background follows a bump, a dip or a step in a stretch, and leaves the noise" {

@@ -46,6 +46,21 @@ pub fn Peak.is_measured_by(self, region: Region, tolerance: F64) -> Bool {
     and (region.area / @area() - 1.0).abs() <= tolerance
 }
 
+// The most that an answer may be wrong by, where a test allows a few to be wrong. No peak is lost
+// or merged with another, and each has its area to within `tolerance`, flagged or not. Any other
+// region is flagged, and together they have no more area than `invented`.
+pub fn expect_nearly_right(found: Separation, peaks: [Peak], tolerance: F64, invented: F64) {
+  for peak in peaks {
+    expect found.regions.any(region => peak.is_measured_by(region, tolerance))
+  }
+
+  others =
+    found.regions.filter(region => not peaks.any(peak => peak.is_measured_by(region, tolerance)))
+  expect found.regions.size - others.size == peaks.size
+  expect others.all(region => region.is_uncertain)
+  expect others.sum(region => region.area.abs()) <= invented
+}
+
 // Changes each value, given its position and the value.
 pub fn altered(trace: Trace, change: fn(F64, F64) -> F64) -> Trace {
   Trace.new(
