@@ -152,13 +152,23 @@ test "an artifact in an empty stretch doesn't disturb the peaks outside it" {
 }
 
 test "a dip that wasn't declared doesn't hide the peaks far from it" {
-  dip = Peak { center: 350.0, width: 4.0, height: each(-100.0, -1000.0) }
-  found = run(spectrum(:slope, sharp_peaks + [dip], 1.0), Options { method: each(Method.all) })
-  region = region_of(found, sharp_peaks[2])
+  (depth, method) = (each(100.0, 1000.0), each(Method.all))
+  dip = Peak { center: 350.0, width: 4.0, height: -depth }
+  found = run(spectrum(:slope, sharp_peaks + [dip], 1.0, each(0..6)), Options { method })
+  far = sharp_peaks[2]
+  region = region_of(found, far)
+  expect error(region.areas.asymmetric_smoothing, far) < 0.05
+  if method != :convex_hull {
+    expect error(region.area, far) < 0.05
+  } else if depth == 100.0 {
+    expect error(region.area, far) < 0.1
+  } else {
+    // A deep dip drags a hull's trend down a long way, and the flag has to say so.
+    expect region.is_uncertain and 0.9 < region.area / far.area() < 5.0
+  }
 
-  // A deep dip drags a hull's trend down a long way, and the flag has to say so.
-  expect error(region.area, sharp_peaks[2]) < 0.1 or region.is_uncertain
-  expect error(region.areas.asymmetric_smoothing, sharp_peaks[2]) < 0.1
+  // Every floor is dragged down beside the dip, so no area there may pass for certain.
+  expect found.regions.all(other => other == region or other.is_uncertain)
 }
 
 test "in an empty stretch, the background is much smoother than the noise" {
