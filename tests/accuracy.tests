@@ -61,6 +61,26 @@ test "a broad peak that's no higher than the noise is kept out of the background
   expect error(region_of(found, peak).area, peak) < 0.25
 }
 
+// Under a broad peak, the floor passes a little below an arch's top and above its hollow flank. A
+// low peak's area feels that most.
+test "a broad, low peak is found on any drift, but its area is less sure on a bent one" {
+  set_time_limit(120s)
+  (drift, least, most) = each(
+    (Drift.level, 0.93, 1.05),
+    (Drift.slope, 0.93, 1.05),
+    (Drift.decay, 0.9, 1.08),
+    (Drift.wave, 0.85, 1.25),
+    (Drift.arch, 0.8, 1.5),
+  )
+
+  noise = each(0.0, 0.1)
+  for number in 10..=30 {
+    peak = Peak { center: 25.0 * F64(number), width: 25.0, height: 5.0 }
+    found = run(spectrum(drift, [peak], noise, number))
+    expect least < region_of(found, peak).area / peak.area() < most
+  }
+}
+
 test "widest_peak decides whether a hump is a peak or background" {
   hump = Peak { center: 500.0, width: 80.0, height: 40.0 }
   trace = spectrum(:slope, [hump], 1.0, each(0..4))
