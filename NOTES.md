@@ -1,7 +1,7 @@
 # Notes
 
 ## Open questions
-None.
+- Rules 5, 7 and 8 say "always", and the fit falls short of that. A broad, low peak on top of an arch can gain half its area, and declaring a stretch spoils a few answers in a hundred at most. How much error is acceptable? Until that's answered, the limits are those in README.md, which were set just above what the fit does today.
 
 ## Rules that must always hold
 1. Every sample is background, or else is part of exactly one region.
@@ -25,6 +25,7 @@ None.
 - The loud and the blank parts of the empty stretches are left out of the noise. Their quiet parts give it alone if they have about 40 samples or more and are clearly quieter than the rest of the trace. If the quiet parts are too few, the loud ones are let in too, on the same terms. The noise is measured from sample to sample, so it reads low on a filtered trace, and the search for regions allows for that separately.
 - A trace that mostly repeats itself, and makes its smallest step at least eight times, is taken for a digitizer's. One such step is then noise, unless `noise` is given.
 - A `widest_peak` that's wider than the trace counts as the trace's width. One that's under two typical spacings, or a trillionth of the trace, is refused.
+- An envelope that would pass well under a bare stretch is pinned to it, and the whole floor is then lifted to the middle of the noise. So it can end up a little above the stretch.
 - A threshold under 1 is refused, since a region's edges are drawn at one standard deviation.
 - A bump that's less than a quarter as high as the background's own bow beneath it is background. A peak's tail that's as low as that is cut to the length of the peak's taller part.
 - A dead sample is ignored by the fit, but outside an empty stretch it stays in the corrected trace and in any area.

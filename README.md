@@ -58,11 +58,12 @@ A million samples take 5 to 20 seconds, and under 200 MB. With artifacts in empt
 
 - The flag measures disagreement, and not error. All three methods lose the far tails of a Lorentzian, and the base of a peak that's wider than `widest_peak`.
 - A peak that's cut off by an end of the trace is partly or wholly taken for background.
-- A dip against the direction of the peaks drags the background down around it, unless it's a single dead sample. Declare all of it empty, with a little bare floor on each side.
+- A dip against the direction of the peaks drags the background down around it, unless it's a single dead sample. Under the hull, a deep one can make an area several times too large, though flagged, even two peak widths away. Declare all of it empty, with a little bare floor on each side.
 - If the floor's slope changes across an empty stretch, the two sides are fitted as separate traces. On a clean trace that arches, part of the arch may then be reported as a region. So it may beside an artifact at an end of the trace.
 - A step of a few times the noise, or one that's small beside the background's own bend, may be taken for bare floor even though it's declared. It can leave a low region beside the stretch.
 - The flank of a peak whose top is declared empty is taken for background, unless the stretch is less than half as long as the flank.
 - The noise is taken to be the same throughout. If peaks cover most samples, or there are only a handful of samples, the estimate is too high and peaks are missed. Give `noise` or an empty stretch. If a stretch is much quieter than the rest of the trace, though not blank, the estimate is too low. Give `noise`.
+- A broad, low peak on top of an arch takes in some of the arch. In the tests, that adds up to half of its area, and on the arch's hollow flank it loses up to a fifth. The methods may agree on such an error, so it isn't always flagged. If the peak is also only a few times as high as the noise, it's now and then missed on an arch.
 - On a clean trace that arches, the rolling minimum and the hull may report part of the arch as a region. The default method seldom does.
 
 ## What's proved
@@ -73,9 +74,31 @@ Whenever `separate` returns a result:
 - Every sample in a stretch that was declared empty is labeled as background.
 - A region is flagged exactly when two of its three areas differ by more than the margin.
 - Each corrected value is the trace's value minus the background.
+- A region's `from` and `to` are the positions of its first and last samples.
+- A region's `area` is the sum of its corrected values, each times the axis from halfway to one neighbor to halfway to the other, and negated for downward peaks. That its other two areas are what their methods' corrected traces would give is only tested.
 
-It's also proved that `separate` always ends, that no index in it goes out of range, and that `Trace.new` accepts exactly the traces that are described above.
+About what's refused:
 
-Every call checks that the background, the corrected trace, the noise and the areas are finite, and fails with `:overflow` otherwise.
+- `Trace.new` accepts exactly the traces that are described above. Which reason it gives for the others is only tested.
+- `separate` always refuses a margin or a noise that's negative or not finite, a threshold that's under 1 or not finite, a stretch with a NaN end, and a `widest_peak` that's NaN or too narrow. The narrowest depends on the median spacing, and finding that is only tested.
+- It refuses nothing else, except with `:overflow`, and any other reason that it gives is true of the input.
 
-The rest is only tested: that `separate` accepts good input and refuses bad settings, that it tells bare stretches from artifacts, and that the noise, the backgrounds, the regions and their areas are right. The tests use made-up traces whose truth is known, and no real instrument's. In those, the default method gets the area of a tall, sharp peak to within 5%, a crowded or broad one to within 10%, and a broad one as low as the noise to within 25%. Where an answer is right with nothing declared, declaring bare stretches spoils it in at most 3 of 100 drawn traces, and adding an artifact and declaring that in at most 5.
+It's also proved that `separate` always ends, and that no index in it goes out of range.
+
+## What's checked on every call
+
+No number in a result is a NaN or an infinity. That's proved, but it holds because `separate` checks its answer, and fails with `:overflow` if it has one. It's only tested that this takes vast input, where the largest value, the largest position or their product is around 1e305 or more.
+
+## What's only tested
+
+That the noise, the backgrounds and the regions are right, and so that an area is close to the true one, and that bare stretches are told from artifacts. The tests use made-up traces whose truth is known, and no real instrument's. In those, the default method gets the area of a tall, sharp peak to within 5%, and a crowded one or a tall, broad one to within 10%. On a straight background, it gets a broad one as low as the noise to within 25%.
+
+Empty stretches are tested on 100 drawn traces for each kind. Where an answer is right with nothing declared, declaring bare stretches spoils it in at most 3, and adding an artifact and declaring that in at most 5. Even then no peak is lost, any false region is flagged, and the errors are within these limits. For scale, the smallest peak's area is 200.
+
+| Method | A peak's area is within | False regions' total area is at most |
+|-|-|-|
+| Asymmetric smoothing | 10% | 10 |
+| Rolling minimum | 12% | 45 |
+| Convex hull | 16% | 140 |
+
+Those limits are for the tests' own draws. In one trial with twenty times as many, no peak was lost, but the worst areas were 1.4 times the truth with no flag and 2.6 times with one. The largest false region had an area of 640, and two small ones weren't flagged.
