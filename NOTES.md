@@ -21,6 +21,7 @@
 - An area is the sum of a region's corrected samples, each times the axis from halfway to one neighbor to halfway to the other. Under a method that didn't draw the region, it can be negative.
 - An empty stretch may have its ends in either order, be infinite, overlap another or miss the trace. A NaN end is refused.
 - In an empty stretch the background is the same under every method. It's the smoothing method's floor, plus whatever the trace has there that isn't noise.
+- A step across an artifact is at most twice the range of the trace. If it seems larger, the two sides are fitted as separate traces.
 - A bump's tail that reaches out of its empty stretch is background, if it only falls away and is at most twice as long as the stretch.
 - The loud and the blank parts of the empty stretches are left out of the noise. Their quiet parts give it alone if they have about 40 samples or more and are clearly quieter than the rest of the trace. If the quiet parts are too few, the loud ones are let in too, on the same terms. The noise is measured from sample to sample, so it reads low on a filtered trace, and the search for regions allows for that separately.
 - A trace that mostly repeats itself, and makes its smallest step at least eight times, is taken for a digitizer's. One such step is then noise, unless `noise` is given.

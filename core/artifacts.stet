@@ -25,6 +25,9 @@ const close_context = 0.25
 // Fewer cells than this lie on a smooth curve whatever they hold.
 const fewest_cells = 4.0
 
+// No step is more than this many times the range of the trace.
+const largest_step = 2.0
+
 // Returns them in order.
 pub fn find(frame: Frame) -> List<Artifact> {
   claim result.all(artifact => artifact.run.end <= frame.places.size)
@@ -147,7 +150,7 @@ fn guess_step(frame: Frame, survey: Survey, run: Run, around: Run) -> F64? {
   after = continuity.all_cells_in(frame, run.end, around.end)
   if before.is_empty() or after.is_empty() { return none }
   if not (survey.is_smooth(before) and survey.is_smooth(after)) { return none }
-  survey.best_step(before, after)
+  believable_step(survey, before, after)
 }
 
 fn measure_step(frame: Frame, survey: Survey, run: Run, around: Run) -> F64? {
@@ -157,6 +160,21 @@ fn measure_step(frame: Frame, survey: Survey, run: Run, around: Run) -> F64? {
   before = survey.cells_in(frame, around.start, run.start)
   after = survey.cells_in(frame, run.end, around.end)
   if before.is_empty() or after.is_empty() { return none }
-  step = survey.best_step(before, after)
+  step = try believable_step(survey, before, after)
   if survey.joins(before, [], continuity.lowered(after, step)) { step } else { none }
+}
+
+// Across a break in the trace, a slope that's only noise can seem to call for a vast step.
+fn believable_step(survey: Survey, before: [Cell], after: [Cell]) -> F64? {
+  require not after.is_empty()
+
+  // The trace's heights are from 0 to 1, but those of bare floor in a stretch needn't be.
+  var low = 0.0, high = 1.0
+  for cell in before + after {
+    low = min(low, cell.height)
+    high = max(high, cell.height)
+  }
+
+  step = survey.best_step(before, after)
+  if step.abs() <= largest_step * (high - low) { step } else { none }
 }

@@ -75,6 +75,25 @@ test "any trace of ordinary numbers is separated, by the rules" (
   method: Method,
   percent: u8,
 ) {
+  expect_ordinary_trace(size, seed, spikes, stretches, direction, method, percent)
+}
+
+// Here the slope of a cluster of samples was carried across a break, and made a step of thirty
+// times the trace's range.
+test "an artifact that spans a break keeps the background near the trace's range" {
+  spikes = [Spike { at: 197, length: 104, height: 6 }, Spike { at: 13, length: 51, height: -72 }]
+  expect_ordinary_trace(30, 161, spikes, [(14, 158)], :up, each(Method.all), 0)
+}
+
+fn expect_ordinary_trace(
+  size: Length,
+  seed: u8,
+  spikes: [Spike],
+  stretches: [(u8, u8)],
+  direction: Direction,
+  method: Method,
+  percent: u8,
+) {
   // The gaps range from even to wildly uneven, and the noise from none to more than the spikes.
   var rng = random.new(seed), position = 0.0
   (unevenness, noise) = ([0.0, 1.0, 5.0][rng.below(3)], [0.0, 0.1, 1.0, 200.0][rng.below(4)])
