@@ -2,7 +2,7 @@
 
 import backdrop { Method, Options, Region, Separation, Stretch, Trace, separate }
 import random
-import ./synthetic { Drift, Peak, sampled, sharp_peaks, spectrum }
+import ./synthetic { Drift, Peak, altered, sampled, sharp_peaks, spectrum }
 
 fn run(trace: Trace, options: Options = Options {}) -> Separation {
   separate(trace, :up, :fraction(0.1), options: options)
@@ -231,4 +231,10 @@ test "a whole peak close to an end keeps its area" {
   peak = Peak { center: each(16.0, 984.0), width: 4.0, height: 60.0 }
   found = run(spectrum(each(Drift.all), [peak], each(0.1, 1.0), each(0..3)))
   expect error(region_of(found, peak).area, peak) < 0.1
+}
+
+test "a flat-topped peak close to an end keeps its area" {
+  trace =
+    altered(spectrum(:slope, [], 0.0), (x, y) => if 20.0 <= x < 120.0 { y + 100.0 } else { y })
+  expect run(trace).regions is [region] and region.area.is_near(10_000.0, 10.0)
 }
