@@ -25,7 +25,9 @@ pub fn find(frame: Frame, floor: [F64], misfit: F64, threshold: F64) -> List<Boo
   swells = runs.find(is_raised).filter(run => may_be_swell(frame, run))
   if not swells.is_empty() {
     for run in swells {
-      flatten_swell(frame.places[run.start..run.end], edit excess[run.start..run.end], frame.noise)
+      // The run's feet are taken with it. Without them, a peak with steep sides is all swell.
+      (start, end) = (max(run.start - 1, 0), min(run.end + 1, size))
+      flatten_swell(frame.places[start..end], edit excess[start..end], frame.noise)
     }
 
     is_raised = stand_out(frame, excess, misfit, threshold)
