@@ -139,3 +139,13 @@ test "a peak with no feet keeps its area, with bare floor declared right up to i
   found = separate_either_way(trace, both[..each(1, 2)], each(Method.all), 0)
   expect found.regions.any(region => region.from == 500.0 and region.area.is_near(2045.0, 60.0))
 }
+
+test "missing samples that are marked and declared empty don't hide the peaks" {
+  peak = Peak { center: 500.0, width: 4.0, height: 20.0 }
+  missing = List.filled_by(200, n => F64(5 * n + 2)).filter(x => (x - peak.center).abs() > 20.0)
+  trace = altered(spectrum(:slope, [peak], 1.0), (x, y) => if missing.has(x) { -9999.0 } else { y })
+  empty = missing.map(x => Stretch { from: x, to: x })
+  found = separate_either_way(trace, empty, each(Method.all), 0)
+  expect found.noise.is_near(1.0, 0.15)
+  expect_nearly_right(found, [peak], 0.1, 0.0)
+}
