@@ -94,9 +94,12 @@ table limits(method: Method) -> (F64, F64) {
 
 // Some answers are only just right with nothing declared, and any change can tip them. So a few in
 // a hundred are allowed for, but none may be far off.
-fn count_spoiled(draw: fn(edit random.Rng, Scene) -> (Trace, List<Stretch>)) -> Int {
+fn count_spoiled(
+  draw: fn(edit random.Rng, Scene) -> (Trace, List<Stretch>),
+  own_limits: (F64, F64)? = none,
+) -> Int {
   method = each(Method.all)
-  (tolerance, invented) = limits(method)
+  (tolerance, invented) = own_limits else limits(method)
   var spoiled = 0, solved = 0
   for seed in 0..draws {
     var rng = random.new(seed)
@@ -154,6 +157,41 @@ test "an artifact that's declared empty doesn't spoil the answer" {
   })
 
   expect spoiled <= 5
+}
+
+// Marks up to two in five of the samples away from the peaks as missing, at random or at regular
+// intervals, and declares each one.
+fn mask(edit rng: random.Rng, scene: Scene) -> (Trace, List<Stretch>) {
+  (interval, is_regular) = ([3, 4, 5, 10, 16, 40][rng.below(6)], rng.chance(0.5))
+  marker = pick(edit rng, [-9999.0, 9999.0, 1e300])
+  var values = copy scene.trace.values, empty = List<Stretch>()
+  for at, x in scene.trace.positions {
+    is_missing = if is_regular { at % interval == 1 } else { rng.chance(1.2 / F64(interval)) }
+    if is_missing and scene.peaks.all(peak => (x - peak.center).abs() > 4.5 * peak.width) {
+      values[at] = marker
+      empty.push(Stretch { from: x, to: x })
+    }
+  }
+
+  (Trace.new(scene.trace.positions, values), empty)
+}
+
+test "however many samples are marked and declared, the noise is the trace's own" {
+  set_time_limit(120s)
+  for seed in 0..draws {
+    var rng = random.new(seed)
+    scene = draw_scene(edit rng)
+    (trace, empty) = mask(edit rng, scene)
+    found = separate_either_way(trace, empty, :asymmetric_smoothing, seed)
+    expect 0.7 <= found.noise / scene.noise <= 1.4
+  }
+}
+
+// These markers come right up to a peak's feet. On an arch, that can cut a broad peak off from the
+// floor around it, so the limits are wider than for one artifact that's clear of the peaks.
+test "scattered samples that are marked and declared don't spoil the answer" {
+  set_time_limit(120s)
+  expect count_spoiled((edit rng, scene) => mask(edit rng, scene), (0.25, 200.0)) <= 5
 }
 
 // The top of the arch under this peak once became part of it, and added 59% with no flag.
