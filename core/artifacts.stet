@@ -2,7 +2,7 @@
 // fit, and bare floor has to be kept in it, since it may be all that there is beside a peak.
 
 import ./cells { Cell, cells_per_peak }
-import ./continuity { Survey }
+import ./continuity { Survey, fewest_cells }
 import ./frame { Frame }
 import ./pieces { Artifact }
 import ./runs { Run }
@@ -21,9 +21,6 @@ const context = 1.5
 
 // This much of it gives the first guess at a step, if it's free of peaks.
 const close_context = 0.25
-
-// Fewer cells than this lie on a smooth curve whatever they hold.
-const fewest_cells = 4.0
 
 // No step is more than this many times the range of the trace.
 const largest_step = 2.0
@@ -77,8 +74,8 @@ fn find_once(frame: Frame, survey: Survey, stretches: [Run], is_first: Bool) -> 
     run = disturbed[number]
     close = surroundings(frame, disturbed, number, close_context)
     around = surroundings(frame, disturbed, number, context)
-    guess = if is_first { guess_step(frame, survey, run, close) } else { none }
-    Artifact { run, step: guess else measure_step(frame, survey, run, around) }
+    guess = if is_first { guess_step(frame, survey, run, close, disturbed.size) } else { none }
+    Artifact { run, step: guess else measure_step(frame, survey, run, around, disturbed.size) }
   })
 }
 
@@ -143,29 +140,32 @@ inline fn bare_edge(
 
 // The step across an artifact, if the samples close by are smooth on both sides. That pays no
 // attention to which of them seemed raised, since the step itself may have raised them.
-fn guess_step(frame: Frame, survey: Survey, run: Run, around: Run) -> F64? {
+fn guess_step(frame: Frame, survey: Survey, run: Run, around: Run, tries: Size) -> F64? {
   require run.end <= frame.places.size, around.end <= frame.places.size
 
   before = continuity.all_cells_in(frame, around.start, run.start)
   after = continuity.all_cells_in(frame, run.end, around.end)
   if before.is_empty() or after.is_empty() { return none }
   if not (survey.is_smooth(before) and survey.is_smooth(after)) { return none }
-  believable_step(survey, before, after)
+  believable_step(survey, before, after, tries)
 }
 
-fn measure_step(frame: Frame, survey: Survey, run: Run, around: Run) -> F64? {
+fn measure_step(frame: Frame, survey: Survey, run: Run, around: Run, tries: Size) -> F64? {
   require run.end <= frame.places.size, around.end <= frame.places.size
   require survey.weights.size == frame.places.size
 
   before = survey.cells_in(frame, around.start, run.start)
   after = survey.cells_in(frame, run.end, around.end)
   if before.is_empty() or after.is_empty() { return none }
-  step = try believable_step(survey, before, after)
+
+  // Among crowded artifacts a step can't be seen, and parting the trace at each would ruin the fit.
+  if F64(before.size + after.size) < fewest_cells { return 0.0 }
+  step = try believable_step(survey, before, after, tries)
   if survey.joins(before, [], continuity.lowered(after, step)) { step } else { none }
 }
 
 // Across a break in the trace, a slope that's only noise can seem to call for a vast step.
-fn believable_step(survey: Survey, before: [Cell], after: [Cell]) -> F64? {
+fn believable_step(survey: Survey, before: [Cell], after: [Cell], tries: Size) -> F64? {
   require not after.is_empty()
 
   // The trace's heights are from 0 to 1, but those of bare floor in a stretch needn't be.
@@ -175,6 +175,6 @@ fn believable_step(survey: Survey, before: [Cell], after: [Cell]) -> F64? {
     high = max(high, cell.height)
   }
 
-  step = survey.best_step(before, after)
+  step = survey.best_step(before, after, tries)
   if step.abs() <= largest_step * (high - low) { step } else { none }
 }

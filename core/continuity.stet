@@ -14,10 +14,13 @@ import ./statistics
 const supple_lag = 2
 const stiff_lag = 5
 
+// Fewer cells than this lie on a smooth curve whatever they hold.
+pub const fewest_cells = 4.0
+
 // No sample of bare floor is further from it than this many standard deviations.
 const wildest_noise = 6.0
 
-// A step has to lower the sum of the squared misses, in variances, by this much.
+// A step has to lower the sum of the squared misses, in variances, by at least this much.
 const least_gain = 6.0
 
 // A length of smoothing, and how far a cell of this trace's floor may be from such a curve.
@@ -38,21 +41,32 @@ pub fn Survey.new(frame: Frame, is_raised: [Bool]) -> Survey {
   claim result.weights.size == frame.places.size
 
   weights = floor.weigh(frame, is_raised)
-  level = cells.average(frame, weights).filter(cell => cell.weight >= 1.0)
+  all = Run { start: 0, end: weights.size }
+  level = level_cells(frame, weights, all.samples_where(_ => true))
+  undeclared = level_cells(frame, weights, all.samples_where(at => not frame.is_empty[at]))
   Survey {
     weights,
     noise: frame.noise,
     density: frame.density,
-    supple: Gauge.new(level, supple_lag, frame.rounding),
-    stiff: Gauge.new(level, stiff_lag, frame.rounding),
+    supple: Gauge.new(level, undeclared, supple_lag, frame.rounding),
+    stiff: Gauge.new(level, undeclared, stiff_lag, frame.rounding),
   }
+}
+
+// The cells of these samples that aren't mostly peak.
+fn level_cells(frame: Frame, weights: [F64], samples: [Size]) -> List<Cell> {
+  require weights.size == frame.places.size, samples.all(at => at < weights.size)
+
+  if samples.is_empty() { return [] }
+  averaged = cells.average(frame.select(samples), samples.map(at => weights[at]))
+  averaged.filter(cell => cell.weight >= 1.0)
 }
 
 // Artifacts add to the roughness of the empty stretches, but those may be nearly all the floor that
 // there is. So it's measured with and without them.
-fn Gauge.new(level: [Cell], lag: u8, rounding: F64) -> Gauge {
+fn Gauge.new(level: [Cell], undeclared: [Cell], lag: u8, rounding: F64) -> Gauge {
   overall = roughness(level, lag) else 0.0
-  outside = roughness(level.filter(cell => not cell.is_anchor), lag) else overall
+  outside = roughness(undeclared, lag) else overall
   Gauge { length: F64(lag) / cells_per_peak, roughness: max(min(overall, outside), rounding) }
 }
 
@@ -98,6 +112,11 @@ pub fn Survey.runs_through(self, frame: Frame, before: [Cell], run: Run, after: 
   between = all_cells_in(frame, run.start, run.end)
   if between.is_empty() or not @joins(before, between, after) { return false }
 
+  // With so little to go by, only what's outside the trace's range is plainly not floor.
+  if F64(before.size + between.size + after.size) < fewest_cells {
+    return frame.heights[run.start..run.end].all(height => 0.0 <= height <= 1.0)
+  }
+
   // A cell's mean can hide a spike or a burst of noise.
   curve = @smooth(before + between + after, @supple)
   for at, height in curve.heights_at(frame.places[run.start..run.end]) {
@@ -122,7 +141,8 @@ pub fn Survey.is_smooth(self, averaged: [Cell]) -> Bool {
 }
 
 // The step that lets one curve fit both sides best, or 0 if that's hardly better than no step.
-pub fn Survey.best_step(self, before: [Cell], after: [Cell]) -> F64 {
+// `tries` is how many places are being tested for one, since each is a chance for noise to pass.
+pub fn Survey.best_step(self, before: [Cell], after: [Cell], tries: Size) -> F64 {
   require not after.is_empty()
 
   // Smoothing is linear, so the trace's pull can be compared with that of a step of 1.
@@ -133,7 +153,7 @@ pub fn Survey.best_step(self, before: [Cell], after: [Cell]) -> F64 {
   // The two fits bend alike, so the roughness is no reason to doubt the difference between them.
   exact = Gauge { ..@supple, roughness: 0.0 }
   gain = @misses(before + after, exact) - @misses(before + lowered(after, step), exact)
-  if gain < least_gain { 0.0 } else { step }
+  if gain < least_gain + 2.0 * F64(tries).ln() { 0.0 } else { step }
 }
 
 pub fn lowered(averaged: [Cell], step: F64) -> List<Cell> {

@@ -36,7 +36,7 @@ test "a step is measured across a stretch, on a bent background" {
   frame = frame_of(at => if at >= 500 { step } else { 0.0 })
   survey = Survey.new(frame, List.filled(1001, false))
   (before, after) = (survey.cells_in(frame, 200, 480), survey.cells_in(frame, 520, 800))
-  found = survey.best_step(before, after)
+  found = survey.best_step(before, after, 1)
   expect (found * frame.unit).is_near(step, 1.5)
   expect survey.joins(before, [], lowered(after, found))
 }

@@ -1,5 +1,6 @@
 // Estimates a trace's noise, and spots its dead samples, before its background is known.
 
+import ./runs { Run }
 import ./statistics
 
 // The empty stretches are sorted into quiet and loud in blocks of at least this many samples.
@@ -19,28 +20,35 @@ const enough_steps = 8
 pub fn estimate(positions: [F64], values: [F64], is_empty: [Bool]) -> F64 {
   require values.size >= 3, positions.size == values.size, is_empty.size == values.size
 
+  // The undeclared samples are compared only with each other, since a stretch may hold anything.
+  undeclared = Run { start: 0, end: values.size }.samples_where(at => not is_empty[at])
   var inside = List<F64>(), outside = List<F64>()
-  for at in 1..values.size - 1 {
-    share = (positions[at] - positions[at - 1]) / (positions[at + 1] - positions[at - 1])
-    on_line = values[at - 1] + share * (values[at + 1] - values[at - 1])
+  for number in 2..undeclared.size {
+    (before, at, after) = (undeclared[number - 2], undeclared[number - 1], undeclared[number])
+    outside.push(deviation_of(positions, values, before, at, after))
+  }
 
-    // The line carries some of the neighbors' noise too.
-    gain = (1.0 + share * share + (1.0 - share) * (1.0 - share)).sqrt()
-    deviation = (values[at] - on_line) / gain
+  for at in 1..values.size - 1 {
     if is_empty[at - 1] and is_empty[at] and is_empty[at + 1] {
-      inside.push(deviation)
-    } else {
-      outside.push(deviation)
+      inside.push(deviation_of(positions, values, at - 1, at, at + 1))
     }
   }
 
   // An artifact mustn't hide a digitizer's steps, but they may only show in the empty stretches.
-  var undeclared = List<F64>()
-  for at, value in values {
-    if not is_empty[at] { undeclared.push(value) }
-  }
+  step = max(resolution(values), resolution(undeclared.map(at => values[at])))
+  max(choose(inside, outside), step / 12.0.sqrt())
+}
 
-  max(choose(inside, outside), max(resolution(values), resolution(undeclared)) / 12.0.sqrt())
+// How far a sample is from the line through two others, scaled to have the noise of one sample.
+fn deviation_of(positions: [F64], values: [F64], before: Size, at: Size, after: Size) -> F64 {
+  require positions.size == values.size, before < values.size, at < values.size, after < values.size
+
+  share = (positions[at] - positions[before]) / (positions[after] - positions[before])
+  on_line = values[before] + share * (values[after] - values[before])
+
+  // The line carries some of the others' noise too.
+  gain = (1.0 + share * share + (1.0 - share) * (1.0 - share)).sqrt()
+  (values[at] - on_line) / gain
 }
 
 // Peaks add to the deviations outside the empty stretches, and artifacts to those inside. So one
