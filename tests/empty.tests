@@ -149,3 +149,12 @@ test "missing samples that are marked and declared empty don't hide the peaks" {
   expect found.noise.is_near(1.0, 0.15)
   expect_nearly_right(found, [peak], 0.1, 0.0)
 }
+
+test "a good sample between two marked stretches keeps its own background" {
+  empty = [Stretch { from: 300.0, to: 349.0 }, Stretch { from: 351.0, to: 400.0 }]
+  trace = altered(spectrum(:slope, [], 1.0), (x, y) => {
+    if empty.any(stretch => stretch.covers(x)) { 9999.0 } else { y }
+  })
+
+  expect separate_either_way(trace, empty, each(Method.all), 0).corrected[350].abs() < 5.0
+}
