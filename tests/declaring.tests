@@ -194,6 +194,28 @@ test "scattered samples that are marked and declared don't spoil the answer" {
   expect count_spoiled((edit rng, scene) => mask(edit rng, scene), (0.25, 200.0)) <= 5
 }
 
+test "what the stretches hold never spreads to the background between them" {
+  set_time_limit(120s)
+  method = each(Method.all)
+  for seed in 0..draws / 2 {
+    var rng = random.new(seed)
+    scene = draw_scene(edit rng)
+    (positions, marker) = (scene.trace.positions, pick(edit rng, [-9999.0, 9999.0, 1e300]))
+
+    // The stretches are up to three samples from each other, and from an end of the trace.
+    var values = copy scene.trace.values, empty = List<Stretch>(), start = 1 + rng.below(3)
+    for _ in 0..1 + rng.below(4) {
+      end = start + 1 + rng.below(10)
+      for at in start..end { values[at] = marker }
+      empty.push(Stretch { from: positions[start], to: positions[end - 1] })
+      start = end + 1 + rng.below(3)
+    }
+
+    found = separate_either_way(Trace.new(positions, values), empty, method, seed)
+    for at in 0..start { expect found.corrected[at].abs() < 6.0 * scene.noise }
+  }
+}
+
 // The top of the arch under this peak once became part of it, and added 59% with no flag.
 test "four bare positions don't add an arch to a peak's area" {
   var rng = random.new(1035)
