@@ -105,8 +105,12 @@ pub fn Frame.new(
 
   rounding = 1e-9 + 4.0 * F64.epsilon() * (max(low.abs(), high.abs()) / range)
   for at in 0..heights.size {
-    if noise.is_dropout(places, heights, at, max(deviation, rounding)) {
-      heights[at] = heights[if at == 0 { 1 } else { at - 1 }]
+    if not noise.is_dropout(places, heights, at, max(deviation, rounding)) { continue }
+
+    // What a stretch holds mustn't spread out of it.
+    neighbors = [at - 1, at + 1].filter(other => 0 <= other < heights.size)
+    if neighbors.first_where(other => is_empty[at] or not is_empty[other]) is some(other) {
+      heights[at] = heights[other]
     }
   }
 

@@ -94,12 +94,9 @@ table limits(method: Method) -> (F64, F64) {
 
 // Some answers are only just right with nothing declared, and any change can tip them. So a few in
 // a hundred are allowed for, but none may be far off.
-fn count_spoiled(
-  draw: fn(edit random.Rng, Scene) -> (Trace, List<Stretch>),
-  own_limits: (F64, F64)? = none,
-) -> Int {
+fn count_spoiled(draw: fn(edit random.Rng, Scene) -> (Trace, List<Stretch>)) -> Int {
   method = each(Method.all)
-  (tolerance, invented) = own_limits else limits(method)
+  (tolerance, invented) = limits(method)
   var spoiled = 0, solved = 0
   for seed in 0..draws {
     var rng = random.new(seed)
@@ -187,11 +184,9 @@ test "however many samples are marked and declared, the noise is the trace's own
   }
 }
 
-// These markers come right up to a peak's feet. On an arch, that can cut a broad peak off from the
-// floor around it, so the limits are wider than for one artifact that's clear of the peaks.
 test "scattered samples that are marked and declared don't spoil the answer" {
   set_time_limit(120s)
-  expect count_spoiled((edit rng, scene) => mask(edit rng, scene), (0.25, 200.0)) <= 5
+  expect count_spoiled((edit rng, scene) => mask(edit rng, scene)) <= 5
 }
 
 test "what the stretches hold never spreads to the background between them" {
