@@ -238,3 +238,11 @@ test "a flat-topped peak close to an end keeps its area" {
     altered(spectrum(:slope, [], 0.0), (x, y) => if 20.0 <= x < 120.0 { y + 100.0 } else { y })
   expect run(trace).regions is [region] and region.area.is_near(10_000.0, 10.0)
 }
+
+test "a dead sample that holds a vast marker doesn't hide the peaks" {
+  var values = copy spectrum(:slope, sharp_peaks, 1.0).values
+  values[350] = -9.9e37
+  found = run(Trace.from_values(values))
+  expect found.noise.is_near(1.0, 0.1)
+  expect found.regions.size == 3
+}
