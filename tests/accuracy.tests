@@ -2,7 +2,7 @@
 
 import backdrop { Method, Options, Region, Separation, Stretch, Trace, separate }
 import random
-import ./synthetic { Drift, Peak, altered, sampled, sharp_peaks, spectrum }
+import ./synthetic { Drift, Peak, altered, sampled, separate_either_way, sharp_peaks, spectrum }
 
 fn run(trace: Trace, options: Options = Options {}) -> Separation {
   separate(trace, :up, :fraction(0.1), options: options)
@@ -245,4 +245,25 @@ test "a dead sample that holds a vast marker doesn't hide the peaks" {
   found = run(Trace.from_values(values))
   expect found.noise.is_near(1.0, 0.1)
   expect found.regions.size == 3
+}
+
+test "how deep a dead sample is makes no difference to the background or the regions" {
+  set_time_limit(120s)
+  method = each(Method.all)
+  for seed in 0..30 {
+    var rng = random.new(seed)
+    trace = spectrum(Drift.all[seed % 5], sharp_peaks, [0.0, 0.1, 1.0][seed % 3], seed)
+    dead = F64([0, 1000, 300 + rng.below(100), 600 + rng.below(100)][rng.below(4)])
+    [shallow, deep] = [1e3, 10.0.pow(4.0 + 300.0 * rng.float().powi(3))].map(depth => {
+      separate_either_way(
+        altered(trace, (x, y) => if x == dead { -depth } else { y }),
+        [],
+        method,
+        seed,
+      )
+    }) else panic("there are two depths")
+
+    expect deep.noise == shallow.noise and deep.background == shallow.background
+    expect deep.labels == shallow.labels
+  }
 }
