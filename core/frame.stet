@@ -74,25 +74,7 @@ pub fn Frame.new(
 
   is_empty = trace.positions.map(position => empty.any(stretch => stretch.covers(position)))
 
-  // The empty stretches have no say in the scale, or a tall artifact would make peaks look like
-  // rounding.
-  first = is_empty.find(false)
-  var low = trace.values[first else 0], high = low
-  for at, value in trace.values {
-    if is_empty[at] and first is not none { continue }
-    low = min(low, value)
-    high = max(high, value)
-  }
-
-  if not (high - low).is_finite() or not trace.span().is_finite() { fail :overflow }
-
-  range = if high > low { high - low } else { 1.0 }
-  (origin, unit) = match direction {
-    :up => (low, range)
-    :down => (high, -range)
-  }
-
-  var heights = trace.values.map(value => ((value - origin) / unit).clamp(-wildest, wildest))
+  if not trace.span().is_finite() { fail :overflow }
   width = choose_width(trace, widest_peak)
   places = trace.positions.map(position => (position - trace.positions[0]).abs() / width)
 
@@ -100,30 +82,53 @@ pub fn Frame.new(
   var length = 0.0
   for at in 1..places.size { length += min(places[at] - places[at - 1], 1.0) }
 
-  deviation =
-    known_noise.map(given => given / range) else noise.estimate(trace.positions, heights, is_empty)
+  var upright = trace.values.map(value => if direction == :up { value } else { -value })
+  deviation = known_noise else noise.estimate(trace.positions, upright, is_empty)
+  fill_dead_samples(places, edit upright, is_empty, deviation)
 
-  rounding = 1e-9 + 4.0 * F64.epsilon() * (max(low.abs(), high.abs()) / range)
-  for at in 0..heights.size {
-    if not noise.is_dropout(places, heights, at, max(deviation, rounding)) { continue }
+  // Neither the dead samples nor the empty stretches have a say in the scale, or a vast number in
+  // one would make peaks look like rounding.
+  first = is_empty.find(false)
+  var low = upright[first else 0], high = low
+  for at, value in upright {
+    if is_empty[at] and first is not none { continue }
+    low = min(low, value)
+    high = max(high, value)
+  }
 
-    // What a stretch holds mustn't spread out of it.
-    neighbors = [at - 1, at + 1].filter(other => 0 <= other < heights.size)
-    if neighbors.first_where(other => is_empty[at] or not is_empty[other]) is some(other) {
-      heights[at] = heights[other]
-    }
+  if not (high - low).is_finite() { fail :overflow }
+
+  range = if high > low { high - low } else { 1.0 }
+  (origin, unit) = match direction {
+    :up => (low, range)
+    :down => (-low, -range)
   }
 
   Frame {
-    noise: deviation,
-    rounding,
+    noise: min(deviation / range, wildest),
+    rounding: 1e-9 + 4.0 * F64.epsilon() * (max(low.abs(), high.abs()) / range),
     density: F64(places.size - 1) / length,
     places,
-    heights,
+    heights: upright.map(value => ((value - low) / range).clamp(-wildest, wildest)),
     is_empty,
     widest_peak: width,
     origin,
     unit,
+  }
+}
+
+// Gives each dead sample a neighbor's value. The peaks have to point up.
+fn fill_dead_samples(places: [F64], edit values: [F64], is_empty: [Bool], deviation: F64) {
+  require places.size == values.size, is_empty.size == values.size
+
+  for at in 0..values.size {
+    if not noise.is_dropout(places, values, at, deviation) { continue }
+
+    // What a stretch holds mustn't spread out of it.
+    neighbors = [at - 1, at + 1].filter(other => 0 <= other < values.size)
+    if neighbors.first_where(other => is_empty[at] or not is_empty[other]) is some(other) {
+      values[at] = values[other]
+    }
   }
 }
 
