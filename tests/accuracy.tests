@@ -267,3 +267,10 @@ test "how deep a dead sample is makes no difference to the background or the reg
     expect deep.labels == shallow.labels
   }
 }
+
+test "a peak whose foot is at a break in the axis keeps its area" {
+  positions = List.filled_by(1001, at => F64(if at <= 500 { at } else { at + 10_000 }))
+  peak = Peak { center: 490.0, width: 4.0, height: 20.0 }
+  found = run(sampled(positions, :level, [peak], 0.0), Options { widest_peak: 100.0 })
+  expect region_of(found, peak).area.is_near(peak.area(), 5.0)
+}
