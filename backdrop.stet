@@ -127,7 +127,8 @@ pub fn separate(
     every region in result.regions {
       identical(
         region.area,
-        integral(trace.positions, result.corrected, region.start, region.end) * sign_of(direction),
+        integral(trace.positions, result.widest_peak, result.corrected, region.start, region.end)
+          * sign_of(direction),
       )
     }
   }
@@ -165,12 +166,19 @@ pub fn separate(
 
   prove every region in separation.regions {
     identical(
-      integral(trace.positions, separation.corrected, region.start, region.end),
-      integral(trace.positions, excess(trace, frame, chosen), region.start, region.end),
+      integral(trace.positions, frame.widest_peak, separation.corrected, region.start, region.end),
+      integral(
+        trace.positions,
+        frame.widest_peak,
+        excess(trace, frame, chosen),
+        region.start,
+        region.end,
+      ),
     )
   } by {
     same_integral(
       trace.positions,
+      frame.widest_peak,
       separation.corrected,
       excess(trace, frame, chosen),
       region.start,
@@ -276,11 +284,14 @@ fn measure(
 fn area_above(trace: Trace, frame: Frame, floor: Floor, run: Run) -> F64 {
   require run.end <= trace.values.size, floor.heights.size == trace.values.size
   spec above = excess(trace, frame, floor)
-  claim identical(result, integral(trace.positions, above, run.start, run.end) * frame.unit.sign())
+  claim identical(
+    result,
+    integral(trace.positions, frame.widest_peak, above, run.start, run.end) * frame.unit.sign(),
+  )
 
   var area = 0.0
   for at in run.start..run.end {
-    invariant identical(area, integral(trace.positions, above, run.start, at))
+    invariant identical(area, integral(trace.positions, frame.widest_peak, above, run.start, at))
 
     area += (trace.values[at] - frame.value_of(floor.heights[at])) * trace.share_of_axis(at)
   }
@@ -345,13 +356,22 @@ spec fn differ_by_more(areas: Areas, allowed: F64) -> Bool {
 }
 
 // The sum of the values start..end, each times the axis from halfway to one neighbor to halfway to
-// the other. At an end of the trace there's only one neighbor.
-spec fn integral(positions: [F64], values: [F64], start: Int, end: Int) -> F64 {
+// the other.
+spec fn integral(positions: [F64], widest: F64, values: [F64], start: Int, end: Int) -> F64 {
   if not 0 <= start < end <= min(positions.size, values.size) { return 0.0 }
   last = end - 1
-  before = positions[if last == 0 { last } else { last - 1 }]
-  after = positions[if end == positions.size { last } else { end }]
-  integral(positions, values, start, last) + values[last] * ((after - before).abs() / 2.0)
+  before = neighbor(positions, widest, last, last - 1)
+  after = neighbor(positions, widest, last, end)
+  integral(positions, widest, values, start, last) + values[last] * ((after - before).abs() / 2.0)
+}
+
+// A sample has no neighbor past an end of the trace, or across a break that's wider than any peak.
+// Its own position then takes the neighbor's place.
+spec fn neighbor(positions: [F64], widest: F64, at: Int, other: Int) -> F64 {
+  require 0 <= at < positions.size
+
+  is_there = 0 <= other < positions.size and (positions[other] - positions[at]).abs() <= widest
+  positions[if is_there { other } else { at }]
 }
 
 spec fn sign_of(direction: Direction) -> F64 {
@@ -430,10 +450,13 @@ spec fn excess(trace: Trace, frame: Frame, floor: Floor) -> [F64] {
     .map(at => trace.values[at] - frame.value_of(floor.heights[at]))
 }
 
-proof fn same_integral(positions: [F64], a: [F64], b: [F64], start: Int, end: Int) {
+proof fn same_integral(positions: [F64], widest: F64, a: [F64], b: [F64], start: Int, end: Int) {
   require 0 <= start <= end <= a.size, b.size == a.size
   require every at in start..end { identical(a[at], b[at]) }
-  claim identical(integral(positions, a, start, end), integral(positions, b, start, end))
+  claim identical(
+    integral(positions, widest, a, start, end),
+    integral(positions, widest, b, start, end),
+  )
 
-  if start < end { same_integral(positions, a, b, start, end - 1) }
+  if start < end { same_integral(positions, widest, a, b, start, end - 1) }
 }

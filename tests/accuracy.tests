@@ -274,3 +274,21 @@ test "a peak whose foot is at a break in the axis keeps its area" {
   found = run(sampled(positions, :level, [peak], 0.0), Options { widest_peak: 100.0 })
   expect region_of(found, peak).area.is_near(peak.area(), 5.0)
 }
+
+test "however long a break is, a peak beside it has only the area that was sampled" {
+  set_time_limit(120s)
+  method = each(Method.all)
+  for seed in 0..40 {
+    var rng = random.new(seed)
+    gap = 101.0 * 10.0.pow(4.0 * rng.float())
+    var positions = List.filled_by(1001, at => F64(at) + if at <= 500 { 0.0 } else { gap })
+    if rng.chance(0.5) { positions.reverse() }
+
+    clearance = 9.0 + 10.0 * rng.float()
+    center = if rng.chance(0.5) { 500.0 - clearance } else { 501.0 + gap + clearance }
+    peak = Peak { center, width: 4.0, height: 50.0 }
+    trace = sampled(positions, :level, [peak], [0.0, 0.1, 1.0][seed % 3], seed)
+    found = run(trace, Options { method, widest_peak: 100.0 })
+    expect error(region_of(found, peak).area, peak) < 0.1
+  }
+}
