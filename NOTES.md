@@ -18,7 +18,7 @@
 - The chosen method draws the regions. The other two are measured over the same samples, so a bump that only they see isn't reported.
 - Width tells a broad feature from the background. What's much wider than `widest_peak` is background.
 - Overlapping peaks with no background between them are one region. An empty stretch cuts a region in two, and a part that doesn't stand out by itself is background.
-- An area is the sum of a region's corrected samples, each times the axis from halfway to one neighbor to halfway to the other. Under a method that didn't draw the region, it can be negative.
+- An area is the sum of a region's corrected samples, each times the axis from halfway to one neighbor to halfway to the other. A break in the axis that's wider than `widest_peak` counts as an end of the trace, and adds nothing. Under a method that didn't draw the region, it can be negative.
 - An empty stretch may have its ends in either order, be infinite, overlap another or miss the trace. A NaN end is refused.
 - In an empty stretch the background is the same under every method. It's the smoothing method's floor, plus whatever the trace has there that isn't noise.
 - A step across an artifact is at most twice the range of the trace. If it seems larger, the two sides are fitted as separate traces.

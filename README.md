@@ -75,7 +75,7 @@ Whenever `separate` returns a result:
 - A region is flagged exactly when two of its three areas differ by more than the margin.
 - Each corrected value is the trace's value minus the background.
 - A region's `from` and `to` are the positions of its first and last samples.
-- A region's `area` is the sum of its corrected values, each times the axis from halfway to one neighbor to halfway to the other, and negated for downward peaks. That its other two areas are what their methods' corrected traces would give is only tested.
+- A region's `area` is the sum of its corrected values, each times the axis from halfway to one neighbor to halfway to the other, and negated for downward peaks. A break that's wider than `widest_peak` adds nothing. That its other two areas are what their methods' corrected traces would give is only tested.
 
 About what's refused:
 

@@ -293,7 +293,8 @@ fn area_above(trace: Trace, frame: Frame, floor: Floor, run: Run) -> F64 {
   for at in run.start..run.end {
     invariant identical(area, integral(trace.positions, frame.widest_peak, above, run.start, at))
 
-    area += (trace.values[at] - frame.value_of(floor.heights[at])) * trace.share_of_axis(at)
+    height = trace.values[at] - frame.value_of(floor.heights[at])
+    area += height * trace.share_of_axis(at, frame.widest_peak)
   }
 
   area * frame.unit.sign()

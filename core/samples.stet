@@ -54,9 +54,13 @@ pub fn Trace.typical_spacing(self) -> F64 {
 }
 
 // The length of axis that a sample stands for, which reaches halfway to each neighbor. Weighting
-// the samples by it is the trapezoid rule.
-pub fn Trace.share_of_axis(self, at: Size) -> F64 {
+// the samples by it is the trapezoid rule. A wider gap than `widest_gap` counts as an end.
+pub fn Trace.share_of_axis(self, at: Size, widest_gap: F64 = F64.infinity()) -> F64 {
   require at < @positions.size
 
-  (@positions[min(at + 1, @positions.size - 1)] - @positions[max(at - 1, 0)]).abs() / 2.0
+  here = @positions[at]
+  (before, after) = (@positions[max(at - 1, 0)], @positions[min(at + 1, @positions.size - 1)])
+  from = if (before - here).abs() <= widest_gap { before } else { here }
+  to = if (after - here).abs() <= widest_gap { after } else { here }
+  (to - from).abs() / 2.0
 }

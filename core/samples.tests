@@ -3,6 +3,7 @@ test "positions may rise or fall, at any spacing" {
   trace = Trace.new(positions, [7.0, 8.0, 9.0])
   expect trace.span() == 4.0
   expect List.filled_by(3, at => trace.share_of_axis(at)) == [0.5, 2.0, 1.5]
+  expect List.filled_by(3, at => trace.share_of_axis(at, 2.0)) == [0.5, 0.5, 0.0]
 }
 
 expect Trace.from_values([7.0, 8.0, 9.0]).positions == [0.0, 1.0, 2.0]

@@ -5,11 +5,20 @@ import backdrop {
 }
 import random
 
-// The area is what the trapezoid rule gives if the values outside the region are taken as 0. The
-// tolerance is only for rounding and underflow, since this adds up the terms in another way.
-fn expect_area(area: F64, positions: [F64], values: [F64], region: Region, direction: Direction) {
+// The area is what the trapezoid rule gives if the values outside the region are taken as 0, and
+// the breaks are skipped. The tolerance is only for rounding and underflow, since this adds up the
+// terms in another way.
+fn expect_area(
+  area: F64,
+  positions: [F64],
+  found: Separation,
+  region: Region,
+  direction: Direction,
+) {
+  values = found.corrected
   var total = 0.0, bulk = 0.0
   for right in 1..positions.size {
+    if (positions[right] - positions[right - 1]).abs() > found.widest_peak { continue }
     for at in [right - 1, right] {
       if not region.start <= at < region.end { continue }
       part = values[at] * ((positions[right] - positions[right - 1]).abs() / 2.0)
@@ -59,7 +68,7 @@ fn expect_rules(
     expect region.is_uncertain == (areas[2] - areas[0] > allowed)
     expect region.from == trace.positions[region.start]
     expect region.to == trace.positions[region.end - 1]
-    expect_area(region.area, trace.positions, found.corrected, region, direction)
+    expect_area(region.area, trace.positions, found, region, direction)
   }
 }
 
@@ -130,7 +139,7 @@ fn expect_ordinary_trace(
   for other in Method.all {
     redrawn = separate(trace, direction, margin, empty, Options { ..options, method: other })
     for region in found.regions {
-      expect_area(region.areas.under(other), trace.positions, redrawn.corrected, region, direction)
+      expect_area(region.areas.under(other), trace.positions, redrawn, region, direction)
     }
   }
 
