@@ -112,9 +112,10 @@ pub fn Survey.runs_through(self, frame: Frame, before: [Cell], run: Run, after: 
   between = all_cells_in(frame, run.start, run.end)
   if between.is_empty() or not @joins(before, between, after) { return false }
 
-  // With so little to go by, only what's outside the trace's range is plainly not floor.
-  if F64(before.size + between.size + after.size) < fewest_cells {
-    return frame.heights[run.start..run.end].all(height => 0.0 <= height <= 1.0)
+  // A curve can run through a few cells wherever they are, but floor is within the trace's range.
+  is_in_range = frame.heights[run.start..run.end].all(height => 0.0 <= height <= 1.0)
+  if F64(before.size + between.size + after.size) < fewest_cells and not is_in_range {
+    return false
   }
 
   // A cell's mean can hide a spike or a burst of noise.

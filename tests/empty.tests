@@ -158,3 +158,10 @@ test "a good sample between two marked stretches keeps its own background" {
 
   expect separate_either_way(trace, empty, each(Method.all), 0).corrected[350].abs() < 5.0
 }
+
+test "a step is still seen in a short stretch, with bare positions declared close on both sides" {
+  peak = Peak { center: 800.0, width: 5.0, height: 40.0 }
+  trace = altered(spectrum(:slope, [peak], 1.0), (x, y) => if x > 650.0 { y + 30.0 } else { y })
+  empty = [(643.0, 643.0), (648.0, 653.0), (658.0, 658.0)].map(((from, to)) => Stretch { from, to })
+  expect_nearly_right(separate_either_way(trace, empty, each(Method.all), 0), [peak], 0.1, 0.0)
+}
