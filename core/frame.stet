@@ -72,7 +72,7 @@ pub fn Frame.new(
 
   if known_noise is some(given) and not (given.is_finite() and given >= 0.0) { fail :invalid_noise }
 
-  is_empty = trace.positions.map(position => empty.any(stretch => stretch.covers(position)))
+  is_empty = mark_empty(trace, empty)
 
   if not trace.span().is_finite() { fail :overflow }
   width = choose_width(trace, widest_peak)
@@ -115,6 +115,31 @@ pub fn Frame.new(
     origin,
     unit,
   }
+}
+
+// Whether each sample is in one of the stretches. There may be nearly as many of them as samples.
+fn mark_empty(trace: Trace, empty: [Stretch]) -> List<Bool> {
+  require empty.all(stretch => not stretch.from.is_nan() and not stretch.to.is_nan())
+  claim result.size == trace.positions.size and every at, position in trace.positions {
+    result[at] == empty.any(stretch => stretch.covers(position))
+  }
+
+  var is_empty = List.filled(trace.positions.size, false)
+  for done, stretch in empty {
+    invariant every at, position in trace.positions {
+      is_empty[at] == empty[..done].any(earlier => earlier.covers(position))
+    }
+
+    (start, end) = if stretch.from <= stretch.to {
+      trace.samples_between(stretch.from, stretch.to)
+    } else {
+      trace.samples_between(stretch.to, stretch.from)
+    }
+
+    for at in start..end { is_empty[at] = true }
+  }
+
+  is_empty
 }
 
 // Gives each dead sample a neighbor's value. The peaks have to point up.

@@ -10,6 +10,19 @@ const fewest_samples = 3
 pub type Trace { pub readonly positions: List<F64>, pub readonly values: List<F64> }
   where positions.size == values.size and values.size >= fewest_samples
   claim every position in @positions { position.is_finite() }
+  claim is_ordered(@positions, @positions[0] < @positions[1])
+
+spec fn is_ordered(positions: [F64], is_rising: Bool) -> Bool {
+  every later in 0..positions.size {
+    every earlier in 0..later {
+      if is_rising {
+        positions[earlier] < positions[later]
+      } else {
+        positions[earlier] > positions[later]
+      }
+    }
+  }
+}
 
 // The positions needn't be evenly spaced, and may fall, as wavenumbers often do.
 pub fn Trace.new(positions: [F64], values: [F64]) -> Trace fails Problem {
@@ -47,6 +60,20 @@ pub fn Trace.from_values(values: [F64]) -> Trace fails Problem {
 
 // The distance from the first sample to the last.
 pub fn Trace.span(self) -> F64 { (@positions[@positions.size - 1] - @positions[0]).abs() }
+
+// The samples start..end are those whose positions are from `low` to `high`.
+internal fn Trace.samples_between(self, low: F64, high: F64) -> (Size, Size) {
+  require low <= high
+  claim result.1 <= @positions.size and every at, position in @positions {
+    (result.0 <= at < result.1) == (low <= position <= high)
+  }
+
+  if @positions[0] < @positions[1] {
+    (@positions.partition_point(x => x < low), @positions.partition_point(x => x <= high))
+  } else {
+    (@positions.partition_point(x => x > high), @positions.partition_point(x => x >= low))
+  }
+}
 
 // The median distance from one sample to the next.
 pub fn Trace.typical_spacing(self) -> F64 {
