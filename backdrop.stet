@@ -133,6 +133,11 @@ pub fn separate(
     }
   }
 
+  // That depends on the widest peak, which is the one that was asked for, up to the whole trace.
+  claim if succeeds and options.widest_peak is some(asked) {
+    result.widest_peak == min(asked, span_of(trace))
+  }
+
   // No number in an answer is a NaN or an infinity.
   claim if succeeds { has_only_finite_numbers(result) }
 
@@ -431,8 +436,12 @@ spec fn is_true_of(
 
 // Two typical spacings or a trillionth of the trace, but never more than the whole of it.
 spec fn narrowest(trace: Trace) -> F64 {
-  span = (trace.positions[trace.positions.size - 1] - trace.positions[0]).abs()
+  span = span_of(trace)
   min(max(2.0 * trace.typical_spacing(), span * 1e-12), span)
+}
+
+spec fn span_of(trace: Trace) -> F64 {
+  (trace.positions[trace.positions.size - 1] - trace.positions[0]).abs()
 }
 
 spec fn is_finite_from(least: F64, number: F64) -> Bool { least <= number < F64.infinity() }
