@@ -2,6 +2,9 @@
 
 ## Open questions
 - Rules 5, 7 and 8 say "always", and the fit falls short of that. A broad, low peak on top of an arch can gain half its area, and declaring a stretch spoils a few answers in a hundred at most. How much error is acceptable? Until that's answered, the limits are those in README.md, which were set just above what the fit does today.
+- Rule 5 also fails on a tall dome, on short traces of smoothed noise, on clipped or padded floors, on low or widely varying counts, and on groups of overlapping peaks that are wider than `widest_peak`. README.md says what a user can do about each. Do any of them have to work unaided? The dome needs another kind of end for the spline, and the noisy ones another model of noise.
+- Should a dead sample within a region be left out of its area, or flag it? Today it's counted with no flag, since an area is the sum of the corrected trace, and one sample of -999 makes an area of 600 into -460.
+- Should the default `widest_peak` leave out breaks in the axis? Today two windows that are far apart get a width that's larger than either, and their drift is reported as peaks.
 
 ## Rules that must always hold
 1. Every sample is background, or else is part of exactly one region.
@@ -22,9 +25,11 @@
 - An empty stretch may have its ends in either order, be infinite, overlap another or miss the trace. A NaN end is refused.
 - In an empty stretch the background is the same under every method. It's the smoothing method's floor, plus whatever the trace has there that isn't noise.
 - A step across an artifact is at most twice the range of the trace. If it seems larger, the two sides are fitted as separate traces.
+- The more artifacts a trace has, the clearer a step across one has to be. Between artifacts that are very close together, no step is looked for.
 - A bump's tail that reaches out of its empty stretch is background, if it only falls away and is at most twice as long as the stretch.
-- The loud and the blank parts of the empty stretches are left out of the noise. Their quiet parts give it alone if they have about 40 samples or more and are clearly quieter than the rest of the trace. If the quiet parts are too few, the loud ones are let in too, on the same terms. The noise is measured from sample to sample, so it reads low on a filtered trace, and the search for regions allows for that separately.
-- A trace that mostly repeats itself, and makes its smallest step at least eight times, is taken for a digitizer's. One such step is then noise, unless `noise` is given.
+- For the noise, the samples outside the empty stretches are compared only with each other.
+- The loud and the blank parts of the empty stretches are left out of the noise. Their quiet parts give it alone if they have about 40 samples or more and are clearly quieter than the rest of the trace. If the quiet parts are too few, the loud ones are let in too, on the same terms. The noise is measured from sample to sample, so it reads low on a filtered trace, and the search for regions allows for that separately, which takes a long trace.
+- A trace that ever repeats a value from one sample to the next, and makes its smallest step at least eight times, is taken for a digitizer's. One such step is then noise, unless `noise` is given.
 - A `widest_peak` that's wider than the trace counts as the trace's width. One that's under two typical spacings, or a trillionth of the trace, is refused.
 - An envelope that would pass well under a bare stretch is pinned to it, and the whole floor is then lifted to the middle of the noise. So it can end up a little above the stretch.
 - A threshold under 1 is refused, since a region's edges are drawn at one standard deviation.

@@ -33,7 +33,7 @@ This prints `57 to 63: area 80.0, the methods agree`. demo/main.stet is a fuller
 | `direction` | `:up` or `:down`. |
 | `margin` | How far two methods' areas may differ: `:area(12.0)`, or `:fraction(0.05)` of the region's area. |
 | `empty` | Ranges of positions that have no peaks, ends included: bare floor, or an artifact to leave out. The background follows the trace there, apart from its noise. |
-| `options.widest_peak` | The width, from foot to foot, of the broadest feature to protect. **Set this one first.** The default is a fifth of the trace, or 16 samples if that's more. |
+| `options.widest_peak` | The width, from foot to foot, of the broadest feature to protect. **Set this one first.** Leave a little to spare. The default is a fifth of the trace, breaks included, or 16 samples if that's more. |
 | `options.method` | Which gives the background and draws the regions: `:asymmetric_smoothing` (the default), `:rolling_minimum` or `:convex_hull`. |
 | `options.noise` | The noise's standard deviation, if you know it. |
 | `options.threshold` | How many standard deviations count as raised. The default is 5. |
@@ -56,15 +56,18 @@ A million samples take 5 to 20 seconds, and under 200 MB. With artifacts in empt
 
 ## What it can't tell
 
-- The flag measures disagreement, and not error. All three methods lose the far tails of a Lorentzian, and the base of a peak that's wider than `widest_peak`.
-- A peak that's cut off by an end of the trace is partly or wholly taken for background.
-- A dip against the direction of the peaks drags the background down around it, unless it's a single dead sample. Under the hull, a deep one can make an area several times too large, though flagged, even two peak widths away. Declare all of it empty, with a little bare floor on each side.
-- If the floor's slope changes across an empty stretch, the two sides are fitted as separate traces. On a clean trace that arches, part of the arch may then be reported as a region. So it may beside an artifact at an end of the trace.
+- The flag measures disagreement, and not error. All three methods lose the far tails of a Lorentzian, and the base of a peak that's wider than `widest_peak`. Overlapping peaks count as one, so a group that's wider can lose half its area, not always flagged.
+- A peak that's cut off by an end of the trace, or by a break in the axis, is partly or wholly taken for background. A whole one that trails off close to an end can lose a fifth of its area, or nearly half if it's also low, not always flagged.
+- Nothing under a few billionths of the tallest peak is found. So declare empty any sample that marks an overload with a vast number.
+- A dip against the direction of the peaks drags the background down around it, unless it's a single dead sample that's some 30 times as deep as the noise, or more. Under the hull, a deep one can make an area several times too large, though flagged, even two peak widths away. Declare all of it empty, with a little bare floor on each side. A dead sample within a region counts toward its area, with no flag, and can make it negative.
+- If the floor's slope changes across an empty stretch, the two sides are fitted as separate traces. On a clean trace that arches, part of the arch may then be reported as a region. So it may beside an artifact at an end of the trace. Artifacts at both feet of a broad peak on an arch can add a seventh to its area, with no flag.
 - A step of a few times the noise, or one that's small beside the background's own bend, may be taken for bare floor even though it's declared. It can leave a low region beside the stretch.
 - The flank of a peak whose top is declared empty is taken for background, unless the stretch is less than half as long as the flank.
 - The noise is taken to be the same throughout. If peaks cover most samples, or there are only a handful of samples, the estimate is too high and peaks are missed. Give `noise` or an empty stretch. If a stretch is much quieter than the rest of the trace, though not blank, the estimate is too low. Give `noise`.
+- Noise is reported as peaks, often with no flag, if the floor is clipped at zero, if the trace is padded with a constant, or if the values are counts that are under about 1 or that vary widely. Declare the padding empty, and for the rest give the largest `noise`.
+- Noise that has been smoothed gives false regions, usually flagged. That happens in most traces of up to 200 samples, and in about one in ten of 1,000. Giving `noise` helps.
 - A broad, low peak on top of an arch takes in some of the arch. In the tests, that adds up to half of its area, and on the arch's hollow flank it loses up to a fifth. The methods may agree on such an error, so it isn't always flagged. If the peak is also only a few times as high as the noise, it's now and then missed on an arch.
-- On a clean trace that arches, the rolling minimum and the hull may report part of the arch as a region. The default method seldom does.
+- On a clean trace that arches, the rolling minimum and the hull may report part of the arch as a region. So may the default method, if the arch is still bent at an end of the trace, as a dome is, and is several hundred times as high as the noise. A peak there can come out many times too large. These regions were flagged in every trial, and a smaller `widest_peak` shrinks them. With next to no noise, the rolling minimum also leaves faint, flagged regions on a slope.
 
 ## What's proved
 
@@ -75,7 +78,7 @@ Whenever `separate` returns a result:
 - A region is flagged exactly when two of its three areas differ by more than the margin.
 - Each corrected value is the trace's value minus the background.
 - A region's `from` and `to` are the positions of its first and last samples.
-- A region's `area` is the sum of its corrected values, each times the axis from halfway to one neighbor to halfway to the other, and negated for downward peaks. A break that's wider than `widest_peak` adds nothing. That its other two areas are what their methods' corrected traces would give is only tested.
+- A region's `area` is the sum of its corrected values, each times the axis from halfway to one neighbor to halfway to the other, and negated for downward peaks. A break that's wider than `widest_peak` adds nothing. The default for that width, and the region's other two areas, are only tested.
 
 About what's refused:
 
@@ -91,9 +94,9 @@ No number in a result is a NaN or an infinity. That's proved, but it holds becau
 
 ## What's only tested
 
-That the noise, the backgrounds and the regions are right, and so that an area is close to the true one, and that bare stretches are told from artifacts. The tests use made-up traces whose truth is known, and no real instrument's. In those, the default method gets the area of a tall, sharp peak to within 5%, and a crowded one or a tall, broad one to within 10%. On a straight background, it gets a broad one as low as the noise to within 25%.
+Nothing above says that a peak is found. It's only tested that the noise, the backgrounds and the regions are right, and so that an area is close to the true one, and that bare stretches are told from artifacts. The tests use made-up traces whose truth is known, and no real instrument's. In those, the default method gets the area of a tall, sharp peak to within 5%, and a crowded one or a tall, broad one to within 10%. On a straight background, it gets a broad one as low as the noise to within 25%.
 
-Empty stretches are tested on 100 drawn traces for each kind. Where an answer is right with nothing declared, declaring bare stretches spoils it in at most 3, and adding an artifact and declaring that in at most 5. Even then no peak is lost, any false region is flagged, and the errors are within these limits. For scale, the smallest peak's area is 200.
+Empty stretches are tested on 100 drawn traces for each kind. Where an answer is right with nothing declared, declaring bare stretches spoils it in at most 3, and adding an artifact, or marking scattered samples as missing, and declaring that in at most 5. Even then no peak is lost, any false region is flagged, and the errors are within these limits. For scale, the smallest peak's area is 200.
 
 | Method | A peak's area is within | False regions' total area is at most |
 |-|-|-|
@@ -101,4 +104,4 @@ Empty stretches are tested on 100 drawn traces for each kind. Where an answer is
 | Rolling minimum | 12% | 45 |
 | Convex hull | 16% | 140 |
 
-Those limits are for the tests' own draws. In one trial with twenty times as many, no peak was lost, but the worst areas were 1.4 times the truth with no flag and 2.6 times with one. The largest false region had an area of 640, and two small ones weren't flagged.
+Those limits are for the tests' own draws. In larger trials, about one trace in a thousand with declared artifacts lost a peak, and areas reached 1.4 times the truth with no flag and 2.6 times with one. A false region reached an area of 640, and a few weren't flagged.
