@@ -57,15 +57,15 @@ A million samples take 5 to 20 seconds, and under 200 MB. With artifacts in empt
 ## What it can't tell
 
 - The flag measures disagreement, and not error. All three methods lose the far tails of a Lorentzian, and the base of a peak that's wider than `widest_peak`. Overlapping peaks count as one, so a group that's wider can lose half its area, not always flagged.
-- A peak that's cut off by an end of the trace, or by a break in the axis, is partly or wholly taken for background. A whole one that trails off close to an end can lose a fifth of its area, or nearly half if it's also low, not always flagged.
+- A peak that's cut off by an end of the trace, or by a break in the axis, is partly or wholly taken for background. A whole one that trails off close to an end can lose a fifth of its area, not always flagged. If it's also low, it can lose half, or now and then be missed.
 - Nothing under a few billionths of the tallest peak is found. So declare empty any sample that marks an overload with a vast number.
 - A dip against the direction of the peaks drags the background down around it, unless it's a single dead sample that's some 30 times as deep as the noise, or more. Under the hull, a deep one can make an area several times too large, though flagged, even two peak widths away. Declare all of it empty, with a little bare floor on each side. A dead sample within a region counts toward its area, with no flag, and can make it negative.
-- If the floor's slope changes across an empty stretch, the two sides are fitted as separate traces. On a clean trace that arches, part of the arch may then be reported as a region. So it may beside an artifact at an end of the trace. Artifacts at both feet of a broad peak on an arch can add a seventh to its area, with no flag.
+- If the floor's slope changes across an empty stretch, the two sides are fitted as separate traces. On a clean trace that arches, part of the arch may then be reported as a region. So it may beside an artifact at an end of the trace. Artifacts at both feet of a broad peak on an arch can add a quarter to its area, with no flag.
 - A step of a few times the noise, or one that's small beside the background's own bend, may be taken for bare floor even though it's declared. It can leave a low region beside the stretch.
 - The flank of a peak whose top is declared empty is taken for background, unless the stretch is less than half as long as the flank.
 - The noise is taken to be the same throughout. If peaks cover most samples, or there are only a handful of samples, the estimate is too high and peaks are missed. Give `noise` or an empty stretch. If a stretch is much quieter than the rest of the trace, though not blank, the estimate is too low. Give `noise`.
-- Noise is reported as peaks, often with no flag, if the floor is clipped at zero, if the trace is padded with a constant, or if the values are counts that are under about 1 or that vary widely. Declare the padding empty, and for the rest give the largest `noise`.
-- Noise that has been smoothed gives false regions, usually flagged. That happens in most traces of up to 200 samples, and in about one in ten of 1,000. Giving `noise` helps.
+- Noise is reported as peaks, often with no flag, if the floor is clipped at zero, if the trace is padded with a constant, or if the values are counts that are under about 1 or that vary widely. Declare the padding empty, and for the rest give the largest `noise`, and at least 1 for counts.
+- Noise that has been smoothed gives false regions, usually flagged. That happens often in a trace of up to 200 samples, and in about one in ten of 1,000. Giving `noise` helps.
 - A broad, low peak on top of an arch takes in some of the arch. In the tests, that adds up to half of its area, and on the arch's hollow flank it loses up to a fifth. The methods may agree on such an error, so it isn't always flagged. If the peak is also only a few times as high as the noise, it's now and then missed on an arch.
 - On a clean trace that arches, the rolling minimum and the hull may report part of the arch as a region. So may the default method, if the arch is still bent at an end of the trace, as a dome is, and is several hundred times as high as the noise. A peak there can come out many times too large. These regions were flagged in every trial, and a smaller `widest_peak` shrinks them. With next to no noise, the rolling minimum also leaves faint, flagged regions on a slope.
 
