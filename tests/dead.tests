@@ -1,7 +1,8 @@
 // A dead sample does no harm beyond the loss of its own reading.
 
-import backdrop { Method, Stretch, Trace, separate }
-import ./synthetic { Peak, altered, separate_either_way, spectrum }
+import backdrop { Direction, Method, Options, Stretch, Trace, separate }
+import random
+import ./synthetic { Drift, Peak, altered, sampled, separate_either_way, sharp_peaks, spectrum }
 
 // README.md's slope with a triangular peak, and -9999 at these samples.
 fn triangle(dead: [Int]) -> Trace {
@@ -47,5 +48,54 @@ test "a noisy peak with a dead sample keeps its area under every method" {
       and region.to >= 502.0
       and not region.is_uncertain
       and Method.all.all(method => (region.areas.under(method) / 601.6).is_near(1.0, 0.05))
+  }
+}
+
+// The dead samples are many or few, and fall anywhere: at the ends, on the peaks, at their feet,
+// and in the gaps between empty stretches.
+test "a trace with dead samples is separated as if they had never been measured" {
+  set_time_limit(120s)
+  options = Options { method: each(Method.all), widest_peak: 199.7 }
+  for seed in 0..60 {
+    var rng = random.new(seed)
+    (noise, jitter) = ([0.0, 0.1, 1.0][seed % 3], [0.0, 0.8][rng.below(2)])
+    var positions = List.filled_by(1001, at => F64(at) + jitter * rng.float())
+    if rng.chance(0.5) { positions.reverse() }
+    healthy = sampled(positions, Drift.all[seed % 5], sharp_peaks, noise, seed)
+
+    (interval, phase) = ([8, 10, 25, 100, 500][rng.below(5)], [0, rng.below(8)][rng.below(2)])
+    dead = List.filled_by(1001, at => at).filter(at => at % interval == phase)
+    near = 400 + phase
+    empty = [(near - 20, near - 1), (near + 1, near + 2)].first_items(rng.below(3))
+      .map(((first, last)) => Stretch { from: positions[first], to: positions[last] })
+
+    var values = copy healthy.values, kept = List<Int>()
+    for at in 0..1001 {
+      if dead.has(at) and not empty.any(stretch => stretch.covers(positions[at])) {
+        values[at] = -(10.0.pow(4.0 + 300.0 * rng.float().powi(3)))
+      } else {
+        kept.push(at)
+      }
+    }
+
+    (direction, sign) = if seed % 2 == 0 { (Direction.up, 1.0) } else { (Direction.down, -1.0) }
+    damaged = Trace.new(positions, values.map(y => sign * y))
+    without = Trace.new(kept.map(at => positions[at]), kept.map(at => damaged.values[at]))
+    found = separate(damaged, direction, :fraction(0.1), empty, options)
+    expected = separate(without, direction, :fraction(0.1), empty, options)
+
+    expect found.noise == expected.noise and found.regions.size == expected.regions.size
+    for number, at in kept {
+      expect found.labels[at] == expected.labels[number]
+      expect found.background[at].is_near(expected.background[number], 1e-6)
+    }
+
+    // A dead sample at a region's edge takes in half of the background sample beyond it.
+    for number, region in found.regions {
+      for method in Method.all {
+        area = expected.regions[number].areas.under(method)
+        expect region.areas.under(method).is_near(area, 4.0 * noise + 0.002 * area.abs() + 0.1)
+      }
+    }
   }
 }
