@@ -70,6 +70,10 @@ pub data Separation {
   // These are in the trace's order too.
   regions: List<Region>,
 
+  // The indexes of the dead samples outside the empty stretches, rising. In an area, each counts as
+  // lying on the line between its neighbors' corrected values.
+  dead_samples: List<Size>,
+
   // What was used, whether it was given or worked out.
   noise: F64,
   widest_peak: F64,
@@ -122,14 +126,29 @@ pub fn separate(
     }
   }
 
-  // Its area is that of the corrected trace, and counts as positive in the direction of the peaks.
+  // Its area is that of the corrected trace with the dead samples replaced, and counts as positive
+  // in the direction of the peaks.
   claim if succeeds {
     every region in result.regions {
       identical(
         region.area,
-        integral(trace.positions, result.widest_peak, result.corrected, region.start, region.end)
-          * sign_of(direction),
+        integral(
+          trace.positions, result.widest_peak, result.corrected, result.dead_samples, region.start,
+          region.end,
+        ) * sign_of(direction),
       )
+    }
+  }
+
+  // The dead samples are listed in order, and none is in an empty stretch.
+  claim if succeeds {
+    every number, at in result.dead_samples {
+      at < trace.positions.size
+        and (if number > 0 { result.dead_samples[number - 1] < at })
+        and every stretch in empty {
+          not (stretch.from <= trace.positions[at] <= stretch.to
+            or stretch.to <= trace.positions[at] <= stretch.from)
+        }
     }
   }
 
@@ -165,17 +184,26 @@ pub fn separate(
     labels: label_samples(background.size, raised),
     background,
     regions,
+    dead_samples: Run { start: 0, end: frame.places.size }.samples_where(at => frame.is_dead[at]),
     noise: options.noise else (frame.noise * frame.unit.abs()),
     widest_peak: frame.widest_peak,
   }
 
   prove every region in separation.regions {
     identical(
-      integral(trace.positions, frame.widest_peak, separation.corrected, region.start, region.end),
+      integral(
+        trace.positions,
+        frame.widest_peak,
+        separation.corrected,
+        [],
+        region.start,
+        region.end,
+      ),
       integral(
         trace.positions,
         frame.widest_peak,
         excess(trace, frame, chosen),
+        [],
         region.start,
         region.end,
       ),
@@ -291,12 +319,15 @@ fn area_above(trace: Trace, frame: Frame, floor: Floor, run: Run) -> F64 {
   spec above = excess(trace, frame, floor)
   claim identical(
     result,
-    integral(trace.positions, frame.widest_peak, above, run.start, run.end) * frame.unit.sign(),
+    integral(trace.positions, frame.widest_peak, above, [], run.start, run.end) * frame.unit.sign(),
   )
 
   var area = 0.0
   for at in run.start..run.end {
-    invariant identical(area, integral(trace.positions, frame.widest_peak, above, run.start, at))
+    invariant identical(
+      area,
+      integral(trace.positions, frame.widest_peak, above, [], run.start, at),
+    )
 
     height = trace.values[at] - frame.value_of(floor.heights[at])
     area += height * trace.share_of_axis(at, frame.widest_peak)
@@ -363,12 +394,40 @@ spec fn differ_by_more(areas: Areas, allowed: F64) -> Bool {
 
 // The sum of the values start..end, each times the axis from halfway to one neighbor to halfway to
 // the other.
-spec fn integral(positions: [F64], widest: F64, values: [F64], start: Int, end: Int) -> F64 {
+spec fn integral(
+  positions: [F64],
+  widest: F64,
+  values: [F64],
+  dead: [Size],
+  start: Int,
+  end: Int,
+) -> F64 {
   if not 0 <= start < end <= min(positions.size, values.size) { return 0.0 }
   last = end - 1
   before = neighbor(positions, widest, last, last - 1)
   after = neighbor(positions, widest, last, end)
-  integral(positions, widest, values, start, last) + values[last] * ((after - before).abs() / 2.0)
+  integral(positions, widest, values, dead, start, last)
+    + counted(positions, values, dead, last) * ((after - before).abs() / 2.0)
+}
+
+// A dead sample counts as lying on the line between its neighbors. If one of those is missing or
+// dead too, it counts as level with the other, and if both are, as 0.
+spec fn counted(positions: [F64], values: [F64], dead: [Size], at: Int) -> F64 {
+  require 0 <= at < positions.size, at < values.size
+
+  if not is_listed(dead, at) { return values[at] }
+  has_before = at > 0 and not is_listed(dead, at - 1)
+  has_after = at + 1 < min(positions.size, values.size) and not is_listed(dead, at + 1)
+  if has_before and has_after {
+    share = (positions[at] - positions[at - 1]) / (positions[at + 1] - positions[at - 1])
+    return values[at - 1] + share * (values[at + 1] - values[at - 1])
+  }
+
+  if has_before { values[at - 1] } else if has_after { values[at + 1] } else { 0.0 }
+}
+
+spec fn is_listed(samples: [Size], at: Int) -> Bool {
+  any sample in samples { sample == at }
 }
 
 // A sample has no neighbor past an end of the trace, or across a break that's wider than any peak.
@@ -464,8 +523,8 @@ proof fn same_integral(positions: [F64], widest: F64, a: [F64], b: [F64], start:
   require 0 <= start <= end <= a.size, b.size == a.size
   require every at in start..end { identical(a[at], b[at]) }
   claim identical(
-    integral(positions, widest, a, start, end),
-    integral(positions, widest, b, start, end),
+    integral(positions, widest, a, [], start, end),
+    integral(positions, widest, b, [], start, end),
   )
 
   if start < end { same_integral(positions, widest, a, b, start, end - 1) }

@@ -30,6 +30,9 @@ pub data Frame {
   // Whether each sample is in a stretch that was declared empty.
   is_empty: List<Bool>,
 
+  // Whether each sample is a dead one outside those stretches.
+  is_dead: List<Bool>,
+
   // The standard deviation of the noise, as a height.
   noise: F64,
 
@@ -47,7 +50,11 @@ pub data Frame {
   // How many samples were left out at each end. The trace goes on there, so it cuts no peak off.
   skipped_before: Size = 0,
   skipped_after: Size = 0,
-} where heights.size == places.size and is_empty.size == places.size and not places.is_empty()
+}
+  where heights.size == places.size
+    and is_empty.size == places.size
+    and is_dead.size == places.size
+    and not places.is_empty()
 
 pub fn Frame.new(
   trace: Trace,
@@ -60,6 +67,10 @@ pub fn Frame.new(
     result.places.size == trace.positions.size and every at, position in trace.positions {
       result.is_empty[at] == empty.any(stretch => stretch.covers(position))
     }
+  }
+
+  claim if succeeds {
+    every at, is_dead in result.is_dead { not (is_dead and result.is_empty[at]) }
   }
 
   claim if succeeds {
@@ -84,7 +95,7 @@ pub fn Frame.new(
 
   var upright = trace.values.map(value => if direction == :up { value } else { -value })
   deviation = known_noise else noise.estimate(trace.positions, upright, is_empty)
-  fill_dead_samples(places, edit upright, is_empty, deviation)
+  is_dead = fill_dead_samples(places, edit upright, is_empty, deviation)
 
   // Neither the dead samples nor the empty stretches have a say in the scale, or a vast number in
   // one would make peaks look like rounding.
@@ -111,6 +122,7 @@ pub fn Frame.new(
     places,
     heights: upright.map(value => ((value - low) / range).clamp(-wildest, wildest)),
     is_empty,
+    is_dead,
     widest_peak: width,
     origin,
     unit,
@@ -142,10 +154,19 @@ fn mark_empty(trace: Trace, empty: [Stretch]) -> List<Bool> {
   is_empty
 }
 
-// Gives each dead sample a neighbor's value. The peaks have to point up.
-fn fill_dead_samples(places: [F64], edit values: [F64], is_empty: [Bool], deviation: F64) {
+// Gives each dead sample a neighbor's value, and marks those outside the empty stretches. The peaks
+// have to point up.
+fn fill_dead_samples(
+  places: [F64],
+  edit values: [F64],
+  is_empty: [Bool],
+  deviation: F64,
+) -> List<Bool> {
   require places.size == values.size, is_empty.size == values.size
+  claim result.size == is_empty.size
+  claim every at, is_dead in result { not (is_dead and is_empty[at]) }
 
+  var is_dead = List.filled(values.size, false)
   for at in 0..values.size {
     if not noise.is_dropout(places, values, at, deviation) { continue }
 
@@ -153,8 +174,11 @@ fn fill_dead_samples(places: [F64], edit values: [F64], is_empty: [Bool], deviat
     neighbors = [at - 1, at + 1].filter(other => 0 <= other < values.size)
     if neighbors.first_where(other => is_empty[at] or not is_empty[other]) is some(other) {
       values[at] = values[other]
+      is_dead[at] = not is_empty[at]
     }
   }
+
+  is_dead
 }
 
 // The width of the widest peak. No peak is wider than the trace, whatever was asked for.
@@ -187,5 +211,6 @@ pub fn Frame.select(self, samples: [Size]) -> Frame {
     places: samples.map(at => @places[at]),
     heights: samples.map(at => @heights[at]),
     is_empty: samples.map(at => @is_empty[at]),
+    is_dead: samples.map(at => @is_dead[at]),
   }
 }

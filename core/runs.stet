@@ -5,6 +5,13 @@ pub data Run { start: Size, end: Size } where start < end
 
 pub fn Run.samples_where(self, is_wanted: fn(Size) -> Bool) -> List<Size> {
   claim result.all(at => @start <= at < @end and is_wanted(at))
+  claim every at in @start..@end {
+    if is_wanted(at) { result.has(at) }
+  }
+
+  claim every later in 0..result.size {
+    every earlier in 0..later { result[earlier] < result[later] }
+  }
 
   var samples = List<Size>()
   for at in @start..@end {

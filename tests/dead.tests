@@ -18,6 +18,7 @@ fn triangle(dead: [Int]) -> Trace {
 test "a dead sample in a peak counts as lying between its neighbors" {
   (dead, area): (List<Int>, F64) = each(([58], 80.0), ([60], 75.0), ([], 80.0))
   found = separate(triangle(dead), :up, :fraction(0.1))
+  expect found.dead_samples == dead
   expect found.regions is [region]
     and (region.from, region.to) == (57.0, 63.0)
     and Method.all.all(method => region.areas.under(method).is_near(area, 0.01))
@@ -28,6 +29,7 @@ test "a dead sample in a peak counts as lying between its neighbors" {
 test "a dead sample on a clean slope makes no regions, whether or not it's declared" {
   empty: List<Stretch> = each([], [Stretch { from: 30.0, to: 30.0 }])
   found = separate(triangle([30, 58]), :up, :fraction(0.1), empty)
+  expect found.dead_samples == if empty.is_empty() { [30, 58] } else { [58] }
   expect found.regions is [region]
     and (region.from, region.to) == (57.0, 63.0)
     and region.area.is_near(80.0, 1e-6)
@@ -43,6 +45,7 @@ test "a noisy peak with a dead sample keeps its area under every method" {
     })
 
     found = separate_either_way(trace, [], :asymmetric_smoothing, way)
+    expect found.dead_samples == [502]
     expect found.regions is [region]
       and region.from <= 500.0
       and region.to >= 502.0
@@ -84,6 +87,7 @@ test "a trace with dead samples is separated as if they had never been measured"
     found = separate(damaged, direction, :fraction(0.1), empty, options)
     expected = separate(without, direction, :fraction(0.1), empty, options)
 
+    expect found.dead_samples == dead.filter(at => not kept.has(at))
     expect found.noise == expected.noise and found.regions.size == expected.regions.size
     for number, at in kept {
       expect found.labels[at] == expected.labels[number]

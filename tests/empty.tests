@@ -156,7 +156,8 @@ test "a good sample between two marked stretches keeps its own background" {
     if empty.any(stretch => stretch.covers(x)) { 9999.0 } else { y }
   })
 
-  expect separate_either_way(trace, empty, each(Method.all), 0).corrected[350].abs() < 5.0
+  found = separate_either_way(trace, empty, each(Method.all), 0)
+  expect found.corrected[350].abs() < 5.0 and found.dead_samples.is_empty()
 }
 
 test "a step is still seen in a short stretch, with bare positions declared close on both sides" {
