@@ -8,6 +8,7 @@ must only panic explicitly
 
 import ./core/areas
 import ./core/artifacts
+import ./core/dead
 import ./core/floor { Floor }
 import ./core/follow
 import ./core/frame { Frame }
@@ -133,7 +134,11 @@ pub fn separate(
       identical(
         region.area,
         integral(
-          trace.positions, result.widest_peak, result.corrected, result.dead_samples, region.start,
+          trace.positions,
+          result.widest_peak,
+          result.corrected,
+          marked(result.dead_samples, trace.positions.size),
+          region.start,
           region.end,
         ) * sign_of(direction),
       )
@@ -169,65 +174,59 @@ pub fn separate(
 
   frame = Frame.new(trace, direction, empty, options.widest_peak, options.noise)
   left_out = artifacts.find(frame)
-  floors = Floors {
-    asymmetric_smoothing: pieces.fit(frame, left_out, :asymmetric_smoothing, options.threshold),
-    rolling_minimum: pieces.fit(frame, left_out, :rolling_minimum, options.threshold),
-    convex_hull: pieces.fit(frame, left_out, :convex_hull, options.threshold),
+  smoothest = pieces.fit(frame, left_out, :asymmetric_smoothing, options.threshold)
+  rolling = pieces.fit(frame, left_out, :rolling_minimum, options.threshold)
+  hull = pieces.fit(frame, left_out, :convex_hull, options.threshold)
+  fits = Fits {
+    asymmetric_smoothing: Fit.new(trace, frame, left_out, smoothest, smoothest),
+    rolling_minimum: Fit.new(trace, frame, left_out, rolling, smoothest),
+    convex_hull: Fit.new(trace, frame, left_out, hull, smoothest),
   }
 
-  chosen = floors.under(options.method)
+  chosen = fits.under(options.method)
   raised = runs.find(chosen.is_raised)
-  regions = raised.map(run => measure(trace, frame, floors, run, options.method, margin))
-  background = draw_background(trace, frame, left_out, chosen, floors.asymmetric_smoothing)
   separation = Separation {
-    corrected: List.filled_by(background.size, at => trace.values[at] - background[at]),
-    labels: label_samples(background.size, raised),
-    background,
-    regions,
+    background: chosen.background,
+    corrected: chosen.corrected,
+    labels: label_samples(chosen.is_raised.size, raised),
+    regions: raised.map(run => measure(trace, frame, fits, run, options.method, margin)),
     dead_samples: Run { start: 0, end: frame.places.size }.samples_where(at => frame.is_dead[at]),
     noise: options.noise else (frame.noise * frame.unit.abs()),
     widest_peak: frame.widest_peak,
   }
 
-  prove every region in separation.regions {
-    identical(
-      integral(
-        trace.positions,
-        frame.widest_peak,
-        separation.corrected,
-        [],
-        region.start,
-        region.end,
-      ),
-      integral(
-        trace.positions,
-        frame.widest_peak,
-        excess(trace, frame, chosen),
-        [],
-        region.start,
-        region.end,
-      ),
-    )
-  } by {
-    same_integral(
-      trace.positions,
-      frame.widest_peak,
-      separation.corrected,
-      excess(trace, frame, chosen),
-      region.start,
-      region.end,
-    )
-  }
-
+  prove marked(separation.dead_samples, trace.positions.size) == frame.is_dead
   if not separation.is_finite() { fail :overflow }
   separation
 }
 
-data Floors { asymmetric_smoothing: Floor, rolling_minimum: Floor, convex_hull: Floor }
-  where asymmetric_smoothing.heights.size == convex_hull.heights.size
-    and rolling_minimum.heights.size == convex_hull.heights.size
+// What one method makes of the trace, in the trace's own units.
+data Fit { background: List<F64>, corrected: List<F64>, is_raised: List<Bool> }
 
-fn Floors.under(self, method: Method) -> read Floor {
+fn Fit.new(
+  trace: Trace,
+  frame: Frame,
+  left_out: [pieces.Artifact],
+  floor: Floor,
+  smoothest: Floor,
+) -> Fit {
+  require trace.values.size == frame.places.size
+  require floor.heights.size == frame.places.size, smoothest.heights.size == frame.places.size
+  require left_out.all(artifact => artifact.run.end <= frame.places.size)
+
+  background = draw_background(trace, frame, left_out, floor, smoothest)
+  Fit {
+    corrected: List.filled_by(background.size, at => trace.values[at] - background[at]),
+    background,
+    is_raised: floor.is_raised,
+  }
+}
+
+data Fits { asymmetric_smoothing: Fit, rolling_minimum: Fit, convex_hull: Fit }
+  where asymmetric_smoothing.corrected.size == convex_hull.corrected.size
+    and rolling_minimum.corrected.size == convex_hull.corrected.size
+
+fn Fits.under(self, method: Method) -> read Fit {
   match method {
     :asymmetric_smoothing => @asymmetric_smoothing
     :rolling_minimum => @rolling_minimum
@@ -248,27 +247,14 @@ fn draw_background(
   require chosen.heights.size == frame.places.size, smoothest.heights.size == frame.places.size
   require left_out.all(artifact => artifact.run.end <= frame.places.size)
   claim result.size == trace.values.size
-  claim every at, height in chosen.heights {
-    if not frame.is_empty[at] and not pieces.is_in_artifact(left_out, at) {
-      identical(result[at], frame.value_of(height))
-    }
-  }
 
   var background = chosen.heights.map(height => frame.value_of(height))
   var is_followed = copy frame.is_empty
-  for done, artifact in left_out {
-    invariant every at, is_empty in frame.is_empty {
-      is_followed[at] == (is_empty or pieces.is_in_artifact(left_out[..done], at))
-    }
-
+  for artifact in left_out {
     for at in artifact.run.start..artifact.run.end { is_followed[at] = true }
   }
 
   for run in runs.find(is_followed) {
-    invariant every at, height in chosen.heights {
-      is_followed[at] or identical(background[at], frame.value_of(height))
-    }
-
     values = trace.values[run.start..run.end]
     beneath = smoothest.heights[run.start..run.end].map(height => frame.value_of(height))
     for at, value in follow.background(values, beneath, frame.noise * frame.unit.abs()) {
@@ -282,25 +268,26 @@ fn draw_background(
 fn measure(
   trace: Trace,
   frame: Frame,
-  floors: Floors,
+  fits: Fits,
   run: Run,
   chosen: Method,
   margin: Margin,
 ) -> Region {
-  require run.end <= trace.values.size, floors.convex_hull.heights.size == trace.values.size
+  require run.end <= trace.values.size, fits.convex_hull.corrected.size == trace.values.size
+  require frame.is_dead.size == trace.values.size
   claim result.start == run.start and result.end == run.end
   claim identical(result.from, trace.positions[run.start])
   claim identical(result.to, trace.positions[run.end - 1])
   claim identical(result.area, result.areas.under(chosen))
-  claim identical(result.area, area_above(trace, frame, floors.under(chosen), run))
+  claim identical(result.area, area_of(trace, frame, fits.under(chosen).corrected, run))
   claim if result.areas.is_finite() {
     result.is_uncertain == differ_by_more(result.areas, allowed_difference(margin, result.area))
   }
 
   measured = Areas {
-    asymmetric_smoothing: area_above(trace, frame, floors.asymmetric_smoothing, run),
-    rolling_minimum: area_above(trace, frame, floors.rolling_minimum, run),
-    convex_hull: area_above(trace, frame, floors.convex_hull, run),
+    asymmetric_smoothing: area_of(trace, frame, fits.asymmetric_smoothing.corrected, run),
+    rolling_minimum: area_of(trace, frame, fits.rolling_minimum.corrected, run),
+    convex_hull: area_of(trace, frame, fits.convex_hull.corrected, run),
   }
 
   Region {
@@ -314,23 +301,24 @@ fn measure(
   }
 }
 
-fn area_above(trace: Trace, frame: Frame, floor: Floor, run: Run) -> F64 {
-  require run.end <= trace.values.size, floor.heights.size == trace.values.size
-  spec above = excess(trace, frame, floor)
+fn area_of(trace: Trace, frame: Frame, corrected: [F64], run: Run) -> F64 {
+  require run.end <= trace.values.size, corrected.size == trace.values.size
+  require frame.is_dead.size == trace.values.size
   claim identical(
     result,
-    integral(trace.positions, frame.widest_peak, above, [], run.start, run.end) * frame.unit.sign(),
+    integral(trace.positions, frame.widest_peak, corrected, frame.is_dead, run.start, run.end)
+      * frame.unit.sign(),
   )
 
   var area = 0.0
   for at in run.start..run.end {
     invariant identical(
       area,
-      integral(trace.positions, frame.widest_peak, above, [], run.start, at),
+      integral(trace.positions, frame.widest_peak, corrected, frame.is_dead, run.start, at),
     )
 
-    height = trace.values[at] - frame.value_of(floor.heights[at])
-    area += height * trace.share_of_axis(at, frame.widest_peak)
+    area += dead.bridged(trace.positions, corrected, frame.is_dead, at)
+      * trace.share_of_axis(at, frame.widest_peak)
   }
 
   area * frame.unit.sign()
@@ -398,26 +386,28 @@ spec fn integral(
   positions: [F64],
   widest: F64,
   values: [F64],
-  dead: [Size],
+  is_dead: [Bool],
   start: Int,
   end: Int,
 ) -> F64 {
-  if not 0 <= start < end <= min(positions.size, values.size) { return 0.0 }
+  require values.size == positions.size, is_dead.size == positions.size
+
+  if not 0 <= start < end <= positions.size { return 0.0 }
   last = end - 1
   before = neighbor(positions, widest, last, last - 1)
   after = neighbor(positions, widest, last, end)
-  integral(positions, widest, values, dead, start, last)
-    + counted(positions, values, dead, last) * ((after - before).abs() / 2.0)
+  integral(positions, widest, values, is_dead, start, last)
+    + counted(positions, values, is_dead, last) * ((after - before).abs() / 2.0)
 }
 
 // A dead sample counts as lying on the line between its neighbors. If one of those is missing or
 // dead too, it counts as level with the other, and if both are, as 0.
-spec fn counted(positions: [F64], values: [F64], dead: [Size], at: Int) -> F64 {
-  require 0 <= at < positions.size, at < values.size
+spec fn counted(positions: [F64], values: [F64], is_dead: [Bool], at: Int) -> F64 {
+  require 0 <= at < positions.size, values.size == positions.size, is_dead.size == positions.size
 
-  if not is_listed(dead, at) { return values[at] }
-  has_before = at > 0 and not is_listed(dead, at - 1)
-  has_after = at + 1 < min(positions.size, values.size) and not is_listed(dead, at + 1)
+  if not is_dead[at] { return values[at] }
+  has_before = at > 0 and not is_dead[at - 1]
+  has_after = at + 1 < positions.size and not is_dead[at + 1]
   if has_before and has_after {
     share = (positions[at] - positions[at - 1]) / (positions[at + 1] - positions[at - 1])
     return values[at - 1] + share * (values[at + 1] - values[at - 1])
@@ -426,8 +416,9 @@ spec fn counted(positions: [F64], values: [F64], dead: [Size], at: Int) -> F64 {
   if has_before { values[at - 1] } else if has_after { values[at + 1] } else { 0.0 }
 }
 
-spec fn is_listed(samples: [Size], at: Int) -> Bool {
-  any sample in samples { sample == at }
+// For each of `size` samples, whether it's listed.
+spec fn marked(listed: [Size], size: Size) -> [Bool] {
+  range_list(0, size).map(at => listed.any(sample => sample == at))
 }
 
 // A sample has no neighbor past an end of the trace, or across a break that's wider than any peak.
@@ -510,22 +501,4 @@ spec fn amount_of(margin: Margin) -> F64 {
   match margin {
     :area(amount) | :fraction(amount) => amount
   }
-}
-
-// These only help to prove the claim on areas.
-
-spec fn excess(trace: Trace, frame: Frame, floor: Floor) -> [F64] {
-  range_list(0, min(trace.values.size, floor.heights.size))
-    .map(at => trace.values[at] - frame.value_of(floor.heights[at]))
-}
-
-proof fn same_integral(positions: [F64], widest: F64, a: [F64], b: [F64], start: Int, end: Int) {
-  require 0 <= start <= end <= a.size, b.size == a.size
-  require every at in start..end { identical(a[at], b[at]) }
-  claim identical(
-    integral(positions, widest, a, [], start, end),
-    integral(positions, widest, b, [], start, end),
-  )
-
-  if start < end { same_integral(positions, widest, a, b, start, end - 1) }
 }

@@ -5,9 +5,9 @@ import backdrop {
 }
 import random
 
-// The area is what the trapezoid rule gives if the values outside the region are taken as 0, and
-// the breaks are skipped. The tolerance is only for rounding and underflow, since this adds up the
-// terms in another way.
+// The area is what the trapezoid rule gives if the dead samples are replaced, the values outside
+// the region are taken as 0, and the breaks are skipped. The tolerance is only for rounding and
+// underflow, since this adds up the terms in another way.
 fn expect_area(
   area: F64,
   positions: [F64],
@@ -15,7 +15,19 @@ fn expect_area(
   region: Region,
   direction: Direction,
 ) {
-  values = found.corrected
+  var values = copy found.corrected
+  for at in found.dead_samples {
+    live = [at - 1, at + 1].filter(
+      other => 0 <= other < values.size and not found.dead_samples.has(other)
+    )
+    values[at] = if live is [left, right] {
+      share = (positions[at] - positions[left]) / (positions[right] - positions[left])
+      values[left] + share * (values[right] - values[left])
+    } else {
+      live.sum(other => values[other])
+    }
+  }
+
   var total = 0.0, bulk = 0.0
   for right in 1..positions.size {
     if (positions[right] - positions[right - 1]).abs() > found.widest_peak { continue }

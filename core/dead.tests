@@ -1,0 +1,6 @@
+test "a dead sample lies between its live neighbors, or level with the only one, or at 0" {
+  positions = [9.0, 8.0, 7.0, 4.0, 3.0, 2.0, 1.0, 0.0, -1.0]
+  values = [-99.0, 4.0, -99.0, 12.0, -99.0, -99.0, -99.0, 7.0, -99.0]
+  expect List.filled_by(9, at => bridged(positions, values, values.map(y => y < 0.0), at))
+    == [4.0, 4.0, 6.0, 12.0, 12.0, 0.0, 7.0, 7.0, 7.0]
+}
