@@ -173,17 +173,9 @@ pub fn separate(
   if not (options.threshold.is_finite() and options.threshold >= 1.0) { fail :invalid_threshold }
 
   frame = Frame.new(trace, direction, empty, options.widest_peak, options.noise)
-  left_out = artifacts.find(frame)
-  smoothest = pieces.fit(frame, left_out, :asymmetric_smoothing, options.threshold)
-  rolling = pieces.fit(frame, left_out, :rolling_minimum, options.threshold)
-  hull = pieces.fit(frame, left_out, :convex_hull, options.threshold)
-  fits = Fits {
-    asymmetric_smoothing: Fit.new(trace, frame, left_out, smoothest, smoothest),
-    rolling_minimum: Fit.new(trace, frame, left_out, rolling, smoothest),
-    convex_hull: Fit.new(trace, frame, left_out, hull, smoothest),
-  }
-
+  fits = fit_all(trace, frame, options.threshold)
   chosen = fits.under(options.method)
+  prove every at, is_raised in chosen.is_raised { not (is_raised and frame.is_empty[at]) }
   raised = runs.find(chosen.is_raised)
   separation = Separation {
     background: chosen.background,
@@ -195,6 +187,10 @@ pub fn separate(
     widest_peak: frame.widest_peak,
   }
 
+  prove every at, label in separation.labels {
+    if frame.is_empty[at] { label == :background }
+  }
+
   prove marked(separation.dead_samples, trace.positions.size) == frame.is_dead
   if not separation.is_finite() { fail :overflow }
   separation
@@ -203,23 +199,18 @@ pub fn separate(
 // What one method makes of the trace, in the trace's own units.
 data Fit { background: List<F64>, corrected: List<F64>, is_raised: List<Bool> }
 
-fn Fit.new(
-  trace: Trace,
-  frame: Frame,
-  left_out: [pieces.Artifact],
-  floor: Floor,
-  smoothest: Floor,
-) -> Fit {
-  require trace.values.size == frame.places.size
-  require floor.heights.size == frame.places.size, smoothest.heights.size == frame.places.size
-  require left_out.all(artifact => artifact.run.end <= frame.places.size)
-
-  background = draw_background(trace, frame, left_out, floor, smoothest)
-  Fit {
-    corrected: List.filled_by(background.size, at => trace.values[at] - background[at]),
-    background,
-    is_raised: floor.is_raised,
-  }
+spec fn Fit.is_of(self, trace: Trace, frame: Frame) -> Bool {
+  size = trace.values.size
+  @background.size == size
+    and @corrected.size == size
+    and @is_raised.size == size
+    and frame.places.size == size
+    and (every at in 0..size {
+      identical(@corrected[at], trace.values[at] - @background[at])
+    })
+    and every at in 0..size {
+      not @is_raised[at] or frame.is_dead[at] or not frame.is_empty[at]
+    }
 }
 
 data Fits { asymmetric_smoothing: Fit, rolling_minimum: Fit, convex_hull: Fit }
@@ -234,35 +225,58 @@ fn Fits.under(self, method: Method) -> read Fit {
   }
 }
 
-// An empty stretch has no peaks for the methods to differ over, so there the background starts from
-// the smoothest of their floors.
-fn draw_background(
-  trace: Trace,
-  frame: Frame,
-  left_out: [pieces.Artifact],
-  chosen: Floor,
-  smoothest: Floor,
-) -> List<F64> {
-  require trace.values.size == frame.places.size
-  require chosen.heights.size == frame.places.size, smoothest.heights.size == frame.places.size
-  require left_out.all(artifact => artifact.run.end <= frame.places.size)
-  claim result.size == trace.values.size
+// The floors are fitted as if the dead samples had never been measured.
+fn fit_all(trace: Trace, frame: Frame, threshold: F64) -> Fits {
+  require trace.values.size == frame.places.size, frame.is_dead.has(false)
+  claim every method: Method { result.under(method).is_of(trace, frame) }
 
-  var background = chosen.heights.map(height => frame.value_of(height))
-  var is_followed = copy frame.is_empty
+  live = dead.live_samples(frame.is_dead)
+  alive = frame.select(live)
+  left_out = artifacts.find(alive)
+  var is_followed = copy alive.is_empty
   for artifact in left_out {
     for at in artifact.run.start..artifact.run.end { is_followed[at] = true }
   }
 
-  for run in runs.find(is_followed) {
-    values = trace.values[run.start..run.end]
-    beneath = smoothest.heights[run.start..run.end].map(height => frame.value_of(height))
-    for at, value in follow.background(values, beneath, frame.noise * frame.unit.abs()) {
-      background[run.start + at] = value
+  followed = runs.find(is_followed).map(run => copy live[run.start..run.end])
+  smoothest =
+    pieces.fit(alive, left_out, :asymmetric_smoothing, threshold).with_dead_samples(frame, live)
+  rolling = pieces.fit(alive, left_out, :rolling_minimum, threshold).with_dead_samples(frame, live)
+  hull = pieces.fit(alive, left_out, :convex_hull, threshold).with_dead_samples(frame, live)
+  Fits {
+    asymmetric_smoothing: Fit.new(trace, frame, followed, smoothest, smoothest),
+    rolling_minimum: Fit.new(trace, frame, followed, rolling, smoothest),
+    convex_hull: Fit.new(trace, frame, followed, hull, smoothest),
+  }
+}
+
+// `followed` has the samples of each empty stretch, with any tails. There are no peaks there for
+// the methods to differ over, so the background starts from the smoothest of their floors.
+fn Fit.new(
+  trace: Trace,
+  frame: Frame,
+  followed: [List<Size>],
+  floor: Floor,
+  smoothest: Floor,
+) -> Fit {
+  require trace.values.size == frame.places.size
+  require followed.all(samples => samples.all(at => at < frame.places.size))
+  require floor.heights.size == frame.places.size, smoothest.heights.size == frame.places.size
+
+  var background = floor.heights.map(height => frame.value_of(height))
+  for samples in followed {
+    values = samples.map(at => trace.values[at])
+    beneath = samples.map(at => frame.value_of(smoothest.heights[at]))
+    for number, value in follow.background(values, beneath, frame.noise * frame.unit.abs()) {
+      background[samples[number]] = value
     }
   }
 
-  background
+  Fit {
+    corrected: List.filled_by(background.size, at => trace.values[at] - background[at]),
+    background,
+    is_raised: floor.is_raised,
+  }
 }
 
 fn measure(

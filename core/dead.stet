@@ -1,6 +1,66 @@
 // Keeps dead samples, such as a detector's dead pixels, from doing harm.
 
 import ./envelope
+import ./noise
+import ./runs { Run }
+
+// A sample is dead only beside others, so at least this many are always left.
+const fewest_live = 3
+
+// Marks the dead samples outside the empty stretches. Those inside stay in the fit, since a stretch
+// of one sample may hold a step. Both kinds get a neighbor's value. The peaks have to point up.
+pub fn find(places: [F64], edit values: [F64], is_empty: [Bool], deviation: F64) -> List<Bool> {
+  require places.size == values.size, is_empty.size == values.size, not values.is_empty()
+  claim result.size == is_empty.size and result.has(false)
+  claim every at, is_dead in result { not (is_dead and is_empty[at]) }
+
+  undeclared = Run { start: 0, end: values.size }.samples_where(at => not is_empty[at])
+  var is_dead = List.filled(values.size, false)
+  for at in 0..values.size {
+    if not noise.is_dropout(places, values, at, deviation) { continue }
+
+    // What a stretch holds mustn't spread out of it.
+    neighbors = [at - 1, at + 1].filter(other => 0 <= other < values.size)
+    if neighbors.first_where(other => is_empty[at] or not is_empty[other]) is some(other) {
+      values[at] = values[other]
+      is_dead[at] = not is_empty[at]
+    } else if not is_empty[at] {
+      // A good sample between two stretches may only be far below the markers that they hold.
+      is_dead[at] = is_dropout_among(undeclared, places, values, at, deviation)
+    }
+  }
+
+  if is_dead.count(is_gone => not is_gone) < fewest_live { is_dead.fill(false) }
+  is_dead
+}
+
+// Judges one of these samples against the nearest of the others.
+fn is_dropout_among(
+  samples: [Size],
+  places: [F64],
+  values: [F64],
+  at: Size,
+  deviation: F64,
+) -> Bool {
+  require places.size == values.size, at < values.size, samples.all(other => other < values.size)
+
+  before = samples[..samples.partition_point(other => other < at)].last_items(3)
+  after = samples[samples.partition_point(other => other <= at)..].first_items(3)
+  around = before + [at] + after
+  around.size > 1
+    and noise.is_dropout(
+      around.map(other => places[other]),
+      around.map(other => values[other]),
+      before.size,
+      deviation,
+    )
+}
+
+pub fn live_samples(is_dead: [Bool]) -> List<Size> {
+  require not is_dead.is_empty()
+
+  Run { start: 0, end: is_dead.size }.samples_where(at => not is_dead[at])
+}
 
 // One of the values, or if its sample is dead, what its live neighbors put in its place.
 pub fn bridged(positions: [F64], values: [F64], is_dead: [Bool], at: Size) -> F64 {

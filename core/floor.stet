@@ -6,6 +6,7 @@ import ./methods { Method }
 import ./misfit
 import ./raised
 import ./runs
+import ./spline { Knot }
 
 // Most traces settle in a few passes. The rest have an edge that moves back and forth in the noise.
 const most_passes = 20
@@ -92,4 +93,35 @@ pub fn weigh(frame: Frame, discounted: [Bool]) -> List<F64> {
   }
 
   weights
+}
+
+// Extends a floor that was fitted to the frame's live samples to its dead ones. It runs straight
+// through those, and each is raised if the nearest live sample on either side is.
+pub fn Floor.with_dead_samples(self, frame: Frame, live: [Size]) -> Floor {
+  require not live.is_empty(), @heights.size == live.size, live.all(at => at < frame.places.size)
+  proved require every number, at in live { not (@is_raised[number] and frame.is_empty[at]) }
+  claim result.heights.size == frame.places.size
+  claim every at, is_raised in result.is_raised {
+    not is_raised or frame.is_dead[at] or not frame.is_empty[at]
+  }
+
+  knots = List.filled_by(live.size, number => Knot {
+    place: frame.places[live[number]],
+    height: @heights[number],
+  })
+
+  var is_raised = List.filled(frame.places.size, false)
+  for number, at in live { is_raised[at] = @is_raised[number] }
+  for at in 1..is_raised.size {
+    if frame.is_dead[at] and is_raised[at - 1] { is_raised[at] = true }
+  }
+
+  for at in reverse 1..is_raised.size {
+    if frame.is_dead[at - 1] and is_raised[at] { is_raised[at - 1] = true }
+  }
+
+  // The floor stays level past its ends, since its slope there may be only noise.
+  (first, last) = (knots[0].place, knots[knots.size - 1].place)
+  places = frame.places.map(place => min(max(place, first), last))
+  Floor { heights: spline.join(knots).heights_at(places), is_raised }
 }

@@ -1,6 +1,7 @@
 // A trace in the form that the fitting works on: left to right, with its peaks pointing up, and in
 // units that keep the arithmetic well scaled whatever the instrument's are.
 
+import ./dead
 import ./noise
 import ./problem { Problem }
 import ./samples { Trace }
@@ -24,13 +25,13 @@ pub data Frame {
   places: List<F64>,
 
   // The values, from 0 at the one that's furthest from the peaks' tips to 1 at the highest tip.
-  // Those in an empty stretch may be outside that range. A dead sample has its neighbor's height.
+  // Those in an empty stretch may be outside that range.
   heights: List<F64>,
 
   // Whether each sample is in a stretch that was declared empty.
   is_empty: List<Bool>,
 
-  // Whether each sample is a dead one outside those stretches.
+  // Whether each sample is a dead one outside those stretches. Its height then means nothing.
   is_dead: List<Bool>,
 
   // The standard deviation of the noise, as a height.
@@ -70,7 +71,8 @@ pub fn Frame.new(
   }
 
   claim if succeeds {
-    every at, is_dead in result.is_dead { not (is_dead and result.is_empty[at]) }
+    result.is_dead.has(false)
+      and every at, is_dead in result.is_dead { not (is_dead and result.is_empty[at]) }
   }
 
   claim if succeeds {
@@ -89,22 +91,33 @@ pub fn Frame.new(
   width = choose_width(trace, widest_peak)
   places = trace.positions.map(position => (position - trace.positions[0]).abs() / width)
 
+  upright = trace.values.map(value => if direction == :up { value } else { -value })
+  var deviation = known_noise else noise.estimate(trace.positions, upright, is_empty)
+  var filled = copy upright
+  is_dead = dead.find(places, edit filled, is_empty, deviation)
+  live = dead.live_samples(is_dead)
+  if known_noise is none and live.size < places.size {
+    deviation = noise.estimate(
+      live.map(at => trace.positions[at]),
+      live.map(at => upright[at]),
+      live.map(at => is_empty[at]),
+    )
+  }
+
   // A break in the trace that's wider than any peak says nothing about how densely it's sampled.
   var length = 0.0
-  for at in 1..places.size { length += min(places[at] - places[at - 1], 1.0) }
-
-  var upright = trace.values.map(value => if direction == :up { value } else { -value })
-  deviation = known_noise else noise.estimate(trace.positions, upright, is_empty)
-  is_dead = fill_dead_samples(places, edit upright, is_empty, deviation)
+  for number in 1..live.size {
+    length += min(places[live[number]] - places[live[number - 1]], 1.0)
+  }
 
   // Neither the dead samples nor the empty stretches have a say in the scale, or a vast number in
   // one would make peaks look like rounding.
-  first = is_empty.find(false)
-  var low = upright[first else 0], high = low
-  for at, value in upright {
+  first = live.first_where(at => not is_empty[at])
+  var low = filled[first else 0], high = low
+  for at in live {
     if is_empty[at] and first is not none { continue }
-    low = min(low, value)
-    high = max(high, value)
+    low = min(low, filled[at])
+    high = max(high, filled[at])
   }
 
   if not (high - low).is_finite() { fail :overflow }
@@ -118,9 +131,9 @@ pub fn Frame.new(
   Frame {
     noise: min(deviation / range, wildest),
     rounding: 1e-9 + 4.0 * F64.epsilon() * (max(low.abs(), high.abs()) / range),
-    density: F64(places.size - 1) / length,
+    density: F64(live.size - 1) / length,
     places,
-    heights: upright.map(value => ((value - low) / range).clamp(-wildest, wildest)),
+    heights: filled.map(value => ((value - low) / range).clamp(-wildest, wildest)),
     is_empty,
     is_dead,
     widest_peak: width,
@@ -152,33 +165,6 @@ fn mark_empty(trace: Trace, empty: [Stretch]) -> List<Bool> {
   }
 
   is_empty
-}
-
-// Gives each dead sample a neighbor's value, and marks those outside the empty stretches. The peaks
-// have to point up.
-fn fill_dead_samples(
-  places: [F64],
-  edit values: [F64],
-  is_empty: [Bool],
-  deviation: F64,
-) -> List<Bool> {
-  require places.size == values.size, is_empty.size == values.size
-  claim result.size == is_empty.size
-  claim every at, is_dead in result { not (is_dead and is_empty[at]) }
-
-  var is_dead = List.filled(values.size, false)
-  for at in 0..values.size {
-    if not noise.is_dropout(places, values, at, deviation) { continue }
-
-    // What a stretch holds mustn't spread out of it.
-    neighbors = [at - 1, at + 1].filter(other => 0 <= other < values.size)
-    if neighbors.first_where(other => is_empty[at] or not is_empty[other]) is some(other) {
-      values[at] = values[other]
-      is_dead[at] = not is_empty[at]
-    }
-  }
-
-  is_dead
 }
 
 // The width of the widest peak. No peak is wider than the trace, whatever was asked for.

@@ -18,7 +18,7 @@ const enough_steps = 8
 // Returns the standard deviation of the noise. Each sample is compared with the line through its
 // neighbors, which cancels drift, and the median of those deviations ignores the peaks.
 pub fn estimate(positions: [F64], values: [F64], is_empty: [Bool]) -> F64 {
-  require values.size >= 3, positions.size == values.size, is_empty.size == values.size
+  require not values.is_empty(), positions.size == values.size, is_empty.size == values.size
 
   // The undeclared samples are compared only with each other, since a stretch may hold anything.
   undeclared = Run { start: 0, end: values.size }.samples_where(at => not is_empty[at])

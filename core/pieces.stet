@@ -4,7 +4,7 @@ import ./floor { Floor }
 import ./frame { Frame }
 import ./methods { Method }
 import ./runs { Run }
-import ./spline { Knot, Spline }
+import ./spline { Knot }
 
 // The samples in an empty stretch that aren't bare floor, with any tails outside it.
 pub data Artifact {
@@ -62,14 +62,10 @@ pub fn fit(frame: Frame, artifacts: [Artifact], method: Method, threshold: F64) 
     }
   }
 
-  // Samples that are very close, beside their distance from the first, may round to one place.
-  knots.dedup_by(knot => knot.place)
-
-  // With no bends, the knots are joined by straight lines across the artifacts.
   heights = if knots.is_empty() {
     copy frame.heights
   } else {
-    Spline { knots }.heights_at(frame.places)
+    spline.join(knots).heights_at(frame.places)
   }
 
   Floor { heights, is_raised: List.filled_by(size, at => is_raised[at] and not frame.is_empty[at]) }

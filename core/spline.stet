@@ -66,6 +66,15 @@ pub fn fit(places: [F64], heights: [F64], weights: [F64], stiffness: F64) -> Spl
   Spline { knots }
 }
 
+// Straight lines from each knot to the next. The places must not fall.
+pub fn join(take knots: List<Knot>) -> Spline {
+  require not knots.is_empty()
+
+  // Samples that are very close, beside their distance from the first, may round to one place.
+  knots.dedup_by(knot => knot.place)
+  Spline { knots }
+}
+
 // Gaussian elimination, which needs no pivoting because the system is positive definite.
 fn solve(take rows: List<Row>) -> List<F64> {
   claim result.size == old rows.size

@@ -103,3 +103,15 @@ test "a trace with dead samples is separated as if they had never been measured"
     }
   }
 }
+
+test "a dead sample at an end of a clean slope makes no region, and has its neighbor's background" {
+  (at, neighbor) = each((0, 1), (99, 98))
+  found = separate(triangle([at]), :up, :fraction(0.1))
+  expect found.dead_samples == [at] and found.background[at] == found.background[neighbor]
+  expect found.regions is [region] and region.area.is_near(80.0, 1e-6)
+}
+
+test "a trace too short to spare a sample has no dead one" {
+  trace = Trace.from_values([0.0, -1e9, -999.0])
+  expect separate(trace, :up, :area(1.0), options: Options { noise: 1.0 }).dead_samples.is_empty()
+}
