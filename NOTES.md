@@ -3,7 +3,6 @@
 ## Open questions
 - Rules 5, 7 and 8 say "always", and the fit falls short of that. A broad, low peak on top of an arch can gain half its area, and declaring a stretch spoils a few answers in a hundred at most. How much error is acceptable? Until that's answered, the limits are those in README.md, which were set just above what the fit does today.
 - Rule 5 also fails on a tall dome, on short traces of smoothed noise, on clipped or padded floors, on low or widely varying counts, and on groups of overlapping peaks that are wider than `widest_peak`. README.md says what a user can do about each. Do any of them have to work unaided? The dome needs another kind of end for the spline, and the noisy ones another model of noise.
-- Should a dead sample within a region be left out of its area, or flag it? Today it's counted with no flag, since an area is the sum of the corrected trace, and one sample of -999 makes an area of 600 into -460.
 - Should the default `widest_peak` leave out breaks in the axis? Today two windows that are far apart get a width that's larger than either, and their drift is reported as peaks.
 
 ## Rules that must always hold
@@ -15,6 +14,7 @@
 6. Input that makes no sense is refused, with the reason. I never get a NaN or an infinity in an answer.
 7. Declaring empty a stretch that really is bare floor, however short, doesn't turn noise or drift into peaks, and doesn't spoil a peak's area.
 8. What lies inside a declared stretch doesn't hide the peaks away from it.
+9. A sample that's listed as dead changes no area and makes no region, however deep it is, beyond the loss of its own reading.
 
 ## Other rules
 - A margin that's a share is of the region's area under the chosen method.
@@ -34,5 +34,7 @@
 - An envelope that would pass well under a bare stretch is pinned to it, and the whole floor is then lifted to the middle of the noise. So it can end up a little above the stretch.
 - A threshold under 1 is refused, since a region's edges are drawn at one standard deviation.
 - A bump that's less than a quarter as high as the background's own bow beneath it is background. A peak's tail that's as low as that is cut to the length of the peak's taller part.
-- A dead sample is ignored by the fit, but outside an empty stretch it stays in the corrected trace and in any area.
+- In an area, a dead sample's neighbor is usable unless it's past an end of the trace or is listed as dead too. One in an empty stretch is usable. With one usable neighbor, the sample counts as that one's corrected value, and with none as 0.
+- A dead sample is in a region if the nearest live sample on either side is. The floor runs straight through it, and stays level if it's at an end of the trace.
+- A sample with no undeclared neighbor is dead only if it's also far below the nearest undeclared samples. No sample is dead if that would leave fewer than three.
 - A floor that hasn't settled after 20 passes is used as it stands.

@@ -38,7 +38,7 @@ This prints `57 to 63: area 80.0, the methods agree`. demo/main.stet is a fuller
 | `options.noise` | The noise's standard deviation, if you know it. |
 | `options.threshold` | How many standard deviations count as raised. The default is 5. |
 
-The result has a `background`, a `corrected` value and a label (`:background` or `:region(n)`) for each sample, the `regions`, and the `noise` and `widest_peak` that were used. A region has its samples `start..end`, its positions `from` and `to`, its `area`, its `areas` by method, and `is_uncertain`. Areas are in units of value times position, and are positive in the direction of the peaks. Bad input fails with a `Problem`, which prints as a sentence.
+The result has a `background`, a `corrected` value and a label (`:background` or `:region(n)`) for each sample, the `regions`, the indexes of the `dead_samples`, and the `noise` and `widest_peak` that were used. A region has its samples `start..end`, its positions `from` and `to`, its `area`, its `areas` by method, and `is_uncertain`. Areas are in units of value times position, and are positive in the direction of the peaks. Bad input fails with a `Problem`, which prints as a sentence.
 
 ## How it works
 
@@ -50,6 +50,8 @@ The noise is estimated from how far each sample is from the line through its nei
 
 The last two work around a stiff trend so that they can follow a curved background, and are lifted to the middle of the noise.
 
+A dead sample, such as a dropout or a marker of -9999, is left out of the noise and the fit. It stays in `corrected`, but in all three areas it counts as lying on the straight line between its neighbors' corrected values. If one neighbor is missing or dead too, it counts as level with the other, and if both are, as 0. `dead_samples` lists them in order, apart from those in empty stretches.
+
 Each empty stretch is first compared with the floor around it. If that runs through it, the stretch is bare: it's fitted like any other floor, and is never discounted. Otherwise it holds an artifact, such as a solvent front, a dip, a step or blanked values. That's left out of the fit, and the floor is carried across it, with a step if there is one.
 
 A million samples take 5 to 20 seconds, and under 200 MB. With artifacts in empty stretches it takes about twice as long.
@@ -59,7 +61,8 @@ A million samples take 5 to 20 seconds, and under 200 MB. With artifacts in empt
 - The flag measures disagreement, and not error. All three methods lose the far tails of a Lorentzian, and the base of a peak that's wider than `widest_peak`. Overlapping peaks count as one, so a group that's wider can lose half its area, not always flagged.
 - A peak that's cut off by an end of the trace, or by a break in the axis, is partly or wholly taken for background. A whole one that trails off close to an end can lose a fifth of its area, not always flagged. If it's also low, it can lose half, or now and then be missed.
 - Nothing under a few billionths of the tallest peak is found. So declare empty any sample that marks an overload with a vast number.
-- A dip against the direction of the peaks drags the background down around it, unless it's a single dead sample that's some 30 times as deep as the noise, or more. Under the hull, a deep one can make an area several times too large, though flagged, even two peak widths away. Declare all of it empty, with a little bare floor on each side. A dead sample within a region counts toward its area, with no flag, and can make it negative.
+- A dip against the direction of the peaks drags the background down around it, unless it's recognized as a dead sample. Under the hull, a deep one can make an area several times too large, though flagged, even two peak widths away. Declare all of it empty, with a little bare floor on each side.
+- A sample is dead if it's further below the three on each side of it than five times their range plus five times the noise. On bare floor that's some 30 times the noise, and on a peak's flank it's much more. So a dropout is missed if it's shallower, or within three samples of a break, a declared marker or another dropout of about its depth, or if `widest_peak` is under six spacings. It's then a dip like any other, and within a region it counts toward the area, with no flag. Declare it empty.
 - If the floor's slope changes across an empty stretch, the two sides are fitted as separate traces. On a clean trace that arches, part of the arch may then be reported as a region. So it may beside an artifact at an end of the trace. Artifacts at both feet of a broad peak on an arch can add a quarter to its area, with no flag.
 - A step of a few times the noise, or one that's small beside the background's own bend, may be taken for bare floor even though it's declared. It can leave a low region beside the stretch.
 - The flank of a peak whose top is declared empty is taken for background, unless the stretch is less than half as long as the flank.
@@ -78,7 +81,8 @@ Whenever `separate` returns a result:
 - A region is flagged exactly when two of its three areas differ by more than the margin.
 - Each corrected value is the trace's value minus the background.
 - A region's `from` and `to` are the positions of its first and last samples.
-- A region's `area` is the sum of its corrected values, each times the axis from halfway to one neighbor to halfway to the other, and negated for downward peaks. A break that's wider than `widest_peak` adds nothing. The default for that width, and the region's other two areas, are only tested.
+- A region's `area` is the sum of its corrected values, each times the axis from halfway to one neighbor to halfway to the other, and negated for downward peaks. The listed dead samples are replaced as described above, and a break that's wider than `widest_peak` adds nothing. The default for that width, and the region's other two areas, are only tested.
+- The dead samples are listed in rising order, and none is in an empty stretch. Finding them, and keeping them out of the fit, are only tested.
 
 About what's refused:
 
