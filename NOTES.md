@@ -3,7 +3,6 @@
 ## Open questions
 - Rules 5, 7 and 8 say "always", and the fit falls short of that. A broad, low peak on top of an arch can gain half its area, and declaring a stretch spoils a few answers in a hundred at most. How much error is acceptable? Until that's answered, the limits are those in README.md, which were set just above what the fit does today.
 - Rule 5 also fails on a tall dome, on short traces of smoothed noise, on clipped or padded floors, on low or widely varying counts, and on groups of overlapping peaks that are wider than `widest_peak`. README.md says what a user can do about each. Do any of them have to work unaided? The dome needs another kind of end for the spline, and the noisy ones another model of noise.
-- Should the default `widest_peak` leave out breaks in the axis? Today two windows that are far apart get a width that's larger than either, and their drift is reported as peaks.
 
 ## Rules that must always hold
 1. Every sample is background, or else is part of exactly one region.
@@ -15,6 +14,7 @@
 7. Declaring empty a stretch that really is bare floor, however short, doesn't turn noise or drift into peaks, and doesn't spoil a peak's area.
 8. What lies inside a declared stretch doesn't hide the peaks away from it.
 9. A sample that's listed as dead changes no area and makes no region, however deep it is, beyond the loss of its own reading.
+10. Making a break in the axis wider doesn't change the default width.
 
 ## Other rules
 - A margin that's a share is of the region's area under the chosen method.
@@ -30,7 +30,8 @@
 - For the noise, the samples outside the empty stretches are compared only with each other.
 - The loud and the blank parts of the empty stretches are left out of the noise. Their quiet parts give it alone if they have about 40 samples or more and are clearly quieter than the rest of the trace. If the quiet parts are too few, the loud ones are let in too, on the same terms. The noise is measured from sample to sample, so it reads low on a filtered trace, and the search for regions allows for that separately, which takes a long trace.
 - A trace that ever repeats a value from one sample to the next, and makes its smallest step at least eight times, is taken for a digitizer's. One such step is then noise, unless `noise` is given.
-- A `widest_peak` that's wider than the trace counts as the trace's width. One that's under two typical spacings, or a trillionth of the trace, is refused.
+- The default `widest_peak` is the narrowest width that's at least 16 typical spacings, and at least a fifth of the sum of the gaps that are no wider than itself. It's never more than the whole trace. It may be under a trillionth of it.
+- A `widest_peak` that's given and is wider than the trace counts as the trace's width. One that's under two typical spacings, or a trillionth of the trace, is refused.
 - An envelope that would pass well under a bare stretch is pinned to it, and the whole floor is then lifted to the middle of the noise. So it can end up a little above the stretch.
 - A threshold under 1 is refused, since a region's edges are drawn at one standard deviation.
 - A bump that's less than a quarter as high as the background's own bow beneath it is background. A peak's tail that's as low as that is cut to the length of the peak's taller part.

@@ -33,7 +33,7 @@ This prints `57 to 63: area 80.0, the methods agree`. demo/main.stet is a fuller
 | `direction` | `:up` or `:down`. |
 | `margin` | How far two methods' areas may differ: `:area(12.0)`, or `:fraction(0.05)` of the region's area. |
 | `empty` | Ranges of positions that have no peaks, ends included: bare floor, or an artifact to leave out. The background follows the trace there, apart from its noise. |
-| `options.widest_peak` | The width, from foot to foot, of the broadest feature to protect. **Set this one first.** Leave a little to spare. The default is a fifth of the trace, breaks included, or 16 samples if that's more. |
+| `options.widest_peak` | The width, from foot to foot, of the broadest feature to protect. **Set this one first.** Leave a little to spare. The default is a fifth of the trace, or 16 samples if that's more. A gap that's wider than the result is a break, and isn't counted. |
 | `options.method` | Which gives the background and draws the regions: `:asymmetric_smoothing` (the default), `:rolling_minimum` or `:convex_hull`. |
 | `options.noise` | The noise's standard deviation, if you know it. |
 | `options.threshold` | How many standard deviations count as raised. The default is 5. |

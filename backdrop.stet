@@ -31,7 +31,7 @@ pub data Options {
   method: Method = :asymmetric_smoothing,
 
   // The width, from foot to foot, of the broadest feature to keep out of the background. By default
-  // it's a fifth of the trace, or 16 samples if that's more.
+  // it's a fifth of the trace without its breaks, or 16 samples if that's more.
   widest_peak: F64? = none,
 
   // The standard deviation of the noise. By default it's estimated.

@@ -20,6 +20,10 @@ pub fn Stretch.covers(self, position: F64) -> Bool {
 // here, so that their squares are finite. The background there is drawn from the values themselves.
 const wildest = 1e100
 
+// A longer break is shortened to this many widths, so that a float can still tell the fractions of
+// the places beyond it apart.
+const longest_break = 1e6
+
 pub data Frame {
   // Distances from the first sample, in widths of the widest peak.
   places: List<F64>,
@@ -89,7 +93,7 @@ pub fn Frame.new(
 
   if not trace.span().is_finite() { fail :overflow }
   width = choose_width(trace, widest_peak)
-  places = trace.positions.map(position => (position - trace.positions[0]).abs() / width)
+  places = places_of(trace, width)
 
   upright = trace.values.map(value => if direction == :up { value } else { -value })
   var deviation = known_noise else noise.estimate(trace.positions, upright, is_empty)
@@ -169,14 +173,40 @@ fn mark_empty(trace: Trace, empty: [Stretch]) -> List<Bool> {
 
 // The width of the widest peak. No peak is wider than the trace, whatever was asked for.
 fn choose_width(trace: Trace, asked: F64?) -> F64 fails Problem {
-  spacing = trace.typical_spacing()
-  width = asked else return min(max(trace.span() / 5.0, 16.0 * spacing), trace.span())
+  width = asked else return default_width(trace)
 
   // Even a peak of one sample is two spacings wide, so a smaller width would silently hide every
-  // peak. The other bound keeps places small enough for a float to tell their fractions apart.
-  least = min(max(2.0 * spacing, trace.span() * 1e-12), trace.span())
+  // peak. The other bound keeps the width far above the rounding errors of the positions.
+  least = min(max(2.0 * trace.typical_spacing(), trace.span() * 1e-12), trace.span())
   if not width >= least { fail :widest_peak_below(least) }
   min(width, trace.span())
+}
+
+// The narrowest width that's at least 16 typical spacings, and at least a fifth of the axis that
+// it doesn't make into breaks.
+fn default_width(trace: Trace) -> F64 {
+  least = 16.0 * trace.typical_spacing()
+  var measured = 0.0
+  for gap in trace.gaps().sorted_by(gap => gap) {
+    width = max(least, measured / 5.0)
+    if gap > width { return width }
+    measured += gap
+  }
+
+  // There's no break. The span is the sum of the gaps, without its rounding errors.
+  min(max(least, trace.span() / 5.0), trace.span())
+}
+
+fn places_of(trace: Trace, width: F64) -> List<F64> {
+  claim result.size == trace.positions.size
+
+  if trace.span() / width <= longest_break {
+    return trace.positions.map(position => (position - trace.positions[0]).abs() / width)
+  }
+
+  var places: List<F64> = [0.0]
+  for at, gap in trace.gaps() { places.push(places[at] + min(gap / width, longest_break)) }
+  places
 }
 
 // Turns a height back into a value of the trace.

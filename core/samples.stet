@@ -75,10 +75,13 @@ internal fn Trace.samples_between(self, low: F64, high: F64) -> (Size, Size) {
   }
 }
 
-// The median distance from one sample to the next.
-pub fn Trace.typical_spacing(self) -> F64 {
-  median(List.filled_by(@positions.size - 1, at => (@positions[at + 1] - @positions[at]).abs()))
+// The distance from each sample to the next.
+internal fn Trace.gaps(self) -> List<F64> {
+  List.filled_by(@positions.size - 1, at => (@positions[at + 1] - @positions[at]).abs())
 }
+
+// The median distance from one sample to the next.
+pub fn Trace.typical_spacing(self) -> F64 { median(@gaps()) }
 
 // The length of axis that a sample stands for, which reaches halfway to each neighbor. Weighting
 // the samples by it is the trapezoid rule. A wider gap than `widest_gap` counts as an end.
