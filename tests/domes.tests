@@ -1,6 +1,10 @@
 // A smooth dome is background under the default method, however tall it is.
 
-import ./synthetic { Peak, altered, separate_either_way, spectrum }
+import backdrop { Stretch, Trace }
+import random
+import ./synthetic {
+  Peak, altered, expect_nearly_right, sampled, separate_either_way, sharp_peaks, spectrum,
+}
 
 fn dome(height: F64, x: F64) -> F64 { height * (1.0 - ((x - 500.0) / 500.0).powi(2)) }
 
@@ -22,5 +26,117 @@ test "peaks on a dome's flank and on its top keep their areas" {
     expect separate_either_way(trace, [], :asymmetric_smoothing, seed).regions is [flank, top]
       and peaks[0].is_measured_by(flank, 0.1)
       and peaks[1].is_measured_by(top, 0.1)
+  }
+}
+
+type Shape = parabola | lopsided | bowl | cosine | flat_topped | bell | glow
+
+// Its height, from about 0 to 1, at a position from 0 to 1000.
+fn Shape.at(self, x: F64) -> F64 {
+  from_middle = (x - 500.0) / 500.0
+  match self {
+    :parabola => dome(1.0, x)
+    :lopsided => 1.0 - ((from_middle - 0.5) / 1.5).powi(2)
+    :bowl => from_middle.powi(2)
+    :cosine => (1.1 * from_middle + 0.2).cos()
+    :flat_topped => 1.0 - from_middle.powi(4)
+    :bell => Peak { center: 400.0, width: 300.0, height: 1.0 }.at(x)
+    :glow => (1.0 + x / 150.0).powi(3) / ((1.0 + x / 150.0).exp() - 1.0) / 1.42
+  }
+}
+
+// The axis may be coarse or fine, even or uneven, and rising or falling.
+fn draw_trace(edit rng: random.Rng, shape: Shape, height: F64, peaks: [Peak], noise: F64) -> Trace {
+  (size, jitter) = ([500, 1000, 2000][rng.below(3)], [0.0, 0.8][rng.below(2)])
+  var positions =
+    List.filled_by(size + 1, at => (F64(at) + jitter * rng.float()) * 1000.0 / F64(size))
+  if rng.chance(0.5) { positions.reverse() }
+  altered(
+    sampled(positions, :slope, peaks, noise, rng.below(1_000_000)),
+    (x, y) => y + height * shape.at(x),
+  )
+}
+
+test "no dome is reported as peaks, whatever its shape and height" {
+  set_time_limit(120s)
+  shape = each(Shape.all)
+  for seed in 0..60 {
+    var rng = random.new(seed)
+    height = 10.0.pow(2.0 + 10.0 * rng.float().powi(2))
+    trace = draw_trace(edit rng, shape, height, [], [0.0, 1.0, 1.0][seed % 3])
+    expect separate_either_way(trace, [], :asymmetric_smoothing, seed).regions.is_empty()
+  }
+}
+
+// A sharp peak may be anywhere, and a broad one anywhere in the middle half.
+test "a peak keeps its area on a dome of any shape" {
+  set_time_limit(120s)
+  shape = each(Shape.all)
+  for seed in 0..60 {
+    var rng = random.new(seed)
+    (width, clearance) = [(4.0, 40.0), (25.0, 250.0)][rng.below(2)]
+    peak = Peak {
+      center: clearance + (1000.0 - 2.0 * clearance) * rng.float(),
+      width,
+      height: 50.0,
+    }
+
+    trace = draw_trace(edit rng, shape, 10.0.pow(2.0 + 2.5 * rng.float()), [peak], 1.0)
+    found = separate_either_way(trace, [], :asymmetric_smoothing, seed)
+    expect found.regions.any(region => peak.is_measured_by(region, 0.1))
+
+    // On any background, the noise now and then parts a sliver from a broad peak's tail.
+    expect found.regions.all(region => (region.from - peak.center).abs() < 8.0 * width)
+  }
+}
+
+test "a crowd of peaks, a declared step or a dip far off doesn't bring the dome back" {
+  set_time_limit(120s)
+  (height, seed) = (each(300.0, 3000.0, 30_000.0), each(0..4))
+  crowd = List.filled_by(30, n => Peak {
+    center: 40.0 + 31.0 * F64(n),
+    width: 3.0,
+    height: F64(40 + n * 37 % 60),
+  })
+
+  crowded = altered(spectrum(:level, crowd, 1.0, seed), (x, y) => y + dome(height, x))
+  expect_nearly_right(
+    separate_either_way(crowded, [], :asymmetric_smoothing, seed),
+    crowd,
+    0.1,
+    0.0,
+  )
+
+  plain = altered(spectrum(:level, sharp_peaks, 1.0, seed), (x, y) => y + dome(height, x))
+  stepped = altered(plain, (x, y) => if x > 350.0 { y + 100.0 } else { y })
+  empty = [Stretch { from: 320.0, to: 380.0 }, Stretch { from: 960.0, to: 1000.0 }]
+  expect_nearly_right(
+    separate_either_way(stepped, empty, :asymmetric_smoothing, seed),
+    sharp_peaks,
+    0.1,
+    0.0,
+  )
+
+  dipped = altered(plain, (x, y) => y - Peak { center: 350.0, width: 4.0, height: 100.0 }.at(x))
+  expect separate_either_way(dipped, [], :asymmetric_smoothing, seed).regions
+    .any(region => sharp_peaks[2].is_measured_by(region, 0.1))
+}
+
+test "each window of a broken axis may have a dome of its own" {
+  set_time_limit(120s)
+  (distance, height) = (each(1e5, 1e9), each(300.0, 30_000.0))
+  positions = List.filled_by(1000, at => F64(at / 500) * distance + F64(at % 500))
+  peaks = [100.0, distance + 250.0].map(center => Peak { center, width: 4.0, height: 50.0 })
+  for seed in 0..10 {
+    trace = altered(sampled(positions, :level, peaks, 1.0, seed), (x, y) => {
+      y + if x < distance { dome(height, 2.0 * x) } else { dome(height / 2.0, x - distance) }
+    })
+
+    expect_nearly_right(
+      separate_either_way(trace, [], :asymmetric_smoothing, seed),
+      peaks,
+      0.1,
+      0.0,
+    )
   }
 }
