@@ -3,6 +3,7 @@
 
 import ./cells { Cell, cells_per_peak }
 import ./continuity { Survey, fewest_cells }
+import ./dome
 import ./frame { Frame }
 import ./pieces { Artifact }
 import ./runs { Run }
@@ -25,6 +26,9 @@ const close_context = 0.25
 // No step is more than this many times the range of the trace.
 const largest_step = 2.0
 
+// Only a plain dome that dwarfs the steps is leveled, since a polynomial would follow them too.
+const dome_bar = dome.Bar { gain: 3000.0, price: 0.8 }
+
 // Returns them in order.
 pub fn find(frame: Frame) -> List<Artifact> {
   claim result.all(artifact => artifact.run.end <= frame.places.size)
@@ -32,9 +36,18 @@ pub fn find(frame: Frame) -> List<Artifact> {
   stretches = runs.find(frame.is_empty)
   if stretches.is_empty() { return [] }
 
-  // The first search for peaks trusts none of the stretches.
+  // A dome's bend would hide a step, or pass for one.
+  undeclared = frame.is_empty.map(is_empty => if is_empty { 0.0 } else { 1.0 })
+  var flat = dome.remove(frame, undeclared, dome_bar) else copy frame
+
+  // Much of the ripple may be the steps themselves, and they mustn't be lost in it.
+  flat.rounding = max(flat.rounding / 2.0, frame.rounding)
+
+  // The first search for peaks trusts none of the stretches. A peak that's right beside one then
+  // has no floor on that side, and could pass for part of a dome.
   var artifacts = stretches.map(run => Artifact { run, step: 0.0 })
-  var floor = pieces.fit(frame, artifacts, :asymmetric_smoothing, survey_threshold)
+  var floor =
+    pieces.fit(flat, artifacts, :asymmetric_smoothing, survey_threshold, may_have_dome: false)
   for number in 1..stretches.size {
     (left, right) = (stretches[number - 1], stretches[number])
     if not may_be_all_peak(frame, left, right) { continue }
@@ -42,7 +55,7 @@ pub fn find(frame: Frame) -> List<Artifact> {
   }
 
   for round in 0..most_rounds {
-    artifacts = find_once(frame, Survey.new(frame, floor.is_raised), stretches, round == 0)
+    artifacts = find_once(flat, Survey.new(flat, floor.is_raised), stretches, round == 0)
     if artifacts.is_empty() { return [] }
     floor = pieces.fit(frame, artifacts, :asymmetric_smoothing, survey_threshold)
     if artifacts.all(artifact => artifact.step == some(0.0)) { break }

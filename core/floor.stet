@@ -1,6 +1,7 @@
 // Fits a floor again and again, each time discounting what stood well above the last one.
 
 import ./cells
+import ./dome
 import ./frame { Frame }
 import ./methods { Method }
 import ./misfit
@@ -11,6 +12,14 @@ import ./spline { Knot }
 // Most traces settle in a few passes. The rest have an edge that moves back and forth in the noise.
 const most_passes = 20
 
+// A dome hides the low peaks on it, and those distort the dome. So they take turns.
+const most_dome_rounds = 4
+
+// At a higher price more of a dome is left as ripple, and at a lower one the polynomial follows the
+// peaks that haven't been found yet. Until some are found, they hide most of what a dome gains.
+const dome_bar = dome.Bar { gain: 100.0, price: 0.17 }
+const first_dome_bar = dome.Bar { ..dome_bar, gain: 10.0 }
+
 // The weight of a sample just beside a region, where a peak's tail may be hidden in the noise.
 const flank_weight = 0.01
 
@@ -20,7 +29,41 @@ const widest_gap = 1.25
 // A height for each sample, and whether the sample stands above it.
 pub data Floor { heights: List<F64>, is_raised: List<Bool> } where heights.size == is_raised.size
 
-pub fn fit(frame: Frame, method: Method, threshold: F64) -> Floor {
+// Only asymmetric smoothing levels a dome first.
+pub fn fit(frame: Frame, method: Method, threshold: F64, may_have_dome: Bool = true) -> Floor {
+  claim result.heights.size == frame.places.size
+  claim every at, is_raised in result.is_raised { not (is_raised and frame.is_empty[at]) }
+
+  if method != :asymmetric_smoothing or not may_have_dome {
+    return settle(frame, method, threshold, search(frame, method, threshold))
+  }
+
+  var flat = dome.remove(frame, List.filled(frame.places.size, 1.0), first_dome_bar) else copy frame
+  var first = search(flat, method, threshold)
+  for round in 1..most_dome_rounds {
+    next = dome.remove(frame, weigh(frame, first.is_raised), dome_bar) else copy frame
+    if round == 1 and next.heights == flat.heights { break }
+    is_last = round + 1 == most_dome_rounds or next.heights == flat.heights
+    flat = next
+
+    // A crest of the ripple that was discounted would stay for good, so only clear peaks are.
+    first = search(flat, method, if is_last { threshold } else { 2.0 * threshold })
+    if is_last { break }
+  }
+
+  var floor = settle(flat, method, threshold, first)
+  for at, height in frame.heights { floor.heights[at] += height - flat.heights[at] }
+  floor
+}
+
+// The first pass, which has no peaks to discount yet.
+fn search(frame: Frame, method: Method, threshold: F64) -> Floor {
+  fit_once(frame, method, threshold, List.filled(frame.places.size, false), true)
+}
+
+fn settle(frame: Frame, method: Method, threshold: F64, take first: Floor) -> Floor {
+  require first.heights.size == frame.places.size
+  proved require every at, is_raised in first.is_raised { not (is_raised and frame.is_empty[at]) }
   claim result.heights.size == frame.places.size
   claim every at, is_raised in result.is_raised { not (is_raised and frame.is_empty[at]) }
 
@@ -30,7 +73,7 @@ pub fn fit(frame: Frame, method: Method, threshold: F64) -> Floor {
     high = max(high, height)
   }
 
-  var floor = fit_once(frame, method, threshold, List.filled(frame.places.size, false), true)
+  var floor = first
   for _ in 1..most_passes {
     // With every sample raised, there would be nothing to fit.
     if not floor.is_raised.has(false) { break }

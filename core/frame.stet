@@ -41,7 +41,7 @@ pub data Frame {
   // The standard deviation of the noise, as a height.
   noise: F64,
 
-  // The height below which a difference could be an effect of rounding.
+  // The height below which a difference could be an effect of rounding, or of leveling a dome.
   rounding: F64,
 
   // How many samples a peak of the widest width has.

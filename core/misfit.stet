@@ -57,7 +57,8 @@ fn wander(averaged: [Cell], floor: [F64]) -> F64 {
   (3.0 * mean_square(jumps).sqrt()).hypot(0.4 * median(averaged.map(cell => cell.noise)))
 }
 
-fn mean_square(misses: [F64]) -> F64 {
+// The misses have to be distances.
+pub fn mean_square(misses: [F64]) -> F64 {
   require not misses.is_empty()
 
   limit = largest_miss * median(misses)

@@ -17,7 +17,13 @@ pub data Artifact {
 
 // One curve that had to climb a step would miss on both sides, and so would two curves that ended
 // there, if the background is bent. So the steps are taken out for the fit, and then put back.
-pub fn fit(frame: Frame, artifacts: [Artifact], method: Method, threshold: F64) -> Floor {
+pub fn fit(
+  frame: Frame,
+  artifacts: [Artifact],
+  method: Method,
+  threshold: F64,
+  may_have_dome: Bool = true,
+) -> Floor {
   require artifacts.all(artifact => artifact.run.end <= frame.places.size)
   claim result.heights.size == frame.places.size
   claim every at, is_raised in result.is_raised { not (is_raised and frame.is_empty[at]) }
@@ -25,7 +31,7 @@ pub fn fit(frame: Frame, artifacts: [Artifact], method: Method, threshold: F64) 
     not (is_raised and is_in_artifact(artifacts, at))
   }
 
-  if artifacts.is_empty() { return floor.fit(frame, method, threshold) }
+  if artifacts.is_empty() { return floor.fit(frame, method, threshold, may_have_dome) }
 
   size = frame.places.size
   var is_fitted = List.filled(size, true), is_joined = List.filled(size, true)
@@ -53,7 +59,7 @@ pub fn fit(frame: Frame, artifacts: [Artifact], method: Method, threshold: F64) 
     part.skipped_after = piece.end - 1 - samples[samples.size - 1]
     for number, at in samples { part.heights[number] -= shifts[at] }
 
-    fitted = floor.fit(part, method, threshold)
+    fitted = floor.fit(part, method, threshold, may_have_dome)
     for number, at in samples {
       invariant every other in 0..size { is_fitted[other] or not is_raised[other] }
 
