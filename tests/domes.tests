@@ -140,3 +140,9 @@ test "each window of a broken axis may have a dome of its own" {
     )
   }
 }
+
+test "a dome that bends by more than the noise from sample to sample doesn't hide a peak" {
+  peak = Peak { center: 100.0, width: 4.0, height: 50.0 }
+  trace = altered(spectrum(:level, [peak], 1.0), (x, y) => y + dome(1e8, x))
+  expect_nearly_right(separate_either_way(trace, [], :asymmetric_smoothing, 0), [peak], 0.1, 0.0)
+}
