@@ -146,3 +146,13 @@ test "a dome that bends by more than the noise from sample to sample doesn't hid
   trace = altered(spectrum(:level, [peak], 1.0), (x, y) => y + dome(1e8, x))
   expect_nearly_right(separate_either_way(trace, [], :asymmetric_smoothing, 0), [peak], 0.1, 0.0)
 }
+
+test "however tall a dome is, the noise is the trace's own" {
+  set_time_limit(120s)
+  shape = each(Shape.all)
+  for seed in 0..30 {
+    var rng = random.new(seed)
+    trace = draw_trace(edit rng, shape, 10.0.pow(2.0 + 6.0 * rng.float()), sharp_peaks, 1.0)
+    expect separate_either_way(trace, [], :asymmetric_smoothing, seed).noise.is_near(1.0, 0.5)
+  }
+}
