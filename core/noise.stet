@@ -36,7 +36,45 @@ pub fn estimate(positions: [F64], values: [F64], is_empty: [Bool]) -> F64 {
 
   // An artifact mustn't hide a digitizer's steps, but they may only show in the empty stretches.
   step = max(resolution(values), resolution(undeclared.map(at => values[at])))
-  max(choose(inside, outside), step / 12.0.sqrt())
+  var deviation = choose(inside, outside)
+  if is_bent(outside) {
+    deviation = deviation.min_ignoring_nan(spread_about_cubics(positions, values, undeclared))
+  }
+
+  max(deviation, step / 12.0.sqrt())
+}
+
+// Noise cancels out of a block's mean deviation, even if it's been filtered. A dome's bend doesn't.
+fn is_bent(deviations: [F64]) -> Bool {
+  var means = List<F64>()
+  for block in deviations.chunks(block_size) { means.push(block.sum() / F64(block.size)) }
+  deviations.size >= block_size and spread(means) > spread(deviations) / 2.0
+}
+
+// The noise by how far each five of these samples in a row are from a cubic, which cancels a bend.
+fn spread_about_cubics(positions: [F64], values: [F64], samples: [Size]) -> F64 {
+  require positions.size == values.size, samples.all(at => at < values.size)
+
+  var deviations = List<F64>()
+  for end in 5..=samples.size {
+    // This is their fourth divided difference, scaled to have the noise of one sample.
+    five = samples[end - 5..end]
+    length = positions[five[4]] - positions[five[0]]
+    var total = 0.0, squares = 0.0
+    for at in five {
+      var weight = 1.0
+      for other in five {
+        if other != at { weight *= length / (positions[at] - positions[other]) }
+      }
+
+      total += weight * (values[at] - values[five[2]])
+      squares += weight * weight
+    }
+
+    deviations.push(total / squares.sqrt())
+  }
+
+  spread(deviations)
 }
 
 // How far a sample is from the line through two others, scaled to have the noise of one sample.

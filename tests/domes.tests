@@ -156,3 +156,15 @@ test "however tall a dome is, the noise is the trace's own" {
     expect separate_either_way(trace, [], :asymmetric_smoothing, seed).noise.is_near(1.0, 0.5)
   }
 }
+
+// No polynomial of a low enough degree gets these right to within their noise.
+test "a clean dome with steep ends or a narrow top has no regions" {
+  (size, number) = (each(201, 1001), each(0..8))
+  along = List.filled_by(size, at => 2.0 * F64(at) / F64(size - 1) - 1.0)
+  steep = along.map(x => (1.0 - (x / (1.02 + 0.05 * F64(number))).powi(2)).sqrt())
+  narrow = along.map(x => 1.0 / (1.0 + ((x - 0.2) / (0.5 + 0.1 * F64(number))).powi(2)))
+  for values in [steep, narrow] {
+    expect separate_either_way(Trace.from_values(values), [], :asymmetric_smoothing, number).regions
+      .is_empty()
+  }
+}
