@@ -83,9 +83,9 @@ test "however far off another window is, each peak keeps its area" {
   if is_falling { positions.reverse() }
   peaks = [250.0, distance + 250.0].map(center => Peak { center, width: 4.0, height: 50.0 })
   var rng = random.new(1)
-  (noise, slope) = (each(0.0, 0.5), if distance < 1e9 { 0.0 } else { 0.06 })
+  noise = each(0.0, 0.5)
   values = List.filled_by(1000, at => {
-    slope * F64(at % 500) + peaks.sum(peak => peak.at(positions[at])) + noise * rng.normal()
+    0.06 * F64(at % 500) + peaks.sum(peak => peak.at(positions[at])) + noise * rng.normal()
   })
 
   found = separate(Trace.new(positions, values), :up, :fraction(0.1))
