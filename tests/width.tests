@@ -2,7 +2,7 @@
 
 import backdrop { Trace, separate }
 import random
-import ./synthetic { Peak, expect_nearly_right, spectrum }
+import ./synthetic { Peak, expect_nearly_right, separate_either_way, spectrum }
 
 fn default_width(positions: [F64]) -> F64 {
   separate(Trace.new(positions, List.filled(positions.size, 5.0)), :up, :fraction(0.1)).widest_peak
@@ -100,4 +100,26 @@ test "a stray sample at a vast distance changes neither the width nor an area" {
   found = separate(stray, :up, :fraction(0.1))
   expect found.widest_peak == 200.0
   expect_nearly_right(found, [peak], 0.05, 0.0)
+}
+
+test "the drift on one side of a break makes no regions on the other, however short the break is" {
+  set_time_limit(120s)
+  for seed in 0..100 {
+    var rng = random.new(seed)
+    distance = 700.0 + 2000.0 * rng.float().powi(2)
+    positions = List.filled_by(1000, at => F64(at / 500) * distance + F64(at % 500))
+    peaks = [250.0, distance + 250.0].map(center => Peak { center, width: 4.0, height: 50.0 })
+    drifts = List.filled_by(
+      2,
+      _ => (1000.0 * rng.float(), 0.2 * rng.normal(), [0.0, 300.0, 3000.0][rng.below(3)]),
+    )
+    values = List.filled_by(1000, at => {
+      ((level, slope, dome), x) = (drifts[at / 500], F64(at % 500))
+      drift = level + slope * x + dome * (1.0 - (x / 250.0 - 1.0).powi(2))
+      drift + peaks.sum(peak => peak.at(positions[at])) + rng.normal()
+    })
+
+    found = separate_either_way(Trace.new(positions, values), [], :asymmetric_smoothing, seed)
+    expect_nearly_right(found, peaks, 0.1, 0.0)
+  }
 }
