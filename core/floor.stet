@@ -29,7 +29,7 @@ const widest_gap = 1.25
 // A height for each sample, and whether the sample stands above it.
 pub data Floor { heights: List<F64>, is_raised: List<Bool> } where heights.size == is_raised.size
 
-// Only asymmetric smoothing levels a dome first.
+// Only asymmetric smoothing levels a dome first, and parts the windows on either side of a break.
 pub fn fit(frame: Frame, method: Method, threshold: F64, may_have_dome: Bool = true) -> Floor {
   claim result.heights.size == frame.places.size
   claim every at, is_raised in result.is_raised { not (is_raised and frame.is_empty[at]) }
@@ -39,12 +39,14 @@ pub fn fit(frame: Frame, method: Method, threshold: F64, may_have_dome: Bool = t
   }
 
   var flat = dome.remove(frame, List.filled(frame.places.size, 1.0), first_dome_bar) else copy frame
+  flat.open_breaks()
   var first = search(flat, method, threshold)
   for round in 1..most_dome_rounds {
     next = dome.remove(frame, weigh(frame, first.is_raised), dome_bar) else copy frame
     if round == 1 and next.heights == flat.heights { break }
     is_last = round + 1 == most_dome_rounds or next.heights == flat.heights
-    flat = next
+    flat.heights = take next.heights
+    flat.rounding = next.rounding
 
     // A crest of the ripple that was discounted would stay for good, so only clear peaks are.
     first = search(flat, method, if is_last { threshold } else { 2.0 * threshold })

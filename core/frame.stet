@@ -212,6 +212,19 @@ fn places_of(trace: Trace, width: F64) -> List<F64> {
 // Turns a height back into a value of the trace.
 pub fn Frame.value_of(self, height: F64) -> F64 { @origin + height * @unit }
 
+// Lengthens the breaks, so that a curve can bend from one window to the next at next to no cost.
+pub fn Frame.open_breaks(edit self) {
+  claim @places.size == old @places.size and @is_empty == old @is_empty
+
+  breaks = List.filled_by(@places.size, at => at > 0 and @places[at] - @places[at - 1] > 1.0)
+  share = longest_break / F64(breaks.count(is_break => is_break))
+  var shift = 0.0
+  for at, is_break in breaks {
+    if is_break { shift += share }
+    @places[at] += shift
+  }
+}
+
 // A frame of just these samples, in the same units. Those that are skipped leave a break.
 pub fn Frame.select(self, samples: [Size]) -> Frame {
   require not samples.is_empty(), samples.all(at => at < @places.size)
