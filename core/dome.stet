@@ -3,6 +3,7 @@
 // dome's height. A polynomial keeps its bend to the end, and is too stiff to follow a peak.
 
 import ./cells { cells_per_peak }
+import ./envelope
 import ./frame { Frame }
 import ./misfit
 import ./polynomial { Fitter }
@@ -10,12 +11,18 @@ import ./runs { Run }
 import ./statistics { median }
 
 // With more degrees for each width of the widest peak, a polynomial could pass for such a peak.
-const degrees_per_width = 4.0
+const degrees_per_width = 4.1
 const highest_degree = 24
 const samples_per_degree = 4
 
 // The search for a better degree ends after this many in a row that are no better.
 const patience = 6
+
+// A gentler background is better left to the spline, which is less drawn to faint peaks. A dome has
+// to stray from a line by this many times a sample's noise, or else bow at an end by this many
+// times a cell's.
+const least_stray = 50.0
+const least_end_bow = 4.0
 
 // A polynomial gains fast if the later half of its degrees cut the squared misses by this factor.
 const fast_gain = 30.0
@@ -34,20 +41,16 @@ data Remainder { heights: List<F64>, ripple: F64 }
 // The mean of how far some samples are above a polynomial.
 data Miss { height: F64, weight: F64 }
 
-// Returns the frame with the dome of each unbroken window leveled, or none if it has no dome.
+// Returns the frame with the dome of each wide window leveled, or none if it has no dome.
 pub fn remove(frame: Frame, weights: [F64], bar: Bar) -> Frame? {
   require weights.size == frame.places.size
   claim if result is some(flat) {
     flat.places.size == frame.places.size and flat.is_empty == frame.is_empty
   }
 
-  var flat: Frame? = none, start = 0
-  for end in 1..=weights.size {
-    if end < weights.size and frame.places[end] - frame.places[end - 1] <= 1.0 { continue }
-    window = Run { start, end }
-    start = end
-
-    left = without_dome(frame, window, weights[window.start..end], bar) else continue
+  var flat: Frame? = none
+  for window in frame.wide_windows() {
+    left = without_dome(frame, window, weights[window.start..window.end], bar) else continue
     var leveled = flat.take() else copy frame
     for at, height in left.heights { leveled.heights[window.start + at] = height }
     leveled.rounding = max(leveled.rounding, left.ripple)
@@ -93,7 +96,13 @@ fn without_dome(frame: Frame, window: Run, weights: [F64], bar: Bar) -> Remainde
     if degree - best_degree >= patience { break }
   }
 
-  if not line_squares > bar.gain * best_squares { return none }
+  is_tall = line_squares > (least_stray * frame.noise).powi(2) * weights.sum()
+  cell_noise = frame.noise / (frame.density / cells_per_peak).sqrt()
+  bow = end_bow(places, List.filled_by(best.size, at => heights[at] - best[at]))
+  if not (line_squares > bar.gain * best_squares
+      and (is_tall or bow > least_end_bow * cell_noise)) {
+    return none
+  }
 
   // A polynomial that was still gaining fast when the degrees ran out leaves an uneven ripple, with
   // crests far above its usual height. One that was only following a peak gains more slowly.
@@ -102,6 +111,25 @@ fn without_dome(frame: Frame, window: Run, weights: [F64], bar: Bar) -> Remainde
     ripple: ripple_of(average(frame, best, weights)) * if is_cut_short { 3.0 } else { 1.0 },
     heights: best.map(miss => miss + 0.5),
   }
+}
+
+// How far a curve rises above its chord within one width of an end, at the end where that's more.
+fn end_bow(places: [F64], curve: [F64]) -> F64 {
+  require curve.size == places.size, not places.is_empty()
+
+  // A sample is often exactly one width from an end, and rounding mustn't decide whether it counts.
+  (last, reach) = (places.size - 1, 1.0 + 1e-6)
+  first_end = places[1..].partition_point(place => place - places[0] <= reach)
+  last_start = places[..last].partition_point(place => places[last] - place > reach)
+  var bow = 0.0
+  for (left, right) in [(0, first_end), (last_start, last)] {
+    middle = (left + right) / 2
+    bow = bow.max_ignoring_nan(
+      curve[middle] - envelope.on_chord(places, curve, left, right, middle)
+    )
+  }
+
+  bow
 }
 
 // Takes the means of about a cell's worth of samples at a time, apart from the discounted ones.

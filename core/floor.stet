@@ -38,24 +38,38 @@ pub fn fit(frame: Frame, method: Method, threshold: F64, may_have_dome: Bool = t
     return settle(frame, method, threshold, search(frame, method, threshold))
   }
 
-  var flat = dome.remove(frame, List.filled(frame.places.size, 1.0), first_dome_bar) else copy frame
-  flat.open_breaks()
-  var first = search(flat, method, threshold)
-  for round in 1..most_dome_rounds {
-    next = dome.remove(frame, weigh(frame, first.is_raised), dome_bar) else copy frame
-    if round == 1 and next.heights == flat.heights { break }
-    is_last = round + 1 == most_dome_rounds or next.heights == flat.heights
-    flat.heights = take next.heights
-    flat.rounding = next.rounding
-
-    // A crest of the ripple that was discounted would stay for good, so only clear peaks are.
-    first = search(flat, method, if is_last { threshold } else { 2.0 * threshold })
-    if is_last { break }
-  }
-
-  var floor = settle(flat, method, threshold, first)
+  var parted = copy frame
+  parted.open_breaks()
+  plain = search(parted, method, threshold)
+  flat = level(parted, plain, threshold) else return settle(parted, method, threshold, plain)
+  var floor = settle(flat, method, threshold, search(flat, method, threshold))
   for at, height in frame.heights { floor.heights[at] += height - flat.heights[at] }
   floor
+}
+
+// The frame without its dome, or none if it has none. `plain` is a first pass with the dome left
+// in.
+fn level(frame: Frame, plain: Floor, threshold: F64) -> Frame? {
+  require plain.heights.size == frame.places.size
+  claim if result is some(flat) {
+    flat.places.size == frame.places.size and flat.is_empty == frame.is_empty
+  }
+
+  // That pass may have raised parts of the dome too, so only its clearest peaks are trusted.
+  is_clear = raised.clear_of_bow(frame, plain.heights, plain.is_raised)
+  var discounted = copy is_clear
+  var flat = try dome.remove(frame, weigh(frame, discounted), first_dome_bar)
+  for round in 1..most_dome_rounds {
+    // A crest of the ripple that was discounted would stay for good, so later rounds ask for more.
+    found =
+      search(flat, :asymmetric_smoothing, if round == 1 { threshold } else { 2.0 * threshold })
+    next = List.filled_by(is_clear.size, at => is_clear[at] or found.is_raised[at])
+    if round > 1 and next == discounted { break }
+    discounted = next
+    flat = try dome.remove(frame, weigh(frame, discounted), dome_bar)
+  }
+
+  flat
 }
 
 // The first pass, which has no peaks to discount yet.

@@ -4,6 +4,7 @@
 import ./dead
 import ./noise
 import ./problem { Problem }
+import ./runs { Run }
 import ./samples { Trace }
 
 // Which way the peaks point: up for emission or absorbance, and down for transmittance.
@@ -212,16 +213,30 @@ fn places_of(trace: Trace, width: F64) -> List<F64> {
 // Turns a height back into a value of the trace.
 pub fn Frame.value_of(self, height: F64) -> F64 { @origin + height * @unit }
 
-// Lengthens the breaks, so that a curve can bend from one window to the next at next to no cost.
+// The runs of samples between the breaks that are wider than any peak, and so have a floor of their
+// own.
+pub fn Frame.wide_windows(self) -> List<Run> {
+  claim result.all(window => window.end <= @places.size)
+
+  var windows = List<Run>(), start = 0
+  for end in 1..=@places.size {
+    if end < @places.size and @places[end] - @places[end - 1] <= 1.0 { continue }
+    if @places[end - 1] - @places[start] > 1.0 { windows.push(Run { start, end }) }
+    start = end
+  }
+
+  windows
+}
+
+// Lengthens the breaks around those windows, so that a curve can bend across at next to no cost.
 pub fn Frame.open_breaks(edit self) {
   claim @places.size == old @places.size and @is_empty == old @is_empty
 
-  breaks = List.filled_by(@places.size, at => at > 0 and @places[at] - @places[at - 1] > 1.0)
-  share = longest_break / F64(breaks.count(is_break => is_break))
-  var shift = 0.0
-  for at, is_break in breaks {
-    if is_break { shift += share }
-    @places[at] += shift
+  edges = @wide_windows().flat_map(window => [window.start, window.end]).filter(at => at > 0)
+  var passed = 0
+  for at in 0..@places.size {
+    while edges.get(passed) == some(at) { passed += 1 }
+    if passed > 0 { @places[at] += longest_break * F64(passed) / F64(edges.size) }
   }
 }
 

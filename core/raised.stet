@@ -8,6 +8,9 @@ import ./statistics
 // A bump has to be this high, as a share of how far the floor beneath it bows.
 const share_of_bow = 0.25
 
+// What a floor misses of a dome is never this high.
+const clear_share_of_bow = 2.0
+
 // It takes this many separate means to measure how they scatter.
 const enough_means = 100
 
@@ -163,6 +166,21 @@ fn above_bow(places: [F64], floor: [F64], excess: [F64], run: Run, reach_of_nois
     start: if is_left_cut { run.start + first - longest } else { run.start },
     end: if is_right_cut { run.start + end + longest } else { run.end },
   }
+}
+
+// Marks the raised runs that are too high to be part of a dome that the floor has cut under.
+pub fn clear_of_bow(frame: Frame, floor: [F64], is_raised: [Bool]) -> List<Bool> {
+  require floor.size == frame.places.size, is_raised.size == floor.size
+  claim result.size == floor.size
+
+  var is_clear = List.filled(floor.size, false)
+  for run in runs.find(is_raised) {
+    least = clear_share_of_bow * bow(frame.places, floor, run) + 3.0 * frame.noise
+    tall = run.samples_where(at => frame.heights[at] - floor[at] > least)
+    if not tall.is_empty() { is_clear[run.start..run.end].fill(true) }
+  }
+
+  is_clear
 }
 
 // The noise adds to the highest sample, so a low bump's height is taken to be twice its mean.

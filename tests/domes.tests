@@ -3,7 +3,7 @@
 import backdrop { Stretch, Trace }
 import random
 import ./synthetic {
-  Peak, altered, expect_nearly_right, sampled, separate_either_way, sharp_peaks, spectrum,
+  Drift, Peak, altered, expect_nearly_right, sampled, separate_either_way, sharp_peaks, spectrum,
 }
 
 fn dome(height: F64, x: F64) -> F64 { height * (1.0 - ((x - 500.0) / 500.0).powi(2)) }
@@ -166,5 +166,18 @@ test "a clean dome with steep ends or a narrow top has no regions" {
   for values in [steep, narrow] {
     expect separate_either_way(Trace.from_values(values), [], :asymmetric_smoothing, number).regions
       .is_empty()
+  }
+}
+
+test "a broad peak close to an end isn't taken for the bend of a gentle background" {
+  set_time_limit(120s)
+  (drift, noise) = (each(Drift.all), each(0.1, 1.0))
+  for seed in 0..60 {
+    var rng = random.new(seed)
+    width = 4.0 + 26.0 * rng.float()
+    peak = Peak { center: (3.0 + 2.0 * rng.float()) * width, width, height: 50.0 }
+    found =
+      separate_either_way(spectrum(drift, [peak], noise, seed), [], :asymmetric_smoothing, seed)
+    expect found.regions.any(region => peak.is_measured_by(region, 0.2))
   }
 }

@@ -1,8 +1,8 @@
 // The default `widest_peak` counts only the axis that was measured.
 
-import backdrop { Trace, separate }
+import backdrop { Options, Trace, separate }
 import random
-import ./synthetic { Peak, expect_nearly_right, separate_either_way, spectrum }
+import ./synthetic { Drift, Peak, expect_nearly_right, sampled, separate_either_way, spectrum }
 
 fn default_width(positions: [F64]) -> F64 {
   separate(Trace.new(positions, List.filled(positions.size, 5.0)), :up, :fraction(0.1)).widest_peak
@@ -121,5 +121,17 @@ test "the drift on one side of a break makes no regions on the other, however sh
 
     found = separate_either_way(Trace.new(positions, values), [], :asymmetric_smoothing, seed)
     expect_nearly_right(found, peaks, 0.1, 0.0)
+  }
+}
+
+test "windows that are narrower than the widest peak still share one floor" {
+  set_time_limit(120s)
+  positions = List.filled_by(1001, at => F64(at)).filter(x => x % 200.0 <= 40.0)
+  (drift, noise) = (each(Drift.all), each(0.0, 0.1))
+  for seed in 0..16 {
+    peak = Peak { center: 412.0 + F64(seed), width: 3.0, height: 50.0 }
+    trace = sampled(positions, drift, [peak], noise, seed)
+    found = separate(trace, :up, :fraction(0.1), options: Options { widest_peak: 100.0 })
+    expect_nearly_right(found, [peak], 0.03, 0.0)
   }
 }
