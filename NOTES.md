@@ -1,8 +1,7 @@
 # Notes
 
 ## Open questions
-- Rules 5, 7 and 8 say "always", and the fit falls short of that. A broad, low peak on top of an arch can gain half its area, and declaring a stretch spoils a few answers in a hundred at most. How much error is acceptable? Until that's answered, the limits are those in README.md, which were set just above what the fit does today.
-- Rule 5 also fails on a tall dome, on short traces of smoothed noise, on clipped or padded floors, on low or widely varying counts, and on groups of overlapping peaks that are wider than `widest_peak`. README.md says what a user can do about each. Do any of them have to work unaided? The dome needs another kind of end for the spline, and the noisy ones another model of noise.
+- Rule 11 says "any height", and the fit falls short of that for a peak on a very tall dome that isn't close to a polynomial. README.md gives the limit. Is that enough?
 
 ## Rules that must always hold
 1. Every sample is background, or else is part of exactly one region.
@@ -15,12 +14,15 @@
 8. What lies inside a declared stretch doesn't hide the peaks away from it.
 9. A sample that's listed as dead changes no area and makes no region, however deep it is, beyond the loss of its own reading.
 10. Making a break in the axis wider doesn't change the default width.
+11. A smooth dome alone, of any height, isn't reported as peaks by the default method, and doesn't spoil the area of a peak on it.
+
+Rules 5, 7 and 8 hold within the limits in README.md. Smoothed noise, clipped or padded floors, and low or widely varying counts don't have to work unaided.
 
 ## Other rules
 - A margin that's a share is of the region's area under the chosen method.
 - The chosen method draws the regions. The other two are measured over the same samples, so a bump that only they see isn't reported.
 - Width tells a broad feature from the background. What's much wider than `widest_peak` is background.
-- Overlapping peaks with no background between them are one region. An empty stretch cuts a region in two, and a part that doesn't stand out by itself is background.
+- Overlapping peaks with no background between them are one region, and count as one peak for `widest_peak`. An empty stretch cuts a region in two, and a part that doesn't stand out by itself is background.
 - An area is the sum of a region's corrected samples, each times the axis from halfway to one neighbor to halfway to the other. A break in the axis that's wider than `widest_peak` counts as an end of the trace, and adds nothing. Under a method that didn't draw the region, it can be negative.
 - An empty stretch may have its ends in either order, be infinite, overlap another or miss the trace. A NaN end is refused.
 - In an empty stretch the background is the same under every method. It's the smoothing method's floor, plus whatever the trace has there that isn't noise.
@@ -29,12 +31,13 @@
 - A bump's tail that reaches out of its empty stretch is background, if it only falls away and is at most twice as long as the stretch.
 - For the noise, the samples outside the empty stretches are compared only with each other.
 - The loud and the blank parts of the empty stretches are left out of the noise. Their quiet parts give it alone if they have about 40 samples or more and are clearly quieter than the rest of the trace. If the quiet parts are too few, the loud ones are let in too, on the same terms. The noise is measured from sample to sample, so it reads low on a filtered trace, and the search for regions allows for that separately, which takes a long trace.
+- Where the background bends by about the noise or more from one sample to the next, the bend is left out of the noise. That takes 27 undeclared samples.
 - A trace that ever repeats a value from one sample to the next, and makes its smallest step at least eight times, is taken for a digitizer's. One such step is then noise, unless `noise` is given.
 - The default `widest_peak` is the narrowest width that's at least 16 typical spacings, and at least a fifth of the sum of the gaps that are no wider than itself. It's never more than the whole trace. It may be under a trillionth of it.
 - A `widest_peak` that's given and is wider than the trace counts as the trace's width. One that's under two typical spacings, or a trillionth of the trace, is refused.
 - An envelope that would pass well under a bare stretch is pinned to it, and the whole floor is then lifted to the middle of the noise. So it can end up a little above the stretch.
 - A threshold under 1 is refused, since a region's edges are drawn at one standard deviation.
-- A bump that's less than a quarter as high as the background's own bow beneath it is background. A peak's tail that's as low as that is cut to the length of the peak's taller part.
+- A bump that's less than a quarter as high as the background's own bow beneath it is background. Under the default method, a dome that was leveled doesn't count toward that bow. A peak's tail that's as low as that is cut to the length of the peak's taller part.
 - In an area, a dead sample's neighbor is usable unless it's past an end of the trace or is listed as dead too. One in an empty stretch is usable. With one usable neighbor, the sample counts as that one's corrected value, and with none as 0.
 - A dead sample is in a region if the nearest live sample on either side is. The floor runs straight through it, and stays level if it's at an end of the trace.
 - A sample with no undeclared neighbor is dead only if it's also far below the nearest undeclared samples. No sample is dead if that would leave fewer than three.

@@ -44,7 +44,7 @@ The result has a `background`, a `corrected` value and a label (`:background` or
 
 The noise is estimated from how far each sample is from the line through its neighbors. Then each method fits a floor, discounts what stands well above it, and fits again until that settles. Averages of several lengths are judged as well as single samples, which protects a feature that's broad and low.
 
-- **Asymmetric smoothing** starts with a smoothing spline that gives little weight to points above it, and ends with the stiffest spline that the noise allows.
+- **Asymmetric smoothing** starts with a smoothing spline that gives little weight to points above it, and ends with the stiffest spline that the noise allows. If the background is a dome that's tall, or still bent at an end, a polynomial is taken out of it first. Each window between breaks in the axis gets its own dome and floor, if it's wider than the widest peak.
 - **Rolling minimum** takes the lowest point in a window as wide as the widest peak.
 - **Convex hull** stretches overlapping rubber bands under the trace, each a little longer than the widest peak.
 
@@ -54,13 +54,13 @@ A dead sample, such as a dropout or a marker of -9999, is left out of the noise 
 
 Each empty stretch is first compared with the floor around it. If that runs through it, the stretch is bare: it's fitted like any other floor, and is never discounted. Otherwise it holds an artifact, such as a solvent front, a dip, a step or blanked values. That's left out of the fit, and the floor is carried across it, with a step if there is one.
 
-A million samples take 5 to 20 seconds, and under 200 MB. With artifacts in empty stretches it takes about twice as long.
+A million samples take 5 to 20 seconds, and under 200 MB. With artifacts in empty stretches it takes about twice as long, and a little over 200 MB. A `widest_peak` of only a few dozen samples takes over 300 MB.
 
 ## What it can't tell
 
 - The flag measures disagreement, and not error. All three methods lose the far tails of a Lorentzian, and the base of a peak that's wider than `widest_peak`. Overlapping peaks count as one, so a group that's wider can lose half its area, not always flagged.
 - A peak that's cut off by an end of the trace, or by a break in the axis, is partly or wholly taken for background. A whole one that trails off close to an end can lose a fifth of its area, not always flagged. If it's also low, it can lose half, or now and then be missed.
-- Nothing under a few billionths of the tallest peak is found. So declare empty any sample that marks an overload with a vast number.
+- Nothing under a few billionths of the tallest peak or dome is found. So declare empty any sample that marks an overload with a vast number.
 - A dip against the direction of the peaks drags the background down around it, unless it's recognized as a dead sample. Under the hull, a deep one can make an area several times too large, though flagged, even two peak widths away. Declare all of it empty, with a little bare floor on each side.
 - A sample is dead if it's further below the three on each side of it than five times their range plus five times the noise. On bare floor that's some 30 times the noise, and on a peak's flank it's much more. So a dropout is missed if it's shallower, or within three samples of a break, a declared marker or another dropout of about its depth, or if `widest_peak` is under six spacings. It's then a dip like any other, and within a region it counts toward the area, with no flag. Declare it empty.
 - If the floor's slope changes across an empty stretch, the two sides are fitted as separate traces. On a clean trace that arches, part of the arch may then be reported as a region. So it may beside an artifact at an end of the trace. Artifacts at both feet of a broad peak on an arch can add a quarter to its area, with no flag.
@@ -70,7 +70,9 @@ A million samples take 5 to 20 seconds, and under 200 MB. With artifacts in empt
 - Noise is reported as peaks, often with no flag, if the floor is clipped at zero, if the trace is padded with a constant, or if the values are counts that are under about 1 or that vary widely. Declare the padding empty, and for the rest give the largest `noise`, and at least 1 for counts.
 - Noise that has been smoothed gives false regions, usually flagged. That happens often in a trace of up to 200 samples, and in about one in ten of 1,000. Giving `noise` helps.
 - A broad, low peak on top of an arch takes in some of the arch. In the tests, that adds up to half of its area, and on the arch's hollow flank it loses up to a fifth. The methods may agree on such an error, so it isn't always flagged. If the peak is also only a few times as high as the noise, it's now and then missed on an arch.
-- On a clean trace that arches, the rolling minimum and the hull may report part of the arch as a region. So may the default method, if the arch is still bent at an end of the trace, as a dome is, and is several hundred times as high as the noise. A peak there can come out many times too large. These regions were flagged in every trial, and a smaller `widest_peak` shrinks them. With next to no noise, the rolling minimum also leaves faint, flagged regions on a slope.
+- On a clean trace that arches, the rolling minimum and the hull may report part of the arch as a region. On a tall dome those regions can be large, and their areas for a real peak far off, so that it's flagged although the default method has it right. With next to no noise, the rolling minimum also leaves faint, flagged regions on a slope.
+- The default method follows a dome as far as a polynomial can. A parabola may be 1e8 times as high as the noise. On a bell or a lamp's profile that's thousands of times as high, a broad peak near an end can be a tenth off or more, and from tens of thousands on so can other peaks, or they're missed. A broad peak on such a dome, or near an end of a nearly clean arch, can leave a low, wide region beside it. A bare dome with a near-corner still gets a region in a few draws of a hundred. A dome that's no wider than `widest_peak` counts as a peak, and one across windows that narrow isn't leveled.
+- Where part of the axis is sampled far more sparsely than the rest, the default `widest_peak` may make every gap there a break, and a peak there has no area. Give a width.
 
 ## What's proved
 
@@ -99,6 +101,8 @@ No number in a result is a NaN or an infinity. That's proved, but it holds becau
 ## What's only tested
 
 Nothing above says that a peak is found. It's only tested that the noise, the backgrounds and the regions are right, and so that an area is close to the true one, and that bare stretches are told from artifacts. The tests use made-up traces whose truth is known, and no real instrument's. In those, the default method gets the area of a tall, sharp peak to within 5%, and a crowded one or a tall, broad one to within 10%. On a straight background, it gets a broad one as low as the noise to within 25%.
+
+Domes are tested in seven shapes. Bare ones up to 1e12 times as high as the noise give no region. On those up to 30,000, a sharp peak, or a broad one in the middle half, keeps its area to within 10%. A trace with dead samples is tested to give the answer that it gives with them deleted, and the default `widest_peak` is tested against a plain search.
 
 Empty stretches are tested on 100 drawn traces for each kind. Where an answer is right with nothing declared, declaring bare stretches spoils it in at most 3, and adding an artifact, or marking scattered samples as missing, and declaring that in at most 5. Even then no peak is lost, any false region is flagged, and the errors are within these limits. For scale, the smallest peak's area is 200.
 
