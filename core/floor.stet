@@ -182,5 +182,7 @@ pub fn Floor.with_dead_samples(self, frame: Frame, live: [Size]) -> Floor {
   // The floor stays level past its ends, since its slope there may be only noise.
   (first, last) = (knots[0].place, knots[knots.size - 1].place)
   places = frame.places.map(place => min(max(place, first), last))
-  Floor { heights: spline.join(knots).heights_at(places), is_raised }
+  var heights = spline.join(knots).heights_at(places)
+  for number, at in live { heights[at] = @heights[number] }
+  Floor { heights, is_raised }
 }

@@ -70,8 +70,9 @@ pub fn fit(places: [F64], heights: [F64], weights: [F64], stiffness: F64) -> Spl
 pub fn join(take knots: List<Knot>) -> Spline {
   require not knots.is_empty()
 
-  // Samples that are very close, beside their distance from the first, may round to one place.
-  knots.dedup_by(knot => knot.place)
+  // Samples that are very close, beside a peak's width or their distance from the first, count as
+  // one place. The slope between them could be infinite.
+  knots.dedup_by(knot => 1.0 + knot.place)
   Spline { knots }
 }
 

@@ -309,3 +309,10 @@ test "samples whose distances from the first round to the same float are separat
   expect_rules(trace, :up, :area(1.0), empty, options.method, found)
   expect found.regions.is_empty() and found.corrected.all(value => value.abs() < 0.1)
 }
+
+// The floor's slope between the first two samples was infinite, and was carried into the stretch.
+test "two samples that are next to no distance apart are separated" {
+  trace = Trace.new([-1e-301, 0.0, 1e8], [1.0, 0.0, -1.0])
+  empty = [Stretch { from: 0.1, to: 1e8 }]
+  expect_answer_or_reason(trace, :up, :area(1.0), empty, Options { method: each(Method.all) })
+}
