@@ -37,8 +37,11 @@ pub fn find(frame: Frame) -> List<Artifact> {
   if stretches.is_empty() { return [] }
 
   // A dome's bend would hide a step, or pass for one.
-  undeclared = frame.is_empty.map(is_empty => if is_empty { 0.0 } else { 1.0 })
-  var flat = dome.remove(frame, undeclared, dome_bar) else copy frame
+  var flat = dome.remove(
+    frame,
+    frame.is_empty.map(is_empty => if is_empty { 0.0 } else { 1.0 }),
+    dome_bar,
+  ) else copy frame
 
   // Much of the ripple may be the steps themselves, and they mustn't be lost in it.
   flat.rounding = max(flat.rounding / 2.0, frame.rounding)

@@ -11,7 +11,7 @@ pub type Fitter {
 
   // The places, from -1 to 1.
   along: List<F64>,
-  weights: List<F64>,
+  weights: [F64],
 
   // The next term and the last one, at each point, and the last one's weighted sum of squares.
   term: List<F64>,
@@ -32,7 +32,7 @@ pub fn Fitter.new(places: [F64], heights: [F64], weights: [F64]) -> Fitter {
   Fitter {
     misses: copy heights,
     along: places.map(place => 2.0 * (place - places[0]) / length - 1.0),
-    weights: copy weights,
+    weights,
     term: List.filled(places.size, 1.0),
     last_term: List.filled(places.size, 0.0),
   }
