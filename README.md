@@ -54,7 +54,7 @@ A dead sample, such as a dropout or a marker of -9999, is left out of the noise 
 
 Each empty stretch is first compared with the floor around it. If that runs through it, the stretch is bare: it's fitted like any other floor, and is never discounted. Otherwise it holds an artifact, such as a solvent front, a dip, a step or blanked values. That's left out of the fit, and the floor is carried across it, with a step if there is one.
 
-A million samples take 5 to 20 seconds, and under 200 MB. With artifacts in empty stretches it takes about twice as long, and a little over 200 MB. A `widest_peak` of only a few dozen samples takes over 300 MB.
+A million samples take 5 to 20 seconds, and under 200 MB. With artifacts in empty stretches it takes about twice as long. A `widest_peak` of only a few dozen samples takes over 300 MB.
 
 ## What it can't tell
 

@@ -30,18 +30,17 @@ const widest_gap = 1.25
 pub data Floor { heights: List<F64>, is_raised: List<Bool> } where heights.size == is_raised.size
 
 // Only asymmetric smoothing levels a dome first, and parts the windows on either side of a break.
-pub fn fit(frame: Frame, method: Method, threshold: F64, may_have_dome: Bool = true) -> Floor {
-  claim result.heights.size == frame.places.size
-  claim every at, is_raised in result.is_raised { not (is_raised and frame.is_empty[at]) }
+pub fn fit(take frame: Frame, method: Method, threshold: F64, may_have_dome: Bool = true) -> Floor {
+  claim result.heights.size == old frame.places.size
+  claim every at, is_raised in result.is_raised { not (is_raised and (old frame.is_empty)[at]) }
 
   if method != :asymmetric_smoothing or not may_have_dome {
     return settle(frame, method, threshold, search(frame, method, threshold))
   }
 
-  var parted = copy frame
-  parted.open_breaks()
-  plain = search(parted, method, threshold)
-  flat = level(parted, plain, threshold) else return settle(parted, method, threshold, plain)
+  frame.open_breaks()
+  plain = search(frame, method, threshold)
+  flat = level(frame, plain, threshold) else return settle(frame, method, threshold, plain)
   var floor = settle(flat, method, threshold, search(flat, method, threshold))
   for at, height in frame.heights { floor.heights[at] += height - flat.heights[at] }
   floor
