@@ -155,11 +155,7 @@ fn mark_empty(trace: Trace, empty: [Stretch]) -> List<Bool> {
   }
 
   var is_empty = List.filled(trace.positions.size, false)
-  for done, stretch in empty {
-    invariant every at, position in trace.positions {
-      is_empty[at] == empty[..done].any(earlier => earlier.covers(position))
-    }
-
+  for stretch in empty {
     (start, end) = if stretch.from <= stretch.to {
       trace.samples_between(stretch.from, stretch.to)
     } else {

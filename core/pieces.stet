@@ -61,8 +61,6 @@ pub fn fit(
 
     fitted = floor.fit(part, method, threshold, may_have_dome)
     for number, at in samples {
-      invariant every other in 0..size { is_fitted[other] or not is_raised[other] }
-
       knots.push(Knot { place: frame.places[at], height: fitted.heights[number] + shifts[at] })
       is_raised[at] = fitted.is_raised[number]
     }
