@@ -1,10 +1,11 @@
 // A broad, low band that's found on a level floor is found on a curved one too.
 
-import backdrop { Separation, Trace }
+import backdrop { Options, Separation, Trace, separate }
 import math { pi }
+import random
 import ./synthetic { Peak, altered, separate_either_way, spectrum }
 
-type Curve = rise | arch | decay | parabola
+type Curve = rise | arch | decay | bell | parabola
 
 // Its height, from about 0 to 1, at a position from 0 to 1000.
 fn Curve.at(self, x: F64) -> F64 {
@@ -12,6 +13,7 @@ fn Curve.at(self, x: F64) -> F64 {
     :rise => (x / 400.0).sin()
     :arch => (pi * x / 1000.0).sin()
     :decay => (-x / 300.0).exp()
+    :bell => Peak { center: 400.0, width: 300.0, height: 1.0 }.at(x)
     :parabola => 1.0 - ((x - 500.0) / 500.0).powi(2)
   }
 }
@@ -56,4 +58,79 @@ test "a weak band on a gentle curve is found" {
   expect shares.size >= 90
   expect median(shares).is_near(1.0, 0.25)
   expect bare_with_regions <= 5
+}
+
+// Each trace is separated as it is, and again with a curve added to its floor.
+test "curving the floor doesn't lose a weak band, or much of its area" {
+  set_time_limit(120s)
+  (curve, band_height) = (each(Curve.all), each(2.0, 3.0))
+  var lost = 0, ratios = List<F64>()
+  for seed in 0..100 {
+    var rng = random.new(seed)
+    (center, width) = (150.0 + 700.0 * rng.float(), 15.0 + 10.0 * rng.float())
+    band = Peak { center, width, height: band_height }
+    level = spectrum(:level, [band], 1.0, rng.below(1_000_000))
+    bent = curved(level, curve, 100.0 * 6.0.pow(rng.float()))
+    before =
+      share_found(separate_either_way(level, [], :asymmetric_smoothing, seed), band) else continue
+    match share_found(separate_either_way(bent, [], :asymmetric_smoothing, seed), band) {
+      some(after) => ratios.push(after / before)
+      none => lost += 1
+    }
+  }
+
+  expect lost <= if band_height < 3.0 { 8 } else { 2 }
+  expect ratios.size >= 90 and median(ratios).is_near(1.0, 0.1)
+}
+
+test "a weak band is found on a parabola of any height" {
+  set_time_limit(120s)
+  for seed in 0..60 {
+    var rng = random.new(seed)
+    band = Peak { center: 150.0 + 700.0 * rng.float(), width: 25.0, height: 3.0 }
+    trace =
+      curved(spectrum(:level, [band], 1.0, seed), :parabola, 10.0.pow(3.0 + 4.0 * rng.float()))
+    expect share_found(separate_either_way(trace, [], :asymmetric_smoothing, seed), band)
+      is not none
+  }
+}
+
+test "a weak band on a curve may have a flat top" {
+  set_time_limit(120s)
+  curve = each(Curve.all)
+  var found = 0
+  for seed in 0..40 {
+    var rng = random.new(seed)
+    (center, reach) = (200.0 + 600.0 * rng.float(), 40.0 + 45.0 * rng.float())
+    trace = altered(curved(spectrum(:level, [], 1.0, seed), curve, 300.0), (x, y) => {
+      if (x - center).abs() < reach { y + 3.0 } else { y }
+    })
+
+    area = separate_either_way(trace, [], :asymmetric_smoothing, seed).regions
+      .filter(region => region.from < center + reach and region.to > center - reach)
+      .sum(region => region.area)
+    if (area / (3.0 * 2.0 * reach)).is_near(1.0, 0.25) { found += 1 }
+  }
+
+  expect found >= 32
+}
+
+test "weak bands on a curve don't hide each other, however many widths long it is" {
+  set_time_limit(120s)
+  (curve, count) = (each(Curve.all), each(3, 8))
+  spacing = 1000.0 / F64(count + 1)
+  bands = List.filled_by(count, number => Peak {
+    center: spacing * F64(number + 1),
+    width: spacing / 12.0,
+    height: 3.0,
+  })
+
+  var lost = 0
+  for seed in 0..20 {
+    trace = curved(spectrum(:level, bands, 1.0, seed), curve, 300.0)
+    found = separate(trace, :up, :fraction(0.1), options: Options { widest_peak: 0.8 * spacing })
+    lost += bands.count(band => share_found(found, band) is none)
+  }
+
+  expect lost <= count
 }
