@@ -40,3 +40,25 @@ test "a step is measured across a stretch, on a bent background" {
   expect (found * frame.unit).is_near(step, 1.5)
   expect survey.joins(before, [], lowered(after, found))
 }
+
+// The next artifact may be close on one side, and leave little floor to go by.
+test "a bend isn't taken for a step, however unevenly the floor lies about a gap" {
+  step = each(0.0, 3.0)
+  var wrong = 0
+  for seed in 0..100 {
+    var rng = random.new(seed)
+    (gap, noise) = (300 + rng.below(300), 0.01 + 0.09 * rng.float())
+    values = List.filled_by(1001, at => {
+      arch = 80.0 * (-0.5 * (F64(at - 450) / 250.0).powi(2)).exp()
+      arch + noise * rng.normal() + if at > gap { step } else { 0.0 }
+    })
+
+    frame = Frame.new(Trace.from_values(values), :up, [Stretch { from: F64(gap), to: F64(gap) }])
+    survey = Survey.new(frame, List.filled(1001, false))
+    before = survey.cells_in(frame, gap - 20 - rng.below(40), gap)
+    after = survey.cells_in(frame, gap + 1, gap + 8 + rng.below(14))
+    if (survey.best_step(before, after, 30) == 0.0) != (step == 0.0) { wrong += 1 }
+  }
+
+  expect wrong <= 2
+}
