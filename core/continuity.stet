@@ -1,5 +1,6 @@
 // Tests whether some parts of a trace lie on one smooth floor.
 
+import arrays
 import ./cells { Cell, cells_per_peak }
 import ./envelope
 import ./floor
@@ -153,8 +154,30 @@ pub fn Survey.best_step(self, before: [Cell], after: [Cell], tries: Size) -> F64
 
   // The two fits bend alike, so the roughness is no reason to doubt the difference between them.
   exact = Gauge { ..@supple, roughness: 0.0 }
-  gain = @misses(before + after, exact) - @misses(before + lowered(after, step), exact)
-  if gain < least_gain + 2.0 * F64(tries).ln() { 0.0 } else { step }
+  (unstepped, stepped) = (before + after, before + lowered(after, step))
+  least = least_gain + 2.0 * F64(tries).ln()
+  if @misses(unstepped, exact) - @misses(stepped, exact) < least { return 0.0 }
+
+  // A curve is straight at its ends, so a step that's close to one can stand in for a bend.
+  gain = @misses_with_bend(unstepped, exact) - @misses_with_bend(stepped, exact)
+  if gain < least { 0.0 } else { step }
+}
+
+// The least that the misses come to once a parabola is taken out of the cells. They're a parabola
+// in its size too, so three sizes show where that is.
+fn Survey.misses_with_bend(self, averaged: [Cell], gauge: Gauge) -> F64 {
+  first = averaged.first() else return 0.0
+  [down, level, up] = arrays.map([-@noise, 0.0, @noise], size => {
+    @misses(
+      averaged.map(cell => Cell {
+        ..cell,
+        height: cell.height + size * ((cell.place - first.place) / gauge.length).powi(2),
+      }),
+      gauge,
+    )
+  })
+
+  level - (up - down).powi(2) / (8.0 * (up + down - 2.0 * level))
 }
 
 pub fn lowered(averaged: [Cell], step: F64) -> List<Cell> {
