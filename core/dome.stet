@@ -13,15 +13,14 @@ import ./statistics { median }
 // With more degrees for each width of the widest peak, a polynomial could pass for such a peak.
 const degrees_per_width = 4.1
 const highest_degree = 24
-const samples_per_degree = 4
+const points_per_degree = 4
 
 // The search for a better degree ends after this many in a row that are no better.
 const patience = 6
 
-// A gentler background is better left to the spline, which is less drawn to faint peaks. A dome has
-// to stray from a line by this many times a sample's noise, or else bow at an end by this many
-// times a cell's.
-const least_stray = 50.0
+// A gentler background is left to the spline. A dome has to stray from a line by this many times a
+// sample's noise, or else bow at an end by this many times a cell's.
+const least_stray = 10.0
 const least_end_bow = 4.0
 
 // A polynomial gains fast if the later half of its degrees cut the squared misses by this factor.
@@ -35,8 +34,9 @@ const cells_per_low = 5
 pub data Bar { gain: F64, price: F64 }
 
 // What a polynomial leaves of a window. The part of the dome that it misses is a ripple, whose
-// crests would pass for peaks. `ripple` is its standard deviation.
-data Remainder { heights: List<F64>, ripple: F64 }
+// crests would pass for peaks. `ripple` is its standard deviation, apart from the `scatter` that
+// the noise could explain. That averages away under a broad peak, and so only adds to the noise.
+data Remainder { heights: List<F64>, ripple: F64, scatter: F64 }
 
 // The mean of how far some samples are above a polynomial.
 data Miss { height: F64, weight: F64 }
@@ -54,10 +54,17 @@ pub fn remove(frame: Frame, weights: [F64], bar: Bar) -> Frame? {
     var leveled = flat.take() else copy frame
     for at, height in left.heights { leveled.heights[window.start + at] = height }
     leveled.rounding = max(leveled.rounding, left.ripple)
+    leveled.noise = max(leveled.noise, frame.noise.hypot(left.scatter))
     flat = leveled
   }
 
   flat
+}
+
+// The highest degree that a dome may have over this many widths, if it's fitted to this many
+// points.
+pub fn most_degrees(length: F64, points: Size) -> Size {
+  min((degrees_per_width * length).to_int_clamped(0, highest_degree), points / points_per_degree)
 }
 
 // The window's heights less the best polynomial, moved to the middle of the frame's range.
@@ -67,11 +74,7 @@ fn without_dome(frame: Frame, window: Run, weights: [F64], bar: Bar) -> Remainde
 
   (places, heights) =
     (frame.places[window.start..window.end], frame.heights[window.start..window.end])
-  most = min(
-    (degrees_per_width * (places[places.size - 1] - places[0])).to_int_clamped(0, highest_degree),
-    weights.count(weight => weight >= 1.0) / samples_per_degree,
-  )
-
+  most = most_degrees(places[places.size - 1] - places[0], weights.count(weight => weight >= 1.0))
   if most < 2 { return none }
   var fitter = Fitter.new(places, heights, weights)
   var best = copy heights, best_degree = 0, best_score = F64.infinity(), best_squares = 0.0
@@ -107,8 +110,12 @@ fn without_dome(frame: Frame, window: Run, weights: [F64], bar: Bar) -> Remainde
   // A polynomial that was still gaining fast when the degrees ran out leaves an uneven ripple, with
   // crests far above its usual height. One that was only following a peak gains more slowly.
   is_cut_short = best_degree + 1 >= most and halfway_squares > fast_gain * best_squares
+  spread = spread_of(average(frame, best, weights))
+  scatter = min(spread, cell_noise)
+  ripple = (spread * spread - scatter * scatter).sqrt()
   Remainder {
-    ripple: ripple_of(average(frame, best, weights)) * if is_cut_short { 3.0 } else { 1.0 },
+    ripple: ripple * if is_cut_short { 3.0 } else { 1.0 },
+    scatter,
     heights: best.map(miss => miss + 0.5),
   }
 }
@@ -152,7 +159,7 @@ fn average(frame: Frame, misses: [F64], weights: [F64]) -> List<Miss> {
 }
 
 // The standard deviation of the floor that's left. Peaks don't add to it unless they're broad.
-fn ripple_of(misses: [Miss]) -> F64 {
+fn spread_of(misses: [Miss]) -> F64 {
   var lows = List<F64>()
   for group in misses.chunks(cells_per_low) {
     if group.map(miss => miss.height).min() is some(low) { lows.push(low) }

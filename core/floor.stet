@@ -1,5 +1,6 @@
 // Fits a floor again and again, each time discounting what stood well above the last one.
 
+import ./bands
 import ./cells
 import ./dome
 import ./frame { Frame }
@@ -12,13 +13,14 @@ import ./spline { Knot }
 // Most traces settle in a few passes. The rest have an edge that moves back and forth in the noise.
 const most_passes = 20
 
-// A dome hides the low peaks on it, and those distort the dome. So they take turns.
+// A dome hides the low peaks on it, and those distort the dome. So they take turns, until the dome
+// leaves no ripple.
 const most_dome_rounds = 4
 
 // At a higher price more of a dome is left as ripple, and at a lower one the polynomial follows the
 // peaks that haven't been found yet. Until some are found, they hide most of what a dome gains.
-const dome_bar = dome.Bar { gain: 100.0, price: 0.17 }
-const first_dome_bar = dome.Bar { ..dome_bar, gain: 10.0 }
+const first_dome_bar = dome.Bar { gain: 10.0, price: 0.17 }
+const dome_bar = dome.Bar { gain: 100.0, price: 0.05 }
 
 // The weight of a sample just beside a region, where a peak's tail may be hidden in the noise.
 const flank_weight = 0.01
@@ -40,35 +42,49 @@ pub fn fit(take frame: Frame, method: Method, threshold: F64, may_have_dome: Boo
 
   frame.open_breaks()
   plain = search(frame, method, threshold)
-  flat = level(frame, plain, threshold) else return settle(frame, method, threshold, plain)
-  var floor = settle(flat, method, threshold, search(flat, method, threshold))
+  fit_on_dome(frame, plain, threshold) else settle(frame, method, threshold, plain)
+}
+
+// Returns none if the frame has no dome. `plain` is a first pass with the dome left in.
+fn fit_on_dome(frame: Frame, plain: Floor, threshold: F64) -> Floor? {
+  require plain.heights.size == frame.places.size
+  claim if result is some(floor) {
+    floor.heights.size == frame.places.size
+      and every at, is_raised in floor.is_raised { not (is_raised and frame.is_empty[at]) }
+  }
+
+  // That pass may have raised parts of the dome too, so only its clearest peaks are trusted.
+  var is_peak = raised.clear_of_bow(frame, plain.heights, plain.is_raised)
+  var flat = try dome.remove(frame, weigh(frame, is_peak), first_dome_bar)
+  for round in 1..most_dome_rounds {
+    // A crest of the ripple that was discounted would stay for good, so this asks for more.
+    found = fit_once(flat, :asymmetric_smoothing, 2.0 * threshold, is_peak, true)
+    var next = either(is_peak, found.is_raised)
+    if round == 1 {
+      next = either(next, bands.find(frame, flat.heights, weigh(frame, next), threshold))
+    } else if next == is_peak {
+      break
+    }
+
+    is_peak = next
+    flat = try dome.remove(frame, weigh(frame, is_peak), dome_bar)
+    if flat.rounding <= frame.rounding { break }
+  }
+
+  var floor = settle(flat, :asymmetric_smoothing, threshold, Floor {
+    heights: search(flat, :asymmetric_smoothing, threshold).heights,
+    is_raised: List.filled_by(is_peak.size, at => is_peak[at] and not frame.is_empty[at]),
+  })
+
   for at, height in frame.heights { floor.heights[at] += height - flat.heights[at] }
   floor
 }
 
-// The frame without its dome, or none if it has none. `plain` is a first pass with the dome left
-// in.
-fn level(frame: Frame, plain: Floor, threshold: F64) -> Frame? {
-  require plain.heights.size == frame.places.size
-  claim if result is some(flat) {
-    flat.places.size == frame.places.size and flat.is_empty == frame.is_empty
-  }
+fn either(marks: [Bool], others: [Bool]) -> List<Bool> {
+  require others.size == marks.size
+  claim result.size == marks.size
 
-  // That pass may have raised parts of the dome too, so only its clearest peaks are trusted.
-  is_clear = raised.clear_of_bow(frame, plain.heights, plain.is_raised)
-  var discounted = copy is_clear
-  var flat = try dome.remove(frame, weigh(frame, discounted), first_dome_bar)
-  for round in 1..most_dome_rounds {
-    // A crest of the ripple that was discounted would stay for good, so later rounds ask for more.
-    found =
-      search(flat, :asymmetric_smoothing, if round == 1 { threshold } else { 2.0 * threshold })
-    next = List.filled_by(is_clear.size, at => is_clear[at] or found.is_raised[at])
-    if round > 1 and next == discounted { break }
-    discounted = next
-    flat = try dome.remove(frame, weigh(frame, discounted), dome_bar)
-  }
-
-  flat
+  List.filled_by(marks.size, at => marks[at] or others[at])
 }
 
 // The first pass, which has no peaks to discount yet.

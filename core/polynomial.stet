@@ -15,8 +15,8 @@ pub type Fitter {
 
   // The next term and the last one, at each point, and the last one's weighted sum of squares.
   term: List<F64>,
-  last_term: List<F64>,
-  last_norm: F64 = 1.0,
+  pub readonly last_term: List<F64>,
+  pub readonly last_norm: F64 = 1.0,
 }
   where along.size == misses.size
     and weights.size == misses.size
