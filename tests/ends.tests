@@ -1,6 +1,7 @@
 // A tall, broad peak near an end leaves the background beside it alone.
 
 import backdrop { Separation }
+import random
 import ./synthetic { Peak, separate_either_way, spectrum }
 
 fn has_only(found: Separation, peak: Peak) -> Bool {
@@ -27,4 +28,34 @@ test "a broad peak near an end of a nearly clean hump is the only region" {
   }
 
   expect wrong <= most_wrong and bare_with_regions <= most_wrong
+}
+
+// The peak's center is four to eight of its widths from one end or the other.
+fn draw_peak(edit rng: random.Rng) -> Peak {
+  width = 15.0 + 15.0 * rng.float()
+  clearance = (4.0 + 4.0 * rng.float()) * width
+  center = if rng.chance(0.5) { clearance } else { 1000.0 - clearance }
+  Peak { center, width, height: 20.0 + 80.0 * rng.float() }
+}
+
+test "however clean a hump is, a peak near an end of it keeps its area and adds no region" {
+  set_time_limit(120s)
+  noise = each(0.0, 0.001, 0.01, 0.1)
+  var wrong = 0
+  for seed in 0..100 {
+    var rng = random.new(seed)
+    hump = Peak {
+      center: 400.0 + 200.0 * rng.float(),
+      width: 175.0 + 125.0 * rng.float(),
+      height: 20.0 + 100.0 * rng.float(),
+    }
+
+    peak = draw_peak(edit rng)
+    trace = spectrum(:level, [hump, peak], noise, rng.below(1_000_000))
+    found = separate_either_way(trace, [], :asymmetric_smoothing, seed)
+    expect found.regions.any(region => peak.is_measured_by(region, 0.1))
+    if not has_only(found, peak) { wrong += 1 }
+  }
+
+  expect wrong <= 3
 }
