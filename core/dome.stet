@@ -78,7 +78,7 @@ fn without_dome(frame: Frame, window: Run, weights: [F64], bar: Bar) -> Remainde
   if most < 2 { return none }
   var fitter = Fitter.new(places, heights, weights)
   var best = copy heights, best_degree = 0, best_score = F64.infinity(), best_squares = 0.0
-  var line_squares = 0.0, halfway_squares = 0.0
+  var best_freedom = 1.0, line_squares = 0.0, halfway_squares = 0.0
   fitter.add_term()
   for degree in 1..=most {
     fitter.add_term()
@@ -87,11 +87,11 @@ fn without_dome(frame: Frame, window: Run, weights: [F64], bar: Bar) -> Remainde
     if degree == 1 { line_squares = squares }
     if degree == most / 2 { halfway_squares = squares }
 
-    // A higher degree also has to make up for being freer to swing under the discounted peaks.
-    score = (squares * fitter.variance / F64(degree + 1)).ln() + bar.price * F64(degree)
+    score = squares.ln() + bar.price * F64(degree)
     if score < best_score {
       best.copy_from(fitter.misses)
       best_degree = degree
+      best_freedom = fitter.variance / F64(degree + 1)
       best_score = score
       best_squares = squares
     }
@@ -110,9 +110,11 @@ fn without_dome(frame: Frame, window: Run, weights: [F64], bar: Bar) -> Remainde
   // A polynomial that was still gaining fast when the degrees ran out leaves an uneven ripple, with
   // crests far above its usual height. One that was only following a peak gains more slowly.
   is_cut_short = best_degree + 1 >= most and halfway_squares > fast_gain * best_squares
+
+  // The ripple was measured away from the peaks, and grows beside them as the polynomial is freer.
   spread = spread_of(average(frame, best, weights))
   scatter = min(spread, cell_noise)
-  ripple = (spread * spread - scatter * scatter).sqrt()
+  ripple = ((spread * spread - scatter * scatter) * best_freedom).sqrt()
   Remainder {
     ripple: ripple * if is_cut_short { 3.0 } else { 1.0 },
     scatter,

@@ -25,6 +25,10 @@ const dome_bar = dome.Bar { gain: 100.0, price: 0.05 }
 // The weight of a sample just beside a region, where a peak's tail may be hidden in the noise.
 const flank_weight = 0.01
 
+// A polynomial is too stiff to climb a tail without swinging beyond it, so it gives such a sample
+// only this much. The weight rises to 1 across the flank, which may be all the floor before an end.
+const foot_weight = 1e-4
+
 // A region's flanks stop where it would be this wide with them, in widths of the widest peak.
 const widest_gap = 1.25
 
@@ -55,7 +59,7 @@ fn fit_on_dome(frame: Frame, plain: Floor, threshold: F64) -> Floor? {
 
   // That pass may have raised parts of the dome too, so only its clearest peaks are trusted.
   var is_peak = raised.clear_of_bow(frame, plain.heights, plain.is_raised)
-  var flat = try dome.remove(frame, weigh(frame, is_peak), first_dome_bar)
+  var flat = try dome.remove(frame, weigh_for_dome(frame, is_peak), first_dome_bar)
   for round in 1..most_dome_rounds {
     // A crest of the ripple that was discounted would stay for good, so this asks for more.
     found = fit_once(flat, :asymmetric_smoothing, 2.0 * threshold, is_peak, true)
@@ -67,7 +71,7 @@ fn fit_on_dome(frame: Frame, plain: Floor, threshold: F64) -> Floor? {
     }
 
     is_peak = next
-    flat = try dome.remove(frame, weigh(frame, is_peak), dome_bar)
+    flat = try dome.remove(frame, weigh_for_dome(frame, is_peak), dome_bar)
     if flat.rounding <= frame.rounding { break }
   }
 
@@ -147,9 +151,23 @@ fn fit_once(
   Floor { is_raised: raised.find(frame, wary, doubt, threshold), heights: lifted }
 }
 
-// A sample that was declared empty is never discounted. But it has as much noise as any other, so
-// it gets no more weight.
 pub fn weigh(frame: Frame, discounted: [Bool]) -> List<F64> {
+  require discounted.size == frame.places.size
+  claim result.size == discounted.size
+
+  weigh_flanks(frame, discounted, _ => flank_weight)
+}
+
+fn weigh_for_dome(frame: Frame, discounted: [Bool]) -> List<F64> {
+  require discounted.size == frame.places.size
+  claim result.size == discounted.size
+
+  weigh_flanks(frame, discounted, share => foot_weight.pow(1.0 - share))
+}
+
+// `weight_at` is given the share of the way out across a flank. A sample that was declared empty is
+// never discounted. But it has as much noise as any other, so it gets no more weight.
+fn weigh_flanks(frame: Frame, discounted: [Bool], weight_at: fn(F64) -> F64) -> List<F64> {
   require discounted.size == frame.places.size
   claim result.size == discounted.size
 
@@ -158,7 +176,14 @@ pub fn weigh(frame: Frame, discounted: [Bool]) -> List<F64> {
   for run in runs.find(discounted) {
     width = F64(run.end - run.start)
     flank = 1 + min(width / 3.0, (widest_gap * frame.density - width) / 2.0).to_int_clamped(0, size)
-    for at in max(run.start - flank, 0)..min(run.end + flank, size) { weights[at] = flank_weight }
+    (left, right) = (max(run.start - flank, 0), min(run.end + flank, size))
+    for at in left..run.start {
+      weights[at] = min(weights[at], weight_at(F64(run.start - at) / F64(run.start - left)))
+    }
+
+    for at in run.end..right {
+      weights[at] = min(weights[at], weight_at(F64(at + 1 - run.end) / F64(right - run.end)))
+    }
   }
 
   for at in 0..size {
