@@ -2,7 +2,7 @@
 
 import backdrop { Separation }
 import random
-import ./synthetic { Peak, separate_either_way, spectrum }
+import ./synthetic { Drift, Peak, separate_either_way, spectrum }
 
 fn has_only(found: Separation, peak: Peak) -> Bool {
   found.regions is [region] and peak.is_measured_by(region, 0.05)
@@ -58,4 +58,15 @@ test "however clean a hump is, a peak near an end of it keeps its area and adds 
   }
 
   expect wrong <= 3
+}
+
+test "on a straight floor with next to no noise, a peak near an end adds no region" {
+  set_time_limit(120s)
+  (drift, noise) = (each(Drift.level, Drift.slope), each(0.0, 0.001))
+  for seed in 0..100 {
+    var rng = random.new(seed)
+    peak = draw_peak(edit rng)
+    trace = spectrum(drift, [peak], noise, rng.below(1_000_000))
+    expect has_only(separate_either_way(trace, [], :asymmetric_smoothing, seed), peak)
+  }
 }
