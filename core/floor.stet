@@ -139,6 +139,10 @@ fn fit_once(
   curve = methods.draw(method, averaged, frame.density, is_first)
   heights = curve.heights_at(frame.places)
   doubt = misfit.estimate(method, averaged, curve)
+  if method == :asymmetric_smoothing {
+    is_raised = raised.find(frame, heights, doubt, threshold)
+    return Floor { is_raised: raised.without_sags(frame, heights, is_raised), heights }
+  }
 
   // Until the peaks are discounted, an anchor's cell may have some of a peak in it.
   pinned = (if is_first { none } else { methods.pin(method, averaged, curve) })

@@ -11,6 +11,9 @@ const share_of_bow = 0.25
 // What a floor misses of a dome is never this high.
 const clear_share_of_bow = 2.0
 
+// Across a peak, the trace bows by at least this share of how far the floor does.
+const least_share_of_sag = 0.25
+
 // It takes this many separate means to measure how they scatter.
 const enough_means = 100
 
@@ -181,6 +184,23 @@ pub fn clear_of_bow(frame: Frame, floor: [F64], is_raised: [Bool]) -> List<Bool>
   }
 
   is_clear
+}
+
+// Drops the runs where the floor has only sagged, as a spline does beyond a tail that it has
+// climbed. The trace itself is about straight there, which it never is across a peak.
+pub fn without_sags(frame: Frame, floor: [F64], is_raised: [Bool]) -> List<Bool> {
+  require floor.size == frame.places.size, is_raised.size == floor.size
+  claim result.size == floor.size
+  claim every at, is_kept in result { is_raised[at] or not is_kept }
+
+  var is_sag = List.filled(floor.size, false)
+  for run in runs.find(is_raised) {
+    if bow(frame.places, frame.heights, run) < least_share_of_sag * bow(frame.places, floor, run) {
+      is_sag[run.start..run.end].fill(true)
+    }
+  }
+
+  List.filled_by(floor.size, at => is_raised[at] and not is_sag[at])
 }
 
 // The noise adds to the highest sample, so a low bump's height is taken to be twice its mean.
