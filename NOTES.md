@@ -1,7 +1,7 @@
 # Notes
 
 ## Open questions
-- Rule 11 says "any height", and the fit falls short of that for a peak on a very tall dome that isn't close to a polynomial. README.md gives the limit. Is that enough?
+None.
 
 ## Rules that must always hold
 1. Every sample is background, or else is part of exactly one region.
@@ -15,8 +15,10 @@
 9. A sample that's listed as dead changes no area and makes no region, however deep it is, beyond the loss of its own reading.
 10. Making a break in the axis wider doesn't change the default width.
 11. A smooth dome alone, of any height, isn't reported as peaks by the default method, and doesn't spoil the area of a peak on it.
+12. Under the default method, a broad, low peak that's clearly found on a level floor isn't lost because the floor curves gently.
+13. Under the default method, a peak near an end doesn't turn the background beside it into a region.
 
-Rules 5, 7 and 8 hold within the limits in README.md. Smoothed noise, clipped or padded floors, and low or widely varying counts don't have to work unaided.
+Rules 5, 7, 8 and 11 hold within the limits in README.md. Smoothed noise, clipped or padded floors, and low or widely varying counts don't have to work unaided.
 
 ## Other rules
 - A margin that's a share is of the region's area under the chosen method.
@@ -27,7 +29,7 @@ Rules 5, 7 and 8 hold within the limits in README.md. Smoothed noise, clipped or
 - An empty stretch may have its ends in either order, be infinite, overlap another or miss the trace. A NaN end is refused.
 - In an empty stretch the background is the same under every method. It's the smoothing method's floor, plus whatever the trace has there that isn't noise.
 - A step across an artifact is at most twice the range of the trace. If it seems larger, the two sides are fitted as separate traces.
-- The more artifacts a trace has, the clearer a step across one has to be. Between artifacts that are very close together, no step is looked for.
+- The more artifacts a trace has, the clearer a step across one has to be. Between artifacts that are very close together, no step is looked for. What a bend in the floor would explain isn't a step.
 - A bump's tail that reaches out of its empty stretch is background, if it only falls away and is at most twice as long as the stretch.
 - For the noise, the samples outside the empty stretches are compared only with each other.
 - The loud and the blank parts of the empty stretches are left out of the noise. Their quiet parts give it alone if they have about 40 samples or more and are clearly quieter than the rest of the trace. If the quiet parts are too few, the loud ones are let in too, on the same terms. The noise is measured from sample to sample, so it reads low on a filtered trace, and the search for regions allows for that separately, which takes a long trace.
@@ -38,6 +40,7 @@ Rules 5, 7 and 8 hold within the limits in README.md. Smoothed noise, clipped or
 - An envelope that would pass well under a bare stretch is pinned to it, and the whole floor is then lifted to the middle of the noise. So it can end up a little above the stretch.
 - A threshold under 1 is refused, since a region's edges are drawn at one standard deviation.
 - A bump that's less than a quarter as high as the background's own bow beneath it is background. Under the default method, a dome that was leveled doesn't count toward that bow. A peak's tail that's as low as that is cut to the length of the peak's taller part.
+- Under the default method, there's no region where the trace bows less than a quarter as far as the floor does. The floor has only sagged there.
 - In an area, a dead sample's neighbor is usable unless it's past an end of the trace or is listed as dead too. One in an empty stretch is usable. With one usable neighbor, the sample counts as that one's corrected value, and with none as 0.
 - A dead sample is in a region if the nearest live sample on either side is. The floor runs straight through it, and stays level if it's at an end of the trace.
 - A sample with no undeclared neighbor is dead only if it's also far below the nearest undeclared samples. No sample is dead if that would leave fewer than three.

@@ -44,7 +44,7 @@ The result has a `background`, a `corrected` value and a label (`:background` or
 
 The noise is estimated from how far each sample is from the line through its neighbors. Then each method fits a floor, discounts what stands well above it, and fits again until that settles. Averages of several lengths are judged as well as single samples, which protects a feature that's broad and low.
 
-- **Asymmetric smoothing** starts with a smoothing spline that gives little weight to points above it, and ends with the stiffest spline that the noise allows. If the background is a dome that's tall, or still bent at an end, a polynomial is taken out of it first. Each window between breaks in the axis gets its own dome and floor, if it's wider than the widest peak.
+- **Asymmetric smoothing** starts with a smoothing spline that gives little weight to points above it, and ends with the stiffest spline that the noise allows. If the background is plainly curved, a polynomial is taken out of it first. Broad, low peaks are looked for while that's fitted, so that it doesn't take them in. Each window between breaks in the axis gets its own dome and floor, if it's wider than the widest peak.
 - **Rolling minimum** takes the lowest point in a window as wide as the widest peak.
 - **Convex hull** stretches overlapping rubber bands under the trace, each a little longer than the widest peak.
 
@@ -59,7 +59,7 @@ A million samples take 5 to 20 seconds, and under 200 MB. With artifacts in empt
 ## What it can't tell
 
 - The flag measures disagreement, and not error. All three methods lose the far tails of a Lorentzian, and the base of a peak that's wider than `widest_peak`. Overlapping peaks count as one, so a group that's wider can lose half its area, not always flagged.
-- A peak that's cut off by an end of the trace, or by a break in the axis, is partly or wholly taken for background. A whole one that trails off close to an end can lose a fifth of its area, not always flagged. If it's also low, it can lose half, or now and then be missed.
+- A peak that's cut off by an end of the trace, or by a break in the axis, is partly or wholly taken for background. A whole one that trails off close to an end can lose a fifth of its area, not always flagged. If it's also low, it can lose half. The table below says how often it's missed.
 - Nothing under a few billionths of the tallest peak or dome is found. So declare empty any sample that marks an overload with a vast number.
 - A dip against the direction of the peaks drags the background down around it, unless it's recognized as a dead sample. Under the hull, a deep one can make an area several times too large, though flagged, even two peak widths away. Declare all of it empty, with a little bare floor on each side.
 - A sample is dead if it's further below the three on each side of it than five times their range plus five times the noise. On bare floor that's some 30 times the noise, and on a peak's flank it's much more. So a dropout is missed if it's shallower, or within three samples of a break, a declared marker or another dropout of about its depth, or if `widest_peak` is under six spacings. It's then a dip like any other, and within a region it counts toward the area, with no flag. Declare it empty.
@@ -69,10 +69,23 @@ A million samples take 5 to 20 seconds, and under 200 MB. With artifacts in empt
 - The noise is taken to be the same throughout. If peaks cover most samples, or there are only a handful of samples, the estimate is too high and peaks are missed. Give `noise` or an empty stretch. If a stretch is much quieter than the rest of the trace, though not blank, the estimate is too low. Give `noise`.
 - Noise is reported as peaks, often with no flag, if the floor is clipped at zero, if the trace is padded with a constant, or if the values are counts that are under about 1 or that vary widely. Declare the padding empty, and for the rest give the largest `noise`, and at least 1 for counts.
 - Noise that has been smoothed gives false regions, usually flagged. That happens often in a trace of up to 200 samples, and in about one in ten of 1,000. Giving `noise` helps.
-- A broad, low peak on top of an arch takes in some of the arch. In the tests, that adds up to half of its area, and on the arch's hollow flank it loses up to a fifth. The methods may agree on such an error, so it isn't always flagged. If the peak is also only a few times as high as the noise, it's now and then missed on an arch.
+- A broad, low peak on top of an arch takes in some of the arch. In the tests, that adds up to half of its area, and on the arch's hollow flank it loses up to a fifth. The methods may agree on such an error, so it isn't always flagged.
 - On a clean trace that arches, the rolling minimum and the hull may report part of the arch as a region. On a tall dome those regions can be large, and their areas for a real peak far off, so that it's flagged although the default method has it right. With next to no noise, the rolling minimum also leaves faint, flagged regions on a slope.
-- The default method follows a dome as far as a polynomial can. A parabola may be 1e8 times as high as the noise. On a bell or a lamp's profile that's thousands of times as high, a broad peak near an end can be a tenth off or more, and from tens of thousands on so can other peaks, or they're missed. A broad peak on such a dome, or near an end of a nearly clean arch, can leave a low, wide region beside it. A bare dome with a near-corner still gets a region in a few draws of a hundred. A dome that's no wider than `widest_peak` counts as a peak, and one across windows that narrow isn't leveled.
+- The default method follows a dome as far as a polynomial can. A parabola may be 1e8 times as high as the noise. On a bell or a lamp's profile that's thousands of times as high, a broad peak near an end can be a tenth off or more, and from tens of thousands on so can other peaks, or they're missed. A broad peak on such a dome can leave a low, wide region beside it. A bare dome with a near-corner still gets a region in a few draws of a hundred. A dome that's no wider than `widest_peak` counts as a peak, and one across windows that narrow isn't leveled.
 - Where part of the axis is sampled far more sparsely than the rest, the default `widest_peak` may make every gap there a break, and a peak there has no area. Give a width.
+
+### How low a broad peak may be
+
+Under the default method, **a peak that's 150 samples from foot to foot is found if it's twice as high as the noise**, in at least 98 draws of 100. Its area then comes out 12% to 15% low in the median, on a level floor or a curved one. Close to an end it has to be three times as high, and can come out a quarter low. With four times as many samples across it, it may be half as high.
+
+This is how many of 100 such Gaussian peaks were found, in 400 traces of 1,001 samples for each floor and height. The curved floors were a rise, an arch, a decay, a parabola, a lamp's profile and three bells, 100 to 600 times as high as the noise. The narrowest bell, with a standard deviation of 200, gives the lowest figures.
+
+| Height, in times the noise | 1 | 1.5 | 2 | 3 |
+|-|-|-|-|-|
+| Level floor, center 150 samples or more from an end | 32 | 90 | 100 | 100 |
+| Curved floors, the same | 19 to 56 | 80 to 97 | 98 to 100 | 100 |
+| Level floor, center 100 samples from an end | 28 | 85 | 95 | 98 |
+| Curved floors, the same | 2 to 42 | 21 to 92 | 62 to 98 | 96 to 98 |
 
 ## What's proved
 
@@ -103,6 +116,8 @@ No number in a result is a NaN or an infinity. That's proved, but it holds becau
 Nothing above says that a peak is found. It's only tested that the noise, the backgrounds and the regions are right, and so that an area is close to the true one, and that bare stretches are told from artifacts. The tests use made-up traces whose truth is known, and no real instrument's. In those, the default method gets the area of a tall, sharp peak to within 5%, and a crowded one or a tall, broad one to within 10%. On a straight background, it gets a broad one as low as the noise to within 25%.
 
 Domes are tested in seven shapes. Bare ones up to 1e12 times as high as the noise give no region. On those up to 30,000, a sharp peak, or a broad one in the middle half, keeps its area to within 10%. A trace with dead samples is tested to give the answer that it gives with them deleted, and the default `widest_peak` is tested against a plain search.
+
+Broad peaks two or three times as high as the noise are tested on five kinds of curve, against the same draws on a level floor, and also with flat tops and several to a trace. A tall, broad peak near an end of a hump, with little or no noise, is the only region and keeps its area to within 5% in at least 97 draws of 100, and on a straight floor in all of them.
 
 Empty stretches are tested on 100 drawn traces for each kind. Where an answer is right with nothing declared, declaring bare stretches spoils it in at most 3, and adding an artifact, or marking scattered samples as missing, and declaring that in at most 5. Even then no peak is lost, any false region is flagged, and the errors are within these limits. For scale, the smallest peak's area is 200.
 
