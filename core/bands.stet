@@ -51,8 +51,8 @@ data Candidate { band: Band, start: Size, shape: List<F64>, spare: F64 }
 // A polynomial's weighted sum of squared misses, with a band or with none.
 data Trial { degree: Size, squares: F64, band: Band? }
 
-// Marks the core of each band among the samples that have their full weight. `leveled` has the
-// frame's heights less a rough dome.
+// Marks the core of each band, going only by the samples that have their full weight. `leveled` has
+// the frame's heights less a rough dome.
 pub fn find(frame: Frame, leveled: [F64], weights: [F64], threshold: F64) -> List<Bool> {
   require leveled.size == frame.places.size, weights.size == frame.places.size
   claim result.size == frame.places.size

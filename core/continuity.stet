@@ -1,6 +1,5 @@
 // Tests whether some parts of a trace lie on one smooth floor.
 
-import arrays
 import ./cells { Cell, cells_per_peak }
 import ./envelope
 import ./floor
@@ -166,18 +165,19 @@ pub fn Survey.best_step(self, before: [Cell], after: [Cell], tries: Size) -> F64
 // The least that the misses come to once a parabola is taken out of the cells. They're a parabola
 // in its size too, so three sizes show where that is.
 fn Survey.misses_with_bend(self, averaged: [Cell], gauge: Gauge) -> F64 {
-  first = averaged.first() else return 0.0
-  [down, level, up] = arrays.map([-@noise, 0.0, @noise], size => {
-    @misses(
-      averaged.map(cell => Cell {
-        ..cell,
-        height: cell.height + size * ((cell.place - first.place) / gauge.length).powi(2),
-      }),
-      gauge,
-    )
-  })
-
+  down = @misses(bent(averaged, -@noise, gauge.length), gauge)
+  level = @misses(averaged, gauge)
+  up = @misses(bent(averaged, @noise, gauge.length), gauge)
   level - (up - down).powi(2) / (8.0 * (up + down - 2.0 * level))
+}
+
+// Adds a parabola that rises by `rise` over the first `length`.
+fn bent(averaged: [Cell], rise: F64, length: F64) -> List<Cell> {
+  first = averaged.first() else return []
+  averaged.map(cell => Cell {
+    ..cell,
+    height: cell.height + rise * ((cell.place - first.place) / length).powi(2),
+  })
 }
 
 pub fn lowered(averaged: [Cell], step: F64) -> List<Cell> {
