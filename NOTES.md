@@ -1,7 +1,7 @@
 # Notes
 
 ## Open questions
-None.
+- Rule 12 falls short for the lowest peaks when a foot is within about 25 samples of an end, most of all on a bell. README.md's table gives the figures. Is that enough?
 
 ## Rules that must always hold
 1. Every sample is background, or else is part of exactly one region.

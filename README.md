@@ -76,7 +76,7 @@ A million samples take 5 to 20 seconds, and under 200 MB. With artifacts in empt
 
 ### How low a broad peak may be
 
-Under the default method, **a peak that's 150 samples from foot to foot is found if it's twice as high as the noise**, in at least 98 draws of 100. Its area then comes out 12% to 15% low in the median, on a level floor or a curved one. Close to an end it has to be three times as high, and can come out a quarter low. With four times as many samples across it, it may be half as high.
+Under the default method, **a peak that's 150 samples from foot to foot is found if it's twice as high as the noise**, in at least 98 draws of 100. Its area then comes out 12% to 15% low in the median, on a level floor or a curved one. Close to an end it has to be three times as high, and can come out a quarter low. With four times as many samples across it, it may be about half as high.
 
 This is how many of 100 such Gaussian peaks were found, in 400 traces of 1,001 samples for each floor and height. The curved floors were a rise, an arch, a decay, a parabola, a lamp's profile and three bells, 100 to 600 times as high as the noise. The narrowest bell, with a standard deviation of 200, gives the lowest figures.
 
