@@ -106,6 +106,34 @@ test "an artifact that spans a break keeps the background near the trace's range
   expect_ordinary_trace(30, 161, spikes, [(14, 158)], :up, each(Method.all), 0)
 }
 
+// Here a polynomial swung far out between the clusters of a wildly uneven axis.
+test "a dome keeps the background near the trace's range" {
+  spikes = [Spike { at: 15, length: 13, height: 1 }]
+  expect_ordinary_trace(299, 29, spikes, [], :down, :asymmetric_smoothing, 0)
+}
+
+test "plateaus on axes of every kind keep the background near the trace's range" {
+  set_time_limit(120s)
+  for seed in 0..2000 {
+    var rng = random.new(seed)
+    spikes = List.filled_by(1 + rng.below(4), _ => Spike {
+      at: u8(rng.below(256)),
+      length: u8(rng.below(20)),
+      height: i8(rng.below(256) - 128),
+    })
+
+    expect_ordinary_trace(
+      3 + rng.below(298),
+      u8(seed % 256),
+      spikes,
+      [],
+      :up,
+      :asymmetric_smoothing,
+      0,
+    )
+  }
+}
+
 fn expect_ordinary_trace(
   size: Length,
   seed: u8,
