@@ -81,7 +81,20 @@ fn fit_on_dome(frame: Frame, plain: Floor, threshold: F64) -> Floor? {
   })
 
   for at, height in frame.heights { floor.heights[at] += height - flat.heights[at] }
-  floor
+
+  // A polynomial can swing far off where the axis is sparse, or most of it was discounted.
+  if is_near_trace(frame, floor) { floor } else { none }
+}
+
+// Whether the floor strays from the trace's range by no more than that range.
+fn is_near_trace(frame: Frame, floor: Floor) -> Bool {
+  var low = 0.0, high = 1.0
+  for height in frame.heights {
+    low = min(low, height)
+    high = max(high, height)
+  }
+
+  floor.heights.all(height => 2.0 * low - high <= height <= 2.0 * high - low)
 }
 
 fn either(marks: [Bool], others: [Bool]) -> List<Bool> {
@@ -102,12 +115,6 @@ fn settle(frame: Frame, method: Method, threshold: F64, take first: Floor) -> Fl
   claim result.heights.size == frame.places.size
   claim every at, is_raised in result.is_raised { not (is_raised and frame.is_empty[at]) }
 
-  var low = 0.0, high = 1.0
-  for height in frame.heights {
-    low = min(low, height)
-    high = max(high, height)
-  }
-
   var floor = first
   for _ in 1..most_passes {
     // With every sample raised, there would be nothing to fit.
@@ -115,7 +122,7 @@ fn settle(frame: Frame, method: Method, threshold: F64, take first: Floor) -> Fl
     next = fit_once(frame, method, threshold, floor.is_raised, false)
 
     // A curve can shoot off across a break in the trace, if the samples beyond it were discounted.
-    if not next.heights.all(height => 2.0 * low - high <= height <= 2.0 * high - low) { break }
+    if not is_near_trace(frame, next) { break }
     has_settled = next.is_raised == floor.is_raised
     floor = next
     if has_settled { break }
