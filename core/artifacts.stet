@@ -26,8 +26,9 @@ const close_context = 0.25
 // No step is more than this many times the range of the trace.
 const largest_step = 2.0
 
-// Only a plain dome that dwarfs the steps is leveled, since a polynomial would follow them too.
-const dome_bar = dome.Bar { gain: 3000.0, price: 0.8 }
+// Only a plain dome that dwarfs the steps is leveled, since a polynomial would follow them too. It
+// mustn't swing within the stretches, which are to be compared with it.
+const dome_bar = dome.Bar { gain: 3000.0, price: 0.8, freedom: 1.0 }
 
 // Returns them in order.
 pub fn find(frame: Frame) -> List<Artifact> {

@@ -30,8 +30,9 @@ const fast_gain = 30.0
 const cells_per_low = 5
 
 // What it takes to count as a dome. Its squared misses have to be `gain` times smaller than a
-// straight line's, and each degree has to lower their logarithm by `price`.
-pub data Bar { gain: F64, price: F64 }
+// straight line's, and each degree has to lower their logarithm by `price`. A degree also has to
+// make up for multiplying the polynomial's variance by more than `freedom`, as it can across a gap.
+pub data Bar { gain: F64, price: F64, freedom: F64 }
 
 // What a polynomial leaves of a window. The part of the dome that it misses is a ripple, whose
 // crests would pass for peaks. `ripple` is its standard deviation, apart from the `scatter` that
@@ -87,11 +88,12 @@ fn without_dome(frame: Frame, window: Run, weights: [F64], bar: Bar) -> Remainde
     if degree == 1 { line_squares = squares }
     if degree == most / 2 { halfway_squares = squares }
 
-    score = squares.ln() + bar.price * F64(degree)
+    freedom = fitter.variance / F64(degree + 1)
+    score = (squares * max(freedom / bar.freedom, 1.0)).ln() + bar.price * F64(degree)
     if score < best_score {
       best.copy_from(fitter.misses)
       best_degree = degree
-      best_freedom = fitter.variance / F64(degree + 1)
+      best_freedom = min(freedom, bar.freedom)
       best_score = score
       best_squares = squares
     }

@@ -19,8 +19,9 @@ const most_dome_rounds = 4
 
 // At a higher price more of a dome is left as ripple, and at a lower one the polynomial follows the
 // peaks that haven't been found yet. Until some are found, they hide most of what a dome gains.
-const first_dome_bar = dome.Bar { gain: 10.0, price: 0.17 }
-const dome_bar = dome.Bar { gain: 100.0, price: 0.05 }
+// It takes much freedom to bridge a peak near an end.
+const first_dome_bar = dome.Bar { gain: 10.0, price: 0.17, freedom: 300.0 }
+const dome_bar = dome.Bar { ..first_dome_bar, gain: 100.0, price: 0.05 }
 
 // The weight of a sample just beside a region, where a peak's tail may be hidden in the noise.
 const flank_weight = 0.01

@@ -112,6 +112,12 @@ test "a dome keeps the background near the trace's range" {
   expect_ordinary_trace(299, 29, spikes, [], :down, :asymmetric_smoothing, 0)
 }
 
+// Here it swung out within the stretch, and made a vast step seem believable.
+test "a dome across an empty stretch keeps the background near the trace's range" {
+  spikes = [Spike { at: 231, length: 55, height: -1 }]
+  expect_ordinary_trace(174, 22, spikes, [(105, 143)], :up, each(Method.all), 0)
+}
+
 test "plateaus on axes of every kind keep the background near the trace's range" {
   set_time_limit(120s)
   for seed in 0..2000 {
