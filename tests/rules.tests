@@ -118,6 +118,12 @@ test "a dome across an empty stretch keeps the background near the trace's range
   expect_ordinary_trace(174, 22, spikes, [(105, 143)], :up, each(Method.all), 0)
 }
 
+// Here the floor's last slope was carried far back across an artifact, to a dead sample beyond it.
+test "an artifact at an end keeps the background near the trace's range" {
+  spikes = [Spike { at: 11, length: 1, height: 3 }, Spike { at: 1, length: 6, height: 1 }]
+  expect_ordinary_trace(24, 16, spikes, [(1, 2), (13, 0)], :up, each(Method.all), 0)
+}
+
 test "plateaus on axes of every kind keep the background near the trace's range" {
   set_time_limit(120s)
   for seed in 0..2000 {
