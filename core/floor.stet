@@ -87,15 +87,9 @@ fn fit_on_dome(frame: Frame, plain: Floor, threshold: F64) -> Floor? {
   if is_near_trace(frame, floor) { floor } else { none }
 }
 
-// Whether the floor strays from the trace's range by no more than that range.
 fn is_near_trace(frame: Frame, floor: Floor) -> Bool {
-  var low = 0.0, high = 1.0
-  for height in frame.heights {
-    low = min(low, height)
-    high = max(high, height)
-  }
-
-  floor.heights.all(height => 2.0 * low - high <= height <= 2.0 * high - low)
+  (lowest, highest) = frame.floor_limits()
+  floor.heights.all(height => lowest <= height <= highest)
 }
 
 fn either(marks: [Bool], others: [Bool]) -> List<Bool> {

@@ -209,6 +209,17 @@ fn places_of(trace: Trace, width: F64) -> List<F64> {
 // Turns a height back into a value of the trace.
 pub fn Frame.value_of(self, height: F64) -> F64 { @origin + height * @unit }
 
+// A floor may stray from the trace's range by that range, and no more.
+pub fn Frame.floor_limits(self) -> (F64, F64) {
+  var low = 0.0, high = 1.0
+  for height in @heights {
+    low = min(low, height)
+    high = max(high, height)
+  }
+
+  (2.0 * low - high, 2.0 * high - low)
+}
+
 // The runs of samples between the breaks that are wider than any peak, and so have a floor of their
 // own.
 pub fn Frame.wide_windows(self) -> List<Run> {

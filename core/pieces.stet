@@ -66,10 +66,16 @@ pub fn fit(
     }
   }
 
-  heights = if knots.is_empty() {
+  var heights = if knots.is_empty() {
     copy frame.heights
   } else {
     spline.join(knots).heights_at(frame.places)
+  }
+
+  // Across an artifact at an end, the floor keeps its last slope, which may be only noise.
+  (lowest, highest) = frame.floor_limits()
+  for at in 0..size {
+    if not is_fitted[at] { heights[at] = min(max(heights[at], lowest), highest) }
   }
 
   Floor { heights, is_raised: List.filled_by(size, at => is_raised[at] and not frame.is_empty[at]) }
