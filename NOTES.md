@@ -1,7 +1,7 @@
 # Notes
 
 ## Open questions
-- Rule 12 falls short for the lowest peaks when a foot is within about 25 samples of an end, most of all on a bell. README.md's table gives the figures. Is that enough?
+None.
 
 ## Rules that must always hold
 1. Every sample is background, or else is part of exactly one region.
@@ -17,10 +17,16 @@
 11. A smooth dome alone, of any height, isn't reported as peaks by the default method, and doesn't spoil the area of a peak on it.
 12. Under the default method, a broad, low peak that's clearly found on a level floor isn't lost because the floor curves gently.
 13. Under the default method, a peak near an end doesn't turn the background beside it into a region.
+14. When I've said how the noise varies, loud noise isn't reported as peaks, and doesn't hide a peak where the trace is quiet.
+15. A list of equal figures for the noise gives the answer that the single figure gives, apart from rounding.
+16. For counts, the background is the mean count, and is never negative outside the empty stretches. The noise is √(one count × the background), but never less than one count. A chance high count on a low floor isn't a peak.
+17. A region's standard error is the square root of the sum of (weight × standard deviation)² over the readings that make up its area.
 
-Rules 5, 7, 8 and 11 hold within the limits in README.md. Smoothed noise, clipped or padded floors, and low or widely varying counts don't have to work unaided.
+Every rule holds however the noise is given. Rules 5, 7, 8, 11, 12 and 14 hold within the limits in README.md, which apply in terms of the local noise. Smoothed noise, clipped or padded floors, and noise that varies don't have to work unaided.
 
 ## Other rules
+- The noise is given in one way at most: as one figure, as a figure for each sample, or by calling the values counts.
+- The threshold, a region's edges, dead samples and empty stretches go by the noise at their own place.
 - A margin that's a share is of the region's area under the chosen method.
 - The chosen method draws the regions. The other two are measured over the same samples, so a bump that only they see isn't reported.
 - Width tells a broad feature from the background. What's much wider than `widest_peak` is background.
