@@ -19,6 +19,10 @@ const profiles = [
 const foot_height = 0.02
 const core_height = 0.3
 
+// A tall band's core reaches on down to this many standard deviations. A polynomial would climb the
+// flanks that were left, if they stood clear of the noise.
+const tallest_edge = 5.0
+
 // A long window is searched in overlapping sections. These are in widths of the widest peak.
 const longest_section = 6.0
 const overlap = 1.5
@@ -39,7 +43,7 @@ const ripple_weight = 3.0
 
 // A higher power gives a flatter top. The spread is in widths of the widest peak.
 data Profile { spread: F64, power: Size }
-data Band { center: F64, profile: Profile }
+data Band { center: F64, profile: Profile, height: F64 = 1.0 }
 
 // The mean of a few samples. Its weight is their number, or 0 if it may be part of a peak.
 data Point { place: F64, height: F64, weight: F64 }
@@ -67,8 +71,9 @@ pub fn find(frame: Frame, leveled: [F64], weights: [F64], threshold: F64) -> Lis
           if band.at(point.place) > foot_height { point.weight = 0.0 }
         }
 
+        edge = min(max(tallest_edge * frame.noise / band.height, foot_height), core_height)
         for at in section.start..section.end {
-          if band.at(frame.places[at]) > core_height { is_band[at] = true }
+          if band.at(frame.places[at]) > edge { is_band[at] = true }
         }
       }
     }
@@ -77,7 +82,7 @@ pub fn find(frame: Frame, leveled: [F64], weights: [F64], threshold: F64) -> Lis
   is_band
 }
 
-// Its height, from 0 to 1.
+// The share of its height that it has there.
 fn Band.at(self, place: F64) -> F64 {
   (-0.5 * ((place - @center) / @profile.spread).powi(@profile.power)).exp()
 }
@@ -170,7 +175,8 @@ fn try_degrees(points: [Point], count: Size, noise: F64) -> List<Trial> {
       pull = candidate.times(fitter.misses)
       left = squares - pull * pull / candidate.spare
       if pull > 0.0 and left < best.squares {
-        best = Trial { degree, squares: left, band: candidate.band }
+        band = Band { ..candidate.band, height: pull / candidate.spare }
+        best = Trial { degree, squares: left, band }
       }
     }
 

@@ -3,7 +3,7 @@
 import backdrop { Options, Separation, Trace, separate }
 import math { pi }
 import random
-import ./synthetic { Peak, altered, separate_either_way, spectrum }
+import ./synthetic { Peak, altered, sampled, separate_either_way, spectrum }
 
 type Curve = rise | arch | decay | bell | parabola
 
@@ -133,4 +133,20 @@ test "weak bands on a curve don't hide each other, however many widths long it i
   }
 
   expect lost <= count
+}
+
+// The dome once climbed this band's flanks, and took a third of its area.
+test "a tall band on a hump keeps its area in a short trace" {
+  set_time_limit(120s)
+  hump = Peak { center: 45.0, width: 25.0, height: 80.0 }
+  band = Peak { center: each(35.0, 45.0, 55.0), width: 3.0, height: 5.0 }
+  (positions, noise) = (List.filled_by(100, at => F64(at)), each(0.05, 0.1))
+  var right = 0
+  for seed in 0..100 {
+    trace = altered(sampled(positions, :level, [hump, band], noise, seed), (_, y) => y - 25.0)
+    found = separate_either_way(trace, [], :asymmetric_smoothing, seed)
+    if found.regions.any(region => band.is_measured_by(region, 0.15)) { right += 1 }
+  }
+
+  expect right >= 95
 }
