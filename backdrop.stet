@@ -58,6 +58,9 @@ pub data Region {
   area: F64,
   areas: Areas,
 
+  // The standard deviation that the readings' noise gives `area`, if the background is exact.
+  standard_error: F64,
+
   // Whether two methods' areas differ by more than the margin.
   is_uncertain: Bool,
 }
@@ -67,6 +70,9 @@ pub data Separation {
   background: List<F64>,
   corrected: List<F64>,
   labels: List<Label>,
+
+  // The standard deviation of the noise at each sample.
+  local_noise: List<F64>,
 
   // These are in the trace's order too.
   regions: List<Region>,
@@ -145,6 +151,24 @@ pub fn separate(
     }
   }
 
+  // Its standard error combines the noise of each reading that has a weight in that area.
+  claim if succeeds {
+    result.local_noise.size == trace.values.size and every region in result.regions {
+      identical(
+        region.standard_error,
+        combined_error(
+          trace.positions,
+          result.widest_peak,
+          result.local_noise,
+          marked(result.dead_samples, trace.positions.size),
+          region.start,
+          region.end,
+          min(region.end + 1, trace.positions.size),
+        ),
+      )
+    }
+  }
+
   // The dead samples are listed in order, and none is in an empty stretch.
   claim if succeeds {
     every number, at in result.dead_samples {
@@ -177,13 +201,18 @@ pub fn separate(
   chosen = fits.under(options.method)
   prove every at, is_raised in chosen.is_raised { not (is_raised and frame.is_empty[at]) }
   raised = runs.find(chosen.is_raised)
+  noise = options.noise else (frame.noise * frame.unit.abs())
+  local_noise = List.filled(frame.places.size, noise)
   separation = Separation {
     background: chosen.background,
     corrected: chosen.corrected,
     labels: label_samples(chosen.is_raised.size, raised),
-    regions: raised.map(run => measure(trace, frame, fits, run, options.method, margin)),
+    regions: raised.map(
+      run => measure(trace, frame, fits, local_noise, run, options.method, margin)
+    ),
+    local_noise,
     dead_samples: Run { start: 0, end: frame.places.size }.samples_where(at => frame.is_dead[at]),
-    noise: options.noise else (frame.noise * frame.unit.abs()),
+    noise,
     widest_peak: frame.widest_peak,
   }
 
@@ -283,17 +312,19 @@ fn measure(
   trace: Trace,
   frame: Frame,
   fits: Fits,
+  deviations: [F64],
   run: Run,
   chosen: Method,
   margin: Margin,
 ) -> Region {
   require run.end <= trace.values.size, fits.convex_hull.corrected.size == trace.values.size
-  require frame.is_dead.size == trace.values.size
+  require frame.is_dead.size == trace.values.size, deviations.size == trace.values.size
   claim result.start == run.start and result.end == run.end
   claim identical(result.from, trace.positions[run.start])
   claim identical(result.to, trace.positions[run.end - 1])
   claim identical(result.area, result.areas.under(chosen))
   claim identical(result.area, area_of(trace, frame, fits.under(chosen).corrected, run))
+  claim identical(result.standard_error, standard_error_of(trace, frame, deviations, run))
   claim if result.areas.is_finite() {
     result.is_uncertain == differ_by_more(result.areas, allowed_difference(margin, result.area))
   }
@@ -311,6 +342,7 @@ fn measure(
     to: trace.positions[run.end - 1],
     area: measured.under(chosen),
     areas: measured,
+    standard_error: standard_error_of(trace, frame, deviations, run),
     is_uncertain: measured.is_uncertain(chosen, margin),
   }
 }
@@ -336,6 +368,50 @@ fn area_of(trace: Trace, frame: Frame, corrected: [F64], run: Run) -> F64 {
   }
 
   area * frame.unit.sign()
+}
+
+// `deviations` has each reading's standard deviation.
+fn standard_error_of(trace: Trace, frame: Frame, deviations: [F64], run: Run) -> F64 {
+  require run.end <= trace.values.size, deviations.size == trace.values.size
+  require frame.is_dead.size == trace.values.size
+  claim identical(
+    result,
+    combined_error(
+      trace.positions,
+      frame.widest_peak,
+      deviations,
+      frame.is_dead,
+      run.start,
+      run.end,
+      min(run.end + 1, deviations.size),
+    ),
+  )
+
+  // A reading just outside the run may stand in for a dead one at its edge.
+  var error = 0.0
+  for at in max(run.start - 1, 0)..min(run.end + 1, deviations.size) {
+    invariant identical(
+      error,
+      combined_error(
+        trace.positions, frame.widest_peak, deviations, frame.is_dead, run.start, run.end, at,
+      ),
+    )
+
+    var weight = 0.0
+    for sample in max(at - 1, run.start)..min(at + 2, run.end) {
+      invariant identical(
+        weight,
+        weight_of(trace.positions, frame.widest_peak, frame.is_dead, at, run.start, sample),
+      )
+
+      weight += dead.part_in(trace.positions, frame.is_dead, at, sample)
+        * trace.share_of_axis(sample, frame.widest_peak)
+    }
+
+    error = error.hypot(weight * deviations[at])
+  }
+
+  error
 }
 
 fn label_samples(size: Size, raised: [Run]) -> List<Label> {
@@ -364,7 +440,8 @@ fn Separation.is_finite(self) -> Bool {
     and @widest_peak.is_finite()
     and @background.all(value => value.is_finite())
     and @corrected.all(value => value.is_finite())
-    and @regions.all(region => region.areas.is_finite())
+    and @local_noise.all(value => value.is_finite())
+    and @regions.all(region => region.areas.is_finite() and region.standard_error.is_finite())
 }
 
 // The claims above are written in these terms. All that they share with the code is a trace's
@@ -430,6 +507,57 @@ spec fn counted(positions: [F64], values: [F64], is_dead: [Bool], at: Int) -> F6
   if has_before { values[at - 1] } else if has_after { values[at + 1] } else { 0.0 }
 }
 
+// The root of the sum of (weight × deviation)² for the area of start..end, over the readings from
+// the one before `start` up to `limit`.
+spec fn combined_error(
+  positions: [F64],
+  widest: F64,
+  deviations: [F64],
+  is_dead: [Bool],
+  start: Int,
+  end: Int,
+  limit: Int,
+) -> F64 {
+  require deviations.size == positions.size, is_dead.size == positions.size
+
+  if not max(start - 1, 0) < limit <= positions.size { return 0.0 }
+  reading = limit - 1
+  weight = weight_of(positions, widest, is_dead, reading, start, min(reading + 2, end))
+  combined_error(positions, widest, deviations, is_dead, start, end, reading)
+    .hypot(weight * deviations[reading])
+}
+
+// A reading's weight in the area of start..end. Samples before its left neighbor add nothing.
+spec fn weight_of(
+  positions: [F64],
+  widest: F64,
+  is_dead: [Bool],
+  reading: Int,
+  start: Int,
+  end: Int,
+) -> F64 {
+  require 0 <= reading < positions.size, is_dead.size == positions.size
+
+  if not max(max(start, reading - 1), 0) < end <= positions.size { return 0.0 }
+  last = end - 1
+  before = neighbor(positions, widest, last, last - 1)
+  after = neighbor(positions, widest, last, end)
+  weight_of(positions, widest, is_dead, reading, start, last)
+    + part_of(positions, is_dead, reading, last) * ((after - before).abs() / 2.0)
+}
+
+// How much of a reading goes into what the sample `at` is counted as.
+spec fn part_of(positions: [F64], is_dead: [Bool], reading: Int, at: Int) -> F64 {
+  require 0 <= reading < positions.size, 0 <= at < positions.size, is_dead.size == positions.size
+
+  if is_dead[reading] { return 0.0 }
+  if reading == at { return 1.0 }
+  if not is_dead[at] or (reading - at).abs() > 1 { return 0.0 }
+  other = if reading < at { at + 1 } else { at - 1 }
+  if not 0 <= other < positions.size or is_dead[other] { return 1.0 }
+  (positions[at] - positions[other]) / (positions[reading] - positions[other])
+}
+
 // For each of `size` samples, whether it's listed.
 spec fn marked(listed: [Size], size: Size) -> [Bool] {
   range_list(0, size).map(at => listed.any(sample => sample == at))
@@ -453,10 +581,12 @@ spec fn has_only_finite_numbers(found: Separation) -> Bool {
     and found.widest_peak.is_finite()
     and (every value in found.background { value.is_finite() })
     and (every value in found.corrected { value.is_finite() })
+    and (every value in found.local_noise { value.is_finite() })
     and every region in found.regions {
       region.from.is_finite()
         and region.to.is_finite()
         and region.area.is_finite()
+        and region.standard_error.is_finite()
         and region.areas.asymmetric_smoothing.is_finite()
         and region.areas.rolling_minimum.is_finite()
         and region.areas.convex_hull.is_finite()

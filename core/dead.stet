@@ -74,3 +74,17 @@ pub fn bridged(positions: [F64], values: [F64], is_dead: [Bool], at: Size) -> F6
     (false, false) => 0.0
   }
 }
+
+// How much of one reading there is in what `bridged` gives for the sample `at`.
+pub fn part_in(positions: [F64], is_dead: [Bool], reading: Size, at: Size) -> F64 {
+  require reading < positions.size, at < positions.size, is_dead.size == positions.size
+
+  if not is_dead[at] {
+    return if reading == at { 1.0 } else { 0.0 }
+  }
+
+  if is_dead[reading] or (reading - at).abs() != 1 { return 0.0 }
+  opposite = 2 * at - reading
+  if is_dead.get(opposite) != some(false) { return 1.0 }
+  (positions[at] - positions[opposite]) / (positions[reading] - positions[opposite])
+}

@@ -6,16 +6,14 @@ import backdrop {
 import random
 
 // The area is what the trapezoid rule gives if the dead samples are replaced, the values outside
-// the region are taken as 0, and the breaks are skipped. The tolerance is only for rounding and
-// underflow, since this adds up the terms in another way.
-fn expect_area(
-  area: F64,
+// the region are taken as 0, and the breaks are skipped. This returns it, and how far rounding and
+// underflow may move it, since the terms are added up in another way.
+fn integrate(
+  take values: List<F64>,
   positions: [F64],
   found: Separation,
   region: Region,
-  direction: Direction,
-) {
-  var values = copy found.corrected
+) -> (F64, F64) {
   for at in found.dead_samples {
     live = [at - 1, at + 1].filter(
       other => 0 <= other < values.size and not found.dead_samples.has(other)
@@ -34,12 +32,37 @@ fn expect_area(
     for at in [right - 1, right] {
       if not region.start <= at < region.end { continue }
       part = values[at] * ((positions[right] - positions[right - 1]).abs() / 2.0)
-      total += if direction == :up { part } else { -part }
+      total += part
       bulk += part.abs() + values[at].abs() * 1e-300
     }
   }
 
-  expect area.is_near(total, 1e-12 * bulk + 1e-300)
+  (total, 1e-12 * bulk + 1e-300)
+}
+
+fn expect_area(
+  area: F64,
+  positions: [F64],
+  found: Separation,
+  region: Region,
+  direction: Direction,
+) {
+  (total, tolerance) = integrate(found.corrected, positions, found, region)
+  expect area.is_near(if direction == :up { total } else { -total }, tolerance)
+}
+
+// Each reading adds the area that one standard deviation there would have, among zeros.
+fn expect_standard_error(deviations: [F64], positions: [F64], found: Separation, region: Region) {
+  var error = 0.0, tolerance = 0.0
+  for reading in max(region.start - 2, 0)..min(region.end + 2, positions.size) {
+    var values = List.filled(positions.size, 0.0)
+    values[reading] = deviations[reading]
+    (part, rounding) = integrate(values, positions, found, region)
+    error = error.hypot(part)
+    tolerance += rounding
+  }
+
+  expect region.standard_error.is_near(error, tolerance)
 }
 
 fn expect_rules(
@@ -51,6 +74,7 @@ fn expect_rules(
   found: Separation,
 ) {
   expect found.noise.is_finite() and found.noise >= 0.0
+  expect found.local_noise == trace.values.map(_ => found.noise)
   expect found.widest_peak.is_finite() and found.widest_peak > 0.0
   expect found.labels.size == trace.values.size and found.background.size == trace.values.size
   for at, label in found.labels {
@@ -81,6 +105,7 @@ fn expect_rules(
     expect region.from == trace.positions[region.start]
     expect region.to == trace.positions[region.end - 1]
     expect_area(region.area, trace.positions, found, region, direction)
+    expect_standard_error(found.local_noise, trace.positions, found, region)
   }
 }
 
