@@ -17,6 +17,8 @@ import ./core/pieces
 import ./core/problem
 import ./core/runs { Run }
 import ./core/samples
+import ./core/statistics
+import ./core/varying
 
 pub type Areas = areas.Areas
 pub type Direction = frame.Direction
@@ -25,6 +27,7 @@ pub type Method = methods.Method
 pub type Problem = problem.Problem
 pub type Stretch = frame.Stretch
 pub type Trace = samples.Trace
+pub type VaryingNoise = varying.VaryingNoise
 
 pub data Options {
   // The method that gives the background and draws the regions. All three give areas.
@@ -39,6 +42,9 @@ pub data Options {
 
   // How many standard deviations above the floor count as raised.
   threshold: F64 = 5.0,
+
+  // How the noise varies along the trace, if it does. This takes the place of `noise`.
+  varying_noise: VaryingNoise? = none,
 }
 
 // The number is an index into the separation's regions.
@@ -81,7 +87,7 @@ pub data Separation {
   // lying on the line between its neighbors' corrected values.
   dead_samples: List<Size>,
 
-  // What was used, whether it was given or worked out.
+  // What was used, whether it was given or worked out. If the noise varies, this is its median.
   noise: F64,
   widest_peak: F64,
 }
@@ -196,13 +202,17 @@ pub fn separate(
   if not margin.is_valid() { fail :invalid_margin }
   if not (options.threshold.is_finite() and options.threshold >= 1.0) { fail :invalid_threshold }
 
-  frame = Frame.new(trace, direction, empty, options.widest_peak, options.noise)
+  frame =
+    Frame.new(trace, direction, empty, options.widest_peak, options.noise, options.varying_noise)
   fits = fit_all(trace, frame, options.threshold)
   chosen = fits.under(options.method)
   prove every at, is_raised in chosen.is_raised { not (is_raised and frame.is_empty[at]) }
   raised = runs.find(chosen.is_raised)
-  noise = options.noise else (frame.noise * frame.unit.abs())
-  local_noise = List.filled(frame.places.size, noise)
+  local_noise = match options.varying_noise {
+    some(:per_sample(figures)) => copy figures
+    none => List.filled(frame.places.size, options.noise else (frame.noise * frame.unit.abs()))
+  }
+
   separation = Separation {
     background: chosen.background,
     corrected: chosen.corrected,
@@ -210,9 +220,9 @@ pub fn separate(
     regions: raised.map(
       run => measure(trace, frame, fits, local_noise, run, options.method, margin)
     ),
+    noise: statistics.lower_median(local_noise),
     local_noise,
     dead_samples: Run { start: 0, end: frame.places.size }.samples_where(at => frame.is_dead[at]),
-    noise,
     widest_peak: frame.widest_peak,
   }
 
@@ -602,8 +612,16 @@ spec fn settings_make_sense(
   is_finite_from(0.0, amount_of(margin))
     and is_finite_from(1.0, options.threshold)
     and (if options.noise is some(noise) { is_finite_from(0.0, noise) })
+    and (if options.varying_noise is some(given) { options.noise is none and suits(given, trace) })
     and (if options.widest_peak is some(width) { width >= narrowest(trace) })
     and every stretch in empty { not has_nan(stretch) }
+}
+
+spec fn suits(given: VaryingNoise, trace: Trace) -> Bool {
+  match given {
+    :per_sample(figures) => figures.size == trace.values.size
+      and every figure in figures { is_positive(figure) }
+  }
 }
 
 spec fn is_true_of(
@@ -617,6 +635,15 @@ spec fn is_true_of(
     :invalid_margin => not is_finite_from(0.0, amount_of(margin))
     :invalid_threshold => not is_finite_from(1.0, options.threshold)
     :invalid_noise => options.noise is some(noise) and not is_finite_from(0.0, noise)
+    :noise_given_twice => options.noise is not none and options.varying_noise is not none
+    :noise_sizes_differ(given, needed) => options.varying_noise is some(:per_sample(figures))
+      and given == figures.size
+      and needed == trace.values.size
+      and given != needed
+    :invalid_noise_at(at) => options.varying_noise is some(:per_sample(figures))
+      and 0 <= at < figures.size
+      and not is_positive(figures[at])
+      and every earlier in 0..at { is_positive(figures[earlier]) }
     :stretch_not_a_number(at) => 0 <= at < empty.size and has_nan(empty[at])
     :widest_peak_below(least) => identical(least, narrowest(trace))
       and options.widest_peak is some(width)
@@ -639,6 +666,7 @@ spec fn span_of(trace: Trace) -> F64 {
 }
 
 spec fn is_finite_from(least: F64, number: F64) -> Bool { least <= number < F64.infinity() }
+spec fn is_positive(number: F64) -> Bool { 0.0 < number < F64.infinity() }
 spec fn has_nan(stretch: Stretch) -> Bool { stretch.from.is_nan() or stretch.to.is_nan() }
 
 spec fn amount_of(margin: Margin) -> F64 {

@@ -9,14 +9,15 @@ const fewest_live = 3
 
 // Marks the dead samples outside the empty stretches. Those inside stay in the fit, since a stretch
 // of one sample may hold a step. Both kinds get a neighbor's value. The peaks have to point up.
-pub fn find(places: [F64], edit values: [F64], is_empty: [Bool], deviation: F64) -> List<Bool> {
+pub fn find(places: [F64], edit values: [F64], is_empty: [Bool], deviations: [F64]) -> List<Bool> {
   require places.size == values.size, is_empty.size == values.size, not values.is_empty()
+  require deviations.size == values.size
   claim result.size == is_empty.size and result.has(false)
   claim every at, is_dead in result { not (is_dead and is_empty[at]) }
 
   undeclared = Run { start: 0, end: values.size }.samples_where(at => not is_empty[at])
   var is_dead = List.filled(values.size, false)
-  for at in 0..values.size {
+  for at, deviation in deviations {
     if not noise.is_dropout(places, values, at, deviation) { continue }
 
     // What a stretch holds mustn't spread out of it.

@@ -6,6 +6,7 @@ import ./noise
 import ./problem { Problem }
 import ./runs { Run }
 import ./samples { Trace }
+import ./varying { VaryingNoise }
 
 // Which way the peaks point: up for emission or absorbance, and down for transmittance.
 pub type Direction = up | down
@@ -20,6 +21,10 @@ pub fn Stretch.covers(self, position: F64) -> Bool {
 // An empty stretch may hold any number, such as a marker for missing data. Its heights are cut off
 // here, so that their squares are finite. The background there is drawn from the values themselves.
 const wildest = 1e100
+
+// Noise that varies is kept within this factor of the trace's range, so that its weights are
+// finite. Any less is lost in rounding, and any more already hides everything.
+const noise_reach = 1e12
 
 // A longer break is shortened to this many widths, so that a float can still tell the fractions of
 // the places beyond it apart.
@@ -39,8 +44,11 @@ pub data Frame {
   // Whether each sample is a dead one outside those stretches. Its height then means nothing.
   is_dead: List<Bool>,
 
-  // The standard deviation of the noise, as a height.
+  // The standard deviation of the noise where it's loudest, as a height.
   noise: F64,
+
+  // Each sample's noise as a share of that. This is empty if the noise doesn't vary.
+  loudness: List<F64> = [],
 
   // The height below which a difference could be an effect of rounding, or of leveling a dome.
   rounding: F64,
@@ -60,6 +68,7 @@ pub data Frame {
   where heights.size == places.size
     and is_empty.size == places.size
     and is_dead.size == places.size
+    and (loudness.is_empty() or loudness.size == places.size)
     and not places.is_empty()
 
 pub fn Frame.new(
@@ -68,6 +77,7 @@ pub fn Frame.new(
   empty: [Stretch],
   widest_peak: F64? = none,
   known_noise: F64? = none,
+  varying_noise: read VaryingNoise? = none,
 ) -> Frame fails Problem {
   claim if succeeds {
     result.places.size == trace.positions.size and every at, position in trace.positions {
@@ -90,22 +100,32 @@ pub fn Frame.new(
 
   if known_noise is some(given) and not (given.is_finite() and given >= 0.0) { fail :invalid_noise }
 
+  if known_noise is not none and varying_noise is not none { fail :noise_given_twice }
+
   is_empty = mark_empty(trace, empty)
+  if varying_noise is some(given) { given.check(trace.values) }
 
   if not trace.span().is_finite() { fail :overflow }
   width = choose_width(trace, widest_peak)
   places = places_of(trace, width)
 
   upright = trace.values.map(value => if direction == :up { value } else { -value })
-  var deviation = known_noise else noise.estimate(trace.positions, upright, is_empty)
+  var deviations = match varying_noise {
+    some(:per_sample(figures)) => copy figures
+    none =>
+      List.filled(places.size, known_noise else noise.estimate(trace.positions, upright, is_empty))
+  }
+
   var filled = copy upright
-  is_dead = dead.find(places, edit filled, is_empty, deviation)
+  is_dead = dead.find(places, edit filled, is_empty, deviations)
   live = dead.live_samples(is_dead)
-  if known_noise is none and live.size < places.size {
-    deviation = noise.estimate(
-      live.map(at => trace.positions[at]),
-      live.map(at => upright[at]),
-      live.map(at => is_empty[at]),
+  if known_noise is none and varying_noise is none and live.size < places.size {
+    deviations.fill(
+      noise.estimate(
+        live.map(at => trace.positions[at]),
+        live.map(at => upright[at]),
+        live.map(at => is_empty[at]),
+      )
     )
   }
 
@@ -133,8 +153,8 @@ pub fn Frame.new(
     :down => (-low, -range)
   }
 
-  Frame {
-    noise: min(deviation / range, wildest),
+  var frame = Frame {
+    noise: min(deviations[0] / range, wildest),
     rounding: 1e-9 + 4.0 * F64.epsilon() * (max(low.abs(), high.abs()) / range),
     density: F64(live.size - 1) / length,
     places,
@@ -145,6 +165,42 @@ pub fn Frame.new(
     origin,
     unit,
   }
+
+  if varying_noise is not none { frame.vary_noise(deviations) }
+  frame
+}
+
+// Gives each sample its own standard deviation, which is in the units of the trace's values.
+pub fn Frame.vary_noise(edit self, deviations: [F64]) {
+  require deviations.size == @places.size
+
+  heights = deviations.map(deviation => min(deviation / @unit.abs(), noise_reach))
+  var loudest = 0.0
+  for at, height in heights {
+    if not @is_dead[at] { loudest = max(loudest, height) }
+  }
+
+  @noise = loudest
+  @loudness = heights.map(height => min(max(height, 1.0 / noise_reach) / loudest, 1.0))
+}
+
+pub fn Frame.loudness_at(self, at: Size) -> F64 {
+  require at < @places.size
+
+  if @loudness.is_empty() { 1.0 } else { @loudness[at] }
+}
+
+pub fn Frame.noise_at(self, at: Size) -> F64 {
+  require at < @places.size
+
+  @noise * @loudness_at(at)
+}
+
+// How many of the loudest samples this one is worth in a mean.
+pub fn Frame.worth_at(self, at: Size) -> F64 {
+  require at < @places.size
+
+  if @loudness.is_empty() { 1.0 } else { 1.0 / @loudness[at].powi(2) }
 }
 
 // Whether each sample is in one of the stretches. There may be nearly as many of them as samples.
@@ -263,5 +319,6 @@ pub fn Frame.select(self, samples: [Size]) -> Frame {
     heights: samples.map(at => @heights[at]),
     is_empty: samples.map(at => @is_empty[at]),
     is_dead: samples.map(at => @is_dead[at]),
+    loudness: if @loudness.is_empty() { [] } else { samples.map(at => @loudness[at]) },
   }
 }

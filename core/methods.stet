@@ -1,6 +1,6 @@
 // The three ways of drawing a floor under a trace's cells.
 
-import ./cells { Cell, cells_per_peak }
+import ./cells { Cell, cells_per_peak, fit_spline }
 import ./envelope
 import ./spline { Spline }
 import ./statistics { median }
@@ -74,7 +74,7 @@ pub fn smooth(cells: [Cell], weights: [F64], density: F64, length: F64) -> Splin
 
   // Over less than a sample's spacing, the curve would pass through every sample.
   stiffness = density * max(length, 1.0 / density).powi(4)
-  spline.fit(cells.map(cell => cell.place), cells.map(cell => cell.height), weights, stiffness)
+  fit_spline(cells, cells.map(cell => cell.height), weights, stiffness)
 }
 
 // Asymmetric least squares: smooths again and again, giving little weight to the cells that were

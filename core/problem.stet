@@ -1,6 +1,6 @@
 // The reasons for which the package refuses its input.
 
-// An Int in a case is the index of the sample or the stretch that's at fault.
+// A lone Int in a case is the index of the sample or the stretch that's at fault.
 pub type Problem =
   | too_few_samples
   | sizes_differ
@@ -10,6 +10,9 @@ pub type Problem =
   | stretch_not_a_number(Int)
   | invalid_margin
   | invalid_noise
+  | noise_given_twice
+  | noise_sizes_differ(figures: Int, samples: Int)
+  | invalid_noise_at(Int)
   | invalid_threshold
   | widest_peak_below(F64)
   | overflow
@@ -25,6 +28,10 @@ pub Problem is Shown {
       :stretch_not_a_number(at) => "an end of empty stretch {at} isn't a number"
       :invalid_margin => "the margin has to be finite, and not negative"
       :invalid_noise => "noise has to be finite, and not negative"
+      :noise_given_twice => "noise and varying_noise can't both be given"
+      :noise_sizes_differ(figures, samples) =>
+        "the noise has {figures} figures for {samples} samples"
+      :invalid_noise_at(at) => "the noise of sample {at} has to be finite, and above 0"
       :invalid_threshold => "threshold has to be finite, and at least 1"
       :widest_peak_below(least) => "widest_peak has to be at least {least} for this trace"
       :overflow => "the trace's numbers are too large to work with in 64-bit floats"

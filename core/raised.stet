@@ -2,6 +2,7 @@
 
 import ./envelope
 import ./frame { Frame }
+import ./grades { Graded }
 import ./runs { Run }
 import ./statistics
 
@@ -14,33 +15,39 @@ const clear_share_of_bow = 2.0
 // Across a peak, the trace bows by at least this share of how far the floor does.
 const least_share_of_sag = 0.25
 
+// A sample with this many times the noise of its neighbors says little beside them.
+const much_louder = 2.0
+
 // It takes this many separate means to measure how they scatter.
 const enough_means = 100
 
 // Marks the samples that belong to a raised region. `misfit` is how far the floor may be wrong.
 // Unlike the noise, it doesn't average away.
-pub fn find(frame: Frame, floor: [F64], misfit: F64, threshold: F64) -> List<Bool> {
+pub fn find(frame: Frame, floor: [F64], misfit: Graded, threshold: F64) -> List<Bool> {
   require floor.size == frame.places.size
   claim result.size == floor.size
   claim every at, is_raised in result { not (is_raised and frame.is_empty[at]) }
 
   size = floor.size
   var excess = List.filled_by(size, at => frame.heights[at] - floor[at])
-  var is_raised = stand_out(frame, excess, misfit, threshold)
+  whole = Run { start: 0, end: size }
+  var is_raised = stand_out(frame, excess, whole, misfit, threshold)
 
   swells = runs.find(is_raised).filter(run => may_be_swell(frame, run))
   if not swells.is_empty() {
     for run in swells {
       // The run's feet are taken with it. Without them, a peak with steep sides is all swell.
-      (start, end) = (max(run.start - 1, 0), min(run.end + 1, size))
-      flatten_swell(frame.places[start..end], edit excess[start..end], frame.noise)
+      flatten_swell(frame, edit excess, Run {
+        start: max(run.start - 1, 0),
+        end: min(run.end + 1, size),
+      })
     }
 
-    is_raised = stand_out(frame, excess, misfit, threshold)
+    is_raised = stand_out(frame, excess, whole, misfit, threshold)
   }
 
   for run in runs.find(is_raised) {
-    kept = above_bow(frame.places, floor, excess, run, threshold * frame.noise)
+    kept = above_bow(frame, floor, excess, run, threshold)
     for at in run.start..run.end {
       is_raised[at] = kept is some(part) and part.start <= at < part.end
     }
@@ -51,7 +58,7 @@ pub fn find(frame: Frame, floor: [F64], misfit: F64, threshold: F64) -> List<Boo
     if not frame.is_empty[run.start..run.end].has(true) { continue }
     for part in runs.find(frame.is_empty[run.start..run.end].map(is_empty => not is_empty)) {
       (start, end) = (run.start + part.start, run.start + part.end)
-      if not stand_out(frame, excess[start..end], misfit, threshold).has(true) {
+      if not stand_out(frame, excess, Run { start, end }, misfit, threshold).has(true) {
         for at in start..end { is_raised[at] = false }
       }
     }
@@ -63,28 +70,48 @@ pub fn find(frame: Frame, floor: [F64], misfit: F64, threshold: F64) -> List<Boo
 // A region begins where the excess is `threshold` standard deviations, and reaches out to where
 // it's just one. That's tried on single samples, and then on ever longer means of those that are
 // left. So a broad feature is found even if it's lower than the noise, and a tall one isn't
-// smeared.
-fn stand_out(frame: Frame, excess: [F64], misfit: F64, threshold: F64) -> List<Bool> {
-  claim result.size == excess.size
+// smeared. This looks only at one part of the frame, and returns a mark for each sample of that.
+fn stand_out(frame: Frame, excess: [F64], part: Run, misfit: Graded, threshold: F64) -> List<Bool> {
+  require excess.size == frame.places.size, part.end <= excess.size
+  claim result.size == part.end - part.start
 
-  var is_raised = List.filled(excess.size, false), remaining = List.filled_by(excess.size, at => at)
+  size = part.end - part.start
+  var is_raised = List.filled(size, false), remaining = part.samples_where(_ => true)
   var reach = 0
 
   // The longest mean is a quarter of the widest peak.
-  longest = (frame.density / 4.0).to_int_clamped(1, max(excess.size, 1))
+  longest = (frame.density / 4.0).to_int_clamped(1, size)
   while 2 * reach + 1 <= longest {
-    scores = score(remaining.map(at => excess[at]), reach, frame.noise, max(misfit, frame.rounding))
-    for run in runs.find(scores.map(score => score > 1.0)) {
+    scores = score(frame, excess, remaining, reach, misfit)
+    var is_above = scores.map(score => score > 1.0)
+    span_loud_samples(frame, remaining, edit is_above, longest)
+    for run in runs.find(is_above) {
       if scores[run.start..run.end].any(score => score > threshold) {
-        mark(edit is_raised, remaining[run.start], remaining[run.end - 1] + 1, reach)
+        (start, end) = (remaining[run.start], remaining[run.end - 1] + 1)
+        mark(edit is_raised, start - part.start, end - part.start, reach)
       }
     }
 
-    remaining.retain(at => not is_raised[at])
+    remaining.retain(at => not is_raised[at - part.start])
     reach = 3 * reach + 1
   }
 
   is_raised
+}
+
+// A few samples that are much louder than those on both sides can't show a peak, or that it has
+// ended. So up to `most` of them in a row are marked if both sides are.
+fn span_loud_samples(frame: Frame, samples: [Size], edit is_above: [Bool], most: Size) {
+  require is_above.size == samples.size, samples.all(at => at < frame.places.size)
+
+  if frame.loudness.is_empty() { return }
+  for number, at in samples {
+    if not is_above[number] { continue }
+    limit = much_louder * frame.loudness_at(at)
+    ahead = samples[number + 1..].first_items(most + 1)
+    skipped = ahead.find_where(other => frame.loudness_at(other) <= limit) else continue
+    if is_above[number + 1 + skipped] { is_above[number..number + 1 + skipped].fill(true) }
+  }
 }
 
 // Marks start..end, and joins it to a region within `reach` on either side. A mean can't place an
@@ -112,30 +139,40 @@ fn may_be_swell(frame: Frame, run: Run) -> Bool {
 
 // Leaves only the peaks that stand on a swell. If the swell were discounted too, the floor would
 // sink further from it on each pass.
-fn flatten_swell(places: [F64], edit excess: [F64], noise: F64) {
-  require excess.size == places.size
+fn flatten_swell(frame: Frame, edit excess: [F64], swell: Run) {
+  require excess.size == frame.places.size, swell.end <= excess.size
 
   // A rolling minimum runs along the bottom of the noise, which is lower among more samples.
-  depth = max((2.0 * F64(places.size).ln()).sqrt(), 3.0) * noise
-  for at, lowest in envelope.rolling_minimum(places, excess) {
-    excess[at] -= max(lowest + depth, 0.0)
+  Run { start, end } = swell
+  depth = max((2.0 * F64(end - start).ln()).sqrt(), 3.0)
+  lifted =
+    List.filled_by(end - start, at => excess[start + at] + depth * frame.noise_at(start + at))
+  for at, lowest in envelope.rolling_minimum(frame.places[start..end], lifted) {
+    excess[start + at] -= max(lowest, 0.0)
   }
 }
 
-// For each sample, the mean of those within `reach` of it, in standard deviations of such a mean.
-fn score(excess: [F64], reach: Size, noise: F64, misfit: F64) -> List<F64> {
-  claim result.size == excess.size
+// For each of the samples, the mean of those within `reach` of it, in standard deviations of such a
+// mean. Each is first scaled up to have the loudest noise.
+fn score(frame: Frame, excess: [F64], samples: [Size], reach: Size, misfit: Graded) -> List<F64> {
+  require excess.size == frame.places.size, samples.all(at => at < excess.size)
+  claim result.size == samples.size
 
-  var totals = List.filled(excess.size + 1, 0.0)
-  for at, height in excess { totals[at + 1] = totals[at] + height }
+  size = samples.size
+  var totals = List.filled(size + 1, 0.0), doubts = List.filled(size + 1, 0.0)
+  for number, at in samples {
+    loudness = frame.loudness_at(at)
+    totals[number + 1] = totals[number] + excess[at] / loudness
+    doubts[number + 1] = doubts[number] + max(misfit.at(loudness), frame.rounding) / loudness
+  }
 
-  scores = List.filled_by(excess.size, at => {
-    (start, end) = (max(at - reach, 0), min(at + reach + 1, excess.size))
-    count = F64(end - start)
-    (totals[end] - totals[start]) / (count * (noise * noise + count * misfit * misfit)).sqrt()
+  scores = List.filled_by(size, at => {
+    (start, end) = (max(at - reach, 0), min(at + reach + 1, size))
+    variance = F64(end - start) * frame.noise.powi(2) + (doubts[end] - doubts[start]).powi(2)
+    (totals[end] - totals[start]) / variance.sqrt()
   })
 
-  if excess.size / enough_means < 2 * reach + 1 { return scores }
+  if size / enough_means < 2 * reach + 1 { return scores }
   scatter = max(scatter_below_zero(scores), 1.0)
   scores.map(score => score / scatter)
 }
@@ -151,20 +188,25 @@ fn scatter_below_zero(scores: [F64]) -> F64 {
 // Where a floor bridges an arch of the background, it falls a little short. What's left over can be
 // far above the noise of a clean trace, but it's small beside the arch. This returns the run
 // without such leftovers, or none if it has nothing else.
-fn above_bow(places: [F64], floor: [F64], excess: [F64], run: Run, reach_of_noise: F64) -> Run? {
-  require floor.size == places.size, excess.size == places.size, run.end <= places.size
+fn above_bow(frame: Frame, floor: [F64], excess: [F64], run: Run, threshold: F64) -> Run? {
+  require floor.size == frame.places.size, excess.size == floor.size, run.end <= floor.size
 
-  least = share_of_bow * bow(places, floor, run)
+  least = share_of_bow * bow(frame.places, floor, run)
   heights = excess[run.start..run.end]
-  is_tall = heights.map(height => height - reach_of_noise >= least)
-  first = is_tall.find(true) else return if is_low(heights, least) { none } else { run }
+  is_tall = List.filled_by(
+    heights.size,
+    at => heights[at] - threshold * frame.noise_at(run.start + at) >= least,
+  )
+  first = is_tall.find(true)
+    else return if is_low(frame, excess, run.start, run.end, least) { none } else { run }
 
   // A sharp peak on the arch would keep all the leftovers as its tails. So a tail that's low is cut
   // to the length of the peak's tall part.
   end = first + 1 + (is_tall[first..].find_last_where(tall => tall) else 0)
   longest = end - first
-  is_left_cut = first > longest and is_low(heights[..first], least)
-  is_right_cut = heights.size - end > longest and is_low(heights[end..], least)
+  is_left_cut = first > longest and is_low(frame, excess, run.start, run.start + first, least)
+  is_right_cut =
+    heights.size - end > longest and is_low(frame, excess, run.start + end, run.end, least)
   Run {
     start: if is_left_cut { run.start + first - longest } else { run.start },
     end: if is_right_cut { run.start + end + longest } else { run.end },
@@ -178,8 +220,8 @@ pub fn clear_of_bow(frame: Frame, floor: [F64], is_raised: [Bool]) -> List<Bool>
 
   var is_clear = List.filled(floor.size, false)
   for run in runs.find(is_raised) {
-    least = clear_share_of_bow * bow(frame.places, floor, run) + 3.0 * frame.noise
-    tall = run.samples_where(at => frame.heights[at] - floor[at] > least)
+    least = clear_share_of_bow * bow(frame.places, floor, run)
+    tall = run.samples_where(at => frame.heights[at] - floor[at] > least + 3.0 * frame.noise_at(at))
     if not tall.is_empty() { is_clear[run.start..run.end].fill(true) }
   }
 
@@ -204,8 +246,16 @@ pub fn without_sags(frame: Frame, floor: [F64], is_raised: [Bool]) -> List<Bool>
 }
 
 // The noise adds to the highest sample, so a low bump's height is taken to be twice its mean.
-fn is_low(heights: [F64], least: F64) -> Bool {
-  not 2.0 * heights.sum() / F64(heights.size) >= least
+fn is_low(frame: Frame, excess: [F64], start: Size, end: Size, least: F64) -> Bool {
+  require excess.size == frame.places.size, end <= excess.size
+
+  var total = 0.0, worth = 0.0
+  for at in start..end {
+    total += frame.worth_at(at) * excess[at]
+    worth += frame.worth_at(at)
+  }
+
+  not 2.0 * total / worth >= least
 }
 
 // How far the floor under a run and its flanks is from a straight line.

@@ -14,7 +14,8 @@ fn runs_of(
   trace = Trace.from_values(List.filled_by(2001, at => value(F64(at)) + noise * rng.normal()))
   frame = Frame.new(trace, :up, empty, known_noise: noise)
   heights = trace.positions.map(x => (floor(x) - frame.origin) / frame.unit)
-  runs.find(find(frame, heights, misfit / frame.unit, 5.0)).map(run => (run.start, run.end))
+  runs.find(find(frame, heights, Graded.even(misfit / frame.unit), 5.0))
+    .map(run => (run.start, run.end))
 }
 
 fn block(x: F64, from: F64, to: F64, height: F64) -> F64 {

@@ -12,9 +12,17 @@ pub data Spline { knots: List<Knot> } where not knots.is_empty()
 data Row { diagonal: F64, next: F64, after_next: F64, target: F64 }
 
 // Returns the curve that minimizes the weighted squared misses, plus `stiffness` times the integral
-// of its squared bend. The places have to rise, and the weights have to be positive.
-pub fn fit(places: [F64], heights: [F64], weights: [F64], stiffness: F64) -> Spline {
+// of its squared bend. The places have to rise, and the weights have to be positive. `firmness` may
+// give a factor for the stiffness at each place, and between two places the greater one holds.
+pub fn fit(
+  places: [F64],
+  heights: [F64],
+  weights: [F64],
+  stiffness: F64,
+  firmness: [F64] = [],
+) -> Spline {
   require not places.is_empty(), heights.size == places.size, weights.size == places.size
+  require firmness.is_empty() or firmness.size == places.size
   claim result.knots.size == places.size
 
   size = places.size
@@ -32,12 +40,15 @@ pub fn fit(places: [F64], heights: [F64], weights: [F64], stiffness: F64) -> Spl
 
   var rows = List<Row>()
   for at, stencil in stencils {
-    var row = Row {
-      diagonal: (places[at + 2] - places[at]) / 3.0,
-      next: 0.0,
-      after_next: 0.0,
-      target: 0.0,
+    (left, right) = firmness_beside(firmness, at + 1)
+    (before, after) = (places[at + 1] - places[at], places[at + 2] - places[at + 1])
+    give = if left == right {
+      (places[at + 2] - places[at]) / left
+    } else {
+      before / left + after / right
     }
+
+    var row = Row { diagonal: give / 3.0, next: 0.0, after_next: 0.0, target: 0.0 }
 
     for k in 0..3 {
       row.diagonal += stencil[k] * stencil[k] * slack[at + k]
@@ -45,7 +56,7 @@ pub fn fit(places: [F64], heights: [F64], weights: [F64], stiffness: F64) -> Spl
     }
 
     if stencils.get(at + 1) is some(other) {
-      row.next = (places[at + 2] - places[at + 1]) / 6.0
+      row.next = after / right / 6.0
       for k in 1..3 { row.next += stencil[k] * other[k - 1] * slack[at + k] }
     }
 
@@ -56,14 +67,24 @@ pub fn fit(places: [F64], heights: [F64], weights: [F64], stiffness: F64) -> Spl
     rows.push(row)
   }
 
-  for at, bend in solve(rows) {
-    knots[at + 1].bend = bend
+  // The bend jumps where the firmness does. A knot has only one, so it takes the firmer side's.
+  for at, moment in solve(rows) {
+    (left, right) = firmness_beside(firmness, at + 1)
+    knots[at + 1].bend = moment / max(left, right)
     for k in 0..3 {
-      knots[at + k].height -= slack[at + k] * stencils[at][k] * bend
+      knots[at + k].height -= slack[at + k] * stencils[at][k] * moment
     }
   }
 
   Spline { knots }
+}
+
+// The firmness on each side of an inner place.
+fn firmness_beside(firmness: [F64], at: Size) -> (F64, F64) {
+  require at > 0, firmness.is_empty() or at + 1 < firmness.size
+
+  if firmness.is_empty() { return (1.0, 1.0) }
+  (max(firmness[at - 1], firmness[at]), max(firmness[at], firmness[at + 1]))
 }
 
 // Straight lines from each knot to the next. The places must not fall.

@@ -35,6 +35,18 @@ test "its slope is continuous, and each point's pull balances the jump in its th
   }
 }
 
+test "where the weights and the firmness are both far greater, the curve ignores the rest" {
+  var rng = random.new(each(0..5))
+  places = List.filled_by(40, at => F64(at))
+  heights = places.map(x => rng.normal() * if x < 20.0 { 1.0 } else { 100.0 })
+  firmness = places.map(x => if x < 20.0 { 1e10 } else { 1.0 })
+  whole = fit(places, heights, firmness, 30.0, firmness)
+  alone = fit(places[..20], heights[..20], List.filled(20, 1.0), 30.0)
+  between = List.filled_by(39, at => 0.5 * F64(at))
+  expected = alone.heights_at(between)
+  for at, height in whole.heights_at(between) { expect height.is_near(expected[at], 1e-5) }
+}
+
 fn third_derivative(curve: Spline, piece: Int) -> F64 {
   left = curve.knots.get(piece) else return 0.0
   right = curve.knots.get(piece + 1) else return 0.0

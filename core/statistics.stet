@@ -14,6 +14,13 @@ pub fn median(take values: List<F64>) -> F64 {
   values[middle]
 }
 
+// The same, but the lower of the middle two.
+pub fn lower_median(values: [F64]) -> F64 {
+  require not values.is_empty()
+
+  -median(values.map(value => -value))
+}
+
 // Estimates a normal distribution's standard deviation, from some distances to its mean.
 pub fn standard_deviation(take distances: List<F64>) -> F64 {
   require not distances.is_empty()
@@ -23,4 +30,5 @@ pub fn standard_deviation(take distances: List<F64>) -> F64 {
 
 expect median([9.0, 1.0, 1e300, 3.0, 2.0]) == 3.0
 expect median([2.0, 1.0]) == 2.0
+expect lower_median([4.0, 2.0, 1.0, 3.0]) == 2.0 and lower_median([3.0, 1.0, 2.0]) == 2.0
 expect standard_deviation([0.1, 1.349, 1e300]).is_near(2.0, 0.001)

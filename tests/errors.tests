@@ -17,7 +17,9 @@ test "a triangle's standard error, worked by hand" {
   (spacing, dead, area, error): (F64, List<Int>, F64, F64) =
     each((1.0, [], 80.0, 5.2915), (0.5, [], 40.0, 2.6458), (1.0, [58], 80.0, 5.8310))
 
-  found = separate(triangle(spacing, dead), :up, :fraction(0.1), [], Options { noise: 2.0 })
+  options =
+    each(Options { noise: 2.0 }, Options { varying_noise: :per_sample(List.filled(100, 2.0)) })
+  found = separate(triangle(spacing, dead), :up, :fraction(0.1), [], options)
   expect found.dead_samples == dead and found.local_noise == List.filled(100, 2.0)
   expect found.regions is [region]
     and (region.from, region.to) == (57.0 * spacing, 63.0 * spacing)

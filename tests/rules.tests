@@ -70,11 +70,16 @@ fn expect_rules(
   direction: Direction,
   margin: Margin,
   empty: [Stretch],
-  method: Method,
+  options: Options,
   found: Separation,
 ) {
   expect found.noise.is_finite() and found.noise >= 0.0
-  expect found.local_noise == trace.values.map(_ => found.noise)
+  expect found.noise == found.local_noise.sorted_by(noise => noise)[(trace.values.size - 1) / 2]
+  match options.varying_noise {
+    none => expect found.local_noise == trace.values.map(_ => found.noise)
+    some(:per_sample(figures)) => expect found.local_noise == figures
+  }
+
   expect found.widest_peak.is_finite() and found.widest_peak > 0.0
   expect found.labels.size == trace.values.size and found.background.size == trace.values.size
   for at, label in found.labels {
@@ -97,7 +102,7 @@ fn expect_rules(
     areas = Method.all.map(other => region.areas.under(other)).sorted_by(area => area)
     allowed = match margin {
       :area(area) => area
-      :fraction(fraction) => fraction * region.areas.under(method).abs()
+      :fraction(fraction) => fraction * region.areas.under(options.method).abs()
     }
 
     expect areas.all(area => area.is_finite())
@@ -210,7 +215,7 @@ fn expect_ordinary_trace(
     return
   }
 
-  expect_rules(trace, direction, margin, empty, method, found)
+  expect_rules(trace, direction, margin, empty, options, found)
 
   // Each of a region's areas is the one that its samples would have if that method were chosen.
   for other in Method.all {
@@ -235,6 +240,20 @@ fn faults(trace: Trace, margin: Margin, empty: [Stretch], options: Options) -> L
   if not 0.0 <= amount < F64.infinity() { found.push(:invalid_margin) }
   if not 1.0 <= options.threshold < F64.infinity() { found.push(:invalid_threshold) }
   if not 0.0 <= (options.noise else 0.0) < F64.infinity() { found.push(:invalid_noise) }
+  if options.noise is not none and options.varying_noise is not none {
+    found.push(:noise_given_twice)
+  }
+
+  if options.varying_noise is some(:per_sample(figures)) {
+    if figures.size != trace.values.size {
+      found.push(:noise_sizes_differ(figures.size, trace.values.size))
+    }
+
+    if figures.find_where(figure => not 0.0 < figure < F64.infinity()) is some(at) {
+      found.push(:invalid_noise_at(at))
+    }
+  }
+
   for at, stretch in empty {
     if stretch.from.is_nan() or stretch.to.is_nan() { found.push(:stretch_not_a_number(at)) }
   }
@@ -271,7 +290,7 @@ fn expect_answer_or_reason(
   }
 
   expect reasons.is_empty()
-  expect_rules(trace, direction, margin, empty, options.method, found)
+  expect_rules(trace, direction, margin, empty, options, found)
 }
 
 test "any floats at all are separated by the rules, or refused for a true reason" (
@@ -371,7 +390,7 @@ test "samples whose distances from the first round to the same float are separat
   empty = [Stretch { from: 1.0, to: 1.0 }]
   options = Options { method: each(Method.all), noise: 0.1 }
   found = separate(trace, :up, :area(1.0), empty, options)
-  expect_rules(trace, :up, :area(1.0), empty, options.method, found)
+  expect_rules(trace, :up, :area(1.0), empty, options, found)
   expect found.regions.is_empty() and found.corrected.all(value => value.abs() < 0.1)
 }
 
