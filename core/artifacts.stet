@@ -45,7 +45,7 @@ pub fn find(frame: Frame) -> List<Artifact> {
   ) else copy frame
 
   // Much of the ripple may be the steps themselves, and they mustn't be lost in it.
-  flat.rounding = max(flat.rounding / 2.0, frame.rounding)
+  flat.ripple = flat.ripple.map(ripple => ripple / 2.0)
 
   // The first search for peaks trusts none of the stretches. A peak that's right beside one then
   // has no floor on that side, and could pass for part of a dome.

@@ -45,7 +45,8 @@ const ripple_weight = 3.0
 data Profile { spread: F64, power: Size }
 data Band { center: F64, profile: Profile, height: F64 = 1.0 }
 
-// The mean of a few samples. Its weight is their number, or 0 if it may be part of a peak.
+// The mean of a few samples. Its weight is how many of the loudest samples it's worth, or 0 if it
+// may be part of a peak.
 data Point { place: F64, height: F64, weight: F64 }
 
 // `shape` has the band's weighted heights at the points from `start` on. `spare` is the part of its
@@ -71,8 +72,8 @@ pub fn find(frame: Frame, leveled: [F64], weights: [F64], threshold: F64) -> Lis
           if band.at(point.place) > foot_height { point.weight = 0.0 }
         }
 
-        edge = min(max(tallest_edge * frame.noise / band.height, foot_height), core_height)
         for at in section.start..section.end {
+          edge = min(max(tallest_edge * frame.noise_at(at) / band.height, foot_height), core_height)
           if band.at(frame.places[at]) > edge { is_band[at] = true }
         }
       }
@@ -119,20 +120,32 @@ fn average(frame: Frame, leveled: [F64], weights: [F64], section: Run) -> List<P
   for start in section.start..section.end by size {
     end = min(start + size, section.end)
     (middle, count) = (start + (end - start) / 2, F64(end - start))
+    var total = 0.0, worth = 0.0
+    for at in start..end {
+      total += frame.worth_at(at) * leveled[at]
+      worth += frame.worth_at(at)
+    }
+
+    weight = count * (variance(frame, 1.0) / variance(frame, (count / worth).sqrt()))
     points.push(Point {
       place: frame.places[middle],
-      height: leveled[start..end].sum() / count + (frame.heights[middle] - leveled[middle]),
-      weight: if weights[start..end].all(weight => weight >= 1.0) { count } else { 0.0 },
+      height: total / worth + (frame.heights[middle] - leveled[middle]),
+      weight: if weights[start..end].all(share => share >= 1.0) { weight } else { 0.0 },
     })
   }
 
   points
 }
 
+// What a sample of this loudness adds to the variance of a sum across a band.
+fn variance(frame: Frame, loudness: F64) -> F64 {
+  (frame.noise * loudness).powi(2) + frame.density * frame.least_difference(loudness).powi(2)
+}
+
 // The best band that's worth its price, beside the polynomials without it.
 fn best_band(frame: Frame, points: [Point], threshold: F64) -> Band? {
   count = points.count(point => point.weight > 0.0)
-  noise = frame.noise.powi(2) + frame.density * frame.rounding.powi(2)
+  noise = variance(frame, 1.0)
   trials = try_degrees(points, count, noise)
   closest = try trials.min_by(trial => trial.squares)
   ripple = max(closest.squares / F64(count - closest.degree) - noise_slack * noise, 0.0)

@@ -48,8 +48,8 @@ pub fn Survey.new(frame: Frame, is_raised: [Bool]) -> Survey {
     weights,
     noise: frame.noise,
     density: frame.density,
-    supple: Gauge.new(level, undeclared, supple_lag, frame.rounding),
-    stiff: Gauge.new(level, undeclared, stiff_lag, frame.rounding),
+    supple: Gauge.new(level, undeclared, supple_lag, frame.least_difference(1.0)),
+    stiff: Gauge.new(level, undeclared, stiff_lag, frame.least_difference(1.0)),
   }
 }
 

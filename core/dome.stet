@@ -5,6 +5,7 @@
 import ./cells { cells_per_peak }
 import ./envelope
 import ./frame { Frame }
+import ./grades { Error, Graded }
 import ./misfit
 import ./polynomial { Fitter }
 import ./runs { Run }
@@ -37,10 +38,10 @@ pub data Bar { gain: F64, price: F64, freedom: F64 }
 // What a polynomial leaves of a window. The part of the dome that it misses is a ripple, whose
 // crests would pass for peaks. `ripple` is its standard deviation, apart from the `scatter` that
 // the noise could explain. That averages away under a broad peak, and so only adds to the noise.
-data Remainder { heights: List<F64>, ripple: F64, scatter: F64 }
+data Remainder { heights: List<F64>, ripple: Graded, scatter: F64 }
 
-// The mean of how far some samples are above a polynomial.
-data Miss { height: F64, weight: F64 }
+// The mean of how far some samples are above a polynomial, over their loudness.
+data Miss { height: F64, weight: F64, loudness: F64 }
 
 // Returns the frame with the dome of each wide window leveled, or none if it has no dome.
 pub fn remove(frame: Frame, weights: [F64], bar: Bar) -> Frame? {
@@ -54,7 +55,7 @@ pub fn remove(frame: Frame, weights: [F64], bar: Bar) -> Frame? {
     left = without_dome(frame, window, weights[window.start..window.end], bar) else continue
     var leveled = flat.take() else copy frame
     for at, height in left.heights { leveled.heights[window.start + at] = height }
-    leveled.rounding = max(leveled.rounding, left.ripple)
+    leveled.ripple = leveled.ripple.max(left.ripple)
     leveled.noise = max(leveled.noise, frame.noise.hypot(left.scatter))
     flat = leveled
   }
@@ -78,13 +79,17 @@ fn without_dome(frame: Frame, window: Run, weights: [F64], bar: Bar) -> Remainde
   most = most_degrees(places[places.size - 1] - places[0], weights.count(weight => weight >= 1.0))
   if most < 2 { return none }
   var fitter = Fitter.new(places, heights, weights)
-  var best = copy heights, best_degree = 0, best_score = F64.infinity(), best_squares = 0.0
+  for at in 0..places.size {
+    fitter.set_loudness(at, frame.loudness_at(window.start + at))
+  }
+
+  var best = copy fitter.misses, best_degree = 0, best_score = F64.infinity(), best_squares = 0.0
   var best_freedom = 1.0, line_squares = 0.0, halfway_squares = 0.0
   fitter.add_term()
   for degree in 1..=most {
     fitter.add_term()
-    squares = average(frame, fitter.misses, weights)
-      .sum(miss => miss.weight * (miss.height.powi(2) + frame.rounding.powi(2)))
+    squares = average(frame, window, fitter.misses, weights)
+      .sum(miss => miss.weight * (miss.height.powi(2) + (frame.rounding / miss.loudness).powi(2)))
     if degree == 1 { line_squares = squares }
     if degree == most / 2 { halfway_squares = squares }
 
@@ -101,9 +106,15 @@ fn without_dome(frame: Frame, window: Run, weights: [F64], bar: Bar) -> Remainde
     if degree - best_degree >= patience { break }
   }
 
+  means = average(frame, window, best, weights)
+  lows = lows_of(means)
+  for at in 0..best.size { best[at] *= frame.loudness_at(window.start + at) }
+
+  // A dome may show only where the trace is quiet, and the loud parts mustn't water it down.
+  line_squares /= quiet_share(means)
   is_tall = line_squares > (least_stray * frame.noise).powi(2) * weights.sum()
   cell_noise = frame.noise / (frame.density / cells_per_peak).sqrt()
-  bow = end_bow(places, List.filled_by(best.size, at => heights[at] - best[at]))
+  bow = end_bow(frame, window, List.filled_by(best.size, at => heights[at] - best[at]))
   if not (line_squares > bar.gain * best_squares
       and (is_tall or bow > least_end_bow * cell_noise)) {
     return none
@@ -114,19 +125,32 @@ fn without_dome(frame: Frame, window: Run, weights: [F64], bar: Bar) -> Remainde
   is_cut_short = best_degree + 1 >= most and halfway_squares > fast_gain * best_squares
 
   // The ripple was measured away from the peaks, and grows beside them as the polynomial is freer.
-  spread = spread_of(average(frame, best, weights))
-  scatter = min(spread, cell_noise)
-  ripple = ((spread * spread - scatter * scatter) * best_freedom).sqrt()
+  ripple = grades.estimate(
+    lows.map(low => Error {
+      size: low.height * low.loudness,
+      noise: cell_noise * low.loudness,
+      loudness: low.loudness,
+    }),
+    peers => {
+      spread = spread_of(peers.map(peer => peer.size))
+      scatter = min(spread, peers.map(peer => peer.noise).max() else 0.0)
+      ((spread * spread - scatter * scatter) * best_freedom).sqrt()
+    },
+  )
+
   Remainder {
-    ripple: ripple * if is_cut_short { 3.0 } else { 1.0 },
-    scatter,
+    ripple: ripple.map(figure => figure * if is_cut_short { 3.0 } else { 1.0 }),
+    scatter: min(spread_of(lows.map(low => low.height)), cell_noise),
     heights: best.map(miss => miss + 0.5),
   }
 }
 
-// How far a curve rises above its chord within one width of an end, at the end where that's more.
-fn end_bow(places: [F64], curve: [F64]) -> F64 {
-  require curve.size == places.size, not places.is_empty()
+// How far a curve rises above its chord within one width of an end, over the loudness there. It's
+// for the end of the window where that's more.
+fn end_bow(frame: Frame, window: Run, curve: [F64]) -> F64 {
+  require window.end <= frame.places.size, curve.size == window.end - window.start
+
+  places = frame.places[window.start..window.end]
 
   // A sample is often exactly one width from an end, and rounding mustn't decide whether it counts.
   (last, reach) = (places.size - 1, 1.0 + 1e-6)
@@ -135,41 +159,51 @@ fn end_bow(places: [F64], curve: [F64]) -> F64 {
   var bow = 0.0
   for (left, right) in [(0, first_end), (last_start, last)] {
     middle = (left + right) / 2
-    bow = bow.max_ignoring_nan(
-      curve[middle] - envelope.on_chord(places, curve, left, right, middle)
-    )
+    rise = curve[middle] - envelope.on_chord(places, curve, left, right, middle)
+    bow = bow.max_ignoring_nan(rise / frame.loudness_at(window.start + middle))
   }
 
   bow
 }
 
 // Takes the means of about a cell's worth of samples at a time, apart from the discounted ones.
-fn average(frame: Frame, misses: [F64], weights: [F64]) -> List<Miss> {
+fn average(frame: Frame, window: Run, misses: [F64], weights: [F64]) -> List<Miss> {
+  require window.end <= frame.places.size, misses.size == window.end - window.start
   require weights.size == misses.size
 
   size = (frame.density / cells_per_peak).to_int_clamped(1, frame.places.size)
   var means = List<Miss>()
   for start in 0..misses.size by size {
-    var total = 0.0, weight = 0.0
+    var total = 0.0, weight = 0.0, worth = 0.0
     for at in start..min(start + size, misses.size) {
-      total += weights[at] * misses[at]
+      total += weights[at] * misses[at] / frame.loudness_at(window.start + at)
       weight += weights[at]
+      worth += weights[at] * frame.worth_at(window.start + at)
     }
 
-    if weight >= 1.0 { means.push(Miss { height: total / weight, weight }) }
+    loudness = (weight / worth).sqrt()
+    if weight >= 1.0 {
+      means.push(Miss { height: total / worth / loudness, weight, loudness })
+    }
   }
 
   means
 }
 
-// The standard deviation of the floor that's left. Peaks don't add to it unless they're broad.
-fn spread_of(misses: [Miss]) -> F64 {
-  var lows = List<F64>()
-  for group in misses.chunks(cells_per_low) {
-    if group.map(miss => miss.height).min() is some(low) { lows.push(low) }
-  }
+// The share of the means that are quiet enough to have much say in a fit.
+fn quiet_share(means: [Miss]) -> F64 {
+  worths = means.map(mean => 1.0 / mean.loudness.powi(2))
+  worths.sum().powi(2) / (F64(worths.size) * worths.sum(worth => worth * worth))
+}
 
-  if lows.is_empty() { return 0.0 }
-  middle = median(lows)
-  misfit.mean_square(lows.map(low => (low - middle).abs())).sqrt()
+// Samples the floor that's left. Peaks don't get into this unless they're broad.
+fn lows_of(misses: [Miss]) -> List<Miss> {
+  misses.chunks(cells_per_low).filter_map(group => group.min_by(miss => miss.height))
+}
+
+// The standard deviation of some heights.
+fn spread_of(heights: [F64]) -> F64 {
+  if heights.is_empty() { return 0.0 }
+  middle = median(heights)
+  misfit.mean_square(heights.map(height => (height - middle).abs())).sqrt()
 }

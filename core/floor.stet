@@ -73,7 +73,7 @@ fn fit_on_dome(frame: Frame, plain: Floor, threshold: F64) -> Floor? {
 
     is_peak = next
     flat = try dome.remove(frame, weigh_for_dome(frame, is_peak), dome_bar)
-    if flat.rounding <= frame.rounding { break }
+    if flat.ripple.figures.all(ripple => ripple <= frame.rounding) { break }
   }
 
   var floor = settle(flat, :asymmetric_smoothing, threshold, Floor {

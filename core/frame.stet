@@ -2,6 +2,7 @@
 // units that keep the arithmetic well scaled whatever the instrument's are.
 
 import ./dead
+import ./grades { Graded }
 import ./noise
 import ./problem { Problem }
 import ./runs { Run }
@@ -50,8 +51,11 @@ pub data Frame {
   // Each sample's noise as a share of that. This is empty if the noise doesn't vary.
   loudness: List<F64> = [],
 
-  // The height below which a difference could be an effect of rounding, or of leveling a dome.
+  // The height below which a difference could be an effect of rounding.
   rounding: F64,
+
+  // The same for leveling a dome.
+  ripple: Graded = Graded.even(0.0),
 
   // How many samples a peak of the widest width has.
   density: F64,
@@ -196,6 +200,10 @@ pub fn Frame.noise_at(self, at: Size) -> F64 {
   @noise * @loudness_at(at)
 }
 
+// The height below which a difference means nothing, at this loudness. Unlike the noise, it doesn't
+// average away.
+pub fn Frame.least_difference(self, loudness: F64) -> F64 { max(@rounding, @ripple.at(loudness)) }
+
 // How many of the loudest samples this one is worth in a mean.
 pub fn Frame.worth_at(self, at: Size) -> F64 {
   require at < @places.size
@@ -311,6 +319,7 @@ pub fn Frame.select(self, samples: [Size]) -> Frame {
   Frame {
     noise: @noise,
     rounding: @rounding,
+    ripple: @ripple,
     density: @density,
     widest_peak: @widest_peak,
     origin: @origin,

@@ -32,6 +32,12 @@ pub fn Graded.at(self, loudness: F64) -> F64 { @of_grade(grade_of(loudness)) }
 
 fn Graded.of_grade(self, grade: Size) -> F64 { @figures[min(grade, @figures.size - 1)] }
 
+pub fn Graded.map(self, change: fn(F64) -> F64) -> Graded {
+  Graded { figures: @figures.map(figure => change(figure)) }
+}
+
+pub fn Graded.max(self, other: Graded) -> Graded { @combine(other, (a, b) => max(a, b)) }
+
 pub fn Graded.combine(self, other: Graded, merge: fn(F64, F64) -> F64) -> Graded {
   size = max(@figures.size, other.figures.size)
   Graded { figures: List.filled_by(size, grade => merge(@of_grade(grade), other.of_grade(grade))) }

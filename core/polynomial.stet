@@ -38,6 +38,16 @@ pub fn Fitter.new(places: [F64], heights: [F64], weights: [F64]) -> Fitter {
   }
 }
 
+// Gives a point this share of the others' noise, before any term is added. Its miss, its terms and
+// its part of the variance are then all in units of that share.
+pub fn Fitter.set_loudness(edit self, at: Size, loudness: F64) {
+  require at < @misses.size
+  claim @misses.size == old @misses.size
+
+  @misses[at] /= loudness
+  @term[at] /= loudness
+}
+
 pub fn Fitter.add_term(edit self) {
   claim @misses.size == old @misses.size
 

@@ -163,7 +163,8 @@ fn score(frame: Frame, excess: [F64], samples: [Size], reach: Size, misfit: Grad
   for number, at in samples {
     loudness = frame.loudness_at(at)
     totals[number + 1] = totals[number] + excess[at] / loudness
-    doubts[number + 1] = doubts[number] + max(misfit.at(loudness), frame.rounding) / loudness
+    doubts[number + 1] =
+      doubts[number] + max(misfit.at(loudness), frame.least_difference(loudness)) / loudness
   }
 
   scores = List.filled_by(size, at => {
@@ -220,12 +221,36 @@ pub fn clear_of_bow(frame: Frame, floor: [F64], is_raised: [Bool]) -> List<Bool>
 
   var is_clear = List.filled(floor.size, false)
   for run in runs.find(is_raised) {
+    if is_beside_loud_part(frame, run) { continue }
     least = clear_share_of_bow * bow(frame.places, floor, run)
     tall = run.samples_where(at => frame.heights[at] - floor[at] > least + 3.0 * frame.noise_at(at))
     if not tall.is_empty() { is_clear[run.start..run.end].fill(true) }
   }
 
   is_clear
+}
+
+// A floor straightens where a quiet part of the trace ends. So it cuts under a dome there, and has
+// no bow to show for it.
+fn is_beside_loud_part(frame: Frame, run: Run) -> Bool {
+  require run.end <= frame.places.size
+
+  if frame.loudness.is_empty() { return false }
+  (size, flank) = (frame.places.size, (run.end - run.start) / 4 + 1)
+  least = mean_worth(frame, run.start, run.end) / much_louder.powi(2)
+  [(run.start - 2 * flank, run.start - flank), (run.end + flank, run.end + 2 * flank)].any(
+    ((start, end)) => {
+      start < size and end > 0 and mean_worth(frame, max(start, 0), min(end, size)) < least
+    }
+  )
+}
+
+fn mean_worth(frame: Frame, start: Size, end: Size) -> F64 {
+  require end <= frame.places.size
+
+  var total = 0.0
+  for at in start..end { total += frame.worth_at(at) }
+  total / F64(end - start)
 }
 
 // Drops the runs where the floor has only sagged, as a spline does beyond a tail that it has

@@ -5,7 +5,7 @@ import random
 import ./synthetic { Drift, Peak, altered, sharp_peaks, spectrum }
 
 // How the noise varies over the positions 0 to 1000. It's quiet at 250.
-type Pattern = step | cliff | ramp | burst | island
+type Pattern = step | cliff | ramp | burst | island | blocks
 
 fn Pattern.at(self, x: F64) -> F64 {
   match self {
@@ -14,6 +14,7 @@ fn Pattern.at(self, x: F64) -> F64 {
     :ramp => 0.03 * (x / 170.0).exp()
     :burst => if 350.0 < x < 450.0 { 5.0 } else { 0.1 }
     :island => if 100.0 < x < 400.0 { 0.1 } else { 5.0 }
+    :blocks => if x.floor_mod(300.0) < 200.0 { 5.0 } else { 0.1 }
   }
 }
 
@@ -61,7 +62,7 @@ test "a small peak in the quiet half and a large one in the loud half are both m
 
 test "however the noise varies, it makes no regions and hides no peaks" {
   set_time_limit(120s)
-  (pattern, drift) = (each(Pattern.all), Drift.slope)
+  (pattern, drift) = (each(Pattern.all), each(Drift.all))
   var wrong = 0
   for seed in 0..40 {
     peaks = if seed % 5 == 0 { [] } else { pattern.peaks() }
@@ -70,6 +71,34 @@ test "however the noise varies, it makes no regions and hides no peaks" {
   }
 
   expect wrong <= 1
+}
+
+test "a tall dome is background, and hides no peak, however the noise varies" {
+  set_time_limit(120s)
+  (pattern, height) = (each(Pattern.all), each(3000.0, 1e6))
+  var wrong = 0
+  for seed in 0..20 {
+    peaks = if seed % 5 == 0 { [] } else { pattern.peaks() }
+    clean = altered(
+      spectrum(:level, peaks, 0.0),
+      (x, y) => y + height * (1.0 - (x / 500.0 - 1.0).powi(2)),
+    )
+    if not has_only(separate_noisy(clean, x => pattern.at(x), seed), peaks, 0.1) { wrong += 1 }
+  }
+
+  expect wrong <= 1
+}
+
+test "a broad peak that's three times the noise at its own place is found on any drift" {
+  set_time_limit(120s)
+  (pattern, drift) = (each(Pattern.step, Pattern.cliff, Pattern.ramp), each(Drift.all))
+  bands = pattern.peaks().map(peak => Peak { ..peak, width: 22.0, height: 0.15 * peak.height })
+  clean = spectrum(drift, bands, 0.0)
+  all = List.filled_by(30, seed => separate_noisy(clean, x => pattern.at(x), seed))
+  expect all.count(found => has_only(found, bands, F64.infinity())) >= 27
+
+  // So low a peak's area is unsure, and more so on half an arch, whether or not the noise varies.
+  expect all.count(found => has_only(found, bands, 0.35)) >= 15
 }
 
 test "a few loud samples don't split a peak or hide it, and its standard error owns up to them" {
