@@ -37,14 +37,7 @@ pub fn Cell.is_discounted(self) -> Bool { @weight < 1e9 * discounted_weight }
 // How many of the loudest samples each of its samples is worth.
 pub fn Cell.worth(self) -> F64 { 1.0 / @loudness.powi(2) }
 
-// A sample's weight in a mean, where a quiet one counts for more, unless it's discounted.
-pub fn weight_in_mean(frame: Frame, at: Size, weight: F64) -> F64 {
-  require at < frame.places.size
-
-  if weight > discounted_weight { weight * frame.worth_at(at) } else { weight }
-}
-
-// Takes weighted means. The weights have to be positive.
+// Takes weighted means, in which a quiet sample counts for more. The weights have to be positive.
 pub fn average(frame: Frame, weights: [F64]) -> List<Cell> {
   require weights.size == frame.places.size
   claim not result.is_empty()
@@ -53,15 +46,14 @@ pub fn average(frame: Frame, weights: [F64]) -> List<Cell> {
   while at < weights.size {
     start = frame.places[at]
     var offsets = 0.0, heights = 0.0, total = 0.0, squares = 0.0, is_anchor = false
-    var plain_total = 0.0, worth = 0.0
+    var plain_total = 0.0
     loop {
-      weight = weight_in_mean(frame, at, weights[at])
+      weight = weights[at] * frame.worth_at(at)
       offsets += weight * (frame.places[at] - start)
       heights += weight * frame.heights[at]
       total += weight
       squares += (weight * frame.loudness_at(at)).powi(2)
       plain_total += weights[at]
-      worth += weights[at] * frame.worth_at(at)
       if frame.is_empty[at] { is_anchor = true }
       at += 1
       if at == weights.size { break }
@@ -77,7 +69,7 @@ pub fn average(frame: Frame, weights: [F64]) -> List<Cell> {
       height: heights / total,
       weight: plain_total,
       noise: frame.noise * squares.sqrt() / total,
-      loudness: (plain_total / worth).sqrt(),
+      loudness: (plain_total / total).sqrt(),
       is_anchor,
     })
   }

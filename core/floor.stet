@@ -36,22 +36,25 @@ const widest_gap = 1.25
 // A height for each sample, and whether the sample stands above it.
 pub data Floor { heights: List<F64>, is_raised: List<Bool> } where heights.size == is_raised.size
 
-// Only asymmetric smoothing levels a dome first, and parts the windows on either side of a break.
+// Asymmetric smoothing levels a dome first, and parts the windows on either side of a break. An
+// envelope does so only if the noise varies, since its trend straightens where a quiet part ends.
 pub fn fit(take frame: Frame, method: Method, threshold: F64, may_have_dome: Bool = true) -> Floor {
   claim result.heights.size == old frame.places.size
   claim every at, is_raised in result.is_raised { not (is_raised and (old frame.is_empty)[at]) }
 
-  if method != :asymmetric_smoothing or not may_have_dome {
+  if not (may_have_dome and (method == :asymmetric_smoothing or frame.has_quiet_part())) {
     return settle(frame, method, threshold, search(frame, method, threshold))
   }
 
   frame.open_breaks()
-  plain = search(frame, method, threshold)
-  fit_on_dome(frame, plain, threshold) else settle(frame, method, threshold, plain)
+  plain = search(frame, :asymmetric_smoothing, threshold)
+  if fit_on_dome(frame, plain, method, threshold) is some(floor) { return floor }
+  first = if method == :asymmetric_smoothing { plain } else { search(frame, method, threshold) }
+  settle(frame, method, threshold, first)
 }
 
-// Returns none if the frame has no dome. `plain` is a first pass with the dome left in.
-fn fit_on_dome(frame: Frame, plain: Floor, threshold: F64) -> Floor? {
+// Returns none if the frame has no dome. `plain` is a first smoothing with the dome left in.
+fn fit_on_dome(frame: Frame, plain: Floor, method: Method, threshold: F64) -> Floor? {
   require plain.heights.size == frame.places.size
   claim if result is some(floor) {
     floor.heights.size == frame.places.size
@@ -76,11 +79,12 @@ fn fit_on_dome(frame: Frame, plain: Floor, threshold: F64) -> Floor? {
     if flat.ripple.figures.all(ripple => ripple <= frame.rounding) { break }
   }
 
-  var floor = settle(flat, :asymmetric_smoothing, threshold, Floor {
-    heights: search(flat, :asymmetric_smoothing, threshold).heights,
-    is_raised: List.filled_by(is_peak.size, at => is_peak[at] and not frame.is_empty[at]),
-  })
+  var first = search(flat, method, threshold)
+  if method == :asymmetric_smoothing {
+    first.is_raised = List.filled_by(is_peak.size, at => is_peak[at] and not frame.is_empty[at])
+  }
 
+  var floor = settle(flat, method, threshold, first)
   for at, height in frame.heights { floor.heights[at] += height - flat.heights[at] }
 
   // A polynomial can swing far off where the axis is sparse, or most of it was discounted.

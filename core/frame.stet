@@ -27,6 +27,9 @@ const wildest = 1e100
 // finite. Any less is lost in rounding, and any more already hides everything.
 const noise_reach = 1e12
 
+// A sample with this many times the noise of another says little beside it.
+pub const much_louder = 2.0
+
 // A longer break is shortened to this many widths, so that a float can still tell the fractions of
 // the places beyond it apart.
 const longest_break = 1e6
@@ -192,6 +195,11 @@ pub fn Frame.loudness_at(self, at: Size) -> F64 {
   require at < @places.size
 
   if @loudness.is_empty() { 1.0 } else { @loudness[at] }
+}
+
+pub fn Frame.has_quiet_part(self) -> Bool {
+  loudest = @loudness.max() else return false
+  @loudness.any(loudness => much_louder * loudness < loudest)
 }
 
 pub fn Frame.noise_at(self, at: Size) -> F64 {

@@ -30,6 +30,8 @@ pub fn Graded.even(figure: F64) -> Graded { Graded { figures: [figure] } }
 
 pub fn Graded.at(self, loudness: F64) -> F64 { @of_grade(grade_of(loudness)) }
 
+pub fn Graded.quietest(self) -> F64 { @of_grade(quietest_grade) }
+
 fn Graded.of_grade(self, grade: Size) -> F64 { @figures[min(grade, @figures.size - 1)] }
 
 pub fn Graded.map(self, change: fn(F64) -> F64) -> Graded {

@@ -2,6 +2,8 @@
 
 import ./cells { Cell, cells_per_peak, fit_spline }
 import ./envelope
+import ./grades { Error }
+import ./leveling
 import ./spline { Spline }
 import ./statistics { median }
 
@@ -138,12 +140,20 @@ fn follow_envelope(
   places = cells.map(cell => cell.place)
   weights = List.filled(cells.size, 1.0)
   var floor = spline.fit(places, guess, weights, 0.0)
+  var depth = 0.0
   for _ in 0..trend_rounds {
-    floor = spline.fit(places, floor.heights(), weights, cells_per_peak * trend_length.powi(4))
+    floor = fit_spline(cells, floor.heights(), weights, cells_per_peak * trend_length.powi(4))
     detrended = List.filled_by(cells.size, at => cells[at].height - floor.knots[at].height)
 
     // Raising the knots, and leaving their bends, adds the envelope as straight lines between them.
-    for at, height in under(places, detrended) { floor.knots[at].height += height }
+    for at, height in leveling.envelope(
+      cells,
+      detrended,
+      edit depth,
+      heights => under(places, heights),
+    ) {
+      floor.knots[at].height += height
+    }
   }
 
   if not has_peaks { center_in_noise(cells, edit floor) }
@@ -190,12 +200,17 @@ fn lower_with_pins(method: Method, cells: [Cell], places: [F64], heights: [F64])
 fn center_in_noise(cells: [Cell], edit floor: Spline) {
   require floor.knots.size == cells.size
 
-  var gaps = List<F64>()
+  var gaps = List<Error>()
   for at, cell in cells {
-    if not cell.is_discounted() { gaps.push(cell.height - floor.knots[at].height) }
+    if cell.is_discounted() { continue }
+    gaps.push(Error {
+      size: cell.height - floor.knots[at].height,
+      noise: cell.noise,
+      loudness: cell.loudness,
+    })
   }
 
-  if gaps.is_empty() { return }
-  lift = median(gaps)
+  // The louder cells were already lifted to match the quietest.
+  lift = grades.estimate(gaps, peers => median(peers.map(peer => peer.size))).quietest()
   for at in 0..cells.size { floor.knots[at].height += lift }
 }

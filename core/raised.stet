@@ -1,7 +1,7 @@
 // Decides which samples stand above a floor.
 
 import ./envelope
-import ./frame { Frame }
+import ./frame { Frame, much_louder }
 import ./grades { Graded }
 import ./runs { Run }
 import ./statistics
@@ -14,9 +14,6 @@ const clear_share_of_bow = 2.0
 
 // Across a peak, the trace bows by at least this share of how far the floor does.
 const least_share_of_sag = 0.25
-
-// A sample with this many times the noise of its neighbors says little beside them.
-const much_louder = 2.0
 
 // It takes this many separate means to measure how they scatter.
 const enough_means = 100

@@ -73,6 +73,25 @@ test "however the noise varies, it makes no regions and hides no peaks" {
   expect wrong <= 1
 }
 
+// An envelope tilts a little where a quiet part ends, so the blocks give it many chances to be
+// wrong.
+test "nor does it under an envelope, and the methods agree" {
+  set_time_limit(120s)
+  (pattern, method) = (each(Pattern.all), each(Method.rolling_minimum, Method.convex_hull))
+  var wrong = 0
+  for seed in 0..50 {
+    peaks = if seed / 5 % 5 == 0 { [] } else { pattern.peaks() }
+    found =
+      separate_noisy(spectrum(Drift.all[seed % 5], peaks, 0.0), x => pattern.at(x), seed, method)
+    expect peaks.all(peak => found.regions.any(region => peak.is_measured_by(region, 0.2)))
+    if not has_only(found, peaks, 0.1) or found.regions.any(region => region.is_uncertain) {
+      wrong += 1
+    }
+  }
+
+  expect wrong <= if pattern == :blocks { 10 } else { 3 }
+}
+
 test "a tall dome is background, and hides no peak, however the noise varies" {
   set_time_limit(120s)
   (pattern, height) = (each(Pattern.all), each(3000.0, 1e6))

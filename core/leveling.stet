@@ -1,0 +1,73 @@
+// Draws a lower envelope under cells whose noise varies. It would run deeper among the loud ones,
+// and those would drag it down under the quiet ones beside them.
+
+import ./cells { Cell }
+import ./frame { much_louder }
+import ./statistics { median }
+
+// A much louder cell is kept out of the way by raising it by this many of its standard deviations.
+const clearance = 3.0
+
+// A cell that's further above the envelope than this many standard deviations isn't just noise.
+const deepest_noise = 4.0
+
+// Returns an envelope of the heights that's everywhere as far below the middle of the noise as it
+// is where that's quietest. `depth` is how far it would sink into the loudest noise. That starts at
+// 0, and each call improves it.
+pub fn envelope(
+  cells: [Cell],
+  heights: [F64],
+  edit depth: F64,
+  under: fn([F64]) -> List<F64>,
+) -> List<F64> {
+  require not cells.is_empty(), heights.size == cells.size
+
+  if cells.all(cell => cell.loudness == cells[0].loudness) { return under(heights) }
+  quietest = cells.map(cell => cell.loudness).min() else panic("there are cells")
+  lifted = List.filled_by(cells.size, at => heights[at] + depth * (cells[at].loudness - quietest))
+  lowest = without_loud_neighbors(cells, lifted, cleared => under(cleared))
+
+  deepest = deepest_noise * median(cells.map(cell => cell.noise / cell.loudness))
+  var total = 0.0, weights = 0.0
+  for at, cell in cells {
+    if cell.is_discounted() { continue }
+    weight = 1.0 - quietest / cell.loudness
+    total += weight * min((lifted[at] - lowest[at]) / cell.loudness, deepest)
+    weights += weight
+  }
+
+  if weights > 0.0 { depth = total / weights }
+  lowest
+}
+
+// Draws the envelope once for each level of noise, with the much louder cells out of the way.
+fn without_loud_neighbors(
+  cells: [Cell],
+  heights: [F64],
+  under: fn([F64]) -> List<F64>,
+) -> List<F64> {
+  require heights.size == cells.size
+  claim result.size == cells.size
+
+  var lowest = copy heights, limit = 0.0
+  for level in cells.map(cell => cell.loudness).sorted_by(loudness => loudness) {
+    if level <= limit { continue }
+    limit = much_louder * level
+    cleared = List.filled_by(cells.size, at => {
+      heights[at] + clearance * cells[at].noise * max(1.0 - limit / cells[at].loudness, 0.0)
+    })
+
+    for at, height in under(cleared) {
+      if level <= cells[at].loudness <= limit { lowest[at] = height }
+    }
+  }
+
+  // A quiet cell's outer samples lie on the line to the next cell, so that has to be as sure.
+  List.filled_by(cells.size, at => {
+    quieter = [at - 1, at + 1].first_where(other => {
+      0 <= other < cells.size and much_louder * cells[other].loudness < cells[at].loudness
+    })
+
+    lowest[quieter else at]
+  })
+}
