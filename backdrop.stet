@@ -306,7 +306,8 @@ fn Fit.new(
   for samples in followed {
     values = samples.map(at => trace.values[at])
     beneath = samples.map(at => frame.value_of(smoothest.heights[at]))
-    for number, value in follow.background(values, beneath, frame.noise * frame.unit.abs()) {
+    noise = samples.map(at => frame.noise_at(at) * frame.unit.abs())
+    for number, value in follow.background(values, beneath, noise) {
       background[samples[number]] = value
     }
   }

@@ -4,6 +4,7 @@ import ./cells { Cell, cells_per_peak }
 import ./envelope
 import ./floor
 import ./frame { Frame }
+import ./grades { Error, Graded }
 import ./methods
 import ./runs { Run }
 import ./spline { Spline }
@@ -24,7 +25,7 @@ const wildest_noise = 6.0
 const least_gain = 6.0
 
 // A length of smoothing, and how far a cell of this trace's floor may be from such a curve.
-data Gauge { length: F64, roughness: F64 }
+data Gauge { length: F64, roughness: Graded }
 
 // What a first fit has shown about a trace.
 pub type Survey {
@@ -48,8 +49,8 @@ pub fn Survey.new(frame: Frame, is_raised: [Bool]) -> Survey {
     weights,
     noise: frame.noise,
     density: frame.density,
-    supple: Gauge.new(level, undeclared, supple_lag, frame.least_difference(1.0)),
-    stiff: Gauge.new(level, undeclared, stiff_lag, frame.least_difference(1.0)),
+    supple: Gauge.new(frame, level, undeclared, supple_lag),
+    stiff: Gauge.new(frame, level, undeclared, stiff_lag),
   }
 }
 
@@ -64,25 +65,36 @@ fn level_cells(frame: Frame, weights: [F64], samples: [Size]) -> List<Cell> {
 
 // Artifacts add to the roughness of the empty stretches, but those may be nearly all the floor that
 // there is. So it's measured with and without them.
-fn Gauge.new(level: [Cell], undeclared: [Cell], lag: u8, rounding: F64) -> Gauge {
-  overall = roughness(level, lag) else 0.0
-  outside = roughness(undeclared, lag) else overall
-  Gauge { length: F64(lag) / cells_per_peak, roughness: max(min(overall, outside), rounding) }
+fn Gauge.new(frame: Frame, level: [Cell], undeclared: [Cell], lag: u8) -> Gauge {
+  overall = roughness(level, lag) else Graded.even(0.0)
+  outside = roughness(undeclared, lag) else copy overall
+  least = frame.ripple.map(ripple => max(ripple, frame.rounding))
+  Gauge {
+    length: F64(lag) / cells_per_peak,
+    roughness: overall.combine(outside, (a, b) => min(a, b)).max(least),
+  }
 }
 
 // How far a cell typically is from the line through those `lag` away. That takes in the
 // background's own bend and any filtered noise, which the trace's noise leaves out.
-fn roughness(level: [Cell], lag: u8) -> F64? {
+fn roughness(level: [Cell], lag: u8) -> Graded? {
   (places, heights) = (level.map(cell => cell.place), level.map(cell => cell.height))
-  var misses = List<F64>()
+  var misses = List<Error>()
   for at in Int(lag)..level.size - Int(lag) {
-    misses.push((heights[at] - envelope.on_chord(places, heights, at - lag, at + lag, at)).abs())
+    misses.push(Error {
+      size: (heights[at] - envelope.on_chord(places, heights, at - lag, at + lag, at)).abs(),
+      noise: level[at].noise,
+      loudness: max(level[at].loudness, max(level[at - lag].loudness, level[at + lag].loudness)),
+    })
   }
 
   if misses.is_empty() { return none }
 
   // The line carries some of its ends' noise too.
-  statistics.standard_deviation(misses) / 1.5.sqrt()
+  grades.estimate(
+    misses,
+    peers => statistics.standard_deviation(peers.map(peer => peer.size)) / 1.5.sqrt(),
+  )
 }
 
 // The cells of the samples start..end, without the peaks.
@@ -122,7 +134,10 @@ pub fn Survey.runs_through(self, frame: Frame, before: [Cell], run: Run, after: 
   curve = @smooth(before + between + after, @supple)
   for at, height in curve.heights_at(frame.places[run.start..run.end]) {
     miss = (frame.heights[run.start + at] - height).abs()
-    if not miss <= wildest_noise * @noise.hypot(@supple.roughness) { return false }
+    loudness = frame.loudness_at(run.start + at)
+    if not miss <= wildest_noise * (@noise * loudness).hypot(@supple.roughness.at(loudness)) {
+      return false
+    }
   }
 
   true
@@ -152,7 +167,7 @@ pub fn Survey.best_step(self, before: [Cell], after: [Cell], tries: Size) -> F64
   step = @pull(before + after, before.size) / @pull(unit, before.size)
 
   // The two fits bend alike, so the roughness is no reason to doubt the difference between them.
-  exact = Gauge { ..@supple, roughness: 0.0 }
+  exact = Gauge { ..@supple, roughness: Graded.even(0.0) }
   (unstepped, stepped) = (before + after, before + lowered(after, step))
   least = least_gain + 2.0 * F64(tries).ln()
   if @misses(unstepped, exact) - @misses(stepped, exact) < least { return 0.0 }
@@ -165,9 +180,10 @@ pub fn Survey.best_step(self, before: [Cell], after: [Cell], tries: Size) -> F64
 // The least that the misses come to once a parabola is taken out of the cells. They're a parabola
 // in its size too, so three sizes show where that is.
 fn Survey.misses_with_bend(self, averaged: [Cell], gauge: Gauge) -> F64 {
-  down = @misses(bent(averaged, -@noise, gauge.length), gauge)
+  rise = @noise * (averaged.map(cell => cell.loudness).min() else 1.0)
+  down = @misses(bent(averaged, -rise, gauge.length), gauge)
   level = @misses(averaged, gauge)
-  up = @misses(bent(averaged, @noise, gauge.length), gauge)
+  up = @misses(bent(averaged, rise, gauge.length), gauge)
   level - (up - down).powi(2) / (8.0 * (up + down - 2.0 * level))
 }
 
@@ -191,7 +207,8 @@ fn Survey.pull(self, averaged: [Cell], start: Size) -> F64 {
   curve = @smooth(averaged, @supple)
   var total = 0.0
   for at in start..averaged.size {
-    total += averaged[at].weight * (averaged[at].height - curve.knots[at].height)
+    cell = averaged[at]
+    total += cell.weight * cell.worth() * (cell.height - curve.knots[at].height)
   }
 
   total
@@ -205,7 +222,10 @@ fn Survey.misses(self, averaged: [Cell], gauge: Gauge) -> F64 {
   var squares = 0.0
   for at, cell in averaged {
     shortage = max(@density / cells_per_peak / cell.weight, 1.0)
-    variance = max(@noise.powi(2) / cell.weight, gauge.roughness.powi(2) * shortage)
+    variance = max(
+      (@noise * cell.loudness).powi(2) / cell.weight,
+      gauge.roughness.at(cell.loudness).powi(2) * shortage,
+    )
     squares += (cell.height - curve.knots[at].height).powi(2) / variance
   }
 

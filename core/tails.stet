@@ -12,6 +12,9 @@ const longest_tail = 2.0
 // A tail that rises again by this many standard deviations has a peak on it.
 const largest_rise = 6.0
 
+// How far a sample is above the floor.
+data Excess { height: F64, noise: F64 }
+
 // Widens an artifact's run to take in its tails.
 pub fn include(frame: Frame, floor: Floor, run: Run) -> Run {
   require run.end <= frame.places.size, floor.heights.size == frame.places.size
@@ -29,27 +32,32 @@ pub fn include(frame: Frame, floor: Floor, run: Run) -> Run {
   leftward = excess(frame, floor, Run { start: left, end: start + 1 }).reversed()
   rightward = excess(frame, floor, Run { start: end - 1, end: right })
   Run {
-    start: if is_tail(leftward, end - start, frame.noise) { left } else { run.start },
-    end: if is_tail(rightward, end - start, frame.noise) { right } else { run.end },
+    start: if is_tail(leftward, end - start) { left } else { run.start },
+    end: if is_tail(rightward, end - start) { right } else { run.end },
   }
 }
 
-fn excess(frame: Frame, floor: Floor, run: Run) -> List<F64> {
+fn excess(frame: Frame, floor: Floor, run: Run) -> List<Excess> {
   require run.end <= frame.places.size, floor.heights.size == frame.places.size
 
-  run.samples_where(_ => true).map(at => frame.heights[at] - floor.heights[at])
+  run
+    .samples_where(_ => true)
+    .map(at => Excess { height: frame.heights[at] - floor.heights[at], noise: frame.noise_at(at) })
 }
 
-// Whether the heights, which begin with the stretch's own last one, only fall away from it.
-fn is_tail(heights: [F64], stretch_size: Size, noise: F64) -> Bool {
-  if heights.size < 2 or F64(heights.size - 1) > longest_tail * F64(stretch_size) { return false }
+// Whether the samples, which begin with the stretch's own last one, only fall away from it.
+fn is_tail(samples: [Excess], stretch_size: Size) -> Bool {
+  if samples.size < 2 or F64(samples.size - 1) > longest_tail * F64(stretch_size) { return false }
 
+  // Half of a rise may be the noise of the sample that it starts from.
   var lowest = F64.infinity()
-  for height in heights {
-    if height > lowest + largest_rise * noise { return false }
-    lowest = min(lowest, height)
+  for sample in samples {
+    slack = largest_rise / 2.0 * sample.noise
+    if sample.height - slack > lowest { return false }
+    lowest = min(lowest, sample.height + slack)
   }
 
   // A bump that's no higher than the noise doesn't seem to rise either, but nor does it fall.
-  heights[1] > heights[1..].sum() / F64(heights.size - 1) + 2.0 * noise
+  mean = samples[1..].sum(sample => sample.height) / F64(samples.size - 1)
+  samples[1].height > mean + 2.0 * samples[1].noise
 }

@@ -142,6 +142,47 @@ test "a few loud samples don't split a peak or hide it, and its standard error o
   expect right >= 37
 }
 
+type Content = bare | bump | step | marker
+
+test "a declared stretch spoils nothing, whatever it holds and however loud it is there" {
+  set_time_limit(120s)
+  (pattern, content) = (each(Pattern.step, Pattern.ramp, Pattern.island), each(Content.all))
+  var wrong = 0
+  for seed in 0..30 {
+    from = [30.0, 320.0, 470.0, 600.0, 880.0][seed % 5]
+    (stretch, height) = (Stretch { from, to: from + 60.0 }, 30.0 * pattern.at(from + 60.0))
+    clean = altered(spectrum(Drift.all[seed / 6], pattern.peaks(), 0.0), (x, y) => match content {
+      :bare => y
+      :bump => y + Peak { center: from + 30.0, width: 5.0, height }.at(x)
+      :step => if x > from + 30.0 { y + height } else { y }
+      :marker => if stretch.covers(x) { -1e300 } else { y }
+    })
+
+    found = separate_noisy(clean, x => pattern.at(x), seed, Method.all[seed % 3], [stretch])
+
+    // A step near the steep end of a clean decay can spoil an area, as it does with even noise.
+    expect pattern.peaks()
+      .all(peak => found.regions.any(region => peak.is_measured_by(region, F64.infinity())))
+    if not has_only(found, pattern.peaks(), 0.1) { wrong += 1 }
+  }
+
+  expect wrong <= 2
+}
+
+test "a declared stretch's background follows a small bump where it's quiet, but not loud noise" {
+  bumps = [250.0, 750.0].map(center => Peak { center, width: 5.0, height: 2.0 })
+  empty = [Stretch { from: 200.0, to: 800.0 }]
+  found = separate_noisy(
+    spectrum(:level, bumps, 0.0),
+    x => Pattern.step.at(x),
+    4 * each(0..5),
+    each(Method.all),
+    empty,
+  )
+  expect found.regions.is_empty() and found.background[250].is_near(27.0, 0.5)
+  expect found.background[520..800].count(value => not value.is_near(25.0, 2.5)) <= 5
+}
+
 test "a dead sample is judged by the noise at its own place" {
   values = List.filled_by(100, at => if at == 20 or at == 80 { -10.0 } else { 0.0 })
   options = Options {
