@@ -63,6 +63,10 @@ fn fit_on_dome(frame: Frame, plain: Floor, method: Method, threshold: F64) -> Fl
 
   // That pass may have raised parts of the dome too, so only its clearest peaks are trusted.
   var is_peak = raised.clear_of_bow(frame, plain.heights, plain.is_raised)
+  if frame.has_quiet_part() {
+    is_peak = either(is_peak, clear_of_loudest(frame, threshold))
+  }
+
   var flat = try dome.remove(frame, weigh_for_dome(frame, is_peak), first_dome_bar)
   for round in 1..most_dome_rounds {
     // A crest of the ripple that was discounted would stay for good, so this asks for more.
@@ -89,6 +93,16 @@ fn fit_on_dome(frame: Frame, plain: Floor, method: Method, threshold: F64) -> Fl
 
   // A polynomial can swing far off where the axis is sparse, or most of it was discounted.
   if is_near_trace(frame, floor) { floor } else { none }
+}
+
+// The peaks that would be clear even if the noise were everywhere at its loudest. A floor then runs
+// on smoothly where a quiet part ends, so these may lie across such an end.
+fn clear_of_loudest(frame: Frame, threshold: F64) -> List<Bool> {
+  claim result.size == frame.places.size
+
+  even = Frame { ..frame, loudness: [] }
+  plain = search(even, :asymmetric_smoothing, threshold)
+  raised.clear_of_bow(even, plain.heights, plain.is_raised)
 }
 
 fn is_near_trace(frame: Frame, floor: Floor) -> Bool {

@@ -3,6 +3,7 @@
 
 import ./cells { Cell }
 import ./frame { much_louder }
+import ./runs
 import ./statistics { median }
 
 // A much louder cell is kept out of the way by raising it by this many of its standard deviations.
@@ -11,6 +12,12 @@ const clearance = 3.0
 // A cell that's further above the envelope than this many standard deviations isn't just noise.
 const deepest_noise = 4.0
 
+// This many loud cells in a row part the quiet ones on either side.
+const shortest_parting = 8
+
+// The weight in a trend of a quiet cell that holds a peak.
+const peak_weight = 1e-4
+
 // Returns an envelope of the heights that's everywhere as far below the middle of the noise as it
 // is where that's quietest. `depth` is how far it would sink into the loudest noise. That starts at
 // 0, and each call improves it.
@@ -18,14 +25,17 @@ pub fn envelope(
   cells: [Cell],
   heights: [F64],
   edit depth: F64,
-  under: fn([F64]) -> List<F64>,
+  under: fn([F64], [F64]) -> List<F64>,
 ) -> List<F64> {
   require not cells.is_empty(), heights.size == cells.size
 
-  if cells.all(cell => cell.loudness == cells[0].loudness) { return under(heights) }
+  if cells.all(cell => cell.loudness == cells[0].loudness) {
+    return under(cells.map(cell => cell.place), heights)
+  }
+
   quietest = cells.map(cell => cell.loudness).min() else panic("there are cells")
   lifted = List.filled_by(cells.size, at => heights[at] + depth * (cells[at].loudness - quietest))
-  lowest = without_loud_neighbors(cells, lifted, cleared => under(cleared))
+  lowest = without_loud_neighbors(cells, lifted, (places, cleared) => under(places, cleared))
 
   deepest = deepest_noise * median(cells.map(cell => cell.noise / cell.loudness))
   var total = 0.0, weights = 0.0
@@ -40,11 +50,24 @@ pub fn envelope(
   lowest
 }
 
+// An envelope climbs a peak that runs into a much louder part, and its trend mustn't tilt to
+// follow.
+pub fn trend_weights(cells: [Cell]) -> List<F64> {
+  claim result.size == cells.size
+
+  loudest = cells.map(cell => cell.loudness).max() else return []
+  cells.map(cell => if cell.is_discounted() and much_louder * cell.loudness < loudest {
+    peak_weight
+  } else {
+    1.0
+  })
+}
+
 // Draws the envelope once for each level of noise, with the much louder cells out of the way.
 fn without_loud_neighbors(
   cells: [Cell],
   heights: [F64],
-  under: fn([F64]) -> List<F64>,
+  under: fn([F64], [F64]) -> List<F64>,
 ) -> List<F64> {
   require heights.size == cells.size
   claim result.size == cells.size
@@ -57,7 +80,7 @@ fn without_loud_neighbors(
       heights[at] + clearance * cells[at].noise * max(1.0 - limit / cells[at].loudness, 0.0)
     })
 
-    for at, height in under(cleared) {
+    for at, height in under(parted_places(cells, limit), cleared) {
       if level <= cells[at].loudness <= limit { lowest[at] = height }
     }
   }
@@ -70,4 +93,18 @@ fn without_loud_neighbors(
 
     lowest[quieter else at]
   })
+}
+
+// The cells' places, with a break in the middle of each long run that's louder than `limit`. The
+// trend doesn't carry across one, so a hull that did could miss both sides.
+fn parted_places(cells: [Cell], limit: F64) -> List<F64> {
+  claim result.size == cells.size
+
+  var breaks = List.filled(cells.size, 0.0)
+  for run in runs.find(cells.map(cell => cell.loudness > limit)) {
+    if run.end - run.start >= shortest_parting { breaks[(run.start + run.end) / 2] = 2.0 }
+  }
+
+  for at in 1..cells.size { breaks[at] += breaks[at - 1] }
+  List.filled_by(cells.size, at => cells[at].place + breaks[at])
 }

@@ -138,7 +138,7 @@ fn follow_envelope(
   require not cells.is_empty(), guess.size == cells.size
 
   places = cells.map(cell => cell.place)
-  weights = List.filled(cells.size, 1.0)
+  weights = leveling.trend_weights(cells)
   var floor = spline.fit(places, guess, weights, 0.0)
   var depth = 0.0
   for _ in 0..trend_rounds {
@@ -150,7 +150,7 @@ fn follow_envelope(
       cells,
       detrended,
       edit depth,
-      heights => under(places, heights),
+      (along, heights) => under(along, heights),
     ) {
       floor.knots[at].height += height
     }

@@ -93,6 +93,7 @@ fn stand_out(frame: Frame, excess: [F64], part: Run, misfit: Graded, threshold: 
     reach = 3 * reach + 1
   }
 
+  join_quiet_tails(frame, part, edit is_raised, longest)
   is_raised
 }
 
@@ -108,6 +109,25 @@ fn span_loud_samples(frame: Frame, samples: [Size], edit is_above: [Bool], most:
     ahead = samples[number + 1..].first_items(most + 1)
     skipped = ahead.find_where(other => frame.loudness_at(other) <= limit) else continue
     if is_above[number + 1 + skipped] { is_above[number..number + 1 + skipped].fill(true) }
+  }
+}
+
+// A peak's tail may sink into loud noise, and show again where the trace turns quiet. This joins
+// the two, across a gap of up to `most` samples.
+fn join_quiet_tails(frame: Frame, part: Run, edit is_raised: [Bool], most: Size) {
+  require part.end <= frame.places.size, is_raised.size == part.end - part.start
+
+  if frame.loudness.is_empty() { return }
+  loudness = frame.loudness[part.start..part.end]
+  for gap in runs.find(is_raised.map(is_marked => not is_marked)) {
+    if gap.start == 0 or gap.end == is_raised.size or gap.end - gap.start > most { continue }
+
+    // The tail may have taken in a loud sample or two by chance.
+    edges = loudness[..gap.start].last_items(3) + loudness[gap.end..].first_items(3)
+    limit = much_louder * (edges.min() else panic("the gap has two sides"))
+    if loudness[gap.start..gap.end].all(other => other > limit) {
+      is_raised[gap.start..gap.end].fill(true)
+    }
   }
 }
 

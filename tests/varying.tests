@@ -73,8 +73,6 @@ test "however the noise varies, it makes no regions and hides no peaks" {
   expect wrong <= 1
 }
 
-// An envelope tilts a little where a quiet part ends, so the blocks give it many chances to be
-// wrong.
 test "nor does it under an envelope, and the methods agree" {
   set_time_limit(120s)
   (pattern, method) = (each(Pattern.all), each(Method.rolling_minimum, Method.convex_hull))
@@ -89,7 +87,7 @@ test "nor does it under an envelope, and the methods agree" {
     }
   }
 
-  expect wrong <= if pattern == :blocks { 10 } else { 3 }
+  expect wrong <= 3
 }
 
 test "a tall dome is background, and hides no peak, however the noise varies" {
@@ -118,6 +116,19 @@ test "a broad peak that's three times the noise at its own place is found on any
 
   // So low a peak's area is unsure, and more so on half an arch, whether or not the noise varies.
   expect all.count(found => has_only(found, bands, 0.35)) >= 15
+}
+
+test "a peak across the edge of a loud part is one region, and makes no others" {
+  set_time_limit(120s)
+  (center, width, height) =
+    each((490.0, 5.0, 100.0), (510.0, 5.0, 100.0), (460.0, 20.0, 30.0), (540.0, 20.0, 30.0))
+  (peak, method) = (Peak { center, width, height }, each(Method.all))
+  clean = spectrum(each(Drift.slope, Drift.arch), [peak], 0.0)
+  all = List.filled_by(20, seed => separate_noisy(clean, x => Pattern.step.at(x), seed, method))
+
+  // The rolling minimum loses the base of such a peak, as it does at an end of the trace.
+  tolerance = if method == :rolling_minimum { 0.35 } else { 0.25 }
+  expect all.count(found => has_only(found, [peak], tolerance)) >= 17
 }
 
 test "a few loud samples don't split a peak or hide it, and its standard error owns up to them" {
