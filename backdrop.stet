@@ -8,6 +8,7 @@ must only panic explicitly
 
 import ./core/areas
 import ./core/artifacts
+import ./core/counts
 import ./core/dead
 import ./core/floor { Floor }
 import ./core/follow
@@ -21,6 +22,7 @@ import ./core/statistics
 import ./core/varying
 
 pub type Areas = areas.Areas
+pub type Counts = varying.Counts
 pub type Direction = frame.Direction
 pub type Margin = areas.Margin
 pub type Method = methods.Method
@@ -165,13 +167,34 @@ pub fn separate(
         combined_error(
           trace.positions,
           result.widest_peak,
-          result.local_noise,
+          deviations_of(trace, options, result.local_noise),
           marked(result.dead_samples, trace.positions.size),
           region.start,
           region.end,
           min(region.end + 1, trace.positions.size),
         ),
       )
+    }
+  }
+
+  // The noise at each sample is what was given for it, or else it's the same throughout.
+  claim if succeeds {
+    every at, noise in result.local_noise {
+      match options.varying_noise {
+        some(:counts(given)) => identical(
+          noise,
+          max(root_of_product(given.one_count, result.background[at]), given.one_count),
+        )
+        some(:per_sample(figures)) => identical(noise, figures[at])
+        none => identical(noise, options.noise else result.local_noise[0])
+      }
+    }
+  }
+
+  // The background of counts is never negative outside the empty stretches.
+  claim if succeeds and options.varying_noise is some(:counts(_)) {
+    every at, position in trace.positions {
+      result.background[at] >= 0.0 or is_declared(position, empty)
     }
   }
 
@@ -209,8 +232,15 @@ pub fn separate(
   prove every at, is_raised in chosen.is_raised { not (is_raised and frame.is_empty[at]) }
   raised = runs.find(chosen.is_raised)
   local_noise = match options.varying_noise {
+    some(:counts(given)) => chosen.background.map(mean => counts.noise_on(mean, given.one_count))
     some(:per_sample(figures)) => copy figures
     none => List.filled(frame.places.size, options.noise else (frame.noise * frame.unit.abs()))
+  }
+
+  deviations = if options.varying_noise is some(:counts(given)) {
+    trace.values.map(reading => counts.deviation_of(reading, given.one_count))
+  } else {
+    copy local_noise
   }
 
   separation = Separation {
@@ -218,7 +248,7 @@ pub fn separate(
     corrected: chosen.corrected,
     labels: label_samples(chosen.is_raised.size, raised),
     regions: raised.map(
-      run => measure(trace, frame, fits, local_noise, run, options.method, margin)
+      run => measure(trace, frame, fits, deviations, run, options.method, margin)
     ),
     noise: statistics.lower_median(local_noise),
     local_noise,
@@ -270,7 +300,8 @@ fn fit_all(trace: Trace, frame: Frame, threshold: F64) -> Fits {
   claim every method: Method { result.under(method).is_of(trace, frame) }
 
   live = dead.live_samples(frame.is_dead)
-  alive = frame.select(live)
+  var alive = frame.select(live)
+  if alive.is_counted() { weigh_counts(edit alive, threshold) }
   left_out = artifacts.find(alive)
   var is_followed = copy alive.is_empty
   for artifact in left_out {
@@ -287,6 +318,19 @@ fn fit_all(trace: Trace, frame: Frame, threshold: F64) -> Fits {
     rolling_minimum: Fit.new(trace, frame, followed, rolling, smoothest),
     convex_hull: Fit.new(trace, frame, followed, hull, smoothest),
   }
+}
+
+// The noise of counts follows from their background, which takes the noise to fit. So a rough guess
+// gives a first fit, and that gives the noise for all three methods.
+fn weigh_counts(edit frame: Frame, threshold: F64) {
+  require frame.is_counted()
+
+  guess = counts.guess_background(frame, frame.readings)
+  frame.vary_noise(guess.map(mean => counts.noise_on(mean, frame.one_count)))
+  first = pieces.fit(frame, artifacts.find(frame), :asymmetric_smoothing, threshold)
+  frame.vary_noise(
+    first.heights.map(height => counts.noise_on(frame.value_of(height), frame.one_count))
+  )
 }
 
 // `followed` has the samples of each empty stretch, with any tails. There are no peaks there for
@@ -306,9 +350,19 @@ fn Fit.new(
   for samples in followed {
     values = samples.map(at => trace.values[at])
     beneath = samples.map(at => frame.value_of(smoothest.heights[at]))
-    noise = samples.map(at => frame.noise_at(at) * frame.unit.abs())
-    for number, value in follow.background(values, beneath, noise) {
-      background[samples[number]] = value
+    smoothed = if frame.is_counted() {
+      counts.follow_background(values, beneath, frame.one_count)
+    } else {
+      follow.background(values, beneath, samples.map(at => frame.noise_at(at) * frame.unit.abs()))
+    }
+
+    for number, value in smoothed { background[samples[number]] = value }
+  }
+
+  // A mean count isn't negative, though a curve through a stretch of zeros can be.
+  if frame.is_counted() {
+    for at, value in trace.values {
+      if value >= 0.0 { background[at] = max(background[at], 0.0) }
     }
   }
 
@@ -518,6 +572,17 @@ spec fn counted(positions: [F64], values: [F64], is_dead: [Bool], at: Int) -> F6
   if has_before { values[at - 1] } else if has_after { values[at + 1] } else { 0.0 }
 }
 
+// Each reading's standard deviation, for a standard error.
+spec fn deviations_of(trace: Trace, options: Options, local_noise: [F64]) -> [F64] {
+  some(:counts(given)) = options.varying_noise else return local_noise
+  trace.values.map(reading => root_of_product(given.one_count, reading))
+}
+
+// This is 0 for a negative value. The product itself might overflow.
+spec fn root_of_product(one_count: F64, value: F64) -> F64 {
+  one_count.sqrt() * max(value, 0.0).sqrt()
+}
+
 // The root of the sum of (weight × deviation)² for the area of start..end, over the readings from
 // the one before `start` up to `limit`.
 spec fn combined_error(
@@ -613,15 +678,31 @@ spec fn settings_make_sense(
   is_finite_from(0.0, amount_of(margin))
     and is_finite_from(1.0, options.threshold)
     and (if options.noise is some(noise) { is_finite_from(0.0, noise) })
-    and (if options.varying_noise is some(given) { options.noise is none and suits(given, trace) })
+    and (if options.varying_noise is some(given) {
+      options.noise is none and suits(given, trace, empty)
+    })
     and (if options.widest_peak is some(width) { width >= narrowest(trace) })
     and every stretch in empty { not has_nan(stretch) }
 }
 
-spec fn suits(given: VaryingNoise, trace: Trace) -> Bool {
+spec fn suits(given: VaryingNoise, trace: Trace, empty: [Stretch]) -> Bool {
   match given {
+    :counts(counted) => is_positive(counted.one_count)
+      and every at in 0..trace.values.size { may_be_count(trace, empty, at) }
     :per_sample(figures) => figures.size == trace.values.size
       and every figure in figures { is_positive(figure) }
+  }
+}
+
+spec fn may_be_count(trace: Trace, empty: [Stretch], at: Int) -> Bool {
+  require 0 <= at < trace.values.size
+
+  not trace.values[at] < 0.0 or is_declared(trace.positions[at], empty)
+}
+
+spec fn is_declared(position: F64, empty: [Stretch]) -> Bool {
+  any stretch in empty {
+    stretch.from <= position <= stretch.to or stretch.to <= position <= stretch.from
   }
 }
 
@@ -645,6 +726,12 @@ spec fn is_true_of(
       and 0 <= at < figures.size
       and not is_positive(figures[at])
       and every earlier in 0..at { is_positive(figures[earlier]) }
+    :invalid_count =>
+      options.varying_noise is some(:counts(given)) and not is_positive(given.one_count)
+    :negative_count(at) => options.varying_noise is some(:counts(_))
+      and 0 <= at < trace.values.size
+      and not may_be_count(trace, empty, at)
+      and every earlier in 0..at { may_be_count(trace, empty, earlier) }
     :stretch_not_a_number(at) => 0 <= at < empty.size and has_nan(empty[at])
     :widest_peak_below(least) => identical(least, narrowest(trace))
       and options.widest_peak is some(width)

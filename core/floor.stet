@@ -156,7 +156,9 @@ fn fit_once(
   claim every at, is_raised in result.is_raised { not (is_raised and frame.is_empty[at]) }
 
   averaged = cells.average(frame, weigh(frame, discounted))
-  curve = methods.draw(method, averaged, frame.density, is_first)
+  needs_mean = frame.is_counted() and method != :asymmetric_smoothing and not is_first
+  var curve = methods.draw(method, averaged, frame.density, is_first)
+  if needs_mean { methods.center_on_mean(averaged, frame.density, edit curve) }
   heights = curve.heights_at(frame.places)
   doubt = misfit.estimate(method, averaged, curve)
   if method == :asymmetric_smoothing {
@@ -165,8 +167,10 @@ fn fit_once(
   }
 
   // Until the peaks are discounted, an anchor's cell may have some of a peak in it.
-  pinned = (if is_first { none } else { methods.pin(method, averaged, curve) })
+  var pinned = (if is_first { none } else { methods.pin(method, averaged, curve) })
     else return Floor { is_raised: raised.find(frame, heights, doubt, threshold), heights }
+
+  if needs_mean { methods.center_on_mean(averaged, frame.density, edit pinned) }
 
   // Where an envelope had to be pulled up, it may still be short between its pins. So a peak there
   // has to clear it by as much again.

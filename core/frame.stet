@@ -1,6 +1,7 @@
 // A trace in the form that the fitting works on: left to right, with its peaks pointing up, and in
 // units that keep the arithmetic well scaled whatever the instrument's are.
 
+import ./counts
 import ./dead
 import ./grades { Graded }
 import ./noise
@@ -54,6 +55,11 @@ pub data Frame {
   // Each sample's noise as a share of that. This is empty if the noise doesn't vary.
   loudness: List<F64> = [],
 
+  // If the values are counts, these are the values and what one count is worth. Otherwise there are
+  // no readings.
+  readings: List<F64> = [],
+  one_count: F64 = 1.0,
+
   // The height below which a difference could be an effect of rounding.
   rounding: F64,
 
@@ -76,6 +82,7 @@ pub data Frame {
     and is_empty.size == places.size
     and is_dead.size == places.size
     and (loudness.is_empty() or loudness.size == places.size)
+    and (readings.is_empty() or readings.size == places.size)
     and not places.is_empty()
 
 pub fn Frame.new(
@@ -110,7 +117,7 @@ pub fn Frame.new(
   if known_noise is not none and varying_noise is not none { fail :noise_given_twice }
 
   is_empty = mark_empty(trace, empty)
-  if varying_noise is some(given) { given.check(trace.values) }
+  if varying_noise is some(given) { given.check(trace.values, is_empty) }
 
   if not trace.span().is_finite() { fail :overflow }
   width = choose_width(trace, widest_peak)
@@ -118,6 +125,7 @@ pub fn Frame.new(
 
   upright = trace.values.map(value => if direction == :up { value } else { -value })
   var deviations = match varying_noise {
+    some(:counts(given)) => counts.noise_nearby(trace.values, is_empty, given.one_count)
     some(:per_sample(figures)) => copy figures
     none =>
       List.filled(places.size, known_noise else noise.estimate(trace.positions, upright, is_empty))
@@ -174,6 +182,11 @@ pub fn Frame.new(
   }
 
   if varying_noise is not none { frame.vary_noise(deviations) }
+  if varying_noise is some(:counts(given)) {
+    frame.readings = copy trace.values
+    frame.one_count = given.one_count
+  }
+
   frame
 }
 
@@ -190,6 +203,8 @@ pub fn Frame.vary_noise(edit self, deviations: [F64]) {
   @noise = loudest
   @loudness = heights.map(height => min(max(height, 1.0 / noise_reach) / loudest, 1.0))
 }
+
+pub fn Frame.is_counted(self) -> Bool { not @readings.is_empty() }
 
 pub fn Frame.loudness_at(self, at: Size) -> F64 {
   require at < @places.size
@@ -336,6 +351,8 @@ pub fn Frame.select(self, samples: [Size]) -> Frame {
     heights: samples.map(at => @heights[at]),
     is_empty: samples.map(at => @is_empty[at]),
     is_dead: samples.map(at => @is_dead[at]),
+    readings: if @readings.is_empty() { [] } else { samples.map(at => @readings[at]) },
+    one_count: @one_count,
     loudness: if @loudness.is_empty() { [] } else { samples.map(at => @loudness[at]) },
   }
 }

@@ -15,6 +15,7 @@ const searching_length = 1.0 / 7.0
 const following_lengths = [1.0 / 3.0, 1.0 / 5.0, 1.0 / 8.0]
 const closest_length = 1.0 / 14.0
 const trend_length = 1.0 / 4.0
+const mean_length = 1.0 / 2.0
 
 // The share of its weight that a cell keeps while it's above the curve.
 const asymmetry = 0.01
@@ -213,4 +214,19 @@ fn center_in_noise(cells: [Cell], edit floor: Spline) {
   // The louder cells were already lifted to match the quietest.
   lift = grades.estimate(gaps, peers => median(peers.map(peer => peer.size))).quietest()
   for at in 0..cells.size { floor.knots[at].height += lift }
+}
+
+// Low counts are lopsided, and an envelope lies at 0 wherever a few cells have none. So this lifts
+// it to their mean, by as much as each part of it needs.
+pub fn center_on_mean(cells: [Cell], density: F64, edit floor: Spline) {
+  heights = floor.heights_at(cells.map(cell => cell.place))
+  gaps = List
+    .filled_by(cells.size, at => Cell { ..cells[at], height: cells[at].height - heights[at] })
+    .filter(cell => not cell.is_discounted())
+  if gaps.is_empty() { return }
+
+  lifts = smooth(gaps, gaps.map(cell => cell.weight), density, mean_length)
+  for at, lift in lifts.heights_at(floor.knots.map(knot => knot.place)) {
+    floor.knots[at].height += lift
+  }
 }

@@ -13,6 +13,8 @@ pub type Problem =
   | noise_given_twice
   | noise_sizes_differ(figures: Int, samples: Int)
   | invalid_noise_at(Int)
+  | invalid_count
+  | negative_count(Int)
   | invalid_threshold
   | widest_peak_below(F64)
   | overflow
@@ -32,6 +34,8 @@ pub Problem is Shown {
       :noise_sizes_differ(figures, samples) =>
         "the noise has {figures} figures for {samples} samples"
       :invalid_noise_at(at) => "the noise of sample {at} has to be finite, and above 0"
+      :invalid_count => "one_count has to be finite, and above 0"
+      :negative_count(at) => "the value of sample {at} is negative, so it can't be a count"
       :invalid_threshold => "threshold has to be finite, and at least 1"
       :widest_peak_below(least) => "widest_peak has to be at least {least} for this trace"
       :overflow => "the trace's numbers are too large to work with in 64-bit floats"

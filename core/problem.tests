@@ -11,6 +11,8 @@ test "each refusal says what's wrong, and where" {
     (Problem.noise_given_twice, "noise and varying_noise can't both be given"),
     (Problem.noise_sizes_differ(99, 100), "the noise has 99 figures for 100 samples"),
     (Problem.invalid_noise_at(4), "the noise of sample 4 has to be finite, and above 0"),
+    (Problem.invalid_count, "one_count has to be finite, and above 0"),
+    (Problem.negative_count(4), "the value of sample 4 is negative, so it can't be a count"),
     (Problem.invalid_threshold, "threshold has to be finite, and at least 1"),
     (Problem.widest_peak_below(2.5), "widest_peak has to be at least 2.5 for this trace"),
     (Problem.overflow, "the trace's numbers are too large to work with in 64-bit floats"),

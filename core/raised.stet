@@ -1,5 +1,6 @@
 // Decides which samples stand above a floor.
 
+import ./counts
 import ./envelope
 import ./frame { Frame, much_louder }
 import ./grades { Graded }
@@ -83,7 +84,11 @@ fn stand_out(frame: Frame, excess: [F64], part: Run, misfit: Graded, threshold: 
     var is_above = scores.map(score => score > 1.0)
     span_loud_samples(frame, remaining, edit is_above, longest)
     for run in runs.find(is_above) {
-      if scores[run.start..run.end].any(score => score > threshold) {
+      if not scores[run.start..run.end].any(score => score > threshold) { continue }
+      best = run.start
+        + (scores[run.start..run.end].find_max_by(score => score) else panic("a run has samples"))
+      tallest = remaining[max(best - reach, 0)..min(best + reach + 1, remaining.size)]
+      if counts.is_beyond_chance(frame, excess, tallest, threshold) {
         (start, end) = (remaining[run.start], remaining[run.end - 1] + 1)
         mark(edit is_raised, start - part.start, end - part.start, reach)
       }
@@ -93,7 +98,20 @@ fn stand_out(frame: Frame, excess: [F64], part: Run, misfit: Graded, threshold: 
     reach = 3 * reach + 1
   }
 
-  join_quiet_tails(frame, part, edit is_raised, longest)
+  if frame.loudness.is_empty() { return is_raised }
+
+  // Where the noise varies, a gap between two runs may be too loud to show that a peak has ended.
+  found = runs.find(is_raised)
+  for number in 1..found.size {
+    (left, right) = (found[number - 1], found[number])
+    if right.start - left.end > longest { continue }
+    (before, after) = (left.moved(part.start), right.moved(part.start))
+    if is_loud_between(frame, before, after)
+        or counts.may_be_one_peak(frame, excess, before, after) {
+      is_raised[left.end..right.start].fill(true)
+    }
+  }
+
   is_raised
 }
 
@@ -112,23 +130,14 @@ fn span_loud_samples(frame: Frame, samples: [Size], edit is_above: [Bool], most:
   }
 }
 
-// A peak's tail may sink into loud noise, and show again where the trace turns quiet. This joins
-// the two, across a gap of up to `most` samples.
-fn join_quiet_tails(frame: Frame, part: Run, edit is_raised: [Bool], most: Size) {
-  require part.end <= frame.places.size, is_raised.size == part.end - part.start
+// A peak's tail may sink into loud noise, and show again where the trace turns quiet.
+fn is_loud_between(frame: Frame, before: Run, after: Run) -> Bool {
+  require before.end < after.start, after.end <= frame.loudness.size
 
-  if frame.loudness.is_empty() { return }
-  loudness = frame.loudness[part.start..part.end]
-  for gap in runs.find(is_raised.map(is_marked => not is_marked)) {
-    if gap.start == 0 or gap.end == is_raised.size or gap.end - gap.start > most { continue }
-
-    // The tail may have taken in a loud sample or two by chance.
-    edges = loudness[..gap.start].last_items(3) + loudness[gap.end..].first_items(3)
-    limit = much_louder * (edges.min() else panic("the gap has two sides"))
-    if loudness[gap.start..gap.end].all(other => other > limit) {
-      is_raised[gap.start..gap.end].fill(true)
-    }
-  }
+  // The tail may have taken in a loud sample or two by chance.
+  edges = frame.loudness[..before.end].last_items(3) + frame.loudness[after.start..].first_items(3)
+  limit = much_louder * (edges.min() else panic("a run has samples"))
+  frame.loudness[before.end..after.start].all(loudness => loudness > limit)
 }
 
 // Marks start..end, and joins it to a region within `reach` on either side. A mean can't place an

@@ -21,6 +21,12 @@ pub fn Run.samples_where(self, is_wanted: fn(Size) -> Bool) -> List<Size> {
   samples
 }
 
+pub fn Run.size(self) -> Size { @end - @start }
+
+pub fn Run.moved(self, by_samples: Size) -> Run {
+  Run { start: @start + by_samples, end: @end + by_samples }
+}
+
 // Returns each longest run of true marks, in order.
 pub fn find(marks: [Bool]) -> List<Run> {
   claim every run in result { run.end <= marks.size }

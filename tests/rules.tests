@@ -65,6 +65,10 @@ fn expect_standard_error(deviations: [F64], positions: [F64], found: Separation,
   expect region.standard_error.is_near(error, tolerance)
 }
 
+fn is_declared(position: F64, empty: [Stretch]) -> Bool {
+  empty.any(gap => gap.from <= position <= gap.to or gap.to <= position <= gap.from)
+}
+
 fn expect_rules(
   trace: Trace,
   direction: Direction,
@@ -78,6 +82,19 @@ fn expect_rules(
   match options.varying_noise {
     none => expect found.local_noise == trace.values.map(_ => found.noise)
     some(:per_sample(figures)) => expect found.local_noise == figures
+    some(:counts(given)) => for at, mean in found.background {
+      // These are the logarithms of the noise, since the product under its root may not fit a
+      // float.
+      expected = (given.one_count.ln() + max(mean, given.one_count).ln()) / 2.0
+      expect found.local_noise[at].ln().is_near(expected, 1e-9) or found.local_noise[at] < 1e-300
+      expect mean >= 0.0 or is_declared(trace.positions[at], empty)
+    }
+  }
+
+  deviations = if options.varying_noise is some(:counts(given)) {
+    trace.values.map(value => if value > 0.0 { value.sqrt() * given.one_count.sqrt() } else { 0.0 })
+  } else {
+    copy found.local_noise
   }
 
   expect found.widest_peak.is_finite() and found.widest_peak > 0.0
@@ -89,10 +106,7 @@ fn expect_rules(
     }
 
     expect if label == :background { owners.is_empty() } else { owners == [label] }
-    position = trace.positions[at]
-    if empty.any(gap => min(gap.from, gap.to) <= position <= max(gap.from, gap.to)) {
-      expect label == :background
-    }
+    if is_declared(trace.positions[at], empty) { expect label == :background }
 
     expect found.background[at].is_finite() and found.corrected[at].is_finite()
     expect found.corrected[at] == trace.values[at] - found.background[at]
@@ -110,7 +124,7 @@ fn expect_rules(
     expect region.from == trace.positions[region.start]
     expect region.to == trace.positions[region.end - 1]
     expect_area(region.area, trace.positions, found, region, direction)
-    expect_standard_error(found.local_noise, trace.positions, found, region)
+    expect_standard_error(deviations, trace.positions, found, region)
   }
 }
 
@@ -252,6 +266,15 @@ fn faults(trace: Trace, margin: Margin, empty: [Stretch], options: Options) -> L
     if figures.find_where(figure => not 0.0 < figure < F64.infinity()) is some(at) {
       found.push(:invalid_noise_at(at))
     }
+  }
+
+  if options.varying_noise is some(:counts(given)) {
+    if not 0.0 < given.one_count < F64.infinity() { found.push(:invalid_count) }
+    negative = List.filled_by(
+      trace.values.size,
+      at => trace.values[at] < 0.0 and not is_declared(trace.positions[at], empty),
+    )
+    if negative.find(true) is some(at) { found.push(:negative_count(at)) }
   }
 
   for at, stretch in empty {

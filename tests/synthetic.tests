@@ -61,6 +61,28 @@ pub fn expect_nearly_right(found: Separation, peaks: [Peak], tolerance: F64, inv
   expect others.sum(region => region.area.abs()) <= invented
 }
 
+// Whether there's a region for each peak, with its area to within this fraction, and no other.
+pub fn has_only(found: Separation, peaks: [Peak], tolerance: F64) -> Bool {
+  found.regions.size == peaks.size
+    and peaks.all(peak => found.regions.any(region => peak.is_measured_by(region, tolerance)))
+}
+
+// A Poisson draw. From a mean of 50 on it's a normal one with the right skew, which is faster.
+pub fn draw_count(edit rng: random.Rng, mean: F64) -> F64 {
+  if mean >= 50.0 {
+    normal = rng.normal()
+    return (mean + mean.sqrt() * normal + (normal * normal - 1.0) / 6.0).round()
+  }
+
+  var count = 0.0, product = rng.float()
+  while product > (-mean).exp() {
+    count += 1.0
+    product *= rng.float()
+  }
+
+  count
+}
+
 // Changes each value, given its position and the value.
 pub fn altered(trace: Trace, change: fn(F64, F64) -> F64) -> Trace {
   Trace.new(

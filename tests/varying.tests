@@ -2,7 +2,7 @@
 
 import backdrop { Direction, Method, Options, Separation, Stretch, Trace, separate }
 import random
-import ./synthetic { Drift, Peak, altered, sharp_peaks, spectrum }
+import ./synthetic { Drift, Peak, altered, has_only, sharp_peaks, spectrum }
 
 // How the noise varies over the positions 0 to 1000. It's quiet at 250.
 type Pattern = step | cliff | ramp | burst | island | blocks
@@ -39,11 +39,6 @@ fn separate_noisy(
   found = separate(trace, direction, :fraction(0.1), empty, options)
   expect found.local_noise == figures
   found
-}
-
-fn has_only(found: Separation, peaks: [Peak], tolerance: F64) -> Bool {
-  found.regions.size == peaks.size
-    and peaks.all(peak => found.regions.any(region => peak.is_measured_by(region, tolerance)))
 }
 
 // Two sharp peaks that are each twenty times as high as the noise beneath them.
