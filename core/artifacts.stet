@@ -3,6 +3,7 @@
 
 import ./cells { Cell, cells_per_peak }
 import ./continuity { Survey, fewest_cells }
+import ./counts
 import ./dome
 import ./frame { Frame }
 import ./pieces { Artifact }
@@ -83,7 +84,9 @@ fn find_once(frame: Frame, survey: Survey, stretches: [Run], is_first: Bool) -> 
   var disturbed = List<Run>()
   for number, stretch in stretches {
     around = surroundings(frame, stretches, number, context)
-    if disturbed_part(frame, survey, stretch, around) is some(run) { disturbed.push(run) }
+    blanked = counts.blanked_part(frame, survey.weights, stretch)
+    run = disturbed_part(frame, survey, stretch, around) else blanked else continue
+    disturbed.push(run.joined(blanked else run))
   }
 
   // The bare stretches can now help to measure the steps.

@@ -13,6 +13,12 @@ const blocks_per_peak = 16.0
 // A valley parts two peaks if it's this many standard deviations below the smaller one.
 const least_valley = 3.5
 
+// A run of zeros was blanked if the floor on each side would have put this many counts in it.
+const most_counts_missed = 15.0
+
+// That floor is measured on as many samples as the run has, and at least this many.
+const fewest_beside = 16
+
 // The standard deviation of the counts on this background.
 pub fn noise_on(background: F64, one_count: F64) -> F64 {
   max(deviation_of(background, one_count), one_count)
@@ -105,4 +111,44 @@ fn mean(values: [F64], run: Run) -> F64 {
   require run.end <= values.size
 
   values[run.start..run.end].sum() / F64(run.size())
+}
+
+// The part of an empty stretch from its first blanked sample to its last. On a low floor, each of
+// those zeros is well within the noise. `weights` has the peaks discounted.
+pub fn blanked_part(frame: Frame, weights: [F64], stretch: Run) -> Run? {
+  require weights.size == frame.places.size, stretch.end <= weights.size
+  claim if result is some(run) { stretch.start <= run.start and run.end <= stretch.end }
+
+  if not frame.is_counted() { return none }
+  var blanked: Run? = none
+  for zeros in runs.find(
+    frame.readings[stretch.start..stretch.end].map(reading => reading == 0.0)
+  ) {
+    run = zeros.moved(stretch.start)
+    reach = max(run.size(), fewest_beside)
+    levels = [
+      (max(run.start - reach, 0), run.start),
+      (run.end, min(run.end + reach, weights.size)),
+    ].filter_map(((start, end)) => floor_level(frame.readings[start..end], weights[start..end]))
+    if levels.min() is some(level)
+        and level * F64(run.size()) > most_counts_missed * frame.one_count {
+      blanked = run.joined(blanked else run)
+    }
+  }
+
+  blanked
+}
+
+// The mean of the readings that have their full weight.
+fn floor_level(readings: [F64], weights: [F64]) -> F64? {
+  require weights.size == readings.size
+
+  var total = 0.0, count = 0.0
+  for at, reading in readings {
+    if weights[at] < 1.0 { continue }
+    total += reading
+    count += 1.0
+  }
+
+  if count > 0.0 { total / count } else { none }
 }

@@ -27,6 +27,11 @@ pub fn Run.moved(self, by_samples: Size) -> Run {
   Run { start: @start + by_samples, end: @end + by_samples }
 }
 
+// The shortest run that holds both.
+pub fn Run.joined(self, other: Run) -> Run {
+  Run { start: min(@start, other.start), end: max(@end, other.end) }
+}
+
 // Returns each longest run of true marks, in order.
 pub fn find(marks: [Bool]) -> List<Run> {
   claim every run in result { run.end <= marks.size }

@@ -195,3 +195,42 @@ test "a dead channel is judged by the counts around it, and does no harm" {
   found = separate_counts(values, each(Method.all))
   expect found.dead_samples == [100, 200] and has_only(found, [peak], 0.15)
 }
+
+type Content = bare | bump | blank | marker
+
+test "a declared stretch of counts spoils nothing, whatever it holds" {
+  set_time_limit(120s)
+  (content, low, fall) = (each(Content.all), each(1.0, 3.0), each(0.0, 3000.0))
+  peaks = [
+    Peak { center: 250.0, width: 5.0, height: 60.0 + fall / 3.0 },
+    Peak { center: 750.0, width: 5.0, height: 60.0 },
+  ]
+  var wrong = 0
+  for seed in 0..30 {
+    start = [0, 330, 500, 600, 850][seed % 5]
+    bump = Peak {
+      center: F64(start + 40),
+      width: 6.0,
+      height: if content == :bump { 5000.0 } else { 0.0 },
+    }
+
+    var values = draw(means_of(1001, x => low + fall * (-x / 150.0).exp(), peaks + [bump]), seed)
+    if content is :blank | :marker {
+      values[start..start + 80].fill(if content == :blank { 0.0 } else { -1e300 })
+    }
+
+    empty = [Stretch { from: F64(start), to: F64(start + 79 + seed % 2 * 10) }]
+    found = separate_counts(values, Method.all[seed % 3], empty: empty)
+    expect peaks.all(peak => found.regions.any(region => peak.is_measured_by(region, 0.3)))
+    if not has_only(found, peaks, 0.15) { wrong += 1 }
+  }
+
+  expect wrong <= 2
+}
+
+test "a peak on a floor of zeros keeps its area, with all of that floor declared" {
+  values = triangle().map(count => count - 100.0)
+  empty = [Stretch { from: 0.0, to: 56.0 }, Stretch { from: 64.0, to: 99.0 }]
+  expect separate_counts(values, each(Method.all), empty: empty).regions is [region]
+    and region.area.is_near(1600.0, 1.0)
+}
