@@ -93,9 +93,10 @@ pub fn fit_spline(cells: [Cell], heights: [F64], weights: [F64], stiffness: F64)
     places.map(place => place / shortest_patch),
     cells.map(cell => cell.loudness),
   ).map(loudness => 1.0 / loudness.powi(2))
-  worths = List.filled_by(
-    cells.size,
-    at => weights[at] * max(cells[at].worth(), least_worth * firmness[at]),
-  )
+  worths = List.filled_by(cells.size, at => {
+    around = max(firmness[at], max(firmness[max(at - 1, 0)], firmness[min(at + 1, cells.size - 1)]))
+    weights[at] * max(cells[at].worth(), least_worth * around)
+  })
+
   spline.fit(places, heights, worths, stiffness, firmness)
 }

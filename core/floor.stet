@@ -119,7 +119,12 @@ fn either(marks: [Bool], others: [Bool]) -> List<Bool> {
 
 // The first pass, which has no peaks to discount yet.
 fn search(frame: Frame, method: Method, threshold: F64) -> Floor {
-  fit_once(frame, method, threshold, List.filled(frame.places.size, false), true)
+  nothing = List.filled(frame.places.size, false)
+  floor = fit_once(frame, method, threshold, nothing, true)
+  if frame.loudness.is_empty() or is_near_trace(frame, floor) { return floor }
+
+  // A few very quiet samples can set a slope that shoots far off across the loud ones.
+  fit_once(Frame { ..frame, loudness: [] }, method, threshold, nothing, true)
 }
 
 fn settle(frame: Frame, method: Method, threshold: F64, take first: Floor) -> Floor {

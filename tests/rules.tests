@@ -1,7 +1,8 @@
 // The rules that hold for any input at all, checked from the outside on generated traces.
 
 import backdrop {
-  Direction, Label, Margin, Method, Options, Problem, Region, Separation, Stretch, Trace, separate,
+  Counts, Direction, Label, Margin, Method, Options, Problem, Region, Separation, Stretch, Trace,
+  VaryingNoise, separate,
 }
 import random
 
@@ -60,6 +61,11 @@ fn expect_standard_error(deviations: [F64], positions: [F64], found: Separation,
     (part, rounding) = integrate(values, positions, found, region)
     error = error.hypot(part)
     tolerance += rounding
+
+    // The line to the far side of a dead sample rounds away a weight that's tiny beside its length.
+    if found.dead_samples.has(reading + 1) and positions.get(reading + 2) is some(far) {
+      tolerance += 1e-15 * deviations[reading] * (far - positions[reading]).abs()
+    }
   }
 
   expect region.standard_error.is_near(error, tolerance)
@@ -128,6 +134,25 @@ fn expect_rules(
   }
 }
 
+// How the noise is given.
+type Way = estimated | listed | counted
+
+// The figures are up to this many powers of ten from 1. A list changes at every sample, or seldom.
+fn Way.draw(self, edit rng: random.Rng, size: Size, powers: F64) -> VaryingNoise? {
+  match self {
+    :estimated => none
+    :counted => :counts(Counts { one_count: scattered(edit rng, powers).abs() })
+    :listed => {
+      change = [1.0, 0.1, 0.01][rng.below(3)]
+      var figure = scattered(edit rng, powers).abs()
+      :per_sample(List.filled_by(size, _ => {
+        if rng.chance(change) { figure = scattered(edit rng, powers).abs() }
+        figure
+      }))
+    }
+  }
+}
+
 type Length = Int where 3 <= it <= 300
 data Spike { at: u8, length: u8, height: i8 }
 
@@ -141,6 +166,32 @@ test "any trace of ordinary numbers is separated, by the rules" (
   percent: u8,
 ) {
   expect_ordinary_trace(size, seed, spikes, stretches, direction, method, percent)
+}
+
+test "so is one whose noise varies" {
+  set_time_limit(120s)
+  way = each(Way.listed, Way.counted)
+  for seed in 0..300 {
+    var rng = random.new(seed)
+    spikes = List.filled_by(rng.below(5), _ => Spike {
+      at: u8(rng.below(256)),
+      length: u8(rng.below(20)),
+      height: i8(rng.below(256) - 128),
+    })
+
+    stretches = List.filled_by(rng.below(3), _ => (u8(rng.below(256)), u8(rng.below(30))))
+    (size, direction) = (3 + rng.below(298), Direction.all[seed % 2])
+    expect_ordinary_trace(
+      size,
+      u8(seed % 256),
+      spikes,
+      stretches,
+      direction,
+      Method.all[seed % 3],
+      100,
+      way,
+    )
+  }
 }
 
 // Here the slope of a cluster of samples was carried across a break, and made a step of thirty
@@ -198,6 +249,7 @@ fn expect_ordinary_trace(
   direction: Direction,
   method: Method,
   percent: u8,
+  way: Way = :estimated,
 ) {
   // The gaps range from even to wildly uneven, and the noise from none to more than the spikes.
   var rng = random.new(seed), position = 0.0
@@ -220,10 +272,11 @@ fn expect_ordinary_trace(
     to: positions[min(Int(from) % size + Int(length) % 30, size - 1)],
   })
 
+  if way == :counted { values = values.map(value => value.abs().round()) }
   trace = Trace.new(if rng.chance(0.5) { positions } else { positions.reversed() }, values)
   margin = Margin.fraction(F64(percent) / 1000.0)
   widest_peak = if rng.chance(0.5) { none } else { some(trace.span() * (0.02 + rng.float())) }
-  options = Options { method, widest_peak }
+  options = Options { method, widest_peak, varying_noise: way.draw(edit rng, size, 2.0) }
   found = separate(trace, direction, margin, empty, options) catch :widest_peak_below(least) {
     expect widest_peak is some(width) and width < least
     return
@@ -345,6 +398,7 @@ fn scattered(edit rng: random.Rng, powers: F64) -> F64 {
 test "numbers of wildly different sizes aren't taken for an overflow" {
   set_time_limit(120s)
   (position_powers, value_powers) = each((20.0, 1.0), (300.0, 1.0), (1.0, 300.0), (150.0, 150.0))
+  way = each(Way.all)
   for seed in 0..500 {
     var rng = random.new(seed)
     var positions = List.filled_by(3 + rng.below(30), _ => scattered(edit rng, position_powers))
@@ -357,11 +411,16 @@ test "numbers of wildly different sizes aren't taken for an overflow" {
       to: positions[rng.below(positions.size)],
     })
 
-    trace = Trace.new(positions, values)
-    options = Options {
+    trace = Trace.new(positions, if way == :counted { values.map(y => y.abs()) } else { values })
+    var options = Options {
       method: Method.all[seed % 3],
       noise: [none, some(0.0), some(scattered(edit rng, 300.0).abs())][rng.below(3)],
       widest_peak: if rng.chance(0.5) { none } else { some(trace.span() * rng.float().powi(8)) },
+    }
+
+    if way != :estimated {
+      options.noise = none
+      options.varying_noise = way.draw(edit rng, positions.size, value_powers)
     }
 
     expect not is_vast(trace)
