@@ -237,12 +237,7 @@ pub fn separate(
     none => List.filled(frame.places.size, options.noise else (frame.noise * frame.unit.abs()))
   }
 
-  deviations = if options.varying_noise is some(:counts(given)) {
-    trace.values.map(reading => counts.deviation_of(reading, given.one_count))
-  } else {
-    copy local_noise
-  }
-
+  deviations = reading_deviations(trace, options, local_noise)
   separation = Separation {
     background: chosen.background,
     corrected: chosen.corrected,
@@ -265,6 +260,14 @@ pub fn separate(
   separation
 }
 
+// A reading of counts has its own noise, which is more in a peak than on the background beneath.
+fn reading_deviations(trace: Trace, options: Options, local_noise: [F64]) -> List<F64> {
+  claim identical(result, deviations_of(trace, options, local_noise))
+
+  some(:counts(given)) = options.varying_noise else return copy local_noise
+  trace.values.map(reading => counts.deviation_of(reading, given.one_count))
+}
+
 // What one method makes of the trace, in the trace's own units.
 data Fit { background: List<F64>, corrected: List<F64>, is_raised: List<Bool> }
 
@@ -278,7 +281,8 @@ spec fn Fit.is_of(self, trace: Trace, frame: Frame) -> Bool {
       identical(@corrected[at], trace.values[at] - @background[at])
     })
     and every at in 0..size {
-      not @is_raised[at] or frame.is_dead[at] or not frame.is_empty[at]
+      (not @is_raised[at] or frame.is_dead[at] or not frame.is_empty[at])
+        and (if frame.is_counted() { frame.is_empty[at] or not @background[at] < 0.0 })
     }
 }
 
@@ -345,6 +349,9 @@ fn Fit.new(
   require trace.values.size == frame.places.size
   require followed.all(samples => samples.all(at => at < frame.places.size))
   require floor.heights.size == frame.places.size, smoothest.heights.size == frame.places.size
+  claim if frame.is_counted() {
+    every at, mean in result.background { frame.is_empty[at] or not mean < 0.0 }
+  }
 
   var background = floor.heights.map(height => frame.value_of(height))
   for samples in followed {
@@ -362,7 +369,7 @@ fn Fit.new(
   // A mean count isn't negative, though a curve through a stretch of zeros can be.
   if frame.is_counted() {
     for at, value in trace.values {
-      if value >= 0.0 { background[at] = max(background[at], 0.0) }
+      if not (value < 0.0 and frame.is_empty[at]) { background[at] = max(background[at], 0.0) }
     }
   }
 

@@ -91,10 +91,7 @@ fn roughness(level: [Cell], lag: u8) -> Graded? {
   if misses.is_empty() { return none }
 
   // The line carries some of its ends' noise too.
-  grades.estimate(
-    misses,
-    peers => statistics.standard_deviation(peers.map(peer => peer.size)) / 1.5.sqrt(),
-  )
+  grades.estimate(misses, peers => statistics.standard_deviation(peers.sizes()) / 1.5.sqrt())
 }
 
 // The cells of the samples start..end, without the peaks.

@@ -132,8 +132,8 @@ fn without_dome(frame: Frame, window: Run, weights: [F64], bar: Bar) -> Remainde
       loudness: low.loudness,
     }),
     peers => {
-      spread = spread_of(peers.map(peer => peer.size))
-      scatter = min(spread, peers.map(peer => peer.noise).max() else 0.0)
+      spread = spread_of(peers.sizes())
+      scatter = min(spread, peers.noises().max() else panic("there are peers"))
       ((spread * spread - scatter * scatter) * best_freedom).sqrt()
     },
   )

@@ -108,6 +108,8 @@ pub fn Frame.new(
     if direction == :up { result.unit > 0.0 } else { result.unit < 0.0 }
   }
 
+  claim if succeeds { result.is_counted() == (varying_noise is some(:counts(_))) }
+
   if empty.find_where(stretch => stretch.from.is_nan() or stretch.to.is_nan()) is some(at) {
     fail :stretch_not_a_number(at)
   }

@@ -10,6 +10,12 @@ pub data Graded { figures: List<F64> } where not figures.is_empty()
 // Something that was measured at one place, such as how far a floor is from a cell.
 pub data Error { size: F64, noise: F64, loudness: F64 }
 
+// The errors that one grade is judged by.
+pub data Peers { errors: List<Error> } where not errors.is_empty()
+
+pub fn Peers.sizes(self) -> List<F64> { @errors.map(error => error.size) }
+pub fn Peers.noises(self) -> List<F64> { @errors.map(error => error.noise) }
+
 // Errors within this many grades are always peers.
 const closest_grades = 2
 
@@ -47,9 +53,11 @@ pub fn Graded.combine(self, other: Graded, merge: fn(F64, F64) -> F64) -> Graded
 
 // Sums up the errors for each grade, going by those that are closest to it in loudness. With no
 // errors, every figure is 0.
-pub fn estimate(errors: [Error], sum_up: fn([Error]) -> F64) -> Graded {
+pub fn estimate(take errors: List<Error>, sum_up: fn(Peers) -> F64) -> Graded {
   if errors.is_empty() { return Graded.even(0.0) }
-  if errors.all(error => grade_of(error.loudness) == 0) { return Graded.even(sum_up(errors)) }
+  if errors.all(error => grade_of(error.loudness) == 0) {
+    return Graded.even(sum_up(Peers { errors }))
+  }
 
   var members: List<List<Error>> = [[]]
   for error in errors {
@@ -63,7 +71,7 @@ pub fn estimate(errors: [Error], sum_up: fn([Error]) -> F64) -> Graded {
 
 // A louder error is scaled down to the grade. A quieter one isn't scaled up, since what a floor
 // misses of a clean background is no larger where that's noisy.
-fn peers_of(grade: Size, members: [List<Error>]) -> List<Error> {
+fn peers_of(grade: Size, members: [List<Error>]) -> Peers {
   require grade < members.size
 
   var peers = copy members[grade]
@@ -80,5 +88,6 @@ fn peers_of(grade: Size, members: [List<Error>]) -> List<Error> {
     }
   }
 
-  peers
+  if peers.is_empty() { panic("some grade has members") }
+  Peers { errors: peers }
 }

@@ -2,9 +2,7 @@ fn errors(count: Size, size: F64, loudness: F64) -> List<Error> {
   List.filled(count, Error { size, noise: loudness, loudness })
 }
 
-fn largest(peers: [Error]) -> F64 {
-  peers.map(peer => peer.size).max() else panic("there are peers")
-}
+fn largest(peers: Peers) -> F64 { peers.sizes().max() else panic("there are peers") }
 
 test "loud errors don't count against the quiet parts, nor quiet ones against the loud" {
   graded = estimate(errors(20, 3.0, 1.0) + errors(20, 5.0, 0.1) + errors(20, 0.001, 0.01), largest)

@@ -212,7 +212,7 @@ fn center_in_noise(cells: [Cell], edit floor: Spline) {
   }
 
   // The louder cells were already lifted to match the quietest.
-  lift = grades.estimate(gaps, peers => median(peers.map(peer => peer.size))).quietest()
+  lift = grades.estimate(gaps, peers => median(peers.sizes())).quietest()
   for at in 0..cells.size { floor.knots[at].height += lift }
 }
 

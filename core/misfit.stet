@@ -43,8 +43,8 @@ fn overshoot(averaged: [Cell], floor: [F64]) -> Graded {
   }
 
   grades.estimate(depths, peers => {
-    variance = peers.sum(peer => peer.noise * peer.noise) / F64(peers.size)
-    max(mean_square(peers.map(peer => peer.size)) - variance, 0.0).sqrt()
+    variance = peers.noises().sum(noise => noise * noise) / F64(peers.errors.size)
+    max(mean_square(peers.sizes()) - variance, 0.0).sqrt()
   })
 }
 
@@ -65,8 +65,8 @@ fn wander(averaged: [Cell], floor: [F64]) -> Graded {
   // Both factors were chosen by trying made-up traces. The second is about how much the lowest of a
   // peak's width of cells varies by chance.
   grades.estimate(jumps, peers => {
-    typical_jump = mean_square(peers.map(peer => peer.size)).sqrt()
-    (3.0 * typical_jump).hypot(0.4 * median(peers.map(peer => peer.noise)))
+    typical_jump = mean_square(peers.sizes()).sqrt()
+    (3.0 * typical_jump).hypot(0.4 * median(peers.noises()))
   })
 }
 

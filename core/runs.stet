@@ -24,6 +24,8 @@ pub fn Run.samples_where(self, is_wanted: fn(Size) -> Bool) -> List<Size> {
 pub fn Run.size(self) -> Size { @end - @start }
 
 pub fn Run.moved(self, by_samples: Size) -> Run {
+  proved require @end + by_samples <= Size.largest()
+
   Run { start: @start + by_samples, end: @end + by_samples }
 }
 
