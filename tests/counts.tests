@@ -196,6 +196,41 @@ test "a dead channel is judged by the counts around it, and does no harm" {
   expect found.dead_samples == [100, 200] and has_only(found, [peak], 0.15)
 }
 
+test "counts with dead samples are separated as if those had never been measured" {
+  peak = Peak { center: 500.0, width: 5.0, height: 1000.0 }
+  var values = draw(means_of(1001, x => 2000.0 + 50_000.0 * (-x / 150.0).exp(), [peak]), each(0..3))
+  dead = [0, 120, 503, 800]
+  for at in dead { values[at] = 0.0 }
+
+  kept = List.filled_by(1001, at => at).filter(at => not dead.has(at))
+  options = Options {
+    method: each(Method.all),
+    widest_peak: 199.7,
+    varying_noise: :counts(Counts {}),
+  }
+
+  found = separate(Trace.from_values(values), :up, :fraction(0.1), [], options)
+  without = Trace.new(kept.map(at => F64(at)), kept.map(at => values[at]))
+  expected = separate(without, :up, :fraction(0.1), [], options)
+  expect found.dead_samples == dead
+  for number, at in kept {
+    expect found.labels[at] == expected.labels[number]
+    expect found.background[at].is_near(expected.background[number], 1e-6)
+  }
+}
+
+test "what one count is worth only scales the answer" {
+  set_time_limit(120s)
+  (values, one_count) = (draw(means_of(4096, continuum, lines), 0), each(1e-200, 0.37, 1e200))
+  plain = separate_counts(values)
+  scaled = separate_counts(values.map(count => one_count * count), one_count: one_count)
+  expect scaled.labels == plain.labels
+  for at, region in plain.regions {
+    expect (scaled.regions[at].area / one_count).is_near(region.area, 0.001 * region.area)
+    expect (scaled.regions[at].standard_error / one_count).is_near(region.standard_error, 1e-6)
+  }
+}
+
 type Content = bare | bump | blank | marker
 
 test "a declared stretch of counts spoils nothing, whatever it holds" {
