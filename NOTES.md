@@ -27,6 +27,12 @@ Every rule holds however the noise is given. Rules 5, 7, 8, 11, 12 and 14 hold w
 ## Other rules
 - The noise is given in one way at most: as one figure, as a figure for each sample, or by calling the values counts.
 - The threshold, a region's edges, dead samples and empty stretches go by the noise at their own place.
+- The noise that's reported for counts goes by the chosen method's background. The one that regions are judged by comes from a first fit by asymmetric smoothing, so that all three methods have the same.
+- For a dead sample among counts, the noise goes by the median of the three readings on each side.
+- A region of counts has to be beyond chance by Poisson's law as well, so on a floor of a few counts it takes more than the threshold alone asks.
+- Two upward runs of counts are one region if the gap between them is no longer than one of them, and within 3.5 standard deviations of its level.
+- A run of zeros in an empty stretch is an artifact if the floor on each side would have put over 15 counts in it.
+- Samples that are over twice as noisy as those beside them don't split a region, for up to a quarter of the widest peak. They count toward its area, which they can even make negative.
 - A margin that's a share is of the region's area under the chosen method.
 - The chosen method draws the regions. The other two are measured over the same samples, so a bump that only they see isn't reported.
 - Width tells a broad feature from the background. What's much wider than `widest_peak` is background.

@@ -23,6 +23,25 @@ fn main() {
 
 This prints `57 to 63: area 80.0, the methods agree`. demo/main.stet is a fuller example, which draws its result.
 
+If the values are counts, as in diffraction or a gamma spectrum, say so. Their noise is loud where the background is high, and quiet where it's low.
+
+```stet
+import lab/backdrop { Counts, Options, Trace }
+
+fn main() {
+  counts = List.filled_by(100, at => F64(100 + max(0, 400 - 100 * (at - 60).abs())))
+
+  // If each count adds 4 to a value, write Counts { one_count: 4.0 }.
+  options = Options { varying_noise: :counts(Counts {}) }
+  found = backdrop.separate(Trace.from_values(counts), :up, :fraction(0.1), [], options)
+  for region in found.regions {
+    Console.print("area {region.area.to_fixed(0)} ± {region.standard_error.to_fixed(0)}")
+  }
+}
+```
+
+This prints `area 1600 ± 48`.
+
 ## The call
 
 `separate(trace, direction, margin, empty = [], options = Options {})`
@@ -35,14 +54,31 @@ This prints `57 to 63: area 80.0, the methods agree`. demo/main.stet is a fuller
 | `empty` | Ranges of positions that have no peaks, ends included: bare floor, or an artifact to leave out. The background follows the trace there, apart from its noise. |
 | `options.widest_peak` | The width, from foot to foot, of the broadest feature to protect. **Set this one first.** Leave a little to spare. The default is a fifth of the trace, or 16 samples if that's more. A gap that's wider than the result is a break, and isn't counted. |
 | `options.method` | Which gives the background and draws the regions: `:asymmetric_smoothing` (the default), `:rolling_minimum` or `:convex_hull`. |
-| `options.noise` | The noise's standard deviation, if you know it. |
+| `options.noise` | The noise's standard deviation, if you know it and it's the same throughout. |
+| `options.varying_noise` | In place of `noise`: `:counts(Counts {})`, or `:per_sample(list)` with a standard deviation for each sample, in the trace's order. Those figures, and `one_count`, have to be finite and above 0. Counts needn't be whole, and can be negative only in an empty stretch. |
 | `options.threshold` | How many standard deviations count as raised. The default is 5. |
 
-The result has a `background`, a `corrected` value and a label (`:background` or `:region(n)`) for each sample, the `regions`, the indexes of the `dead_samples`, and the `noise` and `widest_peak` that were used. A region has its samples `start..end`, its positions `from` and `to`, its `area`, its `areas` by method, and `is_uncertain`. Areas are in units of value times position, and are positive in the direction of the peaks. Bad input fails with a `Problem`, which prints as a sentence.
+The result has a `background`, a `corrected` value, a `local_noise` and a label (`:background` or `:region(n)`) for each sample, the `regions`, the indexes of the `dead_samples`, and the `noise` and `widest_peak` that were used. If the noise varies, `noise` is the median of `local_noise`, or the lower of the two middle ones. A region has its samples `start..end`, its positions `from` and `to`, its `area` and that area's `standard_error`, its `areas` by method, and `is_uncertain`. Areas are in units of value times position, and are positive in the direction of the peaks. Bad input fails with a `Problem`, which prints as a sentence.
+
+### The standard error
+
+An area is a weighted sum of readings, and its standard error is the square root of the sum of (weight × the reading's standard deviation)². A dead sample's weight goes to the neighbors that stand in for it. For counts, a reading's standard deviation is √(one count × the reading), or 0 if that's negative. Otherwise it's the noise at that sample.
+
+**It leaves out the background's own error,** and the tails that a region's edges cut off. So it's too small, most of all for a broad or a weak peak. This is how often the true area was within two standard errors under the default method, in 1,000 made-up traces for each figure. If nothing were left out, it would be 95 in 100.
+
+| Gaussian peak | In 100 |
+|-|-|
+| 25 samples from foot to foot, and 50 times the noise | 88 |
+| The same, 10 times the noise | 80 to 82 |
+| 30 samples, 20 times a noise that's given for each sample | 82 to 84 |
+| Counts: a strong line, 20 to 30 samples wide, of 4,000 to 20,000 counts | 87 to 93 |
+| Counts: a weak line, 40 to 50 samples wide, of about 300 counts on a floor of 3 to 7 | 72 to 76 |
+| 150 samples, and 50 times the noise | 54 on a slope, 33 on an arch |
+| The same, 3 times the noise | 38 |
 
 ## How it works
 
-The noise is estimated from how far each sample is from the line through its neighbors. Then each method fits a floor, discounts what stands well above it, and fits again until that settles. Averages of several lengths are judged as well as single samples, which protects a feature that's broad and low.
+Unless it's given, the noise is estimated from how far each sample is from the line through its neighbors. Then each method fits a floor, discounts what stands well above it, and fits again until that settles. Averages of several lengths are judged as well as single samples, which protects a feature that's broad and low.
 
 - **Asymmetric smoothing** starts with a smoothing spline that gives little weight to points above it, and ends with the stiffest spline that the noise allows. If the background is plainly curved, a polynomial is taken out of it first. Broad, low peaks are looked for while that's fitted, so that it doesn't take them in. Each window between breaks in the axis gets its own dome and floor, if it's wider than the widest peak.
 - **Rolling minimum** takes the lowest point in a window as wide as the widest peak.
@@ -50,13 +86,19 @@ The noise is estimated from how far each sample is from the line through its nei
 
 The last two work around a stiff trend so that they can follow a curved background, and are lifted to the middle of the noise.
 
+Noise that varies is used place by place: for the threshold, a region's edges, dead samples and empty stretches, and to give quiet samples more weight in the fit. If it varies by more than a factor of two, the polynomial is taken out first under all three methods.
+
+For counts, the background is the mean count, and the noise is √(one count × the background), but never less than one count. A first fit gives that noise, and the three methods then fit again with it. Few counts are lopsided, so on a low floor a peak also has to be as unlikely by chance as the threshold would be in normal noise.
+
 A dead sample, such as a dropout or a marker of -9999, is left out of the noise and the fit. It stays in `corrected`, but in all three areas it counts as lying on the straight line between its neighbors' corrected values. If one neighbor is missing or dead too, it counts as level with the other, and if both are, as 0. `dead_samples` lists them in order, apart from those in empty stretches.
 
 Each empty stretch is first compared with the floor around it. If that runs through it, the stretch is bare: it's fitted like any other floor, and is never discounted. Otherwise it holds an artifact, such as a solvent front, a dip, a step or blanked values. That's left out of the fit, and the floor is carried across it, with a step if there is one.
 
-A million samples take 5 to 20 seconds, and under 200 MB. With artifacts in empty stretches it takes about twice as long. A `widest_peak` of only a few dozen samples takes over 300 MB.
+A million samples take 5 to 20 seconds, and under 200 MB. With artifacts in empty stretches it takes about twice as long. A `widest_peak` of only a few dozen samples takes over 300 MB. With `varying_noise` it takes about twice as long, and about 250 MB.
 
 ## What it can't tell
+
+If the noise varies, "the noise" below means the noise at that place.
 
 - The flag measures disagreement, and not error. All three methods lose the far tails of a Lorentzian, and the base of a peak that's wider than `widest_peak`. Overlapping peaks count as one, so a group that's wider can lose half its area, not always flagged.
 - A peak that's cut off by an end of the trace, or by a break in the axis, is partly or wholly taken for background. A whole one that trails off close to an end can lose a fifth of its area, not always flagged. If it's also low, it can lose half. The table below says how often it's missed.
@@ -66,8 +108,12 @@ A million samples take 5 to 20 seconds, and under 200 MB. With artifacts in empt
 - If the floor's slope changes across an empty stretch, the two sides are fitted as separate traces. On a clean trace that arches, part of the arch may then be reported as a region. So it may beside an artifact at an end of the trace. Artifacts at both feet of a broad peak on an arch can add a quarter to its area, with no flag.
 - A step of a few times the noise, or one that's small beside the background's own bend, may be taken for bare floor even though it's declared. It can leave a low region beside the stretch.
 - The flank of a peak whose top is declared empty is taken for background, unless the stretch is less than half as long as the flank.
-- The noise is taken to be the same throughout. If peaks cover most samples, or there are only a handful of samples, the estimate is too high and peaks are missed. Give `noise` or an empty stretch. If a stretch is much quieter than the rest of the trace, though not blank, the estimate is too low. Give `noise`.
-- Noise is reported as peaks, often with no flag, if the floor is clipped at zero, if the trace is padded with a constant, or if the values are counts that are under about 1 or that vary widely. Declare the padding empty, and for the rest give the largest `noise`, and at least 1 for counts.
+- Unless `varying_noise` is given, the noise is taken to be the same throughout. If peaks cover most samples, or there are only a handful of samples, the estimate is too high and peaks are missed. Give `noise` or an empty stretch. If a stretch is much quieter than the rest of the trace, though not blank, the estimate is too low. Give `noise`.
+- Noise is reported as peaks, often with no flag, if the floor is clipped at zero, or if the trace is padded with a constant. Declare the padding empty, and for a clipped floor give `noise`. For counts, give `varying_noise: :counts(Counts {})`, and declare empty any channels that were cut off or blanked.
+- Where the noise jumps to many times as much, the quiet part ends much as a trace does. A peak that runs on into the loud part is kept whole if it stands out there too, though the rolling minimum and the hull can lose a third of it. If it doesn't, its region stops at the edge, and the rolling minimum may miss it. A broad, low peak in a quiet part that's only a width or two long is found less often, and can come out a third low.
+- A very loud sample within a region counts toward its area like any other. The standard error shows that, and the flag may not.
+- If the noise varies by more than a factor of two, the methods share one dome. They then agree more often, and what that dome gets wrong isn't flagged.
+- A floor that falls by many times the noise within a width or so, like a Compton edge, often gets a region on its shoulder, and adds to the area of a peak there. Give a narrower `widest_peak`.
 - Noise that has been smoothed gives false regions, usually flagged. That happens often in a trace of up to 200 samples, and in about one in ten of 1,000. Giving `noise` helps.
 - A broad, low peak on top of an arch takes in some of the arch. In the tests, that adds up to half of its area, and on the arch's hollow flank it loses up to a fifth. The methods may agree on such an error, so it isn't always flagged.
 - On a clean trace that arches, the rolling minimum and the hull may report part of the arch as a region. On a tall dome those regions can be large, and their areas for a real peak far off, so that it's flagged although the default method has it right. With next to no noise, the rolling minimum also leaves faint, flagged regions on a slope.
@@ -97,19 +143,23 @@ Whenever `separate` returns a result:
 - Each corrected value is the trace's value minus the background.
 - A region's `from` and `to` are the positions of its first and last samples.
 - A region's `area` is the sum of its corrected values, each times the axis from halfway to one neighbor to halfway to the other, and negated for downward peaks. The listed dead samples are replaced as described above, and a break that's wider than `widest_peak` adds nothing. The default for that width, and the region's other two areas, are only tested.
+- A region's `standard_error` is the root of the sum of squares that's described above, with those same weights.
+- The noise at each sample is your list's figure, or for counts follows from the background as described above, or else is one figure throughout, which is yours if you gave one. That `noise` is their median is only tested.
+- The background of counts is never negative outside the empty stretches, since it's cut off at 0. That it's the mean count is only tested.
 - The dead samples are listed in rising order, and none is in an empty stretch. Finding them, and keeping them out of the fit, are only tested.
 
 About what's refused:
 
 - `Trace.new` accepts exactly the traces that are described above. Which reason it gives for the others is only tested.
 - `separate` always refuses a margin or a noise that's negative or not finite, a threshold that's under 1 or not finite, a stretch with a NaN end, and a `widest_peak` that's NaN or too narrow. The narrowest depends on the median spacing, and finding that is only tested.
-- It refuses nothing else, except with `:overflow`, and any other reason that it gives is true of the input.
+- It also always refuses `noise` together with `varying_noise`, a list of the wrong length, a figure or a `one_count` that isn't finite and above 0, and a negative count outside the empty stretches.
+- It refuses nothing else, except with `:overflow`, and any other reason that it gives is true of the input. For a bad figure or a negative count, the index is that of the first.
 
 It's also proved that `separate` always ends, and that no index in it goes out of range.
 
 ## What's checked on every call
 
-No number in a result is a NaN or an infinity. That's proved, but it holds because `separate` checks its answer, and fails with `:overflow` if it has one. It's only tested that this takes vast input, where the largest value, the largest position or their product is around 1e305 or more.
+No number in a result is a NaN or an infinity. That's proved, but it holds because `separate` checks its answer, and fails with `:overflow` if it has one. It's only tested that this takes vast input, where the largest value or noise, the largest position or their product is around 1e305 or more.
 
 ## What's only tested
 
@@ -118,6 +168,8 @@ Nothing above says that a peak is found. It's only tested that the noise, the ba
 Domes are tested in seven shapes. Bare ones up to 1e12 times as high as the noise give no region. On those up to 30,000, a sharp peak, or a broad one in the middle half, keeps its area to within 10%. A trace with dead samples is tested to give the answer that it gives with them deleted, and the default `widest_peak` is tested against a plain search.
 
 Broad peaks two or three times as high as the noise are tested on five kinds of curve, against the same draws on a level floor, and also with flat tops and several to a trace. A tall, broad peak near an end of a hump, with little or no noise, is the only region and keeps its area to within 5% in at least 97 draws of 100, and on a straight floor in all of them.
+
+Noise that's given for each sample is tested as a step, a ramp, a burst and blocks, with the loudest up to 100,000 times the quietest, on five drifts and under all three methods. Nearly every draw gives just the true peaks, each to within 10%. Counts are tested on level floors of 0.1 to 5 and on steep decays, in both directions. A list of equal figures is tested to give the single figure's answer.
 
 Empty stretches are tested on 100 drawn traces for each kind. Where an answer is right with nothing declared, declaring bare stretches spoils it in at most 3, and adding an artifact, or marking scattered samples as missing, and declaring that in at most 5. Even then no peak is lost, any false region is flagged, and the errors are within these limits. For scale, the smallest peak's area is 200.
 
