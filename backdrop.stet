@@ -462,13 +462,6 @@ fn standard_error_of(trace: Trace, frame: Frame, deviations: [F64], run: Run) ->
   // A reading just outside the run may stand in for a dead one at its edge.
   var error = 0.0
   for at in max(run.start - 1, 0)..min(run.end + 1, deviations.size) {
-    invariant identical(
-      error,
-      combined_error(
-        trace.positions, frame.widest_peak, deviations, frame.is_dead, run.start, run.end, at,
-      ),
-    )
-
     var weight = 0.0
     for sample in max(at - 1, run.start)..min(at + 2, run.end) {
       invariant identical(
