@@ -47,7 +47,7 @@ data Band { center: F64, profile: Profile, height: F64 = 1.0 }
 
 // The mean of a few samples. Its weight is how many of the loudest samples it's worth, or 0 if it
 // may be part of a peak.
-data Point { place: F64, height: F64, weight: F64 }
+data Point { place: F64, dome_place: F64, height: F64, weight: F64 }
 
 // `shape` has the band's weighted heights at the points from `start` on. `spare` is the part of its
 // weighted sum of squares that the polynomial so far can't follow.
@@ -129,6 +129,7 @@ fn average(frame: Frame, leveled: [F64], weights: [F64], section: Run) -> List<P
     weight = count * (variance(frame, 1.0) / variance(frame, (count / worth).sqrt()))
     points.push(Point {
       place: frame.places[middle],
+      dome_place: frame.dome_place(middle),
       height: total / worth + (frame.heights[middle] - leveled[middle]),
       weight: if weights[start..end].all(share => share >= 1.0) { weight } else { 0.0 },
     })
@@ -172,14 +173,13 @@ fn try_degrees(points: [Point], count: Size, noise: F64) -> List<Trial> {
   if points.is_empty() { return [] }
   (places, weights) = (points.map(point => point.place), points.map(point => point.weight))
   var candidates = candidates_among(points), trials = List<Trial>()
-  var fitter = Fitter.new(places, points.map(point => point.height), weights)
+  var fitter =
+    Fitter.new(points.map(point => point.dome_place), points.map(point => point.height), weights)
   var most = dome.most_degrees(places[places.size - 1] - places[0], count)
   for degree in 0..count / 2 {
     if degree > most + rival_degrees { break }
     fitter.add_term()
-    var squares = 0.0
-    for at, miss in fitter.misses { squares += weights[at] * miss * miss }
-
+    squares = fitter.squares()
     var best = Trial { degree, squares, band: none }
     trials.push(best)
     if degree > most { continue }

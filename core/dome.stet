@@ -78,7 +78,11 @@ fn without_dome(frame: Frame, window: Run, weights: [F64], bar: Bar) -> Remainde
     (frame.places[window.start..window.end], frame.heights[window.start..window.end])
   most = most_degrees(places[places.size - 1] - places[0], weights.count(weight => weight >= 1.0))
   if most < 2 { return none }
-  var fitter = Fitter.new(places, heights, weights)
+  var fitter = Fitter.new(
+    List.filled_by(places.size, at => frame.dome_place(window.start + at)),
+    heights,
+    weights,
+  )
   for at in 0..places.size {
     fitter.set_loudness(at, frame.loudness_at(window.start + at))
   }
@@ -115,10 +119,10 @@ fn without_dome(frame: Frame, window: Run, weights: [F64], bar: Bar) -> Remainde
   is_tall = line_squares > (least_stray * frame.noise).powi(2) * weights.sum()
   cell_noise = frame.noise / (frame.density / cells_per_peak).sqrt()
   bow = end_bow(frame, window, List.filled_by(best.size, at => heights[at] - best[at]))
-  if not (line_squares > bar.gain * best_squares
-      and (is_tall or bow > least_end_bow * cell_noise)) {
-    return none
-  }
+  is_dome = line_squares > bar.gain * best_squares and (is_tall or bow > least_end_bow * cell_noise)
+
+  // What's left of a steep tail may be low, and still bend too sharply for the spline.
+  if not (is_dome or frame.is_on_tail(window.start)) { return none }
 
   // A polynomial that was still gaining fast when the degrees ran out leaves an uneven ripple, with
   // crests far above its usual height. One that was only following a peak gains more slowly.

@@ -38,24 +38,43 @@ pub data Floor { heights: List<F64>, is_raised: List<Bool> } where heights.size 
 
 // Asymmetric smoothing levels a dome first, and parts the windows on either side of a break. An
 // envelope does so only if the noise varies, since its trend straightens where a quiet part ends.
-pub fn fit(take frame: Frame, method: Method, threshold: F64, may_have_dome: Bool = true) -> Floor {
+pub fn levels_dome(frame: Frame, method: Method) -> Bool {
+  method == :asymmetric_smoothing or frame.has_quiet_part()
+}
+
+// `known_peaks` may have a mark for each sample, to keep it out of the dome from the start.
+pub fn fit(
+  take frame: Frame,
+  method: Method,
+  threshold: F64,
+  may_have_dome: Bool = true,
+  known_peaks: [Bool] = [],
+) -> Floor {
+  require known_peaks.is_empty() or known_peaks.size == frame.places.size
   claim result.heights.size == old frame.places.size
   claim every at, is_raised in result.is_raised { not (is_raised and (old frame.is_empty)[at]) }
 
-  if not (may_have_dome and (method == :asymmetric_smoothing or frame.has_quiet_part())) {
+  if not (may_have_dome and levels_dome(frame, method)) {
     return settle(frame, method, threshold, search(frame, method, threshold))
   }
 
   frame.open_breaks()
   plain = search(frame, :asymmetric_smoothing, threshold)
-  if fit_on_dome(frame, plain, method, threshold) is some(floor) { return floor }
+  if fit_on_dome(frame, plain, known_peaks, method, threshold) is some(floor) { return floor }
   first = if method == :asymmetric_smoothing { plain } else { search(frame, method, threshold) }
   settle(frame, method, threshold, first)
 }
 
 // Returns none if the frame has no dome. `plain` is a first smoothing with the dome left in.
-fn fit_on_dome(frame: Frame, plain: Floor, method: Method, threshold: F64) -> Floor? {
+fn fit_on_dome(
+  frame: Frame,
+  plain: Floor,
+  known_peaks: [Bool],
+  method: Method,
+  threshold: F64,
+) -> Floor? {
   require plain.heights.size == frame.places.size
+  require known_peaks.is_empty() or known_peaks.size == frame.places.size
   claim if result is some(floor) {
     floor.heights.size == frame.places.size
       and every at, is_raised in floor.is_raised { not (is_raised and frame.is_empty[at]) }
@@ -63,6 +82,7 @@ fn fit_on_dome(frame: Frame, plain: Floor, method: Method, threshold: F64) -> Fl
 
   // That pass may have raised parts of the dome too, so only its clearest peaks are trusted.
   var is_peak = raised.clear_of_bow(frame, plain.heights, plain.is_raised)
+  if not known_peaks.is_empty() { is_peak = either(is_peak, known_peaks) }
   if frame.has_quiet_part() {
     is_peak = either(is_peak, clear_of_loudest(frame, threshold))
   }

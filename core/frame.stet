@@ -66,6 +66,10 @@ pub data Frame {
   // The same for leveling a dome.
   ripple: Graded = Graded.even(0.0),
 
+  // The places that a dome is fitted by, for the samples of each window that has a steep tail. This
+  // is empty if none has.
+  dome_axis: List<F64?> = [],
+
   // How many samples a peak of the widest width has.
   density: F64,
 
@@ -82,6 +86,7 @@ pub data Frame {
     and is_empty.size == places.size
     and is_dead.size == places.size
     and (loudness.is_empty() or loudness.size == places.size)
+    and (dome_axis.is_empty() or dome_axis.size == places.size)
     and (readings.is_empty() or readings.size == places.size)
     and not places.is_empty()
 
@@ -204,6 +209,28 @@ pub fn Frame.vary_noise(edit self, deviations: [F64]) {
 
   @noise = loudest
   @loudness = heights.map(height => min(max(height, 1.0 / noise_reach) / loudest, 1.0))
+}
+
+// Makes `noise` that of the loudest sample again, after the louder ones were left out.
+pub fn Frame.rescale_noise(edit self) {
+  claim @places.size == old @places.size and @is_empty == old @is_empty
+
+  loudest = @loudness.max() else return
+  @noise *= loudest
+  @loudness = @loudness.map(loudness => loudness / loudest)
+}
+
+// Whether the sample's window has a steep tail.
+pub fn Frame.is_on_tail(self, at: Size) -> Bool {
+  require at < @places.size
+
+  not @dome_axis.is_empty() and @dome_axis[at] is not none
+}
+
+pub fn Frame.dome_place(self, at: Size) -> F64 {
+  require at < @places.size
+
+  if @dome_axis.is_empty() { @places[at] } else { @dome_axis[at] else @places[at] }
 }
 
 pub fn Frame.is_counted(self) -> Bool { not @readings.is_empty() }
@@ -355,6 +382,7 @@ pub fn Frame.select(self, samples: [Size]) -> Frame {
     is_dead: samples.map(at => @is_dead[at]),
     readings: if @readings.is_empty() { [] } else { samples.map(at => @readings[at]) },
     one_count: @one_count,
+    dome_axis: if @dome_axis.is_empty() { [] } else { samples.map(at => @dome_axis[at]) },
     loudness: if @loudness.is_empty() { [] } else { samples.map(at => @loudness[at]) },
   }
 }

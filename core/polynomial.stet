@@ -71,3 +71,20 @@ pub fn Fitter.add_term(edit self) {
   @last_norm = norm
   @variance += squares / norm
 }
+
+// The weighted sum of the squared misses.
+pub fn Fitter.squares(self) -> F64 {
+  var squares = 0.0
+  for at, miss in @misses { squares += @weights[at] * miss * miss }
+  squares
+}
+
+// How far each point is above the polynomial of this degree.
+pub fn misses(places: [F64], heights: [F64], weights: [F64], degree: Size) -> List<F64> {
+  require not places.is_empty(), heights.size == places.size, weights.size == places.size
+  claim result.size == places.size
+
+  var fitter = Fitter.new(places, heights, weights)
+  for _ in 0..=degree { fitter.add_term() }
+  fitter.misses
+}

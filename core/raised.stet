@@ -16,6 +16,9 @@ const clear_share_of_bow = 2.0
 // Across a peak, the trace bows by at least this share of how far the floor does.
 const least_share_of_sag = 0.25
 
+// What a floor misses of a steep tail is wider than this, in widths of the widest peak.
+const narrowest_shoulder = 0.25
+
 // It takes this many separate means to measure how they scatter.
 const enough_means = 100
 
@@ -247,13 +250,21 @@ pub fn clear_of_bow(frame: Frame, floor: [F64], is_raised: [Bool]) -> List<Bool>
 
   var is_clear = List.filled(floor.size, false)
   for run in runs.find(is_raised) {
-    if is_beside_loud_part(frame, run) { continue }
+    if is_beside_loud_part(frame, run) or may_be_shoulder(frame, run) { continue }
     least = clear_share_of_bow * bow(frame.places, floor, run)
     tall = run.samples_where(at => frame.heights[at] - floor[at] > least + 3.0 * frame.noise_at(at))
     if not tall.is_empty() { is_clear[run.start..run.end].fill(true) }
   }
 
   is_clear
+}
+
+// A floor can cut straight under the shoulder of a steep tail, and so have no bow to show for it.
+fn may_be_shoulder(frame: Frame, run: Run) -> Bool {
+  require run.end <= frame.places.size
+
+  frame.is_on_tail(run.start)
+    and frame.places[run.end - 1] - frame.places[run.start] > narrowest_shoulder
 }
 
 // A floor straightens where a quiet part of the trace ends. So it cuts under a dome there, and has
