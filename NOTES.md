@@ -21,8 +21,10 @@ None.
 15. A list of equal figures for the noise gives the answer that the single figure gives, apart from rounding.
 16. For counts, the background is the mean count, and is never negative outside the empty stretches. The noise is √(one count × the background), but never less than one count. A chance high count on a low floor isn't a peak.
 17. A region's standard error is the square root of the sum of (weight × standard deviation)² over the readings that make up its area.
+18. Under the default method, a steep tail at an end doesn't hide or spoil the peaks that are further than the widest peak from that end, and makes no region there. A sharp peak that's nearer, and clearly stands out, is still found.
+19. Away from such a tail, the background runs through the bare floor.
 
-Every rule holds however the noise is given. Rules 5, 7, 8, 11, 12 and 14 hold within the limits in README.md, which apply in terms of the local noise. Smoothed noise, clipped or padded floors, and noise that varies don't have to work unaided.
+Every rule holds however the noise is given. Rules 5, 7, 8, 11, 12, 14, 18 and 19 hold within the limits in README.md, which apply in terms of the local noise. Smoothed noise, clipped or padded floors, and noise that varies don't have to work unaided.
 
 ## Other rules
 - The noise is given in one way at most: as one figure, as a figure for each sample, or by calling the values counts.
@@ -56,4 +58,6 @@ Every rule holds however the noise is given. Rules 5, 7, 8, 11, 12 and 14 hold w
 - In an area, a dead sample's neighbor is usable unless it's past an end of the trace or is listed as dead too. One in an empty stretch is usable. With one usable neighbor, the sample counts as that one's corrected value, and with none as 0.
 - A dead sample is in a region if the nearest live sample on either side is. The floor runs straight through it, and stays level if it's at an end of the trace.
 - A sample with no undeclared neighbor is dead only if it's also far below the nearest undeclared samples. No sample is dead if that would leave fewer than three.
+- An end is steep if it's at least six standard deviations off the floor that the rest of the trace leads to, and further than a smooth floor could be. It isn't if the trace rises from it and soon falls back, as it does across a whole peak.
+- In the steepest part of a tail, the widest peak is narrower than the user's, so a broad peak there may be background. If that part has only a few samples, its background is the trace itself.
 - A floor that hasn't settled after 20 passes is used as it stands.

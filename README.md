@@ -86,6 +86,8 @@ Unless it's given, the noise is estimated from how far each sample is from the l
 
 The last two work around a stiff trend so that they can follow a curved background, and are lifted to the middle of the noise.
 
+If the trace begins or ends on a steep tail, such as a solvent front, a laser's wing or a direct beam, the polynomial is fitted on the logarithm of the distance from that end. The steepest part, usually under a sixth of the trace, is fitted as a short trace of its own, so that it can't spoil the rest. That goes for each side of a break too, and for the other two methods when they share the dome.
+
 Noise that varies is used place by place: for the threshold, a region's edges, dead samples and empty stretches, and to give quiet samples more weight in the fit. If it varies by more than a factor of two, the polynomial is taken out first under all three methods.
 
 For counts, the background is the mean count, and the noise is √(one count × the background), but never less than one count. A first fit gives that noise, and the three methods then fit again with it. Few counts are lopsided, so on a low floor a peak also has to be as unlikely by chance as the threshold would be in normal noise.
@@ -94,7 +96,7 @@ A dead sample, such as a dropout or a marker of -9999, is left out of the noise 
 
 Each empty stretch is first compared with the floor around it. If that runs through it, the stretch is bare: it's fitted like any other floor, and is never discounted. Otherwise it holds an artifact, such as a solvent front, a dip, a step or blanked values. That's left out of the fit, and the floor is carried across it, with a step if there is one.
 
-A million samples take 5 to 20 seconds, and under 200 MB. With artifacts in empty stretches it takes about twice as long. A `widest_peak` of only a few dozen samples takes over 300 MB. With `varying_noise` it takes about twice as long, and about 250 MB.
+A million samples take 5 to 20 seconds, and under 200 MB. With artifacts in empty stretches it takes about twice as long. A `widest_peak` of only a few dozen samples takes over 300 MB. With `varying_noise` it takes about twice as long, and about 250 MB. With a steep tail it takes about 220 MB.
 
 ## What it can't tell
 
@@ -102,6 +104,9 @@ If the noise varies, "the noise" below means the noise at that place.
 
 - The flag measures disagreement, and not error. All three methods lose the far tails of a Lorentzian, and the base of a peak that's wider than `widest_peak`. Overlapping peaks count as one, so a group that's wider can lose half its area, not always flagged.
 - A peak that's cut off by an end of the trace, or by a break in the axis, is partly or wholly taken for background. A whole one that trails off close to an end can lose a fifth of its area, not always flagged. If it's also low, it can lose half. The table below says how often it's missed.
+- **The steep part of a tail can't always be told from a peak that's cut off.** It may come out as background, or as a region within `widest_peak` of that end. If it holds nothing you want, declare it empty, or trim it off. If it does, measure from further out, so that the peak is clear of the tail. Downward counts on a floor like 1/(x + 20) are such a tail too.
+- Within `widest_peak` of a tail's end, a sharp peak that clearly stands out is found, but its area may be off. A broad one there may be lost, or far off. On a tail with a rounded top, or one that's hundreds of thousands of times the noise, so may a sharp one.
+- Further off, peaks come out as on a gentle floor, with these exceptions. A tail that falls slowly is followed only as well as a dome is, and so is one with a rounded top that's over a tenth of the trace long. If `widest_peak` is under a twentieth of the trace, peaks that crowd the first few widths can be off, or lost. No tail is looked for in under 30 samples, or if `widest_peak` is the whole trace, and one can then hide peaks anywhere. In each case, declare the tail empty.
 - Nothing under a few billionths of the tallest peak or dome is found. So declare empty any sample that marks an overload with a vast number.
 - A dip against the direction of the peaks drags the background down around it, unless it's recognized as a dead sample. Under the hull, a deep one can make an area several times too large, though flagged, even two peak widths away. Declare all of it empty, with a little bare floor on each side.
 - A sample is dead if it's further below the three on each side of it than five times their range plus five times the noise. On bare floor that's some 30 times the noise, and on a peak's flank it's much more. So a dropout is missed if it's shallower, or within three samples of a break, a declared marker or another dropout of about its depth, or if `widest_peak` is under six spacings. It's then a dip like any other, and within a region it counts toward the area, with no flag. Declare it empty.
@@ -168,6 +173,8 @@ Nothing above says that a peak is found. It's only tested that the noise, the ba
 Domes are tested in seven shapes. Bare ones up to 1e12 times as high as the noise give no region. On those up to 30,000, a sharp peak, or a broad one in the middle half, keeps its area to within 10%. A trace with dead samples is tested to give the answer that it gives with them deleted, and the default `widest_peak` is tested against a plain search.
 
 Broad peaks two or three times as high as the noise are tested on five kinds of curve, against the same draws on a level floor, and also with flat tops and several to a trace. A tall, broad peak near an end of a hump, with little or no noise, is the only region and keeps its area to within 5% in at least 97 draws of 100, and on a straight floor in all of them.
+
+Steep tails are tested in five shapes, 30 to 90,000 high, at either end, in both directions and with the noise given in each way. Beyond the widest peak, they spoil at most 3 draws of 100. That's to say that a peak's area is off by over 20%, or 40% for a broad, low one, that there's a false region, or that the background is off the bare floor by more than the noise. Tails at both ends, on a dome, after a break, or with a tall peak close by do so in at most 4 of 60.
 
 Noise that's given for each sample is tested as a step, a ramp, a burst and blocks, with the loudest up to 100,000 times the quietest, on five drifts and under all three methods. Nearly every draw gives just the true peaks, each to within 10%. Counts are tested on level floors of 0.1 to 5 and on steep decays, in both directions. A list of equal figures is tested to give the single figure's answer.
 
