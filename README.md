@@ -174,7 +174,7 @@ Domes are tested in seven shapes. Bare ones up to 1e12 times as high as the nois
 
 Broad peaks two or three times as high as the noise are tested on five kinds of curve, against the same draws on a level floor, and also with flat tops and several to a trace. A tall, broad peak near an end of a hump, with little or no noise, is the only region and keeps its area to within 5% in at least 97 draws of 100, and on a straight floor in all of them.
 
-Steep tails are tested in five shapes, 30 to 90,000 high, at either end, in both directions and with the noise given in each way. Beyond the widest peak, they spoil at most 3 draws of 100. That's to say that a peak's area is off by over 20%, or 40% for a broad, low one, that there's a false region, or that the background is off the bare floor by more than the noise. Tails at both ends, on a dome, after a break, or with a tall peak close by do so in at most 4 of 60.
+Steep tails are tested in five shapes, 30 to 90,000 high, at either end, in both directions and with the noise given in each way. Beyond the widest peak, they spoil an answer that's right on a level floor in at most 3 draws of 100. That's to say that a peak's area is off by over 20%, or 40% for a broad, low one, that there's a false region, or that the background is off the bare floor by more than the noise. With tails at both ends, on a dome, after a break, or with a tall peak close by, at most 4 draws of 60 are wrong in those ways.
 
 Noise that's given for each sample is tested as a step, a ramp, a burst and blocks, with the loudest up to 100,000 times the quietest, on five drifts and under all three methods. Nearly every draw gives just the true peaks, each to within 10%. Counts are tested on level floors of 0.1 to 5 and on steep decays, in both directions. A list of equal figures is tested to give the single figure's answer.
 
