@@ -1,7 +1,7 @@
 # Notes
 
 ## Open questions
-None.
+- Should two close regions be joined across a stretch that I declared empty? The ticket on joining gives the samples between them to the joined region, but rule 2 keeps a declared sample in the background. Rule 2 wins for now, so they stay apart.
 
 ## Rules that must always hold
 1. Every sample is background, or else is part of exactly one region.
@@ -23,6 +23,8 @@ None.
 17. A region's standard error is the square root of the sum of (weight × standard deviation)² over the readings that make up its area.
 18. Under the default method, a steep tail at an end doesn't hide or spoil the peaks that are further than the widest peak from that end, and makes no region there. A sharp peak that's nearer, and clearly stands out, is still found.
 19. Away from such a tail, the background runs through the bare floor.
+20. Joining changes only the regions and the labels. The background, the corrected trace, the noise and the dead samples stay as they are, and so does a region that isn't joined, apart from its number.
+21. A joined region is measured and flagged just as any other region is.
 
 Every rule holds however the noise is given. Rules 5, 7, 8, 11, 12, 14, 18 and 19 hold within the limits in README.md, which apply in terms of the local noise. Smoothed noise, clipped or padded floors, and noise that varies don't have to work unaided.
 
@@ -39,6 +41,8 @@ Every rule holds however the noise is given. Rules 5, 7, 8, 11, 12, 14, 18 and 1
 - The chosen method draws the regions. The other two are measured over the same samples, so a bump that only they see isn't reported.
 - Width tells a broad feature from the background. What's much wider than `widest_peak` is background.
 - Overlapping peaks with no background between them are one region, and count as one peak for `widest_peak`. An empty stretch cuts a region in two, and a part that doesn't stand out by itself is background.
+- Two neighboring regions are joined if the last sample of one is no further than `joining_distance` from the first of the next, and no sample between them is declared empty. A stretch that holds no sample doesn't keep them apart, and neither does a dead sample or a break in the axis.
+- That distance is between the `to` and the `from` that the regions have unjoined, even if a dead sample is at that edge. It's compared with no allowance for rounding.
 - An area is the sum of a region's corrected samples, each times the axis from halfway to one neighbor to halfway to the other. A break in the axis that's wider than `widest_peak` counts as an end of the trace, and adds nothing. Under a method that didn't draw the region, it can be negative.
 - An empty stretch may have its ends in either order, be infinite, overlap another or miss the trace. A NaN end is refused.
 - In an empty stretch the background is the same under every method. It's the smoothing method's floor, plus whatever the trace has there that isn't noise.
