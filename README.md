@@ -107,6 +107,7 @@ If the noise varies, "the noise" below means the noise at that place.
 - **The steep part of a tail can't always be told from a peak that's cut off.** It may come out as background, or as a region within `widest_peak` of that end. If it holds nothing you want, declare it empty, or trim it off. If it does, measure from further out, so that the peak is clear of the tail. Downward counts on a floor like 1/(x + 20) are such a tail too.
 - Within `widest_peak` of a tail's end, a sharp peak that clearly stands out is found, but its area may be off. A broad one there may be lost, or far off. On a tail with a rounded top, or one that's hundreds of thousands of times the noise, so may a sharp one.
 - Further off, peaks come out as on a gentle floor, with these exceptions. A tail that falls slowly is followed only as well as a dome is, and so is one with a rounded top that's over a tenth of the trace long. If `widest_peak` is under a twentieth of the trace, peaks that crowd the first few widths can be off, or lost. No tail is looked for in under 30 samples, or if `widest_peak` is the whole trace, and one can then hide peaks anywhere. In each case, declare the tail empty.
+- If `widest_peak` is very wide, a third of the trace or more, a tall, broad peak whose foot touches an end may be taken for a tail.
 - Nothing under a few billionths of the tallest peak or dome is found. So declare empty any sample that marks an overload with a vast number.
 - A dip against the direction of the peaks drags the background down around it, unless it's recognized as a dead sample. Under the hull, a deep one can make an area several times too large, though flagged, even two peak widths away. Declare all of it empty, with a little bare floor on each side.
 - A sample is dead if it's further below the three on each side of it than five times their range plus five times the noise. On bare floor that's some 30 times the noise, and on a peak's flank it's much more. So a dropout is missed if it's shallower, or within three samples of a break, a declared marker or another dropout of about its depth, or if `widest_peak` is under six spacings. It's then a dip like any other, and within a region it counts toward the area, with no flag. Declare it empty.
