@@ -13,6 +13,7 @@ import ./core/dead
 import ./core/floor { Floor }
 import ./core/follow
 import ./core/frame { Frame }
+import ./core/joining
 import ./core/methods
 import ./core/pieces
 import ./core/problem
@@ -47,12 +48,17 @@ pub data Options {
 
   // How the noise varies along the trace, if it does. This takes the place of `noise`.
   varying_noise: VaryingNoise? = none,
+
+  // Neighboring regions are reported as one if their nearest samples are no further apart than
+  // this, in the units of the positions, and no sample between them is in an empty stretch.
+  joining_distance: F64 = 0.0,
 }
 
 // The number is an index into the separation's regions.
 pub type Label = background | region(Size)
 
 // Consecutive samples that stand out from the background. It may hold several overlapping peaks.
+// If regions were joined to make it, it has the samples between them too.
 pub data Region {
   // The indexes of its samples are start..end, which leaves out `end`.
   start: Size,
@@ -224,13 +230,17 @@ pub fn separate(
 
   if not margin.is_valid() { fail :invalid_margin }
   if not (options.threshold.is_finite() and options.threshold >= 1.0) { fail :invalid_threshold }
+  if not (options.joining_distance.is_finite() and options.joining_distance >= 0.0) {
+    fail :invalid_joining_distance
+  }
 
   frame =
     Frame.new(trace, direction, empty, options.widest_peak, options.noise, options.varying_noise)
   fits = fit_all(trace, frame, options.threshold)
   chosen = fits.under(options.method)
   prove every at, is_raised in chosen.is_raised { not (is_raised and frame.is_empty[at]) }
-  raised = runs.find(chosen.is_raised)
+  parts = runs.find(chosen.is_raised)
+  raised = joining.join(parts, trace.positions, frame.is_empty, options.joining_distance)
   local_noise = match options.varying_noise {
     some(:counts(given)) => chosen.background.map(mean => counts.noise_on(mean, given.one_count))
     some(:per_sample(figures)) => copy figures
@@ -480,7 +490,7 @@ fn standard_error_of(trace: Trace, frame: Frame, deviations: [F64], run: Run) ->
 }
 
 fn label_samples(size: Size, raised: [Run]) -> List<Label> {
-  require raised.all(run => run.end <= size)
+  proved require raised.all(run => run.end <= size)
   proved require every later in 0..raised.size {
     every earlier in 0..later { raised[earlier].end < raised[later].start }
   }
@@ -677,6 +687,7 @@ spec fn settings_make_sense(
 ) -> Bool {
   is_finite_from(0.0, amount_of(margin))
     and is_finite_from(1.0, options.threshold)
+    and is_finite_from(0.0, options.joining_distance)
     and (if options.noise is some(noise) { is_finite_from(0.0, noise) })
     and (if options.varying_noise is some(given) {
       options.noise is none and suits(given, trace, empty)
@@ -716,6 +727,7 @@ spec fn is_true_of(
   match problem {
     :invalid_margin => not is_finite_from(0.0, amount_of(margin))
     :invalid_threshold => not is_finite_from(1.0, options.threshold)
+    :invalid_joining_distance => not is_finite_from(0.0, options.joining_distance)
     :invalid_noise => options.noise is some(noise) and not is_finite_from(0.0, noise)
     :noise_given_twice => options.noise is not none and options.varying_noise is not none
     :noise_sizes_differ(given, needed) => options.varying_noise is some(:per_sample(figures))

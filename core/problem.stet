@@ -16,6 +16,7 @@ pub type Problem =
   | invalid_count
   | negative_count(Int)
   | invalid_threshold
+  | invalid_joining_distance
   | widest_peak_below(F64)
   | overflow
 
@@ -37,6 +38,7 @@ pub Problem is Shown {
       :invalid_count => "one_count has to be finite, and above 0"
       :negative_count(at) => "the value of sample {at} is negative, so it can't be a count"
       :invalid_threshold => "threshold has to be finite, and at least 1"
+      :invalid_joining_distance => "the joining distance has to be finite, and not negative"
       :widest_peak_below(least) => "widest_peak has to be at least {least} for this trace"
       :overflow => "the trace's numbers are too large to work with in 64-bit floats"
     }

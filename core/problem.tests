@@ -14,6 +14,7 @@ test "each refusal says what's wrong, and where" {
     (Problem.invalid_count, "one_count has to be finite, and above 0"),
     (Problem.negative_count(4), "the value of sample 4 is negative, so it can't be a count"),
     (Problem.invalid_threshold, "threshold has to be finite, and at least 1"),
+    (Problem.invalid_joining_distance, "the joining distance has to be finite, and not negative"),
     (Problem.widest_peak_below(2.5), "widest_peak has to be at least 2.5 for this trace"),
     (Problem.overflow, "the trace's numbers are too large to work with in 64-bit floats"),
   )

@@ -306,6 +306,7 @@ fn faults(trace: Trace, margin: Margin, empty: [Stretch], options: Options) -> L
 
   if not 0.0 <= amount < F64.infinity() { found.push(:invalid_margin) }
   if not 1.0 <= options.threshold < F64.infinity() { found.push(:invalid_threshold) }
+  if not 0.0 <= options.joining_distance < F64.infinity() { found.push(:invalid_joining_distance) }
   if not 0.0 <= (options.noise else 0.0) < F64.infinity() { found.push(:invalid_noise) }
   if options.noise is not none and options.varying_noise is not none {
     found.push(:noise_given_twice)
