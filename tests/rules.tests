@@ -297,6 +297,95 @@ fn expect_ordinary_trace(
   expect found.background.all(value => value.abs() <= 10.0 * reach)
 }
 
+// The first and last positions of the regions that joining should make of these.
+fn joined_ends(trace: Trace, empty: [Stretch], apart: [Region], distance: F64) -> List<(F64, F64)> {
+  var ends = apart.map(region => (region.from, region.to))
+  for later in reverse 1..ends.size {
+    (last, first) = (ends[later - 1].1, ends[later].0)
+    between = trace.positions.filter(x => min(last, first) < x < max(last, first))
+    if (first - last).abs() <= distance and not between.any(x => is_declared(x, empty)) {
+      ends[later - 1].1 = ends.remove(later).1
+    }
+  }
+
+  ends
+}
+
+// Joining gives those regions, keeps every rule, and changes nothing else.
+fn expect_joining(
+  trace: Trace,
+  direction: Direction,
+  empty: [Stretch],
+  options: Options,
+  apart: Separation,
+) {
+  found = separate(trace, direction, :fraction(0.01), empty, options)
+  expect found.regions.map(region => (region.from, region.to))
+    == joined_ends(trace, empty, apart.regions, options.joining_distance)
+  expect_rules(trace, direction, :fraction(0.01), empty, options, found)
+  expect Separation { ..found, regions: apart.regions, labels: apart.labels } == apart
+
+  for region in found.regions {
+    same = apart.regions.first_where(part => (part.start, part.end) == (region.start, region.end))
+    if same is some(part) { expect region == part }
+  }
+
+  for other in Method.all {
+    redrawn = separate(trace, direction, :area(1.0), empty, Options { ..options, method: other })
+    for region in found.regions {
+      expect_area(region.areas.under(other), trace.positions, redrawn, region, direction)
+    }
+  }
+}
+
+test "lines are joined by the rules, among dead samples, empty stretches and breaks" {
+  set_time_limit(120s)
+  (way, method) = (each(Way.all), each(Method.all))
+  var tried = 0
+  for seed in 0..40 {
+    var rng = random.new(seed), position = -50.0
+    (direction, sign) = if rng.chance(0.5) { (Direction.up, 1.0) } else { (Direction.down, -1.0) }
+    var positions = List.filled_by(200, _ => {
+      position += if rng.chance(0.005) { 300.0 } else { 0.5 + rng.float() }
+      position
+    })
+
+    if rng.chance(0.5) { positions.reverse() }
+    var values = positions.map(_ => 10_000.0 + 100.0 * rng.normal())
+    for _ in 0..8 {
+      start = rng.below(197)
+      for at in start..=start + rng.below(4) { values[at] = 10_000.0 + sign * 3000.0 }
+    }
+
+    for _ in 0..rng.below(4) { values[rng.below(200)] = 10_000.0 - sign * 10_000.0 }
+    empty = List.filled_by(rng.below(4), _ => {
+      from = positions[rng.below(200)] + rng.float()
+      Stretch { from, to: from + 3.0 * rng.normal() }
+    })
+
+    varying_noise: VaryingNoise? = match way {
+      :estimated => none
+      :listed => :per_sample(positions.map(_ => 100.0 + 150.0 * rng.float()))
+      :counted => :counts(Counts {})
+    }
+
+    (trace, options) = (Trace.new(positions, values), Options { method, varying_noise })
+    apart = separate(trace, direction, :fraction(0.01), empty, options)
+    if apart.regions.size < 2 { continue }
+
+    // One distance is exactly that between two regions, and one is just short of it.
+    later = 1 + rng.below(apart.regions.size - 1)
+    gap = (apart.regions[later].from - apart.regions[later - 1].to).abs()
+    for joining_distance in [gap, gap * (1.0 - F64.epsilon()), F64.max_value()] {
+      expect_joining(trace, direction, empty, Options { ..options, joining_distance }, apart)
+    }
+
+    tried += 1
+  }
+
+  expect tried >= 35
+}
+
 // Each reason that there is to refuse these settings.
 fn faults(trace: Trace, margin: Margin, empty: [Stretch], options: Options) -> List<Problem> {
   var found = List<Problem>()
@@ -389,6 +478,9 @@ test "any floats at all are separated by the rules, or refused for a true reason
   // Most generated settings have some fault, so the trace is also tried with none.
   sound = empty.filter(stretch => not stretch.from.is_nan() and not stretch.to.is_nan())
   expect_answer_or_reason(trace, direction, :area(1.0), sound, Options { method: options.method })
+
+  joining = Options { method: options.method, joining_distance: options.joining_distance }
+  expect_answer_or_reason(trace, direction, :area(1.0), sound, joining)
 }
 
 // A number of either sign, whose size is up to this many powers of ten from 1.
