@@ -147,8 +147,23 @@ pub fn separate(
     }
   }
 
-  // Its area is that of the corrected trace with the dead samples replaced, and counts as positive
-  // in the direction of the peaks.
+  // The regions are in order. Two neighbors are further apart than the joining distance, unless a
+  // sample between them is in an empty stretch.
+  claim if succeeds {
+    every later in 1..result.regions.size {
+      result.regions[later - 1].end < result.regions[later].start
+        and not are_close(
+          result.regions[later - 1],
+          result.regions[later],
+          trace,
+          empty,
+          options.joining_distance,
+        )
+    }
+  }
+
+  // A region's area is that of the corrected trace with the dead samples replaced, and counts as
+  // positive in the direction of the peaks.
   claim if succeeds {
     every region in result.regions {
       identical(
@@ -236,6 +251,7 @@ pub fn separate(
 
   frame =
     Frame.new(trace, direction, empty, options.widest_peak, options.noise, options.varying_noise)
+  prove every at, position in trace.positions { frame.is_empty[at] == is_declared(position, empty) }
   fits = fit_all(trace, frame, options.threshold)
   chosen = fits.under(options.method)
   prove every at, is_raised in chosen.is_raised { not (is_raised and frame.is_empty[at]) }
@@ -263,6 +279,41 @@ pub fn separate(
 
   prove every at, label in separation.labels {
     if frame.is_empty[at] { label == :background }
+  }
+
+  prove every number, region in separation.regions {
+    region.start == raised[number].start
+      and region.end == raised[number].end
+      and identical(region.from, trace.positions[region.start])
+      and identical(region.to, trace.positions[region.end - 1])
+  }
+
+  prove every later in 1..raised.size {
+    not joining.belong_together(
+      raised[later - 1],
+      raised[later],
+      trace.positions,
+      frame.is_empty,
+      options.joining_distance,
+    )
+  }
+
+  prove every later in 1..separation.regions.size {
+    if are_close(
+      separation.regions[later - 1],
+      separation.regions[later],
+      trace,
+      empty,
+      options.joining_distance,
+    ) {
+      joining.belong_together(
+        raised[later - 1],
+        raised[later],
+        trace.positions,
+        frame.is_empty,
+        options.joining_distance,
+      )
+    }
   }
 
   prove marked(separation.dead_samples, trace.positions.size) == frame.is_dead
@@ -531,6 +582,19 @@ spec fn labels_match_regions(labels: [Label], regions: [Region]) -> Bool {
         (region.start <= at < region.end) == (label is :region(named) and named == number)
       }
     }
+}
+
+// Whether two neighbors are to be joined.
+spec fn are_close(
+  earlier: Region,
+  later: Region,
+  trace: Trace,
+  empty: [Stretch],
+  distance: F64,
+) -> Bool {
+  (later.from - earlier.to).abs() <= distance
+    and later.start <= trace.positions.size
+    and every at in earlier.end..later.start { not is_declared(trace.positions[at], empty) }
 }
 
 spec fn allowed_difference(margin: Margin, area: F64) -> F64 {
