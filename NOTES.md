@@ -41,8 +41,8 @@ Every rule holds however the noise is given. Rules 5, 7, 8, 11, 12, 14, 18 and 1
 - The chosen method draws the regions. The other two are measured over the same samples, so a bump that only they see isn't reported.
 - Width tells a broad feature from the background. What's much wider than `widest_peak` is background.
 - Overlapping peaks with no background between them are one region, and count as one peak for `widest_peak`. An empty stretch cuts a region in two, and a part that doesn't stand out by itself is background.
-- Two neighboring regions are joined if the last sample of one is no further than `joining_distance` from the first of the next, and no sample between them is declared empty. A stretch that holds no sample doesn't keep them apart, and neither does a dead sample or a break in the axis.
-- That distance is between the `to` and the `from` that the regions have unjoined, even if a dead sample is at that edge. It's compared with no allowance for rounding.
+- An empty stretch that holds no sample doesn't keep two close regions apart, and neither does a dead sample.
+- The joining distance is measured between the `to` and the `from` that the regions have unjoined, even if a dead sample is at that edge. It's compared with no allowance for rounding.
 - An area is the sum of a region's corrected samples, each times the axis from halfway to one neighbor to halfway to the other. A break in the axis that's wider than `widest_peak` counts as an end of the trace, and adds nothing. Under a method that didn't draw the region, it can be negative.
 - An empty stretch may have its ends in either order, be infinite, overlap another or miss the trace. A NaN end is refused.
 - In an empty stretch the background is the same under every method. It's the smoothing method's floor, plus whatever the trace has there that isn't noise.

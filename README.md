@@ -57,14 +57,24 @@ This prints `area 1600 ± 48`.
 | `options.noise` | The noise's standard deviation, if you know it and it's the same throughout. |
 | `options.varying_noise` | In place of `noise`: `:counts(Counts {})`, or `:per_sample(list)` with a standard deviation for each sample, in the trace's order. Those figures, and `one_count`, have to be finite and above 0. Counts needn't be whole, and can be negative only in an empty stretch. |
 | `options.threshold` | How many standard deviations count as raised. The default is 5. |
+| `options.joining_distance` | Regions that lie this close together, or closer, are reported as one. It's in the units of the positions, and has to be finite and not negative. The default is 0, which joins nothing. |
 
 The result has a `background`, a `corrected` value, a `local_noise` and a label (`:background` or `:region(n)`) for each sample, the `regions`, the indexes of the `dead_samples`, and the `noise` and `widest_peak` that were used. If the noise varies, `noise` is the median of `local_noise`, or the lower of the two middle ones. A region has its samples `start..end`, its positions `from` and `to`, its `area` and that area's `standard_error`, its `areas` by method, and `is_uncertain`. Areas are in units of value times position, and are positive in the direction of the peaks. Bad input fails with a `Problem`, which prints as a sentence.
+
+### Joining close lines
+
+A well resolved triplet or isotope cluster gets a region for each line. To have it as one, give `Options { joining_distance: 6.0 }`, say. Two neighboring regions are then joined if the last sample of one is no further than that from the first sample of the next, whichever way the axis runs. That's from foot to foot, and not from top to top. Leave a little to spare, since noise moves the feet, and positions such as 0.1 are rounded.
+
+- Joining chains, so a row of close lines becomes one region. It may be wider than `widest_peak`, and may cross a break in the axis.
+- The samples between the lines belong to the region, and count toward its three areas and its standard error. It's flagged by those areas, whatever its parts' flags were.
+- **Regions aren't joined across a sample that's declared empty,** since that's always background. To have a cluster as one, declare nothing between its lines.
+- Only the regions and the labels change. The lines are found as before, so one that's too weak to get a region doesn't link its neighbors.
 
 ### The standard error
 
 An area is a weighted sum of readings, and its standard error is the square root of the sum of (weight × the reading's standard deviation)². A dead sample's weight goes to the neighbors that stand in for it. For counts, a reading's standard deviation is √(one count × the reading), or 0 if that's negative. Otherwise it's the noise at that sample.
 
-**It leaves out the background's own error,** and the tails that a region's edges cut off. So it's too small, most of all for a broad or a weak peak. This is how often the true area was within two standard errors under the default method, in 1,000 made-up traces for each figure. If nothing were left out, it would be 95 in 100.
+**It leaves out the background's own error,** and the tails that a region's edges cut off. So it's too small, most of all for a broad or a weak peak, or a long joined region. This is how often the true area was within two standard errors under the default method, in 1,000 made-up traces for each figure. If nothing were left out, it would be 95 in 100.
 
 | Gaussian peak | In 100 |
 |-|-|
@@ -150,6 +160,9 @@ Whenever `separate` returns a result:
 - A region's `from` and `to` are the positions of its first and last samples.
 - A region's `area` is the sum of its corrected values, each times the axis from halfway to one neighbor to halfway to the other, and negated for downward peaks. The listed dead samples are replaced as described above, and a break that's wider than `widest_peak` adds nothing. The default for that width, and the region's other two areas, are only tested.
 - A region's `standard_error` is the root of the sum of squares that's described above, with those same weights.
+- The regions are in the trace's order, and two neighbors are further apart than `joining_distance`, unless a sample between them is declared empty. All that's said above holds for a joined region too.
+- Beside the result for a `joining_distance` of 0, only the regions and the labels differ, and a region that has the same samples in both is the same in every way.
+- The step that joins loses no region, and joins two neighbors exactly when they're that close, with no empty sample between them. That it's given the regions which a distance of 0 reports is only tested.
 - The noise at each sample is your list's figure, or for counts follows from the background as described above, or else is one figure throughout, which is yours if you gave one. That `noise` is their median is only tested.
 - The background of counts is never negative outside the empty stretches, since it's cut off at 0. That it's the mean count is only tested.
 - The dead samples are listed in rising order, and none is in an empty stretch. Finding them, and keeping them out of the fit, are only tested.
@@ -157,7 +170,7 @@ Whenever `separate` returns a result:
 About what's refused:
 
 - `Trace.new` accepts exactly the traces that are described above. Which reason it gives for the others is only tested.
-- `separate` always refuses a margin or a noise that's negative or not finite, a threshold that's under 1 or not finite, a stretch with a NaN end, and a `widest_peak` that's NaN or too narrow. The narrowest depends on the median spacing, and finding that is only tested.
+- `separate` always refuses a margin, a noise or a joining distance that's negative or not finite, a threshold that's under 1 or not finite, a stretch with a NaN end, and a `widest_peak` that's NaN or too narrow. The narrowest depends on the median spacing, and finding that is only tested.
 - It also always refuses `noise` together with `varying_noise`, a list of the wrong length, a figure or a `one_count` that isn't finite and above 0, and a negative count outside the empty stretches.
 - It refuses nothing else, except with `:overflow`, and any other reason that it gives is true of the input. For a bad figure or a negative count, the index is that of the first.
 
@@ -171,13 +184,15 @@ No number in a result is a NaN or an infinity. That's proved, but it holds becau
 
 Nothing above says that a peak is found. It's only tested that the noise, the backgrounds and the regions are right, and so that an area is close to the true one, and that bare stretches are told from artifacts. The tests use made-up traces whose truth is known, and no real instrument's. In those, the default method gets the area of a tall, sharp peak to within 5%, and a crowded one or a tall, broad one to within 10%. On a straight background, it gets a broad one as low as the noise to within 25%.
 
-Domes are tested in seven shapes. Bare ones up to 1e12 times as high as the noise give no region. On those up to 30,000, a sharp peak, or a broad one in the middle half, keeps its area to within 10%. A trace with dead samples is tested to give the answer that it gives with them deleted, and the default `widest_peak` is tested against a plain search.
+Domes are tested in seven shapes. Bare ones up to 1e12 times as high as the noise give no region. On those up to 30,000, a sharp peak, or a broad one in the middle half, keeps its area to within 10%. With no joining, a trace with dead samples is tested to give the answer that it gives with them deleted, and the default `widest_peak` is tested against a plain search.
 
 Broad peaks two or three times as high as the noise are tested on five kinds of curve, against the same draws on a level floor, and also with flat tops and several to a trace. A tall, broad peak near an end of a hump, with little or no noise, is the only region and keeps its area to within 5% in at least 97 draws of 100, and on a straight floor in all of them.
 
 Steep tails are tested in five shapes, 30 to 90,000 high, at either end, in both directions and with the noise given in each way. Beyond the widest peak, they spoil an answer that's right on a level floor in at most 3 draws of 100. That's to say that a peak's area is off by over 20%, or 40% for a broad, low one, that there's a false region, or that the background is off the bare floor by more than the noise. With tails at both ends, on a dome, after a break, or with a tall peak close by, at most 4 draws of 60 are wrong in those ways.
 
 Noise that's given for each sample is tested as a step, a ramp, a burst and blocks, with the loudest up to 100,000 times the quietest, on five drifts and under all three methods. Nearly every draw gives just the true peaks, each to within 10%. Counts are tested on level floors of 0.1 to 5 and on steep decays, in both directions. A list of equal figures is tested to give the single figure's answer.
+
+Joining is tested against a plain model, on drawn traces with dead samples, empty stretches and breaks, under each method, in both directions and with the noise given in each way. A noisy triplet is one region, with its area to within 10%, in at least 95 draws of 100.
 
 Empty stretches are tested on 100 drawn traces for each kind. Where an answer is right with nothing declared, declaring bare stretches spoils it in at most 3, and adding an artifact, or marking scattered samples as missing, and declaring that in at most 5. Even then no peak is lost, any false region is flagged, and the errors are within these limits. For scale, the smallest peak's area is 200.
 
