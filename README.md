@@ -151,6 +151,8 @@ This is how many of 100 such Gaussian peaks were found, in 400 traces of 1,001 s
 
 ## What's proved
 
+These rules say that a result is consistent with itself and with your input. None says that a peak is found, or that the background is the true one. That's only tested.
+
 Whenever `separate` returns a result:
 
 - Every sample is labeled as background and is in no region, or is in just the one region that its label names.
@@ -158,12 +160,12 @@ Whenever `separate` returns a result:
 - A region is flagged exactly when two of its three areas differ by more than the margin.
 - Each corrected value is the trace's value minus the background.
 - A region's `from` and `to` are the positions of its first and last samples.
-- A region's `area` is the sum of its corrected values, each times the axis from halfway to one neighbor to halfway to the other, and negated for downward peaks. The listed dead samples are replaced as described above, and a break that's wider than `widest_peak` adds nothing. The default for that width, and the region's other two areas, are only tested.
+- A region's `area` is the sum of its corrected values, each times the axis from halfway to one neighbor to halfway to the other, and negated for downward peaks. The listed dead samples are replaced as described above, and a break that's wider than `widest_peak` adds nothing. The default for that width is only tested, and so are the region's other two areas, which the flag depends on.
 - A region's `standard_error` is the root of the sum of squares that's described above, with those same weights.
 - The regions are in the trace's order, and two neighbors are further apart than `joining_distance`, unless a sample between them is declared empty. All that's said above holds for a joined region too.
-- Beside the result for a `joining_distance` of 0, only the regions and the labels differ, and a region that has the same samples in both is the same in every way.
-- The step that joins loses no region, and joins two neighbors exactly when they're that close, with no empty sample between them. That it's given the regions which a distance of 0 reports is only tested.
-- The noise at each sample is your list's figure, or for counts follows from the background as described above, or else is one figure throughout, which is yours if you gave one. That `noise` is their median is only tested.
+- Joining changes only the regions and the labels. A region that has the same samples with and without joining is the same in every way.
+- Joining loses no region, and joins two neighbors exactly when they're within `joining_distance`, with no empty sample between them. That's proved of the joining step alone. It's only tested that this step starts from the regions that you'd get without joining.
+- `local_noise` is the figure or the list that you gave. For counts, it follows from the background as described above. If you gave nothing, it's the same at every sample. That `noise` is its median is only tested.
 - The background of counts is never negative outside the empty stretches, since it's cut off at 0. That it's the mean count is only tested.
 - The dead samples are listed in rising order, and none is in an empty stretch. Finding them, and keeping them out of the fit, are only tested.
 
@@ -174,15 +176,15 @@ About what's refused:
 - It also always refuses `noise` together with `varying_noise`, a list of the wrong length, a figure or a `one_count` that isn't finite and above 0, and a negative count outside the empty stretches.
 - It refuses nothing else, except with `:overflow`, and any other reason that it gives is true of the input. For a bad figure or a negative count, the index is that of the first.
 
-It's also proved that `separate` always ends, and that no index in it goes out of range.
+It's also proved that `separate` always ends, and that no index in it goes out of range. It has a few internal checks that would panic if they failed, and it's only tested that they don't.
 
 ## What's checked on every call
 
-No number in a result is a NaN or an infinity. That's proved, but it holds because `separate` checks its answer, and fails with `:overflow` if it has one. It's only tested that this takes vast input, where the largest value or noise, the largest position or their product is around 1e305 or more.
+No number in a result is a NaN or an infinity. That's proved, but it holds because `separate` checks its answer, and fails with `:overflow` if it has one. That should happen only if the largest value or noise, the largest position or their product is around 1e305 or more. It's only tested that smaller input isn't refused this way.
 
 ## What's only tested
 
-Nothing above says that a peak is found. It's only tested that the noise, the backgrounds and the regions are right, and so that an area is close to the true one, and that bare stretches are told from artifacts. The tests use made-up traces whose truth is known, and no real instrument's. In those, the default method gets the area of a tall, sharp peak to within 5%, and a crowded one or a tall, broad one to within 10%. On a straight background, it gets a broad one as low as the noise to within 25%.
+It's only tested that the noise, the backgrounds and the regions are right, and so that an area is close to the true one, and that bare stretches are told from artifacts. The tests use made-up traces whose truth is known, and no real instrument's. In those, the default method gets the area of a tall, sharp peak to within 5%, and a crowded one or a tall, broad one to within 10%. On a straight background, it gets a broad one as low as the noise to within 25%.
 
 Domes are tested in seven shapes. Bare ones up to 1e12 times as high as the noise give no region. On those up to 30,000, a sharp peak, or a broad one in the middle half, keeps its area to within 10%. With no joining, a trace with dead samples is tested to give the answer that it gives with them deleted, and the default `widest_peak` is tested against a plain search.
 
