@@ -1,5 +1,6 @@
 // A tall feature doesn't hide the sharp peaks elsewhere in the trace.
 
+import backdrop { Options, Stretch }
 import ./scenes { Scene, any_area, up_to }
 import ./synthetic { Peak }
 
@@ -57,4 +58,16 @@ test "five small peaks are found after a solvent peak that tails" {
 
   scene.options.widest_peak = widest_peak
   scene.expect_usually(found => scene.keeps_peaks(found))
+}
+
+test "declaring the hump or the rise empty leaves just the three peaks" {
+  set_time_limit(120s)
+  (drawn, to) = each((three_peaks_on(hump), 800.0), (three_peaks_on(rise), 700.0))
+  scene = Scene {
+    ..drawn,
+    options: Options { widest_peak: 50.0 },
+    empty: [Stretch { from: 300.0, to }],
+  }
+
+  scene.expect_usually(found => scene.has_only_peaks(found))
 }
