@@ -71,3 +71,15 @@ test "declaring the hump or the rise empty leaves just the three peaks" {
 
   scene.expect_usually(found => scene.has_only_peaks(found))
 }
+
+test "on a short trace, a small peak keeps its area beside a tall one" {
+  set_time_limit(120s)
+  (last, tall, center) = each(
+    (63, Peak { center: 20.0, width: 1.0, height: 10_000.0 }, 44.0),
+    (99, Peak { center: 30.0, width: 1.5, height: 10_000.0 }, 70.0),
+  )
+
+  small = Peak { center, width: 1.5, height: 20.0 }
+  scene = Scene.new(up_to(last), _ => 100.0, [(tall, 0.01), (small, 0.2)])
+  scene.expect_usually(found => scene.keeps_peaks(found))
+}
