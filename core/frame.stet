@@ -252,6 +252,13 @@ pub fn Frame.noise_at(self, at: Size) -> F64 {
   @noise * @loudness_at(at)
 }
 
+// The same, but no less than rounding may have added.
+pub fn Frame.least_noise_at(self, at: Size) -> F64 {
+  require at < @places.size
+
+  max(@noise_at(at), @rounding)
+}
+
 // The height below which a difference means nothing, at this loudness. Unlike the noise, it doesn't
 // average away.
 pub fn Frame.least_difference(self, loudness: F64) -> F64 { max(@rounding, @ripple.at(loudness)) }

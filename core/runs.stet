@@ -29,6 +29,14 @@ pub fn Run.moved(self, by_samples: Size) -> Run {
   Run { start: @start + by_samples, end: @end + by_samples }
 }
 
+// With `reach` more samples on each side, up to 0 and `limit`.
+pub fn Run.widened(self, reach: Size, limit: Size) -> Run {
+  require @end <= limit
+  claim result.start <= @start and @end <= result.end <= limit
+
+  Run { start: max(@start - reach, 0), end: min(@end + reach, limit) }
+}
+
 // The shortest run that holds both.
 pub fn Run.joined(self, other: Run) -> Run {
   Run { start: min(@start, other.start), end: max(@end, other.end) }
@@ -68,3 +76,5 @@ expect find([true, true, false, false, true])
   == [Run { start: 0, end: 2 }, Run { start: 4, end: 5 }]
 
 expect find([false]).is_empty()
+
+expect Run { start: 2, end: 4 }.widened(3, 6) == Run { start: 0, end: 6 }
