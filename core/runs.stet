@@ -37,6 +37,15 @@ pub fn Run.widened(self, reach: Size, limit: Size) -> Run {
   Run { start: max(@start - reach, 0), end: min(@end + reach, limit) }
 }
 
+// Takes in the next sample on each side, for as long as it's within `bounds` and is wanted. That's
+// asked with the run's outermost sample so far, and then the next.
+pub inline fn Run.grown(self, bounds: Run, is_wanted: fn(Size, Size) -> Bool) -> Run {
+  var start = @start, end = @end
+  while start > bounds.start and is_wanted(start, start - 1) { start -= 1 }
+  while end < bounds.end and is_wanted(end - 1, end) { end += 1 }
+  Run { start, end }
+}
+
 // The shortest run that holds both.
 pub fn Run.joined(self, other: Run) -> Run {
   Run { start: min(@start, other.start), end: max(@end, other.end) }
@@ -78,3 +87,6 @@ expect find([true, true, false, false, true])
 expect find([false]).is_empty()
 
 expect Run { start: 2, end: 4 }.widened(3, 6) == Run { start: 0, end: 6 }
+
+expect Run { start: 4, end: 5 }.grown(Run { start: 0, end: 7 }, (_, next) => next != 1)
+  == Run { start: 2, end: 7 }
