@@ -17,6 +17,7 @@ import ./core/joining
 import ./core/methods
 import ./core/pieces
 import ./core/problem
+import ./core/restoring
 import ./core/runs { Run }
 import ./core/samples
 import ./core/statistics
@@ -374,8 +375,8 @@ fn fit_all(trace: Trace, frame: Frame, threshold: F64) -> Fits {
   }
 
   followed = runs.find(is_followed).map(run => copy live[run.start..run.end])
-  smoothest =
-    pieces.fit(alive, left_out, :asymmetric_smoothing, threshold).with_dead_samples(frame, live)
+  smoothed = pieces.fit(alive, left_out, :asymmetric_smoothing, threshold)
+  smoothest = restoring.restore(alive, left_out, threshold, smoothed).with_dead_samples(frame, live)
   rolling = pieces.fit(alive, left_out, :rolling_minimum, threshold).with_dead_samples(frame, live)
   hull = pieces.fit(alive, left_out, :convex_hull, threshold).with_dead_samples(frame, live)
   Fits {

@@ -59,5 +59,6 @@ pub fn Scene.has_only_peaks(self, found: Separation) -> Bool {
 pub fn Scene.expect_usually(self, is_right: fn(Separation) -> Bool) {
   is_turned = each(false, true)
   expect is_right(@separated(none, is_turned))
-  expect List.filled_by(100, seed => seed).count(seed => is_right(@separated(seed, is_turned))) >= 90
+  expect List.filled_by(100, seed => seed).count(seed => is_right(@separated(seed, is_turned)))
+    >= 90
 }

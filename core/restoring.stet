@@ -1,0 +1,125 @@
+// Gives back the sharp peaks that a floor has lost or spoiled. A floor is fitted to the whole
+// trace, and how far it may be wrong is judged for the whole trace. So what it misses of a tall
+// feature hides smaller peaks, however far off they are.
+
+import ./floor { Floor }
+import ./frame { Frame }
+import ./pieces { Artifact }
+import ./runs { Run }
+import ./sharp { Peak }
+
+// A floor has spoiled a peak if it takes more than this share of the area, and more than this many
+// standard deviations of the peak's own floor.
+const largest_loss = 0.03
+const largest_doubt = 2.0
+
+// A region that's over this many times as long as a sharp peak holds something else too.
+const longest_region = 2
+
+pub spec fn is_floor_of(floor: Floor, frame: Frame) -> Bool {
+  floor.heights.size == frame.places.size
+    and every at, is_raised in floor.is_raised { not (is_raised and frame.is_empty[at]) }
+}
+
+pub fn restore(frame: Frame, artifacts: [Artifact], threshold: F64, take floor: Floor) -> Floor {
+  require artifacts.all(artifact => artifact.run.end <= frame.places.size)
+  proved require is_floor_of(floor, frame)
+  claim is_floor_of(result, frame)
+
+  var is_fitted = List.filled(frame.places.size, true)
+  for artifact in artifacts { is_fitted[artifact.run.start..artifact.run.end].fill(false) }
+  samples = Run { start: 0, end: is_fitted.size }.samples_where(at => is_fitted[at])
+  if samples.is_empty() { return floor }
+
+  // The samples beside an artifact have to be floor, or the flank of one could pass for a peak.
+  var part = frame.select(samples)
+  for at in 1..samples.size {
+    if samples[at] > samples[at - 1] + 1 { part.is_empty[at - 1..at + 1].fill(true) }
+  }
+
+  peaks = sharp.find(part, threshold)
+  var smoothest = select(floor, samples)
+  for peak in peaks { lay_over(part, peak, edit smoothest) }
+  put_back(smoothest, samples, frame, floor)
+}
+
+fn select(floor: Floor, samples: [Size]) -> Floor {
+  proved require samples.all(at => at < floor.heights.size)
+  claim result.heights.size == samples.size
+
+  Floor {
+    heights: samples.map(at => floor.heights[at]),
+    is_raised: samples.map(at => floor.is_raised[at]),
+  }
+}
+
+fn put_back(part: Floor, samples: [Size], frame: Frame, take whole: Floor) -> Floor {
+  require part.heights.size == samples.size, samples.all(at => at < frame.places.size)
+  proved require is_floor_of(whole, frame)
+  claim is_floor_of(result, frame)
+
+  var floor = whole
+  for number, at in samples {
+    floor.heights[at] = part.heights[number]
+    floor.is_raised[at] = part.is_raised[number] and not frame.is_empty[at]
+  }
+
+  floor
+}
+
+fn is_lost(peak: Peak, floor: Floor) -> Bool {
+  require peak.span.end <= floor.heights.size
+
+  floor.is_raised[peak.core.start..peak.core.end].has(false)
+}
+
+// This only lowers a floor that has climbed the peak. Where it's lower already, it stays, so that
+// methods that differ still show it.
+fn add_if_lost(peak: Peak, edit floor: Floor) {
+  require peak.span.end <= floor.heights.size
+  claim floor.heights.size == old floor.heights.size
+
+  if not is_lost(peak, floor) { return }
+  for at in peak.run.start..peak.run.end {
+    floor.heights[at] = min(floor.heights[at], peak.floor_at(at))
+    floor.is_raised[at] = true
+  }
+}
+
+// Puts the peak's own floor in the place of one that has lost or spoiled it.
+fn lay_over(frame: Frame, peak: Peak, edit floor: Floor) {
+  require peak.span.end <= frame.places.size, floor.heights.size == frame.places.size
+  claim floor.heights.size == old floor.heights.size
+
+  if not (is_lost(peak, floor) or is_cut_down(frame, peak, floor)) { return }
+  Peak { run, span, .. } = peak
+  region = run.grown(span, (edge, next) => floor.is_raised[edge] and floor.is_raised[next])
+  if region.size() / longest_region > run.size()
+      or region.start == span.start
+      or region.end == span.end {
+    add_if_lost(peak, edit floor)
+    return
+  }
+
+  // The two floors meet where they're closest, short of any other region.
+  free = region.grown(span, (_, next) => not floor.is_raised[next])
+  gaps = List.filled_by(span.size(), at => (floor.heights[span.start + at] - peak.floor[at]).abs())
+  before = gaps[free.start - span.start..region.start - span.start].find_min_by(gap => gap) else 0
+  after = gaps[region.end - span.start..free.end - span.start].find_min_by(gap => gap) else 0
+  for at in free.start + before..region.end + after {
+    floor.heights[at] = peak.floor_at(at)
+    floor.is_raised[at] = run.start <= at < run.end
+  }
+}
+
+fn is_cut_down(frame: Frame, peak: Peak, floor: Floor) -> Bool {
+  require peak.span.end <= frame.places.size, floor.heights.size == frame.places.size
+
+  var area = 0.0, kept = 0.0
+  for at in peak.run.start..peak.run.end {
+    area += frame.heights[at] - peak.floor_at(at)
+    if floor.is_raised[at] { kept += frame.heights[at] - floor.heights[at] }
+  }
+
+  area - kept > max(largest_loss * area, largest_doubt * peak.doubt * F64(peak.run.size()))
+}
