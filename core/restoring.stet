@@ -4,6 +4,7 @@
 
 import ./floor { Floor }
 import ./frame { Frame }
+import ./pedestals
 import ./pieces { Artifact }
 import ./runs { Run }
 import ./sharp { Peak }
@@ -39,6 +40,7 @@ pub fn restore(frame: Frame, artifacts: [Artifact], threshold: F64, take floor: 
 
   peaks = sharp.find(part, threshold)
   var smoothest = select(floor, samples)
+  pedestals.drop(part, peaks, edit smoothest)
   for peak in peaks { lay_over(part, peak, edit smoothest) }
   put_back(smoothest, samples, frame, floor)
 }

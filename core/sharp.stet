@@ -49,7 +49,7 @@ const points_for_bend = 40
 const largest_variance = 2.0
 
 // No sample of bare floor is further from it than this many standard deviations.
-const wildest_noise = 5.0
+pub const wildest_noise = 5.0
 
 // The other peaks are taken out in rounds, until a floor fits and at most `settled_share` of its
 // samples have changed. Until it fits, each round has to cut its variance to `least_gain` of
