@@ -196,3 +196,21 @@ test "the envelopes find sharp peaks on a tall dome, and flag the areas that are
     })
   }))
 }
+
+test "under every method, a sharp peak on any dome has its area or is flagged" {
+  set_time_limit(120s)
+  shape = each(Shape.all)
+  for seed in 0..60 {
+    var rng = random.new(seed)
+    peak = Peak {
+      center: 40.0 + 920.0 * rng.float(),
+      width: 3.0 + 3.0 * rng.float(),
+      height: 20.0 + 30.0 * rng.float(),
+    }
+
+    trace = draw_trace(edit rng, shape, 10.0.pow(2.0 + 4.0 * rng.float()), [peak], 1.0)
+    expect separate_either_way(trace, [], Method.all[seed % 3], seed).regions.any(region => {
+      peak.is_measured_by(region, if region.is_uncertain { any_area } else { 0.2 })
+    })
+  }
+}
