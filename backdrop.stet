@@ -17,7 +17,7 @@ import ./core/joining
 import ./core/methods
 import ./core/pieces
 import ./core/problem
-import ./core/restoring
+import ./core/restoring { Floors }
 import ./core/runs { Run }
 import ./core/samples
 import ./core/statistics
@@ -375,10 +375,15 @@ fn fit_all(trace: Trace, frame: Frame, threshold: F64) -> Fits {
   }
 
   followed = runs.find(is_followed).map(run => copy live[run.start..run.end])
-  smoothed = pieces.fit(alive, left_out, :asymmetric_smoothing, threshold)
-  smoothest = restoring.restore(alive, left_out, threshold, smoothed).with_dead_samples(frame, live)
-  rolling = pieces.fit(alive, left_out, :rolling_minimum, threshold).with_dead_samples(frame, live)
-  hull = pieces.fit(alive, left_out, :convex_hull, threshold).with_dead_samples(frame, live)
+  floors = restoring.restore(alive, left_out, threshold, Floors {
+    smoothest: pieces.fit(alive, left_out, :asymmetric_smoothing, threshold),
+    rolling: pieces.fit(alive, left_out, :rolling_minimum, threshold),
+    hull: pieces.fit(alive, left_out, :convex_hull, threshold),
+  })
+
+  smoothest = floors.smoothest.with_dead_samples(frame, live)
+  rolling = floors.rolling.with_dead_samples(frame, live)
+  hull = floors.hull.with_dead_samples(frame, live)
   Fits {
     asymmetric_smoothing: Fit.new(trace, frame, followed, smoothest, smoothest),
     rolling_minimum: Fit.new(trace, frame, followed, rolling, smoothest),

@@ -17,20 +17,30 @@ const largest_doubt = 2.0
 // A region that's over this many times as long as a sharp peak holds something else too.
 const longest_region = 2
 
+// A peak that's wider than this share of the widest peak may be a part of a dome.
+const widest_on_dome = 0.6
+
+// What each method makes of a frame.
+pub data Floors { smoothest: Floor, rolling: Floor, hull: Floor }
+
 pub spec fn is_floor_of(floor: Floor, frame: Frame) -> Bool {
   floor.heights.size == frame.places.size
     and every at, is_raised in floor.is_raised { not (is_raised and frame.is_empty[at]) }
 }
 
-pub fn restore(frame: Frame, artifacts: [Artifact], threshold: F64, take floor: Floor) -> Floor {
+pub spec fn Floors.are_of(self, frame: Frame) -> Bool {
+  is_floor_of(@smoothest, frame) and is_floor_of(@rolling, frame) and is_floor_of(@hull, frame)
+}
+
+pub fn restore(frame: Frame, artifacts: [Artifact], threshold: F64, take floors: Floors) -> Floors {
   require artifacts.all(artifact => artifact.run.end <= frame.places.size)
-  proved require is_floor_of(floor, frame)
-  claim is_floor_of(result, frame)
+  proved require floors.are_of(frame)
+  claim result.are_of(frame)
 
   var is_fitted = List.filled(frame.places.size, true)
   for artifact in artifacts { is_fitted[artifact.run.start..artifact.run.end].fill(false) }
   samples = Run { start: 0, end: is_fitted.size }.samples_where(at => is_fitted[at])
-  if samples.is_empty() { return floor }
+  if samples.is_empty() { return floors }
 
   // The samples beside an artifact have to be floor, or the flank of one could pass for a peak.
   var part = frame.select(samples)
@@ -39,10 +49,24 @@ pub fn restore(frame: Frame, artifacts: [Artifact], threshold: F64, take floor: 
   }
 
   peaks = sharp.find(part, threshold)
-  var smoothest = select(floor, samples)
+  var smoothest = select(floors.smoothest, samples)
   pedestals.drop(part, peaks, edit smoothest)
   for peak in peaks { lay_over(part, peak, edit smoothest) }
-  put_back(smoothest, samples, frame, floor)
+
+  var rolling = select(floors.rolling, samples), hull = select(floors.hull, samples)
+  add_lost(peaks, edit rolling)
+  add_lost(peaks, edit hull)
+  if lacks_region(part, rolling, smoothest) or lacks_region(part, hull, smoothest) {
+    on_dome = find_on_dome(part, smoothest, threshold)
+    add_lost(on_dome, edit rolling)
+    add_lost(on_dome, edit hull)
+  }
+
+  Floors {
+    smoothest: put_back(smoothest, samples, frame, take floors.smoothest),
+    rolling: put_back(rolling, samples, frame, take floors.rolling),
+    hull: put_back(hull, samples, frame, take floors.hull),
+  }
 }
 
 fn select(floor: Floor, samples: [Size]) -> Floor {
@@ -124,4 +148,44 @@ fn is_cut_down(frame: Frame, peak: Peak, floor: Floor) -> Bool {
   }
 
   area - kept > max(largest_loss * area, largest_doubt * peak.doubt * F64(peak.run.size()))
+}
+
+fn add_lost(peaks: [Peak], edit envelope: Floor) {
+  require peaks.all(peak => peak.span.end <= envelope.heights.size)
+  claim envelope.heights.size == old envelope.heights.size
+
+  for peak in peaks { add_if_lost(peak, edit envelope) }
+}
+
+// Whether an envelope has nothing in the middle of one of the smoothest floor's narrow regions.
+fn lacks_region(frame: Frame, envelope: Floor, smoothest: Floor) -> Bool {
+  require envelope.heights.size == frame.places.size, smoothest.heights.size == frame.places.size
+
+  runs.find(smoothest.is_raised).any(run => {
+    is_narrow(frame, run) and not envelope.is_raised[run.start + run.size() / 2]
+  })
+}
+
+fn is_narrow(frame: Frame, run: Run) -> Bool {
+  require run.end <= frame.places.size
+
+  frame.places[run.end - 1] - frame.places[run.start] < widest_on_dome
+}
+
+// The sharp peaks in the smoothest floor's regions. Without that floor, they show even on a dome
+// that bends far more than they do.
+fn find_on_dome(take frame: Frame, smoothest: Floor, threshold: F64) -> List<Peak> {
+  require smoothest.heights.size == frame.places.size
+  claim result.all(peak => peak.span.end <= smoothest.heights.size)
+
+  for at, height in smoothest.heights { frame.heights[at] -= height }
+  var peaks = sharp.find(frame, threshold)
+  peaks.retain(peak => is_narrow(frame, peak.run) and not is_lost(peak, smoothest))
+  peaks.map(peak => Peak {
+    ..peak,
+    floor: List.filled_by(
+      peak.floor.size,
+      at => peak.floor[at] + smoothest.heights[peak.span.start + at],
+    ),
+  })
 }
