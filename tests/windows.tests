@@ -1,5 +1,6 @@
 // The level of one window makes no difference to the peaks in another.
 
+import random
 import ./scenes { Scene }
 import ./synthetic { Peak }
 
@@ -18,4 +19,39 @@ test "narrow windows at very different levels each keep their peak, and have no 
   scene =
     Scene.new(axis(count, size, 1000.0), x => 100.0 + rise * (x / 1000.0).floor().powi(2), peaks)
   scene.expect_usually(found => scene.has_only_peaks(found))
+}
+
+// The peaks may be sharp or broad, and tall or low, and some windows have none. So this doesn't
+// expect the answer to be right, but only to be the same.
+test "raising each window by any amount leaves the regions as they were" {
+  set_time_limit(120s)
+  var changed = 0
+  for seed in 0..200 {
+    var rng = random.new(seed)
+    (count, size) = (2 + rng.below(10), [30, 50, 100, 200][rng.below(4)])
+    distance = F64(size) + F64(count * size) * 0.25 * 40.0.pow(rng.float())
+    peaks = List.filled_by(count, number => Peak {
+      center: distance * F64(number) + F64(size) * (0.4 + 0.2 * rng.float()),
+      width: F64(min(size, count * size / 5)) * (0.04 + 0.06 * rng.float()),
+      height: [0.0, 8.0, 30.0, 300.0][rng.below(4)],
+    })
+
+    var level = Scene.new(axis(count, size, distance), _ => 0.0, peaks.map(peak => (peak, 0.1)))
+    level.options.noise = 1.0
+    highest = 10.0.pow(1.0 + 5.0 * rng.float())
+    levels = List.filled_by(count, _ => highest * rng.float())
+    raised = Scene { ..level, floor: List.filled_by(count * size, at => levels[at / size]) }
+
+    before = level.separated(seed, seed % 2 == 0).regions
+    after = raised.separated(seed, seed % 2 == 0).regions
+    is_same = after.size == before.size and before.all(old_one => after.any(new_one => {
+      new_one.start < old_one.end
+        and old_one.start < new_one.end
+        and new_one.area.is_near(old_one.area, old_one.standard_error)
+    }))
+
+    if not is_same { changed += 1 }
+  }
+
+  expect changed <= 2
 }
