@@ -125,7 +125,7 @@ fn clear_of_loudest(frame: Frame, threshold: F64) -> List<Bool> {
   raised.clear_of_bow(even, plain.heights, plain.is_raised)
 }
 
-fn is_near_trace(frame: Frame, floor: Floor) -> Bool {
+pub fn is_near_trace(frame: Frame, floor: Floor) -> Bool {
   (lowest, highest) = frame.floor_limits()
   floor.heights.all(height => lowest <= height <= highest)
 }

@@ -343,19 +343,32 @@ pub fn Frame.floor_limits(self) -> (F64, F64) {
   (2.0 * low - high, 2.0 * high - low)
 }
 
-// The runs of samples between the breaks that are wider than any peak, and so have a floor of their
-// own.
-pub fn Frame.wide_windows(self) -> List<Run> {
+// The runs of samples between the breaks.
+pub fn Frame.windows(self) -> List<Run> {
   claim result.all(window => window.end <= @places.size)
 
   var windows = List<Run>(), start = 0
   for end in 1..=@places.size {
     if end < @places.size and @places[end] - @places[end - 1] <= 1.0 { continue }
-    if @places[end - 1] - @places[start] > 1.0 { windows.push(Run { start, end }) }
+    windows.push(Run { start, end })
     start = end
   }
 
   windows
+}
+
+// Whether the samples reach further than any peak does.
+pub fn Frame.is_wide(self, run: Run) -> Bool {
+  require run.end <= @places.size
+
+  @places[run.end - 1] - @places[run.start] > 1.0
+}
+
+// The windows that are wider than any peak, and so have a floor of their own.
+pub fn Frame.wide_windows(self) -> List<Run> {
+  claim result.all(window => window.end <= @places.size)
+
+  @windows().filter(window => @is_wide(window))
 }
 
 // Lengthens the breaks around those windows, so that a curve can bend across at next to no cost.

@@ -1,11 +1,11 @@
 // Fits a floor around the artifacts in a trace, so that what they hold can't move it.
 
-import ./ends
 import ./floor { Floor }
 import ./frame { Frame }
 import ./methods { Method }
 import ./runs { Run }
 import ./spline { Knot }
+import ./windows
 
 // The samples in an empty stretch that aren't bare floor, with any tails outside it.
 pub data Artifact {
@@ -32,7 +32,7 @@ pub fn fit(
     not (is_raised and is_in_artifact(artifacts, at))
   }
 
-  if artifacts.is_empty() { return ends.fit(frame, method, threshold, may_have_dome) }
+  if artifacts.is_empty() { return windows.fit(frame, method, threshold, may_have_dome) }
 
   size = frame.places.size
   var is_fitted = List.filled(size, true), is_joined = List.filled(size, true)
@@ -60,7 +60,7 @@ pub fn fit(
     part.skipped_after = piece.end - 1 - samples[samples.size - 1]
     for number, at in samples { part.heights[number] -= shifts[at] }
 
-    fitted = ends.fit(part, method, threshold, may_have_dome)
+    fitted = windows.fit(part, method, threshold, may_have_dome)
     for number, at in samples {
       knots.push(Knot { place: frame.places[at], height: fitted.heights[number] + shifts[at] })
       is_raised[at] = fitted.is_raised[number]
