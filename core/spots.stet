@@ -27,21 +27,22 @@ const least_hollows = 0.35
 // another, it may be a broad peak that the other stands on.
 const distinct_length = 3
 
-// Noise has been smoothed if blocks of `trial_length` scatter this many times as far as they
-// should.
+// Noise has been smoothed if blocks of `trial_length` twist this many times as far as they should.
 const smoothed_scatter = 1.25
 const trial_length = 4
 
-// With fewer figures than this to go by, one tall feature could give them all.
+// With fewer twists than this to go by, one tall feature could give them all.
 const fewest_in_trial = 24
 
-// A quarter of a normal distribution lies within this many standard deviations of its mean.
-const lower_quartile = 0.3186
+// Only those within `largest_twist` standard deviations count, and plain noise has at least
+// `least_small_share` of them there.
+const largest_twist = 3.0
+const least_small_share = 0.125
 
 // In such noise, a peak has to be this many times as high as blocks of its own length scatter.
 const least_contrast = 12.0
 
-// That's measured on this many blocks to each side, and takes at least `fewest_twists` figures.
+// That's measured on this many blocks to each side, if they give at least `fewest_twists`.
 const scatter_reach = 50
 const fewest_twists = 6
 
@@ -173,10 +174,14 @@ fn is_peaked(left: F64, middle: F64, right: F64) -> Bool {
 pub fn has_smoothed_noise(frame: Frame, is_peak: [Bool]) -> Bool {
   require is_peak.size == frame.places.size
 
-  // Only the lowest quarter is trusted, since a tall feature may take up most of the rest.
   twists = twists_in(frame, is_peak, Run { start: 0, end: is_peak.size }, trial_length)
-  calm = smoothed_scatter * lower_quartile / F64(trial_length).sqrt()
-  twists.size >= fewest_in_trial and twists.count(twist => twist < calm) < twists.size / 4
+  if twists.size < fewest_in_trial { return false }
+
+  // The large ones say nothing unless they're nearly all, since a tall feature gives those too.
+  small =
+    twists.map(twist => twist * F64(trial_length).sqrt()).filter(twist => twist < largest_twist)
+  F64(small.size) < least_small_share * F64(twists.size)
+    or small.sum(twist => twist * twist) > smoothed_scatter.powi(2) * F64(small.size)
 }
 
 // Whether it's too high to be such a swell.

@@ -40,3 +40,8 @@ test "smoothed noise is told from plain noise, even beside a tall hump" {
   frame = Frame.new(Trace.from_values(values), :up, [])
   expect has_smoothed_noise(frame, List.filled(1001, false)) == (length > 1)
 }
+
+test "a row of steps doesn't make plain noise seem smoothed" {
+  frame = frame_of(x => 100.0 * (x / 40.0).floor())
+  expect not has_smoothed_noise(frame, List.filled(1001, false))
+}
