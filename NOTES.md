@@ -1,7 +1,7 @@
 # Notes
 
 ## Open questions
-- Should two close regions be joined across a stretch that I declared empty? The ticket on joining gives the samples between them to the joined region, but rule 2 keeps a declared sample in the background. Rule 2 wins for now, so they stay apart.
+- Should a gap that's narrower than `widest_peak` part two windows? For now only a break does, since a peak may lie across a narrower gap. So rule 23 doesn't cover windows that close, unless I give a narrower width.
 
 ## Rules that must always hold
 1. Every sample is background, or else is part of exactly one region.
@@ -25,8 +25,11 @@
 19. Away from such a tail, the background runs through the bare floor.
 20. Joining changes only the regions and the labels. The background, the corrected trace, the noise and the dead samples stay as they are, and so does a region that isn't joined, apart from its number.
 21. A joined region is measured and flagged just as any other region is.
+22. Under the default method, a clear, sharp peak isn't hidden or spoiled by a tall feature that's further than the widest peak from it, declared or not, even on a short trace. A nearer one that clearly stands out is still found.
+23. Under the default method, the level of one window doesn't hide or spoil the peaks in another.
+24. A clear, sharp peak on a smooth dome gets a region under every method.
 
-Every rule holds however the noise is given. Rules 5, 7, 8, 11, 12, 14, 18 and 19 hold within the limits in README.md, which apply in terms of the local noise. Smoothed noise, clipped or padded floors, and noise that varies don't have to work unaided.
+Every rule holds however the noise is given. Rules 5, 7, 8, 11, 12, 14, 18, 19 and 22 to 24 hold within the limits in README.md, which apply in terms of the local noise. Smoothed noise, clipped or padded floors, and noise that varies don't have to work unaided.
 
 ## Other rules
 - The noise is given in one way at most: as one figure, as a figure for each sample, or by calling the values counts.
@@ -38,7 +41,11 @@ Every rule holds however the noise is given. Rules 5, 7, 8, 11, 12, 14, 18 and 1
 - A run of zeros in an empty stretch is an artifact if the floor on each side would have put over 15 counts in it.
 - Samples that are over twice as noisy as those beside them don't split a region, for up to a quarter of the widest peak. They count toward its area, which they can even make negative.
 - A margin that's a share is of the region's area under the chosen method.
-- The chosen method draws the regions. The other two are measured over the same samples, so a bump that only they see isn't reported.
+- The chosen method draws the regions. The other two are measured over the same samples, so a bump that only they see isn't reported, unless it's a clear, sharp peak.
+- A sharp peak is clear if it's eight times the noise, or `threshold` times if that's more, and as many times the error of the floor that's fitted right beside it. In smoothed noise it has to be higher.
+- That floor replaces the default method's under a clear, sharp peak, if the peak had no region or had lost over 3% of its area. Under the other two methods it's used only if the peak had no region, and only where it's lower than theirs.
+- Under the default method, a region that's only where the floor has sunk is dropped if a clear, sharp peak stands in it. The peak then gets a region of its own.
+- Narrow windows are brought to one level only if one of them has eight samples or more. If they lie on one curve, and a floor that runs on through them fits better, that's used instead.
 - Width tells a broad feature from the background. What's much wider than `widest_peak` is background.
 - Overlapping peaks with no background between them are one region, and count as one peak for `widest_peak`. An empty stretch cuts a region in two, and a part that doesn't stand out by itself is background.
 - An empty stretch that holds no sample doesn't keep two close regions apart, and neither does a dead sample.

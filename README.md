@@ -90,11 +90,13 @@ An area is a weighted sum of readings, and its standard error is the square root
 
 Unless it's given, the noise is estimated from how far each sample is from the line through its neighbors. Then each method fits a floor, discounts what stands well above it, and fits again until that settles. Averages of several lengths are judged as well as single samples, which protects a feature that's broad and low.
 
-- **Asymmetric smoothing** starts with a smoothing spline that gives little weight to points above it, and ends with the stiffest spline that the noise allows. If the background is plainly curved, a polynomial is taken out of it first. Broad, low peaks are looked for while that's fitted, so that it doesn't take them in. Each window between breaks in the axis gets its own dome and floor, if it's wider than the widest peak.
+- **Asymmetric smoothing** starts with a smoothing spline that gives little weight to points above it, and ends with the stiffest spline that the noise allows. If the background is plainly curved, a polynomial is taken out of it first. Broad, low peaks are looked for while that's fitted, so that it doesn't take them in. Each window between breaks in the axis gets its own dome and floor, if it's wider than the widest peak. Narrower ones share a fit, once each has had its own level and slope taken out.
 - **Rolling minimum** takes the lowest point in a window as wide as the widest peak.
 - **Convex hull** stretches overlapping rubber bands under the trace, each a little longer than the widest peak.
 
 The last two work around a stiff trend so that they can follow a curved background, and are lifted to the middle of the noise.
+
+A floor that's fitted to the whole trace can be thrown off by one tall feature. So clear, sharp peaks are also spotted by their shape alone, and each is measured against a polynomial through the floor right beside it. Where a method has lost such a peak, it gets its region and that floor. So it does where the default method has cut its area down.
 
 If the trace begins or ends on a steep tail, such as a solvent front, a laser's wing or a direct beam, the polynomial is fitted on the logarithm of the distance from that end. The steepest part, usually under a sixth of the trace, is fitted as a short trace of its own, so that it can't spoil the rest. That goes for each side of a break too, and for the other two methods when they share the dome.
 
@@ -106,7 +108,7 @@ A dead sample, such as a dropout or a marker of -9999, is left out of the noise 
 
 Each empty stretch is first compared with the floor around it. If that runs through it, the stretch is bare: it's fitted like any other floor, and is never discounted. Otherwise it holds an artifact, such as a solvent front, a dip, a step or blanked values. That's left out of the fit, and the floor is carried across it, with a step if there is one.
 
-A million samples take 5 to 20 seconds, and under 200 MB. With artifacts in empty stretches it takes about twice as long. A `widest_peak` of only a few dozen samples takes over 300 MB. With `varying_noise` it takes about twice as long, and about 250 MB. With a steep tail it takes about 220 MB.
+A million samples take 5 to 20 seconds, and under 200 MB. With artifacts in empty stretches it takes about twice as long. A `widest_peak` of only a few dozen samples takes over 300 MB. With `varying_noise` it takes about twice as long, and 250 to 330 MB. With a steep tail it takes about 220 MB.
 
 ## What it can't tell
 
@@ -187,6 +189,10 @@ No number in a result is a NaN or an infinity. That's proved, but it holds becau
 It's only tested that the noise, the backgrounds and the regions are right, and so that an area is close to the true one, and that bare stretches are told from artifacts. The tests use made-up traces whose truth is known, and no real instrument's. In those, the default method gets the area of a tall, sharp peak to within 5%, and a crowded one or a tall, broad one to within 10%. On a straight background, it gets a broad one as low as the noise to within 25%.
 
 Domes are tested in seven shapes. Bare ones up to 1e12 times as high as the noise give no region. On those up to 30,000, a sharp peak, or a broad one in the middle half, keeps its area to within 10%. With no joining, a trace with dead samples is tested to give the answer that it gives with them deleted, and the default `widest_peak` is tested against a plain search.
+
+Tall features are tested in five shapes, 300 to 90,000 high, in both directions and with the noise given in each way. Further than the widest peak from one, declared or not, sharp peaks that are 20 to 50 times the noise all keep their areas to within 20% in at least 98 draws of 100, and a crowd of them in 96. A nearer one is found in at least 98, if the floor bows across it by less than half its height. On 60 to 120 samples, a small peak beside a tall one is within 25% in at least 97.
+
+Under each method, a sharp peak on a dome up to a million times the noise is tested to have a region, that's within 20% or is flagged. Raising each of 2 to 11 windows by up to a million times the noise leaves the default method's regions as they were, to within their standard errors, in at least 198 draws of 200.
 
 Broad peaks two or three times as high as the noise are tested on five kinds of curve, against the same draws on a level floor, and also with flat tops and several to a trace. A tall, broad peak near an end of a hump, with little or no noise, is the only region and keeps its area to within 5% in at least 97 draws of 100, and on a straight floor in all of them.
 
