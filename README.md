@@ -116,27 +116,35 @@ If the noise varies, "the noise" below means the noise at that place.
 
 - The flag measures disagreement, and not error. All three methods lose the far tails of a Lorentzian, and the base of a peak that's wider than `widest_peak`. Overlapping peaks count as one, so a group that's wider can lose half its area, not always flagged.
 - A peak that's cut off by an end of the trace, or by a break in the axis, is partly or wholly taken for background. A whole one that trails off close to an end can lose a fifth of its area, not always flagged. If it's also low, it can lose half. The table below says how often it's missed.
+- **A tall feature can hide low peaks anywhere in the trace, with no warning.** It may be a hump, a rise, a step, a strong line, a slow tail or a deep dip, hundreds of times the noise or more. Under the default method, a sharp peak is safe from about 12 times the noise. At 10 times it's lost in up to 8 draws of 100, and at 7 times in most. A broad peak that's 5 times the noise is always lost. A broad one that's 50 times is lost in up to 5 of 100, and is a tenth or a fifth off in up to 16, not always flagged. The background between the peaks can be far off too, and now and then gets a false region. Cut the feature out, and separate each side as a trace of its own. Declaring it empty does as well for a step, a dip or a tail, but a smooth hump or rise may pass for bare floor, and still hide them.
+- Such a feature, and the floor beside it, may come out as regions or as background. A sharp peak within `widest_peak` of it is found if it stands out, but its area may be far off. It may be part of the feature's region, with no flag. Further off, sharp peaks that are 20 to 50 times the noise were lost in up to 3 traces of 1,000 in larger trials, and were over 15% off in about 1 of 100. The rolling minimum and the hull can have a false region there too, or take a peak into one, so use the default method.
 - **The steep part of a tail can't always be told from a peak that's cut off.** It may come out as background, or as a region within `widest_peak` of that end. If it holds nothing you want, declare it empty, or trim it off. If it does, measure from further out, so that the peak is clear of the tail. Downward counts on a floor like 1/(x + 20) are such a tail too.
 - Within `widest_peak` of a tail's end, a sharp peak that clearly stands out is found, but its area may be off. A broad one there may be lost, or far off. On a tail with a rounded top, or one that's hundreds of thousands of times the noise, so may a sharp one.
-- Further off, peaks come out as on a gentle floor, with these exceptions. A tail that falls slowly is followed only as well as a dome is, and so is one with a rounded top that's over a tenth of the trace long. If `widest_peak` is under a twentieth of the trace, peaks that crowd the first few widths can be off, or lost. No tail is looked for in under 30 samples, or if `widest_peak` is the whole trace, and one can then hide peaks anywhere. In each case, declare the tail empty.
+- Further off, peaks come out as on a gentle floor, with these exceptions. A tail that falls slowly is followed only as well as a dome is, and so is one with a rounded top that's over a tenth of the trace long. If `widest_peak` is under a twentieth of the trace, peaks that crowd the first few widths can be off, or lost. No tail is looked for in under 30 samples, or if `widest_peak` is the whole trace, and one can then hide low peaks anywhere, as any tall feature can. In each case, declare the tail empty.
 - If `widest_peak` is very wide, a third of the trace or more, a tall, broad peak whose foot touches an end may be taken for a tail.
-- Nothing under a few billionths of the tallest peak or dome is found. So declare empty any sample that marks an overload with a vast number.
-- A dip against the direction of the peaks drags the background down around it, unless it's recognized as a dead sample. Under the hull, a deep one can make an area several times too large, though flagged, even two peak widths away. Declare all of it empty, with a little bare floor on each side.
-- A sample is dead if it's further below the three on each side of it than five times their range plus five times the noise. On bare floor that's some 30 times the noise, and on a peak's flank it's much more. So a dropout is missed if it's shallower, or within three samples of a break, a declared marker or another dropout of about its depth, or if `widest_peak` is under six spacings. It's then a dip like any other, and within a region it counts toward the area, with no flag. Declare it empty.
+- Nothing under a few billionths of the tallest peak or dome is found. So one sample that marks an overload with a vast number, such as 9.9e37, hides every peak, with no warning. Declare it empty.
+- A dip against the direction of the peaks drags the background down around it, unless it's recognized as a dead sample. A deep one gets vast false regions on both sides, which are flagged, and hides low peaks anywhere, with no warning. Under the hull, a deep one can make an area several times too large, though flagged, even two peak widths away. Declare all of it empty, with a little bare floor on each side.
+- A sample is dead if it's further below the three on each side of it than five times their range plus five times the noise. On bare floor that's some 30 times the noise, and on a peak's flank it's much more. So a dropout is missed if it's shallower, or within three samples of a break, a declared marker or another dropout of about its depth, or if `widest_peak` is under six spacings. It's then a dip like any other: two of -9999 side by side get two flagged regions of about 280,000. Within a region it counts toward the area, with no flag, or splits the region in two. Declare it empty if it's on bare floor. On a peak that would split the region too, so delete the sample from the trace.
+- **A dropout in every four, five or six samples hides every peak, with no warning,** under all three methods. They're taken for noise, and none is listed as dead. Give `noise`, or delete them. One in every three has to be deleted, or the whole trace is one flagged region.
 - If the floor's slope changes across an empty stretch, the two sides are fitted as separate traces. On a clean trace that arches, part of the arch may then be reported as a region. So it may beside an artifact at an end of the trace. Artifacts at both feet of a broad peak on an arch can add a quarter to its area, with no flag.
-- A step of a few times the noise, or one that's small beside the background's own bend, may be taken for bare floor even though it's declared. It can leave a low region beside the stretch.
+- A step of a few times the noise, or one that's small beside the background's own bend, may be taken for bare floor even though it's declared. It can leave a low region beside the stretch. Among few counts that region can be larger than the real peaks: a step from 2 to 20, with five samples declared, gets one in over 80 draws of 100, nearly always flagged. Declare some 30 samples on each side of it.
+- **A row of declared steps can hide or spoil peaks, if they're no further apart than `widest_peak`.** With steps of 100 times the noise every 50 samples, low peaks are all lost with no warning, and a sharp one of 50 times the noise in 8 draws of 100. With steps of 20 times every 200 samples, nearly every draw has an area that's too large, by up to eight times, and about 1 in 20 isn't flagged. Give a `widest_peak` that's narrower than the steps are apart.
 - The flank of a peak whose top is declared empty is taken for background, unless the stretch is less than half as long as the flank.
 - Unless `varying_noise` is given, the noise is taken to be the same throughout. If peaks cover most samples, or there are only a handful of samples, the estimate is too high and peaks are missed. Give `noise` or an empty stretch. If a stretch is much quieter than the rest of the trace, though not blank, the estimate is too low. Give `noise`.
-- Noise is reported as peaks, often with no flag, if the floor is clipped at zero, or if the trace is padded with a constant. Declare the padding empty, and for a clipped floor give `noise`. For counts, give `varying_noise: :counts(Counts {})`, and declare empty any channels that were cut off or blanked.
+- **A quiet digitizer is recognized only if its values are as it gave them.** One value between its steps, as from filling in a reading, makes the noise 0, and so does subtracting a drift or multiplying by a gain that varies. Every flicker is then a region, with no flag. If it drifts by under eight steps in all, each step is a region, not always flagged. Give `noise`, as at least half a step.
+- Four or more equal spikes on a clean floor are taken for a digitizer's steps, and get no region, with no warning. Give `noise`.
+- Noise is reported as peaks, often with no flag, if the floor is clipped at zero, or if the trace is padded with a constant. A clipped floor gets them in most draws. Declare the padding empty, and for a clipped floor give `noise`. For counts, give `varying_noise: :counts(Counts {})`, and declare empty any channels that were cut off or blanked.
 - Where the noise jumps to many times as much, the quiet part ends much as a trace does. A peak that runs on into the loud part is kept whole if it stands out there too, though the rolling minimum and the hull can lose a third of it. If it doesn't, its region stops at the edge, and the rolling minimum may miss it. A broad, low peak in a quiet part that's only a width or two long is found less often, and can come out a third low.
 - A very loud sample within a region counts toward its area like any other. The standard error shows that, and the flag may not.
 - If the noise varies by more than a factor of two, the methods share one dome. They then agree more often, and what that dome gets wrong isn't flagged.
 - A floor that falls by many times the noise within a width or so, like a Compton edge, often gets a region on its shoulder, and adds to the area of a peak there. Give a narrower `widest_peak`.
-- Noise that has been smoothed gives false regions, usually flagged. That happens often in a trace of up to 200 samples, and in about one in ten of 1,000. Giving `noise` helps.
+- Noise that has been smoothed gives false regions, usually flagged. That happens often in a trace of up to 200 samples, and in about one in ten of 1,000. Resampled noise is worse. With straight lines between every fourth sample, a quarter of the traces of 1,000 get them under the default method, and half or more under the other two. Give `noise`, which brings that under one in ten, or use the samples as they were recorded.
 - A broad, low peak on top of an arch takes in some of the arch. In the tests, that adds up to half of its area, and on the arch's hollow flank it loses up to a fifth. The methods may agree on such an error, so it isn't always flagged.
-- On a clean trace that arches, the rolling minimum and the hull may report part of the arch as a region. On a tall dome those regions can be large, and their areas for a real peak far off, so that it's flagged although the default method has it right. With next to no noise, the rolling minimum also leaves faint, flagged regions on a slope.
-- The default method follows a dome as far as a polynomial can. A parabola may be 1e8 times as high as the noise. On a bell or a lamp's profile that's thousands of times as high, a broad peak near an end can be a tenth off or more, and from tens of thousands on so can other peaks, or they're missed. A broad peak on such a dome can leave a low, wide region beside it. A bare dome with a near-corner still gets a region in a few draws of a hundred. A dome that's no wider than `widest_peak` counts as a peak, and one across windows that narrow isn't leveled.
-- Where part of the axis is sampled far more sparsely than the rest, the default `widest_peak` may make every gap there a break, and a peak there has no area. Give a width.
+- On a clean trace that arches, the rolling minimum and the hull may report part of the arch as a region. On a tall dome those regions can be large, and their areas for a real peak far off, so that it's flagged although the default method has it right. They find a clear, sharp peak there, but lose others with no warning: on a dome 3,000 times the noise, half of those that are 7 times the noise, and broad ones even at 50 times. Use the default method on a dome. With next to no noise, the rolling minimum also leaves faint, flagged regions on a slope.
+- The default method follows a dome as far as a polynomial can. A parabola may be 1e8 times as high as the noise. On a bell or a lamp's profile that's thousands of times as high, a broad peak near an end can be a tenth off or more, and from tens of thousands on so can other peaks, or they're missed, unless they're clear and sharp. A broad peak on such a dome can leave a low, wide region beside it. A bare dome with a near-corner still gets a region in a few draws of a hundred. A dome that's no wider than `widest_peak` counts as a peak, and one across windows that narrow isn't leveled.
+- **Windows are told apart only by gaps that are wider than `widest_peak`.** Across a narrower gap, a change of level is a step like any other. In trials of such traces, a fifth lost a peak with no warning, and half had an area far off, not always flagged. Give a width that's narrower than the gaps. If the windows have only 10 to 20 samples, give `noise` too, since the estimate is then too high, and peaks are lost.
+- Under the rolling minimum and the hull, one window's level can double an area in another, and give false regions there. That can get a peak flagged although the default method has it right. Use the default method, or separate each window alone.
+- Where part of the axis is sampled far more sparsely than the rest, the default `widest_peak` may make every gap there a break, and a peak there has no area. **Repeated readings at almost the same position can hide every peak** in that way, with no warning: pairs that are a thousandth of a spacing apart do. Give a width.
 
 ### How low a broad peak may be
 
