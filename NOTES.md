@@ -1,8 +1,5 @@
 # Notes
 
-## Open questions
-- Should a gap that's narrower than `widest_peak` part two windows? For now only a break does, since a peak may lie across a narrower gap. So rule 23 doesn't cover windows that close, unless I give a narrower width.
-
 ## Rules that must always hold
 1. Every sample is background, or else is part of exactly one region.
 2. A sample in a stretch that I declared empty is always background.
@@ -26,7 +23,7 @@
 20. Joining changes only the regions and the labels. The background, the corrected trace, the noise and the dead samples stay as they are, and so does a region that isn't joined, apart from its number.
 21. A joined region is measured and flagged just as any other region is.
 22. Under the default method, a clear, sharp peak isn't hidden or spoiled by a tall feature that's further than the widest peak from it, declared or not, even on a short trace. A nearer one that clearly stands out is still found.
-23. Under the default method, the level of one window doesn't hide or spoil the peaks in another.
+23. Under the default method, the level of one window doesn't hide or spoil the peaks in another. Only a gap that's wider than the widest peak parts two windows.
 24. A clear, sharp peak on a smooth dome gets a region under every method.
 
 Every rule holds however the noise is given. Rules 5, 7, 8, 11, 12, 14, 18, 19 and 22 to 24 hold within the limits in README.md, which apply in terms of the local noise. Smoothed noise, clipped or padded floors, and noise that varies don't have to work unaided.
