@@ -3,7 +3,8 @@
 
 import backdrop { Method, Stretch, Trace }
 import random
-import ./scenes { Scene, any_area, up_to }
+import ./judging { any_area, expect_usually }
+import ./scenes { Scene, up_to }
 import ./synthetic {
   Drift, Peak, altered, expect_nearly_right, sampled, separate_either_way, sharp_peaks, spectrum,
 }
@@ -188,9 +189,9 @@ test "the envelopes find sharp peaks on a tall dome, and flag the areas that are
   set_time_limit(120s)
   bell = Peak { center: 500.0, width: 250.0, height: each(3000.0, 30_000.0) }
   peaks = [300.0, 550.0, 850.0].map(center => Peak { center, width: 4.0, height: 50.0 })
-  var scene = Scene.new(up_to(1000), x => 100.0 + bell.at(x), peaks.map(peak => (peak, any_area)))
-  scene.options.method = each(Method.rolling_minimum, Method.convex_hull)
-  scene.expect_usually(found => peaks.all(peak => {
+  scene = Scene.new(up_to(1000), x => 100.0 + bell.at(x), peaks)
+  method = each(Method.rolling_minimum, Method.convex_hull)
+  expect_usually(scene.under(method), found => peaks.all(peak => {
     found.regions.any(region => {
       peak.is_measured_by(region, if region.is_uncertain { any_area } else { 0.2 })
     })

@@ -3,7 +3,8 @@
 
 import backdrop { Counts, Direction, Options, Separation, Stretch, Trace, separate }
 import random
-import ./scenes { any_area, up_to }
+import ./judging { any_area }
+import ./scenes { up_to }
 import ./synthetic { Peak, draw_count }
 
 type Noise = estimated | given | listed | counted

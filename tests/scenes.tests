@@ -1,64 +1,129 @@
-// Sharp peaks on a given floor, to be separated under many draws of the noise.
+// The one way to make up a trace and separate it. Start from a clean Scene, add noise, say what
+// `separate` is told, and call `separated`. judging.tests compares the answer with the truth.
 
-import backdrop { Options, Separation, Stretch, Trace, separate }
+import backdrop { Counts, Direction, Method, Options, Separation, Stretch, Trace, separate }
 import random
-import ./synthetic { Peak }
+import ./synthetic { Drift, Peak, draw_count }
 
-// With this tolerance, a peak only has to be found.
-pub const any_area = F64.infinity()
+// How `separate` learns the noise.
+pub type Way = estimated | given | listed | counted
 
-// Each peak has the fraction that its area may be off by.
 pub data Scene {
   positions: List<F64>,
+  values: List<F64>,
+
+  // What the values were made from. `noises` has a standard deviation for each.
   floor: List<F64>,
-  peaks: List<(Peak, F64)>,
-  options: Options = Options {},
+  peaks: List<Peak>,
+  noises: List<F64>,
+
+  // What `separate` is told. The way adds the noise to the options.
+  direction: Direction,
+  way: Way = :estimated,
   empty: List<Stretch> = [],
+  options: Options = Options {},
 }
 
 // The positions 0, 1, … `last`.
 pub fn up_to(last: Size) -> List<F64> { List.filled_by(last + 1, at => F64(at)) }
 
+// It has no noise yet. Downward peaks are dips in the same floor.
 pub fn Scene.new(
   positions: [F64],
   floor_at: fn(F64) -> F64,
-  take peaks: List<(Peak, F64)>,
+  peaks: [Peak] = [],
+  direction: Direction = :up,
 ) -> Scene {
-  Scene { positions: copy positions, floor: positions.map(x => floor_at(x)), peaks }
+  floor = positions.map(x => floor_at(x))
+  sign = if direction == :up { 1.0 } else { -1.0 }
+  values =
+    List.filled_by(floor.size, at => floor[at] + sign * peaks.sum(peak => peak.at(positions[at])))
+  Scene { positions, values, floor, peaks, noises: List.filled(floor.size, 0.0), direction }
 }
 
-// Adds normal noise of 1, or with no seed adds none and gives the noise as 1. If it's turned, the
-// samples are in reverse order and the peaks point down.
-pub fn Scene.separated(self, seed: Int?, is_turned: Bool) -> Separation {
-  var rng = random.new(seed else 0), options = @options
-  if seed is none { options.noise = 1.0 }
-  values = List.filled_by(@positions.size, at => {
-    noise = if seed is none { 0.0 } else { rng.normal() }
-    @floor[at] + @peaks.sum(((peak, _)) => peak.at(@positions[at])) + noise
-  })
+pub fn sampled(positions: [F64], drift: Drift, peaks: [Peak], noise: F64, seed: Int = 0) -> Scene {
+  Scene.new(positions, x => drift.at(x), peaks).noisy(noise, seed)
+}
 
-  if not is_turned {
-    return separate(Trace.new(@positions, values), :up, :fraction(0.1), @empty, options)
+// Its positions are 0 to 1000, and equal its indexes.
+pub fn spectrum(drift: Drift, peaks: [Peak], noise: F64, seed: Int = 0) -> Scene {
+  sampled(up_to(1000), drift, peaks, noise, seed)
+}
+
+// Changes each value, given its position and the value. `floor` and `peaks` stay as they were.
+pub fn Scene.altered(take self, change: fn(F64, F64) -> F64) -> Scene {
+  for at in 0..@values.size { @values[at] = change(@positions[at], @values[at]) }
+  self
+}
+
+// Adds normal noise with this standard deviation.
+pub fn Scene.noisy(take self, noise: F64, seed: Int) -> Scene {
+  var rng = random.new(seed)
+  @noisy_by(edit rng, _ => noise)
+}
+
+// The same, with a standard deviation for each position.
+pub fn Scene.noisy_by(take self, edit rng: random.Rng, noise_at: fn(F64) -> F64) -> Scene {
+  @noises = @positions.map(x => noise_at(x))
+  for at in 0..@values.size { @values[at] += @noises[at] * rng.normal() }
+  self
+}
+
+// Takes each value as a mean, and draws a count from it.
+pub fn Scene.counted(take self, edit rng: random.Rng) -> Scene {
+  @noises = @floor.map(mean => mean.sqrt())
+  @values = @values.map(mean => draw_count(edit rng, mean))
+  self
+}
+
+// Turns it upside down, or puts its samples in reverse order, or both.
+pub fn Scene.turned(take self, is_upside_down: Bool, is_reversed: Bool = false) -> Scene {
+  if is_upside_down {
+    @values = @values.map(y => -y)
+    @floor = @floor.map(y => -y)
+    @direction = if @direction == :up { :down } else { :up }
   }
 
-  turned = Trace.new(@positions.reversed(), values.reversed().map(value => -value))
-  separate(turned, :down, :fraction(0.1), @empty, options)
+  if is_reversed {
+    @positions.reverse()
+    @values.reverse()
+    @floor.reverse()
+    @noises.reverse()
+  }
+
+  self
 }
 
-pub fn Scene.keeps_peaks(self, found: Separation) -> Bool {
-  @peaks.all(
-    ((peak, tolerance)) => found.regions.any(region => peak.is_measured_by(region, tolerance))
-  )
+// For an odd number, it's turned upside down.
+pub fn Scene.either_way(take self, number: Int) -> Scene { @turned(number % 2 == 1) }
+
+pub fn Scene.told(take self, way: Way) -> Scene { Scene { ..self, way } }
+pub fn Scene.declaring(take self, empty: [Stretch]) -> Scene { Scene { ..self, empty } }
+pub fn Scene.using(take self, take options: Options) -> Scene { Scene { ..self, options } }
+
+pub fn Scene.under(take self, method: Method) -> Scene {
+  @options.method = method
+  self
 }
 
-pub fn Scene.has_only_peaks(self, found: Separation) -> Bool {
-  @keeps_peaks(found) and found.regions.size == @peaks.size
+// Gives the noise as this figure, whatever was added.
+pub fn Scene.assuming_noise(take self, noise: F64) -> Scene {
+  @options.noise = noise
+  self
 }
 
-// Expects the right answer with no noise, and in 90 draws of 100, whichever way it's turned.
-pub fn Scene.expect_usually(self, is_right: fn(Separation) -> Bool) {
-  is_turned = each(false, true)
-  expect is_right(@separated(none, is_turned))
-  expect List.filled_by(100, seed => seed).count(seed => is_right(@separated(seed, is_turned)))
-    >= 90
+pub fn Scene.trace(self) -> Trace { Trace.new(@positions, @values) }
+
+// The margin is 10%.
+pub fn Scene.separated(self) -> Separation {
+  options = match @way {
+    :estimated => copy @options
+    :given => Options { ..@options, noise: @noises[0] }
+    :listed => Options { ..@options, varying_noise: :per_sample(@noises) }
+    :counted => Options { ..@options, varying_noise: :counts(Counts {}) }
+  }
+
+  found = separate(@trace(), @direction, :fraction(0.1), @empty, options)
+  if @way == :listed { expect found.local_noise == @noises }
+  found
 }

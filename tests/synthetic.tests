@@ -40,6 +40,13 @@ pub const sharp_peaks = [
   Peak { center: 800.0, width: 5.0, height: 40.0 },
 ]
 
+// Each has an area of 501.3, and the middle of the trace is left free.
+pub const three_peaks = [
+  Peak { center: 100.0, width: 4.0, height: 50.0 },
+  Peak { center: 250.0, width: 4.0, height: 50.0 },
+  Peak { center: 850.0, width: 4.0, height: 50.0 },
+]
+
 // Whether the region holds the peak, and has its area to within this fraction.
 pub fn Peak.is_measured_by(self, region: Region, tolerance: F64) -> Bool {
   min(region.from, region.to) <= @center <= max(region.from, region.to)

@@ -1,6 +1,7 @@
 // The level of one window makes no difference to the peaks in another.
 
 import random
+import ./judging { expect_usually, has_only }
 import ./scenes { Scene }
 import ./synthetic { Peak }
 
@@ -13,12 +14,12 @@ test "narrow windows at very different levels each keep their peak, and have no 
   set_time_limit(120s)
   (count, size, rise) = each((10, 50, 1000.0), (6, 200, 100.0))
   peaks = List.filled_by(count, number => {
-    (Peak { center: F64(1000 * number + size / 2), width: 3.0, height: 50.0 }, 0.1)
+    Peak { center: F64(1000 * number + size / 2), width: 3.0, height: 50.0 }
   })
 
   scene =
     Scene.new(axis(count, size, 1000.0), x => 100.0 + rise * (x / 1000.0).floor().powi(2), peaks)
-  scene.expect_usually(found => scene.has_only_peaks(found))
+  expect_usually(scene, found => has_only(found, peaks, 0.1))
 }
 
 // The peaks may be sharp or broad, and tall or low, and some windows have none. So this doesn't
@@ -36,14 +37,18 @@ test "raising each window by any amount leaves the regions as they were" {
       height: [0.0, 8.0, 30.0, 300.0][rng.below(4)],
     })
 
-    var level = Scene.new(axis(count, size, distance), _ => 0.0, peaks.map(peak => (peak, 0.1)))
-    level.options.noise = 1.0
     highest = 10.0.pow(1.0 + 5.0 * rng.float())
     levels = List.filled_by(count, _ => highest * rng.float())
-    raised = Scene { ..level, floor: List.filled_by(count * size, at => levels[at / size]) }
+    positions = axis(count, size, distance)
+    level = Scene.new(positions, _ => 0.0, peaks)
+    raised =
+      Scene.new(positions, x => levels[positions.partition_point(other => other < x) / size], peaks)
 
-    before = level.separated(seed, seed % 2 == 0).regions
-    after = raised.separated(seed, seed % 2 == 0).regions
+    is_turned = seed % 2 == 0
+    [before, after] = [level, raised].map(scene => {
+      scene.noisy(1.0, seed).told(:given).turned(is_turned, is_turned).separated().regions
+    }) else panic("there are two scenes")
+
     is_same = after.size == before.size and before.all(old_one => after.any(new_one => {
       new_one.start < old_one.end
         and old_one.start < new_one.end
