@@ -34,11 +34,18 @@ pub fn Scene.new(
   peaks: [Peak] = [],
   direction: Direction = :up,
 ) -> Scene {
-  floor = positions.map(x => floor_at(x))
-  sign = if direction == :up { 1.0 } else { -1.0 }
-  values =
-    List.filled_by(floor.size, at => floor[at] + sign * peaks.sum(peak => peak.at(positions[at])))
-  Scene { positions, values, floor, peaks, noises: List.filled(floor.size, 0.0), direction }
+  (floor, noises) = (positions.map(x => floor_at(x)), List.filled(positions.size, 0.0))
+  Scene { positions, values: [], floor, peaks: [], noises, direction }.with_peaks(peaks)
+}
+
+// Makes the values again, from the floor and these peaks alone.
+pub fn Scene.with_peaks(take self, peaks: [Peak]) -> Scene {
+  sign = if @direction == :up { 1.0 } else { -1.0 }
+  values = List.filled_by(
+    @floor.size,
+    at => @floor[at] + sign * peaks.sum(peak => peak.at(@positions[at])),
+  )
+  Scene { ..self, values, peaks }
 }
 
 pub fn sampled(positions: [F64], drift: Drift, peaks: [Peak], noise: F64, seed: Int = 0) -> Scene {
@@ -111,6 +118,9 @@ pub fn Scene.assuming_noise(take self, noise: F64) -> Scene {
   @options.noise = noise
   self
 }
+
+// The first sample at this position or beyond it, on a rising axis.
+pub fn Scene.index_of(self, x: F64) -> Size { @positions.partition_point(other => other < x) }
 
 pub fn Scene.trace(self) -> Trace { Trace.new(@positions, @values) }
 

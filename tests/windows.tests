@@ -41,8 +41,7 @@ test "raising each window by any amount leaves the regions as they were" {
     levels = List.filled_by(count, _ => highest * rng.float())
     positions = axis(count, size, distance)
     level = Scene.new(positions, _ => 0.0, peaks)
-    raised =
-      Scene.new(positions, x => levels[positions.partition_point(other => other < x) / size], peaks)
+    raised = Scene.new(positions, x => levels[level.index_of(x) / size], peaks)
 
     is_turned = seed % 2 == 0
     [before, after] = [level, raised].map(scene => {
