@@ -1,33 +1,22 @@
 // Compares the answers with the truth, on made-up traces of many kinds.
 
-import backdrop { Method, Options, Region, Separation, Stretch, Trace, separate }
+import backdrop { Method, Options, Stretch, Trace, separate }
 import random
-import ./synthetic { Drift, Peak, altered, sampled, separate_either_way, sharp_peaks, spectrum }
-
-fn run(trace: Trace, options: Options = Options {}) -> Separation {
-  separate(trace, :up, :fraction(0.1), options: options)
-}
-
-fn region_of(found: Separation, peak: Peak) -> Region {
-  found.regions.first_where(
-    region => min(region.from, region.to) <= peak.center <= max(region.from, region.to)
-  ) else panic("the peak at {peak.center} wasn't found")
-}
-
-// How far an area is from the truth, as a fraction.
-fn error(area: F64, peak: Peak) -> F64 { (area / peak.area() - 1.0).abs() }
+import ./judging { area_error, expect_region }
+import ./scenes { Scene, sampled, spectrum, up_to }
+import ./synthetic { Drift, Peak, sharp_peaks, thirty_peaks }
 
 test "noise and drift alone give no regions" {
   noise = each(0.0, 0.1, 1.0, 10.0)
-  found = run(spectrum(each(Drift.all), [], noise, each(0..4)))
+  found = spectrum(each(Drift.all), [], noise, each(0..4)).separated()
   expect found.regions.is_empty()
   expect found.noise.is_near(noise, 0.15 * noise + 0.001)
 }
 
 test "sharp peaks keep their areas on any drift" {
-  found = run(spectrum(each(Drift.all), sharp_peaks, each(0.1, 1.0), each(0..4)))
+  found = spectrum(each(Drift.all), sharp_peaks, each(0.1, 1.0), each(0..4)).separated()
   expect found.regions.size == 3
-  for peak in sharp_peaks { expect error(region_of(found, peak).area, peak) < 0.05 }
+  for peak in sharp_peaks { expect area_error(found, peak) < 0.05 }
 }
 
 // Near the top of an arch, what the floor had missed of the arch once counted as the peak's tails.
@@ -36,29 +25,29 @@ test "a small, sharp peak keeps its area wherever it is on the drift" {
   (drift, noise) = (each(Drift.all), each(0.0, 0.1))
   for number in 2..39 {
     peak = Peak { center: 25.0 * F64(number), width: 4.0, height: 20.0 }
-    expect error(region_of(run(spectrum(drift, [peak], noise, number)), peak).area, peak) < 0.03
+    expect area_error(spectrum(drift, [peak], noise, number).separated(), peak) < 0.03
   }
 }
 
 test "on a straight background the methods agree, so nothing is flagged" {
-  found =
-    run(spectrum(each(Drift.level, Drift.slope), sharp_peaks, each(0.0, 0.1, 1.0), each(0..4)))
+  found = spectrum(each(Drift.level, Drift.slope), sharp_peaks, each(0.0, 0.1, 1.0), each(0..4))
+    .separated()
   expect found.regions.size == 3 and not found.regions.any(region => region.is_uncertain)
 }
 
 test "a peak as broad as the widest keeps its area under every method" {
   peak = Peak { center: 550.0, width: 33.0, height: 50.0 }
-  found = run(spectrum(each(Drift.all), [peak], each(0.0, 0.1, 1.0), each(0..2)))
+  found = spectrum(each(Drift.all), [peak], each(0.0, 0.1, 1.0), each(0..2)).separated()
   for method in Method.all {
-    expect error(region_of(found, peak).areas.under(method), peak) < 0.1
+    expect peak.error_of(expect_region(found, peak).areas.under(method)) < 0.1
   }
 }
 
 test "a broad peak that's no higher than the noise is kept out of the background" {
   peak = Peak { center: 500.0, width: 25.0, height: 1.0 }
   positions = List.filled_by(20_001, at => F64(at) / 20.0)
-  found = run(sampled(positions, each(Drift.level, Drift.slope), [peak], 1.0, each(0..3)))
-  expect error(region_of(found, peak).area, peak) < 0.25
+  found = sampled(positions, each(Drift.level, Drift.slope), [peak], 1.0, each(0..3)).separated()
+  expect area_error(found, peak) < 0.25
 }
 
 // Under a broad peak, the floor passes a little below an arch's top and above its hollow flank. A
@@ -76,53 +65,46 @@ test "a broad, low peak is found on any drift, but its area is less sure on a be
   noise = each(0.0, 0.1)
   for number in 10..=30 {
     peak = Peak { center: 25.0 * F64(number), width: 25.0, height: 5.0 }
-    found = run(spectrum(drift, [peak], noise, number))
-    expect least < region_of(found, peak).area / peak.area() < most
+    found = spectrum(drift, [peak], noise, number).separated()
+    expect least < expect_region(found, peak).area / peak.area() < most
   }
 }
 
 test "widest_peak decides whether a hump is a peak or background" {
   hump = Peak { center: 500.0, width: 80.0, height: 40.0 }
-  trace = spectrum(:slope, [hump], 1.0, each(0..4))
-  expect error(region_of(run(trace, Options { widest_peak: 500.0 }), hump).area, hump) < 0.1
-  expect run(trace, Options { widest_peak: 40.0 }).regions.is_empty()
+  scene = spectrum(:slope, [hump], 1.0, each(0..4))
+  expect area_error(scene.using(Options { widest_peak: 500.0 }).separated(), hump) < 0.1
+  expect scene.using(Options { widest_peak: 40.0 }).separated().regions.is_empty()
 }
 
 test "a hump that could be either is flagged, and a sharp peak beside it isn't" {
   hump = Peak { center: 600.0, width: 55.0, height: 40.0 }
-  found = run(spectrum(:slope, [sharp_peaks[0], hump], 1.0, each(0..4)))
-  expect region_of(found, hump).is_uncertain and not region_of(found, sharp_peaks[0]).is_uncertain
+  found = spectrum(:slope, [sharp_peaks[0], hump], 1.0, each(0..4)).separated()
+  expect expect_region(found, hump).is_uncertain
+    and not expect_region(found, sharp_peaks[0]).is_uncertain
 }
 
 test "thirty crowded peaks are told apart" {
-  peaks = List.filled_by(30, n => Peak {
-    center: 40.0 + 31.0 * F64(n),
-    width: 3.0,
-    height: F64(40 + n * 37 % 60),
-  })
-
-  found = run(spectrum(each(Drift.all), peaks, 1.0, each(0..5)))
+  peaks = thirty_peaks()
+  found = spectrum(each(Drift.all), peaks, 1.0, each(0..5)).separated()
   expect found.regions.size == 30
-  for peak in peaks { expect error(region_of(found, peak).area, peak) < 0.1 }
+  for peak in peaks { expect area_error(found, peak) < 0.1 }
 }
 
 test "areas don't depend on the axis being even, rising or unbroken" {
   var rng = random.new(each(0..4))
   uneven = List.filled_by(2000, _ => 1000.0 * rng.float().powi(2)).sorted_by(x => x)
-  broken = List.filled_by(1001, at => F64(at)).filter(x => not 260.0 < x < 440.0)
-  found = run(sampled(each(uneven, uneven.reversed(), broken), :decay, sharp_peaks, 0.5))
+  broken = up_to(1000).filter(x => not 260.0 < x < 440.0)
+  found = sampled(each(uneven, uneven.reversed(), broken), :decay, sharp_peaks, 0.5).separated()
   expect found.regions.size == 3
-  for peak in sharp_peaks { expect error(region_of(found, peak).area, peak) < 0.05 }
+  for peak in sharp_peaks { expect area_error(found, peak) < 0.05 }
 }
 
 test "the units of the axis and of the values don't matter" {
-  trace = spectrum(:wave, sharp_peaks, 1.0)
+  scene = spectrum(:wave, sharp_peaks, 1.0)
   (stretch, gain) = (each(1e-100, 1e100), each(1e-100, 1e100))
-  moved = Trace.new(
-    trace.positions.map(x => (x + 1e6) * stretch),
-    trace.values.map(y => (y - 1e6) * gain),
-  )
-  (plain, scaled) = (run(trace), run(moved))
+  moved = Scene { ..scene, positions: scene.positions.map(x => (x + 1e6) * stretch) }
+  (plain, scaled) = (scene.separated(), moved.altered((_, y) => (y - 1e6) * gain).separated())
   expect scaled.labels == plain.labels
   for at, region in plain.regions {
     expect (scaled.regions[at].area / stretch / gain / region.area).is_near(1.0, 0.001)
@@ -130,15 +112,15 @@ test "the units of the axis and of the values don't matter" {
 }
 
 test "a digitizer's steps aren't peaks" {
-  trace = spectrum(each(Drift.all), sharp_peaks, each(0.0, 0.2))
-  expect run(Trace.from_values(trace.values.map(y => y.round()))).regions.size == 3
+  scene = spectrum(each(Drift.all), sharp_peaks, each(0.0, 0.2))
+  expect scene.altered((_, y) => y.round()).separated().regions.size == 3
 }
 
 test "declaring a bump empty brings every method's background up to it" {
   bump = Peak { center: 500.0, width: 30.0, height: 20.0 }
-  options = Options { method: each(Method.all) }
   empty = [Stretch { from: 400.0, to: 600.0 }]
-  found = separate(spectrum(:slope, [sharp_peaks[0], bump], 0.2), :up, :area(1.0), empty, options)
+  scene = spectrum(:slope, [sharp_peaks[0], bump], 0.2).declaring(empty)
+  found = scene.with_margin(:area(1.0)).under(each(Method.all)).separated()
   expect found.regions.size == 1
   expect found.corrected[400..601].all(y => y.abs() < 1.0)
 }
@@ -146,42 +128,42 @@ test "declaring a bump empty brings every method's background up to it" {
 test "noise that the instrument has filtered isn't peaks" {
   (values, length) = (spectrum(each(Drift.all), sharp_peaks, 1.0, each(0..3)).values, each(3, 9))
   filtered = List.filled_by(990, at => values[at..at + length].sum() / F64(length))
-  expect run(Trace.from_values(filtered)).regions.size == 3
+  expect separate(Trace.from_values(filtered), :up, :fraction(0.1)).regions.size == 3
 }
 
 // Some of these once ended on a pass that had lost the floor, and so reported nothing.
 test "a clean, finely sampled trace keeps its peaks under every method" {
   peaks = [sharp_peaks[0], Peak { center: 550.0, width: 30.0, height: 30.0 }]
   positions = List.filled_by(10_001, at => F64(at) / 10.0)
-  found = run(sampled(positions, each(Drift.all), peaks, 0.0), Options { method: each(Method.all) })
-  for peak in peaks { expect error(region_of(found, peak).area, peak) < 0.15 }
+  found = sampled(positions, each(Drift.all), peaks, 0.0).under(each(Method.all)).separated()
+  for peak in peaks { expect area_error(found, peak) < 0.15 }
 }
 
 test "a region that's only an artifact of the chosen method is flagged" {
-  options = Options { method: each(Method.all) }
-  found = run(spectrum(each(Drift.all), [], each(0.1, 1.0), each(0..5)), options)
+  found =
+    spectrum(each(Drift.all), [], each(0.1, 1.0), each(0..5)).under(each(Method.all)).separated()
   expect found.regions.all(region => region.is_uncertain)
 }
 
 test "an artifact in an empty stretch doesn't disturb the peaks outside it" {
   artifact = Peak { center: 350.0, width: 4.0, height: each(-1000.0, 1000.0) }
-  trace = spectrum(:slope, sharp_peaks + [artifact], 1.0)
+  scene = spectrum(:slope, sharp_peaks + [artifact], 1.0)
   empty = [Stretch { from: 310.0, to: 390.0 }]
-  found = separate(trace, :up, :area(1.0), empty, Options { method: each(Method.all) })
-  for peak in sharp_peaks { expect error(region_of(found, peak).area, peak) < 0.05 }
+  found = scene.declaring(empty).with_margin(:area(1.0)).under(each(Method.all)).separated()
+  for peak in sharp_peaks { expect area_error(found, peak) < 0.05 }
 }
 
 test "a dip that wasn't declared doesn't hide the peaks far from it" {
   (depth, method) = (each(100.0, 1000.0), each(Method.all))
   dip = Peak { center: 350.0, width: 4.0, height: -depth }
-  found = run(spectrum(:slope, sharp_peaks + [dip], 1.0, each(0..6)), Options { method })
+  found = spectrum(:slope, sharp_peaks + [dip], 1.0, each(0..6)).under(method).separated()
   far = sharp_peaks[2]
-  region = region_of(found, far)
-  expect error(region.areas.asymmetric_smoothing, far) < 0.05
+  region = expect_region(found, far)
+  expect far.error_of(region.areas.asymmetric_smoothing) < 0.05
   if method != :convex_hull {
-    expect error(region.area, far) < 0.05
+    expect far.error_of(region.area) < 0.05
   } else if depth == 100.0 {
-    expect error(region.area, far) < 0.1
+    expect far.error_of(region.area) < 0.1
   } else {
     // A deep dip drags a hull's trend down a long way, and the flag has to say so.
     expect region.is_uncertain and 0.9 < region.area / far.area() < 5.0
@@ -193,24 +175,24 @@ test "a dip that wasn't declared doesn't hide the peaks far from it" {
 
 test "in an empty stretch, the background is much smoother than the noise" {
   empty = [Stretch { from: 250.0, to: 450.0 }]
-  options = Options { method: each(Method.all) }
-  found = separate(spectrum(:slope, sharp_peaks, 1.0, each(0..4)), :up, :area(1.0), empty, options)
+  scene = spectrum(:slope, sharp_peaks, 1.0, each(0..4)).declaring(empty)
+  found = scene.with_margin(:area(1.0)).under(each(Method.all)).separated()
   for at in 260..440 {
     expect found.background[at].is_near(Drift.slope.at(F64(at)), 0.5)
   }
 }
 
 test "a dead sample leaves the regions as they would be without it" {
-  trace = spectrum(each(Drift.all), sharp_peaks, 1.0)
-  var values = copy trace.values
-  values[each(0, 350, 1000)] -= each(50.0, 5000.0)
+  scene = spectrum(each(Drift.all), sharp_peaks, 1.0)
+  var dropped = copy scene
+  dropped.values[each(0, 350, 1000)] -= each(50.0, 5000.0)
   options = Options { method: each(Method.all), widest_peak: each(60.0, 200.0) }
-  (healthy, damaged) = (run(trace, options), run(Trace.from_values(values), options))
+  (healthy, damaged) = (scene.using(options).separated(), dropped.using(options).separated())
   expect damaged.regions.size == healthy.regions.size
 
   // An envelope rests on the lowest cells, so losing any one sample can move it by the noise.
   for peak in sharp_peaks {
-    expect error(region_of(damaged, peak).areas.asymmetric_smoothing, peak) < 0.05
+    expect peak.error_of(expect_region(damaged, peak).areas.asymmetric_smoothing) < 0.05
   }
 }
 
@@ -218,9 +200,9 @@ test "a dead sample leaves the regions as they would be without it" {
 // About one trace in a thousand, such as seed 6, still gets a sliver of a region there.
 test "the floor doesn't sink away from the steep start of a decay" {
   seed = each(0..40)
-  var values = copy spectrum(:decay, sharp_peaks, 1.0, seed).values
-  values[0] -= each(0.0, 3.0, 50.0)
-  found = run(Trace.from_values(values))
+  var scene = spectrum(:decay, sharp_peaks, 1.0, seed)
+  scene.values[0] -= each(0.0, 3.0, 50.0)
+  found = scene.separated()
   expect found.background[0].is_near(100.0, 3.0)
   for region in found.regions.filter(region => region.from < 150.0) {
     expect seed == 6 and region.is_uncertain and region.area < 30.0
@@ -229,20 +211,19 @@ test "the floor doesn't sink away from the steep start of a decay" {
 
 test "a whole peak close to an end keeps its area" {
   peak = Peak { center: each(16.0, 984.0), width: 4.0, height: 60.0 }
-  found = run(spectrum(each(Drift.all), [peak], each(0.1, 1.0), each(0..3)))
-  expect error(region_of(found, peak).area, peak) < 0.1
+  found = spectrum(each(Drift.all), [peak], each(0.1, 1.0), each(0..3)).separated()
+  expect area_error(found, peak) < 0.1
 }
 
 test "a flat-topped peak close to an end keeps its area" {
-  trace =
-    altered(spectrum(:slope, [], 0.0), (x, y) => if 20.0 <= x < 120.0 { y + 100.0 } else { y })
-  expect run(trace).regions is [region] and region.area.is_near(10_000.0, 10.0)
+  scene = spectrum(:slope, [], 0.0).altered((x, y) => if 20.0 <= x < 120.0 { y + 100.0 } else { y })
+  expect scene.separated().regions is [region] and region.area.is_near(10_000.0, 10.0)
 }
 
 test "a dead sample that holds a vast marker doesn't hide the peaks" {
-  var values = copy spectrum(:slope, sharp_peaks, 1.0).values
-  values[350] = -9.9e37
-  found = run(Trace.from_values(values))
+  var scene = spectrum(:slope, sharp_peaks, 1.0)
+  scene.values[350] = -9.9e37
+  found = scene.separated()
   expect found.noise.is_near(1.0, 0.1)
   expect found.regions.size == 3
 }
@@ -252,15 +233,14 @@ test "how deep a dead sample is makes no difference to the background or the reg
   method = each(Method.all)
   for seed in 0..30 {
     var rng = random.new(seed)
-    trace = spectrum(Drift.all[seed % 5], sharp_peaks, [0.0, 0.1, 1.0][seed % 3], seed)
+    scene = spectrum(Drift.all[seed % 5], sharp_peaks, [0.0, 0.1, 1.0][seed % 3], seed)
     dead = F64([0, 1000, 300 + rng.below(100), 600 + rng.below(100)][rng.below(4)])
     [shallow, deep] = [1e3, 10.0.pow(4.0 + 300.0 * rng.float().powi(3))].map(depth => {
-      separate_either_way(
-        altered(trace, (x, y) => if x == dead { -depth } else { y }),
-        [],
-        method,
-        seed,
-      )
+      scene
+        .altered((x, y) => if x == dead { -depth } else { y })
+        .under(method)
+        .either_way(seed)
+        .separated()
     }) else panic("there are two depths")
 
     expect deep.noise == shallow.noise and deep.background == shallow.background
@@ -271,8 +251,8 @@ test "how deep a dead sample is makes no difference to the background or the reg
 test "a peak whose foot is at a break in the axis keeps its area" {
   positions = List.filled_by(1001, at => F64(if at <= 500 { at } else { at + 10_000 }))
   peak = Peak { center: 490.0, width: 4.0, height: 20.0 }
-  found = run(sampled(positions, :level, [peak], 0.0), Options { widest_peak: 100.0 })
-  expect region_of(found, peak).area.is_near(peak.area(), 5.0)
+  found = sampled(positions, :level, [peak], 0.0).using(Options { widest_peak: 100.0 }).separated()
+  expect expect_region(found, peak).area.is_near(peak.area(), 5.0)
 }
 
 test "however long a break is, a peak beside it has only the area that was sampled" {
@@ -287,11 +267,13 @@ test "however long a break is, a peak beside it has only the area that was sampl
     clearance = 9.0 + 10.0 * rng.float()
     center = if rng.chance(0.5) { 500.0 - clearance } else { 501.0 + gap + clearance }
     peak = Peak { center, width: 4.0, height: 50.0 }
-    trace = sampled(positions, :level, [peak], [0.0, 0.1, 1.0][seed % 3], seed)
-    found = run(trace, Options { method, widest_peak: 100.0 })
+    scene = sampled(positions, :level, [peak], [0.0, 0.1, 1.0][seed % 3], seed)
+    found = scene.using(Options { method, widest_peak: 100.0 }).separated()
 
     // An envelope loses the base of a peak that's cut off, as it does at an end of the trace.
     is_cut_off = method != :asymmetric_smoothing and clearance < 3.0 * peak.width
-    expect (if is_cut_off { 0.8 } else { 0.9 }) < region_of(found, peak).area / peak.area() < 1.1
+    expect (if is_cut_off { 0.8 } else { 0.9 })
+      < expect_region(found, peak).area / peak.area()
+      < 1.1
   }
 }

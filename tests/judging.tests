@@ -13,6 +13,16 @@ pub fn region_of(found: Separation, peak: Peak) -> Region? {
   found.regions.first_where(region => peak.is_measured_by(region, any_area))
 }
 
+// The same, for a peak that has to have one.
+pub fn expect_region(found: Separation, peak: Peak) -> Region {
+  region_of(found, peak) else panic("the peak at {peak.center} wasn't found")
+}
+
+// How far the area of that region is from the truth, as a fraction.
+pub fn area_error(found: Separation, peak: Peak) -> F64 {
+  peak.error_of(expect_region(found, peak).area)
+}
+
 // The regions that hold none of the peaks.
 pub fn other_regions(found: Separation, peaks: [Peak]) -> List<Region> {
   found.regions.filter(region => not peaks.any(peak => peak.is_measured_by(region, any_area)))

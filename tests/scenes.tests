@@ -1,7 +1,7 @@
 // The one way to make up a trace and separate it. Start from a clean Scene, add noise, say what
 // `separate` is told, and call `separated`. judging.tests compares the answer with the truth.
 
-import backdrop { Counts, Direction, Method, Options, Separation, Stretch, Trace, separate }
+import backdrop { Counts, Direction, Margin, Method, Options, Separation, Stretch, Trace, separate }
 import random
 import ./synthetic { Drift, Peak, draw_count }
 
@@ -19,6 +19,7 @@ pub data Scene {
 
   // What `separate` is told. The way adds the noise to the options.
   direction: Direction,
+  margin: Margin = :fraction(0.1),
   way: Way = :estimated,
   empty: List<Stretch> = [],
   options: Options = Options {},
@@ -105,6 +106,7 @@ pub fn Scene.turned(take self, is_upside_down: Bool, is_reversed: Bool = false) 
 pub fn Scene.either_way(take self, number: Int) -> Scene { @turned(number % 2 == 1) }
 
 pub fn Scene.told(take self, way: Way) -> Scene { Scene { ..self, way } }
+pub fn Scene.with_margin(take self, margin: Margin) -> Scene { Scene { ..self, margin } }
 pub fn Scene.declaring(take self, empty: [Stretch]) -> Scene { Scene { ..self, empty } }
 pub fn Scene.using(take self, take options: Options) -> Scene { Scene { ..self, options } }
 
@@ -124,7 +126,6 @@ pub fn Scene.index_of(self, x: F64) -> Size { @positions.partition_point(other =
 
 pub fn Scene.trace(self) -> Trace { Trace.new(@positions, @values) }
 
-// The margin is 10%.
 pub fn Scene.separated(self) -> Separation {
   options = match @way {
     :estimated => copy @options
@@ -133,7 +134,7 @@ pub fn Scene.separated(self) -> Separation {
     :counted => Options { ..@options, varying_noise: :counts(Counts {}) }
   }
 
-  found = separate(@trace(), @direction, :fraction(0.1), @empty, options)
+  found = separate(@trace(), @direction, @margin, @empty, options)
   if @way == :listed { expect found.local_noise == @noises }
   found
 }

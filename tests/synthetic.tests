@@ -47,10 +47,22 @@ pub const three_peaks = [
   Peak { center: 850.0, width: 4.0, height: 50.0 },
 ]
 
+// Thirty sharp peaks of many heights, with little floor between them.
+pub fn thirty_peaks() -> List<Peak> {
+  List.filled_by(30, n => Peak {
+    center: 40.0 + 31.0 * F64(n),
+    width: 3.0,
+    height: F64(40 + n * 37 % 60),
+  })
+}
+
+// How far an area is from the truth, as a fraction.
+pub fn Peak.error_of(self, area: F64) -> F64 { (area / @area() - 1.0).abs() }
+
 // Whether the region holds the peak, and has its area to within this fraction.
 pub fn Peak.is_measured_by(self, region: Region, tolerance: F64) -> Bool {
   min(region.from, region.to) <= @center <= max(region.from, region.to)
-    and (region.area / @area() - 1.0).abs() <= tolerance
+    and @error_of(region.area) <= tolerance
 }
 
 // The most that an answer may be wrong by, where a test allows a few to be wrong. No peak is lost
