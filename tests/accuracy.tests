@@ -1,6 +1,6 @@
 // Compares the answers with the truth, on made-up traces of many kinds.
 
-import backdrop { Method, Options, Stretch, Trace, separate }
+import backdrop { Method, Options, Trace, separate }
 import random
 import ./judging { area_error, expect_region }
 import ./scenes { Scene, sampled, spectrum, up_to }
@@ -116,15 +116,6 @@ test "a digitizer's steps aren't peaks" {
   expect scene.altered((_, y) => y.round()).separated().regions.size == 3
 }
 
-test "declaring a bump empty brings every method's background up to it" {
-  bump = Peak { center: 500.0, width: 30.0, height: 20.0 }
-  empty = [Stretch { from: 400.0, to: 600.0 }]
-  scene = spectrum(:slope, [sharp_peaks[0], bump], 0.2).declaring(empty)
-  found = scene.with_margin(:area(1.0)).under(each(Method.all)).separated()
-  expect found.regions.size == 1
-  expect found.corrected[400..601].all(y => y.abs() < 1.0)
-}
-
 test "noise that the instrument has filtered isn't peaks" {
   (values, length) = (spectrum(each(Drift.all), sharp_peaks, 1.0, each(0..3)).values, each(3, 9))
   filtered = List.filled_by(990, at => values[at..at + length].sum() / F64(length))
@@ -145,14 +136,6 @@ test "a region that's only an artifact of the chosen method is flagged" {
   expect found.regions.all(region => region.is_uncertain)
 }
 
-test "an artifact in an empty stretch doesn't disturb the peaks outside it" {
-  artifact = Peak { center: 350.0, width: 4.0, height: each(-1000.0, 1000.0) }
-  scene = spectrum(:slope, sharp_peaks + [artifact], 1.0)
-  empty = [Stretch { from: 310.0, to: 390.0 }]
-  found = scene.declaring(empty).with_margin(:area(1.0)).under(each(Method.all)).separated()
-  for peak in sharp_peaks { expect area_error(found, peak) < 0.05 }
-}
-
 test "a dip that wasn't declared doesn't hide the peaks far from it" {
   (depth, method) = (each(100.0, 1000.0), each(Method.all))
   dip = Peak { center: 350.0, width: 4.0, height: -depth }
@@ -171,15 +154,6 @@ test "a dip that wasn't declared doesn't hide the peaks far from it" {
 
   // Every floor is dragged down beside the dip, so no area there may pass for certain.
   expect found.regions.all(other => other == region or other.is_uncertain)
-}
-
-test "in an empty stretch, the background is much smoother than the noise" {
-  empty = [Stretch { from: 250.0, to: 450.0 }]
-  scene = spectrum(:slope, sharp_peaks, 1.0, each(0..4)).declaring(empty)
-  found = scene.with_margin(:area(1.0)).under(each(Method.all)).separated()
-  for at in 260..440 {
-    expect found.background[at].is_near(Drift.slope.at(F64(at)), 0.5)
-  }
 }
 
 test "a dead sample leaves the regions as they would be without it" {

@@ -1,11 +1,16 @@
-// Worked cases of empty stretches, under every method and in both directions.
+// Empty stretches, under every method and in both directions.
 
-import backdrop { Method, Separation, Stretch, Trace }
-import ./synthetic { Peak, altered, expect_nearly_right, sampled, separate_either_way, spectrum }
+import backdrop { Method, Separation, Stretch }
+import ./judging { area_error, expect_nearly_right, has_only }
+import ./scenes { Scene, sampled, spectrum, up_to }
+import ./synthetic { Drift, Peak, sharp_peaks }
 
 // The answers for 100 draws of the noise. A test may let five be wrong, but none be far off.
-fn answers(method: Method, draw: fn(Int) -> Trace, empty: [Stretch]) -> List<Separation> {
-  List.filled_by(100, seed => separate_either_way(draw(seed), empty, method, seed))
+fn answers(method: Method, draw: fn(Int) -> Scene, empty: [Stretch]) -> List<Separation> {
+  List.filled_by(
+    100,
+    seed => draw(seed).declaring(empty).under(method).either_way(seed).separated(),
+  )
 }
 
 test "a front or a dip that's declared empty doesn't hide a peak" {
@@ -14,7 +19,7 @@ test "a front or a dip that's declared empty doesn't hide a peak" {
   peak = Peak { center: 700.0, width: 4.0, height: 10.0 }
   empty = [Stretch { from: 70.0, to: 130.0 }]
   all = answers(each(Method.all), seed => spectrum(:slope, [front, peak], 0.5, seed), empty)
-  expect all.count(found => found.regions is [region] and peak.is_measured_by(region, 0.1)) >= 95
+  expect all.count(found => has_only(found, [peak], 0.1)) >= 95
   for found in all {
     expect 0.3 <= found.noise <= 0.8
     expect_nearly_right(found, [peak], 0.15, 0.0)
@@ -36,8 +41,8 @@ test "a quiet stretch gives the noise of a crowded trace" {
 
 // In this draw, one block of the stretch is by chance a third as noisy as all the others.
 test "a lull in a quiet stretch doesn't make the rest of it count as loud" {
-  trace = spectrum(:level, crowd(), 0.5, 32)
-  expect separate_either_way(trace, [quiet_start], :asymmetric_smoothing, 0).noise.is_near(0.5, 0.1)
+  scene = spectrum(:level, crowd(), 0.5, 32)
+  expect scene.declaring([quiet_start]).separated().noise.is_near(0.5, 0.1)
 }
 
 const four_stretches = [
@@ -50,8 +55,11 @@ const four_stretches = [
 const two_stretches = [Stretch { from: 150.0, to: 160.0 }, Stretch { from: 240.0, to: 250.0 }]
 
 test "bare stretches on a clean wave make no regions" {
-  found =
-    separate_either_way(spectrum(:wave, [], 0.0), four_stretches, each(Method.all), each(0, 1))
+  found = spectrum(:wave, [], 0.0)
+    .declaring(four_stretches)
+    .under(each(Method.all))
+    .either_way(each(0, 1))
+    .separated()
   expect found.regions.is_empty()
   expect found.corrected.all(value => value.abs() <= 0.3)
 }
@@ -63,7 +71,7 @@ test "bare stretches on a wave leave a peak its area" {
   all = answers(each(Method.all), seed => spectrum(:wave, [peak], 0.1, seed), empty)
   for found in all { expect_nearly_right(found, [peak], 0.1, 0.0) }
   count = all.count(found => {
-    found.regions is [region] and peak.is_measured_by(region, 0.05) and not region.is_uncertain
+    has_only(found, [peak], 0.05) and not found.regions[0].is_uncertain
   })
 
   expect count >= 95
@@ -74,11 +82,8 @@ test "a step that's declared empty leaves a peak beyond it its area" {
   peak = Peak { center: 800.0, width: 5.0, height: 40.0 }
   all = answers(
     each(Method.all),
-    seed => altered(spectrum(:slope, [peak], 1.0, seed), (x, y) => if x > 650.0 {
-      y + 30.0
-    } else {
-      y
-    }),
+    seed => spectrum(:slope, [peak], 1.0, seed)
+      .altered((x, y) => if x > 650.0 { y + 30.0 } else { y }),
     [Stretch { from: 640.0, to: 660.0 }],
   )
 
@@ -87,7 +92,7 @@ test "a step that's declared empty leaves a peak beyond it its area" {
 
 test "single positions that are declared empty don't turn noise into regions" {
   set_time_limit(120s)
-  positions = List.filled_by(5001, at => F64(at))
+  positions = up_to(5000)
   empty = [500.0, 1500.0, 3500.0, 4500.0].map(x => Stretch { from: x, to: x })
   method = each(Method.all)
   all = answers(method, seed => sampled(positions, :level, [], 1.0, seed), empty)
@@ -101,12 +106,15 @@ test "single positions that are declared empty don't turn noise into regions" {
 test "the background follows a bump, a dip or a step in a stretch, and leaves the noise" {
   (height, is_step) = (each(-3000.0, -20.0, 20.0, 3000.0), each(true, false))
   bump = Peak { center: 350.0, width: 4.0, height }
-  trace = altered(spectrum(:wave, [], 0.5), (x, y) => {
+  scene = spectrum(:wave, [], 0.5).altered((x, y) => {
     y + if not is_step { bump.at(x) } else if x > 350.0 { height } else { 0.0 }
   })
 
   empty = [Stretch { from: 290.0, to: 410.0 }]
-  corrected = separate_either_way(trace, empty, each(Method.all), each(0, 1)).corrected[290..411]
+  corrected = scene.declaring(empty)
+    .under(each(Method.all))
+    .either_way(each(0, 1))
+    .separated().corrected[290..411]
   expect corrected.all(value => value.abs() < 2.5)
   expect corrected.count(value => value.abs() > 0.25) > 30
 }
@@ -115,54 +123,85 @@ test "a front's tails outside its stretch aren't regions, but a peak on one is" 
   front = Peak { center: 100.0, width: 6.0, height: 3000.0 }
   rider = Peak { center: 122.0, width: 2.0, height: 200.0 }
   (empty, method, seed) = ([Stretch { from: 85.0, to: 115.0 }], each(Method.all), each(0..2))
-  alone = separate_either_way(spectrum(:slope, [front], 0.5, seed), empty, method, seed)
+  alone =
+    spectrum(:slope, [front], 0.5, seed).declaring(empty).under(method).either_way(seed).separated()
   expect alone.regions.is_empty() and alone.corrected.all(value => value.abs() < 2.5)
 
-  ridden = separate_either_way(spectrum(:slope, [front, rider], 0.5, seed), empty, method, seed)
+  ridden = spectrum(:slope, [front, rider], 0.5, seed)
+    .declaring(empty)
+    .under(method)
+    .either_way(seed)
+    .separated()
   expect ridden.regions is [region] and region.from < rider.center < region.to
 }
 
 test "declaring a spike on top of a peak leaves both halves of the peak" {
   peak = Peak { center: 500.0, width: 8.0, height: 100.0 }
-  trace = altered(spectrum(:slope, [peak], 0.5), (x, y) => if x == 500.0 { y + 500.0 } else { y })
-  found = separate_either_way(trace, [Stretch { from: 500.0, to: 500.0 }], each(Method.all), 0)
+  scene = spectrum(:slope, [peak], 0.5).altered((x, y) => if x == 500.0 { y + 500.0 } else { y })
+  found = scene.declaring([Stretch { from: 500.0, to: 500.0 }]).under(each(Method.all)).separated()
   expect found.regions is [left, right]
     and (left.area + right.area).is_near(peak.area() - peak.height, 50.0)
 }
 
 test "a peak with no feet keeps its area, with bare floor declared right up to it" {
-  trace = altered(spectrum(:slope, [], 0.5, each(0..3)), (x, y) => {
+  scene = spectrum(:slope, [], 0.5, each(0..3)).altered((x, y) => {
     if 500.0 <= x < 620.0 { y + 100.0 * ((500.0 - x) / 20.0).exp() } else { y }
   })
 
   both = [Stretch { from: 0.0, to: 499.0 }, Stretch { from: 620.0, to: 1000.0 }]
-  found = separate_either_way(trace, both[..each(1, 2)], each(Method.all), 0)
+  found = scene.declaring(both[..each(1, 2)]).under(each(Method.all)).separated()
   expect found.regions.any(region => region.from == 500.0 and region.area.is_near(2045.0, 60.0))
 }
 
 test "missing samples that are marked and declared empty don't hide the peaks" {
   peak = Peak { center: 500.0, width: 4.0, height: 20.0 }
   missing = List.filled_by(200, n => F64(5 * n + 2)).filter(x => (x - peak.center).abs() > 20.0)
-  trace = altered(spectrum(:slope, [peak], 1.0), (x, y) => if missing.has(x) { -9999.0 } else { y })
+  scene = spectrum(:slope, [peak], 1.0).altered((x, y) => if missing.has(x) { -9999.0 } else { y })
   empty = missing.map(x => Stretch { from: x, to: x })
-  found = separate_either_way(trace, empty, each(Method.all), 0)
+  found = scene.declaring(empty).under(each(Method.all)).separated()
   expect found.noise.is_near(1.0, 0.15)
   expect_nearly_right(found, [peak], 0.1, 0.0)
 }
 
 test "a good sample between two marked stretches keeps its own background" {
   empty = [Stretch { from: 300.0, to: 349.0 }, Stretch { from: 351.0, to: 400.0 }]
-  trace = altered(spectrum(:slope, [], 1.0), (x, y) => {
+  scene = spectrum(:slope, [], 1.0).altered((x, y) => {
     if empty.any(stretch => stretch.covers(x)) { 9999.0 } else { y }
   })
 
-  found = separate_either_way(trace, empty, each(Method.all), 0)
+  found = scene.declaring(empty).under(each(Method.all)).separated()
   expect found.corrected[350].abs() < 5.0 and found.dead_samples.is_empty()
 }
 
 test "a step is still seen in a short stretch, with bare positions declared close on both sides" {
   peak = Peak { center: 800.0, width: 5.0, height: 40.0 }
-  trace = altered(spectrum(:slope, [peak], 1.0), (x, y) => if x > 650.0 { y + 30.0 } else { y })
+  scene = spectrum(:slope, [peak], 1.0).altered((x, y) => if x > 650.0 { y + 30.0 } else { y })
   empty = [(643.0, 643.0), (648.0, 653.0), (658.0, 658.0)].map(((from, to)) => Stretch { from, to })
-  expect_nearly_right(separate_either_way(trace, empty, each(Method.all), 0), [peak], 0.1, 0.0)
+  expect_nearly_right(scene.declaring(empty).under(each(Method.all)).separated(), [peak], 0.1, 0.0)
+}
+
+test "declaring a bump empty brings every method's background up to it" {
+  bump = Peak { center: 500.0, width: 30.0, height: 20.0 }
+  empty = [Stretch { from: 400.0, to: 600.0 }]
+  scene = spectrum(:slope, [sharp_peaks[0], bump], 0.2).declaring(empty)
+  found = scene.with_margin(:area(1.0)).under(each(Method.all)).separated()
+  expect found.regions.size == 1
+  expect found.corrected[400..601].all(y => y.abs() < 1.0)
+}
+
+test "an artifact in an empty stretch doesn't disturb the peaks outside it" {
+  artifact = Peak { center: 350.0, width: 4.0, height: each(-1000.0, 1000.0) }
+  scene = spectrum(:slope, sharp_peaks + [artifact], 1.0)
+  empty = [Stretch { from: 310.0, to: 390.0 }]
+  found = scene.declaring(empty).with_margin(:area(1.0)).under(each(Method.all)).separated()
+  for peak in sharp_peaks { expect area_error(found, peak) < 0.05 }
+}
+
+test "in an empty stretch, the background is much smoother than the noise" {
+  empty = [Stretch { from: 250.0, to: 450.0 }]
+  scene = spectrum(:slope, sharp_peaks, 1.0, each(0..4)).declaring(empty)
+  found = scene.with_margin(:area(1.0)).under(each(Method.all)).separated()
+  for at in 260..440 {
+    expect found.background[at].is_near(Drift.slope.at(F64(at)), 0.5)
+  }
 }
