@@ -1,6 +1,7 @@
 // Empty stretches, under every method and in both directions.
 
 import backdrop { Method, Separation, Stretch }
+import random
 import ./judging { area_error, expect_nearly_right, has_only }
 import ./scenes { Scene, sampled, spectrum, up_to }
 import ./synthetic { Drift, Peak, sharp_peaks }
@@ -204,4 +205,210 @@ test "in an empty stretch, the background is much smoother than the noise" {
   for at in 260..440 {
     expect found.background[at].is_near(Drift.slope.at(F64(at)), 0.5)
   }
+}
+
+// In the tests from here on, the traces and the stretches are drawn. Declaring the stretches should
+// never spoil the answer that the trace gives when they're bare and nothing is declared.
+
+const draws = 100
+
+fn pick(edit rng: random.Rng, choices: [F64]) -> F64 { choices[rng.below(choices.size)] }
+
+// The axis may be coarse or fine, even or uneven, and rising or falling.
+fn draw_scene(edit rng: random.Rng) -> Scene {
+  (spacing, jitter) = (pick(edit rng, [0.5, 1.0, 1.0, 2.0]), pick(edit rng, [0.0, 0.0, 0.8]))
+  size = (1000.0 / spacing).to_int_clamped(0, 2000)
+  var positions = List.filled_by(size + 1, at => spacing * (F64(at) + jitter * rng.float()))
+  if rng.chance(0.5) { positions.reverse() }
+
+  center = 250.0 + 500.0 * rng.float()
+  peaks: List<Peak> = match rng.below(4) {
+    0 => []
+    1 => [Peak { center, width: 4.0, height: 20.0 }]
+    2 => [Peak { center, width: 25.0, height: 50.0 }]
+    else => copy sharp_peaks
+  }
+
+  (drift, noise) = (Drift.all[rng.below(Drift.all.size)], pick(edit rng, [0.1, 0.5, 1.0]))
+  sampled(positions, drift, peaks, noise, rng.below(1_000_000))
+}
+
+// A stretch that begins on a sample, and is at least `clearance` away from every peak's feet.
+fn draw_stretch(edit rng: random.Rng, scene: Scene, lengths: [F64], clearance: F64) -> Stretch {
+  loop {
+    from = pick(edit rng, scene.positions)
+    to = from + pick(edit rng, lengths)
+    is_clear = scene.peaks.all(peak => {
+      reach = 4.5 * peak.width + clearance
+      to < peak.center - reach or from > peak.center + reach
+    })
+
+    if is_clear and to <= 1000.0 { return Stretch { from, to } }
+  }
+}
+
+type Content = bump | step | plateau | burst | blank | marker
+
+// Puts an artifact of either sign in the stretch.
+fn disturb(edit rng: random.Rng, scene: Scene, stretch: Stretch, content: Content) -> Scene {
+  height = pick(edit rng, [-1.0, 1.0]) * pick(edit rng, [10.0, 100.0, 3000.0])
+  center = (stretch.from + stretch.to) / 2.0
+  bump = Peak { center, width: (stretch.to - stretch.from) / 12.0, height }
+  scene.altered((x, y) => match content {
+    :step if x > center => y + height
+    _ if not stretch.covers(x) => y
+    :step => y
+    :bump => y + bump.at(x)
+    :plateau => y + height
+    :burst => y + height * rng.normal()
+    :blank => 0.0
+    :marker => height * 1e300
+  })
+}
+
+test "whatever a stretch holds, the noise is the trace's own" {
+  set_time_limit(120s)
+  content = each(Content.all)
+  for seed in 0..draws / 2 {
+    var rng = random.new(seed)
+    scene = draw_scene(edit rng)
+    stretch = draw_stretch(edit rng, scene, [20.0, 60.0, 120.0, 300.0], 0.0)
+    found =
+      disturb(edit rng, scene, stretch, content).declaring([stretch]).either_way(seed).separated()
+    expect 0.7 <= found.noise / scene.noises[0] <= 1.4
+  }
+}
+
+// How far off a peak's area may be, and how much area may be invented. These are a little above the
+// worst in the draws. For scale, the smallest peak's area is 200.
+table limits(method: Method) -> (F64, F64) {
+  :asymmetric_smoothing => (0.1, 10.0)
+  :rolling_minimum      => (0.12, 45.0)
+  :convex_hull          => (0.16, 140.0)
+}
+
+// Some answers are only just right with nothing declared, and any change can tip them. So a few in
+// a hundred are allowed for, but none may be far off.
+fn count_spoiled(declare: fn(edit random.Rng, Scene) -> Scene) -> Int {
+  method = each(Method.all)
+  (tolerance, invented) = limits(method)
+  var spoiled = 0, solved = 0
+  for seed in 0..draws {
+    var rng = random.new(seed)
+    scene = draw_scene(edit rng)
+    if not has_only(scene.under(method).either_way(seed).separated(), scene.peaks, 0.1) { continue }
+    solved += 1
+    found = declare(edit rng, scene).under(method).either_way(seed).separated()
+    expect_nearly_right(found, scene.peaks, tolerance, invented)
+    if not has_only(found, scene.peaks, 0.1) { spoiled += 1 }
+  }
+
+  expect solved >= 80
+  spoiled
+}
+
+// The tests below skip the draws that are wrong to begin with, so this one bounds those.
+test "with nothing declared, few answers are wrong, and none is far off" {
+  set_time_limit(120s)
+  (method, tolerance, invented, most_wrong) = each(
+    (Method.asymmetric_smoothing, 0.1, 0.0, 0),
+    (Method.rolling_minimum, 0.12, 170.0, 5),
+    (Method.convex_hull, 0.12, 100.0, 5),
+  )
+
+  var wrong = 0
+  for seed in 0..draws {
+    var rng = random.new(seed)
+    scene = draw_scene(edit rng)
+    found = scene.under(method).either_way(seed).separated()
+    expect_nearly_right(found, scene.peaks, tolerance, invented)
+    if not has_only(found, scene.peaks, 0.1) { wrong += 1 }
+  }
+
+  expect wrong <= most_wrong
+}
+
+test "declaring bare floor empty doesn't spoil the answer" {
+  set_time_limit(120s)
+  (length, count) = each((0.0, 4), (0.0, 40), (10.0, 4), (55.0, 1), (150.0, 2))
+  spoiled = count_spoiled((edit rng, scene) => {
+    scene.declaring(List.filled_by(count, _ => draw_stretch(edit rng, scene, [length], 0.0)))
+  })
+
+  expect spoiled <= 3
+}
+
+test "an artifact that's declared empty doesn't spoil the answer" {
+  set_time_limit(120s)
+  content = each(Content.all)
+  spoiled = count_spoiled((edit rng, scene) => {
+    stretch = draw_stretch(edit rng, scene, [20.0, 60.0, 120.0], 25.0)
+    bare = draw_stretch(edit rng, scene, [0.0, 10.0], 0.0)
+    disturb(edit rng, scene, stretch, content).declaring([stretch, bare])
+  })
+
+  expect spoiled <= 5
+}
+
+// Marks up to two in five of the samples away from the peaks as missing, at random or at regular
+// intervals, and declares each one.
+fn mask(edit rng: random.Rng, scene: Scene) -> Scene {
+  (interval, is_regular) = ([3, 4, 5, 10, 16, 40][rng.below(6)], rng.chance(0.5))
+  marker = pick(edit rng, [-9999.0, 9999.0, 1e300])
+  var values = copy scene.values, empty = List<Stretch>()
+  for at, x in scene.positions {
+    is_missing = if is_regular { at % interval == 1 } else { rng.chance(1.2 / F64(interval)) }
+    if is_missing and scene.peaks.all(peak => (x - peak.center).abs() > 4.5 * peak.width) {
+      values[at] = marker
+      empty.push(Stretch { from: x, to: x })
+    }
+  }
+
+  Scene { ..scene, values, empty }
+}
+
+test "however many samples are marked and declared, the noise is the trace's own" {
+  set_time_limit(120s)
+  for seed in 0..draws {
+    var rng = random.new(seed)
+    scene = draw_scene(edit rng)
+    found = mask(edit rng, scene).either_way(seed).separated()
+    expect 0.7 <= found.noise / scene.noises[0] <= 1.4
+  }
+}
+
+test "scattered samples that are marked and declared don't spoil the answer" {
+  set_time_limit(120s)
+  expect count_spoiled((edit rng, scene) => mask(edit rng, scene)) <= 5
+}
+
+test "what the stretches hold never spreads to the background between them" {
+  set_time_limit(120s)
+  method = each(Method.all)
+  for seed in 0..draws / 2 {
+    var rng = random.new(seed)
+    scene = draw_scene(edit rng)
+    (positions, marker) = (scene.positions, pick(edit rng, [-9999.0, 9999.0, 1e300]))
+
+    // The stretches are up to three samples from each other, and from an end of the trace.
+    var values = copy scene.values, empty = List<Stretch>(), start = 1 + rng.below(3)
+    for _ in 0..1 + rng.below(4) {
+      end = start + 1 + rng.below(10)
+      for at in start..end { values[at] = marker }
+      empty.push(Stretch { from: positions[start], to: positions[end - 1] })
+      start = end + 1 + rng.below(3)
+    }
+
+    found = Scene { ..scene, values, empty }.under(method).either_way(seed).separated()
+    for at in 0..start { expect found.corrected[at].abs() < 6.0 * scene.noises[0] }
+  }
+}
+
+// The top of the arch under this peak once became part of it, and added 59% with no flag.
+test "four bare positions don't add an arch to a peak's area" {
+  var rng = random.new(1035)
+  scene = draw_scene(edit rng)
+  empty = List.filled_by(4, _ => draw_stretch(edit rng, scene, [0.0], 0.0))
+  found = scene.declaring(empty).either_way(1035).separated()
+  expect_nearly_right(found, scene.peaks, 0.03, 0.0)
 }
