@@ -156,20 +156,6 @@ test "a dip that wasn't declared doesn't hide the peaks far from it" {
   expect found.regions.all(other => other == region or other.is_uncertain)
 }
 
-test "a dead sample leaves the regions as they would be without it" {
-  scene = spectrum(each(Drift.all), sharp_peaks, 1.0)
-  var dropped = copy scene
-  dropped.values[each(0, 350, 1000)] -= each(50.0, 5000.0)
-  options = Options { method: each(Method.all), widest_peak: each(60.0, 200.0) }
-  (healthy, damaged) = (scene.using(options).separated(), dropped.using(options).separated())
-  expect damaged.regions.size == healthy.regions.size
-
-  // An envelope rests on the lowest cells, so losing any one sample can move it by the noise.
-  for peak in sharp_peaks {
-    expect peak.error_of(expect_region(damaged, peak).areas.asymmetric_smoothing) < 0.05
-  }
-}
-
 // A stiff curve cuts under the steep end, and discounting that end once made it sink further.
 // About one trace in a thousand, such as seed 6, still gets a sliver of a region there.
 test "the floor doesn't sink away from the steep start of a decay" {
@@ -192,34 +178,6 @@ test "a whole peak close to an end keeps its area" {
 test "a flat-topped peak close to an end keeps its area" {
   scene = spectrum(:slope, [], 0.0).altered((x, y) => if 20.0 <= x < 120.0 { y + 100.0 } else { y })
   expect scene.separated().regions is [region] and region.area.is_near(10_000.0, 10.0)
-}
-
-test "a dead sample that holds a vast marker doesn't hide the peaks" {
-  var scene = spectrum(:slope, sharp_peaks, 1.0)
-  scene.values[350] = -9.9e37
-  found = scene.separated()
-  expect found.noise.is_near(1.0, 0.1)
-  expect found.regions.size == 3
-}
-
-test "how deep a dead sample is makes no difference to the background or the regions" {
-  set_time_limit(120s)
-  method = each(Method.all)
-  for seed in 0..30 {
-    var rng = random.new(seed)
-    scene = spectrum(Drift.all[seed % 5], sharp_peaks, [0.0, 0.1, 1.0][seed % 3], seed)
-    dead = F64([0, 1000, 300 + rng.below(100), 600 + rng.below(100)][rng.below(4)])
-    [shallow, deep] = [1e3, 10.0.pow(4.0 + 300.0 * rng.float().powi(3))].map(depth => {
-      scene
-        .altered((x, y) => if x == dead { -depth } else { y })
-        .under(method)
-        .either_way(seed)
-        .separated()
-    }) else panic("there are two depths")
-
-    expect deep.noise == shallow.noise and deep.background == shallow.background
-    expect deep.labels == shallow.labels
-  }
 }
 
 test "a peak whose foot is at a break in the axis keeps its area" {

@@ -1,23 +1,14 @@
 // A dead sample does no harm beyond the loss of its own reading.
 
-import backdrop { Direction, Method, Options, Stretch, Trace, separate }
+import backdrop { Method, Options, Stretch, Trace, separate }
 import random
-import ./synthetic { Drift, Peak, altered, sampled, separate_either_way, sharp_peaks, spectrum }
-
-// README.md's slope with a triangular peak, and -9999 at these samples.
-fn triangle(dead: [Int]) -> Trace {
-  Trace.from_values(List.filled_by(100, at => {
-    if dead.has(at) {
-      -9999.0
-    } else {
-      10.0 + 0.5 * F64(at) + F64(max(0, 20 - 5 * (at - 60).abs()))
-    }
-  }))
-}
+import ./judging { expect_region }
+import ./scenes { Scene, sampled, spectrum, triangle }
+import ./synthetic { Drift, Peak, sharp_peaks }
 
 test "a dead sample in a peak counts as lying between its neighbors" {
   (dead, area): (List<Int>, F64) = each(([58], 80.0), ([60], 75.0), ([], 80.0))
-  found = separate(triangle(dead), :up, :fraction(0.1))
+  found = triangle(dead).separated()
   expect found.dead_samples == dead
   expect found.regions is [region]
     and (region.from, region.to) == (57.0, 63.0)
@@ -28,7 +19,7 @@ test "a dead sample in a peak counts as lying between its neighbors" {
 
 test "a dead sample on a clean slope makes no regions, whether or not it's declared" {
   empty: List<Stretch> = each([], [Stretch { from: 30.0, to: 30.0 }])
-  found = separate(triangle([30, 58]), :up, :fraction(0.1), empty)
+  found = triangle([30, 58]).declaring(empty).separated()
   expect found.dead_samples == if empty.is_empty() { [30, 58] } else { [58] }
   expect found.regions is [region]
     and (region.from, region.to) == (57.0, 63.0)
@@ -40,11 +31,11 @@ test "a noisy peak with a dead sample keeps its area under every method" {
   peak = Peak { center: 500.0, width: 4.0, height: 60.0 }
   (marker, way) = (each(-999.0, -9.9e37), each(0, 1))
   for seed in 0..100 {
-    trace = altered(spectrum(:slope, [peak], 0.5, seed), (x, y) => {
+    scene = spectrum(:slope, [peak], 0.5, seed).altered((x, y) => {
       if x == 502.0 { marker } else { y + 90.0 }
     })
 
-    found = separate_either_way(trace, [], :asymmetric_smoothing, way)
+    found = scene.either_way(way).separated()
     expect found.dead_samples == [502]
     expect found.regions is [region]
       and region.from <= 500.0
@@ -81,11 +72,9 @@ test "a trace with dead samples is separated as if they had never been measured"
       }
     }
 
-    (direction, sign) = if seed % 2 == 0 { (Direction.up, 1.0) } else { (Direction.down, -1.0) }
-    damaged = Trace.new(positions, values.map(y => sign * y))
-    without = Trace.new(kept.map(at => positions[at]), kept.map(at => damaged.values[at]))
-    found = separate(damaged, direction, :fraction(0.1), empty, options)
-    expected = separate(without, direction, :fraction(0.1), empty, options)
+    damaged = Scene { ..healthy, values, empty, options }
+    found = damaged.either_way(seed).separated()
+    expected = damaged.only(kept).either_way(seed).separated()
 
     expect found.dead_samples == dead.filter(at => not kept.has(at))
     expect found.noise == expected.noise and found.regions.size == expected.regions.size
@@ -106,7 +95,7 @@ test "a trace with dead samples is separated as if they had never been measured"
 
 test "a dead sample at an end of a clean slope makes no region, and has its neighbor's background" {
   (at, neighbor) = each((0, 1), (99, 98))
-  found = separate(triangle([at]), :up, :fraction(0.1))
+  found = triangle([at]).separated()
   expect found.dead_samples == [at] and found.background[at] == found.background[neighbor]
   expect found.regions is [region] and region.area.is_near(80.0, 1e-6)
 }
@@ -114,4 +103,46 @@ test "a dead sample at an end of a clean slope makes no region, and has its neig
 test "a trace too short to spare a sample has no dead one" {
   trace = Trace.from_values([0.0, -1e9, -999.0])
   expect separate(trace, :up, :area(1.0), options: Options { noise: 1.0 }).dead_samples.is_empty()
+}
+
+test "a dead sample leaves the regions as they would be without it" {
+  scene = spectrum(each(Drift.all), sharp_peaks, 1.0)
+  var dropped = copy scene
+  dropped.values[each(0, 350, 1000)] -= each(50.0, 5000.0)
+  options = Options { method: each(Method.all), widest_peak: each(60.0, 200.0) }
+  (healthy, damaged) = (scene.using(options).separated(), dropped.using(options).separated())
+  expect damaged.regions.size == healthy.regions.size
+
+  // An envelope rests on the lowest cells, so losing any one sample can move it by the noise.
+  for peak in sharp_peaks {
+    expect peak.error_of(expect_region(damaged, peak).areas.asymmetric_smoothing) < 0.05
+  }
+}
+
+test "a dead sample that holds a vast marker doesn't hide the peaks" {
+  var scene = spectrum(:slope, sharp_peaks, 1.0)
+  scene.values[350] = -9.9e37
+  found = scene.separated()
+  expect found.noise.is_near(1.0, 0.1)
+  expect found.regions.size == 3
+}
+
+test "how deep a dead sample is makes no difference to the background or the regions" {
+  set_time_limit(120s)
+  method = each(Method.all)
+  for seed in 0..30 {
+    var rng = random.new(seed)
+    scene = spectrum(Drift.all[seed % 5], sharp_peaks, [0.0, 0.1, 1.0][seed % 3], seed)
+    dead = F64([0, 1000, 300 + rng.below(100), 600 + rng.below(100)][rng.below(4)])
+    [shallow, deep] = [1e3, 10.0.pow(4.0 + 300.0 * rng.float().powi(3))].map(depth => {
+      scene
+        .altered((x, y) => if x == dead { -depth } else { y })
+        .under(method)
+        .either_way(seed)
+        .separated()
+    }) else panic("there are two depths")
+
+    expect deep.noise == shallow.noise and deep.background == shallow.background
+    expect deep.labels == shallow.labels
+  }
 }

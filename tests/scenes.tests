@@ -58,6 +58,15 @@ pub fn spectrum(drift: Drift, peaks: [Peak], noise: F64, seed: Int = 0) -> Scene
   sampled(up_to(1000), drift, peaks, noise, seed)
 }
 
+// README.md's slope with a triangular peak whose area is 80, and with -9999 at these samples.
+pub fn triangle(dead: [Int] = []) -> Scene {
+  var scene = Scene
+    .new(up_to(99), x => 10.0 + 0.5 * x)
+    .altered((x, y) => y + max(0.0, 20.0 - 5.0 * (x - 60.0).abs()))
+  for at in dead { scene.values[at] = -9999.0 }
+  scene
+}
+
 // Changes each value, given its position and the value. `floor` and `peaks` stay as they were.
 pub fn Scene.altered(take self, change: fn(F64, F64) -> F64) -> Scene {
   for at in 0..@values.size { @values[at] = change(@positions[at], @values[at]) }
@@ -82,6 +91,17 @@ pub fn Scene.counted(take self, edit rng: random.Rng) -> Scene {
   @noises = @floor.map(mean => mean.sqrt())
   @values = @values.map(mean => draw_count(edit rng, mean))
   self
+}
+
+// With just these samples.
+pub fn Scene.only(self, kept: [Int]) -> Scene {
+  Scene {
+    ..self,
+    positions: kept.map(at => @positions[at]),
+    values: kept.map(at => @values[at]),
+    floor: kept.map(at => @floor[at]),
+    noises: kept.map(at => @noises[at]),
+  }
 }
 
 // Turns it upside down, or puts its samples in reverse order, or both.
