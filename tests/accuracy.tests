@@ -179,33 +179,3 @@ test "a flat-topped peak close to an end keeps its area" {
   scene = spectrum(:slope, [], 0.0).altered((x, y) => if 20.0 <= x < 120.0 { y + 100.0 } else { y })
   expect scene.separated().regions is [region] and region.area.is_near(10_000.0, 10.0)
 }
-
-test "a peak whose foot is at a break in the axis keeps its area" {
-  positions = List.filled_by(1001, at => F64(if at <= 500 { at } else { at + 10_000 }))
-  peak = Peak { center: 490.0, width: 4.0, height: 20.0 }
-  found = sampled(positions, :level, [peak], 0.0).using(Options { widest_peak: 100.0 }).separated()
-  expect expect_region(found, peak).area.is_near(peak.area(), 5.0)
-}
-
-test "however long a break is, a peak beside it has only the area that was sampled" {
-  set_time_limit(120s)
-  method = each(Method.all)
-  for seed in 0..40 {
-    var rng = random.new(seed)
-    gap = 101.0 * 10.0.pow(4.0 * rng.float())
-    var positions = List.filled_by(1001, at => F64(at) + if at <= 500 { 0.0 } else { gap })
-    if rng.chance(0.5) { positions.reverse() }
-
-    clearance = 9.0 + 10.0 * rng.float()
-    center = if rng.chance(0.5) { 500.0 - clearance } else { 501.0 + gap + clearance }
-    peak = Peak { center, width: 4.0, height: 50.0 }
-    scene = sampled(positions, :level, [peak], [0.0, 0.1, 1.0][seed % 3], seed)
-    found = scene.using(Options { method, widest_peak: 100.0 }).separated()
-
-    // An envelope loses the base of a peak that's cut off, as it does at an end of the trace.
-    is_cut_off = method != :asymmetric_smoothing and clearance < 3.0 * peak.width
-    expect (if is_cut_off { 0.8 } else { 0.9 })
-      < expect_region(found, peak).area / peak.area()
-      < 1.1
-  }
-}

@@ -28,6 +28,11 @@ pub data Scene {
 // The positions 0, 1, … `last`.
 pub fn up_to(last: Size) -> List<F64> { List.filled_by(last + 1, at => F64(at)) }
 
+// The positions of `count` windows of `size` samples each, that begin this far apart.
+pub fn windows(count: Size, size: Size, distance: F64) -> List<F64> {
+  List.filled_by(count * size, at => distance * F64(at / size) + F64(at % size))
+}
+
 // It has no noise yet. Downward peaks are dips in the same floor.
 pub fn Scene.new(
   positions: [F64],

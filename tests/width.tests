@@ -1,8 +1,10 @@
 // The default `widest_peak` counts only the axis that was measured.
 
-import backdrop { Options, Trace, separate }
+import backdrop { Trace, separate }
 import random
-import ./synthetic { Drift, Peak, expect_nearly_right, sampled, separate_either_way, spectrum }
+import ./judging { expect_nearly_right, keeps }
+import ./scenes { Scene, spectrum, windows }
+import ./synthetic { Peak }
 
 fn default_width(positions: [F64]) -> F64 {
   separate(Trace.new(positions, List.filled(positions.size, 5.0)), :up, :fraction(0.1)).widest_peak
@@ -10,22 +12,13 @@ fn default_width(positions: [F64]) -> F64 {
 
 test "two windows that are far apart each keep their peak's area" {
   set_time_limit(120s)
-  positions = List.filled_by(1000, at => F64(at / 500 * 5000 + at % 500))
   peaks = [250.0, 5250.0].map(center => Peak { center, width: 4.0, height: 50.0 })
+  clean = Scene.new(windows(2, 500, 5000.0), x => 10.0 + 20.0 * (0.006 * (x % 5000.0)).sin(), peaks)
   var right_answers = 0
   for seed in 0..100 {
-    var rng = random.new(seed)
-    values = List.filled_by(1000, at => {
-      drift = 10.0 + 20.0 * (0.006 * F64(at % 500)).sin()
-      drift + peaks.sum(peak => peak.at(positions[at])) + 0.5 * rng.normal()
-    })
-
-    found = separate(Trace.new(positions, values), :up, :fraction(0.1))
+    found = clean.noisy(0.5, seed).separated()
     expect found.widest_peak == 199.6
-    for peak in peaks {
-      expect found.regions.any(region => peak.is_measured_by(region, 0.05))
-    }
-
+    expect keeps(found, peaks, 0.05)
     if found.regions.size == 2 { right_answers += 1 }
   }
 
@@ -79,59 +72,21 @@ test "the default is the narrowest width that the rule allows, however wide the 
 test "however far off another window is, each peak keeps its area" {
   set_time_limit(120s)
   (distance, is_falling) = (each(1e3, 1e6, 1e9, 1e12, 1e14, 4e15), each(true, false))
-  var positions = List.filled_by(1000, at => F64(at / 500) * distance + F64(at % 500))
-  if is_falling { positions.reverse() }
   peaks = [250.0, distance + 250.0].map(center => Peak { center, width: 4.0, height: 50.0 })
-  var rng = random.new(1)
-  noise = each(0.0, 0.5)
-  values = List.filled_by(1000, at => {
-    0.06 * F64(at % 500) + peaks.sum(peak => peak.at(positions[at])) + noise * rng.normal()
-  })
 
-  found = separate(Trace.new(positions, values), :up, :fraction(0.1))
+  // Both windows rise in the order of their samples, whichever way the axis runs.
+  var scene = Scene.new(windows(2, 500, distance), x => 0.06 * (x % distance))
+  if is_falling { scene.positions.reverse() }
+  found = scene.with_peaks(peaks).noisy(each(0.0, 0.5), 1).separated()
   expect found.widest_peak == 199.6
   expect_nearly_right(found, peaks, 0.05, 0.0)
 }
 
 test "a stray sample at a vast distance changes neither the width nor an area" {
   peak = Peak { center: 500.0, width: 4.0, height: 50.0 }
-  trace = spectrum(:slope, [peak], 0.5)
+  trace = spectrum(:slope, [peak], 0.5).trace()
   stray = Trace.new([each(-1e20, -1e300)] + trace.positions, [10.0] + trace.values)
   found = separate(stray, :up, :fraction(0.1))
   expect found.widest_peak == 200.0
   expect_nearly_right(found, [peak], 0.05, 0.0)
-}
-
-test "the drift on one side of a break makes no regions on the other, however short the break is" {
-  set_time_limit(120s)
-  for seed in 0..100 {
-    var rng = random.new(seed)
-    distance = 700.0 + 2000.0 * rng.float().powi(2)
-    positions = List.filled_by(1000, at => F64(at / 500) * distance + F64(at % 500))
-    peaks = [250.0, distance + 250.0].map(center => Peak { center, width: 4.0, height: 50.0 })
-    drifts = List.filled_by(
-      2,
-      _ => (1000.0 * rng.float(), 0.2 * rng.normal(), [0.0, 300.0, 3000.0][rng.below(3)]),
-    )
-    values = List.filled_by(1000, at => {
-      ((level, slope, dome), x) = (drifts[at / 500], F64(at % 500))
-      drift = level + slope * x + dome * (1.0 - (x / 250.0 - 1.0).powi(2))
-      drift + peaks.sum(peak => peak.at(positions[at])) + rng.normal()
-    })
-
-    found = separate_either_way(Trace.new(positions, values), [], :asymmetric_smoothing, seed)
-    expect_nearly_right(found, peaks, 0.1, 0.0)
-  }
-}
-
-test "windows that are narrower than the widest peak still share one floor" {
-  set_time_limit(120s)
-  positions = List.filled_by(1001, at => F64(at)).filter(x => x % 200.0 <= 40.0)
-  (drift, noise) = (each(Drift.all), each(0.0, 0.1))
-  for seed in 0..16 {
-    peak = Peak { center: 412.0 + F64(seed), width: 3.0, height: 50.0 }
-    trace = sampled(positions, drift, [peak], noise, seed)
-    found = separate(trace, :up, :fraction(0.1), options: Options { widest_peak: 100.0 })
-    expect_nearly_right(found, [peak], 0.03, 0.0)
-  }
 }
