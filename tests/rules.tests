@@ -5,6 +5,7 @@ import backdrop {
   VaryingNoise, separate,
 }
 import random
+import ./scenes { Way }
 
 // The area is what the trapezoid rule gives if the dead samples are replaced, the values outside
 // the region are taken as 0, and the breaks are skipped. This returns it, and how far rounding and
@@ -134,13 +135,13 @@ fn expect_rules(
   }
 }
 
-// How the noise is given.
-type Way = estimated | listed | counted
+// A single figure is left to the tests that draw the other settings too.
+const ways = [Way.estimated, Way.listed, Way.counted]
 
 // The figures are up to this many powers of ten from 1. A list changes at every sample, or seldom.
-fn Way.draw(self, edit rng: random.Rng, size: Size, powers: F64) -> VaryingNoise? {
-  match self {
-    :estimated => none
+fn draw_varying_noise(edit rng: random.Rng, way: Way, size: Size, powers: F64) -> VaryingNoise? {
+  match way {
+    :estimated | :given => none
     :counted => :counts(Counts { one_count: scattered(edit rng, powers).abs() })
     :listed => {
       change = [1.0, 0.1, 0.01][rng.below(3)]
@@ -276,7 +277,12 @@ fn expect_ordinary_trace(
   trace = Trace.new(if rng.chance(0.5) { positions } else { positions.reversed() }, values)
   margin = Margin.fraction(F64(percent) / 1000.0)
   widest_peak = if rng.chance(0.5) { none } else { some(trace.span() * (0.02 + rng.float())) }
-  options = Options { method, widest_peak, varying_noise: way.draw(edit rng, size, 2.0) }
+  options = Options {
+    method,
+    widest_peak,
+    varying_noise: draw_varying_noise(edit rng, way, size, 2.0),
+  }
+
   found = separate(trace, direction, margin, empty, options) catch :widest_peak_below(least) {
     expect widest_peak is some(width) and width < least
     return
@@ -340,7 +346,7 @@ fn expect_joining(
 
 test "lines are joined by the rules, among dead samples, empty stretches and breaks" {
   set_time_limit(120s)
-  (way, method) = (each(Way.all), each(Method.all))
+  (way, method) = (each(ways), each(Method.all))
   var tried = 0
   for seed in 0..40 {
     var rng = random.new(seed), position = -50.0
@@ -364,7 +370,7 @@ test "lines are joined by the rules, among dead samples, empty stretches and bre
     })
 
     varying_noise: VaryingNoise? = match way {
-      :estimated => none
+      :estimated | :given => none
       :listed => :per_sample(positions.map(_ => 100.0 + 150.0 * rng.float()))
       :counted => :counts(Counts {})
     }
@@ -491,7 +497,7 @@ fn scattered(edit rng: random.Rng, powers: F64) -> F64 {
 test "numbers of wildly different sizes aren't taken for an overflow" {
   set_time_limit(120s)
   (position_powers, value_powers) = each((20.0, 1.0), (300.0, 1.0), (1.0, 300.0), (150.0, 150.0))
-  way = each(Way.all)
+  way = each(ways)
   for seed in 0..500 {
     var rng = random.new(seed)
     var positions = List.filled_by(3 + rng.below(30), _ => scattered(edit rng, position_powers))
@@ -513,7 +519,7 @@ test "numbers of wildly different sizes aren't taken for an overflow" {
 
     if way != :estimated {
       options.noise = none
-      options.varying_noise = way.draw(edit rng, positions.size, value_powers)
+      options.varying_noise = draw_varying_noise(edit rng, way, positions.size, value_powers)
     }
 
     expect not is_vast(trace)
