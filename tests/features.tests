@@ -136,7 +136,7 @@ fn with_any_noise(edit rng: random.Rng, clean: Scene) -> Scene {
 
   is_upside_down = way != :counted and rng.chance(0.5)
   noisy = if way == :counted {
-    scaled.counted(edit rng)
+    scaled.counted_by(edit rng)
   } else {
     scaled.noisy_by(edit rng, x => noises[clean.index_of(x)])
   }

@@ -1,22 +1,21 @@
 // Lines that lie close together are reported as one region.
 
-import backdrop { Counts, Direction, Label, Method, Options, Separation, Stretch, Trace, separate }
-import random
-import ./synthetic { Peak, altered }
+import backdrop { Label, Method, Options, Separation, Stretch }
+import ./scenes { Scene, up_to }
+import ./synthetic { Peak }
 
 fn triangle(x: F64, center: F64, height: F64) -> F64 {
   max(0.0, height - height / 4.0 * (x - center).abs())
 }
 
-fn four_lines() -> Trace {
-  Trace.from_values(List.filled_by(200, at => {
-    x = F64(at)
-    10.0 + 0.5 * x + [60.0, 72.0, 85.0, 150.0].sum(center => triangle(x, center, 20.0))
-  }))
+fn four_lines() -> Scene {
+  Scene
+    .new(up_to(199), x => 10.0 + 0.5 * x)
+    .altered((x, y) => y + [60.0, 72.0, 85.0, 150.0].sum(center => triangle(x, center, 20.0)))
 }
 
-fn joined_within(joining_distance: F64, trace: Trace, empty: [Stretch] = []) -> Separation {
-  separate(trace, :up, :fraction(0.1), empty, Options { noise: 1.0, joining_distance })
+fn joined_within(joining_distance: F64, scene: Scene, empty: [Stretch] = []) -> Separation {
+  scene.declaring(empty).using(Options { noise: 1.0, joining_distance }).separated()
 }
 
 // Each region is given as its `from`, its `to`, its area and its standard error.
@@ -41,7 +40,7 @@ test "lines that are further apart than the distance keep their own regions" {
     Options { noise: 1.0, joining_distance: 5.9 },
   )
 
-  expect_regions(separate(four_lines(), :up, :fraction(0.1), [], options), [
+  expect_regions(four_lines().using(options).separated(), [
     (57.0, 63.0, 80.0, "2.646"),
     (69.0, 75.0, 80.0, "2.646"),
     (82.0, 88.0, 80.0, "2.646"),
@@ -61,12 +60,10 @@ test "two lines that are exactly the distance apart are joined, with the samples
 }
 
 test "joining chains, under each method and in both directions, and leaves the background alone" {
-  (direction, sign) = each((Direction.up, 1.0), (Direction.down, -1.0))
-  trace = altered(four_lines(), (_, y) => sign * y)
+  scene = four_lines().turned(each(false, true))
   options = Options { noise: 1.0, method: each(Method.all) }
-  apart = separate(trace, direction, :fraction(0.1), [], options)
-  found =
-    separate(trace, direction, :fraction(0.1), [], Options { ..options, joining_distance: 7.0 })
+  apart = scene.using(options).separated()
+  found = scene.using(Options { ..options, joining_distance: 7.0 }).separated()
   expect_regions(found, [(57.0, 88.0, 240.0, "5.657"), (147.0, 153.0, 80.0, "2.646")])
   expect found.background == apart.background and found.corrected == apart.corrected
 }
@@ -78,8 +75,8 @@ test "a joined region may be wider than the widest peak" {
 }
 
 test "the distance is in the units of the positions, on a falling axis too" {
-  positions = List.filled_by(200, at => 99.5 - 0.5 * F64(at))
-  expect_regions(joined_within(3.0, Trace.new(positions, four_lines().values.reversed())), [
+  scene = Scene { ..four_lines(), positions: up_to(199).map(x => 0.5 * x) }.turned(false, true)
+  expect_regions(joined_within(3.0, scene), [
     (76.5, 73.5, 40.0, "1.323"),
     (44.0, 41.0, 40.0, "1.323"),
     (37.5, 28.5, 80.0, "2.179"),
@@ -87,10 +84,10 @@ test "the distance is in the units of the positions, on a falling axis too" {
 }
 
 test "the counts between two joined lines add to the standard error" {
-  counts =
-    List.filled_by(200, at => 100.0 + [60.0, 72.0].sum(center => triangle(F64(at), center, 400.0)))
-  options = Options { varying_noise: :counts(Counts {}), joining_distance: 6.0 }
-  found = separate(Trace.from_values(counts), :up, :fraction(0.1), [], options)
+  counts = Scene
+    .new(up_to(199), _ => 100.0)
+    .altered((x, y) => y + [60.0, 72.0].sum(center => triangle(x, center, 400.0)))
+  found = counts.told(:counted).using(Options { joining_distance: 6.0 }).separated()
   expect_regions(found, [(57.0, 75.0, 3200.0, "71.41")])
 }
 
@@ -99,21 +96,18 @@ test "a noisy triplet is one region, and is flagged by its own three areas" {
   lines = [(470.0, 30.0), (500.0, 60.0), (530.0, 30.0), (800.0, 50.0)].map(
     ((center, height)) => Peak { center, width: 2.0, height }
   )
-  options = Options { joining_distance: 30.0 }
+  clean =
+    Scene.new(up_to(1000), x => 100.0 + 0.02 * x, lines).using(Options { joining_distance: 30.0 })
   var right = 0, flagged = 0, unflagged = 0
   for seed in 0..100 {
-    var rng = random.new(seed)
-    trace = Trace.from_values(List.filled_by(1001, at => {
-      100.0 + 0.02 * F64(at) + lines.sum(line => line.at(F64(at))) + rng.normal()
-    }))
-
-    if separate(trace, :up, :fraction(0.1), [], options).regions is [triplet, single]
+    scene = clean.noisy(1.0, seed)
+    if scene.separated().regions is [triplet, single]
         and triplet.area.is_near(601.6, 60.16)
         and single.area.is_near(250.7, 25.07) {
       right += 1
     }
 
-    for region in separate(trace, :up, :area(2.0), [], options).regions {
+    for region in scene.with_margin(:area(2.0)).separated().regions {
       areas = Method.all.map(method => region.areas.under(method)).sorted_by(area => area)
       expect region.is_uncertain == (areas[2] - areas[0] > 2.0)
       if region.is_uncertain { flagged += 1 } else { unflagged += 1 }
@@ -150,7 +144,7 @@ test "a stretch that holds no sample doesn't keep two lines apart" {
 }
 
 test "a dead sample between two joined lines changes no area" {
-  found = joined_within(7.0, altered(four_lines(), (x, y) => if x == 66.0 { -9999.0 } else { y }))
+  found = joined_within(7.0, four_lines().altered((x, y) => if x == 66.0 { -9999.0 } else { y }))
   expect found.dead_samples == [66] and found.labels[66] == :region(0)
 
   // Of the 32 readings, the dead one weighs nothing, and its neighbors weigh 1.5.
@@ -158,16 +152,16 @@ test "a dead sample between two joined lines changes no area" {
 }
 
 test "the distance is from a region's edge, even if that's a dead sample" {
-  trace = altered(four_lines(), (x, y) => if x == 63.0 { -9999.0 } else { y })
-  expect ends_of(joined_within(5.9, trace))[..2] == [(57.0, 63.0), (69.0, 75.0)]
-  expect ends_of(joined_within(6.0, trace))[0] == (57.0, 75.0)
+  scene = four_lines().altered((x, y) => if x == 63.0 { -9999.0 } else { y })
+  expect ends_of(joined_within(5.9, scene))[..2] == [(57.0, 63.0), (69.0, 75.0)]
+  expect ends_of(joined_within(6.0, scene))[0] == (57.0, 75.0)
 }
 
 test "lines are joined across a break in the axis, which adds nothing to the area" {
   positions = List.filled_by(200, at => F64(if at < 120 { at } else { at + 1000 }))
-  trace = Trace.new(positions, four_lines().values)
-  expect ends_of(joined_within(1058.0, trace)) == [(57.0, 88.0), (1147.0, 1153.0)]
+  scene = Scene { ..four_lines(), positions }
+  expect ends_of(joined_within(1058.0, scene)) == [(57.0, 88.0), (1147.0, 1153.0)]
 
   // Of the 97 readings, the two beside the break weigh a half.
-  expect_regions(joined_within(1059.0, trace), [(57.0, 1153.0, 320.0, "9.772")])
+  expect_regions(joined_within(1059.0, scene), [(57.0, 1153.0, 320.0, "9.772")])
 }

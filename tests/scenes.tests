@@ -92,7 +92,12 @@ pub fn Scene.noisy_by(take self, edit rng: random.Rng, noise_at: fn(F64) -> F64)
 }
 
 // Takes each value as a mean, and draws a count from it.
-pub fn Scene.counted(take self, edit rng: random.Rng) -> Scene {
+pub fn Scene.counted(take self, seed: Int) -> Scene {
+  var rng = random.new(seed)
+  @counted_by(edit rng)
+}
+
+pub fn Scene.counted_by(take self, edit rng: random.Rng) -> Scene {
   @noises = @floor.map(mean => mean.sqrt())
   @values = @values.map(mean => draw_count(edit rng, mean))
   self

@@ -88,11 +88,7 @@ test "a powder scan from 2 degrees keeps its background and its weak lines" {
   set_time_limit(120s)
   angles = List.filled_by(3901, at => 2.0 + 0.02 * F64(at))
   clean = Scene.new(angles, direct_beam, powder_lines).told(each(Way.counted, Way.listed))
-  all = List.filled_by(100, seed => {
-    var rng = random.new(seed)
-    clean.counted(edit rng).separated()
-  })
-
+  all = List.filled_by(100, seed => clean.counted(seed).separated())
   expect all.count(found => {
     List
       .filled_by(3101, at => found.background[800 + at] / direct_beam(angles[800 + at]))
@@ -158,7 +154,7 @@ fn draw_scene(edit rng: random.Rng, way: Way, floor_at: fn(F64) -> F64, peaks: [
   bare = Scene.new(positions, x => floor_at(x), [], direction).told(way)
   if way is :estimated | :given { return bare.with_peaks(peaks).noisy_by(edit rng, _ => 1.0) }
   scaled = peaks.map(peak => Peak { ..peak, height: peak.height * floor_at(peak.center).sqrt() })
-  bare.with_peaks(scaled).counted(edit rng)
+  bare.with_peaks(scaled).counted_by(edit rng)
 }
 
 // A broad, low peak often comes out a quarter low on a level floor too.
