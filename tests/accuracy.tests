@@ -168,14 +168,3 @@ test "the floor doesn't sink away from the steep start of a decay" {
     expect seed == 6 and region.is_uncertain and region.area < 30.0
   }
 }
-
-test "a whole peak close to an end keeps its area" {
-  peak = Peak { center: each(16.0, 984.0), width: 4.0, height: 60.0 }
-  found = spectrum(each(Drift.all), [peak], each(0.1, 1.0), each(0..3)).separated()
-  expect area_error(found, peak) < 0.1
-}
-
-test "a flat-topped peak close to an end keeps its area" {
-  scene = spectrum(:slope, [], 0.0).altered((x, y) => if 20.0 <= x < 120.0 { y + 100.0 } else { y })
-  expect scene.separated().regions is [region] and region.area.is_near(10_000.0, 10.0)
-}

@@ -1,9 +1,11 @@
 // A broad, low band that's found on a level floor is found on a curved one too.
 
-import backdrop { Options, Separation, Trace, separate }
+import backdrop { Options, Separation }
 import math { pi }
 import random
-import ./synthetic { Peak, altered, sampled, separate_either_way, spectrum }
+import ./judging { keeps, region_of }
+import ./scenes { Scene, sampled, spectrum, up_to }
+import ./synthetic { Peak }
 
 type Curve = rise | arch | decay | bell | parabola
 
@@ -18,15 +20,13 @@ fn Curve.at(self, x: F64) -> F64 {
   }
 }
 
-fn curved(trace: Trace, curve: Curve, height: F64) -> Trace {
-  altered(trace, (x, y) => y + height * curve.at(x))
+fn curved(scene: Scene, curve: Curve, height: F64) -> Scene {
+  scene.altered((x, y) => y + height * curve.at(x))
 }
 
 // The area of the region that holds the band's center, as a share of the true one.
 fn share_found(found: Separation, band: Peak) -> F64? {
-  found.regions
-    .first_where(region => band.is_measured_by(region, F64.infinity()))
-    .map(region => region.area / band.area())
+  region_of(found, band).map(region => region.area / band.area())
 }
 
 fn median(values: [F64]) -> F64 { values.sorted_by(value => value)[values.size / 2] }
@@ -45,14 +45,12 @@ test "a weak band on a gentle curve is found" {
 
   var shares = List<F64>(), bare_with_regions = 0
   for seed in 0..100 {
-    trace = curved(spectrum(:level, [band], 1.0, seed), curve, height)
-    found = separate_either_way(trace, [], :asymmetric_smoothing, seed)
+    scene = curved(spectrum(:level, [band], 1.0, seed), curve, height)
+    found = scene.either_way(seed).separated()
     if share_found(found, band) is some(share) { shares.push(share) }
 
     bare = curved(spectrum(:level, [], 1.0, seed), curve, height)
-    if not separate_either_way(bare, [], :asymmetric_smoothing, seed).regions.is_empty() {
-      bare_with_regions += 1
-    }
+    if not bare.either_way(seed).separated().regions.is_empty() { bare_with_regions += 1 }
   }
 
   expect shares.size >= 90
@@ -71,9 +69,8 @@ test "curving the floor doesn't lose a weak band, or much of its area" {
     band = Peak { center, width, height: band_height }
     level = spectrum(:level, [band], 1.0, rng.below(1_000_000))
     bent = curved(level, curve, 100.0 * 6.0.pow(rng.float()))
-    before =
-      share_found(separate_either_way(level, [], :asymmetric_smoothing, seed), band) else continue
-    match share_found(separate_either_way(bent, [], :asymmetric_smoothing, seed), band) {
+    before = share_found(level.either_way(seed).separated(), band) else continue
+    match share_found(bent.either_way(seed).separated(), band) {
       some(after) => ratios.push(after / before)
       none => lost += 1
     }
@@ -88,10 +85,9 @@ test "a weak band is found on a parabola of any height" {
   for seed in 0..60 {
     var rng = random.new(seed)
     band = Peak { center: 150.0 + 700.0 * rng.float(), width: 25.0, height: 3.0 }
-    trace =
+    scene =
       curved(spectrum(:level, [band], 1.0, seed), :parabola, 10.0.pow(3.0 + 4.0 * rng.float()))
-    expect share_found(separate_either_way(trace, [], :asymmetric_smoothing, seed), band)
-      is not none
+    expect share_found(scene.either_way(seed).separated(), band) is not none
   }
 }
 
@@ -102,11 +98,12 @@ test "a weak band on a curve may have a flat top" {
   for seed in 0..40 {
     var rng = random.new(seed)
     (center, reach) = (200.0 + 600.0 * rng.float(), 40.0 + 45.0 * rng.float())
-    trace = altered(curved(spectrum(:level, [], 1.0, seed), curve, 300.0), (x, y) => {
+    scene = curved(spectrum(:level, [], 1.0, seed), curve, 300.0).altered((x, y) => {
       if (x - center).abs() < reach { y + 3.0 } else { y }
     })
 
-    area = separate_either_way(trace, [], :asymmetric_smoothing, seed).regions
+    area = scene.either_way(seed)
+      .separated().regions
       .filter(region => region.from < center + reach and region.to > center - reach)
       .sum(region => region.area)
     if (area / (3.0 * 2.0 * reach)).is_near(1.0, 0.25) { found += 1 }
@@ -127,8 +124,8 @@ test "weak bands on a curve don't hide each other, however many widths long it i
 
   var lost = 0
   for seed in 0..20 {
-    trace = curved(spectrum(:level, bands, 1.0, seed), curve, 300.0)
-    found = separate(trace, :up, :fraction(0.1), options: Options { widest_peak: 0.8 * spacing })
+    scene = curved(spectrum(:level, bands, 1.0, seed), curve, 300.0)
+    found = scene.using(Options { widest_peak: 0.8 * spacing }).separated()
     lost += bands.count(band => share_found(found, band) is none)
   }
 
@@ -140,12 +137,12 @@ test "a tall band on a hump keeps its area in a short trace" {
   set_time_limit(120s)
   hump = Peak { center: 45.0, width: 25.0, height: 80.0 }
   band = Peak { center: each(35.0, 45.0, 55.0), width: 3.0, height: 5.0 }
-  (positions, noise) = (List.filled_by(100, at => F64(at)), each(0.05, 0.1))
+  (positions, noise) = (up_to(99), each(0.05, 0.1))
   var right = 0
   for seed in 0..100 {
-    trace = altered(sampled(positions, :level, [hump, band], noise, seed), (_, y) => y - 25.0)
-    found = separate_either_way(trace, [], :asymmetric_smoothing, seed)
-    if found.regions.any(region => band.is_measured_by(region, 0.15)) { right += 1 }
+    scene = sampled(positions, :level, [hump, band], noise, seed).altered((_, y) => y - 25.0)
+    found = scene.either_way(seed).separated()
+    if keeps(found, [band], 0.15) { right += 1 }
   }
 
   expect right >= 95

@@ -1,13 +1,11 @@
 // A smooth dome is background under the default method, however tall it is. Under every method, a
 // sharp peak on it gets a region.
 
-import backdrop { Method, Stretch, Trace }
+import backdrop { Method, Separation, Stretch }
 import random
-import ./judging { any_area, expect_usually }
-import ./scenes { Scene, up_to }
-import ./synthetic {
-  Drift, Peak, altered, expect_nearly_right, sampled, separate_either_way, sharp_peaks, spectrum,
-}
+import ./judging { expect_nearly_right, expect_usually, keeps, region_of }
+import ./scenes { Scene, sampled, spectrum, up_to, windows }
+import ./synthetic { Drift, Peak, sharp_peaks, thirty_peaks }
 
 fn dome(height: F64, x: F64) -> F64 { height * (1.0 - ((x - 500.0) / 500.0).powi(2)) }
 
@@ -15,8 +13,8 @@ test "a bare dome has no regions" {
   set_time_limit(120s)
   height = each(1000.0, 3000.0)
   for seed in 0..100 {
-    trace = altered(spectrum(:level, [], 1.0, seed), (x, y) => y + dome(height, x))
-    expect separate_either_way(trace, [], :asymmetric_smoothing, seed).regions.is_empty()
+    scene = spectrum(:level, [], 1.0, seed).altered((x, y) => y + dome(height, x))
+    expect scene.either_way(seed).separated().regions.is_empty()
   }
 }
 
@@ -25,8 +23,8 @@ test "peaks on a dome's flank and on its top keep their areas" {
   height = each(300.0, 1000.0, 3000.0, 30_000.0)
   peaks = [100.0, 500.0].map(center => Peak { center, width: 4.0, height: 50.0 })
   for seed in 0..100 {
-    trace = altered(spectrum(:level, peaks, 1.0, seed), (x, y) => y + dome(height, x))
-    expect separate_either_way(trace, [], :asymmetric_smoothing, seed).regions is [flank, top]
+    scene = spectrum(:level, peaks, 1.0, seed).altered((x, y) => y + dome(height, x))
+    expect scene.either_way(seed).separated().regions is [flank, top]
       and peaks[0].is_measured_by(flank, 0.1)
       and peaks[1].is_measured_by(top, 0.1)
   }
@@ -49,15 +47,13 @@ fn Shape.at(self, x: F64) -> F64 {
 }
 
 // The axis may be coarse or fine, even or uneven, and rising or falling.
-fn draw_trace(edit rng: random.Rng, shape: Shape, height: F64, peaks: [Peak], noise: F64) -> Trace {
+fn draw_scene(edit rng: random.Rng, shape: Shape, height: F64, peaks: [Peak], noise: F64) -> Scene {
   (size, jitter) = ([500, 1000, 2000][rng.below(3)], [0.0, 0.8][rng.below(2)])
   var positions =
     List.filled_by(size + 1, at => (F64(at) + jitter * rng.float()) * 1000.0 / F64(size))
   if rng.chance(0.5) { positions.reverse() }
-  altered(
-    sampled(positions, :slope, peaks, noise, rng.below(1_000_000)),
-    (x, y) => y + height * shape.at(x),
-  )
+  sampled(positions, :slope, peaks, noise, rng.below(1_000_000))
+    .altered((x, y) => y + height * shape.at(x))
 }
 
 test "no dome is reported as peaks, whatever its shape and height" {
@@ -66,8 +62,8 @@ test "no dome is reported as peaks, whatever its shape and height" {
   for seed in 0..60 {
     var rng = random.new(seed)
     height = 10.0.pow(2.0 + 10.0 * rng.float().powi(2))
-    trace = draw_trace(edit rng, shape, height, [], [0.0, 1.0, 1.0][seed % 3])
-    expect separate_either_way(trace, [], :asymmetric_smoothing, seed).regions.is_empty()
+    scene = draw_scene(edit rng, shape, height, [], [0.0, 1.0, 1.0][seed % 3])
+    expect scene.either_way(seed).separated().regions.is_empty()
   }
 }
 
@@ -84,9 +80,9 @@ test "a peak keeps its area on a dome of any shape" {
       height: 50.0,
     }
 
-    trace = draw_trace(edit rng, shape, 10.0.pow(2.0 + 2.5 * rng.float()), [peak], 1.0)
-    found = separate_either_way(trace, [], :asymmetric_smoothing, seed)
-    expect found.regions.any(region => peak.is_measured_by(region, 0.1))
+    scene = draw_scene(edit rng, shape, 10.0.pow(2.0 + 2.5 * rng.float()), [peak], 1.0)
+    found = scene.either_way(seed).separated()
+    expect keeps(found, [peak], 0.1)
 
     // On any background, the noise now and then parts a sliver from a broad peak's tail.
     expect found.regions.all(region => (region.from - peak.center).abs() < 8.0 * width)
@@ -96,58 +92,37 @@ test "a peak keeps its area on a dome of any shape" {
 test "a crowd of peaks, a declared step or a dip far off doesn't bring the dome back" {
   set_time_limit(120s)
   (height, seed) = (each(300.0, 3000.0, 30_000.0), each(0..4))
-  crowd = List.filled_by(30, n => Peak {
-    center: 40.0 + 31.0 * F64(n),
-    width: 3.0,
-    height: F64(40 + n * 37 % 60),
-  })
+  crowd = thirty_peaks()
+  crowded = spectrum(:level, crowd, 1.0, seed).altered((x, y) => y + dome(height, x))
+  expect_nearly_right(crowded.either_way(seed).separated(), crowd, 0.1, 0.0)
 
-  crowded = altered(spectrum(:level, crowd, 1.0, seed), (x, y) => y + dome(height, x))
-  expect_nearly_right(
-    separate_either_way(crowded, [], :asymmetric_smoothing, seed),
-    crowd,
-    0.1,
-    0.0,
-  )
-
-  plain = altered(spectrum(:level, sharp_peaks, 1.0, seed), (x, y) => y + dome(height, x))
-  stepped = altered(plain, (x, y) => if x > 350.0 { y + 100.0 } else { y })
+  plain = spectrum(:level, sharp_peaks, 1.0, seed).altered((x, y) => y + dome(height, x))
+  stepped = plain.altered((x, y) => if x > 350.0 { y + 100.0 } else { y })
   empty = [Stretch { from: 320.0, to: 380.0 }, Stretch { from: 960.0, to: 1000.0 }]
-  expect_nearly_right(
-    separate_either_way(stepped, empty, :asymmetric_smoothing, seed),
-    sharp_peaks,
-    0.1,
-    0.0,
-  )
+  expect_nearly_right(stepped.declaring(empty).either_way(seed).separated(), sharp_peaks, 0.1, 0.0)
 
-  dipped = altered(plain, (x, y) => y - Peak { center: 350.0, width: 4.0, height: 100.0 }.at(x))
-  expect separate_either_way(dipped, [], :asymmetric_smoothing, seed).regions
-    .any(region => sharp_peaks[2].is_measured_by(region, 0.1))
+  dipped = plain.altered((x, y) => y - Peak { center: 350.0, width: 4.0, height: 100.0 }.at(x))
+  expect keeps(dipped.either_way(seed).separated(), sharp_peaks[2..], 0.1)
 }
 
 test "each window of a broken axis may have a dome of its own" {
   set_time_limit(120s)
   (distance, height) = (each(1e5, 1e9), each(300.0, 30_000.0))
-  positions = List.filled_by(1000, at => F64(at / 500) * distance + F64(at % 500))
+  positions = windows(2, 500, distance)
   peaks = [100.0, distance + 250.0].map(center => Peak { center, width: 4.0, height: 50.0 })
   for seed in 0..10 {
-    trace = altered(sampled(positions, :level, peaks, 1.0, seed), (x, y) => {
+    scene = sampled(positions, :level, peaks, 1.0, seed).altered((x, y) => {
       y + if x < distance { dome(height, 2.0 * x) } else { dome(height / 2.0, x - distance) }
     })
 
-    expect_nearly_right(
-      separate_either_way(trace, [], :asymmetric_smoothing, seed),
-      peaks,
-      0.1,
-      0.0,
-    )
+    expect_nearly_right(scene.either_way(seed).separated(), peaks, 0.1, 0.0)
   }
 }
 
 test "a dome that bends by more than the noise from sample to sample doesn't hide a peak" {
   peak = Peak { center: 100.0, width: 4.0, height: 50.0 }
-  trace = altered(spectrum(:level, [peak], 1.0), (x, y) => y + dome(1e8, x))
-  expect_nearly_right(separate_either_way(trace, [], :asymmetric_smoothing, 0), [peak], 0.1, 0.0)
+  scene = spectrum(:level, [peak], 1.0).altered((x, y) => y + dome(1e8, x))
+  expect_nearly_right(scene.separated(), [peak], 0.1, 0.0)
 }
 
 test "however tall a dome is, the noise is the trace's own" {
@@ -155,8 +130,8 @@ test "however tall a dome is, the noise is the trace's own" {
   shape = each(Shape.all)
   for seed in 0..30 {
     var rng = random.new(seed)
-    trace = draw_trace(edit rng, shape, 10.0.pow(2.0 + 6.0 * rng.float()), sharp_peaks, 1.0)
-    expect separate_either_way(trace, [], :asymmetric_smoothing, seed).noise.is_near(1.0, 0.5)
+    scene = draw_scene(edit rng, shape, 10.0.pow(2.0 + 6.0 * rng.float()), sharp_peaks, 1.0)
+    expect scene.either_way(seed).separated().noise.is_near(1.0, 0.5)
   }
 }
 
@@ -167,8 +142,8 @@ test "a clean dome with steep ends or a narrow top has no regions" {
   steep = along.map(x => (1.0 - (x / (1.02 + 0.05 * F64(number))).powi(2)).sqrt())
   narrow = along.map(x => 1.0 / (1.0 + ((x - 0.2) / (0.5 + 0.1 * F64(number))).powi(2)))
   for values in [steep, narrow] {
-    expect separate_either_way(Trace.from_values(values), [], :asymmetric_smoothing, number).regions
-      .is_empty()
+    scene = Scene { ..Scene.new(up_to(size - 1), _ => 0.0), values }
+    expect scene.either_way(number).separated().regions.is_empty()
   }
 }
 
@@ -179,10 +154,14 @@ test "a broad peak close to an end isn't taken for the bend of a gentle backgrou
     var rng = random.new(seed)
     width = 4.0 + 26.0 * rng.float()
     peak = Peak { center: (3.0 + 2.0 * rng.float()) * width, width, height: 50.0 }
-    found =
-      separate_either_way(spectrum(drift, [peak], noise, seed), [], :asymmetric_smoothing, seed)
-    expect found.regions.any(region => peak.is_measured_by(region, 0.2))
+    found = spectrum(drift, [peak], noise, seed).either_way(seed).separated()
+    expect keeps(found, [peak], 0.2)
   }
+}
+
+fn is_measured_or_flagged(found: Separation, peak: Peak) -> Bool {
+  region_of(found, peak) is some(region)
+    and (region.is_uncertain or peak.is_measured_by(region, 0.2))
 }
 
 test "the envelopes find sharp peaks on a tall dome, and flag the areas that are off" {
@@ -191,11 +170,10 @@ test "the envelopes find sharp peaks on a tall dome, and flag the areas that are
   peaks = [300.0, 550.0, 850.0].map(center => Peak { center, width: 4.0, height: 50.0 })
   scene = Scene.new(up_to(1000), x => 100.0 + bell.at(x), peaks)
   method = each(Method.rolling_minimum, Method.convex_hull)
-  expect_usually(scene.under(method), found => peaks.all(peak => {
-    found.regions.any(region => {
-      peak.is_measured_by(region, if region.is_uncertain { any_area } else { 0.2 })
-    })
-  }))
+  expect_usually(
+    scene.under(method),
+    found => peaks.all(peak => is_measured_or_flagged(found, peak)),
+  )
 }
 
 test "under every method, a sharp peak on any dome has its area or is flagged" {
@@ -209,9 +187,10 @@ test "under every method, a sharp peak on any dome has its area or is flagged" {
       height: 20.0 + 30.0 * rng.float(),
     }
 
-    trace = draw_trace(edit rng, shape, 10.0.pow(2.0 + 4.0 * rng.float()), [peak], 1.0)
-    expect separate_either_way(trace, [], Method.all[seed % 3], seed).regions.any(region => {
-      peak.is_measured_by(region, if region.is_uncertain { any_area } else { 0.2 })
-    })
+    scene = draw_scene(edit rng, shape, 10.0.pow(2.0 + 4.0 * rng.float()), [peak], 1.0)
+    expect is_measured_or_flagged(
+      scene.under(Method.all[seed % 3]).either_way(seed).separated(),
+      peak,
+    )
   }
 }

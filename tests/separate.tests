@@ -1,7 +1,8 @@
 // What `separate` returns, and what it refuses.
 
 import backdrop { Direction, Label, Margin, Method, Options, Stretch, Trace, separate }
-import ./synthetic { Peak, sharp_peaks, spectrum }
+import ./scenes { spectrum }
+import ./synthetic { Peak, sharp_peaks }
 
 test "a clean triangle on a slope, worked by hand" {
   values = List.filled_by(41, at => F64(10 + at + max(0, 9 - 3 * (at - 20).abs())))
@@ -40,7 +41,7 @@ test "a level trace is all background" {
 }
 
 test "downward peaks mirror upward ones, and their areas are still positive" {
-  trace = spectrum(:decay, sharp_peaks, 1.0)
+  trace = spectrum(:decay, sharp_peaks, 1.0).trace()
   up = separate(trace, :up, :fraction(0.05))
   down = separate(Trace.new(trace.positions, trace.values.map(y => -y)), :down, :fraction(0.05))
   expect up.regions.size == 3 and down.regions == up.regions and down.noise == up.noise
@@ -49,7 +50,10 @@ test "downward peaks mirror upward ones, and their areas are still positive" {
 
 test "the chosen method gives the background, and the area of the corrected trace" {
   method = each(Method.all)
-  found = separate(spectrum(:wave, sharp_peaks, 1.0), :up, :area(1.0), options: Options { method })
+  found = separate(spectrum(:wave, sharp_peaks, 1.0).trace(), :up, :area(1.0), options: Options {
+    method,
+  })
+
   expect found.regions.size == 3
   for region in found.regions {
     expect region.area == region.areas.under(method)
@@ -60,13 +64,14 @@ test "the chosen method gives the background, and the area of the corrected trac
 test "a stretch that's declared empty is background, even if it has a peak" {
   empty = [Stretch { from: 560.0, to: 440.0 }]
   options = Options { method: each(Method.all) }
-  found = separate(spectrum(:slope, sharp_peaks, 1.0), :up, :fraction(0.1), empty, options)
+  found = separate(spectrum(:slope, sharp_peaks, 1.0).trace(), :up, :fraction(0.1), empty, options)
   expect found.labels[440..561].all(label => label == :background)
   expect found.labels[200] is :region(_) and found.labels[800] is :region(_)
 }
 
 test "a higher threshold, or more noise, leaves out the lower peaks" {
-  trace = spectrum(:level, [sharp_peaks[1], Peak { center: 200.0, width: 2.0, height: 8.0 }], 1.0)
+  trace =
+    spectrum(:level, [sharp_peaks[1], Peak { center: 200.0, width: 2.0, height: 8.0 }], 1.0).trace()
   expect separate(trace, :up, :fraction(0.1)).regions.size == 2
 
   options = each(Options { threshold: 30.0 }, Options { noise: 6.0 })
@@ -75,7 +80,7 @@ test "a higher threshold, or more noise, leaves out the lower peaks" {
 }
 
 test "settings that make no sense are refused" {
-  trace = spectrum(:level, [], 1.0)
+  trace = spectrum(:level, [], 1.0).trace()
   expect separate(trace, :up, :fraction(-0.1)) fails :invalid_margin
   options = Options { threshold: each(0.5, F64.nan(), F64.infinity()) }
   expect separate(trace, :up, :area(1.0), options: options) fails :invalid_threshold

@@ -2,7 +2,8 @@
 
 import backdrop { Method }
 import random
-import ./synthetic { Drift, altered, separate_either_way, spectrum }
+import ./scenes { spectrum }
+import ./synthetic { Drift }
 
 type Shape = box | falling | rising | dome | saturated
 
@@ -31,8 +32,8 @@ test "a peak of any shape keeps its area, close to an end or far from both" {
 
     (drift, noise) = ([Drift.level, Drift.slope][rng.below(2)], [0.0, 0.5][rng.below(2)])
     bare = spectrum(drift, [], noise, seed)
-    trace = altered(bare, (x, y) => y + heights[x.to_int() else panic("a position is an index")])
-    found = separate_either_way(trace, [], method, seed)
+    scene = bare.altered((x, y) => y + heights[x.to_int() else panic("a position is an index")])
+    found = scene.under(method).either_way(seed).separated()
     (own, others) = (
       found.regions.filter(region => region.start <= start + width / 2 < region.end),
       found.regions.filter(region => not region.start <= start + width / 2 < region.end),

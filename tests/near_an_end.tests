@@ -1,12 +1,9 @@
-// A tall, broad peak near an end leaves the background beside it alone.
+// A whole peak near an end of the trace keeps its area, and leaves the background beside it alone.
 
-import backdrop { Separation }
 import random
-import ./synthetic { Drift, Peak, separate_either_way, spectrum }
-
-fn has_only(found: Separation, peak: Peak) -> Bool {
-  found.regions is [region] and peak.is_measured_by(region, 0.05)
-}
+import ./judging { area_error, has_only, keeps }
+import ./scenes { spectrum }
+import ./synthetic { Drift, Peak }
 
 test "a broad peak near an end of a nearly clean hump is the only region" {
   set_time_limit(120s)
@@ -16,15 +13,11 @@ test "a broad peak near an end of a nearly clean hump is the only region" {
   (noise, draws, most_wrong) = each((0.0, 2, 0), (0.01, 100, 5))
   var wrong = 0, bare_with_regions = 0
   for seed in 0..draws {
-    trace = spectrum(:level, [hump, peak], noise, seed)
-    if not has_only(separate_either_way(trace, [], :asymmetric_smoothing, seed), peak) {
-      wrong += 1
-    }
+    scene = spectrum(:level, [hump, peak], noise, seed)
+    if not has_only(scene.either_way(seed).separated(), [peak], 0.05) { wrong += 1 }
 
     bare = spectrum(:level, [hump], noise, seed)
-    if not separate_either_way(bare, [], :asymmetric_smoothing, seed).regions.is_empty() {
-      bare_with_regions += 1
-    }
+    if not bare.either_way(seed).separated().regions.is_empty() { bare_with_regions += 1 }
   }
 
   expect wrong <= most_wrong and bare_with_regions <= most_wrong
@@ -51,10 +44,10 @@ test "however clean a hump is, a peak near an end of it keeps its area and adds 
     }
 
     peak = draw_peak(edit rng)
-    trace = spectrum(:level, [hump, peak], noise, rng.below(1_000_000))
-    found = separate_either_way(trace, [], :asymmetric_smoothing, seed)
-    expect found.regions.any(region => peak.is_measured_by(region, 0.1))
-    if not has_only(found, peak) { wrong += 1 }
+    scene = spectrum(:level, [hump, peak], noise, rng.below(1_000_000))
+    found = scene.either_way(seed).separated()
+    expect keeps(found, [peak], 0.1)
+    if not has_only(found, [peak], 0.05) { wrong += 1 }
   }
 
   expect wrong <= 3
@@ -66,7 +59,18 @@ test "on a straight floor with next to no noise, a peak near an end adds no regi
   for seed in 0..100 {
     var rng = random.new(seed)
     peak = draw_peak(edit rng)
-    trace = spectrum(drift, [peak], noise, rng.below(1_000_000))
-    expect has_only(separate_either_way(trace, [], :asymmetric_smoothing, seed), peak)
+    scene = spectrum(drift, [peak], noise, rng.below(1_000_000))
+    expect has_only(scene.either_way(seed).separated(), [peak], 0.05)
   }
+}
+
+test "a whole peak close to an end keeps its area" {
+  peak = Peak { center: each(16.0, 984.0), width: 4.0, height: 60.0 }
+  found = spectrum(each(Drift.all), [peak], each(0.1, 1.0), each(0..3)).separated()
+  expect area_error(found, peak) < 0.1
+}
+
+test "a flat-topped peak close to an end keeps its area" {
+  scene = spectrum(:slope, [], 0.0).altered((x, y) => if 20.0 <= x < 120.0 { y + 100.0 } else { y })
+  expect scene.separated().regions is [region] and region.area.is_near(10_000.0, 10.0)
 }
