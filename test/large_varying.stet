@@ -4,15 +4,11 @@
 import backdrop { Counts, Options, Trace, VaryingNoise, separate }
 import math { tau }
 import random
+import ./long_trace { expect_regions, million, peak_width, safe_threshold, share_of_peak }
 
-const size = 1_000_000
+fn floor_at(at: Int) -> F64 { 2.0 + 3000.0 * (-10.0 * F64(at) / F64(million)).exp() }
 
-// Each peak is a Gaussian with this standard deviation, and forty times as high as the noise.
-const width = 4.0
-
-data Mismatch { what: Text }
-
-fn floor_at(at: Int) -> F64 { 2.0 + 3000.0 * (-10.0 * F64(at) / F64(size)).exp() }
+// Each peak is forty times as high as the noise.
 fn height_at(at: Int) -> F64 { 40.0 * floor_at(at).sqrt() }
 
 // From a mean of 50 on, this is a normal draw.
@@ -27,31 +23,25 @@ fn draw_count(edit rng: random.Rng, mean: F64) -> F64 {
   count
 }
 
-fn mean_at(at: Int) -> F64 {
-  floor_at(at) + height_at(at) * (-0.5 * (F64(at % 1000 - 500) / width).powi(2)).exp()
-}
+fn mean_at(at: Int) -> F64 { floor_at(at) + height_at(at) * share_of_peak(at) }
 
 fn expect_the_peaks(values: [F64], take varying_noise: VaryingNoise) {
-  // Among a million samples, any noise reaches five standard deviations about once.
-  options = Options { varying_noise, threshold: 6.0 }
+  options = Options { varying_noise, threshold: safe_threshold }
   found = separate(Trace.from_values(values), :up, :fraction(0.1), [], options)
-  if found.regions.size != 1000 { fail Mismatch { what: "{found.regions.size} regions" } }
-  for region in found.regions {
-    true_area = height_at(region.start) * width * tau.sqrt()
-    if not region.area.is_near(true_area, 5.0 * region.standard_error) or region.is_uncertain {
-      fail Mismatch { what: "{region}" }
-    }
-  }
+  expect_regions(found.regions, 1000, 1000, region => {
+    true_area = height_at(region.start) * peak_width * tau.sqrt()
+    region.area.is_near(true_area, 5.0 * region.standard_error) and not region.is_uncertain
+  })
 }
 
 fn main() {
   var rng = random.new(1)
   expect_the_peaks(
-    List.filled_by(size, at => draw_count(edit rng, mean_at(at))),
+    List.filled_by(million, at => draw_count(edit rng, mean_at(at))),
     :counts(Counts {}),
   )
 
-  figures = List.filled_by(size, at => mean_at(at).sqrt())
-  values = List.filled_by(size, at => mean_at(at) + figures[at] * rng.normal())
+  figures = List.filled_by(million, at => mean_at(at).sqrt())
+  values = List.filled_by(million, at => mean_at(at) + figures[at] * rng.normal())
   expect_the_peaks(values, :per_sample(figures))
 }

@@ -2,14 +2,12 @@
 // bare or marked, that shouldn't take much longer than declaring nothing.
 
 import backdrop { Stretch, Trace, separate }
-import random
+import ./long_trace { Mismatch, peak_at, with_noise }
 
 const size = 300_000
 
 // It takes under twice as long. The rest is for a busy machine.
 const slowest = 10
-
-data Mismatch { what: Text }
 
 fn time_of(values: [F64], empty: [Stretch]) -> Duration {
   start = Clock.monotonic()
@@ -21,11 +19,7 @@ fn time_of(values: [F64], empty: [Stretch]) -> Duration {
 fn is_masked(at: Int) -> Bool { at % 3 == 0 and (at % 1000 - 500).abs() > 30 }
 
 fn main() {
-  var rng = random.new(1)
-  bare = List.filled_by(size, at => {
-    50.0 * (-0.5 * (F64(at % 1000 - 500) / 4.0).powi(2)).exp() + rng.normal()
-  })
-
+  bare = with_noise(size, at => peak_at(at))
   marked = List.filled_by(size, at => if is_masked(at) { 9999.0 } else { bare[at] })
   var empty = List<Stretch>()
   for at in 0..size {
