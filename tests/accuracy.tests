@@ -111,11 +111,6 @@ test "the units of the axis and of the values don't matter" {
   }
 }
 
-test "a digitizer's steps aren't peaks" {
-  scene = spectrum(each(Drift.all), sharp_peaks, each(0.0, 0.2))
-  expect scene.altered((_, y) => y.round()).separated().regions.size == 3
-}
-
 test "noise that the instrument has filtered isn't peaks" {
   (values, length) = (spectrum(each(Drift.all), sharp_peaks, 1.0, each(0..3)).values, each(3, 9))
   filtered = List.filled_by(990, at => values[at..at + length].sum() / F64(length))

@@ -2,9 +2,9 @@
 
 import backdrop { Method, Options, Stretch, Trace, separate }
 import random
-import ./judging { expect_region }
-import ./scenes { Scene, sampled, spectrum, triangle }
-import ./synthetic { Drift, Peak, sharp_peaks }
+import ./judging { expect_region, has_only }
+import ./scenes { Scene, sampled, spectrum, triangle, up_to }
+import ./synthetic { Drift, Peak, sharp_peaks, three_peaks }
 
 test "a dead sample in a peak counts as lying between its neighbors" {
   (dead, area): (List<Int>, F64) = each(([58], 80.0), ([60], 75.0), ([], 80.0))
@@ -145,4 +145,13 @@ test "how deep a dead sample is makes no difference to the background or the reg
     expect deep.noise == shallow.noise and deep.background == shallow.background
     expect deep.labels == shallow.labels
   }
+}
+
+test "with the noise given, a dropout in every five samples is dead, and hides no peak" {
+  dead = List.filled_by(200, number => 5 * number + 2)
+  var scene = Scene.new(up_to(1000), _ => 100.0, three_peaks)
+  for at in dead { scene.values[at] = -9999.0 }
+  found = scene.assuming_noise(1.0).separated()
+  expect found.dead_samples == dead and has_only(found, three_peaks, 0.01)
+  expect not found.regions.any(region => region.is_uncertain)
 }

@@ -1,6 +1,6 @@
 // Empty stretches, under every method and in both directions.
 
-import backdrop { Method, Separation, Stretch }
+import backdrop { Method, Options, Separation, Stretch }
 import random
 import ./judging { area_error, expect_nearly_right, has_only }
 import ./scenes { Scene, sampled, spectrum, up_to }
@@ -205,6 +205,15 @@ test "in an empty stretch, the background is much smoother than the noise" {
   for at in 260..440 {
     expect found.background[at].is_near(Drift.slope.at(F64(at)), 0.5)
   }
+}
+
+test "a row of declared steps spoils no peak, if they're further apart than the widest peak" {
+  peaks = [125.0, 425.0, 825.0].map(center => Peak { center, width: 2.0, height: 50.0 })
+  steps = List.filled_by(19, number => 50.0 * F64(number + 1))
+  scene = Scene
+    .new(up_to(999), x => 100.0 + 100.0 * (x / 50.0).floor(), peaks)
+    .declaring(steps.map(x => Stretch { from: x - 1.0, to: x }))
+  expect has_only(scene.using(Options { noise: 1.0, widest_peak: 40.0 }).separated(), peaks, 0.01)
 }
 
 // In the tests from here on, the traces and the stretches are drawn. Declaring the stretches should

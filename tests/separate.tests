@@ -86,6 +86,37 @@ test "settings that make no sense are refused" {
   expect separate(trace, :up, :area(1.0), options: options) fails :invalid_threshold
 }
 
+test "of several faults, the reasons come in one order" {
+  trace = Trace.from_values(List.filled(100, 100.0))
+  var margin = Margin.fraction(-1.0), empty: List<Stretch> = [Stretch { from: 0.0, to: F64.nan() }]
+  var options = Options {
+    threshold: 0.5,
+    joining_distance: -1.0,
+    noise: -1.0,
+    varying_noise: :per_sample(List.filled(99, 1.0)),
+    widest_peak: 1.0,
+  }
+
+  expect separate(trace, :up, margin, empty, options) fails :invalid_margin
+  margin = :fraction(0.1)
+  expect separate(trace, :up, margin, empty, options) fails :invalid_threshold
+  options.threshold = 5.0
+  expect separate(trace, :up, margin, empty, options) fails :invalid_joining_distance
+  options.joining_distance = 0.0
+  expect separate(trace, :up, margin, empty, options) fails :stretch_not_a_number(0)
+  empty = []
+  expect separate(trace, :up, margin, empty, options) fails :invalid_noise
+  options.noise = 1.0
+  expect separate(trace, :up, margin, empty, options) fails :noise_given_twice
+  options.noise = none
+  expect separate(trace, :up, margin, empty, options) fails :noise_sizes_differ(99, 100)
+  options.varying_noise = :per_sample(List.filled(100, 1.0))
+  expect separate(trace, :up, margin, empty, options) fails :widest_peak_below(least)
+    and least == 2.0
+  options.widest_peak = 2.0
+  expect separate(trace, :up, margin, empty, options).regions.is_empty()
+}
+
 test "each setting is accepted at its limit, and refused just past it" {
   // The median spacing is 2.
   trace = Trace.new([0.0, 1.0, 3.0, 5.0, 12.0, 20.0], [0.0, 1.0, 0.0, 9.0, 0.0, 1.0])

@@ -19,6 +19,16 @@ test "a triangle's standard error, worked by hand" {
     and region.standard_error.is_near(error, 1e-4)
 }
 
+test "a deleted sample's weight goes to its neighbors" {
+  kept = List.filled_by(100, at => at).filter(at => at != 58)
+
+  // The readings at 57 and 59 weigh 1.5, and the other four weigh 1.
+  expect triangle().only(kept).assuming_noise(2.0).separated().regions is [region]
+    and (region.from, region.to) == (57.0, 63.0)
+    and region.area.is_near(80.0, 0.01)
+    and region.standard_error.is_near(2.0 * 8.5.sqrt(), 1e-9)
+}
+
 test "a dead sample at a region's edge gives a weight to the reading beyond it" {
   var scene = Scene.new(up_to(99), x => if 50.0 <= x < 60.0 { 20.0 } else { 0.0 })
   scene.values[60] = -9999.0

@@ -1,10 +1,10 @@
 // The default `widest_peak` counts only the axis that was measured.
 
-import backdrop { Trace, separate }
+import backdrop { Options, Trace, separate }
 import random
-import ./judging { expect_nearly_right, keeps }
-import ./scenes { Scene, spectrum, windows }
-import ./synthetic { Peak }
+import ./judging { expect_nearly_right, has_only, keeps }
+import ./scenes { Scene, spectrum, up_to, windows }
+import ./synthetic { Peak, three_peaks }
 
 fn default_width(positions: [F64]) -> F64 {
   separate(Trace.new(positions, List.filled(positions.size, 5.0)), :up, :fraction(0.1)).widest_peak
@@ -89,4 +89,10 @@ test "a stray sample at a vast distance changes neither the width nor an area" {
   found = separate(stray, :up, :fraction(0.1))
   expect found.widest_peak == 200.0
   expect_nearly_right(found, [peak], 0.05, 0.0)
+}
+
+test "with a width given, repeated readings at almost the same position hide no peak" {
+  scene = Scene.new(up_to(1000).flat_map(x => [x, x + 0.001]), _ => 100.0, three_peaks)
+  found = scene.using(Options { noise: 1.0, widest_peak: 200.0 }).separated()
+  expect has_only(found, three_peaks, 0.01)
 }

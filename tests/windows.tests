@@ -119,3 +119,9 @@ test "however long a break is, a peak beside it has only the area that was sampl
       < 1.1
   }
 }
+
+test "a gap that's just wider than the widest peak parts two windows" {
+  peaks = [100.0, 340.0].map(center => Peak { center, width: 3.0, height: 50.0 })
+  scene = Scene.new(windows(2, 200, 240.0), x => if x < 240.0 { 100.0 } else { 5000.0 }, peaks)
+  expect has_only(scene.using(Options { noise: 1.0, widest_peak: 40.0 }).separated(), peaks, 0.01)
+}
