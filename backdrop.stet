@@ -274,7 +274,7 @@ pub fn separate(
     ),
     noise: statistics.lower_median(local_noise),
     local_noise,
-    dead_samples: Run { start: 0, end: frame.places.size }.samples_where(at => frame.is_dead[at]),
+    dead_samples: runs.marked(frame.is_dead),
     widest_peak: frame.widest_peak,
   }
 
@@ -365,7 +365,7 @@ fn fit_all(trace: Trace, frame: Frame, threshold: F64) -> Fits {
   require trace.values.size == frame.places.size, frame.is_dead.has(false)
   claim every method: Method { result.under(method).is_of(trace, frame) }
 
-  live = dead.live_samples(frame.is_dead)
+  live = runs.unmarked(frame.is_dead)
   var alive = frame.select(live)
   if alive.is_counted() { weigh_counts(edit alive, threshold) }
   left_out = artifacts.find(alive)

@@ -42,9 +42,8 @@ pub fn Survey.new(frame: Frame, is_raised: [Bool]) -> Survey {
   claim result.weights.size == frame.places.size
 
   weights = floor.weigh(frame, is_raised)
-  all = Run { start: 0, end: weights.size }
-  level = level_cells(frame, weights, all.samples_where(_ => true))
-  undeclared = level_cells(frame, weights, all.samples_where(at => not frame.is_empty[at]))
+  level = level_cells(frame, weights, frame.whole().samples())
+  undeclared = level_cells(frame, weights, runs.unmarked(frame.is_empty))
   Survey {
     weights,
     noise: frame.noise,
@@ -109,8 +108,7 @@ pub fn all_cells_in(frame: Frame, start: Size, end: Size) -> List<Cell> {
   require end <= frame.places.size
 
   if start >= end { return [] }
-  samples = Run { start, end }.samples_where(_ => true)
-  if samples.is_empty() { return [] }
+  samples = Run { start, end }.samples()
   cells.average(frame.select(samples), List.filled(samples.size, 1.0))
 }
 

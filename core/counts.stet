@@ -35,7 +35,7 @@ pub fn noise_nearby(values: [F64], is_empty: [Bool], one_count: F64) -> List<F64
   claim result.size == values.size
 
   List.filled_by(values.size, at => {
-    around = Run { start: max(at - 3, 0), end: min(at + 4, values.size) }
+    around = Run.only(at).widened(3, values.size)
     alike = around
       .samples_where(other => other != at and is_empty[other] == is_empty[at])
       .map(other => values[other])
@@ -53,7 +53,7 @@ pub fn guess_background(frame: Frame, readings: [F64]) -> List<F64> {
   for start in 0..readings.size by size {
     block = Run { start, end: min(start + size, readings.size) }
     undeclared = block.samples_where(at => not frame.is_empty[at])
-    samples = if undeclared.is_empty() { block.samples_where(_ => true) } else { undeclared }
+    samples = if undeclared.is_empty() { block.samples() } else { undeclared }
     places.push(frame.places[start])
     means.push(samples.sum(at => readings[at] / F64(samples.size)) * frame.unit.sign())
   }

@@ -2,7 +2,7 @@
 
 import ./envelope
 import ./noise
-import ./runs { Run }
+import ./runs
 
 // A sample is dead only beside others, so at least this many are always left.
 const fewest_live = 3
@@ -15,7 +15,7 @@ pub fn find(places: [F64], edit values: [F64], is_empty: [Bool], deviations: [F6
   claim result.size == is_empty.size and result.has(false)
   claim every at, is_dead in result { not (is_dead and is_empty[at]) }
 
-  undeclared = Run { start: 0, end: values.size }.samples_where(at => not is_empty[at])
+  undeclared = runs.unmarked(is_empty)
   var is_dead = List.filled(values.size, false)
   for at, deviation in deviations {
     if not noise.is_dropout(places, values, at, deviation) { continue }
@@ -55,12 +55,6 @@ fn is_dropout_among(
       before.size,
       deviation,
     )
-}
-
-pub fn live_samples(is_dead: [Bool]) -> List<Size> {
-  require not is_dead.is_empty()
-
-  Run { start: 0, end: is_dead.size }.samples_where(at => not is_dead[at])
 }
 
 // One of the values, or if its sample is dead, what its live neighbors put in its place.

@@ -4,7 +4,7 @@
 import ./floor { Floor }
 import ./frame { Frame }
 import ./methods { Method }
-import ./runs { Run }
+import ./runs
 import ./steep { Tails }
 
 // That trace goes on past the cut, until it's this many times as long.
@@ -38,7 +38,7 @@ pub fn fit(take frame: Frame, method: Method, threshold: F64, may_have_dome: Boo
   var parts = List<SteepPart>()
   for tails in found {
     if tails.cut == 0.0 { continue }
-    samples = tails.window.samples_where(_ => true)
+    samples = tails.window.samples()
     if tails.ends.is_first_steep {
       parts.push(fit_steep(frame, samples, tails.cut, method, threshold))
     }
@@ -85,7 +85,7 @@ fn fit_rest(
     for number in 0..part.cut { is_cut[part.samples[number]] = true }
   }
 
-  kept = Run { start: 0, end: size }.samples_where(at => not is_cut[at])
+  kept = runs.unmarked(is_cut)
   if kept.is_empty() { return floor.fit(frame, method, threshold) }
   var rest = frame.select(kept)
   rest.rescale_noise()

@@ -7,7 +7,7 @@ import ./frame { Frame }
 import ./methods { Method }
 import ./misfit
 import ./raised
-import ./runs
+import ./runs { Run }
 import ./spline { Knot }
 
 // Most traces settle in a few passes. The rest have an edge that moves back and forth in the noise.
@@ -227,9 +227,9 @@ fn weigh_flanks(frame: Frame, discounted: [Bool], weight_at: fn(F64) -> F64) -> 
   size = discounted.size
   var weights = List.filled(size, 1.0)
   for run in runs.find(discounted) {
-    width = F64(run.end - run.start)
+    width = F64(run.size())
     flank = 1 + min(width / 3.0, (widest_gap * frame.density - width) / 2.0).to_int_clamped(0, size)
-    (left, right) = (max(run.start - flank, 0), min(run.end + flank, size))
+    Run { start: left, end: right } = run.widened(flank, size)
     for at in left..run.start {
       weights[at] = min(weights[at], weight_at(F64(run.start - at) / F64(run.start - left)))
     }

@@ -140,7 +140,7 @@ pub fn Frame.new(
 
   var filled = copy upright
   is_dead = dead.find(places, edit filled, is_empty, deviations)
-  live = dead.live_samples(is_dead)
+  live = runs.unmarked(is_dead)
   if known_noise is none and varying_noise is none and live.size < places.size {
     deviations.fill(
       noise.estimate(
@@ -342,6 +342,8 @@ pub fn Frame.floor_limits(self) -> (F64, F64) {
 
   (2.0 * low - high, 2.0 * high - low)
 }
+
+pub fn Frame.whole(self) -> Run { Run { start: 0, end: @places.size } }
 
 // The runs of samples between the breaks.
 pub fn Frame.windows(self) -> List<Run> {

@@ -1,6 +1,6 @@
 // Estimates a trace's noise, and spots its dead samples, before its background is known.
 
-import ./runs { Run }
+import ./runs
 import ./statistics
 
 // The empty stretches are sorted into quiet and loud in blocks of at least this many samples.
@@ -21,7 +21,7 @@ pub fn estimate(positions: [F64], values: [F64], is_empty: [Bool]) -> F64 {
   require not values.is_empty(), positions.size == values.size, is_empty.size == values.size
 
   // The undeclared samples are compared only with each other, since a stretch may hold anything.
-  undeclared = Run { start: 0, end: values.size }.samples_where(at => not is_empty[at])
+  undeclared = runs.unmarked(is_empty)
   var inside = List<F64>(), outside = List<F64>()
   for number in 2..undeclared.size {
     (before, at, after) = (undeclared[number - 2], undeclared[number - 1], undeclared[number])

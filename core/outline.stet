@@ -59,7 +59,7 @@ pub fn of(frame: Frame, window: Run) -> List<Point> {
     sample,
     place: (places[sample] - places[window.start]) / length,
     height: frame.heights[sample],
-    noise: max(frame.noise_at(sample), frame.rounding),
+    noise: frame.least_noise_at(sample),
   })
 }
 

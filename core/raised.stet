@@ -31,20 +31,13 @@ pub fn find(frame: Frame, floor: [F64], misfit: Graded, threshold: F64) -> List<
 
   size = floor.size
   var excess = List.filled_by(size, at => frame.heights[at] - floor[at])
-  whole = Run { start: 0, end: size }
-  var is_raised = stand_out(frame, excess, whole, misfit, threshold)
+  var is_raised = stand_out(frame, excess, frame.whole(), misfit, threshold)
 
   swells = runs.find(is_raised).filter(run => may_be_swell(frame, run))
   if not swells.is_empty() {
-    for run in swells {
-      // The run's feet are taken with it. Without them, a peak with steep sides is all swell.
-      flatten_swell(frame, edit excess, Run {
-        start: max(run.start - 1, 0),
-        end: min(run.end + 1, size),
-      })
-    }
-
-    is_raised = stand_out(frame, excess, whole, misfit, threshold)
+    // A run's feet are taken with it. Without them, a peak with steep sides is all swell.
+    for run in swells { flatten_swell(frame, edit excess, run.widened(1, size)) }
+    is_raised = stand_out(frame, excess, frame.whole(), misfit, threshold)
   }
 
   for run in runs.find(is_raised) {
@@ -58,9 +51,9 @@ pub fn find(frame: Frame, floor: [F64], misfit: Graded, threshold: F64) -> List<
   for run in runs.find(is_raised) {
     if not frame.is_empty[run.start..run.end].has(true) { continue }
     for part in runs.find(frame.is_empty[run.start..run.end].map(is_empty => not is_empty)) {
-      (start, end) = (run.start + part.start, run.start + part.end)
-      if not stand_out(frame, excess, Run { start, end }, misfit, threshold).has(true) {
-        for at in start..end { is_raised[at] = false }
+      piece = part.moved(run.start)
+      if not stand_out(frame, excess, piece, misfit, threshold).has(true) {
+        is_raised[piece.start..piece.end].fill(false)
       }
     }
   }
@@ -76,8 +69,8 @@ fn stand_out(frame: Frame, excess: [F64], part: Run, misfit: Graded, threshold: 
   require excess.size == frame.places.size, part.end <= excess.size
   claim result.size == part.end - part.start
 
-  size = part.end - part.start
-  var is_raised = List.filled(size, false), remaining = part.samples_where(_ => true)
+  size = part.size()
+  var is_raised = List.filled(size, false), remaining = part.samples()
   var reach = 0
 
   // The longest mean is a quarter of the widest peak.
@@ -90,10 +83,10 @@ fn stand_out(frame: Frame, excess: [F64], part: Run, misfit: Graded, threshold: 
       if not scores[run.start..run.end].any(score => score > threshold) { continue }
       best = run.start
         + (scores[run.start..run.end].find_max_by(score => score) else panic("a run has samples"))
-      tallest = remaining[max(best - reach, 0)..min(best + reach + 1, remaining.size)]
-      if counts.is_beyond_chance(frame, excess, tallest, threshold) {
+      tallest = Run.only(best).widened(reach, remaining.size)
+      if counts.is_beyond_chance(frame, excess, remaining[tallest.start..tallest.end], threshold) {
         (start, end) = (remaining[run.start], remaining[run.end - 1] + 1)
-        mark(edit is_raised, start - part.start, end - part.start, reach)
+        mark(edit is_raised, Run { start: start - part.start, end: end - part.start }, reach)
       }
     }
 
@@ -143,14 +136,15 @@ fn is_loud_between(frame: Frame, before: Run, after: Run) -> Bool {
   frame.loudness[before.end..after.start].all(loudness => loudness > limit)
 }
 
-// Marks start..end, and joins it to a region within `reach` on either side. A mean can't place an
-// edge more closely than that, and a peak's tail shouldn't become a region of its own.
-fn mark(edit is_raised: [Bool], start: Size, end: Size, reach: Size) {
-  require start <= is_raised.size, end <= is_raised.size
+// Marks the run, and joins it to a region within `reach` on either side. A mean can't place an edge
+// more closely than that, and a peak's tail shouldn't become a region of its own.
+fn mark(edit is_raised: [Bool], run: Run, reach: Size) {
+  require run.end <= is_raised.size
 
-  (left, right) = (max(start - reach, 0), min(end + reach, is_raised.size))
-  from = left + (is_raised[left..start].find_last_where(is_marked => is_marked) else (start - left))
-  to = end + (is_raised[end..right].find(true) else 0)
+  near = run.widened(reach, is_raised.size)
+  before = is_raised[near.start..run.start].find_last_where(is_marked => is_marked)
+  from = before.map(at => near.start + at) else run.start
+  to = run.end + (is_raised[run.end..near.end].find(true) else 0)
   for at in from..to { is_raised[at] = true }
 }
 
@@ -160,7 +154,7 @@ fn may_be_swell(frame: Frame, run: Run) -> Bool {
   require run.end <= frame.places.size
 
   // The noise can pull the last few samples down by chance.
-  slack = (run.end - run.start) / 4
+  slack = run.size() / 4
   to_an_end =
     min(frame.skipped_before + run.start, frame.places.size - run.end + frame.skipped_after)
   to_an_end <= slack or frame.places[run.end - 1] - frame.places[run.start] > 1.0
@@ -197,7 +191,7 @@ fn score(frame: Frame, excess: [F64], samples: [Size], reach: Size, misfit: Grad
   }
 
   scores = List.filled_by(size, at => {
-    (start, end) = (max(at - reach, 0), min(at + reach + 1, size))
+    Run { start, end } = Run.only(at).widened(reach, size)
     variance = F64(end - start) * frame.noise.powi(2) + (doubts[end] - doubts[start]).powi(2)
     (totals[end] - totals[start]) / variance.sqrt()
   })
@@ -273,7 +267,7 @@ fn is_beside_loud_part(frame: Frame, run: Run) -> Bool {
   require run.end <= frame.places.size
 
   if frame.loudness.is_empty() { return false }
-  (size, flank) = (frame.places.size, (run.end - run.start) / 4 + 1)
+  (size, flank) = (frame.places.size, run.size() / 4 + 1)
   least = mean_worth(frame, run.start, run.end) / much_louder.powi(2)
   [(run.start - 2 * flank, run.start - flank), (run.end + flank, run.end + 2 * flank)].any(
     ((start, end)) => {
@@ -324,8 +318,8 @@ fn is_low(frame: Frame, excess: [F64], start: Size, end: Size, least: F64) -> Bo
 fn bow(places: [F64], floor: [F64], run: Run) -> F64 {
   require floor.size == places.size, run.end <= places.size
 
-  flank = (run.end - run.start) / 4 + 1
-  (left, right) = (max(run.start - flank, 0), min(run.end + flank, places.size) - 1)
+  flanked = run.widened(run.size() / 4 + 1, places.size)
+  (left, right) = (flanked.start, flanked.end - 1)
   var furthest = 0.0
   for at in left + 1..right {
     furthest = furthest.max_ignoring_nan(

@@ -39,7 +39,7 @@ pub fn restore(frame: Frame, artifacts: [Artifact], threshold: F64, take floors:
 
   var is_fitted = List.filled(frame.places.size, true)
   for artifact in artifacts { is_fitted[artifact.run.start..artifact.run.end].fill(false) }
-  samples = Run { start: 0, end: is_fitted.size }.samples_where(at => is_fitted[at])
+  samples = runs.marked(is_fitted)
   if samples.is_empty() { return floors }
 
   // The samples beside an artifact have to be floor, or the flank of one could pass for a peak.

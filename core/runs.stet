@@ -1,7 +1,20 @@
-// Groups marked samples into runs.
+// Runs of samples, and the samples and runs that a list of marks picks out.
 
 // The samples from `start` up to but not including `end`.
 pub data Run { start: Size, end: Size } where start < end
+
+// The run of just this sample.
+pub fn Run.only(at: Size) -> Run {
+  proved require at < Size.largest()
+
+  Run { start: at, end: at + 1 }
+}
+
+pub fn Run.samples(self) -> List<Size> {
+  claim result.size == @end - @start and result.all(at => @start <= at < @end)
+
+  List.filled_by(@size(), number => @start + number)
+}
 
 pub fn Run.samples_where(self, is_wanted: fn(Size) -> Bool) -> List<Size> {
   claim result.all(at => @start <= at < @end and is_wanted(at))
@@ -51,6 +64,29 @@ pub fn Run.joined(self, other: Run) -> Run {
   Run { start: min(@start, other.start), end: max(@end, other.end) }
 }
 
+// The indexes of a list of this size.
+pub fn indexes(size: Size) -> List<Size> {
+  claim result.size == size and result.all(at => at < size)
+
+  List.filled_by(size, at => at)
+}
+
+// The indexes of the true marks, in order.
+pub fn marked(marks: [Bool]) -> List<Size> {
+  require not marks.is_empty()
+  claim result.all(at => at < marks.size)
+
+  Run { start: 0, end: marks.size }.samples_where(at => marks[at])
+}
+
+// The indexes of the false ones.
+pub fn unmarked(marks: [Bool]) -> List<Size> {
+  require not marks.is_empty()
+  claim result.all(at => at < marks.size)
+
+  Run { start: 0, end: marks.size }.samples_where(at => not marks[at])
+}
+
 // Returns each longest run of true marks, in order.
 pub fn find(marks: [Bool]) -> List<Run> {
   claim every run in result { run.end <= marks.size }
@@ -74,7 +110,7 @@ pub fn find(marks: [Bool]) -> List<Run> {
     if edit runs.last() is some(run) and run.end == at {
       run.end = at + 1
     } else {
-      runs.push(Run { start: at, end: at + 1 })
+      runs.push(Run.only(at))
     }
   }
 
@@ -83,6 +119,9 @@ pub fn find(marks: [Bool]) -> List<Run> {
 
 expect find([true, true, false, false, true])
   == [Run { start: 0, end: 2 }, Run { start: 4, end: 5 }]
+
+expect marked([true, false, true]) == [0, 2] and unmarked([true, false, true]) == [1]
+expect Run { start: 2, end: 5 }.samples() == [2, 3, 4] and indexes(2) == [0, 1]
 
 expect find([false]).is_empty()
 

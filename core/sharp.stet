@@ -172,9 +172,9 @@ fn measure(frame: Frame, spot: Spot, reached_by: [Int], least: F64) -> Peak? {
 fn is_beyond_chance(frame: Frame, peak: Peak, least: F64) -> Bool {
   require peak.span.end <= frame.places.size
 
-  core = peak.core.samples_where(_ => true)
+  core = peak.core.samples()
   excess = core.map(at => frame.heights[at] - peak.floor_at(at))
-  counts.is_beyond_chance(frame.select(core), excess, List.filled_by(core.size, at => at), least)
+  counts.is_beyond_chance(frame.select(core), excess, runs.indexes(core.size), least)
 }
 
 fn Excerpt.new(frame: Frame, span: Run, spot: Spot, slack: F64) -> Excerpt {

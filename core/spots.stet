@@ -174,7 +174,7 @@ fn is_peaked(left: F64, middle: F64, right: F64) -> Bool {
 pub fn has_smoothed_noise(frame: Frame, is_peak: [Bool]) -> Bool {
   require is_peak.size == frame.places.size
 
-  twists = twists_in(frame, is_peak, Run { start: 0, end: is_peak.size }, trial_length)
+  twists = twists_in(frame, is_peak, frame.whole(), trial_length)
   if twists.size < fewest_in_trial { return false }
 
   // The large ones say nothing unless they're nearly all, since a tall feature gives those too.

@@ -117,7 +117,7 @@ fn steep_ends(points: [Point]) -> Ends {
   require not points.is_empty()
 
   (short, long) = (fit_middle(points, short_share), fit_middle(points, long_share))
-  inward = Run { start: 0, end: points.size }.samples_where(_ => true)
+  inward = runs.indexes(points.size)
   Ends {
     is_first_steep: is_steep(points, inward, short, long),
     is_last_steep: is_steep(points, inward.reversed(), short, long),
@@ -251,7 +251,7 @@ fn clear_peaks(
   for at, point in points { weights[point.sample - window.start] = best.weights[at] }
   misses = polynomial.misses(axis, frame.heights[window.start..window.end], weights, best.degree)
   is_high = List.filled_by(axis.size, at => {
-    misses[at] > clear_rise * best.miss * max(frame.noise_at(window.start + at), frame.rounding)
+    misses[at] > clear_rise * best.miss * frame.least_noise_at(window.start + at)
   })
 
   // The polynomial says nothing beyond the floor that it was fitted to.

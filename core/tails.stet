@@ -20,28 +20,21 @@ pub fn include(frame: Frame, floor: Floor, run: Run) -> Run {
   require run.end <= frame.places.size, floor.heights.size == frame.places.size
   claim result.end <= frame.places.size
 
-  // The stretch is start..end, and the raised samples that touch it reach to left..right.
-  size = frame.places.size
-  var start = run.start, end = run.end
-  while start > 0 and frame.is_empty[start - 1] { start -= 1 }
-  while end < size and frame.is_empty[end] { end += 1 }
-  var left = start, right = end
-  while left > 0 and floor.is_raised[left - 1] { left -= 1 }
-  while right < size and floor.is_raised[right] { right += 1 }
-
-  leftward = excess(frame, floor, Run { start: left, end: start + 1 }).reversed()
-  rightward = excess(frame, floor, Run { start: end - 1, end: right })
+  stretch = run.grown(frame.whole(), (_, next) => frame.is_empty[next])
+  with_raised = stretch.grown(frame.whole(), (_, next) => floor.is_raised[next])
+  leftward =
+    excess(frame, floor, Run { start: with_raised.start, end: stretch.start + 1 }).reversed()
+  rightward = excess(frame, floor, Run { start: stretch.end - 1, end: with_raised.end })
   Run {
-    start: if is_tail(leftward, end - start) { left } else { run.start },
-    end: if is_tail(rightward, end - start) { right } else { run.end },
+    start: if is_tail(leftward, stretch.size()) { with_raised.start } else { run.start },
+    end: if is_tail(rightward, stretch.size()) { with_raised.end } else { run.end },
   }
 }
 
 fn excess(frame: Frame, floor: Floor, run: Run) -> List<Excess> {
   require run.end <= frame.places.size, floor.heights.size == frame.places.size
 
-  run
-    .samples_where(_ => true)
+  run.samples()
     .map(at => Excess { height: frame.heights[at] - floor.heights[at], noise: frame.noise_at(at) })
 }
 

@@ -52,7 +52,7 @@ pub fn fit(take frame: Frame, method: Method, threshold: F64, may_have_dome: Boo
 
   var leveled = ends.fit(level, method, threshold, may_have_dome)
   for at, height in frame.heights { leveled.heights[at] += height - level.heights[at] }
-  bare = Run { start: 0, end: frame.places.size }.samples_where(at => not leveled.is_raised[at])
+  bare = runs.unmarked(leveled.is_raised)
   is_near = floor.is_near_trace(frame, leveled)
   tallest = List.filled_by(frame.places.size, at => frame.heights[at] - leveled.heights[at]).max()
     else panic("a frame has samples")
