@@ -40,6 +40,21 @@ pub data Bar { gain: F64, price: F64, freedom: F64 }
 // the noise could explain. That averages away under a broad peak, and so only adds to the noise.
 data Remainder { heights: List<F64>, ripple: Graded, scatter: F64 }
 
+// The polynomial of the best degree. `misses` has how far each sample is above it, and `means` has
+// the same for a cell's worth at a time. `squares` sums those up, as `line_squares` does for a
+// straight line. `freedom` is the factor by which the gaps in its floor multiply its variance.
+data Candidate {
+  misses: List<F64>,
+  means: List<Miss>,
+  squares: F64,
+  line_squares: F64,
+  freedom: F64,
+
+  // Whether it was still gaining fast when the degrees ran out. One that was only following a peak
+  // gains more slowly.
+  is_cut_short: Bool,
+}
+
 // The mean of how far some samples are above a polynomial, over their loudness.
 data Miss { height: F64, weight: F64, loudness: F64 }
 
@@ -73,6 +88,26 @@ pub fn most_degrees(length: F64, points: Size) -> Size {
 fn without_dome(frame: Frame, window: Run, weights: [F64], bar: Bar) -> Remainder? {
   require window.end <= frame.places.size, weights.size == window.end - window.start
   claim if result is some(left) { left.heights.size == weights.size }
+
+  best = try best_polynomial(frame, window, weights, bar)
+
+  // What's left of a steep tail may be low, and still bend too sharply for the spline.
+  if not (is_dome(frame, window, weights, best, bar) or frame.is_on_tail(window.start)) {
+    return none
+  }
+
+  lows = lows_of(best.means)
+  Remainder {
+    ripple: ripple_of(frame, best, lows),
+    scatter: min(spread_of(lows.map(low => low.height)), cell_noise(frame)),
+    heights: best.misses.map(miss => miss + 0.5),
+  }
+}
+
+// Returns none if the window is too short for a bend, or has too little floor.
+fn best_polynomial(frame: Frame, window: Run, weights: [F64], bar: Bar) -> Candidate? {
+  require window.end <= frame.places.size, weights.size == window.end - window.start
+  claim if result is some(best) { best.misses.size == weights.size }
 
   (places, heights) =
     (frame.places[window.start..window.end], frame.heights[window.start..window.end])
@@ -111,43 +146,50 @@ fn without_dome(frame: Frame, window: Run, weights: [F64], bar: Bar) -> Remainde
   }
 
   means = average(frame, window, best, weights)
-  lows = lows_of(means)
   for at in 0..best.size { best[at] *= frame.loudness_at(window.start + at) }
-
-  // A dome may show only where the trace is quiet, and the loud parts mustn't water it down.
-  line_squares /= quiet_share(means)
-  is_tall = line_squares > (least_stray * frame.noise).powi(2) * weights.sum()
-  cell_noise = frame.noise / (frame.density / cells_per_peak).sqrt()
-  bow = end_bow(frame, window, List.filled_by(best.size, at => heights[at] - best[at]))
-  is_dome = line_squares > bar.gain * best_squares and (is_tall or bow > least_end_bow * cell_noise)
-
-  // What's left of a steep tail may be low, and still bend too sharply for the spline.
-  if not (is_dome or frame.is_on_tail(window.start)) { return none }
-
-  // A polynomial that was still gaining fast when the degrees ran out leaves an uneven ripple, with
-  // crests far above its usual height. One that was only following a peak gains more slowly.
-  is_cut_short = best_degree + 1 >= most and halfway_squares > fast_gain * best_squares
-
-  // The ripple was measured away from the peaks, and grows beside them as the polynomial is freer.
-  ripple = grades.estimate(
-    lows.map(low => Error {
-      size: low.height * low.loudness,
-      noise: cell_noise * low.loudness,
-      loudness: low.loudness,
-    }),
-    peers => {
-      spread = spread_of(peers.sizes())
-      scatter = min(spread, peers.noises().max() else panic("there are peers"))
-      ((spread * spread - scatter * scatter) * best_freedom).sqrt()
-    },
-  )
-
-  Remainder {
-    ripple: ripple.map(figure => figure * if is_cut_short { 3.0 } else { 1.0 }),
-    scatter: min(spread_of(lows.map(low => low.height)), cell_noise),
-    heights: best.map(miss => miss + 0.5),
+  Candidate {
+    misses: best,
+    means,
+    squares: best_squares,
+    line_squares,
+    freedom: best_freedom,
+    is_cut_short: best_degree + 1 >= most and halfway_squares > fast_gain * best_squares,
   }
 }
+
+// Whether the polynomial fits far better than a line, and bends too much to be left to the spline.
+fn is_dome(frame: Frame, window: Run, weights: [F64], best: Candidate, bar: Bar) -> Bool {
+  require window.end <= frame.places.size, best.misses.size == window.end - window.start
+
+  // A dome may show only where the trace is quiet, and the loud parts mustn't water it down.
+  line_squares = best.line_squares / quiet_share(best.means)
+  is_tall = line_squares > (least_stray * frame.noise).powi(2) * weights.sum()
+  curve = List.filled_by(best.misses.size, at => frame.heights[window.start + at] - best.misses[at])
+  line_squares > bar.gain * best.squares
+    and (is_tall or end_bow(frame, window, curve) > least_end_bow * cell_noise(frame))
+}
+
+// The ripple is measured away from the peaks, and grows beside them as the polynomial is freer.
+fn ripple_of(frame: Frame, best: Candidate, lows: [Miss]) -> Graded {
+  errors = lows.map(low => Error {
+    size: low.height * low.loudness,
+    noise: cell_noise(frame) * low.loudness,
+    loudness: low.loudness,
+  })
+
+  ripple = grades.estimate(errors, peers => {
+    spread = spread_of(peers.sizes())
+    scatter = min(spread, peers.noises().max() else panic("there are peers"))
+    ((spread * spread - scatter * scatter) * best.freedom).sqrt()
+  })
+
+  // A polynomial that was cut short leaves an uneven ripple, with crests far above its usual
+  // height.
+  ripple.map(figure => figure * if best.is_cut_short { 3.0 } else { 1.0 })
+}
+
+// The noise of a cell's mean, where the trace is loudest.
+fn cell_noise(frame: Frame) -> F64 { frame.noise / (frame.density / cells_per_peak).sqrt() }
 
 // How far a curve rises above its chord within one width of an end, over the loudness there. It's
 // for the end of the window where that's more.

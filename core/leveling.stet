@@ -15,6 +15,10 @@ const deepest_noise = 4.0
 // This many loud cells in a row part the quiet ones on either side.
 const shortest_parting = 8
 
+// They're then moved this many widths apart. No ruler or hull reaches so far, since the longest is
+// a width and a quarter.
+const parting_length = 2.0
+
 // The weight in a trend of a quiet cell that holds a peak.
 const peak_weight = 1e-4
 
@@ -102,7 +106,7 @@ fn parted_places(cells: [Cell], limit: F64) -> List<F64> {
 
   var breaks = List.filled(cells.size, 0.0)
   for run in runs.find(cells.map(cell => cell.loudness > limit)) {
-    if run.end - run.start >= shortest_parting { breaks[(run.start + run.end) / 2] = 2.0 }
+    if run.size() >= shortest_parting { breaks[(run.start + run.end) / 2] = parting_length }
   }
 
   for at in 1..cells.size { breaks[at] += breaks[at - 1] }

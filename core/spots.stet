@@ -46,6 +46,10 @@ const least_contrast = 12.0
 const scatter_reach = 50
 const fewest_twists = 6
 
+// A twist weighs five blocks in a row by 1, -4, 6, -4 and 1, so it has this many times the variance
+// of one.
+const twist_variance = 70.0
+
 // `top` is the block that bulges. The height is a rough one.
 pub data Spot { top: Run, height: F64 }
 
@@ -213,7 +217,11 @@ fn twists_in(frame: Frame, is_peak: [Bool], part: Run, length: Size) -> List<F64
 
     (some(left), some(middle), some(right)) =
       (blocks[at - 1].bend, blocks[at].bend, blocks[at + 1].bend) else continue
-    twist = (2.0 * middle - left - right) * (last.place - first.place).powi(2) / 8.0 / 70.0.sqrt()
+
+    // Blocks that are h apart have bends of a second difference over 2h². The first and the last
+    // are 4h apart, so an eighth of that squared is 2h² again.
+    difference = (2.0 * middle - left - right) * (last.place - first.place).powi(2) / 8.0
+    twist = difference / twist_variance.sqrt()
     twists.push(twist.abs() / frame.least_noise_at(blocks[at].run.start))
   }
 
