@@ -331,9 +331,9 @@ fn reading_deviations(trace: Trace, options: Options, local_noise: [F64]) -> Lis
 }
 
 // What one method makes of the trace, in the trace's own units.
-data Fit { background: List<F64>, corrected: List<F64>, is_raised: List<Bool> }
+data Outcome { background: List<F64>, corrected: List<F64>, is_raised: List<Bool> }
 
-spec fn Fit.is_of(self, trace: Trace, frame: Frame) -> Bool {
+spec fn Outcome.is_of(self, trace: Trace, frame: Frame) -> Bool {
   size = trace.values.size
   @background.size == size
     and @corrected.size == size
@@ -348,11 +348,11 @@ spec fn Fit.is_of(self, trace: Trace, frame: Frame) -> Bool {
     }
 }
 
-data Fits { asymmetric_smoothing: Fit, rolling_minimum: Fit, convex_hull: Fit }
+data Fits { asymmetric_smoothing: Outcome, rolling_minimum: Outcome, convex_hull: Outcome }
   where asymmetric_smoothing.corrected.size == convex_hull.corrected.size
     and rolling_minimum.corrected.size == convex_hull.corrected.size
 
-fn Fits.under(self, method: Method) -> read Fit {
+fn Fits.under(self, method: Method) -> read Outcome {
   match method {
     :asymmetric_smoothing => @asymmetric_smoothing
     :rolling_minimum => @rolling_minimum
@@ -385,9 +385,9 @@ fn fit_all(trace: Trace, frame: Frame, threshold: F64) -> Fits {
   rolling = floors.rolling.with_dead_samples(frame, live)
   hull = floors.hull.with_dead_samples(frame, live)
   Fits {
-    asymmetric_smoothing: Fit.new(trace, frame, followed, smoothest, smoothest),
-    rolling_minimum: Fit.new(trace, frame, followed, rolling, smoothest),
-    convex_hull: Fit.new(trace, frame, followed, hull, smoothest),
+    asymmetric_smoothing: Outcome.new(trace, frame, followed, smoothest, smoothest),
+    rolling_minimum: Outcome.new(trace, frame, followed, rolling, smoothest),
+    convex_hull: Outcome.new(trace, frame, followed, hull, smoothest),
   }
 }
 
@@ -404,15 +404,15 @@ fn weigh_counts(edit frame: Frame, threshold: F64) {
   )
 }
 
-// `followed` has the samples of each empty stretch, with any tails. There are no peaks there for
+// `followed` has the samples of each empty stretch, with any spills. There are no peaks there for
 // the methods to differ over, so the background starts from the smoothest of their floors.
-fn Fit.new(
+fn Outcome.new(
   trace: Trace,
   frame: Frame,
   followed: [List<Size>],
   floor: Floor,
   smoothest: Floor,
-) -> Fit {
+) -> Outcome {
   require trace.values.size == frame.places.size
   require followed.all(samples => samples.all(at => at < frame.places.size))
   require floor.heights.size == frame.places.size, smoothest.heights.size == frame.places.size
@@ -440,7 +440,7 @@ fn Fit.new(
     }
   }
 
-  Fit {
+  Outcome {
     corrected: List.filled_by(background.size, at => trace.values[at] - background[at]),
     background,
     is_raised: floor.is_raised,

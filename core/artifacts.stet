@@ -8,7 +8,7 @@ import ./dome
 import ./frame { Frame }
 import ./pieces { Artifact }
 import ./runs { Run }
-import ./tails
+import ./spills
 
 // A step makes a false peak beside it, which spoils the measure of the step. So they take turns.
 const most_rounds = 3
@@ -66,7 +66,10 @@ pub fn find(frame: Frame) -> List<Artifact> {
     if artifacts.all(artifact => artifact.step == some(0.0)) { break }
   }
 
-  artifacts.map(artifact => Artifact { ..artifact, run: tails.include(frame, floor, artifact.run) })
+  artifacts.map(artifact => Artifact {
+    ..artifact,
+    run: spills.include(frame, floor, artifact.run),
+  })
 }
 
 // Someone who declares everything but a peak leaves no floor to find it against.

@@ -18,8 +18,9 @@ const stiff_lag = 5
 // Fewer cells than this lie on a smooth curve whatever they hold.
 pub const fewest_cells = 4.0
 
-// No sample of bare floor is further from it than this many standard deviations.
-const wildest_noise = 6.0
+// A stretch isn't bare if even one sample misses the curve through it by more than this many
+// standard deviations, of the noise and the floor's roughness together.
+const largest_bare_miss = 6.0
 
 // A step has to lower the sum of the squared misses, in variances, by at least this much.
 const least_gain = 6.0
@@ -130,7 +131,7 @@ pub fn Survey.runs_through(self, frame: Frame, before: [Cell], run: Run, after: 
   for at, height in curve.heights_at(frame.places[run.start..run.end]) {
     miss = (frame.heights[run.start + at] - height).abs()
     loudness = frame.loudness_at(run.start + at)
-    if not miss <= wildest_noise * (@noise * loudness).hypot(@supple.roughness.at(loudness)) {
+    if not miss <= largest_bare_miss * (@noise * loudness).hypot(@supple.roughness.at(loudness)) {
       return false
     }
   }

@@ -1,11 +1,13 @@
 // Keeps dead samples, such as a detector's dead pixels, from doing harm.
 
 import ./envelope
-import ./noise
 import ./runs
 
 // A sample is dead only beside others, so at least this many are always left.
 const fewest_live = 3
+
+// A dead sample is this many times further below its neighbors than they are from each other.
+const dropout_depth = 5.0
 
 // Marks the dead samples outside the empty stretches. Those inside stay in the fit, since a stretch
 // of one sample may hold a step. Both kinds get a neighbor's value. The peaks have to point up.
@@ -18,7 +20,7 @@ pub fn find(places: [F64], edit values: [F64], is_empty: [Bool], deviations: [F6
   undeclared = runs.unmarked(is_empty)
   var is_dead = List.filled(values.size, false)
   for at, deviation in deviations {
-    if not noise.is_dropout(places, values, at, deviation) { continue }
+    if not is_dropout(places, values, at, deviation) { continue }
 
     // What a stretch holds mustn't spread out of it.
     neighbors = [at - 1, at + 1].filter(other => 0 <= other < values.size)
@@ -35,6 +37,26 @@ pub fn find(places: [F64], edit values: [F64], is_empty: [Bool], deviations: [F6
   is_dead
 }
 
+// Whether one sample plunges from level surroundings, as a dead pixel does. A floor that followed
+// it would make a peak on either side. A valley between two peaks has steep sides, so it isn't one.
+// Places are in widths of the widest peak.
+fn is_dropout(places: [F64], values: [F64], at: Size, noise: F64) -> Bool {
+  require at < values.size, places.size == values.size
+
+  // Across a break in the trace, the background may really have moved that far.
+  (first, last) = (max(at - 3, 0), min(at + 3, values.size - 1))
+  if places[last] - places[first] > 1.0 { return false }
+
+  var lowest = F64.infinity(), highest = -F64.infinity()
+  for other in first..=last {
+    if other == at { continue }
+    lowest = min(lowest, values[other])
+    highest = max(highest, values[other])
+  }
+
+  lowest - values[at] > dropout_depth * (highest - lowest + noise)
+}
+
 // Judges one of these samples against the nearest of the others.
 fn is_dropout_among(
   samples: [Size],
@@ -49,7 +71,7 @@ fn is_dropout_among(
   after = samples[samples.partition_point(other => other <= at)..].first_items(3)
   around = before + [at] + after
   around.size > 1
-    and noise.is_dropout(
+    and is_dropout(
       around.map(other => places[other]),
       around.map(other => values[other]),
       before.size,

@@ -17,3 +17,12 @@ test "a reading's part in a sample is what a reading of 1 among zeros would give
     }
   }
 }
+
+const close = [0.0, 0.1, 0.2, 0.3, 0.4, 0.5, 0.6]
+
+expect is_dropout(close, [9.0, 9.5, 9.0, 0.0, 9.5, 9.0, 9.0], 3, 0.5)
+expect is_dropout(close[..4], [0.0, 9.5, 9.0, 9.0], 0, 0.5)
+expect not is_dropout(close, [9.0, 9.5, 9.0, 7.0, 9.5, 9.0, 9.0], 3, 0.5)
+expect not is_dropout(close, [5.0, 20.0, 9.0, 0.0, 9.0, 20.0, 5.0], 3, 0.5)
+
+expect not is_dropout([0.0, 4.5, 4.6, 4.7], [0.0, 9.5, 9.0, 9.0], 0, 0.5)

@@ -31,7 +31,7 @@ const flank_weight = 0.01
 const foot_weight = 1e-4
 
 // A region's flanks stop where it would be this wide with them, in widths of the widest peak.
-const widest_gap = 1.25
+const widest_with_flanks = 1.25
 
 // A height for each sample, and whether the sample stands above it.
 pub data Floor { heights: List<F64>, is_raised: List<Bool> } where heights.size == is_raised.size
@@ -228,7 +228,8 @@ fn weigh_flanks(frame: Frame, discounted: [Bool], weight_at: fn(F64) -> F64) -> 
   var weights = List.filled(size, 1.0)
   for run in runs.find(discounted) {
     width = F64(run.size())
-    flank = 1 + min(width / 3.0, (widest_gap * frame.density - width) / 2.0).to_int_clamped(0, size)
+    flank = 1
+      + min(width / 3.0, (widest_with_flanks * frame.density - width) / 2.0).to_int_clamped(0, size)
     Run { start: left, end: right } = run.widened(flank, size)
     for at in left..run.start {
       weights[at] = min(weights[at], weight_at(F64(run.start - at) / F64(run.start - left)))

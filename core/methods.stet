@@ -3,7 +3,7 @@
 import ./cells { Cell, cells_per_peak, fit_spline }
 import ./envelope
 import ./grades { Error }
-import ./leveling
+import ./loud_cells
 import ./spline { Spline }
 import ./statistics { median }
 
@@ -139,7 +139,7 @@ fn follow_envelope(
   require not cells.is_empty(), guess.size == cells.size
 
   places = cells.map(cell => cell.place)
-  weights = leveling.trend_weights(cells)
+  weights = loud_cells.trend_weights(cells)
   var floor = spline.fit(places, guess, weights, 0.0)
   var depth = 0.0
   for _ in 0..trend_rounds {
@@ -147,7 +147,7 @@ fn follow_envelope(
     detrended = List.filled_by(cells.size, at => cells[at].height - floor.knots[at].height)
 
     // Raising the knots, and leaving their bends, adds the envelope as straight lines between them.
-    for at, height in leveling.envelope(
+    for at, height in loud_cells.envelope(
       cells,
       detrended,
       edit depth,

@@ -1,4 +1,4 @@
-// Estimates a trace's noise, and spots its dead samples, before its background is known.
+// Estimates a trace's noise, before its background is known.
 
 import ./runs
 import ./statistics
@@ -158,27 +158,4 @@ fn resolution(values: [F64]) -> F64 {
   smallest = steps.filter(step => step > 0.0).min() else return 0.0
   repeats = steps.count(step => smallest <= step <= smallest * 1.001)
   if repeats >= enough_steps { smallest } else { 0.0 }
-}
-
-// A dead sample is this many times further below its neighbors than they are from each other.
-const dropout_depth = 5.0
-
-// Whether one sample plunges from level surroundings, as a dead pixel does. A floor that followed
-// it would make a peak on either side. A valley between two peaks has steep sides, so it isn't one.
-// Places are in widths of the widest peak.
-pub fn is_dropout(places: [F64], values: [F64], at: Size, noise: F64) -> Bool {
-  require at < values.size, places.size == values.size
-
-  // Across a break in the trace, the background may really have moved that far.
-  (first, last) = (max(at - 3, 0), min(at + 3, values.size - 1))
-  if places[last] - places[first] > 1.0 { return false }
-
-  var lowest = F64.infinity(), highest = -F64.infinity()
-  for other in first..=last {
-    if other == at { continue }
-    lowest = min(lowest, values[other])
-    highest = max(highest, values[other])
-  }
-
-  lowest - values[at] > dropout_depth * (highest - lowest + noise)
 }

@@ -35,15 +35,6 @@ test "a clean line has no noise, and nor has one clean spike" {
   expect evenly(List.filled_by(50, at => if at == 20 { 5.0 } else { 0.0 })) == 0.0
 }
 
-const close = [0.0, 0.1, 0.2, 0.3, 0.4, 0.5, 0.6]
-
-expect is_dropout(close, [9.0, 9.5, 9.0, 0.0, 9.5, 9.0, 9.0], 3, 0.5)
-expect is_dropout(close[..4], [0.0, 9.5, 9.0, 9.0], 0, 0.5)
-expect not is_dropout(close, [9.0, 9.5, 9.0, 7.0, 9.5, 9.0, 9.0], 3, 0.5)
-expect not is_dropout(close, [5.0, 20.0, 9.0, 0.0, 9.0, 20.0, 5.0], 3, 0.5)
-
-expect not is_dropout([0.0, 4.5, 4.6, 4.7], [0.0, 9.5, 9.0, 9.0], 0, 0.5)
-
 fn declared_until(values: [F64], end: Int) -> F64 {
   estimate(
     List.filled_by(values.size, at => F64(at)),

@@ -28,14 +28,14 @@ pub data Point { sample: Size, place: F64, height: F64, noise: F64 }
 
 // What a polynomial makes of the points. `leverages` has its variance at each, if their noise is
 // all that it misses.
-pub data Fit { misses: List<F64>, leverages: List<F64>, squares: F64 }
+pub data Polynomial { misses: List<F64>, leverages: List<F64>, squares: F64 }
   where leverages.size == misses.size
 
 // The polynomials through some points' floor, by degree. A point's weight is 0 if it isn't floor.
-pub data Fits { weights: List<F64>, by_degree: List<Fit> }
+pub data Polynomials { weights: List<F64>, by_degree: List<Polynomial> }
   where by_degree.all(fit => fit.misses.size == weights.size)
 
-pub fn Fits.floor_count(self) -> F64 { F64(@weights.count(weight => weight > 0.0)) }
+pub fn Polynomials.floor_count(self) -> F64 { F64(@weights.count(weight => weight > 0.0)) }
 
 // The window's end samples, and the median one of each block between them. A block's mean wouldn't
 // lie on a tall dome.
@@ -73,20 +73,20 @@ fn median_sample(heights: [F64], block: Run) -> Size {
 }
 
 // Fits the points that are wanted, apart from those on peaks. `axis` has their places for the fit.
-pub fn fit_floor(points: [Point], axis: [F64], is_wanted: [Bool]) -> Fits {
+pub fn fit_floor(points: [Point], axis: [F64], is_wanted: [Bool]) -> Polynomials {
   require not points.is_empty(), axis.size == points.size, is_wanted.size == points.size
   claim result.weights.size == points.size
 
   (heights, weights) = (points.map(point => point.height), floor_weights(points, axis, is_wanted))
-  var fitter = Fitter.new(axis, heights, weights), by_degree = List<Fit>()
+  var fitter = Fitter.new(axis, heights, weights), by_degree = List<Polynomial>()
   var leverages = List.filled(points.size, 0.0)
   for _ in 0..=allowed_degree(highest_degree, weights) {
     fitter.add_term()
     for at, term in fitter.last_term { leverages[at] += term * term / fitter.last_norm }
-    by_degree.push(Fit { misses: fitter.misses, leverages, squares: fitter.squares() })
+    by_degree.push(Polynomial { misses: fitter.misses, leverages, squares: fitter.squares() })
   }
 
-  Fits { weights, by_degree }
+  Polynomials { weights, by_degree }
 }
 
 fn floor_weights(points: [Point], axis: [F64], is_wanted: [Bool]) -> List<F64> {

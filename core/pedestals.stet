@@ -6,7 +6,7 @@ import ./floor { Floor }
 import ./frame { Frame }
 import ./raised
 import ./runs { Run }
-import ./sharp { Peak, wildest_noise }
+import ./sharp { Peak, beyond_noise }
 
 // How many standard deviations a floor has to be off by to count as wrong: under a peak, and on
 // the whole beside a region.
@@ -55,7 +55,7 @@ fn without_peaks(frame: Frame, peaks: [Peak]) -> Frame {
   var bare = copy frame
   for peak in peaks {
     for at in peak.span.start..peak.span.end {
-      if frame.heights[at] - peak.floor_at(at) < wildest_noise * frame.least_noise_at(at) {
+      if frame.heights[at] - peak.floor_at(at) < beyond_noise * frame.least_noise_at(at) {
         bare.heights[at] = peak.floor_at(at)
       }
     }
@@ -88,7 +88,7 @@ fn bulges(frame: Frame, floor: Floor, run: Run) -> Bool {
   var bulge = 0.0, height = 0.0
   for at in run.start + 1..run.end - 1 {
     chord = envelope.on_chord(frame.places, frame.heights, run.start, run.end - 1, at)
-    bulge = max(bulge, frame.heights[at] - chord - wildest_noise * frame.noise_at(at))
+    bulge = max(bulge, frame.heights[at] - chord - beyond_noise * frame.noise_at(at))
     height = max(height, frame.heights[at] - floor.heights[at])
   }
 

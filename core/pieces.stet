@@ -7,7 +7,7 @@ import ./runs { Run }
 import ./spline { Knot }
 import ./windows
 
-// The samples in an empty stretch that aren't bare floor, with any tails outside it.
+// The samples in an empty stretch that aren't bare floor, with any that have spilled out of it.
 pub data Artifact {
   run: Run,
 

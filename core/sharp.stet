@@ -48,8 +48,9 @@ const points_for_bend = 40
 // A floor fits if its mean squared miss is at most this many variances.
 const largest_variance = 2.0
 
-// No sample of bare floor is further from it than this many standard deviations.
-pub const wildest_noise = 5.0
+// A sample that's over this many standard deviations from a sharp peak's own floor is on a peak or
+// in a dip, and isn't just noise.
+pub const beyond_noise = 5.0
 
 // The other peaks are taken out in rounds, until a floor fits and at most `settled_share` of its
 // samples have changed. Until it fits, each round has to cut its variance to `least_gain` of
@@ -96,7 +97,7 @@ data Excerpt {
 
 // A polynomial through the samples that are floor, and how far each sample is above it. `variance`
 // is its mean squared miss, over the noise's.
-data Fit {
+data LocalFloor {
   is_floor: List<Bool>,
   misses: List<F64>,
   doubt: F64 = 0.0,
@@ -145,7 +146,7 @@ fn measure(frame: Frame, spot: Spot, reached_by: [Int], least: F64) -> Peak? {
   )
 
   // The floor beyond a gap that's much wider than the peak says nothing about it.
-  widest_gap = min(2.0 * (frame.places[feet.end - 1] - frame.places[max(feet.start - 1, 0)]), 1.0)
+  bridged_gap = min(2.0 * (frame.places[feet.end - 1] - frame.places[max(feet.start - 1, 0)]), 1.0)
   for trial in trials {
     (before, after) = (trial.before * F64(feet.size()), trial.after * F64(feet.size()))
     span = spot.top.grown(
@@ -153,7 +154,7 @@ fn measure(frame: Frame, spot: Spot, reached_by: [Int], least: F64) -> Peak? {
         start: max(group.start - spare_samples - before.to_int_clamped(0, size), 0),
         end: min(group.end + spare_samples + after.to_int_clamped(0, size), size),
       },
-      (edge, next) => (frame.places[next] - frame.places[edge]).abs() <= widest_gap,
+      (edge, next) => (frame.places[next] - frame.places[edge]).abs() <= bridged_gap,
     )
 
     excerpt = Excerpt.new(frame, span, spot, trial.slack)
@@ -199,7 +200,7 @@ fn Excerpt.top(self) -> Run {
 }
 
 // Returns none if no polynomial fits what's left without the peaks.
-fn Excerpt.fit_floor(self, is_spotted: [Bool]) -> Fit? {
+fn Excerpt.fit_floor(self, is_spotted: [Bool]) -> LocalFloor? {
   require is_spotted.size == @places.size
   claim if result is some(fit) { fit.misses.size == @places.size }
 
@@ -208,7 +209,7 @@ fn Excerpt.fit_floor(self, is_spotted: [Bool]) -> Fit? {
   for _ in 1..most_rounds {
     var is_floor = copy unspotted
     for run in @runs_above(fit.misses) {
-      if @clear_part(fit.misses, run, wildest_noise) is none { continue }
+      if @clear_part(fit.misses, run, beyond_noise) is none { continue }
       flanked = run.widened(1 + run.size() / 8, @places.size)
       for at in flanked.start..flanked.end { is_floor[at] = @is_empty[at] }
     }
@@ -226,7 +227,7 @@ fn Excerpt.fit_floor(self, is_spotted: [Bool]) -> Fit? {
 }
 
 // The polynomial whose degrees are worth their price.
-fn Excerpt.fit_to(self, take is_floor: List<Bool>) -> Fit? {
+fn Excerpt.fit_to(self, take is_floor: List<Bool>) -> LocalFloor? {
   require is_floor.size == @places.size
   claim if result is some(fit) { fit.misses.size == @places.size }
 
@@ -237,7 +238,7 @@ fn Excerpt.fit_to(self, take is_floor: List<Bool>) -> Fit? {
     List.filled_by(@places.size, at => if is_floor[at] { @noises[at].powi(-2) } else { 0.0 })
   free = if count >= points_for_bend { 2 } else { 0 }
   var fitter = Fitter.new(@places, @heights, weights)
-  var best = Fit { is_floor, misses: copy @heights }
+  var best = LocalFloor { is_floor, misses: copy @heights }
   var best_degree = 0, best_cost = F64.infinity()
   for degree in 0..=most {
     fitter.add_term()
@@ -280,13 +281,13 @@ fn Excerpt.clear_part(self, misses: [F64], run: Run, least: F64) -> Run? {
 
 // Returns the peak at the spot, if it's clear, is no wider than a peak may be, and has floor on
 // both sides.
-fn Excerpt.peak_above(self, fit: Fit, least: F64) -> Peak? {
+fn Excerpt.peak_above(self, fit: LocalFloor, least: F64) -> Peak? {
   require fit.misses.size == @places.size
   claim if result is some(peak) { peak.span == @span }
 
   (misses, top) = (fit.misses, @top())
   for at, miss in misses {
-    if miss < -wildest_noise * @noises[at] { return none }
+    if miss < -beyond_noise * @noises[at] { return none }
   }
 
   tip = top.start

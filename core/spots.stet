@@ -12,7 +12,7 @@ const block_growth = 1.3
 const longest_block = 0.4
 
 // Two blocks have a gap between them if they're this many times as far apart as the next two.
-const widest_gap = 3.0
+const gap_factor = 3.0
 
 // A bell bulges most in blocks that are `best_block` of its standard deviations long, and then by
 // `best_bulge` of its height.
@@ -119,7 +119,7 @@ fn blocks_in(frame: Frame, first: Size, limit: Size, length: Size) -> List<Block
   for at in 1..blocks.size - 1 {
     (left, middle, right) = (blocks[at - 1], blocks[at], blocks[at + 1])
     (before, after) = (middle.place - left.place, right.place - middle.place)
-    if max(before, after) > min(longest_block, widest_gap * min(before, after)) { continue }
+    if max(before, after) > min(longest_block, gap_factor * min(before, after)) { continue }
     turn = (middle.height - left.height) / before + (middle.height - right.height) / after
     blocks[at].bend = turn / (before + after)
   }

@@ -1,9 +1,9 @@
 // Finds the steep tails at the ends of a window. No polynomial of a dome's degree follows one, and
 // what it misses would ripple through the whole window. But most of a tail is gentle on the
-// logarithm of the distance from its end, and the rest can be cut off.
+// logarithm of the distance from its end, and the rest can be cut off, for steep_parts.stet to fit.
 
 import ./frame { Frame }
-import ./outline { Fits, Point }
+import ./outline { Polynomials, Point }
 import ./polynomial
 import ./runs { Run }
 
@@ -47,22 +47,28 @@ const least_overhang = 0.001
 
 // What a choice costs, beside the logarithm of its squared misses: for each degree, for the shares
 // of the window that are cut off and that aren't floor, for cutting where there's no floor, and for
-// stretching the axis at all.
+// a logarithmic axis.
 const degree_price = 0.3
 const cut_price = 12.0
 const peak_price = 4.0
 const bad_cut_price = 3.0
-const stretching_price = 0.6
+const log_axis_price = 0.6
 
 // A sample is on a peak if it's above the floor's polynomial by this many times its usual miss.
 const clear_rise = 10.0
 
 // Whether a window's first and last samples are on a steep tail.
-pub data Ends { is_first_steep: Bool, is_last_steep: Bool }
+pub data SteepEnds { is_first_steep: Bool, is_last_steep: Bool }
 
 // A window with a steep end. `cut` is the distance to fit apart at each such end. For each of its
 // samples, `axis` has a place at which the rest is a gentle dome, and `is_peak` marks clear peaks.
-pub data Tails { window: Run, ends: Ends, cut: F64, axis: List<F64>, is_peak: List<Bool> }
+pub data SteepWindow {
+  window: Run,
+  ends: SteepEnds,
+  cut: F64,
+  axis: List<F64>,
+  is_peak: List<Bool>,
+}
   where axis.size == window.end - window.start
     and is_peak.size == axis.size
     and axis.size >= fewest_samples
@@ -74,15 +80,15 @@ data Offset { size: F64, doubt: F64, is_tail: Bool }
 // or none for the plain axis. `miss` is the polynomial's usual one, in standard deviations.
 data Choice { cut: F64, overhang: F64?, degree: Size, weights: List<F64>, miss: F64, cost: F64 }
 
-pub fn find(frame: Frame) -> List<Tails> {
-  claim result.all(tails => tails.window.end <= frame.places.size)
+pub fn find(frame: Frame) -> List<SteepWindow> {
+  claim result.all(found => found.window.end <= frame.places.size)
 
   frame.wide_windows().filter_map(window => find_in(frame, window))
 }
 
-fn find_in(frame: Frame, window: Run) -> Tails? {
+fn find_in(frame: Frame, window: Run) -> SteepWindow? {
   require window.end <= frame.places.size
-  claim if result is some(tails) { tails.window == window }
+  claim if result is some(found) { found.window == window }
 
   if window.size() < fewest_samples { return none }
   points = outline.of(frame, window)
@@ -99,32 +105,32 @@ fn find_in(frame: Frame, window: Run) -> Tails? {
   best = try choices.min_by(choice => choice.cost)
   (first, last) = (frame.places[window.start], frame.places[window.end - 1])
   axis = frame.places[window.start..window.end].map(
-    place => ends.stretch((place - first) / (last - first), best.overhang)
+    place => ends.on_log_axis((place - first) / (last - first), best.overhang)
   )
   is_peak = clear_peaks(frame, window, points, axis, best)
-  Tails { window, ends, cut: best.cut * (last - first), axis, is_peak }
+  SteepWindow { window, ends, cut: best.cut * (last - first), axis, is_peak }
 }
 
 // A share of the way across the window, on an axis that's logarithmic toward each steep end.
-fn Ends.stretch(self, place: F64, overhang: F64?) -> F64 {
+fn SteepEnds.on_log_axis(self, place: F64, overhang: F64?) -> F64 {
   length = overhang else return place
   (if @is_first_steep { (place + length).ln() } else { 0.0 })
     - (if @is_last_steep { (1.0 - place + length).ln() } else { 0.0 })
 }
 
 // An end is steep if it's further from a polynomial through the rest than a smooth floor could be.
-fn steep_ends(points: [Point]) -> Ends {
+fn steep_ends(points: [Point]) -> SteepEnds {
   require not points.is_empty()
 
   (short, long) = (fit_middle(points, short_share), fit_middle(points, long_share))
   inward = runs.indexes(points.size)
-  Ends {
+  SteepEnds {
     is_first_steep: is_steep(points, inward, short, long),
     is_last_steep: is_steep(points, inward.reversed(), short, long),
   }
 }
 
-fn fit_middle(points: [Point], share: F64) -> Fits {
+fn fit_middle(points: [Point], share: F64) -> Polynomials {
   require not points.is_empty()
   claim result.weights.size == points.size
 
@@ -133,7 +139,7 @@ fn fit_middle(points: [Point], share: F64) -> Fits {
 }
 
 // `inward` has the indexes of the points, from that end on.
-fn is_steep(points: [Point], inward: [Size], short: Fits, long: Fits) -> Bool {
+fn is_steep(points: [Point], inward: [Size], short: Polynomials, long: Polynomials) -> Bool {
   require short.weights.size == points.size, long.weights.size == points.size
   require inward.all(at => at < points.size)
 
@@ -158,7 +164,7 @@ fn is_steep(points: [Point], inward: [Size], short: Fits, long: Fits) -> Bool {
 }
 
 // The first point's offset from each polynomial.
-fn offsets(ordered: [Point], inward: [Size], fits: Fits) -> List<Offset> {
+fn offsets(ordered: [Point], inward: [Size], fits: Polynomials) -> List<Offset> {
   require ordered.size == inward.size, inward.all(at => at < fits.weights.size)
 
   if inward.is_empty() { return [] }
@@ -204,11 +210,11 @@ fn begins_with_hill(heights: [F64], noise: F64) -> Bool {
       .any(height => height < heights[crest] - hill_fall * rise)
 }
 
-fn try_degrees(points: [Point], ends: Ends, cut: F64, overhang: F64?) -> List<Choice> {
+fn try_degrees(points: [Point], ends: SteepEnds, cut: F64, overhang: F64?) -> List<Choice> {
   require not points.is_empty()
   claim result.all(choice => choice.weights.size == points.size)
 
-  axis = points.map(point => ends.stretch(point.place, overhang))
+  axis = points.map(point => ends.on_log_axis(point.place, overhang))
   is_kept = points.map(point => {
     not (ends.is_first_steep and point.place < cut)
       and not (ends.is_last_steep and point.place > 1.0 - cut)
@@ -218,7 +224,7 @@ fn try_degrees(points: [Point], ends: Ends, cut: F64, overhang: F64?) -> List<Ch
   price = cut_price * cut
     + peak_price * (1.0 - fits.floor_count() / F64(points.size))
     + (if is_cut_on_floor(ends, is_kept, fits) { 0.0 } else { bad_cut_price })
-    + (if overhang is none { 0.0 } else { stretching_price })
+    + (if overhang is none { 0.0 } else { log_axis_price })
   List.filled_by(fits.by_degree.size, degree => {
     variance = max(fits.by_degree[degree].squares / fits.floor_count(), 1.0)
     cost = variance.ln() + degree_price * F64(degree) + price
@@ -227,14 +233,14 @@ fn try_degrees(points: [Point], ends: Ends, cut: F64, overhang: F64?) -> List<Ch
 }
 
 // If it isn't, the cut goes through a peak, or the polynomial has taken the tail for one.
-fn is_cut_on_floor(ends: Ends, is_kept: [Bool], fits: Fits) -> Bool {
+fn is_cut_on_floor(ends: SteepEnds, is_kept: [Bool], fits: Polynomials) -> Bool {
   is_floor = fits.weights.map(weight => weight > 0.0)
   (not ends.is_first_steep or is_floor.find(true) == is_kept.find(true))
     and (not ends.is_last_steep
       or is_floor.find_last_where(is_so => is_so) == is_kept.find_last_where(is_so => is_so))
 }
 
-// Where the axis is stretched, a dome could follow a peak unless it's discounted from the start.
+// Where the axis is logarithmic, a dome could follow a peak unless it's discounted from the start.
 fn clear_peaks(
   frame: Frame,
   window: Run,

@@ -1,7 +1,7 @@
 import random
 import ./samples { Trace }
 
-fn tails_of(noise: F64, value_at: fn(F64) -> F64) -> List<Tails> {
+fn tails_of(noise: F64, value_at: fn(F64) -> F64) -> List<SteepWindow> {
   var rng = random.new(1)
   values = List.filled_by(1001, at => value_at(F64(at)) + noise * rng.normal())
   find(Frame.new(Trace.from_values(values), :up, []))
@@ -12,9 +12,9 @@ fn bell(x: F64, center: F64, width: F64) -> F64 { (-0.5 * ((x - center) / width)
 test "a tail is found at its own end, whichever way it points" {
   (height, is_first) = (each(100.0, -100.0, 1e6), each(true, false))
   expect tails_of(1.0, x => height * (-(if is_first { x } else { 1000.0 - x }) / 10.0).exp())
-      is [tails]
-    and tails.ends == Ends { is_first_steep: is_first, is_last_steep: not is_first }
-    and 0.0 < tails.cut < 1.0
+      is [steep]
+    and steep.ends == SteepEnds { is_first_steep: is_first, is_last_steep: not is_first }
+    and 0.0 < steep.cut < 1.0
 }
 
 test "a gentle floor has no steep end, however tall it is" {

@@ -2,7 +2,7 @@
 // of its own, but one curve that had to climb from one level to the next would tilt within them.
 // So they're brought to one level for the fit, and then put back.
 
-import ./ends
+import ./steep_parts
 import ./floor { Floor }
 import ./frame { Frame }
 import ./methods { Method }
@@ -36,7 +36,7 @@ pub fn fit(take frame: Frame, method: Method, threshold: F64, may_have_dome: Boo
   narrow = all.filter(window => not frame.is_wide(window))
   has_levels = all.size > 1 and narrow.any(window => window.size() >= fewest_samples)
   if method != :asymmetric_smoothing or not has_levels {
-    return ends.fit(frame, method, threshold, may_have_dome)
+    return steep_parts.fit(frame, method, threshold, may_have_dome)
   }
 
   (lowest, highest) = frame.floor_limits()
@@ -50,7 +50,7 @@ pub fn fit(take frame: Frame, method: Method, threshold: F64, may_have_dome: Boo
     }
   }
 
-  var leveled = ends.fit(level, method, threshold, may_have_dome)
+  var leveled = steep_parts.fit(level, method, threshold, may_have_dome)
   for at, height in frame.heights { leveled.heights[at] += height - level.heights[at] }
   bare = runs.unmarked(leveled.is_raised)
   is_near = floor.is_near_trace(frame, leveled)
@@ -61,7 +61,7 @@ pub fn fit(take frame: Frame, method: Method, threshold: F64, may_have_dome: Boo
   if is_near and harmless == 0.0 and own <= close_misfit { return leveled }
 
   // If the windows lie on one clean curve, only a floor that runs on through them is close enough.
-  shared = ends.fit(frame, method, threshold, may_have_dome)
+  shared = steep_parts.fit(frame, method, threshold, may_have_dome)
   if is_near and own < misfit(frame, shared, bare, harmless) { leveled } else { shared }
 }
 

@@ -1,21 +1,21 @@
-// Finds the tails that a bump has left outside the empty stretch that holds it. They're part of the
-// bump, and no peaks.
+// Finds where a bump has spilled out of the empty stretch that holds it. What has spilled is part
+// of the bump, and no peak.
 
 import ./floor { Floor }
 import ./frame { Frame }
 import ./runs { Run }
 
-// A tail is at most this many times as long as its stretch. Otherwise declaring a spike at the top
+// A spill is at most this many times as long as its stretch. Otherwise declaring a spike at the top
 // of a peak would take the whole peak with it.
-const longest_tail = 2.0
+const longest_spill = 2.0
 
-// A tail that rises again by this many standard deviations has a peak on it.
+// A spill that rises again by this many standard deviations has a peak on it.
 const largest_rise = 6.0
 
 // How far a sample is above the floor.
 data Excess { height: F64, noise: F64 }
 
-// Widens an artifact's run to take in its tails.
+// Widens an artifact's run to take in what has spilled on each side.
 pub fn include(frame: Frame, floor: Floor, run: Run) -> Run {
   require run.end <= frame.places.size, floor.heights.size == frame.places.size
   claim result.end <= frame.places.size
@@ -26,8 +26,8 @@ pub fn include(frame: Frame, floor: Floor, run: Run) -> Run {
     excess(frame, floor, Run { start: with_raised.start, end: stretch.start + 1 }).reversed()
   rightward = excess(frame, floor, Run { start: stretch.end - 1, end: with_raised.end })
   Run {
-    start: if is_tail(leftward, stretch.size()) { with_raised.start } else { run.start },
-    end: if is_tail(rightward, stretch.size()) { with_raised.end } else { run.end },
+    start: if is_spill(leftward, stretch.size()) { with_raised.start } else { run.start },
+    end: if is_spill(rightward, stretch.size()) { with_raised.end } else { run.end },
   }
 }
 
@@ -39,8 +39,8 @@ fn excess(frame: Frame, floor: Floor, run: Run) -> List<Excess> {
 }
 
 // Whether the samples, which begin with the stretch's own last one, only fall away from it.
-fn is_tail(samples: [Excess], stretch_size: Size) -> Bool {
-  if samples.size < 2 or F64(samples.size - 1) > longest_tail * F64(stretch_size) { return false }
+fn is_spill(samples: [Excess], stretch_size: Size) -> Bool {
+  if samples.size < 2 or F64(samples.size - 1) > longest_spill * F64(stretch_size) { return false }
 
   // Half of a rise may be the noise of the sample that it starts from.
   var lowest = F64.infinity()

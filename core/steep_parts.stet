@@ -5,7 +5,7 @@ import ./floor { Floor }
 import ./frame { Frame }
 import ./methods { Method }
 import ./runs
-import ./steep { Tails }
+import ./steep { SteepWindow }
 
 // That trace goes on past the cut, until it's this many times as long.
 const overrun = 2.5
@@ -36,15 +36,15 @@ pub fn fit(take frame: Frame, method: Method, threshold: F64, may_have_dome: Boo
   if found.is_empty() { return floor.fit(frame, method, threshold, may_have_dome) }
 
   var parts = List<SteepPart>()
-  for tails in found {
-    if tails.cut == 0.0 { continue }
-    samples = tails.window.samples()
-    if tails.ends.is_first_steep {
-      parts.push(fit_steep(frame, samples, tails.cut, method, threshold))
+  for tailed in found {
+    if tailed.cut == 0.0 { continue }
+    samples = tailed.window.samples()
+    if tailed.ends.is_first_steep {
+      parts.push(fit_steep(frame, samples, tailed.cut, method, threshold))
     }
 
-    if tails.ends.is_last_steep {
-      parts.push(fit_steep(frame, samples.reversed(), tails.cut, method, threshold))
+    if tailed.ends.is_last_steep {
+      parts.push(fit_steep(frame, samples.reversed(), tailed.cut, method, threshold))
     }
   }
 
@@ -62,21 +62,21 @@ pub fn fit(take frame: Frame, method: Method, threshold: F64, may_have_dome: Boo
 // Fits all but the samples that were cut off, whose floor is left at 0.
 fn fit_rest(
   frame: Frame,
-  found: [Tails],
+  found: [SteepWindow],
   parts: [SteepPart],
   method: Method,
   threshold: F64,
 ) -> Floor {
-  require found.all(tails => tails.window.end <= frame.places.size)
+  require found.all(tailed => tailed.window.end <= frame.places.size)
   require parts.all(part => part.is_within(frame.places.size))
   claim result.heights.size == frame.places.size
 
   size = frame.places.size
   var axis: List<F64?> = List.filled(size, none), is_peak = List.filled(size, false)
-  for tails in found {
-    for at, place in tails.axis {
-      axis[tails.window.start + at] = place
-      is_peak[tails.window.start + at] = tails.is_peak[at]
+  for tailed in found {
+    for at, place in tailed.axis {
+      axis[tailed.window.start + at] = place
+      is_peak[tailed.window.start + at] = tailed.is_peak[at]
     }
   }
 
