@@ -36,6 +36,47 @@ const widest_with_flanks = 1.25
 // A height for each sample, and whether the sample stands above it.
 pub data Floor { heights: List<F64>, is_raised: List<Bool> } where heights.size == is_raised.size
 
+// Whether it has a height for each of the frame's samples, and raises none that was declared empty.
+pub spec fn is_floor_of(floor: Floor, frame: Frame) -> Bool { frame.spares_empty(floor.is_raised) }
+
+// A floor at 0 with nothing raised, for `put` to fill in.
+pub fn Floor.blank(size: Size) -> Floor {
+  claim result.heights.size == size
+
+  Floor { heights: List.filled(size, 0.0), is_raised: List.filled(size, false) }
+}
+
+// The floor of just these samples, to go with `Frame.select`.
+pub fn Floor.select(self, samples: [Size]) -> Floor {
+  proved require samples.all(at => at < @heights.size)
+  claim result.heights.size == samples.size
+
+  Floor { heights: samples.map(at => @heights[at]), is_raised: samples.map(at => @is_raised[at]) }
+}
+
+// Writes back the floor of some samples that were selected.
+pub fn Floor.put(edit self, samples: [Size], part: Floor) {
+  require part.heights.size == samples.size
+  proved require samples.all(at => at < @heights.size)
+  claim @heights.size == old @heights.size
+  claim every at, is_raised in @is_raised {
+    if is_raised { (old @is_raised)[at] or samples.has(at) }
+  }
+
+  for number, at in samples {
+    @heights[at] = part.heights[number]
+    @is_raised[at] = part.is_raised[number]
+  }
+}
+
+// The same floor, with no sample raised that was declared empty.
+pub fn Floor.unless_empty(take self, frame: Frame) -> Floor {
+  require @heights.size == frame.places.size
+  claim is_floor_of(result, frame)
+
+  Floor { is_raised: frame.unless_empty(@is_raised), heights: @heights }
+}
+
 // Asymmetric smoothing levels a dome first, and parts the windows on either side of a break. An
 // envelope does so only if the noise varies, since its trend straightens where a quiet part ends.
 pub fn levels_dome(frame: Frame, method: Method) -> Bool {
@@ -51,8 +92,7 @@ pub fn fit(
   known_peaks: [Bool] = [],
 ) -> Floor {
   require known_peaks.is_empty() or known_peaks.size == frame.places.size
-  claim result.heights.size == old frame.places.size
-  claim every at, is_raised in result.is_raised { not (is_raised and (old frame.is_empty)[at]) }
+  claim is_floor_of(result, old frame)
 
   if not (may_have_dome and levels_dome(frame, method)) {
     return settle(frame, method, threshold, search(frame, method, threshold))
@@ -75,10 +115,7 @@ fn fit_on_dome(
 ) -> Floor? {
   require plain.heights.size == frame.places.size
   require known_peaks.is_empty() or known_peaks.size == frame.places.size
-  claim if result is some(floor) {
-    floor.heights.size == frame.places.size
-      and every at, is_raised in floor.is_raised { not (is_raised and frame.is_empty[at]) }
-  }
+  claim if result is some(floor) { is_floor_of(floor, frame) }
 
   // That pass may have raised parts of the dome too, so only its clearest peaks are trusted.
   var is_peak = raised.clear_of_bow(frame, plain.heights, plain.is_raised)
@@ -104,9 +141,7 @@ fn fit_on_dome(
   }
 
   var first = search(flat, method, threshold)
-  if method == :asymmetric_smoothing {
-    first.is_raised = List.filled_by(is_peak.size, at => is_peak[at] and not frame.is_empty[at])
-  }
+  if method == :asymmetric_smoothing { first.is_raised = frame.unless_empty(is_peak) }
 
   var floor = settle(flat, method, threshold, first)
   for at, height in frame.heights { floor.heights[at] += height - flat.heights[at] }
@@ -149,9 +184,8 @@ fn search(frame: Frame, method: Method, threshold: F64) -> Floor {
 
 fn settle(frame: Frame, method: Method, threshold: F64, take first: Floor) -> Floor {
   require first.heights.size == frame.places.size
-  proved require every at, is_raised in first.is_raised { not (is_raised and frame.is_empty[at]) }
-  claim result.heights.size == frame.places.size
-  claim every at, is_raised in result.is_raised { not (is_raised and frame.is_empty[at]) }
+  proved require is_floor_of(first, frame)
+  claim is_floor_of(result, frame)
 
   var floor = first
   for _ in 1..most_passes {
@@ -177,8 +211,7 @@ fn fit_once(
   is_first: Bool,
 ) -> Floor {
   require discounted.size == frame.places.size
-  claim result.heights.size == frame.places.size
-  claim every at, is_raised in result.is_raised { not (is_raised and frame.is_empty[at]) }
+  claim is_floor_of(result, frame)
 
   averaged = cells.average(frame, weigh(frame, discounted))
   needs_mean = frame.is_counted() and method != :asymmetric_smoothing and not is_first

@@ -233,6 +233,19 @@ pub fn Frame.dome_place(self, at: Size) -> F64 {
   if @dome_axis.is_empty() { @places[at] } else { @dome_axis[at] else @places[at] }
 }
 
+// Whether there's a mark for each sample, and none that was declared empty is marked.
+pub spec fn Frame.spares_empty(self, marks: [Bool]) -> Bool {
+  marks.size == @places.size and every at, is_marked in marks { not (is_marked and @is_empty[at]) }
+}
+
+// The marks, without those on samples that were declared empty.
+pub fn Frame.unless_empty(self, marks: [Bool]) -> List<Bool> {
+  require marks.size == @places.size
+  claim @spares_empty(result)
+
+  List.filled_by(marks.size, at => marks[at] and not @is_empty[at])
+}
+
 pub fn Frame.is_counted(self) -> Bool { not @readings.is_empty() }
 
 pub fn Frame.loudness_at(self, at: Size) -> F64 {

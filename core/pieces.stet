@@ -1,6 +1,6 @@
 // Fits a floor around the artifacts in a trace, so that what they hold can't move it.
 
-import ./floor { Floor }
+import ./floor { Floor, is_floor_of }
 import ./frame { Frame }
 import ./methods { Method }
 import ./runs { Run }
@@ -26,8 +26,7 @@ pub fn fit(
   may_have_dome: Bool = true,
 ) -> Floor {
   require artifacts.all(artifact => artifact.run.end <= frame.places.size)
-  claim result.heights.size == frame.places.size
-  claim every at, is_raised in result.is_raised { not (is_raised and frame.is_empty[at]) }
+  claim is_floor_of(result, frame)
   claim every at, is_raised in result.is_raised {
     not (is_raised and is_in_artifact(artifacts, at))
   }
@@ -35,23 +34,18 @@ pub fn fit(
   if artifacts.is_empty() { return windows.fit(frame, method, threshold, may_have_dome) }
 
   size = frame.places.size
-  var is_fitted = List.filled(size, true), is_joined = List.filled(size, true)
-  var shifts = List.filled(size, 0.0)
-  for done, artifact in artifacts {
-    invariant every at in 0..size { is_fitted[at] != is_in_artifact(artifacts[..done], at) }
-
-    shifts[artifact.run.start] = artifact.step else 0.0
-    for at in artifact.run.start..artifact.run.end {
-      is_fitted[at] = false
-      is_joined[at] = artifact.step is not none
-    }
+  is_fitted = outside(artifacts, size)
+  var is_joined = List.filled(size, true), shifts = List.filled(size, 0.0)
+  for Artifact { run, step } in artifacts {
+    shifts[run.start] = step else 0.0
+    is_joined[run.start..run.end].fill(step is not none)
   }
 
   for at in 1..size { shifts[at] += shifts[at - 1] }
 
-  var knots = List<Knot>(), is_raised = List.filled(size, false)
+  var whole = Floor.blank(size)
   for piece in runs.find(is_joined) {
-    invariant every at in 0..size { is_fitted[at] or not is_raised[at] }
+    invariant every at in 0..size { is_fitted[at] or not whole.is_raised[at] }
 
     samples = piece.samples_where(at => is_fitted[at])
     if samples.is_empty() { continue }
@@ -59,14 +53,38 @@ pub fn fit(
     part.skipped_before = samples[0] - piece.start
     part.skipped_after = piece.end - 1 - samples[samples.size - 1]
     for number, at in samples { part.heights[number] -= shifts[at] }
-
-    fitted = windows.fit(part, method, threshold, may_have_dome)
-    for number, at in samples {
-      knots.push(Knot { place: frame.places[at], height: fitted.heights[number] + shifts[at] })
-      is_raised[at] = fitted.is_raised[number]
-    }
+    whole.put(samples, windows.fit(part, method, threshold, may_have_dome))
   }
 
+  for at, shift in shifts { whole.heights[at] += shift }
+  Floor {
+    heights: bridged(frame, whole.heights, is_fitted),
+    is_raised: frame.unless_empty(whole.is_raised),
+  }
+}
+
+// Whether each sample is outside all of the artifacts.
+pub fn outside(artifacts: [Artifact], size: Size) -> List<Bool> {
+  require artifacts.all(artifact => artifact.run.end <= size)
+  claim result.size == size
+  claim every at in 0..size { result[at] != is_in_artifact(artifacts, at) }
+
+  var is_outside = List.filled(size, true)
+  for done, artifact in artifacts {
+    invariant every at in 0..size { is_outside[at] != is_in_artifact(artifacts[..done], at) }
+
+    for at in artifact.run.start..artifact.run.end { is_outside[at] = false }
+  }
+
+  is_outside
+}
+
+// Carries a floor straight across the samples that weren't fitted.
+fn bridged(frame: Frame, fitted: [F64], is_fitted: [Bool]) -> List<F64> {
+  require fitted.size == frame.places.size, is_fitted.size == frame.places.size
+  claim result.size == frame.places.size
+
+  knots = runs.marked(is_fitted).map(at => Knot { place: frame.places[at], height: fitted[at] })
   var heights = if knots.is_empty() {
     copy frame.heights
   } else {
@@ -75,11 +93,11 @@ pub fn fit(
 
   // Across an artifact at an end, the floor keeps its last slope, which may be only noise.
   (lowest, highest) = frame.floor_limits()
-  for at in 0..size {
+  for at in 0..heights.size {
     if not is_fitted[at] { heights[at] = min(max(heights[at], lowest), highest) }
   }
 
-  Floor { heights, is_raised: List.filled_by(size, at => is_raised[at] and not frame.is_empty[at]) }
+  heights
 }
 
 pub spec fn is_in_artifact(artifacts: [Artifact], at: Int) -> Bool {

@@ -27,7 +27,7 @@ const enough_means = 100
 pub fn find(frame: Frame, floor: [F64], misfit: Graded, threshold: F64) -> List<Bool> {
   require floor.size == frame.places.size
   claim result.size == floor.size
-  claim every at, is_raised in result { not (is_raised and frame.is_empty[at]) }
+  claim frame.spares_empty(result)
 
   size = floor.size
   var excess = List.filled_by(size, at => frame.heights[at] - floor[at])
@@ -58,7 +58,7 @@ pub fn find(frame: Frame, floor: [F64], misfit: Graded, threshold: F64) -> List<
     }
   }
 
-  List.filled_by(size, at => is_raised[at] and not frame.is_empty[at])
+  frame.unless_empty(is_raised)
 }
 
 // A region begins where the excess is `threshold` standard deviations, and reaches out to where

@@ -2,7 +2,7 @@
 // trace, and how far it may be wrong is judged for the whole trace. So what it misses of a tall
 // feature hides smaller peaks, however far off they are.
 
-import ./floor { Floor }
+import ./floor { Floor, is_floor_of }
 import ./frame { Frame }
 import ./pedestals
 import ./pieces { Artifact }
@@ -23,11 +23,6 @@ const widest_on_dome = 0.6
 // What each method makes of a frame.
 pub data Floors { smoothest: Floor, rolling: Floor, hull: Floor }
 
-pub spec fn is_floor_of(floor: Floor, frame: Frame) -> Bool {
-  floor.heights.size == frame.places.size
-    and every at, is_raised in floor.is_raised { not (is_raised and frame.is_empty[at]) }
-}
-
 pub spec fn Floors.are_of(self, frame: Frame) -> Bool {
   is_floor_of(@smoothest, frame) and is_floor_of(@rolling, frame) and is_floor_of(@hull, frame)
 }
@@ -37,9 +32,7 @@ pub fn restore(frame: Frame, artifacts: [Artifact], threshold: F64, take floors:
   proved require floors.are_of(frame)
   claim result.are_of(frame)
 
-  var is_fitted = List.filled(frame.places.size, true)
-  for artifact in artifacts { is_fitted[artifact.run.start..artifact.run.end].fill(false) }
-  samples = runs.marked(is_fitted)
+  samples = runs.marked(pieces.outside(artifacts, frame.places.size))
   if samples.is_empty() { return floors }
 
   // The samples beside an artifact have to be floor, or the flank of one could pass for a peak.
@@ -49,11 +42,11 @@ pub fn restore(frame: Frame, artifacts: [Artifact], threshold: F64, take floors:
   }
 
   peaks = sharp.find(part, threshold)
-  var smoothest = select(floors.smoothest, samples)
+  var smoothest = floors.smoothest.select(samples)
   pedestals.drop(part, peaks, edit smoothest)
   for peak in peaks { lay_over(part, peak, edit smoothest) }
 
-  var rolling = select(floors.rolling, samples), hull = select(floors.hull, samples)
+  var rolling = floors.rolling.select(samples), hull = floors.hull.select(samples)
   add_lost(peaks, edit rolling)
   add_lost(peaks, edit hull)
   if lacks_region(part, rolling, smoothest) or lacks_region(part, hull, smoothest) {
@@ -62,35 +55,14 @@ pub fn restore(frame: Frame, artifacts: [Artifact], threshold: F64, take floors:
     add_lost(on_dome, edit hull)
   }
 
+  floors.smoothest.put(samples, smoothest)
+  floors.rolling.put(samples, rolling)
+  floors.hull.put(samples, hull)
   Floors {
-    smoothest: put_back(smoothest, samples, frame, take floors.smoothest),
-    rolling: put_back(rolling, samples, frame, take floors.rolling),
-    hull: put_back(hull, samples, frame, take floors.hull),
+    smoothest: floors.smoothest.unless_empty(frame),
+    rolling: floors.rolling.unless_empty(frame),
+    hull: floors.hull.unless_empty(frame),
   }
-}
-
-fn select(floor: Floor, samples: [Size]) -> Floor {
-  proved require samples.all(at => at < floor.heights.size)
-  claim result.heights.size == samples.size
-
-  Floor {
-    heights: samples.map(at => floor.heights[at]),
-    is_raised: samples.map(at => floor.is_raised[at]),
-  }
-}
-
-fn put_back(part: Floor, samples: [Size], frame: Frame, take whole: Floor) -> Floor {
-  require part.heights.size == samples.size, samples.all(at => at < frame.places.size)
-  proved require is_floor_of(whole, frame)
-  claim is_floor_of(result, frame)
-
-  var floor = whole
-  for number, at in samples {
-    floor.heights[at] = part.heights[number]
-    floor.is_raised[at] = part.is_raised[number] and not frame.is_empty[at]
-  }
-
-  floor
 }
 
 fn is_lost(peak: Peak, floor: Floor) -> Bool {

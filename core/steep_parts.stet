@@ -1,7 +1,7 @@
 // Fits a floor to a trace that may begin or end on a steep tail. The steepest part is fitted as a
 // short trace of its own, so that what's missed there can't spoil the rest.
 
-import ./floor { Floor }
+import ./floor { Floor, is_floor_of }
 import ./frame { Frame }
 import ./methods { Method }
 import ./runs
@@ -29,8 +29,7 @@ data SteepPart { samples: List<Size>, floor: Floor, cut: Size, reach: Size }
 // allow(deep-input): each steep part is little over half of its window at most.
 pub fn fit(take frame: Frame, method: Method, threshold: F64, may_have_dome: Bool = true) -> Floor {
   decreases (frame.places.size, 1)
-  claim result.heights.size == old frame.places.size
-  claim every at, is_raised in result.is_raised { not (is_raised and (old frame.is_empty)[at]) }
+  claim is_floor_of(result, old frame)
 
   found = if may_have_dome and floor.levels_dome(frame, method) { steep.find(frame) } else { [] }
   if found.is_empty() { return floor.fit(frame, method, threshold, may_have_dome) }
@@ -50,13 +49,7 @@ pub fn fit(take frame: Frame, method: Method, threshold: F64, may_have_dome: Boo
 
   var whole = fit_rest(frame, found, parts, method, threshold)
   for part in parts { part.lay_over(edit whole) }
-  Floor {
-    heights: whole.heights,
-    is_raised: List.filled_by(
-      frame.places.size,
-      at => whole.is_raised[at] and not frame.is_empty[at],
-    ),
-  }
+  whole.unless_empty(frame)
 }
 
 // Fits all but the samples that were cut off, whose floor is left at 0.
@@ -90,14 +83,9 @@ fn fit_rest(
   var rest = frame.select(kept)
   rest.rescale_noise()
   rest.dome_axis = kept.map(at => axis[at])
-  fitted = floor.fit(rest, method, threshold, known_peaks: kept.map(at => is_peak[at]))
 
-  var whole = Floor { heights: List.filled(size, 0.0), is_raised: List.filled(size, false) }
-  for number, at in kept {
-    whole.heights[at] = fitted.heights[number]
-    whole.is_raised[at] = fitted.is_raised[number]
-  }
-
+  var whole = Floor.blank(size)
+  whole.put(kept, floor.fit(rest, method, threshold, known_peaks: kept.map(at => is_peak[at])))
   whole
 }
 
@@ -165,8 +153,5 @@ fn SteepPart.lay_over(self, edit whole: Floor) {
     }
   }
 
-  for number in 0..seam {
-    whole.heights[@samples[number]] = @floor.heights[number]
-    whole.is_raised[@samples[number]] = @floor.is_raised[number]
-  }
+  whole.put(@samples[..seam], @floor.select(runs.indexes(seam)))
 }

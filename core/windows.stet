@@ -3,7 +3,7 @@
 // So they're brought to one level for the fit, and then put back.
 
 import ./steep_parts
-import ./floor { Floor }
+import ./floor { Floor, is_floor_of }
 import ./frame { Frame }
 import ./methods { Method }
 import ./polynomial { Fitter }
@@ -29,8 +29,7 @@ const clean_share = 1e-6
 const harmless_share = 1e-3
 
 pub fn fit(take frame: Frame, method: Method, threshold: F64, may_have_dome: Bool) -> Floor {
-  claim result.heights.size == old frame.places.size
-  claim every at, is_raised in result.is_raised { not (is_raised and (old frame.is_empty)[at]) }
+  claim is_floor_of(result, old frame)
 
   all = frame.windows()
   narrow = all.filter(window => not frame.is_wide(window))
