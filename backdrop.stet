@@ -10,14 +10,13 @@ import ./core/areas
 import ./core/artifacts
 import ./core/counts
 import ./core/dead
+import ./core/fitting
 import ./core/floor { Floor }
 import ./core/follow
 import ./core/frame { Frame }
 import ./core/joining
 import ./core/methods
-import ./core/pieces
 import ./core/problem
-import ./core/restoring { Floors }
 import ./core/runs { Run }
 import ./core/samples
 import ./core/statistics
@@ -375,12 +374,7 @@ fn fit_all(trace: Trace, frame: Frame, threshold: F64) -> Fits {
   }
 
   followed = runs.find(is_followed).map(run => copy live[run.start..run.end])
-  floors = restoring.restore(alive, left_out, threshold, Floors {
-    smoothest: pieces.fit(alive, left_out, :asymmetric_smoothing, threshold),
-    rolling: pieces.fit(alive, left_out, :rolling_minimum, threshold),
-    hull: pieces.fit(alive, left_out, :convex_hull, threshold),
-  })
-
+  floors = fitting.fit_all(alive, left_out, threshold)
   smoothest = floors.smoothest.with_dead_samples(frame, live)
   rolling = floors.rolling.with_dead_samples(frame, live)
   hull = floors.hull.with_dead_samples(frame, live)
@@ -398,7 +392,7 @@ fn weigh_counts(edit frame: Frame, threshold: F64) {
 
   guess = counts.guess_background(frame, frame.readings)
   frame.vary_noise(guess.map(mean => counts.noise_on(mean, frame.one_count)))
-  first = pieces.fit(frame, artifacts.find(frame), :asymmetric_smoothing, threshold)
+  first = fitting.fit(frame, artifacts.find(frame), :asymmetric_smoothing, threshold)
   frame.vary_noise(
     first.heights.map(height => counts.noise_on(frame.value_of(height), frame.one_count))
   )

@@ -5,6 +5,7 @@ import ./cells { Cell, cells_per_peak }
 import ./continuity { Survey, fewest_cells }
 import ./counts
 import ./dome
+import ./fitting
 import ./frame { Frame }
 import ./pieces { Artifact }
 import ./runs { Run }
@@ -51,8 +52,7 @@ pub fn find(frame: Frame) -> List<Artifact> {
   // The first search for peaks trusts none of the stretches. A peak that's right beside one then
   // has no floor on that side, and could pass for part of a dome.
   var artifacts = stretches.map(run => Artifact { run, step: 0.0 })
-  var floor =
-    pieces.fit(flat, artifacts, :asymmetric_smoothing, survey_threshold, may_have_dome: false)
+  var floor = fitting.fit_flat(flat, artifacts, survey_threshold)
   for number in 1..stretches.size {
     (left, right) = (stretches[number - 1], stretches[number])
     if not may_be_all_peak(frame, left, right) { continue }
@@ -62,7 +62,7 @@ pub fn find(frame: Frame) -> List<Artifact> {
   for round in 0..most_rounds {
     artifacts = find_once(flat, Survey.new(flat, floor.is_raised), stretches, round == 0)
     if artifacts.is_empty() { return [] }
-    floor = pieces.fit(frame, artifacts, :asymmetric_smoothing, survey_threshold)
+    floor = fitting.fit(frame, artifacts, :asymmetric_smoothing, survey_threshold)
     if artifacts.all(artifact => artifact.step == some(0.0)) { break }
   }
 

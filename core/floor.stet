@@ -1,4 +1,5 @@
-// Fits a floor again and again, each time discounting what stood well above the last one.
+// Fits a floor again and again, each time discounting what stood well above the last one. This is
+// the last of the layers in fitting.stet.
 
 import ./bands
 import ./cells
@@ -84,25 +85,24 @@ pub fn levels_dome(frame: Frame, method: Method) -> Bool {
 }
 
 // `known_peaks` may have a mark for each sample, to keep it out of the dome from the start.
-pub fn fit(
-  take frame: Frame,
-  method: Method,
-  threshold: F64,
-  may_have_dome: Bool = true,
-  known_peaks: [Bool] = [],
-) -> Floor {
+pub fn fit(take frame: Frame, method: Method, threshold: F64, known_peaks: [Bool] = []) -> Floor {
   require known_peaks.is_empty() or known_peaks.size == frame.places.size
   claim is_floor_of(result, old frame)
 
-  if not (may_have_dome and levels_dome(frame, method)) {
-    return settle(frame, method, threshold, search(frame, method, threshold))
-  }
+  if not levels_dome(frame, method) { return fit_flat(frame, method, threshold) }
 
   frame.open_breaks()
   plain = search(frame, :asymmetric_smoothing, threshold)
   if fit_on_dome(frame, plain, known_peaks, method, threshold) is some(floor) { return floor }
   first = if method == :asymmetric_smoothing { plain } else { search(frame, method, threshold) }
   settle(frame, method, threshold, first)
+}
+
+// The same, but without looking for a dome.
+pub fn fit_flat(frame: Frame, method: Method, threshold: F64) -> Floor {
+  claim is_floor_of(result, frame)
+
+  settle(frame, method, threshold, search(frame, method, threshold))
 }
 
 // Returns none if the frame has no dome. `plain` is a first smoothing with the dome left in.

@@ -1,11 +1,10 @@
-// Fits a floor around the artifacts in a trace, so that what they hold can't move it.
+// Fits a floor around the artifacts in a trace, so that what they hold can't move it. This is the
+// first of the layers in fitting.stet.
 
 import ./floor { Floor, is_floor_of }
 import ./frame { Frame }
-import ./methods { Method }
 import ./runs { Run }
 import ./spline { Knot }
-import ./windows
 
 // The samples in an empty stretch that aren't bare floor, with any that have spilled out of it.
 pub data Artifact {
@@ -18,12 +17,11 @@ pub data Artifact {
 
 // One curve that had to climb a step would miss on both sides, and so would two curves that ended
 // there, if the background is bent. So the steps are taken out for the fit, and then put back.
-pub fn fit(
+// `fit_piece` is given each part of the trace that joins up, without its artifacts.
+pub fn fit_around(
   frame: Frame,
   artifacts: [Artifact],
-  method: Method,
-  threshold: F64,
-  may_have_dome: Bool = true,
+  fit_piece: fn(take Frame) -> Floor,
 ) -> Floor {
   require artifacts.all(artifact => artifact.run.end <= frame.places.size)
   claim is_floor_of(result, frame)
@@ -31,7 +29,7 @@ pub fn fit(
     not (is_raised and is_in_artifact(artifacts, at))
   }
 
-  if artifacts.is_empty() { return windows.fit(frame, method, threshold, may_have_dome) }
+  if artifacts.is_empty() { return fit_piece(frame) }
 
   size = frame.places.size
   is_fitted = outside(artifacts, size)
@@ -53,7 +51,7 @@ pub fn fit(
     part.skipped_before = samples[0] - piece.start
     part.skipped_after = piece.end - 1 - samples[samples.size - 1]
     for number, at in samples { part.heights[number] -= shifts[at] }
-    whole.put(samples, windows.fit(part, method, threshold, may_have_dome))
+    whole.put(samples, fit_piece(part))
   }
 
   for at, shift in shifts { whole.heights[at] += shift }

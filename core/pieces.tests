@@ -1,4 +1,6 @@
+import ./fitting { fit }
 import ./frame { Stretch }
+import ./methods { Method }
 import ./samples { Trace }
 
 // A slope with a peak of 5 at 150. It holds junk from 90 to 109, and is then changed by `after`.

@@ -85,8 +85,8 @@ fn stand_out(frame: Frame, excess: [F64], part: Run, misfit: Graded, threshold: 
         + (scores[run.start..run.end].find_max_by(score => score) else panic("a run has samples"))
       tallest = Run.only(best).widened(reach, remaining.size)
       if counts.is_beyond_chance(frame, excess, remaining[tallest.start..tallest.end], threshold) {
-        (start, end) = (remaining[run.start], remaining[run.end - 1] + 1)
-        mark(edit is_raised, Run { start: start - part.start, end: end - part.start }, reach)
+        (first, last) = (remaining[run.start] - part.start, remaining[run.end - 1] - part.start)
+        mark(edit is_raised, Run.only(first).joined(Run.only(last)), reach)
       }
     }
 

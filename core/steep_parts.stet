@@ -1,5 +1,6 @@
 // Fits a floor to a trace that may begin or end on a steep tail. The steepest part is fitted as a
-// short trace of its own, so that what's missed there can't spoil the rest.
+// short trace of its own, so that what's missed there can't spoil the rest. This is the third of
+// the layers in fitting.stet.
 
 import ./floor { Floor, is_floor_of }
 import ./frame { Frame }
@@ -27,12 +28,12 @@ data SteepPart { samples: List<Size>, floor: Floor, cut: Size, reach: Size }
   where floor.heights.size == samples.size and cut <= samples.size and reach <= samples.size
 
 // allow(deep-input): each steep part is little over half of its window at most.
-pub fn fit(take frame: Frame, method: Method, threshold: F64, may_have_dome: Bool = true) -> Floor {
+pub fn fit_apart(take frame: Frame, method: Method, threshold: F64) -> Floor {
   decreases (frame.places.size, 1)
   claim is_floor_of(result, old frame)
 
-  found = if may_have_dome and floor.levels_dome(frame, method) { steep.find(frame) } else { [] }
-  if found.is_empty() { return floor.fit(frame, method, threshold, may_have_dome) }
+  found = if floor.levels_dome(frame, method) { steep.find(frame) } else { [] }
+  if found.is_empty() { return floor.fit(frame, method, threshold) }
 
   var parts = List<SteepPart>()
   for tailed in found {
@@ -117,7 +118,7 @@ fn fit_steep(frame: Frame, inward: [Size], cut: F64, method: Method, threshold: 
   fitted = if F64(size - 1) <= least_density {
     Floor { heights: part.heights, is_raised: List.filled(size, false) }
   } else {
-    fit(part, method, threshold)
+    fit_apart(part, method, threshold)
   }
 
   // Beyond one width from the end, a peak may be as wide as the user said.

@@ -1,11 +1,10 @@
 // Fits a floor to a trace that was recorded in narrow windows. Each is too short to settle a floor
 // of its own, but one curve that had to climb from one level to the next would tilt within them.
-// So they're brought to one level for the fit, and then put back.
+// So they're brought to one level for the fit, and then put back. This is the second of the layers
+// in fitting.stet.
 
-import ./steep_parts
 import ./floor { Floor, is_floor_of }
 import ./frame { Frame }
-import ./methods { Method }
 import ./polynomial { Fitter }
 import ./runs { Run }
 
@@ -28,15 +27,14 @@ const close_misfit = 0.2
 const clean_share = 1e-6
 const harmless_share = 1e-3
 
-pub fn fit(take frame: Frame, method: Method, threshold: F64, may_have_dome: Bool) -> Floor {
+// `fit` is given the trace at one level, or as it is, or each in turn.
+pub fn fit_at_one_level(take frame: Frame, fit: fn(take Frame) -> Floor) -> Floor {
   claim is_floor_of(result, old frame)
 
   all = frame.windows()
   narrow = all.filter(window => not frame.is_wide(window))
   has_levels = all.size > 1 and narrow.any(window => window.size() >= fewest_samples)
-  if method != :asymmetric_smoothing or not has_levels {
-    return steep_parts.fit(frame, method, threshold, may_have_dome)
-  }
+  if not has_levels { return fit(frame) }
 
   (lowest, highest) = frame.floor_limits()
   var level = copy frame
@@ -49,7 +47,7 @@ pub fn fit(take frame: Frame, method: Method, threshold: F64, may_have_dome: Boo
     }
   }
 
-  var leveled = steep_parts.fit(level, method, threshold, may_have_dome)
+  var leveled = fit(level)
   for at, height in frame.heights { leveled.heights[at] += height - level.heights[at] }
   bare = runs.unmarked(leveled.is_raised)
   is_near = floor.is_near_trace(frame, leveled)
@@ -60,7 +58,7 @@ pub fn fit(take frame: Frame, method: Method, threshold: F64, may_have_dome: Boo
   if is_near and harmless == 0.0 and own <= close_misfit { return leveled }
 
   // If the windows lie on one clean curve, only a floor that runs on through them is close enough.
-  shared = steep_parts.fit(frame, method, threshold, may_have_dome)
+  shared = fit(frame)
   if is_near and own < misfit(frame, shared, bare, harmless) { leveled } else { shared }
 }
 
