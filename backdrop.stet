@@ -19,6 +19,7 @@ import ./core/methods
 import ./core/problem
 import ./core/runs { Run }
 import ./core/samples
+import ./core/settings { Settings }
 import ./core/statistics
 import ./core/varying
 
@@ -27,32 +28,11 @@ pub type Counts = varying.Counts
 pub type Direction = frame.Direction
 pub type Margin = areas.Margin
 pub type Method = methods.Method
+pub type Options = settings.Options
 pub type Problem = problem.Problem
-pub type Stretch = frame.Stretch
+pub type Stretch = settings.Stretch
 pub type Trace = samples.Trace
 pub type VaryingNoise = varying.VaryingNoise
-
-pub data Options {
-  // The method that gives the background and draws the regions. All three give areas.
-  method: Method = :asymmetric_smoothing,
-
-  // The width, from foot to foot, of the broadest feature to keep out of the background. By default
-  // it's a fifth of the trace without its breaks, or 16 samples if that's more.
-  widest_peak: F64? = none,
-
-  // The standard deviation of the noise. By default it's estimated.
-  noise: F64? = none,
-
-  // How many standard deviations above the floor count as raised.
-  threshold: F64 = 5.0,
-
-  // How the noise varies along the trace, if it does. This takes the place of `noise`.
-  varying_noise: VaryingNoise? = none,
-
-  // Neighboring regions are reported as one if their nearest samples are no further apart than
-  // this, in the units of the positions, and no sample between them is in an empty stretch.
-  joining_distance: F64 = 0.0,
-}
 
 // The number is an index into the separation's regions.
 pub type Label = background | region(Size)
@@ -243,14 +223,7 @@ pub fn separate(
   claim if succeeds { settings_make_sense(trace, margin, empty, options) }
   claim if fails problem { is_true_of(problem, trace, margin, empty, options) }
 
-  if not margin.is_valid() { fail :invalid_margin }
-  if not (options.threshold.is_finite() and options.threshold >= 1.0) { fail :invalid_threshold }
-  if not (options.joining_distance.is_finite() and options.joining_distance >= 0.0) {
-    fail :invalid_joining_distance
-  }
-
-  frame =
-    Frame.new(trace, direction, empty, options.widest_peak, options.noise, options.varying_noise)
+  frame = Frame.new(trace, direction, Settings.new(trace, margin, empty, options))
   prove every at, position in trace.positions { frame.is_empty[at] == is_declared(position, empty) }
   fits = fit_all(trace, frame, options.threshold)
   chosen = fits.under(options.method)

@@ -1,12 +1,13 @@
 import random
-import ./frame { Stretch }
+import ./made_up { framed }
 import ./samples { Trace }
+import ./settings { Stretch }
 
 // Each artifact's run and step, on a slope with something extra and with 400 to 599 declared empty.
 fn found_in(extra: fn(Int) -> F64) -> List<(Run, F64?)> {
   var rng = random.new(each(0..5))
   values = List.filled_by(1001, at => 0.06 * F64(at) + extra(at) + 0.5 * rng.normal())
-  frame = Frame.new(Trace.from_values(values), :up, [Stretch { from: 400.0, to: 599.0 }])
+  frame = framed(Trace.from_values(values), [Stretch { from: 400.0, to: 599.0 }])
   find(frame).map(artifact => (artifact.run, artifact.step.map(step => step * frame.unit)))
 }
 

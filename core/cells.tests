@@ -1,10 +1,12 @@
-import ./frame { Stretch }
+import ./made_up { framed }
 import ./samples { Trace }
+import ./settings { Options, Stretch }
 
 test "cells are weighted means, in which discounted samples count only if there are no others" {
   // A peak is 128 samples wide, so a cell has four.
   trace = Trace.from_values(List.filled_by(129, at => F64(at)))
-  frame = Frame.new(trace, :up, [Stretch { from: 1.0, to: 1.0 }], 128.0, 128.0)
+  frame =
+    framed(trace, [Stretch { from: 1.0, to: 1.0 }], Options { widest_peak: 128.0, noise: 128.0 })
   var weights = List.filled(129, discounted_weight)
   for at in 0..4 { weights[at] = 1.0 }
   weights[4] = 3.0

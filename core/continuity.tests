@@ -1,6 +1,7 @@
 import random
-import ./frame { Stretch }
+import ./made_up { framed }
 import ./samples { Trace }
+import ./settings { Stretch }
 
 const stretch = Run { start: 480, end: 520 }
 
@@ -10,7 +11,7 @@ fn frame_of(extra: fn(Int) -> F64) -> Frame {
   noise = each(0.0, 0.5)
   values =
     List.filled_by(1001, at => 20.0 * (0.006 * F64(at)).sin() + extra(at) + noise * rng.normal())
-  Frame.new(Trace.from_values(values), :up, [Stretch { from: 480.0, to: 519.0 }])
+  framed(Trace.from_values(values), [Stretch { from: 480.0, to: 519.0 }])
 }
 
 fn runs_through(frame: Frame, is_raised: fn(Int) -> Bool) -> Bool {
@@ -53,7 +54,7 @@ test "a bend isn't taken for a step, however unevenly the floor lies about a gap
       arch + noise * rng.normal() + if at > gap { step } else { 0.0 }
     })
 
-    frame = Frame.new(Trace.from_values(values), :up, [Stretch { from: F64(gap), to: F64(gap) }])
+    frame = framed(Trace.from_values(values), [Stretch { from: F64(gap), to: F64(gap) }])
     survey = Survey.new(frame, List.filled(1001, false))
     before = survey.cells_in(frame, gap - 20 - rng.below(40), gap)
     after = survey.cells_in(frame, gap + 1, gap + 8 + rng.below(14))

@@ -1,8 +1,7 @@
 import random
-import ./frame { Stretch }
+import ./made_up { bell, framed }
 import ./samples { Trace }
-
-fn bell(x: F64, center: F64, width: F64) -> F64 { (-0.5 * ((x - center) / width).powi(2)).exp() }
+import ./settings { Stretch }
 
 test "every method finds the floor under a narrow and a broad peak" {
   var rng = random.new(each(0..5))
@@ -11,7 +10,7 @@ test "every method finds the floor under a narrow and a broad peak" {
     drift[at] + 60.0 * bell(F64(at), 200.0, 4.0) + 30.0 * bell(F64(at), 600.0, 25.0) + rng.normal()
   }))
 
-  frame = Frame.new(trace, :up, [])
+  frame = framed(trace)
   floor = fit(frame, each(Method.all), 5.0)
   expect runs.find(floor.is_raised).size == 2 and floor.is_raised[200] and floor.is_raised[600]
   for at in [200, 400, 600] {
@@ -21,7 +20,7 @@ test "every method finds the floor under a narrow and a broad peak" {
 
 test "a region has next to no weight and its flanks have little, unless they're declared empty" {
   trace = Trace.from_values(List.filled(12, 0.0))
-  frame = Frame.new(trace, :up, [Stretch { from: 8.0, to: 8.0 }])
+  frame = framed(trace, [Stretch { from: 8.0, to: 8.0 }])
   weights = weigh(frame, List.filled_by(12, at => 4 <= at < 8))
   expect weights == [1.0, 1.0, 0.01, 0.01, 1e-12, 1e-12, 1e-12, 1e-12, 1.0, 0.01, 1.0, 1.0]
 }

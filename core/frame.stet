@@ -1,24 +1,15 @@
 // A trace in the form that the fitting works on: left to right, with its peaks pointing up, and in
 // units that keep the arithmetic well scaled whatever the instrument's are.
 
-import ./counts
-import ./dead
 import ./grades { Graded }
-import ./noise
 import ./problem { Problem }
 import ./runs { Run }
 import ./samples { Trace }
-import ./varying { VaryingNoise }
+import ./screening
+import ./settings { Settings }
 
 // Which way the peaks point: up for emission or absorbance, and down for transmittance.
 pub type Direction = up | down
-
-// A range of positions. It includes both ends, which may come in either order and may be infinite.
-pub data Stretch { from: F64, to: F64 }
-
-pub fn Stretch.covers(self, position: F64) -> Bool {
-  @from <= position <= @to or @to <= position <= @from
-}
 
 // An empty stretch may hold any number, such as a marker for missing data. Its heights are cut off
 // here, so that their squares are finite. The background there is drawn from the values themselves.
@@ -90,18 +81,11 @@ pub data Frame {
     and (readings.is_empty() or readings.size == places.size)
     and not places.is_empty()
 
-pub fn Frame.new(
-  trace: Trace,
-  direction: Direction,
-  empty: [Stretch],
-  widest_peak: F64? = none,
-  known_noise: F64? = none,
-  varying_noise: read VaryingNoise? = none,
-) -> Frame fails Problem {
+// Fails only with `:overflow`, if the trace's range doesn't fit in a float.
+pub fn Frame.new(trace: Trace, direction: Direction, settings: Settings) -> Frame fails Problem {
+  proved require settings.are_for(trace)
   claim if succeeds {
-    result.places.size == trace.positions.size and every at, position in trace.positions {
-      result.is_empty[at] == empty.any(stretch => stretch.covers(position))
-    }
+    result.places.size == trace.positions.size and result.is_empty == settings.is_empty
   }
 
   claim if succeeds {
@@ -113,60 +97,15 @@ pub fn Frame.new(
     if direction == :up { result.unit > 0.0 } else { result.unit < 0.0 }
   }
 
-  claim if succeeds { result.is_counted() == (varying_noise is some(:counts(_))) }
-
-  if empty.find_where(stretch => stretch.from.is_nan() or stretch.to.is_nan()) is some(at) {
-    fail :stretch_not_a_number(at)
+  claim if succeeds {
+    result.is_counted() == (settings.varying_noise is some(:counts(_)))
   }
 
-  if known_noise is some(given) and not (given.is_finite() and given >= 0.0) { fail :invalid_noise }
-
-  if known_noise is not none and varying_noise is not none { fail :noise_given_twice }
-
-  is_empty = mark_empty(trace, empty)
-  if varying_noise is some(given) { given.check(trace.values, is_empty) }
-
-  if not trace.span().is_finite() { fail :overflow }
-  width = choose_width(trace, widest_peak)
-  places = places_of(trace, width)
-
+  places = places_of(trace, settings.widest_peak)
   upright = trace.values.map(value => if direction == :up { value } else { -value })
-  var deviations = match varying_noise {
-    some(:counts(given)) => counts.noise_nearby(trace.values, is_empty, given.one_count)
-    some(:per_sample(figures)) => copy figures
-    none =>
-      List.filled(places.size, known_noise else noise.estimate(trace.positions, upright, is_empty))
-  }
-
-  var filled = copy upright
-  is_dead = dead.find(places, edit filled, is_empty, deviations)
-  live = runs.unmarked(is_dead)
-  if known_noise is none and varying_noise is none and live.size < places.size {
-    deviations.fill(
-      noise.estimate(
-        live.map(at => trace.positions[at]),
-        live.map(at => upright[at]),
-        live.map(at => is_empty[at]),
-      )
-    )
-  }
-
-  // A break in the trace that's wider than any peak says nothing about how densely it's sampled.
-  var length = 0.0
-  for number in 1..live.size {
-    length += min(places[live[number]] - places[live[number - 1]], 1.0)
-  }
-
-  // Neither the dead samples nor the empty stretches have a say in the scale, or a vast number in
-  // one would make peaks look like rounding.
-  first = live.first_where(at => not is_empty[at])
-  var low = filled[first else 0], high = low
-  for at in live {
-    if is_empty[at] and first is not none { continue }
-    low = min(low, filled[at])
-    high = max(high, filled[at])
-  }
-
+  screened = screening.screen(trace, upright, places, settings)
+  live = runs.unmarked(screened.is_dead)
+  (low, high) = extremes_of(screened.values, live, settings.is_empty)
   if not (high - low).is_finite() { fail :overflow }
 
   range = if high > low { high - low } else { 1.0 }
@@ -176,25 +115,66 @@ pub fn Frame.new(
   }
 
   var frame = Frame {
-    noise: min(deviations[0] / range, wildest),
+    noise: min(screened.deviations[0] / range, wildest),
     rounding: 1e-9 + 4.0 * F64.epsilon() * (max(low.abs(), high.abs()) / range),
-    density: F64(live.size - 1) / length,
+    density: density_of(places, live),
     places,
-    heights: filled.map(value => ((value - low) / range).clamp(-wildest, wildest)),
-    is_empty,
-    is_dead,
-    widest_peak: width,
+    heights: screened.values.map(value => ((value - low) / range).clamp(-wildest, wildest)),
+    is_empty: settings.is_empty,
+    is_dead: screened.is_dead,
+    widest_peak: settings.widest_peak,
     origin,
     unit,
   }
 
-  if varying_noise is not none { frame.vary_noise(deviations) }
-  if varying_noise is some(:counts(given)) {
+  if settings.varying_noise is not none { frame.vary_noise(screened.deviations) }
+  if settings.varying_noise is some(:counts(given)) {
     frame.readings = copy trace.values
     frame.one_count = given.one_count
   }
 
   frame
+}
+
+fn places_of(trace: Trace, width: F64) -> List<F64> {
+  claim result.size == trace.positions.size
+
+  if trace.span() / width <= longest_break {
+    return trace.positions.map(position => (position - trace.positions[0]).abs() / width)
+  }
+
+  var places: List<F64> = [0.0]
+  for at, gap in trace.gaps() { places.push(places[at] + min(gap / width, longest_break)) }
+  places
+}
+
+// The lowest and the highest value. Neither the dead samples nor the empty stretches have a say in
+// the scale, or a vast number in one would make peaks look like rounding.
+fn extremes_of(values: [F64], live: [Size], is_empty: [Bool]) -> (F64, F64) {
+  require not values.is_empty(), is_empty.size == values.size
+  proved require live.all(at => at < values.size)
+
+  first = live.first_where(at => not is_empty[at])
+  var low = values[first else 0], high = low
+  for at in live {
+    if is_empty[at] and first is not none { continue }
+    low = min(low, values[at])
+    high = max(high, values[at])
+  }
+
+  (low, high)
+}
+
+// A break in the trace that's wider than any peak says nothing about how densely it's sampled.
+fn density_of(places: [F64], live: [Size]) -> F64 {
+  proved require live.all(at => at < places.size)
+
+  var length = 0.0
+  for number in 1..live.size {
+    length += min(places[live[number]] - places[live[number - 1]], 1.0)
+  }
+
+  F64(live.size - 1) / length
 }
 
 // Gives each sample its own standard deviation, which is in the units of the trace's values.
@@ -281,65 +261,6 @@ pub fn Frame.worth_at(self, at: Size) -> F64 {
   require at < @places.size
 
   if @loudness.is_empty() { 1.0 } else { 1.0 / @loudness[at].powi(2) }
-}
-
-// Whether each sample is in one of the stretches. There may be nearly as many of them as samples.
-fn mark_empty(trace: Trace, empty: [Stretch]) -> List<Bool> {
-  require empty.all(stretch => not stretch.from.is_nan() and not stretch.to.is_nan())
-  claim result.size == trace.positions.size and every at, position in trace.positions {
-    result[at] == empty.any(stretch => stretch.covers(position))
-  }
-
-  var is_empty = List.filled(trace.positions.size, false)
-  for stretch in empty {
-    (start, end) = if stretch.from <= stretch.to {
-      trace.samples_between(stretch.from, stretch.to)
-    } else {
-      trace.samples_between(stretch.to, stretch.from)
-    }
-
-    for at in start..end { is_empty[at] = true }
-  }
-
-  is_empty
-}
-
-// The width of the widest peak. No peak is wider than the trace, whatever was asked for.
-fn choose_width(trace: Trace, asked: F64?) -> F64 fails Problem {
-  width = asked else return default_width(trace)
-
-  // Even a peak of one sample is two spacings wide, so a smaller width would silently hide every
-  // peak. The other bound keeps the width far above the rounding errors of the positions.
-  least = min(max(2.0 * trace.typical_spacing(), trace.span() * 1e-12), trace.span())
-  if not width >= least { fail :widest_peak_below(least) }
-  min(width, trace.span())
-}
-
-// The narrowest width that's at least 16 typical spacings, and at least a fifth of the axis that
-// it doesn't make into breaks.
-fn default_width(trace: Trace) -> F64 {
-  least = 16.0 * trace.typical_spacing()
-  var measured = 0.0
-  for gap in trace.gaps().sorted_by(gap => gap) {
-    width = max(least, measured / 5.0)
-    if gap > width { return width }
-    measured += gap
-  }
-
-  // There's no break. The span is the sum of the gaps, without its rounding errors.
-  min(max(least, trace.span() / 5.0), trace.span())
-}
-
-fn places_of(trace: Trace, width: F64) -> List<F64> {
-  claim result.size == trace.positions.size
-
-  if trace.span() / width <= longest_break {
-    return trace.positions.map(position => (position - trace.positions[0]).abs() / width)
-  }
-
-  var places: List<F64> = [0.0]
-  for at, gap in trace.gaps() { places.push(places[at] + min(gap / width, longest_break)) }
-  places
 }
 
 // Turns a height back into a value of the trace.

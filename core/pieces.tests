@@ -1,7 +1,8 @@
 import ./fitting { fit }
-import ./frame { Stretch }
+import ./made_up { framed }
 import ./methods { Method }
 import ./samples { Trace }
+import ./settings { Options, Stretch }
 
 // A slope with a peak of 5 at 150. It holds junk from 90 to 109, and is then changed by `after`.
 fn frame_of(after: fn(F64) -> F64) -> Frame {
@@ -12,7 +13,7 @@ fn frame_of(after: fn(F64) -> F64) -> Frame {
       + if at >= 110 { after(F64(at)) } else { 0.0 }
   })
 
-  Frame.new(Trace.from_values(values), :up, [Stretch { from: 90.0, to: 109.0 }], known_noise: 0.1)
+  framed(Trace.from_values(values), [Stretch { from: 90.0, to: 109.0 }], Options { noise: 0.1 })
 }
 
 fn expect_just_the_peak(frame: Frame, step: F64?) {

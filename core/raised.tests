@@ -1,6 +1,7 @@
 import random
-import ./frame { Stretch }
+import ./made_up { framed }
 import ./samples { Trace }
+import ./settings { Options, Stretch }
 
 // The raised runs of a trace over a floor, both given as functions of the sample's index.
 fn runs_of(
@@ -12,7 +13,7 @@ fn runs_of(
 ) -> List<(Int, Int)> {
   var rng = random.new(7)
   trace = Trace.from_values(List.filled_by(2001, at => value(F64(at)) + noise * rng.normal()))
-  frame = Frame.new(trace, :up, empty, known_noise: noise)
+  frame = framed(trace, empty, Options { noise: noise })
   heights = trace.positions.map(x => (floor(x) - frame.origin) / frame.unit)
   runs.find(find(frame, heights, Graded.even(misfit / frame.unit), 5.0))
     .map(run => (run.start, run.end))

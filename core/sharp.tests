@@ -1,13 +1,12 @@
 import random
-import ./frame { Stretch }
+import ./made_up { bell, framed }
 import ./samples { Trace }
-
-fn bell(x: F64, center: F64, width: F64) -> F64 { (-0.5 * ((x - center) / width).powi(2)).exp() }
+import ./settings { Stretch }
 
 fn frame_of(value_at: fn(F64) -> F64, empty: [Stretch] = []) -> Frame {
   var rng = random.new(1)
   values = List.filled_by(1001, at => value_at(F64(at)) + rng.normal())
-  Frame.new(Trace.from_values(values), :up, empty)
+  framed(Trace.from_values(values), empty)
 }
 
 test "a peak's floor is the true one, however close it is to a tall step" {
@@ -38,7 +37,7 @@ test "the swells of smoothed noise are hardly ever peaks" {
     var rng = random.new(seed)
     plain = List.filled_by(1020, _ => rng.normal())
     values = List.filled_by(1001, at => plain[at..at + length].sum())
-    found += find(Frame.new(Trace.from_values(values), :up, []), 5.0).size
+    found += find(framed(Trace.from_values(values)), 5.0).size
   }
 
   expect found <= 1

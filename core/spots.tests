@@ -1,15 +1,10 @@
 import random
+import ./made_up { bell, framed }
 import ./samples { Trace }
-
-fn bell(x: F64, center: F64, width: F64) -> F64 { (-0.5 * ((x - center) / width).powi(2)).exp() }
 
 fn frame_of(value_at: fn(F64) -> F64) -> Frame {
   var rng = random.new(1)
-  Frame.new(
-    Trace.from_values(List.filled_by(1001, at => value_at(F64(at)) + rng.normal())),
-    :up,
-    [],
-  )
+  framed(Trace.from_values(List.filled_by(1001, at => value_at(F64(at)) + rng.normal())))
 }
 
 test "a peak is spotted once, at about its height, even on a steep dome or close to an end" {
@@ -37,7 +32,7 @@ test "smoothed noise is told from plain noise, even beside a tall hump" {
   hump = each(0.0, 10_000.0)
   values =
     List.filled_by(1001, at => plain[at..at + length].sum() + hump * bell(F64(at), 500.0, 50.0))
-  frame = Frame.new(Trace.from_values(values), :up, [])
+  frame = framed(Trace.from_values(values))
   expect has_smoothed_noise(frame, List.filled(1001, false)) == (length > 1)
 }
 

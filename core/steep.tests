@@ -1,13 +1,12 @@
 import random
+import ./made_up { bell, framed }
 import ./samples { Trace }
 
 fn tails_of(noise: F64, value_at: fn(F64) -> F64) -> List<SteepWindow> {
   var rng = random.new(1)
   values = List.filled_by(1001, at => value_at(F64(at)) + noise * rng.normal())
-  find(Frame.new(Trace.from_values(values), :up, []))
+  find(framed(Trace.from_values(values)))
 }
-
-fn bell(x: F64, center: F64, width: F64) -> F64 { (-0.5 * ((x - center) / width).powi(2)).exp() }
 
 test "a tail is found at its own end, whichever way it points" {
   (height, is_first) = (each(100.0, -100.0, 1e6), each(true, false))
