@@ -57,8 +57,12 @@ pub data Frame {
   // The same for leveling a dome.
   ripple: Graded = Graded.even(0.0),
 
-  // The places that a dome is fitted by, for the samples of each window that has a steep tail. This
-  // is empty if none has.
+  // Whether each sample is in a window that has a steep tail, or in the steepest part of one. This
+  // is empty if none is.
+  on_tail: List<Bool> = [],
+
+  // The place that a dome is fitted by, for each sample where that may not be its own place. This
+  // is empty if there's no such sample.
   dome_axis: List<F64?> = [],
 
   // How many samples a peak of the widest width has.
@@ -77,6 +81,7 @@ pub data Frame {
     and is_empty.size == places.size
     and is_dead.size == places.size
     and (loudness.is_empty() or loudness.size == places.size)
+    and (on_tail.is_empty() or on_tail.size == places.size)
     and (dome_axis.is_empty() or dome_axis.size == places.size)
     and (readings.is_empty() or readings.size == places.size)
     and not places.is_empty()
@@ -200,11 +205,10 @@ pub fn Frame.rescale_noise(edit self) {
   @loudness = @loudness.map(loudness => loudness / loudest)
 }
 
-// Whether the sample's window has a steep tail.
 pub fn Frame.is_on_tail(self, at: Size) -> Bool {
   require at < @places.size
 
-  not @dome_axis.is_empty() and @dome_axis[at] is not none
+  not @on_tail.is_empty() and @on_tail[at]
 }
 
 pub fn Frame.dome_place(self, at: Size) -> F64 {
@@ -338,6 +342,7 @@ pub fn Frame.select(self, samples: [Size]) -> Frame {
     is_dead: samples.map(at => @is_dead[at]),
     readings: if @readings.is_empty() { [] } else { samples.map(at => @readings[at]) },
     one_count: @one_count,
+    on_tail: if @on_tail.is_empty() { [] } else { samples.map(at => @on_tail[at]) },
     dome_axis: if @dome_axis.is_empty() { [] } else { samples.map(at => @dome_axis[at]) },
     loudness: if @loudness.is_empty() { [] } else { samples.map(at => @loudness[at]) },
   }

@@ -35,13 +35,9 @@ pub fn restore(frame: Frame, artifacts: [Artifact], threshold: F64, take floors:
   samples = runs.marked(pieces.outside(artifacts, frame.places.size))
   if samples.is_empty() { return floors }
 
-  // The samples beside an artifact have to be floor, or the flank of one could pass for a peak.
-  var part = frame.select(samples)
-  for at in 1..samples.size {
-    if samples[at] > samples[at - 1] + 1 { part.is_empty[at - 1..at + 1].fill(true) }
-  }
-
-  peaks = sharp.find(part, threshold)
+  part = frame.select(samples)
+  is_bare = bare_samples(part, samples)
+  peaks = sharp.find(part, is_bare, threshold)
   var smoothest = floors.smoothest.select(samples)
   pedestals.drop(part, peaks, edit smoothest)
   for peak in peaks { lay_over(part, peak, edit smoothest) }
@@ -50,7 +46,7 @@ pub fn restore(frame: Frame, artifacts: [Artifact], threshold: F64, take floors:
   add_lost(peaks, edit rolling)
   add_lost(peaks, edit hull)
   if lacks_region(part, rolling, smoothest) or lacks_region(part, hull, smoothest) {
-    on_dome = find_on_dome(part, smoothest, threshold)
+    on_dome = find_on_dome(part, is_bare, smoothest, threshold)
     add_lost(on_dome, edit rolling)
     add_lost(on_dome, edit hull)
   }
@@ -63,6 +59,20 @@ pub fn restore(frame: Frame, artifacts: [Artifact], threshold: F64, take floors:
     rolling: floors.rolling.unless_empty(frame),
     hull: floors.hull.unless_empty(frame),
   }
+}
+
+// Marks the samples that can't be part of a sharp peak: those that were declared empty, and those
+// beside an artifact, whose flank could pass for one. `part` was selected by `samples`.
+fn bare_samples(part: Frame, samples: [Size]) -> List<Bool> {
+  require samples.size == part.places.size
+  claim result.size == samples.size
+
+  var is_bare = copy part.is_empty
+  for at in 1..samples.size {
+    if samples[at] > samples[at - 1] + 1 { is_bare[at - 1..at + 1].fill(true) }
+  }
+
+  is_bare
 }
 
 fn is_lost(peak: Peak, floor: Floor) -> Bool {
@@ -146,12 +156,17 @@ fn is_narrow(frame: Frame, run: Run) -> Bool {
 
 // The sharp peaks in the smoothest floor's regions. Without that floor, they show even on a dome
 // that bends far more than they do.
-fn find_on_dome(take frame: Frame, smoothest: Floor, threshold: F64) -> List<Peak> {
-  require smoothest.heights.size == frame.places.size
+fn find_on_dome(
+  take frame: Frame,
+  is_bare: [Bool],
+  smoothest: Floor,
+  threshold: F64,
+) -> List<Peak> {
+  require smoothest.heights.size == frame.places.size, is_bare.size == frame.places.size
   claim result.all(peak => peak.span.end <= smoothest.heights.size)
 
   for at, height in smoothest.heights { frame.heights[at] -= height }
-  var peaks = sharp.find(frame, threshold)
+  var peaks = sharp.find(frame, is_bare, threshold)
   peaks.retain(peak => is_narrow(frame, peak.run) and not is_lost(peak, smoothest))
   peaks.map(peak => Peak {
     ..peak,

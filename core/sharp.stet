@@ -85,14 +85,14 @@ data Excerpt {
   span: Run,
   places: [F64],
   heights: [F64],
-  is_empty: [Bool],
+  is_bare: [Bool],
   noises: List<F64>,
 }
   where span.start <= spot.top.start
     and spot.top.end <= span.end
     and places.size == span.end - span.start
     and heights.size == places.size
-    and is_empty.size == places.size
+    and is_bare.size == places.size
     and noises.size == places.size
 
 // A polynomial through the samples that are floor, and how far each sample is above it. `variance`
@@ -105,7 +105,9 @@ data LocalFloor {
   is_close: Bool = false,
 } where misses.size == is_floor.size
 
-pub fn find(frame: Frame, threshold: F64) -> List<Peak> {
+// `is_bare` marks the samples that have to count as floor.
+pub fn find(frame: Frame, is_bare: [Bool], threshold: F64) -> List<Peak> {
+  require is_bare.size == frame.places.size
   claim result.all(peak => peak.span.end <= frame.places.size)
 
   (size, least) = (frame.places.size, max(clear_height, threshold))
@@ -118,7 +120,7 @@ pub fn find(frame: Frame, threshold: F64) -> List<Peak> {
     for at in feet.start..feet.end { reached_by[at] = min(reached_by[at], spot.top.size()) }
   }
 
-  measured = spotted.filter_map(spot => measure(frame, spot, reached_by, least))
+  measured = spotted.filter_map(spot => measure(frame, is_bare, spot, reached_by, least))
   if measured.is_empty() { return [] }
 
   var is_peak = List.filled(size, false)
@@ -134,7 +136,8 @@ fn feet_of(frame: Frame, spot: Spot) -> Run {
   spot.feet(max(frame.noise_at(spot.top.start), lowest_foot * spot.height), frame.places.size)
 }
 
-fn measure(frame: Frame, spot: Spot, reached_by: [Int], least: F64) -> Peak? {
+fn measure(frame: Frame, is_bare: [Bool], spot: Spot, reached_by: [Int], least: F64) -> Peak? {
+  require is_bare.size == frame.places.size
   require spot.top.end <= frame.places.size, reached_by.size == frame.places.size
   claim if result is some(peak) { peak.span.end <= frame.places.size }
 
@@ -157,7 +160,7 @@ fn measure(frame: Frame, spot: Spot, reached_by: [Int], least: F64) -> Peak? {
       (edge, next) => (frame.places[next] - frame.places[edge]).abs() <= bridged_gap,
     )
 
-    excerpt = Excerpt.new(frame, span, spot, trial.slack)
+    excerpt = Excerpt.new(frame, is_bare, span, spot, trial.slack)
     is_spotted = reached_by[span.start..span.end].map(other => not spot.is_dwarfed_by(other))
     fit = excerpt.fit_floor(is_spotted) else continue
     peak = excerpt.peak_above(fit, least) else continue
@@ -178,7 +181,8 @@ fn is_beyond_chance(frame: Frame, peak: Peak, least: F64) -> Bool {
   counts.is_beyond_chance(frame.select(core), excess, runs.indexes(core.size), least)
 }
 
-fn Excerpt.new(frame: Frame, span: Run, spot: Spot, slack: F64) -> Excerpt {
+fn Excerpt.new(frame: Frame, is_bare: [Bool], span: Run, spot: Spot, slack: F64) -> Excerpt {
+  require is_bare.size == frame.places.size
   require span.start <= spot.top.start, spot.top.end <= span.end <= frame.places.size
   claim result.span == span
 
@@ -187,7 +191,7 @@ fn Excerpt.new(frame: Frame, span: Run, spot: Spot, slack: F64) -> Excerpt {
     span,
     places: frame.places[span.start..span.end],
     heights: frame.heights[span.start..span.end],
-    is_empty: frame.is_empty[span.start..span.end],
+    is_bare: is_bare[span.start..span.end],
     noises: List.filled_by(
       span.size(),
       at => max(frame.least_noise_at(span.start + at), slack * spot.height),
@@ -204,14 +208,14 @@ fn Excerpt.fit_floor(self, is_spotted: [Bool]) -> LocalFloor? {
   require is_spotted.size == @places.size
   claim if result is some(fit) { fit.misses.size == @places.size }
 
-  unspotted = List.filled_by(@places.size, at => @is_empty[at] or not is_spotted[at])
+  unspotted = List.filled_by(@places.size, at => @is_bare[at] or not is_spotted[at])
   var fit = try @fit_to(unspotted)
   for _ in 1..most_rounds {
     var is_floor = copy unspotted
     for run in @runs_above(fit.misses) {
       if @clear_part(fit.misses, run, beyond_noise) is none { continue }
       flanked = run.widened(1 + run.size() / 8, @places.size)
-      for at in flanked.start..flanked.end { is_floor[at] = @is_empty[at] }
+      for at in flanked.start..flanked.end { is_floor[at] = @is_bare[at] }
     }
 
     changed =
@@ -267,7 +271,7 @@ fn Excerpt.runs_above(self, misses: [F64]) -> List<Run> {
   require misses.size == @places.size
   claim result.all(run => run.end <= misses.size)
 
-  runs.find(List.filled_by(misses.size, at => misses[at] > @noises[at] and not @is_empty[at]))
+  runs.find(List.filled_by(misses.size, at => misses[at] > @noises[at] and not @is_bare[at]))
 }
 
 // From the first to the last of the run's samples that are `least` standard deviations high.

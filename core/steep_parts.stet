@@ -83,6 +83,7 @@ fn fit_rest(
   if kept.is_empty() { return floor.fit(frame, method, threshold) }
   var rest = frame.select(kept)
   rest.rescale_noise()
+  rest.on_tail = kept.map(at => axis[at] is not none)
   rest.dome_axis = kept.map(at => axis[at])
 
   var whole = Floor.blank(size)
@@ -112,7 +113,10 @@ fn fit_steep(frame: Frame, inward: [Size], cut: F64, method: Method, threshold: 
   part.rescale_noise()
 
   // All of it is on the tail, even if its own end doesn't seem steep.
-  part.dome_axis = part.places.map(place => some(place))
+  part.on_tail = List.filled(size, true)
+
+  // A narrower width may make breaks, and opening those rounds the places beyond them.
+  part.dome_axis = if part.windows().size > 1 { part.places.map(place => some(place)) } else { [] }
 
   // In so few samples, no peak could be told from the tail.
   fitted = if F64(size - 1) <= least_density {
