@@ -7,15 +7,12 @@ pub module
 must only panic explicitly
 
 import ./core/areas
-import ./core/artifacts
 import ./core/counts
 import ./core/dead
-import ./core/fitting
-import ./core/floor { Floor }
-import ./core/follow
 import ./core/frame { Frame }
 import ./core/joining
-import ./core/methods
+import ./core/methods { ByMethod }
+import ./core/outcomes { Outcome }
 import ./core/problem
 import ./core/runs { Run }
 import ./core/samples
@@ -225,7 +222,7 @@ pub fn separate(
 
   frame = Frame.new(trace, direction, Settings.new(trace, margin, empty, options))
   prove every at, position in trace.positions { frame.is_empty[at] == is_declared(position, empty) }
-  fits = fit_all(trace, frame, options.threshold)
+  fits = outcomes.fit_all(trace, frame, options.threshold)
   chosen = fits.under(options.method)
   prove every at, is_raised in chosen.is_raised { not (is_raised and frame.is_empty[at]) }
   parts = runs.find(chosen.is_raised)
@@ -302,134 +299,28 @@ fn reading_deviations(trace: Trace, options: Options, local_noise: [F64]) -> Lis
   trace.values.map(reading => counts.deviation_of(reading, given.one_count))
 }
 
-// What one method makes of the trace, in the trace's own units.
-data Outcome { background: List<F64>, corrected: List<F64>, is_raised: List<Bool> }
-
-spec fn Outcome.is_of(self, trace: Trace, frame: Frame) -> Bool {
-  size = trace.values.size
-  @background.size == size
-    and @corrected.size == size
-    and @is_raised.size == size
-    and frame.places.size == size
-    and (every at in 0..size {
-      identical(@corrected[at], trace.values[at] - @background[at])
-    })
-    and every at in 0..size {
-      (not @is_raised[at] or frame.is_dead[at] or not frame.is_empty[at])
-        and (if frame.is_counted() { frame.is_empty[at] or not @background[at] < 0.0 })
-    }
-}
-
-data Fits { asymmetric_smoothing: Outcome, rolling_minimum: Outcome, convex_hull: Outcome }
-  where asymmetric_smoothing.corrected.size == convex_hull.corrected.size
-    and rolling_minimum.corrected.size == convex_hull.corrected.size
-
-fn Fits.under(self, method: Method) -> read Outcome {
-  match method {
-    :asymmetric_smoothing => @asymmetric_smoothing
-    :rolling_minimum => @rolling_minimum
-    :convex_hull => @convex_hull
-  }
-}
-
-// The floors are fitted as if the dead samples had never been measured.
-fn fit_all(trace: Trace, frame: Frame, threshold: F64) -> Fits {
-  require trace.values.size == frame.places.size, frame.is_dead.has(false)
-  claim every method: Method { result.under(method).is_of(trace, frame) }
-
-  live = runs.unmarked(frame.is_dead)
-  var alive = frame.select(live)
-  if alive.is_counted() { weigh_counts(edit alive, threshold) }
-  left_out = artifacts.find(alive)
-  var is_followed = copy alive.is_empty
-  for artifact in left_out {
-    for at in artifact.run.start..artifact.run.end { is_followed[at] = true }
-  }
-
-  followed = runs.find(is_followed).map(run => copy live[run.start..run.end])
-  floors = fitting.fit_all(alive, left_out, threshold)
-  smoothest = floors.smoothest.with_dead_samples(frame, live)
-  rolling = floors.rolling.with_dead_samples(frame, live)
-  hull = floors.hull.with_dead_samples(frame, live)
-  Fits {
-    asymmetric_smoothing: Outcome.new(trace, frame, followed, smoothest, smoothest),
-    rolling_minimum: Outcome.new(trace, frame, followed, rolling, smoothest),
-    convex_hull: Outcome.new(trace, frame, followed, hull, smoothest),
-  }
-}
-
-// The noise of counts follows from their background, which takes the noise to fit. So a rough guess
-// gives a first fit, and that gives the noise for all three methods.
-fn weigh_counts(edit frame: Frame, threshold: F64) {
-  require frame.is_counted()
-
-  guess = counts.guess_background(frame, frame.readings)
-  frame.vary_noise(guess.map(mean => counts.noise_on(mean, frame.one_count)))
-  first = fitting.fit(frame, artifacts.find(frame), :asymmetric_smoothing, threshold)
-  frame.vary_noise(
-    first.heights.map(height => counts.noise_on(frame.value_of(height), frame.one_count))
-  )
-}
-
-// `followed` has the samples of each empty stretch, with any spills. There are no peaks there for
-// the methods to differ over, so the background starts from the smoothest of their floors.
-fn Outcome.new(
-  trace: Trace,
-  frame: Frame,
-  followed: [List<Size>],
-  floor: Floor,
-  smoothest: Floor,
-) -> Outcome {
-  require trace.values.size == frame.places.size
-  require followed.all(samples => samples.all(at => at < frame.places.size))
-  require floor.heights.size == frame.places.size, smoothest.heights.size == frame.places.size
-  claim if frame.is_counted() {
-    every at, mean in result.background { frame.is_empty[at] or not mean < 0.0 }
-  }
-
-  var background = floor.heights.map(height => frame.value_of(height))
-  for samples in followed {
-    values = samples.map(at => trace.values[at])
-    beneath = samples.map(at => frame.value_of(smoothest.heights[at]))
-    smoothed = if frame.is_counted() {
-      counts.follow_background(values, beneath, frame.one_count)
-    } else {
-      follow.background(values, beneath, samples.map(at => frame.noise_at(at) * frame.unit.abs()))
-    }
-
-    for number, value in smoothed { background[samples[number]] = value }
-  }
-
-  // A mean count isn't negative, though a curve through a stretch of zeros can be.
-  if frame.is_counted() {
-    for at, value in trace.values {
-      if not (value < 0.0 and frame.is_empty[at]) { background[at] = max(background[at], 0.0) }
-    }
-  }
-
-  Outcome {
-    corrected: List.filled_by(background.size, at => trace.values[at] - background[at]),
-    background,
-    is_raised: floor.is_raised,
-  }
-}
-
 fn measure(
   trace: Trace,
   frame: Frame,
-  fits: Fits,
+  fits: ByMethod<Outcome>,
   deviations: [F64],
   run: Run,
   chosen: Method,
   margin: Margin,
 ) -> Region {
-  require run.end <= trace.values.size, fits.convex_hull.corrected.size == trace.values.size
+  require run.end <= trace.values.size
+  require fits.asymmetric_smoothing.corrected.size == trace.values.size
+  require fits.rolling_minimum.corrected.size == trace.values.size
+  require fits.convex_hull.corrected.size == trace.values.size
   require frame.is_dead.size == trace.values.size, deviations.size == trace.values.size
   claim result.start == run.start and result.end == run.end
   claim identical(result.from, trace.positions[run.start])
   claim identical(result.to, trace.positions[run.end - 1])
   claim identical(result.area, result.areas.under(chosen))
-  claim identical(result.area, area_of(trace, frame, fits.under(chosen).corrected, run))
+  claim every method: Method {
+    identical(result.areas.under(method), area_of(trace, frame, fits.under(method).corrected, run))
+  }
+
   claim identical(result.standard_error, standard_error_of(trace, frame, deviations, run))
   claim if result.areas.is_finite() {
     result.is_uncertain == differ_by_more(result.areas, allowed_difference(margin, result.area))

@@ -10,22 +10,19 @@
 
 import ./floor { Floor, is_floor_of }
 import ./frame { Frame }
-import ./methods { Method }
+import ./methods { ByMethod, Method }
 import ./pieces { Artifact }
-import ./restoring { Floors }
+import ./restoring { are_floors_of }
 import ./steep_parts
 import ./windows
 
 // Every method's floor, with its sharp peaks restored.
-pub fn fit_all(frame: Frame, artifacts: [Artifact], threshold: F64) -> Floors {
+pub fn fit_all(frame: Frame, artifacts: [Artifact], threshold: F64) -> ByMethod<Floor> {
   require artifacts.all(artifact => artifact.run.end <= frame.places.size)
-  claim result.are_of(frame)
+  claim are_floors_of(result, frame)
 
-  restoring.restore(frame, artifacts, threshold, Floors {
-    smoothest: fit(frame, artifacts, :asymmetric_smoothing, threshold),
-    rolling: fit(frame, artifacts, :rolling_minimum, threshold),
-    hull: fit(frame, artifacts, :convex_hull, threshold),
-  })
+  floors = ByMethod.of(method => fit(frame, artifacts, method, threshold))
+  restoring.restore(frame, artifacts, threshold, floors)
 }
 
 // One method's floor, through all four layers. Only the default method levels the windows.

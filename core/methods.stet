@@ -9,6 +9,29 @@ import ./statistics { median }
 
 pub type Method = asymmetric_smoothing | rolling_minimum | convex_hull
 
+// One item for each method.
+pub data ByMethod<Item: Owned> {
+  asymmetric_smoothing: Item,
+  rolling_minimum: Item,
+  convex_hull: Item,
+}
+
+pub inline fn ByMethod.of(item_for: fn(Method) -> Item) -> ByMethod<Item> {
+  ByMethod {
+    asymmetric_smoothing: item_for(:asymmetric_smoothing),
+    rolling_minimum: item_for(:rolling_minimum),
+    convex_hull: item_for(:convex_hull),
+  }
+}
+
+pub fn ByMethod.under(self, method: Method) -> read Item {
+  match method {
+    :asymmetric_smoothing => @asymmetric_smoothing
+    :rolling_minimum => @rolling_minimum
+    :convex_hull => @convex_hull
+  }
+}
+
 // The lengths over which curves are smoothed, in widths of the widest peak. A longer one keeps a
 // floor out of broad peaks, and a shorter one lets it follow the background more closely.
 const searching_length = 1.0 / 7.0

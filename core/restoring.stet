@@ -4,6 +4,7 @@
 
 import ./floor { Floor, is_floor_of }
 import ./frame { Frame }
+import ./methods { ByMethod }
 import ./pedestals
 import ./pieces { Artifact }
 import ./runs { Run }
@@ -20,17 +21,21 @@ const longest_region = 2
 // A peak that's wider than this share of the widest peak may be a part of a dome.
 const widest_on_dome = 0.6
 
-// What each method makes of a frame.
-pub data Floors { smoothest: Floor, rolling: Floor, hull: Floor }
-
-pub spec fn Floors.are_of(self, frame: Frame) -> Bool {
-  is_floor_of(@smoothest, frame) and is_floor_of(@rolling, frame) and is_floor_of(@hull, frame)
+pub spec fn are_floors_of(floors: ByMethod<Floor>, frame: Frame) -> Bool {
+  is_floor_of(floors.asymmetric_smoothing, frame)
+    and is_floor_of(floors.rolling_minimum, frame)
+    and is_floor_of(floors.convex_hull, frame)
 }
 
-pub fn restore(frame: Frame, artifacts: [Artifact], threshold: F64, take floors: Floors) -> Floors {
+pub fn restore(
+  frame: Frame,
+  artifacts: [Artifact],
+  threshold: F64,
+  take floors: ByMethod<Floor>,
+) -> ByMethod<Floor> {
   require artifacts.all(artifact => artifact.run.end <= frame.places.size)
-  proved require floors.are_of(frame)
-  claim result.are_of(frame)
+  proved require are_floors_of(floors, frame)
+  claim are_floors_of(result, frame)
 
   samples = runs.marked(pieces.outside(artifacts, frame.places.size))
   if samples.is_empty() { return floors }
@@ -38,11 +43,11 @@ pub fn restore(frame: Frame, artifacts: [Artifact], threshold: F64, take floors:
   part = frame.select(samples)
   is_bare = bare_samples(part, samples)
   peaks = sharp.find(part, is_bare, threshold)
-  var smoothest = floors.smoothest.select(samples)
+  var smoothest = floors.asymmetric_smoothing.select(samples)
   pedestals.drop(part, peaks, edit smoothest)
   for peak in peaks { lay_over(part, peak, edit smoothest) }
 
-  var rolling = floors.rolling.select(samples), hull = floors.hull.select(samples)
+  var rolling = floors.rolling_minimum.select(samples), hull = floors.convex_hull.select(samples)
   add_lost(peaks, edit rolling)
   add_lost(peaks, edit hull)
   if lacks_region(part, rolling, smoothest) or lacks_region(part, hull, smoothest) {
@@ -51,13 +56,13 @@ pub fn restore(frame: Frame, artifacts: [Artifact], threshold: F64, take floors:
     add_lost(on_dome, edit hull)
   }
 
-  floors.smoothest.put(samples, smoothest)
-  floors.rolling.put(samples, rolling)
-  floors.hull.put(samples, hull)
-  Floors {
-    smoothest: floors.smoothest.unless_empty(frame),
-    rolling: floors.rolling.unless_empty(frame),
-    hull: floors.hull.unless_empty(frame),
+  floors.asymmetric_smoothing.put(samples, smoothest)
+  floors.rolling_minimum.put(samples, rolling)
+  floors.convex_hull.put(samples, hull)
+  ByMethod {
+    asymmetric_smoothing: floors.asymmetric_smoothing.unless_empty(frame),
+    rolling_minimum: floors.rolling_minimum.unless_empty(frame),
+    convex_hull: floors.convex_hull.unless_empty(frame),
   }
 }
 
