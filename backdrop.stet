@@ -2,6 +2,10 @@
 //
 // Make a Trace, and pass it to `separate`. That fits a floor by each of three methods, and returns
 // the background, the corrected trace, and each raised region's area under all three.
+//
+// The work is done in core/, in this order. settings.stet refuses bad input, frame.stet scales the
+// trace, outcomes.stet runs the three methods, joining.stet joins close regions, and regions.stet
+// measures them. fitting.stet says how a floor is fitted, and terms.stet defines the claims' terms.
 
 pub module
 must only panic explicitly
@@ -9,20 +13,20 @@ must only panic explicitly
 import ./core/answers
 import ./core/areas
 import ./core/counts
-import ./core/dead
 import ./core/frame { Frame }
 import ./core/joining
-import ./core/methods { ByMethod }
-import ./core/outcomes { Outcome }
+import ./core/methods
+import ./core/outcomes
 import ./core/problem
-import ./core/runs { Run }
+import ./core/regions
+import ./core/runs
 import ./core/samples
 import ./core/settings { Settings }
 import ./core/statistics
 import ./core/terms {
   allowed_difference, are_close, combined_error, deviations_of, differ_by_more,
   has_only_finite_numbers, integral, is_declared, is_true_of, labels_match_regions, marked,
-  root_of_product, settings_make_sense, sign_of, span_of, weight_of,
+  root_of_product, settings_make_sense, sign_of, span_of,
 }
 import ./core/varying
 
@@ -183,19 +187,23 @@ pub fn separate(
   prove every at, is_raised in chosen.is_raised { not (is_raised and frame.is_empty[at]) }
   parts = runs.find(chosen.is_raised)
   raised = joining.join(parts, trace.positions, frame.is_empty, options.joining_distance)
+  prove every run in raised {
+    every at in run.start..run.end { not frame.is_empty[at] }
+  }
+
   local_noise = match options.varying_noise {
     some(:counts(given)) => chosen.background.map(mean => counts.noise_on(mean, given.one_count))
     some(:per_sample(figures)) => copy figures
     none => List.filled(frame.places.size, options.noise else (frame.noise * frame.unit.abs()))
   }
 
-  deviations = reading_deviations(trace, options, local_noise)
+  deviations = regions.reading_deviations(trace, options, local_noise)
   separation = Separation {
     background: chosen.background,
     corrected: chosen.corrected,
-    labels: label_samples(chosen.is_raised.size, raised),
+    labels: regions.label_samples(chosen.is_raised.size, raised),
     regions: raised.map(
-      run => measure(trace, frame, fits, deviations, run, options.method, margin)
+      run => regions.measure(trace, frame, fits, deviations, run, options.method, margin)
     ),
     noise: statistics.lower_median(local_noise),
     local_noise,
@@ -245,138 +253,4 @@ pub fn separate(
   prove marked(separation.dead_samples, trace.positions.size) == frame.is_dead
   if not answers.is_finite(separation) { fail :overflow }
   separation
-}
-
-// A reading of counts has its own noise, which is more in a peak than on the background beneath.
-fn reading_deviations(trace: Trace, options: Options, local_noise: [F64]) -> List<F64> {
-  claim identical(result, deviations_of(trace, options, local_noise))
-
-  some(:counts(given)) = options.varying_noise else return copy local_noise
-  trace.values.map(reading => counts.deviation_of(reading, given.one_count))
-}
-
-fn measure(
-  trace: Trace,
-  frame: Frame,
-  fits: ByMethod<Outcome>,
-  deviations: [F64],
-  run: Run,
-  chosen: Method,
-  margin: Margin,
-) -> Region {
-  require run.end <= trace.values.size
-  require fits.asymmetric_smoothing.corrected.size == trace.values.size
-  require fits.rolling_minimum.corrected.size == trace.values.size
-  require fits.convex_hull.corrected.size == trace.values.size
-  require frame.is_dead.size == trace.values.size, deviations.size == trace.values.size
-  claim result.start == run.start and result.end == run.end
-  claim identical(result.from, trace.positions[run.start])
-  claim identical(result.to, trace.positions[run.end - 1])
-  claim identical(result.area, result.areas.under(chosen))
-  claim every method: Method {
-    identical(result.areas.under(method), area_of(trace, frame, fits.under(method).corrected, run))
-  }
-
-  claim identical(result.standard_error, standard_error_of(trace, frame, deviations, run))
-  claim if result.areas.is_finite() {
-    result.is_uncertain == differ_by_more(result.areas, allowed_difference(margin, result.area))
-  }
-
-  measured = Areas {
-    asymmetric_smoothing: area_of(trace, frame, fits.asymmetric_smoothing.corrected, run),
-    rolling_minimum: area_of(trace, frame, fits.rolling_minimum.corrected, run),
-    convex_hull: area_of(trace, frame, fits.convex_hull.corrected, run),
-  }
-
-  Region {
-    start: run.start,
-    end: run.end,
-    from: trace.positions[run.start],
-    to: trace.positions[run.end - 1],
-    area: measured.under(chosen),
-    areas: measured,
-    standard_error: standard_error_of(trace, frame, deviations, run),
-    is_uncertain: measured.is_uncertain(chosen, margin),
-  }
-}
-
-fn area_of(trace: Trace, frame: Frame, corrected: [F64], run: Run) -> F64 {
-  require run.end <= trace.values.size, corrected.size == trace.values.size
-  require frame.is_dead.size == trace.values.size
-  claim identical(
-    result,
-    integral(trace.positions, frame.widest_peak, corrected, frame.is_dead, run.start, run.end)
-      * frame.unit.sign(),
-  )
-
-  var area = 0.0
-  for at in run.start..run.end {
-    invariant identical(
-      area,
-      integral(trace.positions, frame.widest_peak, corrected, frame.is_dead, run.start, at),
-    )
-
-    area += dead.bridged(trace.positions, corrected, frame.is_dead, at)
-      * trace.share_of_axis(at, frame.widest_peak)
-  }
-
-  area * frame.unit.sign()
-}
-
-// `deviations` has each reading's standard deviation.
-fn standard_error_of(trace: Trace, frame: Frame, deviations: [F64], run: Run) -> F64 {
-  require run.end <= trace.values.size, deviations.size == trace.values.size
-  require frame.is_dead.size == trace.values.size
-  claim identical(
-    result,
-    combined_error(
-      trace.positions,
-      frame.widest_peak,
-      deviations,
-      frame.is_dead,
-      run.start,
-      run.end,
-      min(run.end + 1, deviations.size),
-    ),
-  )
-
-  // A reading just outside the run may stand in for a dead one at its edge.
-  var error = 0.0
-  for at in max(run.start - 1, 0)..min(run.end + 1, deviations.size) {
-    var weight = 0.0
-    for sample in max(at - 1, run.start)..min(at + 2, run.end) {
-      invariant identical(
-        weight,
-        weight_of(trace.positions, frame.widest_peak, frame.is_dead, at, run.start, sample),
-      )
-
-      weight += dead.part_in(trace.positions, frame.is_dead, at, sample)
-        * trace.share_of_axis(sample, frame.widest_peak)
-    }
-
-    error = error.hypot(weight * deviations[at])
-  }
-
-  error
-}
-
-fn label_samples(size: Size, raised: [Run]) -> List<Label> {
-  proved require raised.all(run => run.end <= size)
-  proved require every later in 0..raised.size {
-    every earlier in 0..later { raised[earlier].end < raised[later].start }
-  }
-
-  claim result.size == size
-  claim every at, label in result {
-    (if label is :region(number) { number < raised.size }) and every number, run in raised {
-      (run.start <= at < run.end) == (label is :region(named) and named == number)
-    }
-  }
-
-  var labels = List.filled(size, Label.background)
-  for number, run in raised {
-    for at in run.start..run.end { labels[at] = :region(number) }
-  }
-
-  labels
 }
