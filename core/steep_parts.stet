@@ -85,9 +85,10 @@ fn fit_rest(
   rest.rescale_noise()
   rest.on_tail = kept.map(at => axis[at] is not none)
   rest.dome_axis = kept.map(at => axis[at])
+  fitted = floor.fit(rest, method, threshold, known_peaks: kept.map(at => is_peak[at]))
 
   var whole = Floor.blank(size)
-  whole.put(kept, floor.fit(rest, method, threshold, known_peaks: kept.map(at => is_peak[at])))
+  whole.put(kept, fitted)
   whole
 }
 
