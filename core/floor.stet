@@ -284,7 +284,8 @@ fn weigh_flanks(frame: Frame, discounted: [Bool], weight_at: fn(F64) -> F64) -> 
 // Extends a floor that was fitted to the frame's live samples to its dead ones. It runs straight
 // through those, and each is raised if the nearest live sample on either side is.
 pub fn Floor.with_dead_samples(self, frame: Frame, live: [Size]) -> Floor {
-  require not live.is_empty(), @heights.size == live.size, live.all(at => at < frame.places.size)
+  proved require not live.is_empty(), @heights.size == live.size
+  proved require live.all(at => at < frame.places.size)
   proved require every number, at in live { not (@is_raised[number] and frame.is_empty[at]) }
   claim result.heights.size == frame.places.size
   claim every at, is_raised in result.is_raised {
