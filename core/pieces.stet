@@ -68,9 +68,7 @@ pub fn outside(artifacts: [Artifact], size: Size) -> List<Bool> {
   claim every at in 0..size { result[at] != is_in_artifact(artifacts, at) }
 
   var is_outside = List.filled(size, true)
-  for done, artifact in artifacts {
-    invariant every at in 0..size { is_outside[at] != is_in_artifact(artifacts[..done], at) }
-
+  for artifact in artifacts {
     for at in artifact.run.start..artifact.run.end { is_outside[at] = false }
   }
 
