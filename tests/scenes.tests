@@ -138,6 +138,8 @@ pub fn Scene.either_way(take self, number: Int) -> Scene { @turned(number % 2 ==
 pub fn Scene.told(take self, way: Way) -> Scene { Scene { ..self, way } }
 pub fn Scene.with_margin(take self, margin: Margin) -> Scene { Scene { ..self, margin } }
 pub fn Scene.declaring(take self, empty: [Stretch]) -> Scene { Scene { ..self, empty } }
+
+// This replaces all of the options, so it goes before `under` or `assuming_noise`.
 pub fn Scene.using(take self, take options: Options) -> Scene { Scene { ..self, options } }
 
 pub fn Scene.under(take self, method: Method) -> Scene {
